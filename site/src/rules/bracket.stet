@@ -1,0 +1,87 @@
+// When a defect can have appeared, and whose tenancy that puts it in.
+import ./defect { Defect }
+import ./item { Item }
+import ./tenancy { Tenancies, Tenancy }
+import ./units { Day }
+
+// A defect's window runs from the last inspection without it to the first one with it. If the item
+// had never been inspected before, the window has no start. Not even being new closes it.
+pub data Bracket { last_clear: Day?, first_seen: Day }
+
+pub fn bracket_of(item: Item, defect: Defect) -> Bracket {
+  claim result.first_seen == defect.first_seen()
+
+  // Only a real inspection of this item, which didn't find the defect, can start the window.
+  claim if result.last_clear is some(day) {
+    item.was_inspected(day) and not defect.seen.has(day) and day < result.first_seen
+  }
+
+  // The window is as narrow as the inspections allow.
+  claim every check in item.checks {
+    if check.date < result.first_seen { result.last_clear is some(day) and check.date <= day }
+  }
+
+  first_seen = defect.first_seen()
+  Bracket { last_clear: item.last_check_before(first_seen)?.date, first_seen }
+}
+
+// Where a window lies, as one tenancy sees it.
+pub type Standing = before | within | partly_within | after
+
+pub fn Bracket.standing(self, tenancy: Tenancy) -> Standing {
+  if @last_clear is some(day) and tenancy.covers(day) and tenancy.covers(@first_seen) {
+    return :within
+  }
+
+  if @first_seen <= tenancy.start { return :before }
+  if @last_clear is some(day) and tenancy.end is some(end) and end <= day { return :after }
+  :partly_within
+}
+
+pub fn is_attributed(item: Item, defect: Defect, tenancy: Tenancy) -> Bool {
+  // It takes an inspection during the tenancy that came before every sighting, and a sighting
+  // during the tenancy too. Nothing less will do, and nothing more is needed.
+  claim result
+    == (tenancy.covers(defect.first_seen()) and any check in item.checks {
+      tenancy.covers(check.date) and check.date < defect.first_seen()
+    })
+
+  bracket_of(item, defect).standing(tenancy) == :within
+}
+
+pub fn attributed_tenancy(item: Item, defect: Defect, tenancies: Tenancies) -> Tenancy? {
+  claim if result is some(tenancy) { is_attributed(item, defect, tenancy) }
+  claim if result is none {
+    every tenancy in tenancies.all { not is_attributed(item, defect, tenancy) }
+  }
+
+  tenancies.all.first_where(tenancy => is_attributed(item, defect, tenancy))
+}
+
+// A defect could have appeared on any day up to its first sighting, unless the item was inspected
+// without it later than that.
+spec fn could_have_appeared(item: Item, defect: Defect, day: Day) -> Bool {
+  defect.seen.all(seen => day <= seen)
+    and not item.checks.any(
+      check => day < check.date and defect.seen.all(seen => check.date < seen)
+    )
+}
+
+// Nobody is blamed for what could have happened on a day when the home wasn't theirs.
+pub proof fn blame_needs_every_possible_day(
+  item: Item,
+  defect: Defect,
+  tenancy: Tenancy,
+  day: Day,
+) {
+  claim if is_attributed(item, defect, tenancy) and could_have_appeared(item, defect, day) {
+    tenancy.covers(day)
+  }
+}
+
+// This holds even if one tenant moves in on the day that the other moves out.
+pub proof fn one_tenancy_at_most(item: Item, defect: Defect, first: Tenancy, second: Tenancy) {
+  claim if first.is_before(second) {
+    not (is_attributed(item, defect, first) and is_attributed(item, defect, second))
+  }
+}

@@ -1,0 +1,45 @@
+// A defect is one mark or fault, which is followed from visit to visit.
+import ./units { Day, Id, Price }
+
+// Fair wear is recorded and followed as damage is, but nobody is charged for it.
+pub table Kind | label: Str          | is_wear: Bool {
+  stain        | "Stain"             | false
+  burn         | "Burn"              | false
+  tear         | "Tear or hole"      | false
+  gouge        | "Dent or gouge"     | false
+  crack        | "Crack or chip"     | false
+  broken       | "Broken or missing" | false
+  scuffing     | "Light scuffing"    | true
+  fading       | "Fading"            | true
+  thinning     | "Thinning"          | true
+  ageing       | "Failing with age"  | true
+}
+
+// What it would take to put a defect right.
+pub type Remedy = unpriced | quoted(Price) | beyond_repair
+
+pub data Repair { date: Day, cost: Price }
+
+pub data Defect {
+  key id: Id,
+  kind: Kind,
+  description: Text,
+  // The days of the visits at which it was seen, in any order.
+  seen: List<Day>,
+  remedy: Remedy = :unpriced,
+  repair: Repair? = none,
+} where not seen.is_empty()
+
+pub fn Defect.first_seen(self) -> Day {
+  claim @seen.has(result) and every day in @seen { result <= day }
+
+  @seen.min() else panic("a defect has been seen at least once")
+}
+
+pub fn Defect.last_seen(self) -> Day {
+  @seen.max() else panic("a defect has been seen at least once")
+}
+
+pub fn Defect.is_repaired_by(self, day: Day) -> Bool {
+  @repair is some(repair) and repair.date <= day
+}

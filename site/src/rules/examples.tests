@@ -1,0 +1,22 @@
+// Short ways to write the records that the rules' tests need.
+import time
+import ./defect { Defect, Kind, Remedy }
+import ./item { Check, Item }
+import ./tenancy { Tenancy }
+import ./units { Day, Id, Price }
+
+pub fn day(text: Str) -> Day { time.Date.parse(text) else panic("that isn't a date") }
+
+pub fn let_to(tenant: Str, start: Str, end: Str? = none, id: Id = 1) -> Tenancy {
+  Tenancy { id, tenant, start: day(start), end: end.map(text => day(text)) }
+}
+
+pub fn mark(seen: [Str], remedy: Remedy = :unpriced, kind: Kind = :stain, id: Id = 1) -> Defect {
+  Defect { id, kind, description: "Mark {id}", seen: seen.map(text => day(text)), remedy }
+}
+
+// An item that was fitted on the first day of 2020, and graded good at each inspection.
+pub fn inspected(dates: [Str], defects: List<Defect> = [], cost: Price = 1000) -> Item {
+  checks = dates.map(text => Check { date: day(text), grade: :good })
+  Item { fitted: day("2020-01-01"), cost, checks, defects }
+}

@@ -1,0 +1,56 @@
+// Who had the home, and when.
+import ./units { Day, Id }
+
+// A tenancy includes its first and last days. One with no end is still running.
+pub data Tenancy { key id: Id, tenant: Text, start: Day, end: Day? = none }
+
+pub fn Tenancy.covers(self, day: Day) -> Bool {
+  @start <= day and (@end is none or @end is some(end) and day <= end)
+}
+
+// The next tenant may move in on the day that this one leaves.
+pub fn Tenancy.is_before(self, next: Tenancy) -> Bool { @end is some(end) and end <= next.start }
+
+fn Tenancy.has_length(self) -> Bool { @end is none or @end is some(end) and @start < end }
+
+pub type TenancyError = ends_too_soon | overlaps(tenant: Text)
+
+// A home's tenancies, oldest first. No two of them overlap.
+pub type Tenancies { pub readonly all: List<Tenancy> = [] }
+  claim every tenancy in @all { tenancy.has_length() }
+  claim every later in 0..@all.size {
+    every earlier in 0..later { @all[earlier].is_before(@all[later]) }
+  }
+
+pub fn Tenancies.new() -> Tenancies { Tenancies {} }
+
+pub fn Tenancies.add(edit self, tenancy: Tenancy) {
+  spec is_free = every other in old @all { other.is_before(tenancy) or tenancy.is_before(other) }
+  claim succeeds == (tenancy.has_length() and is_free)
+  claim if fails { identical(self, old self) } else { @all.has(tenancy) }
+
+  if not tenancy.has_length() { fail TenancyError.ends_too_soon }
+  for other in @all {
+    if not other.is_before(tenancy) and not tenancy.is_before(other) {
+      fail TenancyError.overlaps(other.tenant)
+    }
+  }
+
+  position = @all.find_where(other => tenancy.is_before(other)) else @all.size
+  @all.insert(position, tenancy)
+}
+
+pub fn Tenancies.remove(edit self, id: Id) {
+  position = @all.find_where(tenancy => tenancy.id == id) else return
+  @all.remove(position)
+}
+
+// Adds the tenancy, in place of any that has its id. If that's refused, nothing changes.
+pub fn Tenancies.save(edit self, tenancy: Tenancy) {
+  claim if fails { identical(self, old self) } else { @all.has(tenancy) }
+
+  var changed = self
+  changed.remove(tenancy.id)
+  changed.add(tenancy)
+  self = changed
+}
