@@ -1,0 +1,156 @@
+// What one tenancy might fairly be charged for one item.
+import ./bracket { Bracket, bracket_of, is_attributed }
+import ./defect { Defect }
+import ./item { Item }
+import ./policy { Rule, value_on }
+import ./tenancy { Tenancy }
+import ./units { Day, Money, Price }
+
+// Why a defect is or isn't this tenancy's to pay for. `gone` means that it was no longer there at
+// the tenancy's last inspection, and the landlord logged no repair, so the tenant put it right.
+pub type Verdict = damage | gone | fair_wear | already_there | cannot_place | came_later
+
+// `asked` is what it would take to put the defect right, or none if nobody has priced that yet.
+pub data Line { defect: Defect, bracket: Bracket, verdict: Verdict, asked: Price?, charge: Price }
+
+pub data Assessment {
+  valued_on: Day,
+  // The item's depreciated value.
+  value: Price,
+  // How much of that value went to earlier tenancies' charges, for damage that's still there.
+  written_off: Price,
+  // There's a line for each of the item's defects, in the same order.
+  lines: List<Line>,
+}
+
+pub fn Assessment.available(self) -> Money { @value - @written_off }
+
+pub fn Assessment.total(self) -> Money { @lines.sum(line => line.charge) }
+
+fn is_gone(item: Item, defect: Defect, tenancy: Tenancy) -> Bool {
+  was_last_seen = defect.last_seen()
+  defect.repair is none
+    and item.checks.any(check => was_last_seen < check.date and tenancy.covers(check.date))
+}
+
+pub fn verdict_on(item: Item, defect: Defect, tenancy: Tenancy) -> Verdict {
+  claim (result == :damage)
+    == (is_attributed(item, defect, tenancy)
+      and not defect.kind.is_wear
+      and not is_gone(item, defect, tenancy))
+
+  match bracket_of(item, defect).standing(tenancy) {
+    :before => :already_there
+    :after => :came_later
+    _ if defect.kind.is_wear => :fair_wear
+    :partly_within => :cannot_place
+    :within => if is_gone(item, defect, tenancy) { :gone } else { :damage }
+  }
+}
+
+// A repair's real cost takes the place of any quote.
+fn cost_of(defect: Defect, item: Item) -> Price? {
+  if defect.repair is some(repair) { return repair.cost }
+  match defect.remedy {
+    :unpriced => none
+    :quoted(price) => price
+    :beyond_repair => item.cost
+  }
+}
+
+// Charges each defect in turn, for as long as there's any value left to charge against.
+fn charge_lines(item: Item, tenancy: Tenancy, available: Price) -> List<Line> {
+  claim result.size == item.defects.size
+  claim result.sum(line => line.charge) <= available
+  claim every i, line in result {
+    line.defect == item.defects[i]
+      and line.verdict == verdict_on(item, item.defects[i], tenancy)
+      and line.charge <= owed(item, item.defects[i], tenancy)
+  }
+
+  // The tenancy is let off nothing else: it's charged for all its damage, up to that limit.
+  claim result.sum(line => line.charge)
+    == min(available, item.defects.sum(defect => owed(item, defect, tenancy)))
+
+  var lines = List<Line>(), left = available
+  for at, defect in item.defects {
+    invariant available - left
+      == min(available, item.defects[..at].sum(each => owed(item, each, tenancy)))
+
+    charge = min(owed(item, defect, tenancy), left)
+    left -= charge
+    lines.push(Line {
+      defect,
+      bracket: bracket_of(item, defect),
+      verdict: verdict_on(item, defect, tenancy),
+      asked: cost_of(defect, item),
+      charge,
+    })
+  }
+
+  lines
+}
+
+fn owed(item: Item, defect: Defect, tenancy: Tenancy) -> Price {
+  if verdict_on(item, defect, tenancy) == :damage { cost_of(defect, item) else 0 } else { 0 }
+}
+
+// An item is valued on move-out day, or when it was taken out if that was sooner. While a tenancy
+// has no end, it's valued today.
+pub fn valuation_day(item: Item, tenancy: Tenancy, today: Day) -> Day {
+  move_out = tenancy.end else today
+  if item.removed is some(removed) and removed < move_out { removed } else { move_out }
+}
+
+fn unrepaired_total(charged: [Line], day: Day) -> Money {
+  charged.sum(line => if line.defect.is_repaired_by(day) { 0 } else { line.charge })
+}
+
+// `charged` has the lines of this item's earlier tenancies.
+fn assess_after(
+  item: Item,
+  rule: Rule,
+  tenancy: Tenancy,
+  charged: [Line],
+  today: Day,
+) -> Assessment {
+  valued_on = valuation_day(item, tenancy, today)
+  value = value_on(item, rule, valued_on)
+  written_off = min(value, unrepaired_total(charged, valued_on))
+  lines = charge_lines(item, tenancy, value - written_off)
+  Assessment { valued_on, value, written_off, lines }
+}
+
+// The landlord can't be paid for the same value twice. So whatever the `earlier` tenancies were
+// charged for damage that's still there comes off what this one can be charged.
+pub fn assess(
+  item: Item,
+  rule: Rule,
+  earlier: [Tenancy],
+  tenancy: Tenancy,
+  today: Day,
+) -> Assessment {
+  claim result.value == value_on(item, rule, valuation_day(item, tenancy, today))
+  claim result.total() <= result.value - result.written_off
+  claim result.total()
+    == min(result.available(), item.defects.sum(defect => owed(item, defect, tenancy)))
+  claim result.lines.size == item.defects.size
+  claim every i, line in result.lines {
+    line.defect == item.defects[i]
+      and if line.charge > 0 {
+        is_attributed(item, item.defects[i], tenancy)
+          and not line.defect.kind.is_wear
+          and cost_of(line.defect, item) is some(cost)
+          and line.charge <= cost
+      }
+  }
+
+  var charged = List<Line>()
+  for previous in earlier {
+    charged.extend(
+      assess_after(item, rule, previous, charged, today).lines.filter(line => line.charge > 0)
+    )
+  }
+
+  assess_after(item, rule, tenancy, charged, today)
+}

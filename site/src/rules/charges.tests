@@ -1,0 +1,72 @@
+import ./defect { Repair }
+import ./examples { day, inspected, let_to, mark }
+
+// The item cost 1,000 in 2020 and lasts eight years, so it's worth 500 when Ann leaves.
+const rule = Rule { life: 8 }
+const ann = let_to("Ann", "2022-01-01", "2024-01-01", id: 1)
+const bo = let_to("Bo", "2024-01-01", "2025-01-01", id: 2)
+const today = day("2026-01-01")
+const visits: List<Str> = ["2022-01-01", "2023-01-01", "2024-01-01", "2025-01-01"]
+
+fn outcome(assessment: Assessment) -> List<(Verdict, Money)> {
+  assessment.lines.map(line => (line.verdict, line.charge))
+}
+
+fn for_ann(defects: List<Defect>) -> List<(Verdict, Money)> {
+  outcome(assess(inspected(visits, defects), rule, [], ann, today))
+}
+
+test "damage is charged at its quote, and wear isn't charged at all" {
+  expect for_ann([mark(["2024-01-01"], :quoted(80)), mark(["2024-01-01"], :quoted(80), :fading)])
+    == [(:damage, 80), (:fair_wear, 0)]
+}
+
+test "several defects share one item's remaining value" {
+  defects = [Price.units(30000), 300, 300].map(price => mark(["2024-01-01"], :quoted(price)))
+  expect for_ann(defects) == [(:damage, 300), (:damage, 200), (:damage, 0)]
+}
+
+test "an item that's beyond repair costs what it was still worth, and not a new one" {
+  expect for_ann([mark(["2024-01-01"], :beyond_repair)]) == [(:damage, 500)]
+}
+
+test "damage that nobody has priced isn't charged yet" {
+  expect for_ann([mark(["2024-01-01"])]) == [(:damage, 0)]
+}
+
+test "damage that has gone by move-out is only charged if the landlord paid for that" {
+  stain = mark(["2023-01-01"], :quoted(80))
+  cleaned = Defect { ..stain, repair: Repair { date: day("2023-02-01"), cost: 65 } }
+  expect for_ann([stain, cleaned]) == [(:gone, 0), (:damage, 65)]
+}
+
+test "damage isn't taken to have gone just because the item was skipped at move-out" {
+  item = inspected(["2022-01-01", "2023-01-01"], [mark(["2023-01-01"], :quoted(80))])
+  expect outcome(assess(item, rule, [], ann, today)) == [(:damage, 80)]
+}
+
+test "the next tenant isn't charged for the same defect, or for value that has been paid for" {
+  old_burn = mark(["2024-01-01", "2025-01-01"], :quoted(300))
+  item = inspected(visits, [old_burn, mark(["2025-01-01"], :beyond_repair)])
+  expect outcome(assess(item, rule, [], ann, today)) == [(:damage, 300), (:came_later, 0)]
+
+  // 1,095 of 2,922 days are left, which is 374.74, and Ann's 300 comes off that.
+  assessment = assess(item, rule, [ann], bo, today)
+  expect (assessment.value, assessment.written_off) == (374.74, 300)
+  expect outcome(assessment) == [(:already_there, 0), (:damage, 74.74)]
+}
+
+test "a repair gives the item back the value that was charged for" {
+  repair = Repair { date: day("2024-01-05"), cost: 300 }
+  mended = Defect { ..mark(["2024-01-01"]), repair }
+  item = inspected(visits, [mended, mark(["2025-01-01"], :beyond_repair)])
+  expect assess(item, rule, [ann], bo, today).total() == 374.74
+}
+
+test "an item is valued when it's taken out, or today if the tenancy is still running" {
+  item = inspected([])
+  removed = Item { ..item, removed: day("2023-03-01") }
+  expect valuation_day(removed, ann, today) == day("2023-03-01")
+  expect valuation_day(item, ann, today) == day("2024-01-01")
+  expect valuation_day(item, let_to("Cy", "2025-02-01"), today) == today
+}
