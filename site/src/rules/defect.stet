@@ -43,3 +43,10 @@ pub fn Defect.last_seen(self) -> Day {
 pub fn Defect.is_repaired_by(self, day: Day) -> Bool {
   @repair is some(repair) and repair.date <= day
 }
+
+// Returns none if that was its only sighting.
+pub fn Defect.without_sighting(self, day: Day) -> Defect? {
+  seen = @seen.filter(other => other != day)
+  if seen.is_empty() { return none }
+  Defect { ..self, seen }
+}

@@ -1,6 +1,6 @@
 // An item is one physical thing, such as a particular carpet, and all that was noted about it.
 import ./defect { Defect }
-import ./units { Day, Price }
+import ./units { Day, Id, Price }
 
 // `points` is how many grades an item can still lose before it's worn out.
 pub table Grade | label: Str | points: Int {
@@ -39,4 +39,66 @@ pub fn Item.last_check_before(self, day: Day) -> Check? {
   }
 
   @checks.filter(check => check.date < day).max_by(check => check.date)
+}
+
+pub fn Item.last_check(self) -> Check? { @checks.max_by(check => check.date) }
+
+pub fn Item.is_in_place_on(self, day: Day) -> Bool {
+  @fitted <= day and (@removed is none or @removed is some(removed) and day <= removed)
+}
+
+// A defect is open from its first sighting until it's repaired, or an inspection no longer finds
+// it.
+pub fn Item.is_open_on(self, defect: Defect, day: Day) -> Bool {
+  latest = @checks.filter(check => check.date <= day).max_by(check => check.date)
+  latest is some(check) and defect.seen.has(check.date) and not defect.is_repaired_by(day)
+}
+
+// Grades the item at a visit. Its open defects are taken to be still there, until the clerk says
+// that they aren't.
+pub fn Item.inspect(edit self, day: Day, grade: Grade) {
+  if @checks.find_where(check => check.date == day) is some(position) {
+    @checks[position].grade = grade
+    return
+  }
+
+  for i in 0..@defects.size {
+    if @is_open_on(@defects[i], day) { @defects[i].seen.push(day) }
+  }
+
+  @checks.push(Check { date: day, grade })
+}
+
+// The defects that would go from the log if the inspection on this day did.
+pub fn Item.seen_only_on(self, day: Day) -> List<Defect> {
+  @defects.filter(defect => defect.seen.all(seen => seen == day))
+}
+
+pub fn Item.forget_inspection(edit self, day: Day) {
+  claim not @was_inspected(day)
+
+  @checks.retain(check => check.date != day)
+  @defects = @defects.filter_map(defect => defect.without_sighting(day))
+}
+
+pub fn Item.move_inspection(edit self, from: Day, to: Day) {
+  for edit check in @checks {
+    if check.date == from { check.date = to }
+  }
+
+  for edit defect in @defects {
+    defect.seen = defect.seen.map(day => if day == from { to } else { day })
+  }
+}
+
+// A defect's only sighting can't be taken back. It has to be deleted instead.
+pub fn Item.set_seen(edit self, defect_id: Id, day: Day, is_seen: Bool) {
+  for edit defect in @defects {
+    if defect.id != defect_id or defect.seen.has(day) == is_seen { continue }
+    if is_seen {
+      defect.seen.push(day)
+    } else if defect.without_sighting(day) is some(rest) {
+      defect = rest
+    }
+  }
 }
