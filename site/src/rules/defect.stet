@@ -50,3 +50,8 @@ pub fn Defect.without_sighting(self, day: Day) -> Defect? {
   if seen.is_empty() { return none }
   Defect { ..self, seen }
 }
+
+// A repair may follow a visit on the same day.
+pub fn Defect.could_be_seen_on(self, day: Day) -> Bool {
+  @repair is none or @repair is some(repair) and day <= repair.date
+}

@@ -1,6 +1,8 @@
 // Short ways to write the records that the rules' tests need.
 import time
 import ./defect { Defect, Kind, Remedy }
+import ./fitting { Fitting }
+import ./home { Home, Visit }
 import ./item { Check, Item }
 import ./tenancy { Tenancy }
 import ./units { Day, Id, Price }
@@ -19,4 +21,12 @@ pub fn mark(seen: [Str], remedy: Remedy = :unpriced, kind: Kind = :stain, id: Id
 pub fn inspected(dates: [Str], defects: List<Defect> = [], cost: Price = 1000) -> Item {
   checks = dates.map(text => Check { date: day(text), grade: :good })
   Item { fitted: day("2020-01-01"), cost, checks, defects }
+}
+
+pub fn carpet(item: Item, room: Str = "Hall", id: Id = 1) -> Fitting {
+  Fitting { id, room, name: "Carpet", category: :carpet, items: [item] }
+}
+
+pub fn home_with(visits: [Str], fittings: List<Fitting>) -> Home {
+  Home { id: 1, name: "Flat 1", visits: visits.map(text => Visit { date: day(text) }), fittings }
 }

@@ -98,8 +98,6 @@ pub fn Fitting.check_history(self) {
 fn check_sightings(item: Item, defect: Defect) {
   for day in defect.seen {
     if not item.was_inspected(day) { fail Contradiction.seen_without_inspection(day) }
-    if defect.repair is some(repair) and repair.date < day {
-      fail Contradiction.seen_after_repair(day)
-    }
+    if not defect.could_be_seen_on(day) { fail Contradiction.seen_after_repair(day) }
   }
 }

@@ -1,9 +1,5 @@
 import ./defect { Repair }
-import ./examples { day, inspected, mark }
-
-fn carpet(item: Item) -> Fitting {
-  Fitting { id: 1, room: "Hall", name: "Carpet", category: :carpet, items: [item] }
-}
+import ./examples { carpet, day, inspected, mark }
 
 test "a replacement that's logged late takes the later inspections, and can be taken back" {
   defects = [mark(["2021-01-01"], id: 1), mark(["2022-01-01"], id: 2)]

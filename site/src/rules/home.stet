@@ -1,0 +1,142 @@
+// One property: its inventory, its visits and its tenancies.
+import unicode
+import ./defect { Defect }
+import ./fitting { Fitting }
+import ./item { Item }
+import ./tenancy { Tenancies }
+import ./units { Day, Id }
+
+// A home has one visit a day at most, so its date tells it from the others.
+pub data Visit { key date: Day, clerk: Text = "", note: Text = "" }
+
+pub data Home {
+  key id: Id,
+  name: Text,
+  is_example: Bool = false,
+  tenancies: Tenancies = Tenancies(),
+  // The oldest comes first.
+  visits: List<Visit> = [],
+  fittings: List<Fitting> = [],
+}
+
+// `gone` means that what was to be changed has been deleted, perhaps in another tab.
+pub type HomeError = gone | day_has_visit | name_taken | defect_logged_already
+
+pub data Room { key name: Text, fittings: List<Fitting> }
+
+fn is_same_name(a: Str, b: Str) -> Bool { unicode.name_key(a) == unicode.name_key(b) }
+
+// Rooms come in the order that they were first used, which is the order of a walk round the home.
+pub fn Home.rooms(self) -> List<Room> {
+  var rooms = Map<Text, List<Fitting>>()
+  for fitting in @fittings { rooms.get_or_insert(fitting.room, []).push(fitting) }
+  rooms.map((name, fittings) => Room { name, fittings })
+}
+
+pub fn Home.fitting(self, id: Id) -> read Fitting? { @fittings.first_where(it => it.id == id) }
+
+pub fn Home.visit_on(self, day: Day) -> read Visit? { @visits.first_where(it => it.date == day) }
+
+// A room is spelled as it was the first time, so that "hall" doesn't start a second Hall.
+pub fn Home.save_fitting(edit self, take fitting: Fitting) {
+  for other in @fittings {
+    if other.id == fitting.id or not is_same_name(other.room, fitting.room) { continue }
+    if is_same_name(other.name, fitting.name) { fail HomeError.name_taken }
+    fitting.room = other.room
+  }
+
+  fitting.check_history()
+  match @fittings.find_where(other => other.id == fitting.id) {
+    some(position) => @fittings[position] = fitting
+    none => @fittings.push(fitting)
+  }
+}
+
+// A change that would make the fitting's history contradict itself is refused whole.
+pub fn Home.change_fitting<E>(edit self, id: Id, change: fn(edit Fitting) fails E) {
+  var fitting = copy (@fitting(id) else fail HomeError.gone)
+  change(edit fitting)
+  @save_fitting(fitting)
+}
+
+// Changes the item that a visit saw, or would have seen, in a fitting's place.
+pub fn Home.change_item<E>(edit self, id: Id, day: Day, change: fn(edit Item) fails E) {
+  if @visit_on(day) is none { fail HomeError.gone }
+  @change_fitting(id, fitting => {
+    position = fitting.position_on(day) else fail HomeError.gone
+    change(edit fitting.items[position])
+  })
+}
+
+// Logging a known defect afresh would give it a second window, and perhaps a second charge.
+pub fn Home.add_defect(edit self, id: Id, defect: Defect) {
+  day = defect.first_seen()
+  @change_item(id, day, item => {
+    for known in item.defects {
+      if is_same_name(known.description, defect.description) and known.could_be_seen_on(day) {
+        fail HomeError.defect_logged_already
+      }
+    }
+
+    item.defects.push(defect)
+  })
+}
+
+pub fn Home.change_defect(edit self, id: Id, defect_id: Id, change: fn(edit Defect)) {
+  @change_fitting(id, fitting => {
+    edit item = fitting.items[fitting.position_with(defect_id) else fail HomeError.gone]
+    for edit defect in item.defects {
+      if defect.id == defect_id { change(edit defect) }
+    }
+  })
+}
+
+pub fn Home.remove_defect(edit self, id: Id, defect_id: Id) {
+  @change_fitting(id, fitting => {
+    for edit item in fitting.items { item.defects.retain(defect => defect.id != defect_id) }
+  })
+}
+
+// A new visit has inspected nothing yet.
+pub fn Home.add_visit(edit self, visit: Visit) {
+  claim identical(@fittings, old @fittings)
+
+  if @visit_on(visit.date) is not none { fail HomeError.day_has_visit }
+  @visits.push(visit)
+  @visits.sort_by(it => it.date)
+}
+
+// If the visit's date is corrected, all that it found moves with it.
+pub fn Home.correct_visit(edit self, day: Day, visit: Visit) {
+  if @visit_on(day) is none { fail HomeError.gone }
+  var changed = copy self
+  changed.visits.retain(it => it.date != day)
+  changed.add_visit(visit)
+  for edit fitting in changed.fittings {
+    for edit item in fitting.items { item.move_inspection(day, visit.date) }
+    fitting.check_history()
+  }
+
+  self = changed
+}
+
+pub fn Home.remove_visit(edit self, day: Day) {
+  @visits.retain(visit => visit.date != day)
+  for edit fitting in @fittings {
+    for edit item in fitting.items { item.forget_inspection(day) }
+  }
+}
+
+pub data Tally { in_place: Int = 0, inspected: Int = 0, first_sightings: Int = 0 }
+
+pub fn Home.tally(self, day: Day) -> Tally {
+  var tally = Tally {}
+  for fitting in @fittings {
+    item = fitting.item_on(day) else continue
+    tally.in_place += 1
+    if item.was_inspected(day) { tally.inspected += 1 }
+    tally.first_sightings += item.defects.count(defect => defect.first_seen() == day)
+  }
+
+  tally
+}
