@@ -131,9 +131,11 @@ pub fn assess(
   today: Day,
 ) -> Assessment {
   claim result.value == value_on(item, rule, valuation_day(item, tenancy, today))
-  claim result.total() <= result.value - result.written_off
-  claim result.total()
-    == min(result.available(), item.defects.sum(defect => owed(item, defect, tenancy)))
+  claim result.lines.sum(line => line.charge) <= result.value - result.written_off
+  claim result.lines.sum(line => line.charge) == min(
+    result.value - result.written_off,
+    item.defects.sum(defect => owed(item, defect, tenancy)),
+  )
   claim result.lines.size == item.defects.size
   claim every i, line in result.lines {
     line.defect == item.defects[i]
