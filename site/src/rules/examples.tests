@@ -3,7 +3,7 @@ import time
 import ./defect { Defect, Kind, Remedy }
 import ./fitting { Fitting }
 import ./home { Home, Visit }
-import ./item { Check, Item }
+import ./item { Check, Grade, Item }
 import ./tenancy { Tenancy }
 import ./units { Day, Id, Price }
 
@@ -29,4 +29,9 @@ pub fn carpet(item: Item, room: Str = "Hall", id: Id = 1) -> Fitting {
 
 pub fn home_with(visits: [Str], fittings: List<Fitting>) -> Home {
   Home { id: 1, name: "Flat 1", visits: visits.map(text => Visit { date: day(text) }), fittings }
+}
+
+pub fn graded(grades: [(Str, Grade)], defects: List<Defect> = [], cost: Price = 1000) -> Item {
+  checks = grades.map(((text, grade)) => Check { date: day(text), grade })
+  Item { ..inspected([], defects, cost), checks }
 }
