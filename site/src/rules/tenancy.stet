@@ -1,4 +1,5 @@
 // Who had the home, and when.
+import json { Json }
 import ./units { Day, Id }
 
 // A tenancy includes its first and last days. One with no end is still running.
@@ -21,6 +22,9 @@ pub type Tenancies { pub readonly all: List<Tenancy> = [] }
   claim every later in 0..@all.size {
     every earlier in 0..later { @all[earlier].is_before(@all[later]) }
   }
+
+// The claims are checked as a saved list is read.
+pub Tenancies is Json
 
 pub fn Tenancies.new() -> Tenancies { Tenancies {} }
 

@@ -1,0 +1,31 @@
+// All that the page saves: the agency's rules, and every home that it looks after.
+import json { Json }
+import ./home { Home, HomeError }
+import ./policy { Policy }
+import ./units { Id }
+import ./wear { Wear, learn }
+
+pub table Currency | code: Str | label: Str {
+  gbp              | "GBP"     | "Pounds"
+  eur              | "EUR"     | "Euros"
+  usd              | "USD"     | "US dollars"
+  cad              | "CAD"     | "Canadian dollars"
+  aud              | "AUD"     | "Australian dollars"
+  nzd              | "NZD"     | "New Zealand dollars"
+}
+
+// `homes` has no default, so that some other JSON file isn't taken for an empty logbook.
+pub data Logbook { homes: List<Home>, policy: Policy = Policy {}, currency: Currency = :gbp }
+pub Logbook is Json { is_saved = true }
+
+pub fn Logbook.home(self, id: Id) -> read Home? { @homes.first_where(home => home.id == id) }
+
+pub fn Logbook.change_home<E>(edit self, id: Id, change: fn(edit Home) fails E) {
+  position = @homes.find_where(home => home.id == id) else fail HomeError.gone
+  change(edit @homes[position])
+}
+
+// A home learns from all the agency's others, but the made-up example teaches a real one nothing.
+pub fn Logbook.wear_for(self, home: Home) -> Wear {
+  learn(@homes.filter(other => other.is_example == home.is_example), @policy)
+}
