@@ -49,13 +49,23 @@ pub fn is_attributed(item: Item, defect: Defect, tenancy: Tenancy) -> Bool {
   bracket_of(item, defect).standing(tenancy) == :within
 }
 
-pub fn attributed_tenancy(item: Item, defect: Defect, tenancies: Tenancies) -> Tenancy? {
-  claim if result is some(tenancy) { is_attributed(item, defect, tenancy) }
-  claim if result is none {
-    every tenancy in tenancies.all { not is_attributed(item, defect, tenancy) }
+// Where a window lies among all of a home's tenancies.
+pub type Origin = tenancy(Tenancy) | never_seen_clear | while_empty | straddles(List<Tenancy>)
+
+pub fn origin_of(item: Item, defect: Defect, tenancies: Tenancies) -> Origin {
+  claim match result {
+    :tenancy(tenancy) => is_attributed(item, defect, tenancy)
+    else => every tenancy in tenancies.all { not is_attributed(item, defect, tenancy) }
   }
 
-  tenancies.all.first_where(tenancy => is_attributed(item, defect, tenancy))
+  if tenancies.all.first_where(it => is_attributed(item, defect, it)) is some(tenancy) {
+    return :tenancy(tenancy)
+  }
+
+  bracket = bracket_of(item, defect)
+  if bracket.last_clear is none { return :never_seen_clear }
+  touched = tenancies.all.filter(tenancy => bracket.standing(tenancy) == :partly_within)
+  if touched.is_empty() { :while_empty } else { :straddles(touched) }
 }
 
 // A defect could have appeared on any day up to its first sighting, unless the item was inspected

@@ -43,6 +43,6 @@ test "what's found on a changeover day belongs to the tenant who is leaving" {
   tenancies.add(let_to("Bo", "2022-01-01", id: 2))
   tenancies.add(let_to("Ann", "2021-01-01", "2022-01-01"))
   item = inspected(["2021-01-01", "2022-01-01", "2022-06-01"])
-  expect attributed_tenancy(item, mark(["2022-01-01"]), tenancies)?.tenant == "Ann"
-  expect attributed_tenancy(item, mark(["2022-06-01"]), tenancies)?.tenant == "Bo"
+  expect origin_of(item, mark(["2022-01-01"]), tenancies) == :tenancy(tenancies.all[0])
+  expect origin_of(item, mark(["2022-06-01"]), tenancies) == :tenancy(tenancies.all[1])
 }

@@ -1,5 +1,5 @@
 // An item is one physical thing, such as a particular carpet, and all that was noted about it.
-import ./defect { Defect }
+import ./defect { Defect, Repair }
 import ./units { Day, Id, Price }
 
 // `points` is how many grades an item can still lose before it's worn out.
@@ -52,6 +52,16 @@ pub fn Item.is_in_place_on(self, day: Day) -> Bool {
 pub fn Item.is_open_on(self, defect: Defect, day: Day) -> Bool {
   latest = @checks.filter(check => check.date <= day).max_by(check => check.date)
   latest is some(check) and defect.seen.has(check.date) and not defect.is_repaired_by(day)
+}
+
+// How a defect's story ended. One that has `vanished` was missing at an inspection, with no repair.
+pub type Fate = open | repaired(Repair) | vanished(Day) | removed(Day)
+
+pub fn Item.fate_of(self, defect: Defect) -> Fate {
+  if defect.repair is some(repair) { return :repaired(repair) }
+  later = @checks.map(check => check.date).filter(day => defect.last_seen() < day)
+  if later.min() is some(day) { return :vanished(day) }
+  if @removed is some(day) { :removed(day) } else { :open }
 }
 
 // Grades the item at a visit. Its open defects are taken to be still there, until the clerk says

@@ -1,0 +1,28 @@
+// A home's first screen.
+import ../frame { Frame, NotFound }
+import ../rules/home { Home }
+import ../rules/units { Id }
+import ../state
+import ./chart { Chart, Legend }
+
+view TimelineScreen(home_id: Id) at "/homes/{home_id}" in Frame {
+  if state.book.home(home_id) is some(home) {
+    <Timeline home={home}/>
+  } else {
+    <NotFound what="home"/>
+  }
+}
+
+pub view Timeline(home: Home) {
+  <title>"{home.name} · Rental Condition History"</title>
+  <header>
+    <hgroup>
+      <h1>{home.name}</h1>
+      <p>"Each bar runs from the last inspection without a defect to the first one with it."</p>
+    </hgroup>
+  </header>
+  <div class="stack">
+    <Legend/>
+    <Chart home={home}/>
+  </div>
+}

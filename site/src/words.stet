@@ -1,0 +1,46 @@
+// How the page words its figures and its findings.
+import locale
+import time
+import ./rules/bracket { Bracket, Origin }
+import ./rules/defect { Defect }
+import ./rules/home { Home }
+import ./rules/tenancy { Tenancy }
+import ./rules/units { Day }
+
+pub fn date(day: time.Date) -> Text { locale.date(day) }
+
+pub fn period(tenancy: Tenancy) -> Text {
+  if tenancy.end is some(end) {
+    "{date(tenancy.start)} to {date(end)}"
+  } else {
+    "From {date(tenancy.start)}"
+  }
+}
+
+// A visit is named by where it falls among the tenancies, so the name can't disagree with them.
+pub fn visit_name(home: Home, day: Day) -> Text {
+  match home.tenancies.all.filter(tenancy => tenancy.covers(day)) {
+    [] => "While empty"
+    [tenancy] if tenancy.start == day => "Move-in, {tenancy.tenant}"
+    [tenancy] if tenancy.end == day => "Move-out, {tenancy.tenant}"
+    [tenancy] => "Mid-tenancy, {tenancy.tenant}"
+    [leaving, arriving, ..] => "Changeover, {leaving.tenant} to {arriving.tenant}"
+  }
+}
+
+pub fn window(bracket: Bracket) -> Text {
+  match bracket.last_clear {
+    some(clear) => "Appeared between {date(clear)} and {date(bracket.first_seen)}"
+    none => "Appeared on or before {date(bracket.first_seen)}"
+  }
+}
+
+pub fn origin_label(origin: Origin, defect: Defect) -> Text {
+  match origin {
+    _ if defect.kind.is_wear => "Fair wear"
+    :tenancy(tenancy) => tenancy.tenant
+    :never_seen_clear => "Never seen clear"
+    :while_empty => "While empty"
+    :straddles(_) => "Can't be placed"
+  }
+}
