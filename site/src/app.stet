@@ -1,11 +1,12 @@
 // Rental Condition History. The rules are in rules/, and each other folder has a screen or two.
 import calls { CallError }
 import ./frame { Frame, NotFound }
+import ./homes/menu { Welcome }
 import ./state
 import ./timeline/screen { Timeline }
 
 view Start() at "/" in Frame {
-  if state.open_home is some(home) { <Timeline home={home}/> }
+  if state.open_home is some(home) { <Timeline home={home}/> } else { <Welcome/> }
 }
 
 view Unknown(_error: CallError) at else in Frame { <NotFound what="page"/> }

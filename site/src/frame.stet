@@ -1,26 +1,49 @@
 // The bar and the menu that go round every screen.
 import icons { Icon }
 import router
+import widgets/dialog
+import widgets/toasts
 import widgets/tooltips
+import ./homes/menu { HomeMenu }
 import ./state
 
 pub view Frame(children: view()) {
-  live section = router.segments().get(2) else ""
-
   <div class="shell">
     <header>
-      <a class="brand" href="/"><Icon name={icons.key_round}/>"Condition History"</a>
+      <a class="brand" href="/">
+        <Icon name={icons.key_round}/><span class="wide-only">"Condition History"</span>
+      </a>
+      <HomeMenu/>
       <nav>
         if state.open_home is some(home) {
-          <a href="/homes/{home.id}" aria-current={if @section == "" { "page" }}>
+          <Section name="" href="/homes/{home.id}">
             <Icon name={icons.chart_gantt}/>"Timeline"
-          </a>
+          </Section>
         }
       </nav>
+      <button class="ghost" disabled={not state.can_undo} on.click={state.undo_last_change()}>
+        <Icon name={icons.undo_2}/>"Undo"
+      </button>
     </header>
     <main class="flow">children()</main>
+    <dialog.ConfirmDialog/>
+    <toasts.ToastList/>
     <tooltips.Tooltips/>
   </div>
+}
+
+// `name` is the part of the address that follows the home's id, or the first part if there's no
+// home.
+view Section(name: Str, href: Href, children: view()) {
+  live current = match router.segments() {
+    ["homes", _, section, ..] => section
+    ["homes", ..] | [] => ""
+    [section, ..] => section
+  }
+
+  <a href={href} aria-current={if @current == name { "page" }}>
+    children()
+  </a>
 }
 
 pub view NotFound(what: Str) {

@@ -1,17 +1,25 @@
 // The logbook that's saved in the browser. Other files can read it, and change it only through
 // here.
+import calls
 import locale
 import router
 import storage
+import extra/undo
+import widgets/toasts
+import ./refusals
 import ./rules/example_home { example_home }
-import ./rules/home { Home }
+import ./rules/fitting { Contradiction }
+import ./rules/home { Home, HomeError }
 import ./rules/logbook { Logbook }
+import ./rules/tenancy { TenancyError }
 import ./rules/units { Day, Id }
 
 pub var today = read_date()
 
 var first_book = Logbook { homes: [example_home(read_date())] }
-live store = storage.slot("logbook", @first_book, area: :unsent)
+
+live store =
+  storage.slot("logbook", @first_book, area: :unsent, on.outside_change: @history.clear())
 
 pub live book = @store.value
 
@@ -21,6 +29,56 @@ live addressed_home_id = router.segments().get(1)?.to_int()
 
 pub live open_home: Home? =
   @book.home(@addressed_home_id else @last_home_id else 0) else @book.homes.first()
+
+// `made_by` names the change that led to this version, so that Undo can say what it takes back.
+data Version { book: Logbook, made_by: Text }
+
+var history = undo.History<Version>.new(max_steps: 100)
+var last_change = ""
+
+pub live can_undo = @history.can_undo()
+
+// Makes one change to the newest saved logbook. A change that the rules refuse leaves it as it was,
+// and fails with a sentence that the form, or else the page, shows.
+pub fn change(
+  name: Str,
+  make_change: fn(edit Logbook) fails HomeError | Contradiction | TenancyError,
+) {
+  @store.read_again()
+  var changed = copy @store.value
+  make_change(edit changed) catch refusal {
+    fail calls.invalid(match refusal {
+      HomeError(error) => refusals.of_home(error)
+      Contradiction(error) => refusals.of_history(error)
+      TenancyError(error) => refusals.of_tenancy(error)
+    })
+  }
+
+  if changed == @store.value { return }
+  @history.record(Version { book: @store.value, made_by: @last_change })
+  @last_change = name
+  @store.set(changed)
+}
+
+pub fn change_home(
+  id: Id,
+  name: Str,
+  make_change: fn(edit Home) fails HomeError | Contradiction | TenancyError,
+) {
+  change(name, book => book.change_home(id, home => make_change(edit home)))
+}
+
+pub fn undo_last_change() {
+  @store.read_again()
+  var version = Version { book: @store.value, made_by: @last_change }
+  if not @history.undo(edit version) { return }
+  toasts.show("Undone: {@last_change}")
+  @last_change = version.made_by
+  @store.set(version.book)
+}
+
+// Ids are random, so that two tabs can't choose the same one.
+pub fn new_id() -> Id { 1000 + Random.below(1 << 40) }
 
 task remember_home {
   restart on @addressed_home_id

@@ -1,5 +1,6 @@
 // A home's first screen.
 import ../frame { Frame, NotFound }
+import ../homes/menu { ExampleNotice }
 import ../rules/home { Home }
 import ../rules/units { Id }
 import ../state
@@ -15,6 +16,7 @@ view TimelineScreen(home_id: Id) at "/homes/{home_id}" in Frame {
 
 pub view Timeline(home: Home) {
   <title>"{home.name} · Rental Condition History"</title>
+  if home.is_example { <ExampleNotice/> }
   <header>
     <hgroup>
       <h1>{home.name}</h1>

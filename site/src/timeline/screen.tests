@@ -2,8 +2,6 @@ import test_tabs { BrowserTab, css, open_tab }
 
 with test_tabs
 
-// A test's clock says March 1, 2027, so the example's last tenant left on February 28.
-
 fn label_of(tab: BrowserTab, selector: Str) -> Text? { tab.attribute(css(selector), "aria-label") }
 
 test "each of the example's defects is attributed, or says why it isn't" {

@@ -1,0 +1,24 @@
+// What the page tests do again and again. Their clock says March 1, 2027, so the example's last
+// tenant left on February 28.
+import test_tabs { BrowserTab, css, open_tab, role }
+
+pub fn fill(tab: BrowserTab, fields: [(Str, Str)], button: Str) {
+  for (label, text) in fields { tab.type(label, text) }
+  tab.click(button)
+}
+
+pub fn complaints(tab: BrowserTab) -> List<Text> { tab.texts(css(".form-error, .field-error")) }
+
+pub fn confirm(tab: BrowserTab) { tab.click(css("dialog.confirm .danger")) }
+
+pub fn choose_from_homes(tab: BrowserTab, choice: Str) {
+  tab.click("Homes")
+  tab.click(role(:menuitem, choice))
+}
+
+pub fn open_new_home() -> BrowserTab {
+  tab = open_tab("/")
+  tab.click("Add your own home")
+  fill(tab, [("Name or address", "2 Mill Lane")], "Save home")
+  tab
+}
