@@ -22,3 +22,18 @@ pub fn open_new_home() -> BrowserTab {
   fill(tab, [("Name or address", "2 Mill Lane")], "Save home")
   tab
 }
+
+// Fills in the form for a new fitting, which has to be open.
+pub fn add_carpet(tab: BrowserTab, room: Str, fitted: Str = "2020-01-01", cost: Str = "1000") {
+  tab.type("Room", room)
+  fill(
+    tab,
+    [
+      ("Fitting", "Carpet"),
+      ("Category", "Carpets"),
+      ("Fitted on", fitted),
+      ("Cost when new (GBP)", cost),
+    ],
+    "Add fitting",
+  )
+}

@@ -2,6 +2,7 @@
 .home-menu span { overflow: hidden; text-overflow: ellipsis; white-space: nowrap }
 
 .example-notice {
+  max-width: none;
   padding: 0.55rem 1rem;
   border-radius: var(--radius);
   background: var(--selected);

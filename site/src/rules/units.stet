@@ -1,7 +1,7 @@
 // The plain quantities that the rest of the rules are written in.
 import time
 
-// The range keeps out a year that was only half typed, such as 0027.
+// The range keeps out a mistyped year, such as 1027.
 pub type Day = time.Date where 1900 <= it.year <= 2199, "Enter a date from 1900 to 2199."
 
 pub type Money = Decimal(2)

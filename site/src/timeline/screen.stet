@@ -1,4 +1,6 @@
 // A home's first screen.
+import icons { Icon }
+import ../fittings/inventory_forms { AddFittingDialog }
 import ../frame { Frame, NotFound }
 import ../homes/menu { ExampleNotice }
 import ../rules/home { Home }
@@ -15,6 +17,8 @@ view TimelineScreen(home_id: Id) at "/homes/{home_id}" in Frame {
 }
 
 pub view Timeline(home: Home) {
+  var is_adding = false
+
   <title>"{home.name} · Rental Condition History"</title>
   if home.is_example { <ExampleNotice/> }
   <header>
@@ -22,9 +26,15 @@ pub view Timeline(home: Home) {
       <h1>{home.name}</h1>
       <p>"Each bar runs from the last inspection without a defect to the first one with it."</p>
     </hgroup>
+    <button on.click={@is_adding = true}><Icon name={icons.plus}/>"Add fittings"</button>
   </header>
-  <div class="stack">
-    <Legend/>
-    <Chart home={home}/>
-  </div>
+  if not home.fittings.is_empty() {
+    <div class="stack">
+      <Legend/>
+      <Chart home={home}/>
+    </div>
+  }
+  if @is_adding {
+    <AddFittingDialog home={home} on.close={@is_adding = false}/>
+  }
 }
