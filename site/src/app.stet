@@ -4,6 +4,8 @@ import ./frame { Frame, NotFound }
 import ./homes/menu { Welcome }
 import ./state
 import ./timeline/screen { Timeline }
+import ./visits/list
+import ./visits/walkthrough
 
 view Start() at "/" in Frame {
   if state.open_home is some(home) { <Timeline home={home}/> } else { <Welcome/> }

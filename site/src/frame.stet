@@ -19,6 +19,9 @@ pub view Frame(children: view()) {
           <Section name="" href="/homes/{home.id}">
             <Icon name={icons.chart_gantt}/>"Timeline"
           </Section>
+          <Section name="visits" href="/homes/{home.id}/visits">
+            <Icon name={icons.clipboard_check}/>"Visits"
+          </Section>
         }
       </nav>
       <button class="ghost" disabled={not state.can_undo} on.click={state.undo_last_change()}>

@@ -37,3 +37,18 @@ pub fn add_carpet(tab: BrowserTab, room: Str, fitted: Str = "2020-01-01", cost: 
     "Add fitting",
   )
 }
+
+pub fn start_visit(tab: BrowserTab, date: Str) {
+  tab.click(role(:link, "Visits"))
+  tab.click("Log a visit")
+  fill(tab, [("Day of the visit", date)], "Start the visit")
+}
+
+// `fitting` is a title, such as "Hall · Carpet".
+pub fn grade(tab: BrowserTab, fitting: Str, label: Str) {
+  tab.click(css("[data-fitting='{fitting}'] button", text: label))
+}
+
+pub fn rows(tab: BrowserTab, table: Str) -> List<Text> {
+  tab.texts(css("table[aria-label='{table}'] tbody tr:has(td + td)"))
+}

@@ -60,14 +60,15 @@ view VisitDates(home: Home, axis: Axis) {
     <span class="name muted">"Visits"</span>
     <div class="lane">
       for visit in home.visits {
-        <span
+        <a
           class="point"
+          href="/homes/{home.id}/visits/{visit.date}"
           style.left="{axis.percent(visit.date).round_to(2)}%"
           data-tip="{words.date(visit.date)} · {words.visit_name(home, visit.date)}"
         >
           {locale.date(visit.date, :short_month)}
           <small>"{visit.date.year}"</small>
-        </span>
+        </a>
       }
     </div>
     <span class="outcome muted">"Attributed to"</span>

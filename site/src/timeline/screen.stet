@@ -6,6 +6,7 @@ import ../homes/menu { ExampleNotice }
 import ../rules/home { Home }
 import ../rules/units { Id }
 import ../state
+import ../visits/visit_form { LogVisitButton }
 import ./chart { Chart, Legend }
 
 view TimelineScreen(home_id: Id) at "/homes/{home_id}" in Frame {
@@ -27,6 +28,7 @@ pub view Timeline(home: Home) {
       <p>"Each bar runs from the last inspection without a defect to the first one with it."</p>
     </hgroup>
     <button on.click={@is_adding = true}><Icon name={icons.plus}/>"Add fittings"</button>
+    <LogVisitButton home={home}/>
   </header>
   if not home.fittings.is_empty() {
     <div class="stack">

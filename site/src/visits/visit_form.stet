@@ -1,0 +1,56 @@
+// The form that starts a visit, or corrects one.
+import icons { Icon }
+import router
+import unicode
+import ../forms { FormButtons, FormDialog, refuse_future }
+import ../rules/home { Home, Visit }
+import ../rules/units { Day }
+import ../state
+
+pub view LogVisitButton(home: Home) {
+  var is_open = false
+
+  <button class="primary" on.click={@is_open = true}>
+    <Icon name={icons.clipboard_check}/>"Log a visit"
+  </button>
+  if @is_open {
+    <VisitDialog home={home} existing={none} on.close={@is_open = false}/>
+  }
+}
+
+pub view VisitDialog(home: Home, existing: Visit?, on.close) {
+  live initial = existing else Visit { date: state.today, clerk: home.visits.last()?.clerk else "" }
+
+  fn save(date: Day, clerk: Text, note: Text) {
+    refuse_future(date, "date")
+    visit = Visit { date, clerk: unicode.trim(clerk), note: unicode.trim(note) }
+    address: Href = "/homes/{home.id}/visits/{date}"
+    if existing is some(original) {
+      state.change_home(home.id, "edited a visit", it => it.correct_visit(original.date, visit))
+      router.replace(address)
+    } else {
+      state.change_home(home.id, "started a visit", it => it.add_visit(visit))
+      router.push(address)
+    }
+
+    on.close()
+  }
+
+  <FormDialog
+    title={if existing is none { "Log a visit" } else { "Edit this visit" }}
+    on.close={on.close()}
+  >
+    <form on.submit={save(form)}>
+      <label>"Day of the visit" <input name="date" type="date" value={@initial.date}/></label>
+      <small class="muted">
+        "Only a visit within a tenancy's dates can put damage down to it."
+      </small>
+      <label>"Clerk" <input name="clerk" value={@initial.clerk}/></label>
+      <label>"Note" <textarea name="note" value={@initial.note}></textarea></label>
+      <FormButtons
+        label={if existing is none { "Start the visit" } else { "Save visit" }}
+        on.cancel={on.close()}
+      />
+    </form>
+  </FormDialog>
+}

@@ -1,0 +1,76 @@
+import test_tabs { css, open_tab, role }
+import ../steps { complaints, confirm, fill, grade, open_new_home, rows, start_visit }
+
+with test_tabs
+
+test "the list of visits says what each was for, and what it skipped and found" {
+  tab = open_tab("/homes/1/visits")
+  expect rows(tab, "Visits")[..5] == [
+    "Feb 28, 2027 Move-out, Marta Kowal Asha Rao 12 of 14 2",
+    "Jun 28, 2026 Mid-tenancy, Marta Kowal Asha Rao 13 of 14 2",
+    "Oct 28, 2025 Mid-tenancy, Marta Kowal Asha Rao 13 of 13 3",
+    "Feb 28, 2025 Move-in, Marta Kowal Asha Rao 12 of 13 1",
+    "Jan 28, 2025 Move-out, Tom Walker Asha Rao 13 of 13 1",
+  ]
+}
+
+test "a visit starts with nothing inspected, and each grade outlasts a reload" {
+  tab = open_tab("/")
+  start_visit(tab, "2027-03-01")
+  expect tab.texts(css("h1")) == ["While empty"]
+  expect tab.count(css("[aria-pressed=true]"), showing: "Not inspected") == 14
+  expect tab.texts(css("[data-fitting$=blind] small")) == ["Fair on Jun 28, 2026"]
+
+  grade(tab, "Kitchen · Oven", "Fair")
+  grade(tab, "Kitchen · Oven", "Worn out")
+  tab.reload()
+  expect tab.texts(css("[data-fitting$=Oven] [aria-pressed=true]")) == ["Worn out"]
+  expect tab.is_visible("1 of 14 inspected. What you skip isn't assumed sound.")
+  tab.click("Finish")
+  expect tab.count(css("[aria-label='Worn out on Mar 1, 2027']")) == 1
+  expect tab.count(css("[aria-label='Not inspected on Mar 1, 2027']")) == 13
+}
+
+test "a visit can't be tomorrow, or on a day that has one" {
+  tab = open_tab("/")
+  start_visit(tab, "2027-03-02")
+  expect complaints(tab) == ["That day hasn't come yet."]
+  fill(tab, [("Day of the visit", "2027-02-28")], "Start the visit")
+  expect complaints(tab) == ["There's already a visit on that day. Add to that one instead."]
+}
+
+test "moving the move-out visit a day late leaves what it found unattributed" {
+  tab = open_tab("/homes/1/visits/2027-02-28")
+  tab.click("Edit visit")
+  fill(tab, [("Day of the visit", "2027-03-01"), ("Note", "Keys were late.")], "Save visit")
+  expect tab.address().ends_with("/visits/2027-03-01") and tab.is_visible("Keys were late.")
+  tab.click(role(:link, "Timeline"))
+  expect tab.texts(css("[data-defect^=Red] .outcome")) == ["Can't be placed"]
+}
+
+test "skipping an item asks first if that would delete a defect" {
+  tab = open_tab("/homes/1/visits/2027-02-28")
+  grade(tab, "Bedroom · Carpet", "Not inspected")
+  tab.click("Cancel")
+  expect tab.has_text(role(:status), "12 of 14")
+  grade(tab, "Bedroom · Carpet", "Not inspected")
+  confirm(tab)
+  expect tab.has_text(role(:status), "11 of 14")
+}
+
+test "deleting the move-in visit widens the windows that began with it" {
+  tab = open_tab("/homes/1/visits/2025-02-28")
+  tab.click("Delete visit")
+  confirm(tab)
+  expect rows(tab, "Visits").size == 9
+  tab.click(role(:link, "Timeline"))
+  expect tab.texts(css("[data-defect^=Hair] .outcome")) == ["Can't be placed"]
+}
+
+test "a home with no visits, and a visit with no fittings, say so" {
+  tab = open_new_home()
+  tab.click(role(:link, "Visits"))
+  expect tab.is_visible("No visit has been logged yet.")
+  start_visit(tab, "2027-01-01")
+  expect tab.has_text(css(".empty"), "Nothing in the inventory")
+}
