@@ -21,3 +21,5 @@
 .wear { --tone: var(--muted-foreground) }
 
 h1 { font-size: 2rem; letter-spacing: -0.01em }
+
+form > footer > .ghost { margin-inline-end: auto }

@@ -15,8 +15,9 @@ pub view FormDialog(title: Str, on.close, children: view()) {
   </dialog.AlertDialog>
 }
 
-pub view FormButtons(label: Str, on.cancel) {
+pub view FormButtons(label: Str, on.cancel, children: view() = view() {}) {
   <footer>
+    children()
     <button type="button" on.click={on.cancel()}>"Cancel"</button>
     <button class="primary">{label}</button>
   </footer>

@@ -8,7 +8,7 @@ pub table of_home(error: HomeError) -> Str {
   :gone                  => "That's no longer in the logbook. It may have been deleted in another tab."
   :day_has_visit         => "There's already a visit on that day. Add to that one instead."
   :name_taken            => "That room already has a fitting with this name."
-  :defect_logged_already => "That defect is already in the log. Tick it if it's still there."
+  :defect_logged_already => "That defect is already in the log. Tick it, or describe how this one differs."
 }
 
 pub fn of_history(error: Contradiction) -> Text {

@@ -52,3 +52,12 @@ pub fn grade(tab: BrowserTab, fitting: Str, label: Str) {
 pub fn rows(tab: BrowserTab, table: Str) -> List<Text> {
   tab.texts(css("table[aria-label='{table}'] tbody tr:has(td + td)"))
 }
+
+pub fn log_stain(tab: BrowserTab, fitting: Str, description: Str, quote: Str = "") {
+  tab.click("New defect on {fitting}")
+  fill(
+    tab,
+    [("What and where", description), ("Kind", "Stain"), ("Quote for the repair (GBP)", quote)],
+    "Log defect",
+  )
+}

@@ -6,6 +6,7 @@ import ../rules/item { Grade, Item }
 import ../rules/units { Day, Id }
 import ../state
 import ../words
+import ./sightings { Sightings }
 
 pub view Inspection(home_id: Id, fitting: Fitting, item: Item, day: Day) {
   live chosen = item.grade_on(day)
@@ -43,6 +44,9 @@ pub view Inspection(home_id: Id, fitting: Fitting, item: Item, day: Day) {
       }
       <GradeButton grade={none} is_chosen={@chosen is none} on.click={skip_item()}/>
     </div>
+    if @chosen is not none {
+      <Sightings home_id={home_id} fitting={fitting} item={item} day={day}/>
+    }
   </li>
 }
 

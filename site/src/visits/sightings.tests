@@ -1,0 +1,60 @@
+import test_tabs { BrowserTab, css, open_tab, role }
+import ../steps { complaints, confirm, fill, grade, log_stain, start_visit }
+
+with test_tabs
+
+fn outcome(tab: BrowserTab, description: Str) -> List<Text> {
+  tab.click(role(:link, "Timeline"))
+  tab.texts(css("[data-defect='{description}'] .outcome"))
+}
+
+test "a defect can only be logged on an item that has been graded" {
+  tab = open_tab("/homes/1/visits/2027-02-28")
+  expect not tab.is_visible("New defect on Bedroom · Roller blind")
+  grade(tab, "Bedroom · Roller blind", "Worn")
+  log_stain(tab, "Bedroom · Roller blind", "Coffee splash")
+  expect tab.texts(css("[data-fitting$=blind] .sighting")) == ["Coffee splash First seen"]
+  expect tab.is_checked("Coffee splash") and tab.is_disabled("Coffee splash")
+  expect outcome(tab, "Coffee splash") == ["Marta Kowal"]
+}
+
+test "a defect on an item that was never inspected before is attributed to nobody" {
+  tab = open_tab("/homes/1/visits/2027-02-28")
+  grade(tab, "Bathroom · Extractor fan", "Fair")
+  log_stain(tab, "Bathroom · Extractor fan", "Paint drip")
+  expect outcome(tab, "Paint drip") == ["Never seen clear"]
+}
+
+test "known defects are ticked at the next visit, and can't be logged as new" {
+  tab = open_tab("/")
+  start_visit(tab, "2027-03-01")
+  grade(tab, "Living room · Carpet", "Worn")
+  tab.click("Red wine stain by the sofa")
+  expect tab.texts(css(".sighting")) == [
+    "Iron burn near the window Still there, since Jan 28, 2025",
+    "Red wine stain by the sofa No longer there",
+  ]
+
+  log_stain(tab, "Living room · Carpet", "iron burn near the window")
+  expect complaints(tab)
+    == ["That defect is already in the log. Tick it, or describe how this one differs."]
+}
+
+test "ticking a defect at the move-in visit shows that it came with the flat" {
+  tab = open_tab("/homes/1/visits/2025-02-28")
+  expect tab.has_text(css("[data-fitting='Living room · Carpet']"), "Not found until Feb 28, 2027")
+  tab.click("Red wine stain by the sofa")
+  expect outcome(tab, "Red wine stain by the sofa") == ["While empty"]
+}
+
+test "a defect can be called wear instead, or deleted" {
+  tab = open_tab("/homes/1/visits/2027-02-28")
+  tab.click("Edit Six picture-hook holes")
+  expect tab.value("Quote for the repair (GBP)") == "60.00"
+  fill(tab, [("Kind", "Light scuffing")], "Save defect")
+  tab.click("Edit Chip on the rim")
+  tab.click("Delete defect")
+  confirm(tab)
+  expect outcome(tab, "Six picture-hook holes") == ["Fair wear"]
+  expect outcome(tab, "Chip on the rim").is_empty()
+}
