@@ -3,8 +3,9 @@ import calls { CallError }
 import ./frame { Frame, NotFound }
 import ./homes/menu { Welcome }
 import ./state
+import ./tenancies/tenancy_list
 import ./timeline/screen { Timeline }
-import ./visits/list
+import ./visits/visit_list
 import ./visits/walkthrough
 
 view Start() at "/" in Frame {

@@ -22,6 +22,9 @@ pub view Frame(children: view()) {
           <Section name="visits" href="/homes/{home.id}/visits">
             <Icon name={icons.clipboard_check}/>"Visits"
           </Section>
+          <Section name="tenancies" href="/homes/{home.id}/tenancies">
+            <Icon name={icons.users}/>"Tenancies"
+          </Section>
         }
       </nav>
       <button class="ghost" disabled={not state.can_undo} on.click={state.undo_last_change()}>

@@ -61,3 +61,13 @@ pub fn log_stain(tab: BrowserTab, fitting: Str, description: Str, quote: Str = "
     "Log defect",
   )
 }
+
+pub fn add_tenancy(tab: BrowserTab, tenant: Str, start: Str, end: Str = "") {
+  tab.click(role(:link, "Tenancies"))
+  tab.click("Add a tenancy")
+  fill(
+    tab,
+    [("Tenant's name", tenant), ("Move-in day", start), ("Move-out day", end)],
+    "Save tenancy",
+  )
+}

@@ -5,9 +5,12 @@ import ./rules/bracket { Bracket, Origin }
 import ./rules/defect { Defect }
 import ./rules/home { Home }
 import ./rules/tenancy { Tenancy }
-import ./rules/units { Day }
+import ./rules/units { Day, Money }
+import ./state
 
 pub fn date(day: time.Date) -> Text { locale.date(day) }
+
+pub fn money(amount: Money) -> Text { locale.money(amount, state.book.currency.code) }
 
 pub fn period(tenancy: Tenancy) -> Text {
   if tenancy.end is some(end) {
