@@ -23,3 +23,35 @@
 h1 { font-size: 2rem; letter-spacing: -0.01em }
 
 form > footer > .ghost { margin-inline-end: auto }
+
+/* A sheet is a white panel, whose title is a heading and perhaps a key or some buttons. */
+.sheet {
+  padding: 1.1rem 1.4rem;
+  border: 1px solid var(--border);
+  border-radius: var(--radius);
+  background: var(--card);
+  --row-background: var(--card);
+}
+
+.sheet > .title {
+  display: flex;
+  flex-wrap: wrap;
+  align-items: center;
+  justify-content: space-between;
+  gap: 0.4rem 1rem;
+  margin-bottom: 0.75rem;
+  break-after: avoid;
+}
+
+.sheet h2 { margin: 0; font-family: var(--font-heading); font-size: 1.3rem }
+.sheet > p { margin-block: 0 0.75rem }
+
+@media (width < 700px) {
+  h1 { font-size: 1.6rem }
+  .sheet { padding-inline: 0.9rem }
+}
+
+@media print {
+  .screen-only, .shell > header { display: none }
+  .sheet { padding-inline: 0; border: 0 }
+}

@@ -3,6 +3,7 @@ import calls { CallError }
 import ./frame { Frame, NotFound }
 import ./homes/menu { Welcome }
 import ./state
+import ./tenancies/move_out
 import ./tenancies/tenancy_list
 import ./timeline/screen { Timeline }
 import ./visits/visit_list

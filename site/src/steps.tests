@@ -71,3 +71,8 @@ pub fn add_tenancy(tab: BrowserTab, tenant: Str, start: Str, end: Str = "") {
     "Save tenancy",
   )
 }
+
+pub fn open_comparison(tab: BrowserTab, tenant: Str) {
+  tab.click(role(:link, "Timeline"))
+  tab.click(css(".band a", text: tenant))
+}

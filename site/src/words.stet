@@ -4,6 +4,7 @@ import time
 import ./rules/bracket { Bracket, Origin }
 import ./rules/defect { Defect }
 import ./rules/home { Home }
+import ./rules/item { Item }
 import ./rules/tenancy { Tenancy }
 import ./rules/units { Day, Money }
 import ./state
@@ -46,4 +47,16 @@ pub fn origin_label(origin: Origin, defect: Defect) -> Text {
     :while_empty => "While empty"
     :straddles(_) => "Can't be placed"
   }
+}
+
+// Names the visits that would have narrowed a window, had they looked at the item. The sentence
+// starts with a space, and is empty if there were none.
+pub fn skipped_visits(home: Home, item: Item, bracket: Bracket) -> Text {
+  skipped = home.visits.map(visit => visit.date).filter(day => {
+    is_after_start = bracket.last_clear is none or bracket.last_clear is some(clear) and clear < day
+    is_after_start and day < bracket.first_seen and item.is_in_place_on(day)
+  })
+
+  if skipped.is_empty() { return "" }
+  " The item wasn't inspected on {locale.list(skipped.map(day => date(day)), :disjunction)}."
 }

@@ -60,6 +60,7 @@
   overflow: hidden;
   color: inherit;
   font-weight: 600;
+  text-decoration: none;
   text-overflow: ellipsis;
   white-space: nowrap;
 }
@@ -111,6 +112,7 @@
 
 .legend li { display: flex; align-items: center; gap: 0.4rem; margin: 0 }
 .legend .window { width: 1.6rem }
+a:hover { text-decoration: underline }
 
 @media (width < 700px) {
   .line { grid-template-columns: 8.5rem 1fr 8rem }

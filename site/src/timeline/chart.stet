@@ -48,7 +48,7 @@ view Backdrop(home: Home, axis: Axis) {
           class="band tenant-{position % 4}"
           extent={axis.extent(tenancy.start, tenancy.end)}
         >
-          <strong>{tenancy.tenant}</strong>
+          <a href="/homes/{home.id}/tenancies/{tenancy.id}">{tenancy.tenant}</a>
         </Stretch>
       }
     </div>

@@ -1,0 +1,92 @@
+import test_tabs { BrowserTab, css, open_tab }
+import ../steps {
+  add_carpet, add_tenancy, fill, grade, log_stain, open_comparison, open_new_home, start_visit,
+}
+
+with test_tabs
+
+fn open_martas() -> BrowserTab {
+  tab = open_tab("/")
+  open_comparison(tab, "Marta Kowal")
+  tab
+}
+
+fn total(tab: BrowserTab) -> Text { tab.texts(css(".total strong")).join(" ") }
+
+test "each charge has its evidence, its price and the item's value" {
+  tab = open_martas()
+  expect tab.texts(css(".charge h3, .charge .amount")) == [
+    "Red wine stain by the sofa", "£85.00",
+    "Six picture-hook holes", "£60.00",
+    "Cracked salad drawer", "£28.00",
+    "Bleach spill by the wardrobe", "£153.31",
+  ]
+  expect total(tab) == "£326.31" and tab.count(css(".alert")) == 0
+  expect tab.texts(css(".charge p"))[2]
+    == "Appeared between Feb 28, 2025 and Oct 28, 2025, wholly within this tenancy. Repaired on Dec 7, 2025 for £28.00."
+  expect tab.texts(css(".charge .value"))[0]
+    == "Cost £1,150.00 on Jan 28, 2021, over 8 years. Worth £275.49 on Feb 28, 2027, less £120.00 charged for other damage."
+}
+
+test "a charge's bar divides what the item cost" {
+  tab = open_martas()
+  widths = tab.bounding_boxes(css(".charge:first-child .bar span")).map(box => box.width)
+  expect widths.map(width => (width / widths.sum() * 1150.0).to_fixed(0))
+    == ["875", "120", "85", "70"]
+}
+
+test "each defect that isn't charged says why" {
+  tab = open_martas()
+  expect tab.texts(css(".uncharged h3, .uncharged .badge")) == [
+    "Iron burn near the window", "Already there",
+    "Split seam on the left arm", "Already there",
+    "Sun-faded lining", "Fair wear",
+    "Pan scorch beside the hob", "Can't be placed",
+    "Gouge by the washer", "Already there",
+    "Chip on the rim", "Already there",
+    "Hair dye on the seal", "Put right",
+  ]
+  expect tab.texts(css(".uncharged p"))[3]
+    == "Appeared between Jan 28, 2025 and Oct 28, 2025, a window that opens 31 days before move-in. The item wasn't inspected on Feb 28, 2025."
+}
+
+test "a dear quote is held to the value that's left, and a missing one is asked for" {
+  tab = open_martas()
+  tab.click("Edit Red wine stain by the sofa")
+  fill(tab, [("Quote for the repair (GBP)", "900")], "Save defect")
+  tab.click("Edit Six picture-hook holes")
+  fill(tab, [("Quote for the repair (GBP)", "")], "Save defect")
+  expect tab.texts(css(".amount")) == ["£155.49", "Needs a quote", "£28.00", "£153.31"]
+  expect tab.texts(css(".charge p"))[0]
+    .ends_with("Quoted at £900.00, which is more than the value that's left.")
+  expect total(tab) == "£336.80"
+}
+
+test "a comparison warns of a visit that's missing, and says how far a window overhangs" {
+  tab = open_martas()
+  tab.click("Edit tenancy")
+  fill(tab, [("Move-in day", "2025-02-20"), ("Move-out day", "2027-02-27")], "Save tenancy")
+  expect tab.texts(css(".alert")).map(text => text.cut('.').0)
+    == ["No visit was logged on move-in day", "No visit was logged on move-out day"]
+  expect tab.texts(css(".uncharged p"))[1].ends_with("a window that closes 1 day after move-out.")
+}
+
+test "from an empty home to two move-outs, one stain is charged once" {
+  tab = open_new_home()
+  tab.click("Add fittings")
+  add_carpet(tab, "Hall")
+  tab.click("Done")
+  add_tenancy(tab, "Ann", "2022-01-01", "2024-01-01")
+  add_tenancy(tab, "Bo", "2024-01-01")
+  for day in ["2022-01-01", "2024-01-01", "2027-03-01"] {
+    start_visit(tab, day)
+    grade(tab, "Hall · Carpet", "Good")
+    if day == "2024-01-01" { log_stain(tab, "Hall · Carpet", "Ink", quote: "750") }
+  }
+
+  open_comparison(tab, "Ann")
+  expect total(tab) == "£500.00"
+  open_comparison(tab, "Bo")
+  expect total(tab) == "£0.00" and tab.texts(css(".uncharged .badge")) == ["Already there"]
+  expect tab.has_text(css(".alert"), "valued as of today")
+}

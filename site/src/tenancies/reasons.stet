@@ -1,0 +1,86 @@
+// The sentences that give a tenant the reason for each line of the comparison.
+import locale
+import time
+import ../rules/bracket { Bracket }
+import ../rules/charges { Verdict }
+import ../rules/home { Home }
+import ../rules/statement { Finding, Statement }
+import ../rules/tenancy { Tenancy }
+import ../rules/units { Day }
+import ../words { date, money }
+
+pub table verdict_label(verdict: Verdict) -> Str {
+  :damage        => "Damage"
+  :gone          => "Put right"
+  :fair_wear     => "Fair wear"
+  :already_there => "Already there"
+  :cannot_place  => "Can't be placed"
+  :came_later    => "Came later"
+}
+
+fn days(from: Day, to: Day) -> Text { time.days_between(from, to).with_noun("day", "days") }
+
+pub fn evidence(finding: Finding, tenancy: Tenancy, home: Home) -> Text {
+  (defect, bracket) = (finding.line.defect, finding.line.bracket)
+  match finding.line.verdict {
+    :damage => "{words.window(bracket)}, wholly within this tenancy."
+    :gone => "Last seen on {date(defect.last_seen())}, and gone by a later inspection at no cost to the landlord."
+    :fair_wear => "{defect.kind.label} is part of living in a home."
+    :already_there => "First seen on {date(bracket.first_seen)}, so it came with the home."
+    :came_later => "{words.window(bracket)}, after this tenancy."
+    :cannot_place => "{words.window(bracket)}{overhang(bracket, tenancy)}"
+      + words.skipped_visits(home, finding.entry.placed.item, bracket)
+  }
+}
+
+// Says how the window reaches outside the tenancy.
+fn overhang(bracket: Bracket, tenancy: Tenancy) -> Text {
+  clear = bracket.last_clear else return ". No inspection ever found the item without it."
+  var parts = List<Text>()
+  if clear < tenancy.start {
+    parts.push("opens {days(clear, tenancy.start)} before move-in")
+  }
+
+  if tenancy.end is some(end) and end < bracket.first_seen {
+    parts.push("closes {days(end, bracket.first_seen)} after move-out")
+  }
+
+  ", a window that {locale.list(parts)}."
+}
+
+pub fn pricing(finding: Finding) -> Text {
+  line = finding.line
+  asked = line.asked else return "Nothing can be suggested until it has a quote."
+  limit = if line.charge < asked { ", which is more than the value that's left" } else { "" }
+  match line.defect.repair {
+    some(repair) => "Repaired on {date(repair.date)} for {money(asked)}{limit}."
+    none if line.defect.remedy == :beyond_repair =>
+      "Beyond repair, so the charge is the value that's left."
+    none => "Quoted at {money(asked)}{limit}."
+  }
+}
+
+// What a reader should know about the visits before trusting the comparison.
+pub fn caveats(statement: Statement, home: Home, today: Day) -> List<Text> {
+  tenancy = statement.tenancy
+  if today < tenancy.start { return ["This tenancy hasn't started yet."] }
+
+  var found = List<Text>()
+  if home.visit_on(tenancy.start) is none {
+    found.push(
+      "No visit was logged on move-in day. Whatever the tenancy's first inspection of an item finds can't be charged."
+    )
+  }
+
+  match tenancy.end {
+    none => found.push("This tenancy has no move-out day yet, so items are valued as of today.")
+    some(end) if today < end =>
+      found.push("This tenancy is still running. Items are valued as of its move-out day.")
+    some(end) if home.visit_on(end) is none => found.push(
+      "No visit was logged on move-out day. Whatever is first found after it can't be charged."
+    )
+    some(_) => {}
+  }
+
+  found
+}
