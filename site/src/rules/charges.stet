@@ -17,7 +17,8 @@ pub data Assessment {
   valued_on: Day,
   // The item's depreciated value.
   value: Price,
-  // How much of that value went to earlier tenancies' charges, for damage that's still there.
+  // How much of that value went to earlier tenancies' charges, for damage that's still there. It's
+  // all of it if the item was already beyond repair at move-in.
   written_off: Price,
   // There's a line for each of the item's defects, in the same order.
   lines: List<Line>,
@@ -27,10 +28,12 @@ pub fn Assessment.available(self) -> Money { @value - @written_off }
 
 pub fn Assessment.total(self) -> Money { @lines.sum(line => line.charge) }
 
+// Only this tenancy's inspections count, so a mark that comes back later doesn't revive the charge.
 fn is_gone(item: Item, defect: Defect, tenancy: Tenancy) -> Bool {
-  was_last_seen = defect.last_seen()
-  defect.repair is none
-    and item.checks.any(check => was_last_seen < check.date and tenancy.covers(check.date))
+  item.checks.any(check => {
+    was_seen_again = defect.seen.any(day => check.date <= day and tenancy.covers(day))
+    tenancy.covers(check.date) and not was_seen_again and not defect.is_repaired_by(check.date)
+  })
 }
 
 pub fn verdict_on(item: Item, defect: Defect, tenancy: Tenancy) -> Verdict {
@@ -106,6 +109,14 @@ fn unrepaired_total(charged: [Line], day: Day) -> Money {
   charged.sum(line => if line.defect.is_repaired_by(day) { 0 } else { line.charge })
 }
 
+fn was_ruined_before(item: Item, tenancy: Tenancy, day: Day) -> Bool {
+  item.defects.any(defect => {
+    defect.remedy == :beyond_repair
+      and defect.first_seen() <= tenancy.start
+      and item.is_open_on(defect, day)
+  })
+}
+
 // `charged` has the lines of this item's earlier tenancies.
 fn assess_after(
   item: Item,
@@ -116,7 +127,13 @@ fn assess_after(
 ) -> Assessment {
   valued_on = valuation_day(item, tenancy, today)
   value = value_on(item, rule, valued_on)
-  written_off = min(value, unrepaired_total(charged, valued_on))
+  lost = if was_ruined_before(item, tenancy, valued_on) {
+    value
+  } else {
+    unrepaired_total(charged, valued_on)
+  }
+
+  written_off = min(value, lost)
   lines = charge_lines(item, tenancy, value - written_off)
   Assessment { valued_on, value, written_off, lines }
 }

@@ -70,3 +70,18 @@ test "an item is valued when it's taken out, or today if the tenancy is still ru
   expect valuation_day(item, ann, today) == day("2024-01-01")
   expect valuation_day(item, let_to("Cy", "2025-02-01"), today) == today
 }
+
+test "a mark that had gone by move-out isn't charged because it came back for the next tenant" {
+  expect for_ann([mark(["2023-01-01", "2025-01-01"], :quoted(80))]) == [(:gone, 0)]
+}
+
+test "damage that one visit overlooked is still charged if the move-out found it" {
+  checks: List<Str> = ["2022-01-01", "2022-06-01", "2023-01-01", "2024-01-01"]
+  item = inspected(checks, [mark(["2022-06-01", "2024-01-01"], :quoted(80))])
+  expect assess(item, rule, [], ann, today).total() == 80
+}
+
+test "an item that was beyond repair at move-in has no value left to charge for" {
+  ruin = mark(["2022-01-01", "2023-01-01", "2024-01-01"], :beyond_repair)
+  expect for_ann([ruin, mark(["2024-01-01"], :quoted(80))]) == [(:already_there, 0), (:damage, 0)]
+}

@@ -84,7 +84,7 @@ view ValueBar(entry: Entry, charge: Money) {
     <small class="muted">
       "Cost {money(@cost)} on {date(entry.placed.item.fitted)}, over {@life.with_noun("year", "years")}. "
       "Worth {money(@assessment.value)} on {date(@assessment.valued_on)}"
-      if @other_charges > 0 { ", less {money(@other_charges)} charged for other damage" }
+      if @other_charges > 0 { ", less {money(@other_charges)} for other damage" }
       "."
     </small>
   </div>

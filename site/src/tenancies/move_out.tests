@@ -25,7 +25,7 @@ test "each charge has its evidence, its price and the item's value" {
   expect tab.texts(css(".charge p"))[2]
     == "Appeared between Feb 28, 2025 and Oct 28, 2025, wholly within this tenancy. Repaired on Dec 7, 2025 for £28.00."
   expect tab.texts(css(".charge .value"))[0]
-    == "Cost £1,150.00 on Jan 28, 2021, over 8 years. Worth £275.49 on Feb 28, 2027, less £120.00 charged for other damage."
+    == "Cost £1,150.00 on Jan 28, 2021, over 8 years. Worth £275.49 on Feb 28, 2027, less £120.00 for other damage."
 }
 
 test "a charge's bar divides what the item cost" {

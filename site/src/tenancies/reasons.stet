@@ -24,7 +24,7 @@ pub fn evidence(finding: Finding, tenancy: Tenancy, home: Home) -> Text {
   (defect, bracket) = (finding.line.defect, finding.line.bracket)
   match finding.line.verdict {
     :damage => "{words.window(bracket)}, wholly within this tenancy."
-    :gone => "Last seen on {date(defect.last_seen())}, and gone by a later inspection at no cost to the landlord."
+    :gone => "A later inspection found that it had gone, at no cost to the landlord."
     :fair_wear => "{defect.kind.label} is part of living in a home."
     :already_there => "First seen on {date(bracket.first_seen)}, so it came with the home."
     :came_later => "{words.window(bracket)}, after this tenancy."
