@@ -60,3 +60,14 @@ pub fn skipped_visits(home: Home, item: Item, bracket: Bracket) -> Text {
   if skipped.is_empty() { return "" }
   " The item wasn't inspected on {locale.list(skipped.map(day => date(day)), :disjunction)}."
 }
+
+pub fn length_of(days: Int) -> Text {
+  months = F64(days) / 30.4375
+  if days <= 0 { return "None" }
+  if months < 1.0 { return days.with_noun("day", "days") }
+  if months < 23.5 {
+    return months.round().to_int_clamped(1, 23).with_noun("month", "months")
+  }
+
+  "{(months / 12.0).to_fixed(1)} years"
+}

@@ -8,6 +8,7 @@ import ../state
 import ../words
 import ./findings { Charge, Uncharged, ValueKey }
 import ./reasons
+import ./room_by_room { RoomByRoom }
 import ./tenancy_form { TenancyDialog }
 
 view MoveOutScreen(home_id: Id, id: Id) at "/homes/{home_id}/tenancies/{id}" in Frame {
@@ -68,6 +69,14 @@ view MoveOut(home: Home, statement: Statement) {
       </ul>
     </div>
   }
+  <div class="sheet">
+    <div class="title"><h2>"Room by room"</h2></div>
+    <p class="muted">
+      "Wear is judged against what this agency's inspections show to be usual, and is never charged. "
+      "Life and value follow its depreciation rules."
+    </p>
+    <RoomByRoom home={home} statement={statement}/>
+  </div>
   if @is_editing {
     <TenancyDialog home_id={home.id} existing={@tenancy} on.close={@is_editing = false}/>
   }
