@@ -20,6 +20,22 @@
 .unplaced { --tone: light-dark(#8f5f00, #e3b34f) }
 .wear { --tone: var(--muted-foreground) }
 
+/* A defect's window is drawn in the same way wherever it shows. */
+.window-bar {
+  height: 12px;
+  box-sizing: border-box;
+  border: 1.5px solid var(--tone);
+  border-radius: 3px;
+  background: var(--tone);
+}
+
+.unplaced .window-bar {
+  background: repeating-linear-gradient(-45deg, var(--tone) 0 2px, var(--card) 2px 6px);
+}
+
+.wear .window-bar { background: color-mix(in oklab, var(--tone) 22%, var(--card)) }
+.window-bar.no-start { border-left: 0; mask-image: linear-gradient(to right, transparent, #000 2.5rem) }
+
 h1 { font-size: 2rem; letter-spacing: -0.01em }
 
 form > footer > .ghost { margin-inline-end: auto }

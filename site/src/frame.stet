@@ -42,6 +42,7 @@ pub view Frame(children: view()) {
 // home.
 view Section(name: Str, href: Href, children: view()) {
   live current = match router.segments() {
+    ["homes", _, "fittings", ..] => ""
     ["homes", _, section, ..] => section
     ["homes", ..] | [] => ""
     [section, ..] => section

@@ -76,3 +76,8 @@ pub fn open_comparison(tab: BrowserTab, tenant: Str) {
   tab.click(role(:link, "Timeline"))
   tab.click(css(".band a", text: tenant))
 }
+
+pub fn open_fitting(tab: BrowserTab, title: Str) {
+  tab.click(role(:link, "Timeline"))
+  tab.click(css("[data-fitting='{title}'] a"))
+}

@@ -71,3 +71,11 @@ pub fn length_of(days: Int) -> Text {
 
   "{(months / 12.0).to_fixed(1)} years"
 }
+
+// Damage takes the color of the tenancy that it's attributed to.
+pub fn tone_of(defect: Defect, origin: Origin, home: Home) -> HtmlName {
+  if defect.kind.is_wear { return "wear" }
+  :tenancy(tenancy) = origin else return "unplaced"
+  position = home.tenancies.all.find(tenancy) else panic("it's one of the home's tenancies")
+  "tenant-{position % 4}"
+}

@@ -71,7 +71,6 @@ pub view EditDefectDialog(home_id: Id, fitting_id: Id, defect: Defect, on.close)
 
 view DefectFields(existing: Defect?) {
   var is_beyond_repair = existing?.remedy == :beyond_repair
-  live quote: Price? = if existing?.remedy is some(:quoted(price)) { price } else { none }
 
   <label>
     "What and where"
@@ -95,7 +94,7 @@ view DefectFields(existing: Defect?) {
     "The item is beyond repair"
   </label>
   if not @is_beyond_repair {
-    <PriceField label="Quote for the repair" name="quote" price={@quote}/>
+    <PriceField label="Quote for the repair" name="quote" price={existing?.quote()}/>
     <small class="muted">"You can leave this blank and price it later."</small>
   }
 }

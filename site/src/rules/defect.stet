@@ -55,3 +55,7 @@ pub fn Defect.without_sighting(self, day: Day) -> Defect? {
 pub fn Defect.could_be_seen_on(self, day: Day) -> Bool {
   @repair is none or @repair is some(repair) and day <= repair.date
 }
+
+pub fn Defect.quote(self) -> Price? {
+  if @remedy is :quoted(price) { price } else { none }
+}

@@ -83,22 +83,7 @@
 .defect .name { padding-left: 1.75rem; color: var(--muted-foreground); font-size: 0.82rem }
 .defect .outcome { color: var(--tone); font-weight: 600 }
 .tail { top: calc(50% - 1px); border-top: 2px dotted var(--tone); opacity: 0.55 }
-
-.window {
-  top: calc(50% - 6px);
-  height: 12px;
-  box-sizing: border-box;
-  border: 1.5px solid var(--tone);
-  border-radius: 3px;
-  background: var(--tone);
-}
-
-.unplaced .window {
-  background: repeating-linear-gradient(-45deg, var(--tone) 0 2px, var(--card) 2px 6px);
-}
-
-.wear .window { background: color-mix(in oklab, var(--tone) 22%, var(--card)) }
-.window.no-start { border-left: 0; mask-image: linear-gradient(to right, transparent, #000 2.5rem) }
+.window-bar { top: calc(50% - 6px) }
 
 .legend {
   display: flex;
@@ -111,7 +96,7 @@
 }
 
 .legend li { display: flex; align-items: center; gap: 0.4rem; margin: 0 }
-.legend .window { width: 1.6rem }
+.legend .window-bar { width: 1.6rem }
 a:hover { text-decoration: underline }
 
 @media (width < 700px) {

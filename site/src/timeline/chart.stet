@@ -2,7 +2,7 @@
 import icons { Icon }
 import locale
 import ../grade_mark { GradeMark, grade_label }
-import ../rules/bracket { Origin, bracket_of, origin_of }
+import ../rules/bracket { bracket_of, origin_of }
 import ../rules/defect { Defect }
 import ../rules/fitting { Fitting }
 import ../rules/home { Home }
@@ -77,7 +77,7 @@ view VisitDates(home: Home, axis: Axis) {
 
 view FittingLine(home: Home, fitting: Fitting, axis: Axis) {
   <div class="line fitting" data-fitting={fitting.title()}>
-    <span class="name">{fitting.name}</span>
+    <a class="name" href="/homes/{home.id}/fittings/{fitting.id}">{fitting.name}</a>
     <div class="lane">
       for i, item in fitting.items key i {
         <Stretch class="life" extent={axis.extent(item.fitted, item.removed)}></Stretch>
@@ -129,12 +129,14 @@ view DefectLine(home: Home, fitting: Fitting, item: Item, defect: Defect, axis: 
     :removed(day) => day
   }
 
-  <div class="line defect {tone_of(defect, @origin, home)}" data-defect={defect.description}>
-    <span class="name">{defect.description}</span>
+  <div class="line defect {words.tone_of(defect, @origin, home)}" data-defect={defect.description}>
+    <a class="name" href="/homes/{home.id}/fittings/{fitting.id}#defect-{defect.id}">
+      {defect.description}
+    </a>
     <div class="lane">
       <Stretch class="tail" extent={axis.extent(@bracket.first_seen, @ended)}></Stretch>
       <Stretch
-        class="window"
+        class="window-bar"
         class.no-start={@bracket.last_clear is none}
         role="img"
         aria-label={words.window(@bracket)}
@@ -155,20 +157,12 @@ view DefectLine(home: Home, fitting: Fitting, item: Item, defect: Defect, axis: 
   </div>
 }
 
-// Damage takes the color of the tenancy that it's attributed to.
-fn tone_of(defect: Defect, origin: Origin, home: Home) -> HtmlName {
-  if defect.kind.is_wear { return "wear" }
-  :tenancy(tenancy) = origin else return "unplaced"
-  position = home.tenancies.all.find(tenancy) else panic("it's one of the home's tenancies")
-  "tenant-{position % 4}"
-}
-
 pub view Legend() {
   <ul class="legend" aria-label="Key">
     for grade in Grade.all { <li><GradeMark grade={grade}/>{grade.label}</li> }
     <li><GradeMark grade={none}/>"Not inspected"</li>
-    <li class="tenant-2"><span class="window"></span>"Appeared within one tenancy"</li>
-    <li class="unplaced"><span class="window"></span>"Attributed to nobody"</li>
-    <li class="wear"><span class="window"></span>"Fair wear"</li>
+    <li class="tenant-2"><span class="window-bar"></span>"Appeared within one tenancy"</li>
+    <li class="unplaced"><span class="window-bar"></span>"Attributed to nobody"</li>
+    <li class="wear"><span class="window-bar"></span>"Fair wear"</li>
   </ul>
 }

@@ -24,7 +24,7 @@ test "each of the example's defects is attributed, or says why it isn't" {
 
 test "a window reaches back past a visit that skipped the item" {
   tab = open_tab("/")
-  expect label_of(tab, "[data-defect^=Pan] .window")
+  expect label_of(tab, "[data-defect^=Pan] .window-bar")
     == "Appeared between Jan 28, 2025 and Oct 28, 2025"
   expect tab.count(css("[data-fitting$=Worktop] [aria-label='Not inspected on Feb 28, 2025']")) == 1
   expect tab.count(css("[data-fitting$=Worktop] [data-grade=good]")) == 6
@@ -39,7 +39,7 @@ test "a bar is drawn from one inspection's mark to the other's, and a band from 
   tab = open_tab("/")
   marks =
     tab.bounding_boxes(css("[data-fitting$=Worktop] .check")).map(box => box.x + box.width / 2.0)
-  bar = tab.bounding_box(css("[data-defect^=Pan] .window"))
+  bar = tab.bounding_box(css("[data-defect^=Pan] .window-bar"))
   band = tab.bounding_box(css(".band", text: "Marta Kowal"))
   expect (bar.x - marks[5]).abs() < 1.0 and (bar.x + bar.width - marks[7]).abs() < 1.0
   expect (band.x - marks[6]).abs() < 1.0 and (band.x + band.width - marks[9]).abs() < 1.0

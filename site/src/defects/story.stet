@@ -1,0 +1,101 @@
+// One defect's story: the inspections that bracket it, whose it is, and what became of it.
+import icons { Icon }
+import locale
+import ../rules/bracket { Origin, bracket_of, origin_of }
+import ../rules/defect { Defect }
+import ../rules/home { Home }
+import ../rules/item { Item }
+import ../rules/units { Day, Id }
+import ../words { date, money }
+import ./defect_form { EditDefectDialog }
+import ./repair_form { RepairDialog }
+
+type Form = details | repair
+
+pub view DefectStory(home: Home, fitting_id: Id, item: Item, defect: Defect) {
+  var open_form: Form? = none
+  live bracket = bracket_of(item, defect)
+  live origin = origin_of(item, defect, home.tenancies)
+
+  <li class="story {words.tone_of(defect, @origin, home)}" id="defect-{defect.id}">
+    <div class="heading">
+      <h3>{defect.description}</h3>
+      <small class="muted">{defect.kind.label}</small>
+      <strong class="outcome">{words.origin_label(@origin, defect)}</strong>
+    </div>
+    <div class="bracket">
+      <End home_id={home.id} label="Last inspected without it" day={@bracket.last_clear}/>
+      <span class="window-bar" class.no-start={@bracket.last_clear is none}></span>
+      <End home_id={home.id} label="First seen" day={@bracket.first_seen}/>
+    </div>
+    <p>
+      "{reason(@origin, defect)}{words.skipped_visits(home, item, @bracket)} {ending(item, defect)}"
+    </p>
+    <div class="row">
+      <button
+        class="small"
+        aria-label="Repair {defect.description}"
+        on.click={@open_form = :repair}
+      >
+        <Icon name={icons.wrench}/>
+        if defect.repair is none { "Log a repair" } else { "Edit the repair" }
+      </button>
+      <button
+        class="small ghost"
+        aria-label="Edit {defect.description}"
+        on.click={@open_form = :details}
+      >
+        "Edit"
+      </button>
+    </div>
+    if @open_form == :details {
+      <EditDefectDialog
+        home_id={home.id}
+        fitting_id={fitting_id}
+        defect={defect}
+        on.close={@open_form = none}
+      />
+    } else if @open_form == :repair {
+      <RepairDialog
+        home_id={home.id}
+        fitting_id={fitting_id}
+        defect={defect}
+        on.close={@open_form = none}
+      />
+    }
+  </li>
+}
+
+view End(home_id: Id, label: Str, day: Day?) {
+  <div class="bracket-end">
+    <small class="muted">{label}</small>
+    if day is some(known) {
+      <a href="/homes/{home_id}/visits/{known}">{date(known)}</a>
+    } else {
+      <span>"Never"</span>
+    }
+  </div>
+}
+
+fn reason(origin: Origin, defect: Defect) -> Text {
+  match origin {
+    _ if defect.kind.is_wear => "This is fair wear, so nobody is charged for it."
+    :tenancy(tenancy) => "The whole window lies within the tenancy of {tenancy.tenant}."
+    :never_seen_clear => "With no inspection before it, it can't be put down to any tenancy."
+    :while_empty => "The home wasn't let at any time in that window."
+    :straddles(tenancies) => "Only part of the window lies within the tenancy of {locale.list(tenancies.map(it => it.tenant), :disjunction)}."
+  }
+}
+
+fn ending(item: Item, defect: Defect) -> Text {
+  match item.fate_of(defect) {
+    :repaired(repair) => "It was repaired on {date(repair.date)} for {money(repair.cost)}."
+    :vanished(day) => "It had gone by {date(day)}."
+    :removed(day) => "It went with the item on {date(day)}."
+    :open => "It was last seen on {date(defect.last_seen())}" + match defect.remedy {
+      :unpriced => "."
+      :quoted(price) => ", and its repair is quoted at {money(price)}."
+      :beyond_repair => ", and is beyond repair."
+    }
+  }
+}
