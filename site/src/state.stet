@@ -8,7 +8,7 @@ import extra/undo
 import widgets/toasts
 import ./refusals
 import ./rules/example_home { example_home }
-import ./rules/fitting { Contradiction }
+import ./rules/fitting { Contradiction, Fitting }
 import ./rules/home { Home, HomeError }
 import ./rules/logbook { Logbook }
 import ./rules/tenancy { TenancyError }
@@ -66,6 +66,10 @@ pub fn change_home(
   make_change: fn(edit Home) fails HomeError | Contradiction | TenancyError,
 ) {
   change(name, book => book.change_home(id, home => make_change(edit home)))
+}
+
+pub fn change_fitting(home_id: Id, id: Id, name: Str, make_change: fn(edit Fitting)) {
+  change_home(home_id, name, home => home.change_fitting(id, fitting => make_change(edit fitting)))
 }
 
 pub fn undo_last_change() {

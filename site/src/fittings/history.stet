@@ -7,6 +7,8 @@ import ../rules/item { Item }
 import ../rules/units { Id }
 import ../state
 import ../words { date, money }
+import ./actions { FittingActions }
+import ./item_forms { CorrectItemDialog }
 
 view FittingScreen(home_id: Id, id: Id) at "/homes/{home_id}/fittings/{id}" in Frame {
   if state.book.home(home_id) is some(home) and home.fitting(id) is some(fitting) {
@@ -23,6 +25,7 @@ view History(home: Home, fitting: Fitting) {
       <h1>{fitting.title()}</h1>
       <p>{fitting.category.label}</p>
     </hgroup>
+    <FittingActions home={home} fitting={fitting}/>
   </header>
   for position, item in reverse fitting.items key position {
     <ItemSheet home={home} fitting={fitting} position={position} item={item}/>
@@ -30,12 +33,15 @@ view History(home: Home, fitting: Fitting) {
 }
 
 view ItemSheet(home: Home, fitting: Fitting, position: Size, item: Item) {
+  var is_correcting = false
+
   <div class="sheet item">
     <div class="title">
       <h2>
         "Fitted on {date(item.fitted)} for {money(item.cost)}"
         if item.removed is some(day) { ", and taken out on {date(day)}" }
       </h2>
+      <button class="ghost small" on.click={@is_correcting = true}>"Correct"</button>
     </div>
     if item.defects.is_empty() {
       <p class="muted">
@@ -52,4 +58,13 @@ view ItemSheet(home: Home, fitting: Fitting, position: Size, item: Item) {
       }
     </ul>
   </div>
+  if @is_correcting {
+    <CorrectItemDialog
+      home_id={home.id}
+      fitting_id={fitting.id}
+      position={position}
+      item={item}
+      on.close={@is_correcting = false}
+    />
+  }
 }

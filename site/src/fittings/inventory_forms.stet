@@ -3,7 +3,7 @@ import text_search
 import unicode
 import widgets/combobox
 import widgets/toasts
-import ../forms { FormDialog, Name, PriceField, refuse_future }
+import ../forms { FormButtons, FormDialog, Name, PriceField, refuse_future }
 import ../rules/fitting { Fitting }
 import ../rules/home { Home }
 import ../rules/item { Item }
@@ -47,6 +47,24 @@ pub view AddFittingDialog(home: Home, on.close) {
         </button>
         <button class="primary">"Add fitting"</button>
       </footer>
+    </form>
+  </FormDialog>
+}
+
+pub view EditFittingDialog(home: Home, fitting: Fitting, on.close) {
+  fn save(room: Name, name: Name, category: Category) {
+    state.change_fitting(home.id, fitting.id, "edited {fitting.title()}", it => {
+      (it.room, it.name, it.category) = (unicode.trim(room), unicode.trim(name), category)
+    })
+
+    on.close()
+  }
+
+  <FormDialog title="Edit this fitting" on.close={on.close()}>
+    <form on.submit={save(form)}>
+      <NameFields name={fitting.name} category={fitting.category}/>
+      <RoomField key={fitting.id} home={home} room={fitting.room}/>
+      <FormButtons label="Save fitting" on.cancel={on.close()}/>
     </form>
   </FormDialog>
 }

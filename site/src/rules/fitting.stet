@@ -54,6 +54,8 @@ pub fn Fitting.replace(edit self, day: Day, cost: Price) {
   @items.push(successor)
 }
 
+pub fn Fitting.set_removed(edit self, day: Day?) { @items[@items.size - 1].removed = day }
+
 // Takes back the latest replacement, and gives what was noted since then to the item before it.
 pub fn Fitting.unreplace(edit self) {
   if @items.size == 1 { return }

@@ -1,0 +1,71 @@
+import test_tabs { BrowserTab, css, open_tab, role }
+import ../steps { complaints, confirm, fill, open_comparison, open_fitting, start_visit }
+
+with test_tabs
+
+fn open(title: Str) -> BrowserTab {
+  tab = open_tab("/")
+  open_fitting(tab, title)
+  tab
+}
+
+fn choose(tab: BrowserTab, choice: Str) {
+  tab.click("More")
+  tab.click(role(:menuitem, choice))
+}
+
+test "a replacement starts a new history, and doesn't raise the charge for the old item" {
+  tab = open("Bedroom · Carpet")
+  tab.click("Log a replacement")
+  fill(tab, [("Cost when new (GBP)", "900")], "Save replacement")
+  expect tab.texts(css(".item h2")) == [
+    "Fitted on Mar 1, 2027 for £900.00",
+    "Fitted on Jan 28, 2021 for £640.00, and taken out on Mar 1, 2027",
+  ]
+  expect tab.is_visible("Nobody has inspected it, so its condition isn't known.")
+  open_comparison(tab, "Marta Kowal")
+  expect tab.texts(css(".amount"))[3] == "£153.31"
+
+  open_fitting(tab, "Bedroom · Carpet")
+  choose(tab, "Remove the last replacement")
+  expect tab.texts(css(".item h2")) == ["Fitted on Jan 28, 2021 for £640.00"]
+}
+
+test "a replacement can't come before a visit that saw the old item's defect" {
+  tab = open("Bathroom · Basin")
+  tab.click("Log a replacement")
+  fill(tab, [("Replaced on", "2027-01-01")], "Save replacement")
+  expect complaints(tab)[0].starts_with("One of its defects was still seen on Feb 28, 2027.")
+}
+
+test "a fitting that has been taken out isn't offered at later visits" {
+  tab = open("Living room · Sofa")
+  choose(tab, "Take out without replacing")
+  fill(tab, [("Taken out on", "2027-02-28")], "Take it out")
+  start_visit(tab, "2027-03-01")
+  expect tab.has_text(role(:status), "0 of 13")
+
+  open_fitting(tab, "Living room · Sofa")
+  choose(tab, "It wasn't taken out")
+  tab.visit("/homes/1/visits/2027-03-01")
+  expect tab.has_text(role(:status), "0 of 14")
+}
+
+// Half the cost halves the value, and a floor lasts 5,478 days, of which 3,256 are left.
+test "correcting an item's cost or category changes its charge" {
+  tab = open("Bedroom · Carpet")
+  tab.click("Correct")
+  fill(tab, [("Cost when new (GBP)", "320")], "Save item")
+  choose(tab, "Edit its name, room or category")
+  fill(tab, [("Fitting", "Laminate"), ("Category", "Hard floors")], "Save fitting")
+  expect tab.texts(css("h1")) == ["Bedroom · Laminate"]
+  open_comparison(tab, "Marta Kowal")
+  expect tab.texts(css(".amount"))[3] == "£190.20"
+}
+
+test "a deleted fitting leaves the timeline" {
+  tab = open("Kitchen · Oven")
+  choose(tab, "Delete this fitting")
+  confirm(tab)
+  expect tab.count(css(".fitting")) == 13 and tab.count(css("[data-fitting$=Oven]")) == 0
+}
