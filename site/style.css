@@ -62,6 +62,17 @@ form > footer > .ghost { margin-inline-end: auto }
 .sheet h2 { margin: 0; font-family: var(--font-heading); font-size: 1.3rem }
 .sheet > p { margin-block: 0 0.75rem }
 
+/* A key says what a chart's colors mean. */
+.key { print-color-adjust: exact }
+.used { background: var(--accent) }
+.others { background: var(--muted-foreground) }
+.this { background: var(--tired) }
+.left { background: var(--sound) }
+
+.key { display: flex; flex-wrap: wrap; gap: 0.2rem 1rem; margin: 0; padding: 0; font-size: 0.8rem }
+.key li { display: flex; align-items: center; gap: 0.35rem; margin: 0; color: var(--muted-foreground) }
+.key span { width: 0.9rem; height: 10px; border-radius: 2px }
+
 @media (width < 700px) {
   h1 { font-size: 1.6rem }
   .sheet { padding-inline: 0.9rem }

@@ -3,6 +3,7 @@ import locale
 import time
 import ./rules/bracket { Bracket, Origin }
 import ./rules/defect { Defect }
+import ./rules/forecast { Outlook }
 import ./rules/home { Home }
 import ./rules/item { Item }
 import ./rules/tenancy { Tenancy }
@@ -78,4 +79,13 @@ pub fn tone_of(defect: Defect, origin: Origin, home: Home) -> HtmlName {
   :tenancy(tenancy) = origin else return "unplaced"
   position = home.tenancies.all.find(tenancy) else panic("it's one of the home's tenancies")
   "tenant-{position % 4}"
+}
+
+// A forecast is only good to about a month, so it doesn't name a day.
+pub fn outlook(expected: Outlook) -> Text {
+  match expected {
+    :never_inspected => "Unknown"
+    :wears_out(day) if state.today < day => locale.date(day, :month_and_year)
+    else => "Now"
+  }
 }

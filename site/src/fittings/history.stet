@@ -9,6 +9,7 @@ import ../state
 import ../words { date, money }
 import ./actions { FittingActions }
 import ./item_forms { CorrectItemDialog }
+import ./life { Life }
 
 view FittingScreen(home_id: Id, id: Id) at "/homes/{home_id}/fittings/{id}" in Frame {
   if state.book.home(home_id) is some(home) and home.fitting(id) is some(fitting) {
@@ -27,6 +28,13 @@ view History(home: Home, fitting: Fitting) {
     </hgroup>
     <FittingActions home={home} fitting={fitting}/>
   </header>
+  if fitting.latest().removed is none {
+    <Life
+      item={fitting.latest()}
+      rule={state.book.policy.rule(fitting.category)}
+      pace={state.book.wear_for(home).pace(fitting.category)}
+    />
+  }
   for position, item in reverse fitting.items key position {
     <ItemSheet home={home} fitting={fitting} position={position} item={item}/>
   }

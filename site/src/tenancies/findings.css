@@ -18,17 +18,7 @@ p { margin: 0.15rem 0 0; font-size: 0.92rem }
 .value { display: grid; gap: 0.3rem }
 .bar { display: flex; height: 10px; overflow: hidden; border-radius: 3px }
 .bar span { flex-basis: 0 }
-.bar, .key { print-color-adjust: exact }
-.used { background: var(--accent) }
-.others { background: var(--muted-foreground) }
-.this { background: var(--tired) }
-.left { background: var(--sound) }
-
-.key { display: flex; flex-wrap: wrap; gap: 0.2rem 1rem; margin: 0; padding: 0; font-size: 0.8rem }
-.key li { display: flex; align-items: center; gap: 0.35rem; margin: 0; color: var(--muted-foreground) }
-.key span { width: 0.9rem; height: 10px; border-radius: 2px }
-
-@media (width < 900px) {
+.bar, @media (width < 900px) {
   .charge, .uncharged { grid-template-columns: 1fr auto; align-items: start; column-gap: 1rem }
   .value { grid-area: 2 / 1 }
 }
