@@ -1,6 +1,7 @@
 // Rental Condition History. The rules are in rules/, and each other folder has a screen or two.
 import calls { CallError }
 import ./fittings/history
+import ./forecast/replacements
 import ./frame { Frame, NotFound }
 import ./homes/menu { Welcome }
 import ./state

@@ -25,6 +25,9 @@ pub view Frame(children: view()) {
           <Section name="tenancies" href="/homes/{home.id}/tenancies">
             <Icon name={icons.users}/>"Tenancies"
           </Section>
+          <Section name="forecast" href="/homes/{home.id}/forecast">
+            <Icon name={icons.calendar_clock}/>"Forecast"
+          </Section>
         }
       </nav>
       <button class="ghost" disabled={not state.can_undo} on.click={state.undo_last_change()}>
