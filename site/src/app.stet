@@ -1,5 +1,6 @@
 // Rental Condition History. The rules are in rules/, and each other folder has a screen or two.
 import calls { CallError }
+import ./agency/settings
 import ./fittings/history
 import ./forecast/replacements
 import ./frame { Frame, NotFound }

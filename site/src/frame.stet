@@ -29,6 +29,7 @@ pub view Frame(children: view()) {
             <Icon name={icons.calendar_clock}/>"Forecast"
           </Section>
         }
+        <Section name="agency" href="/agency"><Icon name={icons.scale}/>"Agency"</Section>
       </nav>
       <button class="ghost" disabled={not state.can_undo} on.click={state.undo_last_change()}>
         <Icon name={icons.undo_2}/>"Undo"

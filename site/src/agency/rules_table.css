@@ -1,0 +1,2 @@
+input { width: 4.5rem }
+select { width: 9.5rem }
