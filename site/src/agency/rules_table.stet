@@ -71,6 +71,6 @@ view Learned(pace: Pace) {
 }
 
 fn evidence(pace: Pace) -> Text {
-  if pace.days_watched == 0 { return "It takes two inspections of one item" }
+  if pace.days_watched == 0 { return "Too few inspections so far" }
   "{max(0, pace.grades_lost).with_noun("grade", "grades")} lost in {length_of(pace.days_watched)} of use"
 }

@@ -25,7 +25,7 @@ view AgencyScreen() at "/agency" in Frame {
     <div class="title"><h2>"Depreciation and wear"</h2></div>
     <p class="muted">
       "Charges follow your rules alone. Forecasts follow how long things are seen to last, which "
-      "starts at your rule and moves with each inspection that damage or a repair hasn't muddied."
+      "starts at your rule and moves with each inspection that new damage or a repair hasn't muddied."
       if state.open_home?.is_example == true {
         " What's shown here was learned from the made-up flat, which teaches your own homes nothing."
       }

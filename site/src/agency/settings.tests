@@ -32,12 +32,12 @@ test "a life of no years isn't taken" {
   expect martas_charges(tab)[3] == "£153.31" and tab.is_disabled("Undo")
 }
 
-// Before they were damaged, one carpet lost a grade in 1,095 days, and the other two in 1,946. With
-// the rule's four grades in 2,922 days, that's 3,407 days for four.
+// Leaving out new damage, one carpet lost a grade in 1,611 days, and the other two in 1,946. With
+// the rule's four grades in 2,922 days, that's 3,702 days for four.
 test "the pace of wear is learned from the example, but not for a real home" {
   tab = open_tab("/agency")
   expect tab.texts(in_row("Carpets", css("strong, small")))
-    == ["9.3 years", "3 grades lost in 8.3 years of use"]
+    == ["10.1 years", "3 grades lost in 9.7 years of use"]
   other = open_new_home()
   other.click(role(:link, "Agency"))
   expect other.count(css("td"), showing: "Not yet known") == 8

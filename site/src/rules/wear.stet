@@ -12,21 +12,21 @@ const longest_life = years_in_days(100)
 // The stretch between one inspection of an item and its next.
 pub data Span { from: Check, to: Check }
 
-// Damage drags a grade down and a repair lifts it, so neither says anything about ordinary wear.
-// Nor does an item that had no grade left to lose.
+// New damage drags a grade down and a repair lifts it, so neither says anything about ordinary
+// wear. Nor does an item that had no grade left to lose. Old damage weighs on both grades alike.
 fn is_ordinary(span: Span, item: Item) -> Bool {
   span.from.grade != :worn_out and item.defects.all(defect => {
-    was_seen = defect.seen.has(span.from.date) or defect.seen.has(span.to.date)
+    came_or_went = defect.seen.has(span.from.date) != defect.seen.has(span.to.date)
     was_repaired = defect.repair is some(repair) and span.from.date <= repair.date <= span.to.date
-    not was_repaired and (defect.kind.is_wear or not was_seen)
+    not was_repaired and (defect.kind.is_wear or not came_or_went)
   })
 }
 
 pub fn ordinary_spans(item: Item) -> List<Span> {
-  // Wear is only learned from real inspections, at which the item had no damage.
+  // Wear is only learned from two real inspections, between which no damage came or went.
   claim every span in result {
     item.checks.has(span.from) and item.checks.has(span.to) and every defect in item.defects {
-      defect.kind.is_wear or not (defect.seen.has(span.from.date) or defect.seen.has(span.to.date))
+      defect.kind.is_wear or defect.seen.has(span.from.date) == defect.seen.has(span.to.date)
     }
   }
 

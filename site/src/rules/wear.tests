@@ -22,7 +22,7 @@ test "one category's wear says nothing about another's" {
   expect wear.pace(:appliance).days_watched == 0
 }
 
-test "damage and repairs are left out, but fair wear isn't" {
+test "new damage and repairs are left out, but fair wear and old damage aren't" {
   fading = mark(["2024-01-01"], kind: :fading)
   redyed = Defect {
     ..mark(["2020-01-01"], kind: :fading),
@@ -32,6 +32,7 @@ test "damage and repairs are left out, but fair wear isn't" {
   expect carpet_life([worn_out_in_four_years([mark(["2024-01-01"])])]) == 2922
   expect carpet_life([worn_out_in_four_years([redyed])]) == 2922
   expect carpet_life([worn_out_in_four_years([fading])]) == 2191
+  expect carpet_life([worn_out_in_four_years([mark(["2020-01-01", "2024-01-01"])])]) == 2191
 }
 
 test "a kinder clerk, or years spent worn out, can't make a life endless" {
