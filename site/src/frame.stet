@@ -4,6 +4,7 @@ import router
 import widgets/dialog
 import widgets/toasts
 import widgets/tooltips
+import ./agency/backup { StorageWarning }
 import ./homes/menu { HomeMenu }
 import ./state
 
@@ -35,7 +36,10 @@ pub view Frame(children: view()) {
         <Icon name={icons.undo_2}/>"Undo"
       </button>
     </header>
-    <main class="flow">children()</main>
+    <main class="flow">
+      <StorageWarning/>
+      children()
+    </main>
     <dialog.ConfirmDialog/>
     <toasts.ToastList/>
     <tooltips.Tooltips/>

@@ -18,10 +18,19 @@ pub var today = read_date()
 
 var first_book = Logbook { homes: [example_home(read_date())] }
 
-live store =
-  storage.slot("logbook", @first_book, area: :unsent, on.outside_change: @history.clear())
+live store = storage.slot(
+  "logbook",
+  @first_book,
+  area: :unsent,
+  shows_notice: false,
+  on.outside_change: @history.clear(),
+)
 
 pub live book = @store.value
+pub live has_save_failed = @store.has_failed
+pub live is_unreadable = @store.is_unreadable
+
+pub fn saved_text() -> Text { Storage.get(:unsent, "logbook") else "" }
 
 // A screen that's about the whole agency keeps the menu on the home that was open before it.
 var last_home_id: Id? = none

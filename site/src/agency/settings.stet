@@ -3,6 +3,7 @@ import ../frame { Frame }
 import ../rules/logbook { Currency }
 import ../rules/wear { learn }
 import ../state
+import ./backup { Backup }
 import ./rules_table { RulesTable }
 
 view AgencyScreen() at "/agency" in Frame {
@@ -43,4 +44,5 @@ view AgencyScreen() at "/agency" in Frame {
       for currency in Currency.all { <option value={currency.name}>{currency.label}</option> }
     </select>
   </div>
+  <Backup/>
 }

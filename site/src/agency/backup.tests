@@ -1,0 +1,57 @@
+import test_tabs { BrowserTab, css, open_tab, role, wait }
+import ../steps { choose_from_homes, fill, grade, open_new_home }
+
+with test_tabs
+
+fn backup_from(tab: BrowserTab) -> Text {
+  tab.click(role(:link, "Agency"))
+  tab.click("Download a backup")
+  tab.downloads()[0].text()
+}
+
+fn restore(tab: BrowserTab, text: Str) {
+  tab.add_file("backup.json", "application/json", text.bytes)
+  tab.type(css("input[type=file]"), "backup.json")
+  wait(1s)
+}
+
+test "a backup brings a logbook to another browser, and restoring it can be undone" {
+  text = backup_from(open_new_home())
+  tab = open_tab("/agency", browser: "office")
+  restore(tab, text)
+  expect tab.is_visible("It has 2 homes, and takes the place of all that's here now.")
+  tab.click("Restore")
+  choose_from_homes(tab, "2 Mill Lane")
+  expect tab.texts(css("h1")) == ["2 Mill Lane"]
+  tab.click("Undo")
+  expect tab.is_visible("That home isn't in this logbook")
+}
+
+test "a file that's cut short, or that lists a defect twice, is turned away" {
+  tab = open_tab("/")
+  text = backup_from(tab)
+  for damaged in [text[..500], text.replace(`"id":7,`, `"id":6,`)] {
+    tab.reload()
+    restore(tab, damaged)
+    expect tab.has_text(role(:alert), "isn't a backup from this page") and tab.is_disabled("Undo")
+  }
+}
+
+test "a saved logbook that can't be read is offered as a file" {
+  tab = open_tab("/")
+  tab.store(:unsent, "logbook", `{"homes":[{"id"`)
+  tab.reload()
+  tab.click("Download what was saved")
+  expect tab.downloads()[0].text() == `{"homes":[{"id"`
+}
+
+test "when storage is full, the page says so, and a download has every change since" {
+  tab = open_tab("/homes/1/visits/2027-02-28")
+  tab.set_storage_full(true)
+  grade(tab, "Bedroom · Roller blind", "Worn")
+  choose_from_homes(tab, "Rename this home")
+  fill(tab, [("Name or address", "Unsaved")], "Save home")
+  expect tab.has_text(css(".progress-bar"), "13 of 14")
+  tab.click("Download the logbook")
+  expect tab.downloads()[0].text().contains("Unsaved")
+}

@@ -1,0 +1,27 @@
+// A check of a whole logbook, for one that comes from a file and so may have been edited by hand.
+import ./fitting { Fitting }
+import ./home { Home }
+import ./logbook { Logbook }
+
+pub fn is_consistent(book: Logbook) -> Bool {
+  are_distinct(book.homes.map(home => home.id)) and book.homes.all(is_consistent_home)
+}
+
+fn is_consistent_home(home: Home) -> Bool {
+  days = home.visits.map(visit => visit.date)
+  defects = home.fittings.flat_map(fitting => fitting.items).flat_map(item => item.defects)
+  are_distinct(days)
+    and days == days.sorted()
+    and are_distinct(home.tenancies.all.map(tenancy => tenancy.id))
+    and are_distinct(home.fittings.map(fitting => fitting.id))
+    and are_distinct(defects.map(defect => defect.id))
+    and home.fittings.all(fitting => is_consistent_fitting(fitting, home))
+}
+
+fn is_consistent_fitting(fitting: Fitting, home: Home) -> Bool {
+  fitting.check_history() catch _ { return false }
+  days = fitting.items.flat_map(item => item.checks).map(check => check.date)
+  are_distinct(days) and days.all(day => home.visit_on(day) is not none)
+}
+
+fn are_distinct<T: Key + Copy + Owned>(values: [T]) -> Bool { Set.of(values).size == values.size }
