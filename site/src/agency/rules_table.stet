@@ -1,6 +1,7 @@
 // The agency's depreciation rules, beside what its inspections have shown.
 import fields
 import extra/data_table
+import ../full_table { FullTable }
 import ../rules/policy { Category, Curve, Rule, Years }
 import ../rules/wear { Pace, Wear }
 import ../state
@@ -20,7 +21,7 @@ pub view RulesTable(wear: Wear) {
   ]
   live table = data_table.table(@rows, row => row.category.name, @columns, is_paged: false)
 
-  <data_table.Table table={@table} label="Depreciation rules">
+  <FullTable table={@table} label="Depreciation rules">
     view cell(row, field) {
       match field {
         "name" => "{row.category.label}"
@@ -30,7 +31,7 @@ pub view RulesTable(wear: Wear) {
         else => <small class="muted">{evidence(wear.pace(row.category))}</small>
       }
     }
-  </data_table.Table>
+  </FullTable>
 }
 
 fn change_rule(category: Category, change: fn(edit Rule)) {

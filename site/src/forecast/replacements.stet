@@ -2,6 +2,7 @@
 import fields
 import time
 import extra/data_table
+import ../full_table { FullTable }
 import ../frame { Frame, NotFound }
 import ../grade_mark { GradeLabel }
 import ../rules/forecast { Upcoming, cost_within, forecast }
@@ -71,11 +72,7 @@ view Schedule(home_id: Id, upcoming: List<Upcoming>) {
   ]
   live table = data_table.table(@rows, row => "{row.id}", @columns, is_paged: false)
 
-  <data_table.Table
-    table={@table}
-    label="Replacements"
-    empty="There are no fittings to forecast yet."
-  >
+  <FullTable table={@table} label="Replacements" empty="There are no fittings to forecast yet.">
     view cell(row, field) {
       next = upcoming.first_where(it => it.id == row.id) else return
       match field {
@@ -88,5 +85,5 @@ view Schedule(home_id: Id, upcoming: List<Upcoming>) {
         else => "{money(row.cost)}"
       }
     }
-  </data_table.Table>
+  </FullTable>
 }

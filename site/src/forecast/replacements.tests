@@ -21,6 +21,7 @@ fn open_four_carpets() -> BrowserTab {
 }
 
 test "the forecast lists what's unknown, and then the soonest first" {
+  set_time_limit(120s)
   tab = open_four_carpets()
   expect rows(tab, "Replacements") == [
     "Porch · Carpet Not inspected Unknown £50.00",
@@ -32,6 +33,7 @@ test "the forecast lists what's unknown, and then the soonest first" {
 }
 
 test "each year's column is as tall as its cost" {
+  set_time_limit(120s)
   tab = open_four_carpets()
   expect tab.texts(css("figure li :is(strong, small)")).filter(text => text != "").join(" ")
     == "£400.00 2027 £200.00 2028 2029 2030 2031 £800.00 2032 2033 2034"

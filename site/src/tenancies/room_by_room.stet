@@ -2,6 +2,7 @@
 import fields
 import time
 import extra/data_table
+import ../full_table { FullTable }
 import ../grade_mark { GradeLabel }
 import ../rules/home { Home }
 import ../rules/item { Check, Item }
@@ -28,11 +29,7 @@ pub view RoomByRoom(home: Home, statement: Statement) {
   ]
   live table = data_table.table(@rows, row => "{row.position}", @columns, is_paged: false)
 
-  <data_table.Table
-    table={@table}
-    label="Room by room"
-    empty="The home had no fittings in this tenancy."
-  >
+  <FullTable table={@table} label="Room by room" empty="The home had no fittings in this tenancy.">
     view cell(row, field) {
       entry = statement.entries.get(row.position) else return
       match field {
@@ -44,7 +41,7 @@ pub view RoomByRoom(home: Home, statement: Statement) {
         else => "{words.money(entry.assessment.value)}"
       }
     }
-  </data_table.Table>
+  </FullTable>
 }
 
 fn in_room_order(home: Home, statement: Statement) -> List<EntryRow> {

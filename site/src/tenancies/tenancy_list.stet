@@ -3,6 +3,7 @@ import fields
 import icons { Icon }
 import time
 import extra/data_table
+import ../full_table { FullTable }
 import ../frame { Frame, NotFound }
 import ../rules/home { Home }
 import ../rules/statement { Statement, draft }
@@ -70,7 +71,7 @@ view Tenancies(home: Home) {
       <Icon name={icons.plus}/>"Add a tenancy"
     </button>
   </header>
-  <data_table.Table table={@table} label="Tenancies" empty="No tenancy has been added yet.">
+  <FullTable table={@table} label="Tenancies" empty="No tenancy has been added yet.">
     view cell(row, field) {
       match field {
         "tenant" => <a class="row-link" href="/homes/{home.id}/tenancies/{row.id}">{row.tenant}</a>
@@ -87,7 +88,7 @@ view Tenancies(home: Home) {
         </button>
       }
     }
-  </data_table.Table>
+  </FullTable>
   if @is_adding {
     <TenancyDialog home_id={home.id} existing={none} on.close={@is_adding = false}/>
   }

@@ -2,6 +2,7 @@
 import fields
 import time
 import extra/data_table
+import ../full_table { FullTable }
 import ../frame { Frame, NotFound }
 import ../rules/home { Home, Visit }
 import ../rules/units { Id }
@@ -59,7 +60,7 @@ view Visits(home: Home) {
     </hgroup>
     <LogVisitButton home={home}/>
   </header>
-  <data_table.Table table={@table} label="Visits" empty="No visit has been logged yet.">
+  <FullTable table={@table} label="Visits" empty="No visit has been logged yet.">
     view cell(row, field) {
       match field {
         "date" => <a class="row-link" href="/homes/{home.id}/visits/{row.date}">
@@ -71,5 +72,5 @@ view Visits(home: Home) {
         else => "{@table.cell_text(row, field)}"
       }
     }
-  </data_table.Table>
+  </FullTable>
 }
