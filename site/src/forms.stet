@@ -1,11 +1,9 @@
 // The parts that every form shares.
 import calls
-import unicode
+import editing { Draft }
 import widgets/dialog
 import ./rules/units { Day, Price }
 import ./state
-
-pub type Name = Text where not unicode.trim(it).is_empty(), "Fill this in."
 
 // A click outside does nothing, so that a slip doesn't lose a form that's half filled.
 pub view FormDialog(title: Str, on.close, children: view()) {
@@ -34,9 +32,10 @@ pub fn refuse_future(day: Day, field: Str) {
   }
 }
 
-pub view PriceField(label: Str, name: HtmlName, price: Price? = none) {
+pub fn in_currency(label: Str) -> Text { "{label} ({state.book.currency.code})" }
+
+pub view PriceField(label: Str, edit price: Draft<Price>) {
   <label>
-    "{label} ({state.book.currency.code})"
-    <input name={name} inputmode="decimal" autocomplete="off" value={price}/>
+    {in_currency(label)} <input inputmode="decimal" autocomplete="off" value={edit @price}/>
   </label>
 }

@@ -1,12 +1,24 @@
 // The forms that log a defect, and that correct or delete one.
+import calls { Edit }
+import editing { Draft }
+import form_state
 import unicode
-import ../forms { FormButtons, FormDialog, Name, PriceField, confirm_deletion }
+import ../forms { FormButtons, FormDialog, confirm_deletion, in_currency }
 import ../rules/defect { Defect, Kind, Remedy }
 import ../rules/fitting { Fitting }
-import ../rules/units { Day, Id, Price }
+import ../rules/units { Day, Id, Name, Price }
 import ../state
 
 data Details { description: Name, kind: Kind, quote: Price?, is_beyond_repair: Bool }
+
+fn details_of(defect: Defect) -> Details {
+  Details {
+    description: defect.description,
+    kind: defect.kind,
+    quote: defect.quote(),
+    is_beyond_repair: defect.remedy == :beyond_repair,
+  }
+}
 
 fn Details.remedy(self) -> Remedy {
   if @is_beyond_repair { return :beyond_repair }
@@ -14,6 +26,8 @@ fn Details.remedy(self) -> Remedy {
 }
 
 pub view NewDefectDialog(home_id: Id, fitting: Fitting, day: Day, on.close) {
+  var draft = Draft<Details>.blank()
+
   fn add(details: Details) {
     defect = Defect {
       id: state.new_id(),
@@ -28,15 +42,18 @@ pub view NewDefectDialog(home_id: Id, fitting: Fitting, day: Day, on.close) {
   }
 
   <FormDialog title="New defect on {fitting.title()}" on.close={on.close()}>
-    <form on.submit={add(form)}>
-      <DefectFields key="new" existing={none}/>
+    <form edits={edit @draft} key={fitting.id} on.submit={add(form)}>
+      <DefectFields details={edit @draft}/>
       <FormButtons label="Log defect" on.cancel={on.close()}/>
     </form>
   </FormDialog>
 }
 
 pub view EditDefectDialog(home_id: Id, fitting_id: Id, defect: Defect, on.close) {
-  fn save(details: Details) {
+  var draft = Draft.of(details_of(defect))
+
+  fn save(change: Edit<Details>) {
+    details = form_state.typed(change)
     state.change_home(home_id, "edited a defect", home => {
       home.change_defect(fitting_id, defect.id, it => {
         it.description = unicode.trim(details.description)
@@ -60,8 +77,8 @@ pub view EditDefectDialog(home_id: Id, fitting_id: Id, defect: Defect, on.close)
   }
 
   <FormDialog title="Edit this defect" on.close={on.close()}>
-    <form on.submit={save(form)}>
-      <DefectFields key={defect.id} existing={defect}/>
+    <form edits={edit @draft} key={defect.id} on.submit={save(form)}>
+      <DefectFields details={edit @draft}/>
       <FormButtons label="Save defect" on.cancel={on.close()}>
         <button type="button" class="ghost" on.click={delete()}>"Delete defect"</button>
       </FormButtons>
@@ -69,32 +86,32 @@ pub view EditDefectDialog(home_id: Id, fitting_id: Id, defect: Defect, on.close)
   </FormDialog>
 }
 
-view DefectFields(existing: Defect?) {
-  var is_beyond_repair = existing?.remedy == :beyond_repair
-
+view DefectFields(edit details: Draft<Details>) {
   <label>
     "What and where"
     <input
-      name="description"
       autocomplete="off"
       placeholder="Wine stain by the sofa"
-      value={existing?.description}
+      value={edit @details.description}
     />
   </label>
   <label>
     "Kind"
-    <select name="kind" value={existing?.kind.name else ""}>
+    <select value={edit @details.kind}>
       <option value="">"Choose one"</option>
       <KindOptions label="Damage" is_wear={false}/>
       <KindOptions label="Fair wear, which is never charged" is_wear={true}/>
     </select>
   </label>
   <label>
-    <input type="checkbox" name="is_beyond_repair" checked={edit @is_beyond_repair}/>
+    <input type="checkbox" checked={edit @details.is_beyond_repair}/>
     "The item is beyond repair"
   </label>
-  if not @is_beyond_repair {
-    <PriceField label="Quote for the repair" name="quote" price={existing?.quote()}/>
+  if @details.is_beyond_repair.value() != true {
+    <label>
+      {in_currency("Quote for the repair")}
+      <input inputmode="decimal" autocomplete="off" value={edit @details.quote}/>
+    </label>
     <small class="muted">"You can leave this blank and price it later."</small>
   }
 }

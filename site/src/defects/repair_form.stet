@@ -1,10 +1,18 @@
 // The form that logs a repair, or corrects or takes back one.
+import calls { Edit }
+import editing { Draft }
+import form_state
 import ../forms { FormButtons, FormDialog, PriceField, refuse_future }
 import ../rules/defect { Defect, Repair }
-import ../rules/units { Day, Id, Price }
+import ../rules/units { Id }
 import ../state
 
 pub view RepairDialog(home_id: Id, fitting_id: Id, defect: Defect, on.close) {
+  var draft = Draft.of(defect.repair).preset((edit new) => if defect.repair is none {
+    new.date.set(state.today)
+    if defect.quote() is some(price) { new.cost.set(price) }
+  })
+
   fn set_repair(name: Str, repair: Repair?) {
     state.change_home(home_id, name, home => {
       home.change_defect(fitting_id, defect.id, it => it.repair = repair)
@@ -13,21 +21,16 @@ pub view RepairDialog(home_id: Id, fitting_id: Id, defect: Defect, on.close) {
     on.close()
   }
 
-  fn save(date: Day, cost: Price) {
-    refuse_future(date, "date")
-    set_repair("logged a repair", Repair { date, cost })
+  fn save(change: Edit<Repair?>) {
+    repair = form_state.typed(change) else return
+    refuse_future(repair.date, "date")
+    set_repair("logged a repair", repair)
   }
 
   <FormDialog title="Repair of “{defect.description}”" on.close={on.close()}>
-    <form on.submit={save(form)}>
-      <label>
-        "Repaired on" <input name="date" type="date" value={defect.repair?.date else state.today}/>
-      </label>
-      <PriceField
-        label="Cost to the landlord"
-        name="cost"
-        price={defect.repair?.cost else defect.quote()}
-      />
+    <form edits={edit @draft} key={defect.id} on.submit={save(form)}>
+      <label>"Repaired on" <input type="date" value={edit @draft.date}/></label>
+      <PriceField label="Cost to the landlord" price={edit @draft.cost}/>
       <small class="muted">
         "This takes the place of any quote. If the tenant paid for it, enter 0."
       </small>

@@ -3,9 +3,9 @@ import icons { Icon }
 import router
 import unicode
 import widgets/menus
-import ../forms { FormButtons, FormDialog, Name, confirm_deletion }
+import ../forms { FormButtons, FormDialog, confirm_deletion }
 import ../rules/home { Home }
-import ../rules/units { Id }
+import ../rules/units { Id, Name }
 import ../state
 
 type Naming = new_home | existing(id: Id, name: Text)

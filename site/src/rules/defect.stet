@@ -1,5 +1,5 @@
 // A defect is one mark or fault, which is followed from visit to visit.
-import ./units { Day, Id, Price }
+import ./units { Day, Id, Name, Price }
 
 // Fair wear is recorded and followed as damage is, but nobody is charged for it.
 pub table Kind | label: Str          | is_wear: Bool {
@@ -23,7 +23,7 @@ pub data Repair { date: Day, cost: Price }
 pub data Defect {
   key id: Id,
   kind: Kind,
-  description: Text,
+  description: Name,
   // The days of the visits at which it was seen, in any order.
   seen: List<Day>,
   remedy: Remedy = :unpriced,

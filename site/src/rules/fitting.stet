@@ -3,12 +3,12 @@
 import ./defect { Defect }
 import ./item { Item }
 import ./policy { Category }
-import ./units { Day, Id, Price }
+import ./units { Day, Id, Name, Price }
 
 pub data Fitting {
   key id: Id,
-  room: Text,
-  name: Text,
+  room: Name,
+  name: Name,
   category: Category,
   // The oldest comes first.
   items: List<Item>,

@@ -4,14 +4,14 @@ import ./defect { Defect }
 import ./fitting { Fitting }
 import ./item { Item }
 import ./tenancy { Tenancies }
-import ./units { Day, Id }
+import ./units { Day, Id, Name }
 
 // A home has one visit a day at most, so its date tells it from the others.
 pub data Visit { key date: Day, clerk: Text = "", note: Text = "" }
 
 pub data Home {
   key id: Id,
-  name: Text,
+  name: Name,
   is_example: Bool = false,
   tenancies: Tenancies = Tenancies(),
   // The oldest comes first.

@@ -1,9 +1,9 @@
 // Who had the home, and when.
 import json { Json }
-import ./units { Day, Id }
+import ./units { Day, Id, Name }
 
 // A tenancy includes its first and last days. One with no end is still running.
-pub data Tenancy { key id: Id, tenant: Text, start: Day, end: Day? = none }
+pub data Tenancy { key id: Id, tenant: Name, start: Day, end: Day? = none }
 
 pub fn Tenancy.covers(self, day: Day) -> Bool {
   @start <= day and (@end is none or @end is some(end) and day <= end)
@@ -19,6 +19,7 @@ pub type TenancyError = ends_too_soon | overlaps(tenant: Text)
 // A home's tenancies, oldest first. No two of them overlap.
 pub type Tenancies { pub readonly all: List<Tenancy> = [] }
   claim every tenancy in @all { tenancy.has_length() }
+  // allow(slow-guard): one home has a few dozen tenancies at most.
   claim every later in 0..@all.size {
     every earlier in 0..later { @all[earlier].is_before(@all[later]) }
   }

@@ -1,15 +1,24 @@
 // The form that adds a tenancy, or corrects or deletes one.
+import calls { Edit }
+import editing { Draft }
+import form_state
 import router
 import unicode
-import ../forms { FormButtons, FormDialog, Name, confirm_deletion }
+import ../forms { FormButtons, FormDialog, confirm_deletion }
 import ../rules/tenancy { Tenancy }
-import ../rules/units { Day, Id }
+import ../rules/units { Day, Id, Name }
 import ../state
 
+data Terms { tenant: Name, start: Day, end: Day? }
+
 pub view TenancyDialog(home_id: Id, existing: Tenancy?, on.close) {
-  fn save(tenant: Name, start: Day, end: Day?) {
+  var draft =
+    Draft.of(existing.map(it => Terms { tenant: it.tenant, start: it.start, end: it.end }))
+
+  fn save(change: Edit<Terms?>) {
+    terms = form_state.typed(change) else return
     id = existing?.id else state.new_id()
-    tenancy = Tenancy { id, tenant: unicode.trim(tenant), start, end }
+    tenancy = Tenancy { id, tenant: unicode.trim(terms.tenant), start: terms.start, end: terms.end }
     state.change_home(
       home_id,
       "saved the tenancy of {tenancy.tenant}",
@@ -32,12 +41,12 @@ pub view TenancyDialog(home_id: Id, existing: Tenancy?, on.close) {
     title={if existing is none { "Add a tenancy" } else { "Edit this tenancy" }}
     on.close={on.close()}
   >
-    <form on.submit={save(form)}>
+    <form edits={edit @draft} key={existing?.id else 0} on.submit={save(form)}>
       <label>
-        "Tenant's name" <input name="tenant" autocomplete="off" value={existing?.tenant}/>
+        "Tenant's name" <input autocomplete="off" value={edit @draft.tenant}/>
       </label>
-      <label>"Move-in day" <input name="start" type="date" value={existing?.start}/></label>
-      <label>"Move-out day" <input name="end" type="date" value={existing?.end}/></label>
+      <label>"Move-in day" <input type="date" value={edit @draft.start}/></label>
+      <label>"Move-out day" <input type="date" value={edit @draft.end}/></label>
       <small class="muted">"Leave this blank until it's known."</small>
       <FormButtons label="Save tenancy" on.cancel={on.close()}>
         if existing is some(tenancy) {

@@ -1,4 +1,4 @@
-import test_tabs { css, open_tab, role }
+import test_tabs { css, open_tab, role, wait }
 import ../steps { add_tenancy, complaints, confirm, fill, rows }
 
 with test_tabs
@@ -45,4 +45,17 @@ test "a deleted tenancy's defects stay, and are attributed to nobody" {
   confirm(tab)
   tab.click(role(:link, "Timeline"))
   expect tab.texts(css("[data-defect^=Iron] .outcome")) == ["While empty"]
+}
+
+test "a form that's open takes in another tab's change, and doesn't save over it unasked" {
+  (first, second) = (open_tab("/homes/1/tenancies"), open_tab("/homes/1/tenancies"))
+  first.click("Edit Marta Kowal")
+  first.type("Tenant's name", "Marta Kowalska")
+  second.click("Edit Marta Kowal")
+  fill(second, [("Move-out day", "2027-02-27")], "Save tenancy")
+  wait(1s)
+  first.click("Save tenancy")
+  expect first.is_visible(role(:dialog)) and first.value("Move-out day") == "2027-02-27"
+  first.click("Save tenancy")
+  expect rows(first, "Tenancies")[0].starts_with("Marta Kowalska Feb 28, 2025 Feb 27, 2027")
 }

@@ -1,10 +1,12 @@
 // The form that starts a visit, or corrects one.
+import calls { Edit }
+import editing { Draft }
+import form_state
 import icons { Icon }
 import router
 import unicode
 import ../forms { FormButtons, FormDialog, refuse_future }
 import ../rules/home { Home, Visit }
-import ../rules/units { Day }
 import ../state
 
 pub view LogVisitButton(home: Home) {
@@ -19,9 +21,12 @@ pub view LogVisitButton(home: Home) {
 }
 
 pub view VisitDialog(home: Home, existing: Visit?, on.close) {
-  live initial = existing else Visit { date: state.today, clerk: home.visits.last()?.clerk else "" }
+  var draft = Draft.of(existing).preset((edit new) => if existing is none {
+    new.set(Visit { date: state.today, clerk: home.visits.last()?.clerk else "" })
+  })
 
-  fn save(date: Day, clerk: Text, note: Text) {
+  fn save(change: Edit<Visit?>) {
+    Visit { date, clerk, note } = form_state.typed(change) else return
     refuse_future(date, "date")
     visit = Visit { date, clerk: unicode.trim(clerk), note: unicode.trim(note) }
     address: Href = "/homes/{home.id}/visits/{date}"
@@ -40,13 +45,13 @@ pub view VisitDialog(home: Home, existing: Visit?, on.close) {
     title={if existing is none { "Log a visit" } else { "Edit this visit" }}
     on.close={on.close()}
   >
-    <form on.submit={save(form)}>
-      <label>"Day of the visit" <input name="date" type="date" value={@initial.date}/></label>
+    <form edits={edit @draft} key={home.id} on.submit={save(form)}>
+      <label>"Day of the visit" <input type="date" value={edit @draft.date}/></label>
       <small class="muted">
         "Only a visit within a tenancy's dates can put damage down to it."
       </small>
-      <label>"Clerk" <input name="clerk" value={@initial.clerk}/></label>
-      <label>"Note" <textarea name="note" value={@initial.note}></textarea></label>
+      <label>"Clerk" <input value={edit @draft.clerk}/></label>
+      <label>"Note" <textarea value={edit @draft.note}></textarea></label>
       <FormButtons
         label={if existing is none { "Start the visit" } else { "Save visit" }}
         on.cancel={on.close()}
