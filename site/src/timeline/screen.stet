@@ -8,6 +8,7 @@ import ../rules/units { Id }
 import ../state
 import ../visits/visit_form { LogVisitButton }
 import ./chart { Chart, Legend }
+import ./headlines { Headlines }
 
 view TimelineScreen(home_id: Id) at "/homes/{home_id}" in Frame {
   if state.book.home(home_id) is some(home) {
@@ -30,6 +31,7 @@ pub view Timeline(home: Home) {
     <button on.click={@is_adding = true}><Icon name={icons.plus}/>"Add fittings"</button>
     <LogVisitButton home={home}/>
   </header>
+  <Headlines home={home}/>
   if not home.fittings.is_empty() {
     <div class="stack">
       <Legend/>

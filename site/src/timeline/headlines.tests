@@ -1,0 +1,39 @@
+import test_tabs { css, open_tab }
+import ../steps { add_carpet, add_tenancy, fill, open_new_home }
+
+with test_tabs
+
+test "the headlines give the figures that their screens do, and lead to them" {
+  tab = open_tab("/")
+  expect tab.texts(css(".headline")) == [
+    "Move-out comparison for Marta Kowal £326.31 Suggested for 4 of 11 defects",
+    "Last visit, Feb 28, 2027 2 new defects 12 of 14 fittings inspected",
+    "Replacements in the next 12 months £640.00 Leaving out 1 never inspected",
+  ]
+  tab.click(css(".headline:first-child"))
+  expect tab.texts(css(".total strong")) == ["£326.31"]
+}
+
+test "a tenancy that hasn't begun doesn't take the headline" {
+  tab = open_tab("/")
+  add_tenancy(tab, "Sam Okoye", "2027-04-01")
+  tab.visit("/")
+  expect tab.has_text(css(".headline:first-child"), "Marta Kowal")
+}
+
+test "a new home is led through its first steps" {
+  tab = open_new_home()
+  expect tab.count(css(".step")) == 3 and tab.count(css(".step.done")) == 0
+  tab.click("Add the tenancy")
+  fill(tab, [("Tenant's name", "Ann"), ("Move-in day", "2027-03-01")], "Save tenancy")
+  tab.click("Add fittings")
+  add_carpet(tab, "Hall")
+  tab.click("Done")
+  expect tab.count(css(".step.done")) == 2
+
+  tab.click("Log a visit")
+  tab.click("Start the visit")
+  expect tab.texts(css("h1")) == ["Move-in, Ann"]
+  tab.click("Finish")
+  expect tab.count(css(".step")) == 0 and tab.count(css(".headline")) == 3
+}
