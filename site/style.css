@@ -36,7 +36,8 @@
 .wear .window-bar { background: color-mix(in oklab, var(--tone) 22%, var(--card)) }
 .window-bar.no-start { border-left: 0; mask-image: linear-gradient(to right, transparent, #000 2.5rem) }
 
-h1 { font-size: 2rem; letter-spacing: -0.01em }
+h1 { font-size: 2rem; letter-spacing: -0.01em; overflow-wrap: anywhere }
+main > header > hgroup { flex: 1 1 20rem }
 
 form > footer > .ghost { margin-inline-end: auto }
 
@@ -63,15 +64,9 @@ form > footer > .ghost { margin-inline-end: auto }
 .sheet > p { margin-block: 0 0.75rem }
 
 /* A key says what a chart's colors mean. */
-.key { print-color-adjust: exact }
-.used { background: var(--accent) }
-.others { background: var(--muted-foreground) }
-.this { background: var(--tired) }
-.left { background: var(--sound) }
-
 .key { display: flex; flex-wrap: wrap; gap: 0.2rem 1rem; margin: 0; padding: 0; font-size: 0.8rem }
 .key li { display: flex; align-items: center; gap: 0.35rem; margin: 0; color: var(--muted-foreground) }
-.key span { width: 0.9rem; height: 10px; border-radius: 2px }
+.key span { width: 0.9rem; height: 10px; border-radius: 2px; print-color-adjust: exact }
 
 @media (width < 700px) {
   h1 { font-size: 1.6rem }
@@ -79,6 +74,7 @@ form > footer > .ghost { margin-inline-end: auto }
 }
 
 @media print {
+  :root { --background: #fff }
   .screen-only, .shell > header { display: none }
   .sheet { padding-inline: 0; border: 0 }
 }

@@ -13,7 +13,7 @@ import ./visits/visit_list
 import ./visits/walkthrough
 
 view Start() at "/" in Frame {
-  if state.open_home is some(home) { <Timeline home={home}/> } else { <Welcome/> }
+  if state.open_home is some(home) { <Timeline key={home.id} home={home}/> } else { <Welcome/> }
 }
 
 view Unknown(_error: CallError) at else in Frame { <NotFound what="page"/> }

@@ -11,8 +11,8 @@ import ./state
 pub view Frame(children: view()) {
   <div class="shell">
     <header>
-      <a class="brand" href="/">
-        <Icon name={icons.key_round}/><span class="wide-only">"Condition History"</span>
+      <a class="brand" href="/" aria-label="Condition History">
+        <Icon name={icons.key_round}/><span>"Condition History"</span>
       </a>
       <HomeMenu/>
       <nav>

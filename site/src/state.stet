@@ -32,8 +32,9 @@ pub live is_unreadable = @store.is_unreadable
 
 pub fn saved_text() -> Text { Storage.get(:unsent, "logbook") else "" }
 
-// A screen that's about the whole agency keeps the menu on the home that was open before it.
-var last_home_id: Id? = none
+// An address with no home in it keeps to the one that was open last. This is only read from storage
+// as the page opens, so that one tab can't switch another's home.
+var last_home_id: Id? = Storage.get(:local, "last home")?.to_int()
 live addressed_home_id = router.segments().get(1)?.to_int()
 
 pub live open_home: Home? =
@@ -96,7 +97,9 @@ pub fn new_id() -> Id { 1000 + Random.below(1 << 40) }
 task remember_home {
   restart on @addressed_home_id
 
-  if @addressed_home_id is some(id) { @last_home_id = id }
+  id = @addressed_home_id else return
+  @last_home_id = id
+  _ = Storage.set(:local, "last home", "{id}")
 }
 
 // A clerk's tablet may keep the page open for days.

@@ -32,7 +32,7 @@ test "deleting the last home asks first, leaves a welcome, and can be undone" {
 }
 
 test "two tabs keep each other's changes, and Undo can't erase the other's" {
-  (first, second) = (open_new_home(), open_tab("/"))
+  (first, second) = (open_new_home(), open_tab("/homes/1"))
   choose_from_homes(first, "Rename this home")
   choose_from_homes(second, "Rename this home")
   fill(first, [("Name or address", "The mill")], "Save home")
@@ -52,4 +52,12 @@ test "a form for a home that another tab has deleted says so" {
   fill(first, [("Name or address", "Too late")], "Save home")
   expect complaints(first)
     == ["That's no longer in the logbook. It may have been deleted in another tab."]
+}
+
+test "the page opens on the home that was open last, and another tab doesn't switch it" {
+  _ = open_new_home()
+  tab = open_tab("/")
+  _ = open_tab("/homes/1")
+  wait(1s)
+  expect tab.texts(css("h1")) == ["2 Mill Lane"]
 }

@@ -31,8 +31,9 @@ test "each charge has its evidence, its price and the item's value" {
 test "a charge's bar divides what the item cost" {
   tab = open_martas()
   widths = tab.bounding_boxes(css(".charge:first-child .bar span")).map(box => box.width)
-  expect widths.map(width => (width / widths.sum() * 1150.0).to_fixed(0))
-    == ["875", "120", "85", "70"]
+  for i, pounds in [874.51, 120.0, 85.0, 70.49] {
+    expect (widths[i] / widths.sum() * 1150.0 - pounds).abs() < 0.5
+  }
 }
 
 test "each defect that isn't charged says why" {

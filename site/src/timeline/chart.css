@@ -5,7 +5,12 @@
   background: var(--card);
 }
 
-.chart { position: relative; padding: 2.3rem 0 0.75rem; print-color-adjust: exact }
+.chart {
+  position: relative;
+  min-width: calc(24rem + var(--stops) * 3rem);
+  padding: 2.3rem 0 0.75rem;
+  print-color-adjust: exact;
+}
 
 .line {
   position: relative;
@@ -67,6 +72,7 @@
 
 .dates { min-height: 2.6rem; border-bottom: 1px solid var(--border); font-size: 0.8rem }
 .dates .point { color: inherit; line-height: 1.2; text-decoration: none }
+.same-year small { visibility: hidden }
 .dates small { color: var(--muted-foreground); font-size: 0.7rem }
 
 .room { min-height: 2.3rem }
@@ -99,8 +105,16 @@
 .legend .window-bar { width: 1.6rem }
 a:hover { text-decoration: underline }
 
-@media (width < 700px) {
-  .line { grid-template-columns: 8.5rem 1fr 8rem }
-  .name { padding-left: 0.6rem }
-  .defect .name { padding-left: 1rem }
+/* On a narrow screen, each name sits above its lane, so that the lane has the whole width. */
+@media (width < 960px) {
+  .chart { min-width: calc(var(--stops) * 1.8rem) }
+  .line { grid-template-columns: minmax(0, max-content) 1fr }
+  .lane { grid-area: 2 / 1 / 3 / 3; min-height: 1.3rem }
+  .backdrop .lane, .dates .lane { grid-row: 1 }
+  .name, .defect .name { padding-left: 0.6rem; background: none }
+  .outcome { position: sticky; right: 0; grid-area: 1 / 2; justify-self: end }
+  .fitting { margin-top: 0.3rem }
+  .replaced { top: -0.15rem }
+  .dates { min-height: 1.5rem }
+  .dates > .name, .dates > .outcome, .dates .point span, .dates .same-year { display: none }
 }

@@ -15,8 +15,14 @@ import ./axis { Axis, Extent, axis_for }
 pub view Chart(home: Home) {
   live axis = axis_for(home, state.today)
 
-  <div class="scroller" tabindex="0" role="region" aria-label="Timeline">
-    <div class="chart" style.min-width="{26 + 3 * @axis.stop_count()}rem">
+  // A history that's wider than the screen opens at its recent end.
+  task show_latest {
+    await next_draw()
+    Window.scroll("timeline", 1_000_000, 0)
+  }
+
+  <div id="timeline" class="scroller" tabindex="0" role="region" aria-label="Timeline">
+    <div class="chart" style.--stops={@axis.stop_count()}>
       <Backdrop home={home} axis={@axis}/>
       <VisitDates home={home} axis={@axis}/>
       for room in home.rooms() {
@@ -59,14 +65,17 @@ view VisitDates(home: Home, axis: Axis) {
   <div class="line dates">
     <span class="name muted">"Visits"</span>
     <div class="lane">
-      for visit in home.visits {
+      for i, visit in home.visits {
+        starts_year = i == 0 or home.visits[i - 1].date.year != visit.date.year
         <a
           class="point"
+          class.same-year={not starts_year}
+          aria-label="Visit on {words.date(visit.date)}"
           href="/homes/{home.id}/visits/{visit.date}"
           style.left="{axis.percent(visit.date).round_to(2)}%"
           data-tip="{words.date(visit.date)} · {words.visit_name(home, visit.date)}"
         >
-          {locale.date(visit.date, :short_month)}
+          <span>{locale.date(visit.date, :short_month)}</span>
           <small>"{visit.date.year}"</small>
         </a>
       }

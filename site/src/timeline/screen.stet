@@ -26,7 +26,13 @@ pub view Timeline(home: Home) {
   <header>
     <hgroup>
       <h1>{home.name}</h1>
-      <p>"Each bar runs from the last inspection without a defect to the first one with it."</p>
+      <p>
+        if home.visits.is_empty() {
+          "Three steps start this home's history."
+        } else {
+          "Each bar runs from the last inspection without a defect to the first one with it."
+        }
+      </p>
     </hgroup>
     <button on.click={@is_adding = true}><Icon name={icons.plus}/>"Add fittings"</button>
     <LogVisitButton home={home}/>
