@@ -56,3 +56,11 @@ test "a page that's left open overnight offers the new day" {
   tab.click("Log a visit")
   expect tab.value("Day of the visit") == "2027-03-02"
 }
+
+test "pressing and typing at random breaks nothing" {
+  set_time_limit(120s)
+  tab = open_tab(
+    each("/", "/homes/1/visits/2027-02-28", "/homes/1/fittings/5", "/homes/1/tenancies/4")
+  )
+  tab.run_random_steps(60)
+}
