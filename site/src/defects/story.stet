@@ -82,7 +82,7 @@ fn reason(origin: Origin, defect: Defect) -> Text {
     _ if defect.kind.is_wear => "This is fair wear, so nobody is charged for it."
     :tenancy(tenancy) => "The whole window lies within the tenancy of {tenancy.tenant}."
     :never_seen_clear => "With no inspection before it, it can't be put down to any tenancy."
-    :while_empty => "The home wasn't let at any time in that window."
+    :while_empty => "That window falls outside every tenancy in the log."
     :straddles(tenancies) => "Only part of the window lies within the tenancy of {locale.list(tenancies.map(it => it.tenant), :disjunction)}."
   }
 }

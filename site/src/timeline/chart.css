@@ -72,6 +72,7 @@
 
 .dates { min-height: 2.6rem; border-bottom: 1px solid var(--border); font-size: 0.8rem }
 .dates .point { color: inherit; line-height: 1.2; text-decoration: none }
+.dates .name { box-shadow: 0 -2.3rem 0 var(--card) }
 .same-year small { visibility: hidden }
 .dates small { color: var(--muted-foreground); font-size: 0.7rem }
 
