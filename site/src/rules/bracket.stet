@@ -85,7 +85,7 @@ pub proof fn blame_needs_every_possible_day(
   day: Day,
 ) {
   claim if is_attributed(item, defect, tenancy) and could_have_appeared(item, defect, day) {
-    tenancy.covers(day)
+    tenancy.start <= day and not (tenancy.end is some(end) and end < day)
   }
 }
 

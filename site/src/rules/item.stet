@@ -22,7 +22,11 @@ pub data Item {
   defects: List<Defect> = [],
 }
 
-pub fn Item.was_inspected(self, day: Day) -> Bool { @checks.any(check => check.date == day) }
+pub fn Item.was_inspected(self, day: Day) -> Bool {
+  claim result == @checks.map(check => check.date).has(day)
+
+  @checks.any(check => check.date == day)
+}
 
 pub fn Item.grade_on(self, day: Day) -> Grade? {
   // A grade is never carried over from another visit, or made up for an item that was skipped.
