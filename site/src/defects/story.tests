@@ -44,10 +44,12 @@ test "a repair's cost replaces the quote, until the repair is removed" {
   expect tab.texts(css(".amount"))[0] == "£85.00"
 }
 
-test "a repair can't come before a visit that still saw the defect" {
+test "a repair can't come before a visit that still saw the defect, or after today" {
   tab = open_tab("/")
   open_fitting(tab, "Bathroom · Basin")
   tab.click("Repair Chip on the rim")
   fill(tab, [("Repaired on", "2027-01-01")], "Save repair")
   expect complaints(tab)[0].starts_with("A defect would be seen on Feb 28, 2027, after its repair.")
+  fill(tab, [("Repaired on", "2027-03-02")], "Save repair")
+  expect complaints(tab) == ["That day hasn't come yet."]
 }

@@ -40,8 +40,10 @@ test "a replacement can't come before a visit that saw the old item's defect" {
 
 test "a fitting that has been taken out isn't offered at later visits" {
   tab = open("Living room · Sofa")
+  expect tab.is_visible("Value today")
   choose(tab, "Take out without replacing")
   fill(tab, [("Taken out on", "2027-02-28")], "Take it out")
+  expect not tab.is_visible("Value today")
   start_visit(tab, "2027-03-01")
   expect tab.has_text(role(:status), "0 of 13")
 

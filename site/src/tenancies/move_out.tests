@@ -91,3 +91,14 @@ test "from an empty home to two move-outs, one stain is charged once" {
   expect total(tab) == "£0.00" and tab.texts(css(".uncharged .badge")) == ["Already there"]
   expect tab.has_text(css(".alert"), "valued as of today")
 }
+
+// The walls are worth 271.81, and the holes have taken 60 of that.
+test "a second defect that's beyond repair is charged what the first has left" {
+  tab = open_tab("/homes/1/visits/2027-02-28")
+  tab.click("New defect on Living room · Walls")
+  tab.click("The item is beyond repair")
+  fill(tab, [("What and where", "Mural"), ("Kind", "Stain")], "Log defect")
+  open_comparison(tab, "Marta Kowal")
+  expect tab.texts(css(".amount"))[1..3] == ["£60.00", "£211.81"]
+  expect tab.texts(css(".charge .value"))[2].ends_with("less £60.00 for other damage.")
+}

@@ -49,3 +49,20 @@ test "a bar is drawn from one inspection's mark to the other's, and a band from 
 test "an address for a home that isn't there says so" {
   expect open_tab("/homes/99").is_visible("That home isn't in this logbook")
 }
+
+test "a defect's line ends when it goes, and an item's begins when it's fitted" {
+  tab = open_tab("/")
+  hair = tab.bounding_box(css("[data-defect^=Hair] .tail"))
+  scuffs = tab.bounding_box(css("[data-defect^=Scuffs] .tail"))
+  fan = tab.bounding_box(css("[data-fitting$=fan] .life"))
+  marks = tab.bounding_boxes(css("[data-fitting$=Oven] .check")).map(box => box.x + box.width / 2.0)
+  expect hair.width < 1.0
+  expect marks[5] < scuffs.x + scuffs.width < marks[6]
+  expect marks[7] < fan.x < marks[8]
+}
+
+test "damage has the color of its tenancy's band, and the rest has none of theirs" {
+  tab = open_tab("/")
+  expect tab.texts(css(".band.tenant-1, .defect.tenant-1 .outcome")) == ["Tom Walker", "Tom Walker"]
+  expect tab.count(css(".defect.unplaced")) == 3 and tab.count(css(".defect.wear")) == 2
+}

@@ -58,3 +58,10 @@ test "a defect can be called wear instead, or deleted" {
   expect outcome(tab, "Six picture-hook holes") == ["Fair wear"]
   expect outcome(tab, "Chip on the rim").is_empty()
 }
+
+test "a defect isn't offered at a visit after its repair" {
+  tab = open_tab("/homes/1/visits/2025-10-28")
+  expect tab.is_visible("Cracked salad drawer")
+  tab.visit("/homes/1/visits/2026-06-28")
+  expect not tab.is_visible("Cracked salad drawer")
+}

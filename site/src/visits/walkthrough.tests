@@ -74,3 +74,14 @@ test "a home with no visits, and a visit with no fittings, say so" {
   start_visit(tab, "2027-01-01")
   expect tab.has_text(css(".empty"), "Nothing in the inventory")
 }
+
+test "Undo takes grades back one at a time, and a double press counts once" {
+  tab = open_tab("/homes/1/visits/2027-02-28")
+  grade(tab, "Bedroom · Roller blind", "Worn")
+  grade(tab, "Kitchen · Oven", "Good")
+  grade(tab, "Kitchen · Oven", "Good")
+  tab.click("Undo")
+  expect tab.texts(css("[data-fitting$=Oven] [aria-pressed=true]")) == ["Worn"]
+  tab.click("Undo")
+  expect tab.is_visible("Undone: graded Bedroom · Roller blind") and tab.is_disabled("Undo")
+}
