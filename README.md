@@ -52,13 +52,14 @@ calls that return:
 - **Only attributed damage is charged,** and never a kind of defect that counts as fair wear. An
   item's assessment charges all such damage that has a price and hasn't been put right, up to the
   value that's left. (charges.stet)
-- **Wear is learned only from pairs of inspections between which no damage came or went.**
+- **Two inspections only count as ordinary wear if no damage came or went between them.**
   (wear.stet)
 
 Everything else is only tested. That includes recording what the clerk enters, a defect's price,
-telling that it has been put right, taking earlier charges off an item's value, adding up a
-comparison, the learned pace, the forecast's dates, backups, and all that the screens show. Random
-logs are checked against a slow model of the charges, in rules/audit.tests.
+telling that it has been put right, taking earlier charges off an item's value, listing each item
+once on a comparison and adding that up, the learned pace, the forecast's dates, backups, and all
+that the screens show. Random logs are checked against a slow model of the charges, in
+rules/audit.tests.
 
 The page can't know that two descriptions are of one stain. It ticks known defects at each visit and
 refuses a new one with the same description, but one that's logged again in other words is a second
