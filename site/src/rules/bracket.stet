@@ -1,6 +1,6 @@
 // When a defect can have appeared, and whose tenancy that puts it in.
 import ./defect { Defect }
-import ./item { Item }
+import ./item { Grade, Item }
 import ./tenancy { Tenancies, Tenancy }
 import ./units { Day }
 
@@ -93,5 +93,46 @@ pub proof fn blame_needs_every_possible_day(
 pub proof fn one_tenancy_at_most(item: Item, defect: Defect, first: Tenancy, second: Tenancy) {
   claim if first.is_before(second) {
     not (is_attributed(item, defect, first) and is_attributed(item, defect, second))
+  }
+}
+
+// What follows is about the edits at a visit, from the tenant's side. `was` is the item before the
+// edit, and `now` is the item after it.
+
+// Grading an item never hides that a defect was there, and never makes one out to be older.
+pub proof fn grading_keeps_first_sightings(was: Item, now: Item, day: Day, grade: Grade) {
+  require now.is_graded_from(was, day, grade)
+  claim every i, defect in was.defects { now.defects[i].first_seen() == defect.first_seen() }
+}
+
+// It can only blame a tenant afresh by being their own inspection, from before the defect was
+// found.
+pub proof fn grading_blames_only_by_its_own_day(
+  was: Item,
+  now: Item,
+  day: Day,
+  grade: Grade,
+  tenancy: Tenancy,
+) {
+  require now.is_graded_from(was, day, grade)
+  claim every i, defect in was.defects {
+    if is_attributed(now, now.defects[i], tenancy) and not is_attributed(was, defect, tenancy) {
+      tenancy.covers(day) and day < defect.first_seen()
+    }
+  }
+
+  grading_keeps_first_sightings(was, now, day, grade)
+}
+
+// Skipping an item blames nobody afresh, unless that visit was the first to see the defect.
+pub proof fn skipping_blames_nobody(was: Item, now: Item, day: Day, tenancy: Tenancy) {
+  require now.is_skipped_from(was, day)
+  claim every defect in now.defects {
+    any original in was.defects {
+      original.id == defect.id
+        and if is_attributed(now, defect, tenancy) {
+          is_attributed(was, original, tenancy) or original.first_seen() == day
+        }
+    }
   }
 }

@@ -37,6 +37,8 @@ pub fn Defect.first_seen(self) -> Day {
 }
 
 pub fn Defect.last_seen(self) -> Day {
+  claim @seen.has(result) and every day in @seen { day <= result }
+
   @seen.max() else panic("a defect has been seen at least once")
 }
 
@@ -44,11 +46,34 @@ pub fn Defect.is_repaired_by(self, day: Day) -> Bool {
   @repair is some(repair) and repair.date <= day
 }
 
+pub spec fn Defect.is_same_apart_from_sightings(self, other: Defect) -> Bool {
+  self == Defect { ..other, seen: @seen }
+}
+
 // Returns none if that was its only sighting.
 pub fn Defect.without_sighting(self, day: Day) -> Defect? {
+  claim (result is none) == every seen in @seen { seen == day }
+  claim if result is some(rest) {
+    rest.is_same_apart_from_sightings(self) and rest.seen == @seen.filter(seen => seen != day)
+  }
+
   seen = @seen.filter(other => other != day)
   if seen.is_empty() { return none }
   Defect { ..self, seen }
+}
+
+// A defect's only sighting can't be taken back. It has to be deleted instead.
+pub fn Defect.set_seen(edit self, day: Day, is_seen: Bool) {
+  claim @is_ticked_from(old self, day, is_seen)
+
+  if @seen.has(day) == is_seen { return }
+  if is_seen { @seen.push(day) } else if @without_sighting(day) is some(rest) { self = rest }
+}
+
+pub spec fn Defect.is_ticked_from(self, was: Defect, day: Day, is_seen: Bool) -> Bool {
+  @is_same_apart_from_sightings(was)
+    and @seen.has(day) == (is_seen or was.seen.all(seen => seen == day))
+    and every other: Day { other == day or @seen.has(other) == was.seen.has(other) }
 }
 
 // A repair may follow a visit on the same day.

@@ -45,7 +45,14 @@ pub fn Item.last_check_before(self, day: Day) -> Check? {
   @checks.filter(check => check.date < day).max_by(check => check.date)
 }
 
-pub fn Item.last_check(self) -> Check? { @checks.max_by(check => check.date) }
+pub fn Item.last_check(self) -> Check? {
+  claim (result is none) == @checks.is_empty()
+  claim if result is some(last) {
+    @checks.has(last) and every check in @checks { check.date <= last.date }
+  }
+
+  @checks.max_by(check => check.date)
+}
 
 pub fn Item.is_in_place_on(self, day: Day) -> Bool {
   @fitted <= day and (@removed is none or @removed is some(removed) and day <= removed)
@@ -54,6 +61,13 @@ pub fn Item.is_in_place_on(self, day: Day) -> Bool {
 // A defect is open from its first sighting until it's repaired, or an inspection no longer finds
 // it.
 pub fn Item.is_open_on(self, defect: Defect, day: Day) -> Bool {
+  claim result
+    == (not (defect.repair is some(repair) and repair.date <= day) and any sighting in @checks {
+      sighting.date <= day
+        and defect.seen.has(sighting.date)
+        and every check in @checks { check.date <= sighting.date or day < check.date }
+    })
+
   latest = @checks.filter(check => check.date <= day).max_by(check => check.date)
   latest is some(check) and defect.seen.has(check.date) and not defect.is_repaired_by(day)
 }
@@ -71,6 +85,8 @@ pub fn Item.fate_of(self, defect: Defect) -> Fate {
 // Grades the item at a visit. Its open defects are taken to be still there, until the clerk says
 // that they aren't.
 pub fn Item.inspect(edit self, day: Day, grade: Grade) {
+  claim @is_graded_from(old self, day, grade)
+
   if @checks.find_where(check => check.date == day) is some(position) {
     @checks[position].grade = grade
     return
@@ -83,6 +99,23 @@ pub fn Item.inspect(edit self, day: Day, grade: Grade) {
   @checks.push(Check { date: day, grade })
 }
 
+// That day has that grade, and no other inspection has come, gone or changed. The only new
+// sightings are on that day, of the defects that were open, if the item hadn't been graded yet.
+pub spec fn Item.is_graded_from(self, was: Item, day: Day, grade: Grade) -> Bool {
+  self == Item { ..was, checks: @checks, defects: @defects }
+    and @grade_on(day) == grade
+    and @checks.size == was.checks.size + if was.was_inspected(day) { 0 } else { 1 }
+    and (every check: Check {
+      check.date == day or @checks.has(check) == was.checks.has(check)
+    })
+    and @defects.size == was.defects.size
+    and every i, defect in was.defects {
+      is_carried = not was.was_inspected(day) and was.is_open_on(defect, day)
+      @defects[i].is_same_apart_from_sightings(defect)
+        and @defects[i].seen == if is_carried { defect.seen + [day] } else { defect.seen }
+    }
+}
+
 // The defects that would go from the log if the inspection on this day did.
 pub fn Item.seen_only_on(self, day: Day) -> List<Defect> {
   @defects.filter(defect => defect.seen.all(seen => seen == day))
@@ -90,12 +123,28 @@ pub fn Item.seen_only_on(self, day: Day) -> List<Defect> {
 
 pub fn Item.forget_inspection(edit self, day: Day) {
   claim not @was_inspected(day)
+  claim @is_skipped_from(old self, day)
 
   @checks.retain(check => check.date != day)
   @defects = @defects.filter_map(defect => defect.without_sighting(day))
 }
 
+// That day's grade and sightings have gone, and all the others are as they were. A defect has only
+// gone if no other day saw it.
+pub spec fn Item.is_skipped_from(self, was: Item, day: Day) -> Bool {
+  kept = was.defects.filter(defect => defect.seen.any(seen => seen != day))
+  self == Item { ..was, checks: @checks, defects: @defects }
+    and @checks == was.checks.filter(check => check.date != day)
+    and @defects.size == kept.size
+    and every i, defect in kept {
+      @defects[i].is_same_apart_from_sightings(defect)
+        and @defects[i].seen == defect.seen.filter(seen => seen != day)
+    }
+}
+
 pub fn Item.move_inspection(edit self, from: Day, to: Day) {
+  claim @is_moved_from(old self, from, to)
+
   for edit check in @checks {
     if check.date == from { check.date = to }
   }
@@ -105,14 +154,37 @@ pub fn Item.move_inspection(edit self, from: Day, to: Day) {
   }
 }
 
-// A defect's only sighting can't be taken back. It has to be deleted instead.
-pub fn Item.set_seen(edit self, defect_id: Id, day: Day, is_seen: Bool) {
-  for edit defect in @defects {
-    if defect.id != defect_id or defect.seen.has(day) == is_seen { continue }
-    if is_seen {
-      defect.seen.push(day)
-    } else if defect.without_sighting(day) is some(rest) {
-      defect = rest
+// The grade and the sightings of one day are now those of another, and nothing else has changed.
+pub spec fn Item.is_moved_from(self, was: Item, from: Day, to: Day) -> Bool {
+  self == Item { ..was, checks: @checks, defects: @defects }
+    and @checks.size == was.checks.size
+    and (every i, check in was.checks {
+      @checks[i] == if check.date == from { Check { ..check, date: to } } else { check }
+    })
+    and @defects.size == was.defects.size
+    and every i, defect in was.defects {
+      @defects[i].is_same_apart_from_sightings(defect)
+        and @defects[i].seen == defect.seen.map(day => if day == from { to } else { day })
     }
+}
+
+pub fn Item.set_seen(edit self, defect_id: Id, day: Day, is_seen: Bool) {
+  claim @is_ticked_from(old self, defect_id, day, is_seen)
+
+  for edit defect in @defects {
+    if defect.id == defect_id { defect.set_seen(day, is_seen) }
   }
+}
+
+// One defect's sighting on one day is as the clerk said, and nothing else has changed.
+pub spec fn Item.is_ticked_from(self, was: Item, defect_id: Id, day: Day, is_seen: Bool) -> Bool {
+  self == Item { ..was, defects: @defects }
+    and @defects.size == was.defects.size
+    and every i, defect in was.defects {
+      if defect.id == defect_id {
+        @defects[i].is_ticked_from(defect, day, is_seen)
+      } else {
+        @defects[i] == defect
+      }
+    }
 }
