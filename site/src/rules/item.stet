@@ -55,6 +55,8 @@ pub fn Item.last_check(self) -> Check? {
 }
 
 pub fn Item.is_in_place_on(self, day: Day) -> Bool {
+  claim result == not (day < @fitted or @removed is some(removed) and removed < day)
+
   @fitted <= day and (@removed is none or @removed is some(removed) and day <= removed)
 }
 
