@@ -113,7 +113,8 @@ pub fn Fitting.set_removed(edit self, day: Day?) {
   @items[@items.size - 1].removed = day
 }
 
-// Takes back the latest replacement, and gives what was noted since then to the item before it.
+// Takes back the latest replacement, and gives what was noted since then to the item before it. If
+// that one had been taken out on an earlier day, it stays out.
 pub fn Fitting.unreplace(edit self) {
   claim @is_unreplaced_from(old self)
 
@@ -122,7 +123,7 @@ pub fn Fitting.unreplace(edit self) {
   edit previous = @items[@items.size - 1]
   previous.checks.extend(successor.checks)
   previous.defects.extend(successor.defects)
-  previous.removed = successor.removed
+  if previous.removed == successor.fitted { previous.removed = successor.removed }
 }
 
 // The last two items have become one, with the inspections and defects of both.
@@ -130,11 +131,12 @@ pub spec fn Fitting.is_unreplaced_from(self, was: Fitting) -> Bool {
   if was.items.size == 1 { return self == was }
   last = was.items.size - 2
   (previous, successor) = (was.items[last], was.items[last + 1])
+  was_swapped = previous.removed == successor.fitted
   self == Fitting { ..was, items: @items }
     and @items.size == last + 1
     and @items[..last] == was.items[..last]
     and (@items[last].fitted, @items[last].cost) == (previous.fitted, previous.cost)
-    and @items[last].removed == successor.removed
+    and @items[last].removed == if was_swapped { successor.removed } else { previous.removed }
     and @items[last].checks == previous.checks + successor.checks
     and @items[last].defects == previous.defects + successor.defects
 }

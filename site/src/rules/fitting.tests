@@ -45,3 +45,18 @@ test "correcting a replacement's day moves the old item's end, but not past an i
   fitting.correct_item(1, day("2019-12-01"), 750)
   expect fitting.check_history() fails :removed_too_soon(_)
 }
+
+test "taking back a replacement doesn't bring back an item that had been taken out before it" {
+  var fitting = carpet(inspected(["2021-01-01"]))
+  fitting.set_removed(day("2021-06-01"))
+  taken_out = copy fitting
+  fitting.replace(day("2021-09-01"), 700)
+  var graded_since = copy fitting
+  fitting.unreplace()
+  expect fitting == taken_out
+
+  // The old carpet had been thrown away by then, so that visit can't have inspected it.
+  graded_since.items[1].inspect(day("2022-01-01"), :good)
+  graded_since.unreplace()
+  expect graded_since.check_history() fails :inspected_while_absent(_)
+}
