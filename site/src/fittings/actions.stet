@@ -24,7 +24,7 @@ pub view FittingActions(home: Home, fitting: Fitting) {
   }
 
   fn unreplace() {
-    state.change_fitting(home.id, fitting.id, "removed a replacement", it => it.unreplace())
+    state.change_home(home.id, "removed a replacement", it => it.unreplace(fitting.id))
   }
 
   action delete() {

@@ -16,11 +16,10 @@ pub view ReplaceDialog(home_id: Id, fitting: Fitting, on.close) {
 
   fn save(purchase: Purchase) {
     refuse_future(purchase.fitted, "fitted")
-    state.change_fitting(
+    state.change_home(
       home_id,
-      fitting.id,
       "replaced {fitting.title()}",
-      it => it.replace(purchase.fitted, purchase.cost),
+      home => home.replace(fitting.id, purchase.fitted, purchase.cost),
     )
     on.close()
   }

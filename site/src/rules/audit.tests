@@ -34,9 +34,9 @@ fn take_step(edit home: Home, step: Step, next_id: Int) {
   match step {
     :inspect(when, grade) => {
       if home.visit_on(on(when)) is none { home.add_visit(Visit { date: on(when) }) }
-      home.change_item(1, on(when), item => item.inspect(on(when), grade))
+      home.grade(1, on(when), grade)
     }
-    :skip(when) => home.change_item(1, on(when), item => item.forget_inspection(on(when)))
+    :skip(when) => home.skip(1, on(when))
     :find(when, hundreds, is_wear) => {
       kind = if is_wear { defect.Kind.fading } else { :stain }
       home.add_defect(
@@ -44,13 +44,12 @@ fn take_step(edit home: Home, step: Step, next_id: Int) {
         mark(["{on(when)}"], :quoted(Money.units(hundreds * 10_000)), kind, next_id),
       )
     }
-    :tick(when, id, is_seen) =>
-      home.change_item(1, on(when), item => item.set_seen(id, on(when), is_seen))
+    :tick(when, id, is_seen) => home.tick(1, on(when), id, is_seen)
     :repair(when, id, hundreds) => home.change_defect(1, id, it => {
       it.repair = Repair { date: on(when), cost: Money.units(hundreds * 10_000) }
     })
-    :replace(when) => home.change_fitting(1, fitting => fitting.replace(on(when), 1000))
-    :unreplace => home.change_fitting(1, fitting => fitting.unreplace())
+    :replace(when) => home.replace(1, on(when), 1000)
+    :unreplace => home.unreplace(1)
     :move_visit(from, to) => home.correct_visit(on(from), Visit { date: on(to) })
     :delete_visit(when) => home.remove_visit(on(when))
     :let_home(id, start, end) => {

@@ -148,7 +148,7 @@ fn Story.repair_after(edit self, visit: Int, cost: Price) {
 
 fn Story.replace_after(edit self, visit: Int, cost: Price) {
   day = days_after(@day(visit), 14)
-  @home.change_fitting(@newest_fitting(), fitting => fitting.replace(day, cost))
+  @home.replace(@newest_fitting(), day, cost)
 }
 
 fn Story.newest_fitting(self) -> Int { @home.fittings[@home.fittings.size - 1].id }

@@ -2,9 +2,9 @@
 import unicode
 import ./defect { Defect }
 import ./fitting { Fitting }
-import ./item { Item }
+import ./item { Grade, Item }
 import ./tenancy { Tenancies }
-import ./units { Day, Id, Name }
+import ./units { Day, Id, Name, Price }
 
 // A home has one visit a day at most, so its date tells it from the others.
 pub data Visit { key date: Day, clerk: Text = "", note: Text = "" }
@@ -39,7 +39,14 @@ pub fn Home.visit_on(self, day: Day) -> read Visit? { @visits.first_where(it => 
 
 // A room is spelled as it was the first time, so that "hall" doesn't start a second Hall.
 pub fn Home.save_fitting(edit self, take fitting: Fitting) {
-  for other in @fittings {
+  spec is_name_free = every other in old @fittings { not is_namesake(other, old fitting) }
+  claim succeeds == (is_name_free and (old fitting).could_have_happened())
+  claim if fails { identical(self, old self) } else { @has_saved(old fitting, old self) }
+
+  for at, other in @fittings {
+    invariant fitting.room == old fitting.room or is_same_name(fitting.room, old fitting.room)
+    invariant every earlier in @fittings[..at] { not is_namesake(earlier, old fitting) }
+
     if other.id == fitting.id or not is_same_name(other.room, fitting.room) { continue }
     if is_same_name(other.name, fitting.name) { fail HomeError.name_taken }
     fitting.room = other.room
@@ -52,15 +59,108 @@ pub fn Home.save_fitting(edit self, take fitting: Fitting) {
   }
 }
 
+spec fn is_namesake(a: Fitting, b: Fitting) -> Bool {
+  a.id != b.id and is_same_name(a.room, b.room) and is_same_name(a.name, b.name)
+}
+
+// The fitting has taken the place of the one with its id, or is the last. Nothing else has changed.
+spec fn Home.has_saved(self, fitting: Fitting, was: Home) -> Bool {
+  position = was.fittings.find_where(it => it.id == fitting.id) else was.fittings.size
+  identical(self, Home { ..was, fittings: @fittings })
+    and @fittings.size == max(was.fittings.size, position + 1)
+    and @fittings[position] == Fitting { ..fitting, room: @fittings[position].room }
+    and every i, other in was.fittings { i == position or @fittings[i] == other }
+}
+
 // A change that would make the fitting's history contradict itself is refused whole.
 pub fn Home.change_fitting<E>(edit self, id: Id, change: fn(edit Fitting) fails E) {
+  claim if fails { identical(self, old self) }
+
   var fitting = copy (@fitting(id) else fail HomeError.gone)
   change(edit fitting)
   @save_fitting(fitting)
 }
 
+// Only the fitting with this id has changed, and its history could still have happened.
+spec fn Home.has_changed_only(
+  self,
+  id: Id,
+  was: Home,
+  is_change: fn(Fitting, Fitting) -> Bool,
+) -> Bool {
+  position = was.fittings.find_where(it => it.id == id) else return false
+  now = @fittings.get(position) else return false
+  identical(self, Home { ..was, fittings: @fittings })
+    and @fittings.size == was.fittings.size
+    and (every i, other in was.fittings { i == position or @fittings[i] == other })
+    and now.could_have_happened()
+    and is_change(now, Fitting { ..was.fittings[position], room: now.room })
+}
+
+pub fn Home.replace(edit self, id: Id, day: Day, cost: Price) {
+  claim if succeeds {
+    @has_changed_only(id, old self, (now, was) => now.is_replaced_from(was, day, cost))
+  }
+
+  @change_fitting(id, fitting => fitting.replace(day, cost))
+}
+
+pub fn Home.unreplace(edit self, id: Id) {
+  claim if succeeds {
+    @has_changed_only(id, old self, (now, was) => now.is_unreplaced_from(was))
+  }
+
+  @change_fitting(id, fitting => fitting.unreplace())
+}
+
+// There was a visit that day, and only the item that it saw in this fitting's place has changed.
+spec fn Home.has_changed_one_item(
+  self,
+  id: Id,
+  day: Day,
+  was: Home,
+  is_change: fn(Item, Item) -> Bool,
+) -> Bool {
+  was.visits.any(visit => visit.date == day) and @has_changed_only(id, was, (now, before) => {
+    before.position_on(day) is some(position)
+      and now == Fitting { ..before, items: now.items }
+      and now.items.size == before.items.size
+      and (every i, other in before.items { i == position or now.items[i] == other })
+      and is_change(now.items[position], before.items[position])
+  })
+}
+
+pub fn Home.grade(edit self, id: Id, day: Day, grade: Grade) {
+  claim if succeeds {
+    @has_changed_one_item(id, day, old self, (now, was) => now.is_graded_from(was, day, grade))
+  }
+
+  @change_item(id, day, item => item.inspect(day, grade))
+}
+
+pub fn Home.skip(edit self, id: Id, day: Day) {
+  claim if succeeds {
+    @has_changed_one_item(id, day, old self, (now, was) => now.is_skipped_from(was, day))
+  }
+
+  @change_item(id, day, item => item.forget_inspection(day))
+}
+
+pub fn Home.tick(edit self, id: Id, day: Day, defect_id: Id, is_seen: Bool) {
+  claim if succeeds {
+    @has_changed_one_item(
+      id,
+      day,
+      old self,
+      (now, was) => now.is_ticked_from(was, defect_id, day, is_seen),
+    )
+  }
+
+  @change_item(id, day, item => item.set_seen(defect_id, day, is_seen))
+}
+
 // Changes the item that a visit saw, or would have seen, in a fitting's place.
-pub fn Home.change_item<E>(edit self, id: Id, day: Day, change: fn(edit Item) fails E) {
+fn Home.change_item<E>(edit self, id: Id, day: Day, change: fn(edit Item) fails E) {
   if @visit_on(day) is none { fail HomeError.gone }
   @change_fitting(id, fitting => {
     position = fitting.position_on(day) else fail HomeError.gone
@@ -70,12 +170,22 @@ pub fn Home.change_item<E>(edit self, id: Id, day: Day, change: fn(edit Item) fa
 
 // Logging a known defect afresh would give it a second window, and perhaps a second charge.
 pub fn Home.add_defect(edit self, id: Id, defect: Defect) {
+  claim if succeeds {
+    @has_changed_one_item(
+      id,
+      defect.first_seen(),
+      old self,
+      (now, was) => now == Item { ..was, defects: now.defects }
+        and now.defects == was.defects + [defect],
+    )
+  }
+
   day = defect.first_seen()
   @change_item(id, day, item => {
-    for known in item.defects {
-      if is_same_name(known.description, defect.description) and known.could_be_seen_on(day) {
-        fail HomeError.defect_logged_already
-      }
+    if item.defects.any(
+      known => is_same_name(known.description, defect.description) and known.could_be_seen_on(day)
+    ) {
+      fail HomeError.defect_logged_already
     }
 
     item.defects.push(defect)

@@ -28,11 +28,11 @@ test "a day has one visit, which starts with nothing inspected" {
 test "a known defect can't be logged again, until it has been repaired" {
   var home = stained_hall()
   home.add_visit(Visit { date: day("2022-01-01") })
-  home.change_item(1, day("2022-01-01"), item => item.inspect(day("2022-01-01"), :fair))
+  home.grade(1, day("2022-01-01"), :fair)
   again = Defect { ..mark(["2022-01-01"], id: 2), description: "MARK 1" }
   expect home.add_defect(1, again) fails HomeError.defect_logged_already
 
-  home.change_item(1, day("2022-01-01"), item => item.set_seen(1, day("2022-01-01"), false))
+  home.tick(1, day("2022-01-01"), 1, false)
   home.change_defect(1, 1, defect => defect.repair = Repair { date: day("2021-07-01"), cost: 30 })
   home.add_defect(1, again)
   expect home.fittings[0].latest().defects.size == 2

@@ -12,9 +12,11 @@ pub view Inspection(home_id: Id, fitting: Fitting, item: Item, day: Day) {
   live chosen = item.grade_on(day)
 
   fn grade(choice: Grade) {
-    state.change_home(home_id, "graded {fitting.title()}", home => {
-      home.change_item(fitting.id, day, it => it.inspect(day, choice))
-    })
+    state.change_home(
+      home_id,
+      "graded {fitting.title()}",
+      home => home.grade(fitting.id, day, choice),
+    )
   }
 
   action skip_item() {
@@ -23,9 +25,7 @@ pub view Inspection(home_id: Id, fitting: Fitting, item: Item, day: Day) {
     lost = item.seen_only_on(day).size
     detail = "No other visit saw {lost.with_noun("defect", "defects")} that this one found."
     if lost > 0 and not await confirm_deletion("Delete what was found here?", detail) { return }
-    state.change_home(home_id, "skipped {fitting.title()}", home => {
-      home.change_item(fitting.id, day, it => it.forget_inspection(day))
-    })
+    state.change_home(home_id, "skipped {fitting.title()}", home => home.skip(fitting.id, day))
   }
 
   <li data-fitting={fitting.title()}>

@@ -29,7 +29,7 @@ view Sighting(home_id: Id, fitting_id: Id, defect: Defect, day: Day) {
 
   fn set_seen(is_seen: Bool) {
     state.change_home(home_id, "{if is_seen { "ticked" } else { "unticked" }} a defect", home => {
-      home.change_item(fitting_id, day, item => item.set_seen(defect.id, day, is_seen))
+      home.tick(fitting_id, day, defect.id, is_seen)
     })
   }
 
