@@ -164,6 +164,42 @@ pub fn Fitting.correct_item(edit self, position: Size, fitted: Day, cost: Price)
   @items[position].cost = cost
 }
 
+// Each item has had this change, and none has come or gone.
+pub spec fn Fitting.has_changed_each_item(
+  self,
+  was: Fitting,
+  is_change: fn(Item, Item) -> Bool,
+) -> Bool {
+  self == Fitting { ..was, items: @items }
+    and @items.size == was.items.size
+    and every i, item in was.items { is_change(@items[i], item) }
+}
+
+pub fn Fitting.move_inspections(edit self, from: Day, to: Day) {
+  claim @has_changed_each_item(old self, (now, was) => now.is_moved_from(was, from, to))
+
+  for edit item in @items { item.move_inspection(from, to) }
+}
+
+pub fn Fitting.forget_inspections(edit self, day: Day) {
+  claim @has_changed_each_item(old self, (now, was) => now.is_skipped_from(was, day))
+
+  for edit item in @items { item.forget_inspection(day) }
+}
+
+pub fn Fitting.remove_defect(edit self, defect_id: Id) {
+  claim @has_lost_only(defect_id, old self)
+
+  for edit item in @items { item.defects.retain(defect => defect.id != defect_id) }
+}
+
+pub spec fn Fitting.has_lost_only(self, defect_id: Id, before: Fitting) -> Bool {
+  @has_changed_each_item(before, (now, was) => {
+    now == Item { ..was, defects: now.defects }
+      and now.defects == was.defects.filter(defect => defect.id != defect_id)
+  })
+}
+
 // Each item went before the next one came, and was only inspected while it was there. A defect was
 // only seen at an inspection of its item, and never after its repair.
 pub spec fn Fitting.could_have_happened(self) -> Bool {

@@ -37,6 +37,8 @@ pub fn Home.fitting(self, id: Id) -> read Fitting? { @fittings.first_where(it =>
 
 pub fn Home.visit_on(self, day: Day) -> read Visit? { @visits.first_where(it => it.date == day) }
 
+spec fn Home.has_visit_on(self, day: Day) -> Bool { @visits.any(visit => visit.date == day) }
+
 // A room is spelled as it was the first time, so that "hall" doesn't start a second Hall.
 pub fn Home.save_fitting(edit self, take fitting: Fitting) {
   spec is_name_free = every other in old @fittings { not is_namesake(other, old fitting) }
@@ -121,7 +123,7 @@ spec fn Home.has_changed_one_item(
   was: Home,
   is_change: fn(Item, Item) -> Bool,
 ) -> Bool {
-  was.visits.any(visit => visit.date == day) and @has_changed_only(id, was, (now, before) => {
+  was.has_visit_on(day) and @has_changed_only(id, was, (now, before) => {
     before.position_on(day) is some(position)
       and now == Fitting { ..before, items: now.items }
       and now.items.size == before.items.size
@@ -202,28 +204,57 @@ pub fn Home.change_defect(edit self, id: Id, defect_id: Id, change: fn(edit Defe
 }
 
 pub fn Home.remove_defect(edit self, id: Id, defect_id: Id) {
-  @change_fitting(id, fitting => {
-    for edit item in fitting.items { item.defects.retain(defect => defect.id != defect_id) }
-  })
+  claim if succeeds {
+    @has_changed_only(id, old self, (now, was) => now.has_lost_only(defect_id, was))
+  }
+
+  @change_fitting(id, fitting => fitting.remove_defect(defect_id))
 }
 
 // A new visit has inspected nothing yet.
 pub fn Home.add_visit(edit self, visit: Visit) {
-  claim identical(@fittings, old @fittings)
+  claim succeeds == not (old self).has_visit_on(visit.date)
+  claim identical(self, Home { ..old self, visits: @visits })
+  claim if fails { @visits == old @visits } else { is_permutation(@visits, old @visits + [visit]) }
+  claim if succeeds {
+    every i in 1..@visits.size { @visits[i - 1].date <= @visits[i].date }
+  }
 
   if @visit_on(visit.date) is not none { fail HomeError.day_has_visit }
   @visits.push(visit)
   @visits.sort_by(it => it.date)
 }
 
+// Each item has had this change. The inventory and the tenancies are otherwise as they were.
+spec fn Home.has_changed_each_item(self, was: Home, is_change: fn(Item, Item) -> Bool) -> Bool {
+  identical(self, Home { ..was, visits: @visits, fittings: @fittings })
+    and @fittings.size == was.fittings.size
+    and every i, fitting in was.fittings { @fittings[i].has_changed_each_item(fitting, is_change) }
+}
+
 // If the visit's date is corrected, all that it found moves with it.
 pub fn Home.correct_visit(edit self, day: Day, visit: Visit) {
+  claim if fails { identical(self, old self) }
+  claim if succeeds {
+    (old self).has_visit_on(day)
+      and (visit.date == day or not (old self).has_visit_on(visit.date))
+      and is_permutation(@visits, old @visits.filter(it => it.date != day) + [visit])
+  }
+
+  claim if succeeds {
+    @has_changed_each_item(old self, (now, was) => now.is_moved_from(was, day, visit.date))
+  }
+
+  claim if succeeds {
+    every fitting in @fittings { fitting.could_have_happened() }
+  }
+
   if @visit_on(day) is none { fail HomeError.gone }
   var changed = copy self
   changed.visits.retain(it => it.date != day)
   changed.add_visit(visit)
   for edit fitting in changed.fittings {
-    for edit item in fitting.items { item.move_inspection(day, visit.date) }
+    fitting.move_inspections(day, visit.date)
     fitting.check_history()
   }
 
@@ -231,10 +262,11 @@ pub fn Home.correct_visit(edit self, day: Day, visit: Visit) {
 }
 
 pub fn Home.remove_visit(edit self, day: Day) {
+  claim @visits == old @visits.filter(visit => visit.date != day)
+  claim @has_changed_each_item(old self, (now, was) => now.is_skipped_from(was, day))
+
   @visits.retain(visit => visit.date != day)
-  for edit fitting in @fittings {
-    for edit item in fitting.items { item.forget_inspection(day) }
-  }
+  for edit fitting in @fittings { fitting.forget_inspections(day) }
 }
 
 pub data Tally { in_place: Int = 0, inspected: Int = 0, first_sightings: Int = 0 }

@@ -6,6 +6,8 @@ import ./units { Day, Id, Name }
 pub data Tenancy { key id: Id, tenant: Name, start: Day, end: Day? = none }
 
 pub fn Tenancy.covers(self, day: Day) -> Bool {
+  claim result == not (day < @start or @end is some(end) and end < day)
+
   @start <= day and (@end is none or @end is some(end) and day <= end)
 }
 
@@ -32,7 +34,7 @@ pub fn Tenancies.new() -> Tenancies { Tenancies {} }
 pub fn Tenancies.add(edit self, tenancy: Tenancy) {
   spec is_free = every other in old @all { other.is_before(tenancy) or tenancy.is_before(other) }
   claim succeeds == (tenancy.has_length() and is_free)
-  claim if fails { identical(self, old self) } else { @all.has(tenancy) }
+  claim if fails { identical(self, old self) } else { is_permutation(@all, old @all + [tenancy]) }
 
   if not tenancy.has_length() { fail TenancyError.ends_too_soon }
   for other in @all {
@@ -46,6 +48,11 @@ pub fn Tenancies.add(edit self, tenancy: Tenancy) {
 }
 
 pub fn Tenancies.remove(edit self, id: Id) {
+  claim match (old @all).find_where(tenancy => tenancy.id == id) {
+    some(position) => @all == (old @all).without(position)
+    none => identical(self, old self)
+  }
+
   position = @all.find_where(tenancy => tenancy.id == id) else return
   @all.remove(position)
 }
@@ -53,6 +60,8 @@ pub fn Tenancies.remove(edit self, id: Id) {
 // Adds the tenancy, in place of any that has its id. If that's refused, nothing changes.
 pub fn Tenancies.save(edit self, tenancy: Tenancy) {
   claim if fails { identical(self, old self) } else { @all.has(tenancy) }
+  claim every other in old @all { other.id == tenancy.id or @all.has(other) }
+  claim every other in @all { other == tenancy or (old @all).has(other) }
 
   var changed = self
   changed.remove(tenancy.id)
