@@ -55,10 +55,8 @@ pub view EditDefectDialog(home_id: Id, fitting_id: Id, defect: Defect, on.close)
   fn save(change: Edit<Details>) {
     details = form_state.typed(change)
     state.change_home(home_id, "edited a defect", home => {
-      home.change_defect(fitting_id, defect.id, it => {
-        it.description = unicode.trim(details.description)
-        (it.kind, it.remedy) = (details.kind, details.remedy())
-      })
+      description = unicode.trim(details.description)
+      home.describe_defect(fitting_id, defect.id, description, details.kind, details.remedy())
     })
 
     on.close()

@@ -14,10 +14,7 @@ pub view RepairDialog(home_id: Id, fitting_id: Id, defect: Defect, on.close) {
   })
 
   fn set_repair(name: Str, repair: Repair?) {
-    state.change_home(home_id, name, home => {
-      home.change_defect(fitting_id, defect.id, it => it.repair = repair)
-    })
-
+    state.change_home(home_id, name, home => home.set_repair(fitting_id, defect.id, repair))
     on.close()
   }
 

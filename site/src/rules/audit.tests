@@ -45,9 +45,8 @@ fn take_step(edit home: Home, step: Step, next_id: Int) {
       )
     }
     :tick(when, id, is_seen) => home.tick(1, on(when), id, is_seen)
-    :repair(when, id, hundreds) => home.change_defect(1, id, it => {
-      it.repair = Repair { date: on(when), cost: Money.units(hundreds * 10_000) }
-    })
+    :repair(when, id, hundreds) =>
+      home.set_repair(1, id, Repair { date: on(when), cost: Money.units(hundreds * 10_000) })
     :replace(when) => home.replace(1, on(when), 1000)
     :unreplace => home.unreplace(1)
     :move_visit(from, to) => home.correct_visit(on(from), Visit { date: on(to) })

@@ -143,7 +143,7 @@ fn Story.note(
 
 fn Story.repair_after(edit self, visit: Int, cost: Price) {
   repair = Repair { date: days_after(@day(visit), 40), cost }
-  @home.change_defect(@newest_fitting(), @last_id, defect => defect.repair = repair)
+  @home.set_repair(@newest_fitting(), @last_id, repair)
 }
 
 fn Story.replace_after(edit self, visit: Int, cost: Price) {

@@ -48,8 +48,8 @@ pub fn Fitting.position_on(self, day: Day) -> Size? {
 
 pub fn Fitting.item_on(self, day: Day) -> read Item? { @items[try @position_on(day)] }
 
-pub fn Fitting.position_with(self, defect_id: Id) -> Size? {
-  @items.find_where(item => item.defects.any(defect => defect.id == defect_id))
+pub fn Fitting.has_defect(self, defect_id: Id) -> Bool {
+  @items.any(item => item.defects.any(defect => defect.id == defect_id))
 }
 
 // A replacement may be logged late, so what was noted after its day moves to the new item.
@@ -185,6 +185,29 @@ pub fn Fitting.forget_inspections(edit self, day: Day) {
   claim @has_changed_each_item(old self, (now, was) => now.is_skipped_from(was, day))
 
   for edit item in @items { item.forget_inspection(day) }
+}
+
+pub fn Fitting.change_defect(edit self, defect_id: Id, changed: fn(Defect) -> Defect) {
+  claim @has_changed_only(defect_id, old self, changed)
+
+  for edit item in @items {
+    item.defects = item.defects.map(it => if it.id == defect_id { changed(it) } else { it })
+  }
+}
+
+pub spec fn Fitting.has_changed_only(
+  self,
+  defect_id: Id,
+  before: Fitting,
+  changed: fn(Defect) -> Defect,
+) -> Bool {
+  @has_changed_each_item(before, (now, was) => {
+    now == Item { ..was, defects: now.defects }
+      and now.defects.size == was.defects.size
+      and every i, defect in was.defects {
+        now.defects[i] == if defect.id == defect_id { changed(defect) } else { defect }
+      }
+  })
 }
 
 pub fn Fitting.remove_defect(edit self, defect_id: Id) {

@@ -1,6 +1,6 @@
 // One property: its inventory, its visits and its tenancies.
 import unicode
-import ./defect { Defect }
+import ./defect { Defect, Kind, Remedy, Repair }
 import ./fitting { Fitting }
 import ./item { Grade, Item }
 import ./tenancy { Tenancies }
@@ -194,13 +194,52 @@ pub fn Home.add_defect(edit self, id: Id, defect: Defect) {
   })
 }
 
-pub fn Home.change_defect(edit self, id: Id, defect_id: Id, change: fn(edit Defect)) {
+// Neither this nor a repair changes when a defect was seen.
+pub fn Home.describe_defect(
+  edit self,
+  id: Id,
+  defect_id: Id,
+  description: Name,
+  kind: Kind,
+  remedy: Remedy,
+) {
+  claim if succeeds {
+    @has_changed_one_defect(id, defect_id, old self, was => Defect {
+      ..was,
+      description,
+      kind,
+      remedy,
+    })
+  }
+
+  @change_defect(id, defect_id, it => Defect { ..it, description, kind, remedy })
+}
+
+pub fn Home.set_repair(edit self, id: Id, defect_id: Id, repair: Repair?) {
+  claim if succeeds {
+    @has_changed_one_defect(id, defect_id, old self, was => Defect { ..was, repair })
+  }
+
+  @change_defect(id, defect_id, it => Defect { ..it, repair })
+}
+
+fn Home.change_defect(edit self, id: Id, defect_id: Id, changed: fn(Defect) -> Defect) {
+  claim if succeeds { @has_changed_one_defect(id, defect_id, old self, changed) }
+
   @change_fitting(id, fitting => {
-    edit item = fitting.items[fitting.position_with(defect_id) else fail HomeError.gone]
-    for edit defect in item.defects {
-      if defect.id == defect_id { change(edit defect) }
-    }
+    if not fitting.has_defect(defect_id) { fail HomeError.gone }
+    fitting.change_defect(defect_id, changed)
   })
+}
+
+spec fn Home.has_changed_one_defect(
+  self,
+  id: Id,
+  defect_id: Id,
+  was: Home,
+  changed: fn(Defect) -> Defect,
+) -> Bool {
+  @has_changed_only(id, was, (now, before) => now.has_changed_only(defect_id, before, changed))
 }
 
 pub fn Home.remove_defect(edit self, id: Id, defect_id: Id) {

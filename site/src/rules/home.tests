@@ -33,7 +33,7 @@ test "a known defect can't be logged again, until it has been repaired" {
   expect home.add_defect(1, again) fails HomeError.defect_logged_already
 
   home.tick(1, day("2022-01-01"), 1, false)
-  home.change_defect(1, 1, defect => defect.repair = Repair { date: day("2021-07-01"), cost: 30 })
+  home.set_repair(1, 1, Repair { date: day("2021-07-01"), cost: 30 })
   home.add_defect(1, again)
   expect home.fittings[0].latest().defects.size == 2
 }
