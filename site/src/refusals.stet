@@ -9,6 +9,7 @@ pub table of_home(error: HomeError) -> Str {
   :day_has_visit         => "There's already a visit on that day. Add to that one instead."
   :name_taken            => "That room already has a fitting with this name."
   :defect_logged_already => "That defect is already in the log. Tick it, or describe how this one differs."
+  :defects_alike         => "That would leave one defect in the log twice. Delete one of the two, or describe how they differ."
 }
 
 pub fn of_history(error: Contradiction) -> Text {

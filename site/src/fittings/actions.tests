@@ -1,5 +1,5 @@
 import test_tabs { BrowserTab, css, open_tab, role }
-import ../steps { complaints, confirm, fill, open_comparison, open_fitting, start_visit }
+import ../steps { complaints, confirm, fill, grade, open_comparison, open_fitting, start_visit }
 
 with test_tabs
 
@@ -70,4 +70,18 @@ test "a deleted fitting leaves the timeline" {
   choose(tab, "Delete this fitting")
   confirm(tab)
   expect tab.count(css(".fitting")) == 13 and tab.count(css("[data-fitting$=Oven]")) == 0
+}
+
+test "a replacement can't be removed if a visit saw it after the old item had gone" {
+  tab = open("Kitchen · Oven")
+  choose(tab, "Take out without replacing")
+  fill(tab, [("Taken out on", "2027-02-28")], "Take it out")
+  tab.click("Log a replacement")
+  tab.click("Save replacement")
+  start_visit(tab, "2027-03-01")
+  grade(tab, "Kitchen · Oven", "As new")
+  open_fitting(tab, "Kitchen · Oven")
+  choose(tab, "Remove the last replacement")
+  expect tab.is_visible("An item would be inspected on Mar 1, 2027, when it wasn't in the home.")
+  expect tab.count(css(".item h2")) == 2
 }

@@ -1,5 +1,5 @@
 // A defect is one mark or fault, which is followed from visit to visit.
-import ./units { Day, Id, Name, Price }
+import ./units { Day, Id, Name, Price, is_same_name }
 
 // Fair wear is recorded and followed as damage is, but nobody is charged for it.
 pub table Kind | label: Str          | is_wear: Bool {
@@ -79,6 +79,13 @@ pub spec fn Defect.is_ticked_from(self, was: Defect, day: Day, is_seen: Bool) ->
 // A repair may follow a visit on the same day.
 pub fn Defect.could_be_seen_on(self, day: Day) -> Bool {
   @repair is none or @repair is some(repair) and day <= repair.date
+}
+
+// Two entries with the same words are one defect, unless a repair came between them.
+pub fn Defect.is_double_of(self, other: Defect) -> Bool {
+  @could_be_seen_on(other.first_seen())
+    and other.could_be_seen_on(@first_seen())
+    and is_same_name(@description, other.description)
 }
 
 pub fn Defect.quote(self) -> Price? {

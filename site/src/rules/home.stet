@@ -1,10 +1,9 @@
 // One property: its inventory, its visits and its tenancies.
-import unicode
 import ./defect { Defect, Kind, Remedy, Repair }
 import ./fitting { Fitting }
 import ./item { Grade, Item }
 import ./tenancy { Tenancies }
-import ./units { Day, Id, Name, Price }
+import ./units { Day, Id, Name, Price, is_same_name }
 
 // A home has one visit a day at most, so its date tells it from the others.
 pub data Visit { key date: Day, clerk: Text = "", note: Text = "" }
@@ -20,11 +19,9 @@ pub data Home {
 }
 
 // `gone` means that what was to be changed has been deleted, perhaps in another tab.
-pub type HomeError = gone | day_has_visit | name_taken | defect_logged_already
+pub type HomeError = gone | day_has_visit | name_taken | defect_logged_already | defects_alike
 
 pub data Room { key name: Text, fittings: List<Fitting> }
-
-fn is_same_name(a: Str, b: Str) -> Bool { unicode.name_key(a) == unicode.name_key(b) }
 
 // Rooms come in the order that they were first used, which is the order of a walk round the home.
 pub fn Home.rooms(self) -> List<Room> {
@@ -74,16 +71,20 @@ spec fn Home.has_saved(self, fitting: Fitting, was: Home) -> Bool {
     and every i, other in was.fittings { i == position or @fittings[i] == other }
 }
 
-// A change that would make the fitting's history contradict itself is refused whole.
+// A change that would make the fitting's history contradict itself is refused whole. So is one that
+// would have a defect logged twice, though an older log that has one already can still be edited.
 pub fn Home.change_fitting<E>(edit self, id: Id, change: fn(edit Fitting) fails E) {
   claim if fails { identical(self, old self) }
 
   var fitting = copy (@fitting(id) else fail HomeError.gone)
+  had_double = fitting.has_double()
   change(edit fitting)
+  if not had_double and fitting.has_double() { fail HomeError.defects_alike }
   @save_fitting(fitting)
 }
 
-// Only the fitting with this id has changed, and its history could still have happened.
+// Only the fitting with this id has changed. Its history could still have happened, and it hasn't
+// come to have a defect twice.
 spec fn Home.has_changed_only(
   self,
   id: Id,
@@ -96,6 +97,7 @@ spec fn Home.has_changed_only(
     and @fittings.size == was.fittings.size
     and (every i, other in was.fittings { i == position or @fittings[i] == other })
     and now.could_have_happened()
+    and (was.fittings[position].has_double() or not now.has_double())
     and is_change(now, Fitting { ..was.fittings[position], room: now.room })
 }
 
@@ -285,7 +287,9 @@ pub fn Home.correct_visit(edit self, day: Day, visit: Visit) {
   }
 
   claim if succeeds {
-    every fitting in @fittings { fitting.could_have_happened() }
+    every i, fitting in @fittings {
+      fitting.could_have_happened() and (old @fittings[i].has_double() or not fitting.has_double())
+    }
   }
 
   if @visit_on(day) is none { fail HomeError.gone }
@@ -293,7 +297,9 @@ pub fn Home.correct_visit(edit self, day: Day, visit: Visit) {
   changed.visits.retain(it => it.date != day)
   changed.add_visit(visit)
   for edit fitting in changed.fittings {
+    had_double = fitting.has_double()
     fitting.move_inspections(day, visit.date)
+    if not had_double and fitting.has_double() { fail HomeError.defects_alike }
     fitting.check_history()
   }
 

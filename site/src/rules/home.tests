@@ -57,3 +57,50 @@ test "deleting a visit deletes what it found" {
   home.remove_visit(day("2021-06-01"))
   expect home == home_with(["2021-01-01"], [carpet(inspected(["2021-01-01"]))])
 }
+
+const yearly: List<Str> = ["2021-01-01", "2022-01-01", "2023-01-01"]
+
+// Mark 1 was found in 2022 and cleaned that June. Then another was found in 2023.
+fn stained_twice(description: Str) -> Home {
+  repair = Repair { date: day("2022-06-01"), cost: 30 }
+  defects = [
+    Defect { ..mark(["2022-01-01"]), repair },
+    Defect { ..mark(["2023-01-01"], id: 2), description },
+  ]
+  home_with(yearly, [carpet(inspected(yearly, defects))])
+}
+
+test "a defect can't come to be logged twice by correcting its words" {
+  var home = stained_twice("Mrak 1")
+  home.set_repair(1, 1, none)
+  expect home.describe_defect(1, 2, "mark 1", :stain, :unpriced) fails HomeError.defects_alike
+  expect home.describe_defect(1, 2, "Mark 1, by the door", :stain, :unpriced) succeeds
+}
+
+test "nor by taking away the repair that came between the two, or moving it or a visit" {
+  var home = stained_twice("Mark 1")
+  too_late = Repair { date: day("2023-01-01"), cost: 30 }
+  expect home.set_repair(1, 1, none) fails HomeError.defects_alike
+  expect home.set_repair(1, 1, too_late) fails HomeError.defects_alike
+  expect home.correct_visit(day("2023-01-01"), Visit {
+    date: day("2022-03-01"),
+  }) fails HomeError.defects_alike
+
+  expect home == stained_twice("Mark 1")
+  expect home.set_repair(1, 1, Repair { ..too_late, date: day("2022-12-31") }) succeeds
+}
+
+test "nor by taking back a replacement" {
+  var home = stained_twice("Mark 1")
+  home.replace(1, day("2022-06-01"), 700)
+  home.set_repair(1, 1, none)
+  expect home.unreplace(1) fails HomeError.defects_alike
+}
+
+test "a saved log that has a defect twice already can still be added to, and mended" {
+  var home = stained_twice("Mark 1")
+  home.fittings[0].items[0].defects[0].repair = none
+  expect home.grade(1, day("2023-01-01"), :worn) succeeds
+  expect home.correct_visit(day("2023-01-01"), Visit { date: day("2023-01-02") }) succeeds
+  expect home.remove_defect(1, 2) succeeds
+}

@@ -74,6 +74,10 @@ pub fn Item.is_open_on(self, defect: Defect, day: Day) -> Bool {
   latest is some(check) and defect.seen.has(check.date) and not defect.is_repaired_by(day)
 }
 
+pub fn Item.has_double(self) -> Bool {
+  @defects.any(a => @defects.any(b => a.id != b.id and a.is_double_of(b)))
+}
+
 // How a defect's story ended. One that has `vanished` was missing at an inspection, with no repair.
 pub type Fate = open | repaired(Repair) | vanished(Day) | removed(Day)
 

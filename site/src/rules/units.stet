@@ -10,6 +10,8 @@ pub type Price = Money where 0 <= it <= 1_000_000, "Enter an amount from 0 to 1,
 
 pub type Name = Text where not unicode.trim(it).is_empty(), "Fill this in."
 
+pub fn is_same_name(a: Str, b: Str) -> Bool { unicode.name_key(a) == unicode.name_key(b) }
+
 // An id is unique in the whole log, whatever kind of thing it names.
 pub type Id = Int
 

@@ -65,3 +65,10 @@ test "a defect isn't offered at a visit after its repair" {
   tab.visit("/homes/1/visits/2026-06-28")
   expect not tab.is_visible("Cracked salad drawer")
 }
+
+test "a defect can't be given the words of another on the same item" {
+  tab = open_tab("/homes/1/visits/2027-02-28")
+  tab.click("Edit Red wine stain by the sofa")
+  fill(tab, [("What and where", "Iron burn near the window")], "Save defect")
+  expect complaints(tab)[0].starts_with("That would leave one defect in the log twice.")
+}
