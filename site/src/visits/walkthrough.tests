@@ -58,6 +58,19 @@ test "skipping an item asks first if that would delete a defect" {
   expect tab.has_text(role(:status), "11 of 14")
 }
 
+// Without its move-in sighting, the gouge would be Marta's as soon as the floor was graded again.
+test "skipping an item asks first if that would lose a defect's first sighting" {
+  tab = open_tab("/homes/1/visits/2025-02-28")
+  grade(tab, "Kitchen · Vinyl floor", "Not inspected")
+  expect tab.has_text(css("dialog.confirm"), "This visit was the first to see 1 defect.")
+  tab.click("Cancel")
+  expect tab.is_checked("Gouge by the washer")
+
+  // Earlier visits saw the sofa's split seam, so grading it again would tick that again.
+  grade(tab, "Living room · Sofa", "Not inspected")
+  expect tab.has_text(role(:status), "11 of 13")
+}
+
 test "deleting the move-in visit widens the windows that began with it" {
   tab = open_tab("/homes/1/visits/2025-02-28")
   tab.click("Delete visit")
