@@ -11,7 +11,14 @@ import ./units { Day, Money, Price }
 pub type Verdict = damage | gone | fair_wear | already_there | cannot_place | came_later
 
 // `asked` is what it would take to put the defect right, or none if nobody has priced that yet.
-pub data Line { defect: Defect, bracket: Bracket, verdict: Verdict, asked: Price?, charge: Price }
+pub type Line {
+  pub readonly defect: Defect,
+  pub readonly bracket: Bracket,
+  pub readonly verdict: Verdict,
+  pub readonly asked: Price?,
+  pub readonly charge: Price,
+}
+  claim @charge == 0 or @verdict == :damage and @asked is some(asked) and @charge <= asked
 
 pub data Assessment {
   valued_on: Day,

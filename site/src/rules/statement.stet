@@ -1,12 +1,15 @@
 // The move-out comparison for one tenancy.
-import ./bracket { is_attributed }
+import ./bracket { is_attributed, one_tenancy_at_most }
 import ./charges { Assessment, Line, assess, valuation_day }
+import ./defect { Defect }
 import ./fitting { Fitting }
 import ./home { Home }
 import ./item { Item }
 import ./policy { Category, Policy, value_on }
 import ./tenancy { Tenancy }
 import ./units { Day, Id, Money }
+
+part lemmas/statement
 
 // One item, and where it was.
 pub data Placed { fitting_id: Id, room: Text, name: Text, category: Category, item: Item }
@@ -21,9 +24,18 @@ pub data Statement {
   entries: List<Entry>,
 }
 
-pub fn Statement.total(self) -> Money { @entries.sum(entry => entry.assessment.total()) }
+pub fn Statement.total(self) -> Money {
+  claim result == @entries.sum(entry => entry.assessment.lines.sum(line => line.charge))
+
+  @entries.sum(entry => entry.assessment.total())
+}
 
 fn was_let_with(item: Item, tenancy: Tenancy) -> Bool {
+  // So no damage goes uncharged because its item was left off the comparison.
+  claim every defect in item.defects {
+    if is_attributed(item, defect, tenancy) { result }
+  }
+
   came_too_late = tenancy.end is some(end) and end <= item.fitted
   went_too_soon = item.removed is some(removed) and removed <= tenancy.start
   item.checks.any(check => tenancy.covers(check.date)) or not (came_too_late or went_too_soon)
@@ -39,11 +51,24 @@ fn place(item: Item, fitting: Fitting) -> Placed {
   }
 }
 
+spec fn all_items(home: Home) -> [Item] { home.fittings.flat_map(fitting => fitting.items) }
+
 // Every item that the home had during a tenancy, once each.
 pub fn items_let(home: Home, tenancy: Tenancy) -> List<Placed> {
-  home.fittings
-    .flat_map(fitting => fitting.items.map(item => place(item, fitting)))
-    .filter(placed => was_let_with(placed.item, tenancy))
+  claim result.map(placed => placed.item)
+    == all_items(home).filter(item => was_let_with(item, tenancy))
+  claim every placed in result {
+    any fitting in home.fittings {
+      fitting.items.has(placed.item)
+        and (placed.fitting_id, placed.category) == (fitting.id, fitting.category)
+        and (placed.room, placed.name) == (fitting.room, fitting.name)
+    }
+  }
+
+  all = home.fittings.flat_map(fitting => fitting.items.map(item => place(item, fitting)))
+  proof placing_keeps_items(home.fittings)
+  proof filtering_keeps_items(all, tenancy)
+  all.filter(placed => was_let_with(placed.item, tenancy))
 }
 
 // Drafts the comparison for the tenancy at `position` among the home's.
@@ -100,16 +125,127 @@ pub proof fn never_charged_twice(
   }
 }
 
+// No two of a home's defects have the same id.
+spec fn has_distinct_defects(home: Home) -> Bool {
+  every id: Id { all_items(home).sum(item => times_logged(item, id)) <= 1 }
+}
+
+spec fn times_logged(item: Item, id: Id) -> Int { item.defects.count(defect => defect.id == id) }
+
+// Each charge that the page prints is for damage in this home's log that's attributed to the
+// tenancy.
+pub proof fn charges_are_attributed(home: Home, position: Size, policy: Policy, today: Day) {
+  require position < home.tenancies.all.size
+  claim every finding in draft(home, position, policy, today).findings() {
+    (item, defect) = (finding.entry.placed.item, finding.line.defect)
+    all_items(home).has(item)
+      and item.defects.has(defect)
+      and finding.id == defect.id
+      and if finding.line.charge > 0 {
+        is_attributed(item, defect, home.tenancies.all[position]) and not defect.kind.is_wear
+      }
+  }
+}
+
+// No defect is printed twice on one comparison, or as a charge on two.
+pub proof fn never_listed_twice(home: Home, position: Size, policy: Policy, today: Day, id: Id) {
+  require position < home.tenancies.all.size and has_distinct_defects(home)
+  claim draft(home, position, policy, today).findings().count(finding => finding.id == id) <= 1
+
+  statement = draft(home, position, policy, today)
+  items = statement.entries.map(entry => entry.placed.item)
+  prove items == items_let(home, statement.tenancy).map(placed => placed.item)
+  prove every entry in statement.entries {
+    entry.assessment.lines.count(line => line.defect.id == id)
+      == times_logged(entry.placed.item, id)
+  } by {
+    a_line_for_each_defect(entry.assessment.lines, entry.placed.item.defects, id)
+  }
+
+  lines_of_entries(statement.entries, id)
+  let_items_are_fewer(all_items(home), statement.tenancy, id)
+}
+
+pub proof fn never_printed_as_two_charges(
+  home: Home,
+  first: Size,
+  second: Size,
+  policies: (Policy, Policy),
+  days: (Day, Day),
+) {
+  require first < second < home.tenancies.all.size and has_distinct_defects(home)
+  claim every a in draft(home, first, policies.0, days.0).findings() {
+    every b in draft(home, second, policies.1, days.1).findings() {
+      a.id != b.id or a.line.charge == 0 or b.line.charge == 0
+    }
+  }
+
+  (earlier, later) = (home.tenancies.all[first], home.tenancies.all[second])
+  charges_are_attributed(home, first, policies.0, days.0)
+  charges_are_attributed(home, second, policies.1, days.1)
+  prove every a in draft(home, first, policies.0, days.0).findings() {
+    every b in draft(home, second, policies.1, days.1).findings() {
+      if a.id == b.id and a.line.charge > 0 { b.line.charge == 0 }
+    }
+  } by {
+    one_id_one_defect(
+      all_items(home),
+      a.entry.placed.item,
+      b.entry.placed.item,
+      a.line.defect,
+      b.line.defect,
+    )
+    one_tenancy_at_most(a.entry.placed.item, a.line.defect, earlier, later)
+  }
+}
+
 // A defect, as one tenancy's comparison lists it.
 pub data Finding { key id: Id, entry: Entry, line: Line }
 
 // This leaves out defects that came after the tenancy, and those that had gone before it.
 pub fn Statement.findings(self) -> List<Finding> {
+  claim every finding in result {
+    finding.id == finding.line.defect.id
+      and @entries.has(finding.entry)
+      and finding.entry.assessment.lines.has(finding.line)
+  }
+
+  // No line is listed twice, and none that's damage is left out.
+  claim every id: Id {
+    result.count(finding => finding.id == id)
+      <= @entries.sum(entry => entry.assessment.lines.count(line => line.defect.id == id))
+  }
+
+  claim every entry in @entries {
+    every line in entry.assessment.lines {
+      if line.verdict is not (:came_later | :already_there) {
+        result.has(Finding { id: line.defect.id, entry, line })
+      }
+    }
+  }
+
+  claim result.sum(finding => finding.line.charge)
+    == @entries.sum(entry => entry.assessment.lines.sum(line => line.charge))
+
   @entries.flat_map(entry => {
     entry.assessment.lines
       .filter(line => concerns(line, entry.placed.item, @tenancy))
       .map(line => Finding { id: line.defect.id, entry, line })
   })
+}
+
+// The page prints these above the total, which is what they add up to.
+pub fn Statement.charged(self) -> List<Finding> {
+  claim result.sum(finding => finding.line.charge) == @total()
+
+  @findings().filter(finding => finding.line.verdict == :damage)
+}
+
+pub fn Statement.uncharged(self) -> List<Finding> {
+  claim is_permutation(@charged() + result, @findings())
+  claim every finding in result { finding.line.charge == 0 }
+
+  @findings().filter(finding => finding.line.verdict != :damage)
 }
 
 fn concerns(line: Line, item: Item, tenancy: Tenancy) -> Bool {

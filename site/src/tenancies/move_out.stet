@@ -23,8 +23,8 @@ view MoveOutScreen(home_id: Id, id: Id) at "/homes/{home_id}/tenancies/{id}" in 
 view MoveOut(home: Home, statement: Statement) {
   var is_editing = false
   live tenancy = statement.tenancy
-  live charged = statement.findings().filter(finding => finding.line.verdict == :damage)
-  live uncharged = statement.findings().filter(finding => finding.line.verdict != :damage)
+  live charged = statement.charged()
+  live uncharged = statement.uncharged()
 
   <title>"Move-out comparison · {@tenancy.tenant} · {home.name}"</title>
   <header>
