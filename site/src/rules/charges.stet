@@ -108,6 +108,8 @@ fn owed(item: Item, defect: Defect, tenancy: Tenancy) -> Price {
 // An item is valued on move-out day, or when it was taken out if that was sooner. While a tenancy
 // has no end, it's valued today.
 pub fn valuation_day(item: Item, tenancy: Tenancy, today: Day) -> Day {
+  claim result == min(tenancy.end else today, item.removed else tenancy.end else today)
+
   move_out = tenancy.end else today
   if item.removed is some(removed) and removed < move_out { removed } else { move_out }
 }
@@ -154,6 +156,7 @@ pub fn assess(
   tenancy: Tenancy,
   today: Day,
 ) -> Assessment {
+  claim result.valued_on == valuation_day(item, tenancy, today)
   claim result.value == value_on(item, rule, valuation_day(item, tenancy, today))
   claim result.lines.sum(line => line.charge) <= result.value - result.written_off
   claim result.lines.sum(line => line.charge) == min(

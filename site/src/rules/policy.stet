@@ -27,6 +27,11 @@ pub data Rule { life: Years, curve: Curve = :straight }
 pub data Policy { rules: Map<Category, Rule> = Map() }
 
 pub fn Policy.rule(self, category: Category) -> Rule {
+  claim match @rules.get(category) {
+    some(rule) => result == rule
+    none => result.life == category.usual_life and result.curve == :straight
+  }
+
   @rules.get(category) else Rule { life: category.usual_life }
 }
 
@@ -38,16 +43,49 @@ pub fn Rule.days_left(self, age_in_days: Int) -> Int {
 
 // Values are rounded down, so an odd penny goes to the tenant.
 pub fn Rule.value_at(self, cost: Price, age_in_days: Int) -> Price {
+  claim is_depreciated(result, cost, self, age_in_days)
   claim result <= cost
   claim if age_in_days <= 0 { result == cost }
   claim if age_in_days >= years_in_days(@life) { result == 0 }
 
   (left, life) = (@days_left(age_in_days), @life_in_days())
   straight = cost.units * left / life
+  proof rounding_twice(cost.units, left, life, straight, straight * left / life)
+  prove life == @life * 1461 / 4 and left == min(life, max(0, life - age_in_days))
   Money.units(match @curve {
     :straight => straight
     :front_loaded => straight * left / life
   })
+}
+
+// The value is the cost times the share of its life that's left, or the square of that share if it
+// falls faster at first. It's never above that, and less than a penny below for each
+// multiplication. This calls none of the code that it judges.
+pub spec fn is_depreciated(value: Money, cost: Money, rule: Rule, age_in_days: Int) -> Bool {
+  life = rule.life * 1461 / 4
+  left = min(life, max(0, life - age_in_days))
+  is_share(value, cost, rule.curve, left, life)
+}
+
+spec fn is_share(value: Money, cost: Money, curve: Curve, left: Int, life: Int) -> Bool {
+  match curve {
+    :straight => value.units * life <= cost.units * left < (value.units + 1) * life
+    :front_loaded =>
+      value.units * life * life <= cost.units * left * left < (value.units + 2) * life * life
+  }
+}
+
+proof fn rounding_twice(cost: Int, left: Int, life: Int, once: Int, twice: Int) {
+  require 0 <= left <= life and 0 < life
+  require once * life <= cost * left < (once + 1) * life
+  require twice * life <= once * left < (twice + 1) * life
+  claim twice * life * life <= cost * left * left < (twice + 2) * life * life
+
+  prove twice * life * life <= once * left * life
+  prove once * life * left <= cost * left * left
+  prove cost * left * left <= (once + 1) * life * left
+  prove once * left * life < (twice + 1) * life * life
+  prove life * left <= life * life
 }
 
 pub proof fn value_never_rises(rule: Rule, cost: Price, younger: Int, older: Int) {
@@ -55,5 +93,7 @@ pub proof fn value_never_rises(rule: Rule, cost: Price, younger: Int, older: Int
 }
 
 pub fn value_on(item: Item, rule: Rule, day: Day) -> Price {
+  claim is_depreciated(result, item.cost, rule, day.day_number() - item.fitted.day_number())
+
   rule.value_at(item.cost, time.days_between(item.fitted, day))
 }

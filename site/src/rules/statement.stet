@@ -5,7 +5,7 @@ import ./defect { Defect }
 import ./fitting { Fitting }
 import ./home { Home }
 import ./item { Item }
-import ./policy { Category, Policy, value_on }
+import ./policy { Category, Policy, is_depreciated, value_on }
 import ./tenancy { Tenancy }
 import ./units { Day, Id, Money }
 
@@ -77,6 +77,7 @@ pub fn draft(home: Home, position: Size, policy: Policy, today: Day) -> Statemen
   claim result.tenancy == home.tenancies.all[position]
   claim result.entries.map(entry => entry.placed) == items_let(home, result.tenancy)
   claim every entry in result.entries { is_fair(entry, result.tenancy, policy, today) }
+  claim every entry in result.entries { is_within_value(entry, result.tenancy, policy, today) }
 
   (earlier, tenancy) = (home.tenancies.all[..position], home.tenancies.all[position])
   entries = items_let(home, tenancy).map(placed => {
@@ -103,6 +104,17 @@ spec fn is_fair(entry: Entry, tenancy: Tenancy, policy: Policy, today: Day) -> B
           is_attributed(item, line.defect, tenancy) and not line.defect.kind.is_wear
         }
     }
+}
+
+// The limit again, straight from the dates and the agency's rule. The value that's printed is what
+// depreciation leaves on move-out day, or when the item was taken out if that was sooner.
+spec fn is_within_value(entry: Entry, tenancy: Tenancy, policy: Policy, today: Day) -> Bool {
+  (item, assessment) = (entry.placed.item, entry.assessment)
+  day = min(tenancy.end else today, item.removed else tenancy.end else today)
+  age = day.day_number() - item.fitted.day_number()
+  assessment.valued_on == day
+    and is_depreciated(assessment.value, item.cost, policy.rule(entry.placed.category), age)
+    and assessment.lines.sum(line => line.charge) <= assessment.value - assessment.written_off
 }
 
 // No defect is charged to two tenancies, even if the agency's rules change between the two drafts.
