@@ -6,6 +6,8 @@ import ./policy { Rule, value_on }
 import ./tenancy { Tenancy }
 import ./units { Day, Money, Price }
 
+part lemmas/charges
+
 // Why a defect is or isn't this tenancy's to pay for. `gone` means that it was no longer there at
 // the tenancy's last inspection, and the landlord logged no repair, so the tenant put it right.
 pub type Verdict = damage | gone | fair_wear | already_there | cannot_place | came_later
@@ -37,6 +39,14 @@ pub fn Assessment.total(self) -> Money { @lines.sum(line => line.charge) }
 
 // Only this tenancy's inspections count, so a mark that comes back later doesn't revive the charge.
 fn is_gone(item: Item, defect: Defect, tenancy: Tenancy) -> Bool {
+  // It takes a real inspection to let a tenant off, and one that came after the tenancy last saw
+  // it.
+  claim result == any check in item.checks {
+    tenancy.covers(check.date)
+      and (every day in defect.seen { day < check.date or not tenancy.covers(day) })
+      and if defect.repair is some(repair) { check.date < repair.date }
+  }
+
   item.checks.any(check => {
     was_seen_again = defect.seen.any(day => check.date <= day and tenancy.covers(day))
     tenancy.covers(check.date) and not was_seen_again and not defect.is_repaired_by(check.date)
@@ -60,6 +70,14 @@ pub fn verdict_on(item: Item, defect: Defect, tenancy: Tenancy) -> Verdict {
 
 // A repair's real cost takes the place of any quote.
 fn cost_of(defect: Defect, item: Item) -> Price? {
+  claim (result is none) == (defect.repair is none and defect.remedy == :unpriced)
+  claim if defect.repair is some(repair) {
+    result == repair.cost
+  } else {
+    (if defect.remedy is :quoted(price) { result == price })
+      and if defect.remedy == :beyond_repair { result == item.cost }
+  }
+
   if defect.repair is some(repair) { return repair.cost }
   match defect.remedy {
     :unpriced => none
@@ -75,8 +93,12 @@ fn charge_lines(item: Item, tenancy: Tenancy, available: Price) -> List<Line> {
   claim every i, line in result {
     line.defect == item.defects[i]
       and line.verdict == verdict_on(item, item.defects[i], tenancy)
+      and line.bracket == bracket_of(item, item.defects[i])
+      and line.asked == cost_of(item.defects[i], item)
       and line.charge <= owed(item, item.defects[i], tenancy)
   }
+
+  claim every i, line in result { line.charge == share(item, tenancy, available, i) }
 
   // The tenancy is let off nothing else: it's charged for all its damage, up to that limit.
   claim result.sum(line => line.charge)
@@ -86,6 +108,7 @@ fn charge_lines(item: Item, tenancy: Tenancy, available: Price) -> List<Line> {
   for at, defect in item.defects {
     invariant available - left
       == min(available, item.defects[..at].sum(each => owed(item, each, tenancy)))
+    invariant every i, line in lines { line.charge == share(item, tenancy, available, i) }
 
     charge = min(owed(item, defect, tenancy), left)
     left -= charge
@@ -101,6 +124,34 @@ fn charge_lines(item: Item, tenancy: Tenancy, available: Price) -> List<Line> {
   lines
 }
 
+// What the defect at this position is charged: its price, or what those before it have left.
+spec fn share(item: Item, tenancy: Tenancy, available: Money, at: Int) -> Money {
+  defect = item.defects.get(at) else return 0
+  taken = item.defects[..at].sum(each => owed(item, each, tenancy))
+  min(owed(item, defect, tenancy), max(0, available - taken))
+}
+
+// What's left of an item's value on `day` for a tenancy to be charged against.
+spec fn value_left(item: Item, rule: Rule, tenancy: Tenancy, day: Day, paid: Money) -> Money {
+  if was_ruined_before(item, tenancy, day) { 0 } else { max(0, value_on(item, rule, day) - paid) }
+}
+
+// What these tenancies were charged for damage that still hadn't been repaired on `day`.
+spec fn paid_for(item: Item, rule: Rule, tenancies: [Tenancy], day: Day, today: Day) -> Money {
+  last = tenancies.last() else return 0
+  (earlier, move_out) = (tenancies[..tenancies.size - 1], valuation_day(item, last, today))
+  available = value_left(item, rule, last, move_out, paid_for(item, rule, earlier, move_out, today))
+  paid_for(item, rule, earlier, day, today) + unrepaired_shares(item, last, available, day)
+}
+
+spec fn unrepaired_shares(item: Item, tenancy: Tenancy, available: Money, day: Day) -> Money {
+  range_list(0, item.defects.size).sum(at => if item.defects[at].is_repaired_by(day) {
+    0
+  } else {
+    share(item, tenancy, available, at)
+  })
+}
+
 fn owed(item: Item, defect: Defect, tenancy: Tenancy) -> Price {
   if verdict_on(item, defect, tenancy) == :damage { cost_of(defect, item) else 0 } else { 0 }
 }
@@ -114,7 +165,17 @@ pub fn valuation_day(item: Item, tenancy: Tenancy, today: Day) -> Day {
   if item.removed is some(removed) and removed < move_out { removed } else { move_out }
 }
 
+spec fn unrepaired(lines: [Line], day: Day) -> Money {
+  lines.sum(line => if line.defect.repair is some(repair) and repair.date <= day {
+    0
+  } else {
+    line.charge
+  })
+}
+
 fn unrepaired_total(charged: [Line], day: Day) -> Money {
+  claim result == unrepaired(charged, day)
+
   charged.sum(line => if line.defect.is_repaired_by(day) { 0 } else { line.charge })
 }
 
@@ -163,6 +224,17 @@ pub fn assess(
     result.value - result.written_off,
     item.defects.sum(defect => owed(item, defect, tenancy)),
   )
+  claim result.value - result.written_off == value_left(
+    item,
+    rule,
+    tenancy,
+    result.valued_on,
+    paid_for(item, rule, earlier, result.valued_on, today),
+  )
+  claim every i, line in result.lines {
+    line.charge == share(item, tenancy, result.value - result.written_off, i)
+  }
+
   claim result.lines.size == item.defects.size
   claim every i, line in result.lines {
     line.defect == item.defects[i]
@@ -175,11 +247,88 @@ pub fn assess(
   }
 
   var charged = List<Line>()
-  for previous in earlier {
-    charged.extend(
-      assess_after(item, rule, previous, charged, today).lines.filter(line => line.charge > 0)
+  for at, previous in earlier {
+    invariant every day: Day {
+      unrepaired(charged, day) == paid_for(item, rule, earlier[..at], day, today)
+    }
+
+    assessment = assess_after(item, rule, previous, charged, today)
+    prove assessment.value - assessment.written_off == value_left(
+      item,
+      rule,
+      previous,
+      assessment.valued_on,
+      paid_for(item, rule, earlier[..at], assessment.valued_on, today),
     )
+    prove every day: Day {
+      unrepaired(assessment.lines, day)
+        == unrepaired_shares(item, previous, assessment.value - assessment.written_off, day)
+    } by {
+      shares_add_up(
+        assessment.lines,
+        item,
+        previous,
+        assessment.value - assessment.written_off,
+        day,
+      )
+    }
+
+    prove every day: Day {
+      unrepaired(assessment.lines, day) + paid_for(item, rule, earlier[..at], day, today)
+        == paid_for(item, rule, earlier[..at + 1], day, today)
+    }
+
+    spec before = charged
+    charged.extend(assessment.lines.filter(line => line.charge > 0))
+    prove every day: Day {
+      unrepaired(charged, day) == unrepaired(before, day) + unrepaired(assessment.lines, day)
+    }
   }
 
   assess_after(item, rule, tenancy, charged, today)
+}
+
+// `paid_for` is just what those tenancies' own assessments charge. So that's what comes off the
+// value.
+pub proof fn earlier_charges_come_off(
+  item: Item,
+  rule: Rule,
+  earlier: [Tenancy],
+  tenancy: Tenancy,
+  day: Day,
+  today: Day,
+) {
+  claim paid_for(item, rule, [], day, today) == 0
+  claim paid_for(item, rule, earlier + [tenancy], day, today)
+    == paid_for(item, rule, earlier, day, today)
+      + unrepaired(assess(item, rule, earlier, tenancy, today).lines, day)
+
+  assessment = assess(item, rule, earlier, tenancy, today)
+  prove (earlier + [tenancy])[..earlier.size] == earlier
+  shares_add_up(assessment.lines, item, tenancy, assessment.value - assessment.written_off, day)
+}
+
+// For damage that has never been repaired, all of an item's tenants together pay no more than it
+// cost.
+pub proof fn never_paid_for_twice(
+  item: Item,
+  rule: Rule,
+  tenancies: [Tenancy],
+  day: Day,
+  today: Day,
+) {
+  require has_had_its_repairs(item, day)
+  claim paid_for(item, rule, tenancies, day, today) <= item.cost
+
+  if tenancies.last() is some(last) {
+    (earlier, move_out) = (tenancies[..tenancies.size - 1], valuation_day(item, last, today))
+    paid = paid_for(item, rule, earlier, move_out, today)
+    never_paid_for_twice(item, rule, earlier, day, today)
+    repairs_only_lower_it(item, rule, earlier, day, move_out, today)
+    shares_fit(item, last, value_left(item, rule, last, move_out, paid), day, item.defects.size)
+  }
+}
+
+spec fn has_had_its_repairs(item: Item, day: Day) -> Bool {
+  every defect in item.defects { defect.repair is none or defect.is_repaired_by(day) }
 }

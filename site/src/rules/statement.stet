@@ -79,6 +79,12 @@ pub fn draft(home: Home, position: Size, policy: Policy, today: Day) -> Statemen
   claim every entry in result.entries { is_fair(entry, result.tenancy, policy, today) }
   claim every entry in result.entries { is_within_value(entry, result.tenancy, policy, today) }
 
+  // Each item is assessed by its own category's rule, after all the tenancies that came before.
+  claim every entry in result.entries {
+    (rule, earlier) = (policy.rule(entry.placed.category), home.tenancies.all[..position])
+    entry.assessment == assess(entry.placed.item, rule, earlier, result.tenancy, today)
+  }
+
   (earlier, tenancy) = (home.tenancies.all[..position], home.tenancies.all[position])
   entries = items_let(home, tenancy).map(placed => {
     rule = policy.rule(placed.category)
