@@ -1,0 +1,177 @@
+// A clerk who does things at random to a small home, by the same calls as the page.
+import ./defect { Defect, Kind, Remedy, Repair }
+import ./examples { carpet, day, home_with, inspected }
+import ./fitting { Fitting }
+import ./home { Home, Visit }
+import ./item { Grade }
+import ./policy { Curve, Policy, Rule }
+import ./tenancy { Tenancy }
+import ./units { Day, Name, Price }
+
+// With few days to choose from, visits, repairs and changeovers often fall on the same one.
+pub type When = Int where 0 <= it <= 8
+pub type Hundreds = Int where 0 <= it <= 9
+pub type Which = Int where 0 <= it <= 5
+
+// These are the two fittings' ids.
+pub table Spot | id: Int {
+  carpet       | 1
+  oven         | 2
+}
+
+pub type Pricing = unpriced | quoted(Hundreds) | beyond_repair
+
+// Defects with the same `words` have the same description.
+pub data Note { words: Which, kind: Kind = :stain, pricing: Pricing }
+
+pub type Step =
+  | inspect(Spot, When, Grade)
+  | skip(Spot, When)
+  | find(Spot, When, Note)
+  | tick(Spot, When, Which, Bool)
+  | describe(Spot, Which, Note)
+  | repair(Spot, Which, When, Hundreds)
+  | unrepair(Spot, Which)
+  | delete_defect(Spot, Which)
+  | replace(Spot, When, Hundreds)
+  | unreplace(Spot)
+  | take_out(Spot, When?)
+  | correct_latest(Spot, When, Hundreds)
+  | move_visit(When, When)
+  | delete_visit(When)
+  | let_home(Which, When, When?)
+  | delete_tenancy(Which)
+
+pub fn on(when: When) -> Day {
+  day("2020-01-01").plus_days(200 * when) else panic("that's a near date")
+}
+
+fn price(hundreds: Hundreds) -> Price { Price.units(hundreds * 10_000) }
+
+fn Note.description(self) -> Name { "Mark {@words}" }
+
+fn Note.remedy(self) -> Remedy {
+  match @pricing {
+    :unpriced => :unpriced
+    :quoted(hundreds) => :quoted(price(hundreds))
+    :beyond_repair => :beyond_repair
+  }
+}
+
+// A new defect gets the lowest id that's free, so that later steps often name it.
+fn free_id(home: Home) -> Int {
+  defects = home.fittings.flat_map(fitting => fitting.items).flat_map(item => item.defects)
+  var id = 0
+  while defects.any(defect => defect.id == id) { id += 1 }
+  id
+}
+
+pub fn take_step(edit home: Home, step: Step) {
+  match step {
+    :inspect(spot, when, grade) => {
+      if home.visit_on(on(when)) is none { home.add_visit(Visit { date: on(when) }) }
+      home.grade(spot.id, on(when), grade)
+    }
+    :skip(spot, when) => home.skip(spot.id, on(when))
+    :find(spot, when, note) => {
+      defect = Defect {
+        id: free_id(home),
+        kind: note.kind,
+        description: note.description(),
+        seen: [on(when)],
+        remedy: note.remedy(),
+      }
+
+      home.add_defect(spot.id, defect)
+    }
+    :tick(spot, when, id, is_seen) => home.tick(spot.id, on(when), id, is_seen)
+    :describe(spot, id, note) =>
+      home.describe_defect(spot.id, id, note.description(), note.kind, note.remedy())
+    :repair(spot, id, when, hundreds) =>
+      home.set_repair(spot.id, id, Repair { date: on(when), cost: price(hundreds) })
+    :unrepair(spot, id) => home.set_repair(spot.id, id, none)
+    :delete_defect(spot, id) => home.remove_defect(spot.id, id)
+    :replace(spot, when, hundreds) => home.replace(spot.id, on(when), price(hundreds))
+    :unreplace(spot) => home.unreplace(spot.id)
+    :take_out(spot, when) =>
+      home.change_fitting(spot.id, fitting => fitting.set_removed(when.map(it => on(it))))
+    :correct_latest(spot, when, hundreds) => home.change_fitting(spot.id, fitting => {
+      fitting.correct_item(fitting.items.size - 1, on(when), price(hundreds))
+    })
+    :move_visit(from, to) => home.correct_visit(on(from), Visit { date: on(to) })
+    :delete_visit(when) => home.remove_visit(on(when))
+    :let_home(id, start, end) => {
+      tenancy = Tenancy { id, tenant: "Tenant {id}", start: on(start), end: end.map(it => on(it)) }
+      home.tenancies.save(tenancy)
+    }
+    :delete_tenancy(id) => home.tenancies.remove(id)
+  }
+}
+
+// Starting from a full log means that most runs have something to charge for. The carpet gets a
+// quoted stain in each of two tenancies. The oven gets one with no price, and is ruined later. It
+// isn't inspected after that, so it can be taken out or replaced.
+const opening_steps: List<Step> = [
+  :let_home(0, 0, 3),
+  :let_home(1, 3, 5),
+  :let_home(2, 6, none),
+  :inspect(:carpet, 0, :good),
+  :inspect(:carpet, 2, :good),
+  :find(:carpet, 2, Note { words: 0, pricing: :quoted(4) }),
+  :inspect(:carpet, 3, :good),
+  :inspect(:carpet, 5, :fair),
+  :find(:carpet, 5, Note { words: 1, pricing: :quoted(5) }),
+  :inspect(:carpet, 6, :fair),
+  :inspect(:carpet, 7, :fair),
+  :inspect(:carpet, 8, :worn),
+  :inspect(:oven, 0, :as_new),
+  :inspect(:oven, 1, :good),
+  :find(:oven, 1, Note { words: 0, pricing: :unpriced }),
+  :inspect(:oven, 3, :fair),
+  :inspect(:oven, 4, :worn),
+  :find(:oven, 4, Note { words: 1, pricing: :beyond_repair }),
+]
+
+pub fn opening_home() -> Home {
+  oven = inspected([], cost: 333.33)
+  var home = home_with(
+    [],
+    [
+      carpet(inspected([])),
+      Fitting { id: 2, room: "Kitchen", name: "Oven", category: :appliance, items: [oven] },
+    ],
+  )
+
+  for step in opening_steps {
+    take_step(edit home, step) catch _ { panic("that's a fair step") }
+  }
+
+  home
+}
+
+pub fn home_after(steps: [Step]) -> Home {
+  var home = opening_home()
+  for step in steps {
+    take_step(edit home, step) catch _ { continue }
+  }
+
+  home
+}
+
+// The log spans four and a half years, so the shorter of these lives run out within it.
+pub type Life = Int where 1 <= it <= 12
+
+// What the agency has set for each of the two categories, if anything.
+pub data Terms { carpet: (Life, Curve)? = none, oven: (Life, Curve)? = none }
+
+pub fn Terms.policy(self) -> Policy {
+  var policy = Policy {}
+  if @carpet is some((life, curve)) { policy.rules[:carpet] = Rule { life, curve } }
+  if @oven is some((life, curve)) { policy.rules[:appliance] = Rule { life, curve } }
+  policy
+}
+
+// Both categories usually last eight years, in a straight line.
+pub fn Terms.of(self, fitting: Fitting) -> (Life, Curve) {
+  (if fitting.id == Spot.carpet.id { @carpet } else { @oven }) else (8, :straight)
+}
