@@ -40,6 +40,14 @@ pub fn Upcoming.cost(self) -> Money { @fitting.latest().cost }
 
 // Lists what's still in the home, soonest first. Those that can't be forecast lead the list.
 pub fn forecast(home: Home, wear: Wear, today: Day) -> List<Upcoming> {
+  // A date is only given for an item that has been inspected, and it's never in the past.
+  claim every it in result {
+    home.fittings.has(it.fitting) and match it.due {
+      none => it.fitting.latest().checks.is_empty()
+      some(due) => not it.fitting.latest().checks.is_empty() and today <= due
+    }
+  }
+
   var upcoming = List<Upcoming>()
   for fitting in home.fittings {
     if fitting.latest().removed is not none { continue }
