@@ -7,6 +7,7 @@ import storage
 import extra/undo
 import widgets/toasts
 import ./refusals
+import ./rules/audit { is_consistent }
 import ./rules/example_home { example_home }
 import ./rules/fitting { Contradiction, Fitting }
 import ./rules/home { Home, HomeError }
@@ -27,6 +28,11 @@ live store = storage.slot(
 )
 
 pub live book = @store.value
+
+// A handler can write to a logbook's fields, and so go round the proved edits. Every page test
+// checks this after each event.
+tested claim is_consistent(@book)
+
 pub live has_save_failed = @store.has_failed
 pub live is_unreadable = @store.is_unreadable
 

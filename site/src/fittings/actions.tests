@@ -85,3 +85,23 @@ test "a replacement can't be removed if a visit saw it after the old item had go
   expect tab.is_visible("An item would be inspected on Mar 1, 2027, when it wasn't in the home.")
   expect tab.count(css(".item h2")) == 2
 }
+
+test "a replacement, a removal or a correction can't be dated tomorrow" {
+  tab = open("Kitchen · Oven")
+  match each(0..3) {
+    0 => {
+      tab.click("Log a replacement")
+      fill(tab, [("Replaced on", "2027-03-02")], "Save replacement")
+    }
+    1 => {
+      choose(tab, "Take out without replacing")
+      fill(tab, [("Taken out on", "2027-03-02")], "Take it out")
+    }
+    else => {
+      tab.click("Correct")
+      fill(tab, [("Fitted on", "2027-03-02")], "Save item")
+    }
+  }
+
+  expect complaints(tab) == ["That day hasn't come yet."]
+}

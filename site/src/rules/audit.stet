@@ -4,7 +4,20 @@ import ./home { Home }
 import ./logbook { Logbook }
 
 pub fn is_consistent(book: Logbook) -> Bool {
+  // A file can't bring in an inspection with no visit, or a sighting with no inspection.
+  claim if result {
+    every home in book.homes {
+      every fitting in home.fittings { is_witnessed(fitting, home) }
+    }
+  }
+
   are_distinct(book.homes.map(home => home.id)) and book.homes.all(is_consistent_home)
+}
+
+spec fn is_witnessed(fitting: Fitting, home: Home) -> Bool {
+  fitting.could_have_happened() and every item in fitting.items {
+    every check in item.checks { home.visits.any(visit => visit.date == check.date) }
+  }
 }
 
 fn is_consistent_home(home: Home) -> Bool {
@@ -19,8 +32,14 @@ fn is_consistent_home(home: Home) -> Bool {
 }
 
 fn is_consistent_fitting(fitting: Fitting, home: Home) -> Bool {
+  claim if result { is_witnessed(fitting, home) }
+
   fitting.check_history() catch _ { return false }
   days = fitting.items.flat_map(item => item.checks).map(check => check.date)
+  prove every item in fitting.items {
+    every check in item.checks { days.has(check.date) }
+  }
+
   are_distinct(days) and days.all(day => home.visit_on(day) is not none)
 }
 

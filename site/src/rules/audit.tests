@@ -1,6 +1,7 @@
 import ./clerk { Spot, Step, When, on, opening_home, take_step }
 import ./defect { Defect }
-import ./examples { carpet, day, home_with, inspected }
+import ./examples { carpet, day, home_with, inspected, let_to }
+import ./item { Check }
 
 fn is_sound(home: Home) -> Bool { is_consistent(Logbook { homes: [copy home] }) }
 
@@ -65,3 +66,33 @@ test "a log isn't consistent if it has a grade from a visit that never happened"
   home = home_with([], [carpet(inspected(["2021-01-01"]))])
   expect not is_consistent(Logbook { homes: [home] })
 }
+
+type Tampering =
+  | second_visit_in_a_day
+  | visits_out_of_order
+  | second_grade_in_a_day
+  | sighting_with_no_grade
+  | grade_before_fitting
+  | defect_on_two_fittings
+  | fittings_with_one_id
+  | tenancies_with_one_id
+
+test "a log isn't consistent after any of these edits by hand" {
+  var home = opening_home()
+  expect is_sound(home)
+  match each(Tampering.all) {
+    :second_visit_in_a_day => home.visits.insert(0, home.visits[0])
+    :visits_out_of_order => home.visits.swap(0, 1)
+    :second_grade_in_a_day =>
+      home.fittings[0].items[0].checks.push(Check { date: on(0), grade: :worn })
+    :sighting_with_no_grade => home.fittings[0].items[0].defects[0].seen.push(on(1))
+    :grade_before_fitting => home.fittings[0].items[0].fitted = on(1)
+    :defect_on_two_fittings => home.fittings[1].items[0].defects[0].id = 0
+    :fittings_with_one_id => home.fittings[1].id = 1
+    :tenancies_with_one_id => home.tenancies.add(let_to("Di", "2018-01-01", "2019-01-01", id: 0))
+  }
+
+  expect not is_sound(home)
+}
+
+expect not is_consistent(Logbook { homes: [opening_home(), opening_home()] })
