@@ -304,7 +304,6 @@ pub proof fn earlier_charges_come_off(
       + unrepaired(assess(item, rule, earlier, tenancy, today).lines, day)
 
   assessment = assess(item, rule, earlier, tenancy, today)
-  prove (earlier + [tenancy])[..earlier.size] == earlier
   shares_add_up(assessment.lines, item, tenancy, assessment.value - assessment.written_off, day)
 }
 

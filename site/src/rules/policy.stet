@@ -80,12 +80,6 @@ proof fn rounding_twice(cost: Int, left: Int, life: Int, once: Int, twice: Int) 
   require once * life <= cost * left < (once + 1) * life
   require twice * life <= once * left < (twice + 1) * life
   claim twice * life * life <= cost * left * left < (twice + 2) * life * life
-
-  prove twice * life * life <= once * left * life
-  prove once * life * left <= cost * left * left
-  prove cost * left * left <= (once + 1) * life * left
-  prove once * left * life < (twice + 1) * life * life
-  prove life * left <= life * life
 }
 
 pub proof fn value_never_rises(rule: Rule, cost: Price, younger: Int, older: Int) {
