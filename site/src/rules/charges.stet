@@ -153,6 +153,15 @@ spec fn unrepaired_shares(item: Item, tenancy: Tenancy, available: Money, day: D
 }
 
 fn owed(item: Item, defect: Defect, tenancy: Tenancy) -> Price {
+  spec is_theirs = is_attributed(item, defect, tenancy) and not defect.kind.is_wear
+  claim if is_theirs
+      and not is_gone(item, defect, tenancy)
+      and cost_of(defect, item) is some(cost) {
+    result == cost
+  } else {
+    result == 0
+  }
+
   if verdict_on(item, defect, tenancy) == :damage { cost_of(defect, item) else 0 } else { 0 }
 }
 
@@ -233,6 +242,7 @@ pub fn assess(
   )
   claim every i, line in result.lines {
     line.charge == share(item, tenancy, result.value - result.written_off, i)
+      and line.verdict == verdict_on(item, line.defect, tenancy)
   }
 
   claim result.lines.size == item.defects.size
@@ -253,36 +263,8 @@ pub fn assess(
     }
 
     assessment = assess_after(item, rule, previous, charged, today)
-    prove assessment.value - assessment.written_off == value_left(
-      item,
-      rule,
-      previous,
-      assessment.valued_on,
-      paid_for(item, rule, earlier[..at], assessment.valued_on, today),
-    )
-    prove every day: Day {
-      unrepaired(assessment.lines, day)
-        == unrepaired_shares(item, previous, assessment.value - assessment.written_off, day)
-    } by {
-      shares_add_up(
-        assessment.lines,
-        item,
-        previous,
-        assessment.value - assessment.written_off,
-        day,
-      )
-    }
-
-    prove every day: Day {
-      unrepaired(assessment.lines, day) + paid_for(item, rule, earlier[..at], day, today)
-        == paid_for(item, rule, earlier[..at + 1], day, today)
-    }
-
-    spec before = charged
+    proof one_more_is_paid_for(item, rule, earlier, at, charged, assessment.lines, today)
     charged.extend(assessment.lines.filter(line => line.charge > 0))
-    prove every day: Day {
-      unrepaired(charged, day) == unrepaired(before, day) + unrepaired(assessment.lines, day)
-    }
   }
 
   assess_after(item, rule, tenancy, charged, today)

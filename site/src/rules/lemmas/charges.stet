@@ -41,3 +41,47 @@ proof fn repairs_only_lower_it(
       <= unrepaired_shares(item, last, available, other)
   }
 }
+
+// This is one turn of the loop in `assess`, where `lines` are those of the tenancy at `at`.
+proof fn one_more_is_paid_for(
+  item: Item,
+  rule: Rule,
+  tenancies: [Tenancy],
+  at: Int,
+  charged: [Line],
+  lines: [Line],
+  today: Day,
+) {
+  require 0 <= at < tenancies.size and lines.size == item.defects.size
+
+  spec move_out = valuation_day(item, tenancies[at], today)
+  spec available = value_left(item, rule, tenancies[at], move_out, unrepaired(charged, move_out))
+
+  require every i, line in lines {
+    line.defect == item.defects[i] and line.charge == share(item, tenancies[at], available, i)
+  }
+
+  require every day: Day {
+    unrepaired(charged, day) == paid_for(item, rule, tenancies[..at], day, today)
+  }
+
+  claim every day: Day {
+    unrepaired(charged + lines.filter(line => line.charge > 0), day)
+      == paid_for(item, rule, tenancies[..at + 1], day, today)
+  }
+
+  prove every day: Day {
+    unrepaired(lines, day) == unrepaired_shares(item, tenancies[at], available, day)
+  } by {
+    shares_add_up(lines, item, tenancies[at], available, day)
+  }
+
+  prove every day: Day {
+    unrepaired(lines, day) + unrepaired(charged, day)
+      == paid_for(item, rule, tenancies[..at + 1], day, today)
+  }
+
+  prove every day: Day {
+    unrepaired(lines.filter(line => line.charge > 0), day) == unrepaired(lines, day)
+  }
+}
