@@ -108,7 +108,6 @@ fn charge_lines(item: Item, tenancy: Tenancy, available: Price) -> List<Line> {
   for at, defect in item.defects {
     invariant available - left
       == min(available, item.defects[..at].sum(each => owed(item, each, tenancy)))
-    invariant every i, line in lines { line.charge == share(item, tenancy, available, i) }
 
     charge = min(owed(item, defect, tenancy), left)
     left -= charge
@@ -258,6 +257,7 @@ pub fn assess(
 
   var charged = List<Line>()
   for at, previous in earlier {
+    // Each tenancy is valued on a day of its own, so this has to hold for any day.
     invariant every day: Day {
       unrepaired(charged, day) == paid_for(item, rule, earlier[..at], day, today)
     }

@@ -75,13 +75,4 @@ proof fn one_more_is_paid_for(
   } by {
     shares_add_up(lines, item, tenancies[at], available, day)
   }
-
-  prove every day: Day {
-    unrepaired(lines, day) + unrepaired(charged, day)
-      == paid_for(item, rule, tenancies[..at + 1], day, today)
-  }
-
-  prove every day: Day {
-    unrepaired(lines.filter(line => line.charge > 0), day) == unrepaired(lines, day)
-  }
 }
