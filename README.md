@@ -33,37 +33,79 @@ changes, until the page is reloaded or another tab saves.
 
 ## The rules, and what's proved
 
-The rules are in site/src/rules/, which has no vars or views. These are proved for every input, for
-calls that return:
+The rules are in site/src/rules/, which has no vars or views. What this calls proved holds for every
+input, for calls that return.
+
+### Proved, from the log to the comparison
 
 - **A defect is attributed to a tenancy only if its whole window lies within it.** That happens
   exactly when it was first seen during the tenancy, after an inspection of that item in the same
   tenancy. Every day on which it could have appeared is then one of the tenancy's. (bracket.stet)
 - **An item that wasn't inspected is never assumed sound.** Only a logged inspection of that very
-  item can start a window. An item has no grade for a day with no inspection, and no forecast until
-  it has had one. (bracket.stet, item.stet, forecast.stet)
-- **A comparison's charges for an item never add up to more than its remaining value.** That value
-  starts at the item's cost, never rises, and is nothing at the end of its life. The figures in
-  between, and the choice of the day on which it's valued, are only tested. (statement.stet,
-  policy.stet)
-- **No logged defect is charged twice.** It has one line in its item's assessment, and can't be
-  charged on two tenancies' comparisons, even if they share a day or the rules change between the
-  drafts. Tenancies never overlap. (statement.stet, tenancy.stet)
-- **Only attributed damage is charged,** and never a kind of defect that counts as fair wear. An
-  item's assessment charges all such damage that has a price and hasn't been put right, up to the
-  value that's left. (charges.stet)
+  item can start a window. An item has no grade for a day with no inspection, and no date in the
+  forecast until it has had one. (bracket.stet, item.stet, forecast.stet)
+- **A comparison's charges for an item never add up to more than its remaining value.** That's its
+  cost times the share of its life that's left, on move-out day or when it was taken out. It's
+  rounded down by less than a penny. If it falls faster at first, the share is squared, and it's
+  rounded down by less than two. (statement.stet, policy.stet)
+- **Value isn't paid for twice.** What earlier comparisons charge for damage that's still unrepaired
+  comes off that value, to the penny. So for damage that's never repaired, an item's tenants pay no
+  more than it cost between them, if their comparisons are drafted under one rule. (charges.stet)
+- **No logged defect is charged twice.** A comparison has each item once. If a home's defects have
+  different ids, none is listed twice on a comparison, or charged on two, even if the tenancies
+  share a day or the rules change between the drafts. Tenancies never overlap. (statement.stet,
+  tenancy.stet)
+- **Only attributed damage is charged,** and never a kind of defect that counts as fair wear. All
+  such damage is listed. Unless it has been put right, each is charged its price in turn, up to the
+  value that's left. The charges that are listed add up to the total. (charges.stet, statement.stet)
 - **Two inspections only count as ordinary wear if no damage came or went between them.**
   (wear.stet)
 
-Everything else is only tested. That includes recording what the clerk enters, a defect's price,
-telling that it has been put right, taking earlier charges off an item's value, listing each item
-once on a comparison and adding that up, the learned pace, the forecast's dates, backups, and all
-that the screens show. Random logs are checked against a slow model of the charges, in
-rules/audit.tests.
+### Proved, of the edits that make the log
 
-The page can't know that two descriptions are of one stain. It ticks known defects at each visit and
-refuses a new one with the same description, but one that's logged again in other words is a second
-defect, and could be charged again.
+- **An edit makes up no inspection, and loses no sighting that it wasn't asked to.** Grading,
+  skipping, ticking, logging, describing, repairing or deleting a defect, and logging or removing a
+  replacement each change just what they say, in one fitting. Moving or deleting a visit moves or
+  deletes just that day's grades and sightings. A new visit has inspected nothing. Saving a tenancy
+  keeps the others. (home.stet, fitting.stet, item.stet, tenancy.stet)
+- **Logging a replacement never blames a tenant afresh.** Grading only does if the visit is in that
+  tenancy, and came before the defect was found. Skipping an item, or deleting a visit, only does if
+  that visit was the first to see the defect. (bracket.stet, fitting.stet)
+- **An edit that's refused changes nothing.**
+
+### Checked on every call
+
+The page tests each of these and refuses what fails. It's proved that the test isn't skipped.
+
+- **A fitting's history could have happened,** whenever it's saved, a visit is moved or a backup is
+  restored. Items are only inspected while they're in the home, and defects only seen at
+  inspections, never after their repair. A backup also needs a visit for each grade. (fitting.stet,
+  audit.stet)
+- **No edit to a defect or a replacement, or move of a visit, leaves a defect in the log twice,** by
+  the same words on the same item with no repair between. Finding such a pair is only tested. A
+  fitting that has one already, from an older log, only refuses a new defect in the same words.
+
+The page can't know that two descriptions are of one stain. One that's logged again in other words
+is a second defect, and could be charged again.
+
+### Where the proofs stop
+
+These are only tested:
+
+- That each button calls the right edit, and all that the screens show. A handler can also write to
+  the logbook directly, as deleting a fitting does, so every page test audits it after each event.
+  That includes the defects' ids, which are random.
+- That a fair edit is accepted, and that an edit keeps a fitting in its room. Taking an item out and
+  correcting one are proved of the fitting, but not on their way into the home.
+- Telling that an item was beyond repair at move-in, which kinds are fair wear, which two visits are
+  compared, and which uncharged items and older defects are left off a comparison.
+- The learned pace, and the forecast's dates and sums.
+- Refusing days that haven't come, saving, Undo, and the rest of a backup's checks. What the browser
+  itself has saved isn't audited when the page opens.
+
+A clerk in rules/clerk.tests makes random edits to two fittings, under any curve and lives of up to
+twelve years. audit.tests checks the log after each edit. charges_model.tests compares each line of
+each comparison with a slow model, and forecast_model.tests does so for the pace and the forecast.
 
 ## Where the brief was silent
 
@@ -80,6 +122,10 @@ defect, and could be charged again.
 - **Learned wear never sets a charge.** A category's life is its days of ordinary use for each four
   grades lost, in all your homes, with the agency's rule counted as one item's whole life.
 - **A home has one visit a day.** Visits and work can't be dated ahead, but can be logged late.
+- **Skipping an item asks first** if that visit was the first to see a defect. Grading it again
+  doesn't bring the sighting back, so tick it again, or use Undo.
+- **Removing a replacement** gives its inspections to the item before it. If that one had been taken
+  out on an earlier day it stays out, and the removal is refused if a visit has graded the new one.
 - **The forecast** has each fitting's next replacement only, at what it cost last time.
 
 ## Stet's parts
