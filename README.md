@@ -45,9 +45,9 @@ input, for calls that return.
   item can start a window. An item has no grade for a day with no inspection, and no date in the
   forecast until it has had one. (bracket.stet, item.stet, forecast.stet)
 - **A comparison's charges for an item never add up to more than its remaining value.** That's its
-  cost times the share of its life that's left, on move-out day or when it was taken out. It's
-  rounded down by less than a penny. If it falls faster at first, the share is squared, and it's
-  rounded down by less than two. (statement.stet, policy.stet)
+  cost times the share of its life that's left, on move-out day (today, if there's none yet) or when
+  it was taken out if that was sooner. It's rounded down by less than a penny. If it falls faster at
+  first, the share is squared, and it's rounded down by less than two. (statement.stet, policy.stet)
 - **Value isn't paid for twice.** What earlier comparisons charge for damage that's still unrepaired
   comes off that value, to the penny. So for damage that's never repaired, an item's tenants pay no
   more than it cost between them, if their comparisons are drafted under one rule. (charges.stet)
