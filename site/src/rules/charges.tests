@@ -85,3 +85,9 @@ test "an item that was beyond repair at move-in has no value left to charge for"
   ruin = mark(["2022-01-01", "2023-01-01", "2024-01-01"], :beyond_repair)
   expect for_ann([ruin, mark(["2024-01-01"], :quoted(80))]) == [(:already_there, 0), (:damage, 0)]
 }
+
+test "nor has one that the tenancy's first inspection found beyond repair, a day after move-in" {
+  checks: List<Str> = ["2022-01-02", "2024-01-01"]
+  item = inspected(checks, [mark(checks, :beyond_repair), mark(["2024-01-01"], :beyond_repair)])
+  expect outcome(assess(item, rule, [], ann, today)) == [(:cannot_place, 0), (:damage, 0)]
+}
