@@ -187,7 +187,23 @@ fn unrepaired_total(charged: [Line], day: Day) -> Money {
   charged.sum(line => if line.defect.is_repaired_by(day) { 0 } else { line.charge })
 }
 
+// An inspection during the tenancy came before every sighting of the defect.
+spec fn was_found_without(item: Item, defect: Defect, tenancy: Tenancy) -> Bool {
+  any check in item.checks {
+    tenancy.covers(check.date) and every seen in defect.seen { check.date < seen }
+  }
+}
+
 fn was_ruined_before(item: Item, tenancy: Tenancy, day: Day) -> Bool {
+  // A tenant isn't let off by a ruin that has gone, or that's known to have come after move-in.
+  claim if result {
+    any ruin in item.defects {
+      ruin.remedy == :beyond_repair
+        and item.is_open_on(ruin, day)
+        and not was_found_without(item, ruin, tenancy)
+    }
+  }
+
   item.defects.any(defect => {
     defect.remedy == :beyond_repair
       and defect.first_seen() <= tenancy.start
@@ -253,6 +269,13 @@ pub fn assess(
           and cost_of(line.defect, item) is some(cost)
           and line.charge <= cost
       }
+  }
+
+  // Nobody pays for a ruined item, unless an inspection of their own had found it without the ruin.
+  claim every ruin in item.defects {
+    if ruin.remedy == :beyond_repair and item.is_open_on(ruin, result.valued_on) {
+      result.lines.sum(line => line.charge) == 0 or was_found_without(item, ruin, tenancy)
+    }
   }
 
   var charged = List<Line>()
