@@ -116,7 +116,8 @@ each comparison with a slow model, and forecast_model.tests does so for the pace
   beyond repair. Items are valued on move-out day, or when they were taken out if that was sooner,
   and rounded down. Damage that had gone by move-out, with no repair logged, isn't charged.
 - **Value isn't paid for twice.** Earlier tenancies' charges for damage that's still unrepaired come
-  off what an item can be charged for. One that was beyond repair at move-in has no value left.
+  off what an item can be charged for. One that was beyond repair at move-in, or when the tenancy
+  first inspected it, has no value left.
 - **Comparisons are drafts.** Nothing records what a tenant really paid, and changing the log or a
   rule redrafts past comparisons too. Print one to keep it.
 - **Learned wear never sets a charge.** A category's life is its days of ordinary use for each four

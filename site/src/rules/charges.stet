@@ -27,7 +27,7 @@ pub data Assessment {
   // The item's depreciated value.
   value: Price,
   // How much of that value went to earlier tenancies' charges, for damage that's still there. It's
-  // all of it if the item was already beyond repair at move-in.
+  // all of it if the item may already have been beyond repair at move-in.
   written_off: Price,
   // There's a line for each of the item's defects, in the same order.
   lines: List<Line>,
@@ -195,18 +195,9 @@ spec fn was_found_without(item: Item, defect: Defect, tenancy: Tenancy) -> Bool 
 }
 
 fn was_ruined_before(item: Item, tenancy: Tenancy, day: Day) -> Bool {
-  // A tenant isn't let off by a ruin that has gone, or that's known to have come after move-in.
-  claim if result {
-    any ruin in item.defects {
-      ruin.remedy == :beyond_repair
-        and item.is_open_on(ruin, day)
-        and not was_found_without(item, ruin, tenancy)
-    }
-  }
-
   item.defects.any(defect => {
     defect.remedy == :beyond_repair
-      and defect.first_seen() <= tenancy.start
+      and not is_attributed(item, defect, tenancy)
       and item.is_open_on(defect, day)
   })
 }
@@ -275,6 +266,15 @@ pub fn assess(
   claim every ruin in item.defects {
     if ruin.remedy == :beyond_repair and item.is_open_on(ruin, result.valued_on) {
       result.lines.sum(line => line.charge) == 0 or was_found_without(item, ruin, tenancy)
+    }
+  }
+
+  // Apart from what earlier tenants pay, only such a ruin takes anything off the value.
+  claim if result.written_off > paid_for(item, rule, earlier, result.valued_on, today) {
+    any ruin in item.defects {
+      ruin.remedy == :beyond_repair
+        and item.is_open_on(ruin, result.valued_on)
+        and not was_found_without(item, ruin, tenancy)
     }
   }
 

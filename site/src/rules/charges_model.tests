@@ -123,8 +123,7 @@ fn model_item(
     value = model_value(item, valued_on, rule.0, rule.1)
     var left = value
     for i, defect in item.defects {
-      was_ruined =
-        defect.remedy == :beyond_repair and model_verdict(item, defect, tenancy) == :already_there
+      was_ruined = defect.remedy == :beyond_repair and not model_is_theirs(item, defect, tenancy)
       if was_ruined and model_is_there(item, defect, valued_on) { left = 0 }
       if not is_mended(defect, valued_on) { left = max(0, left - paid[i]) }
     }
