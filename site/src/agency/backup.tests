@@ -55,3 +55,28 @@ test "when storage is full, the page says so, and a download has every change si
   tab.click("Download the logbook")
   expect tab.downloads()[0].text().contains("Unsaved")
 }
+
+test "a tab that couldn't save doesn't erase what another has saved since" {
+  (stuck, other) = (open_tab("/homes/1/visits/2027-02-28"), open_tab("/homes/1"))
+  stuck.set_storage_full(true)
+  grade(stuck, "Bedroom · Roller blind", "Worn")
+  stuck.set_storage_full(false)
+  choose_from_homes(other, "Rename this home")
+  fill(other, [("Name or address", "Saved since")], "Save home")
+  wait(1s)
+
+  if each(true, false) { grade(stuck, "Kitchen · Oven", "Good") } else { stuck.click("Undo") }
+  other.reload()
+  expect other.texts(css("h1")) == ["Saved since"]
+  expect stuck.is_visible("Download the logbook")
+}
+
+test "a tab that couldn't save catches up once there's room, if no other has saved" {
+  tab = open_tab("/homes/1/visits/2027-02-28")
+  tab.set_storage_full(true)
+  grade(tab, "Bedroom · Roller blind", "Worn")
+  tab.set_storage_full(false)
+  grade(tab, "Bathroom · Extractor fan", "Good")
+  tab.reload()
+  expect tab.has_text(css(".progress-bar"), "14 of 14")
+}
