@@ -29,7 +29,8 @@ fittings, add the tenancy, and log a visit on move-in day.
 
 The log is kept in this browser alone, so download a backup now and then. Thirty homes with 60
 fittings and 24 visits each take 2 MB of the 5 or so that a browser allows. Undo goes back a hundred
-changes, until the page is reloaded or another tab saves.
+changes, until the page is reloaded or another tab saves. If one tab can't save and another then
+does, the first can't save again until it's reloaded, and offers its changes as a download.
 
 ## The rules, and what's proved
 

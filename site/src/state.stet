@@ -73,7 +73,7 @@ pub fn change(
   if changed == @store.value { return }
   @history.record(Version { book: @store.value, made_by: @last_change })
   @last_change = name
-  @store.set(changed)
+  save(changed)
 }
 
 pub fn change_home(
@@ -94,8 +94,12 @@ pub fn undo_last_change() {
   if not @history.undo(edit version) { return }
   toasts.show("Undone: {@last_change}")
   @last_change = version.made_by
-  @store.set(version.book)
+  save(version.book)
 }
+
+// A tab whose last save failed hasn't heard the others since. `set` would erase what they've saved,
+// where `change` goes on failing.
+fn save(newest: Logbook) { @store.change(saved => saved = copy newest) }
 
 // Ids are random, so that two tabs can't choose the same one.
 pub fn new_id() -> Id { 1000 + Random.below(1 << 40) }
