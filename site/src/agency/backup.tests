@@ -1,5 +1,5 @@
 import test_tabs { BrowserTab, css, open_tab, role, wait }
-import ../steps { choose_from_homes, fill, grade, open_new_home }
+import ../steps { choose_from_homes, fill, grade, open_comparison, open_new_home }
 
 with test_tabs
 
@@ -79,4 +79,15 @@ test "a tab that couldn't save catches up once there's room, if no other has sav
   grade(tab, "Bathroom · Extractor fan", "Good")
   tab.reload()
   expect tab.has_text(css(".progress-bar"), "14 of 14")
+}
+
+test "a defect that a backup has twice is only charged once, and the comparison says so" {
+  tab = open_tab("/")
+  restore(tab, backup_from(tab).replace("Red wine stain by the sofa", "Iron burn near the window"))
+  tab.click("Restore")
+  open_comparison(tab, "Tom Walker")
+  expect tab.texts(css(".charge h3, .amount")) == ["Iron burn near the window", "£120.00"]
+  open_comparison(tab, "Marta Kowal")
+  expect tab.texts(css(".amount")) == ["£60.00", "£28.00", "£153.31"]
+  expect tab.texts(css(".uncharged .badge"))[..2] == ["Already there", "Logged twice"]
 }
