@@ -293,6 +293,24 @@ pub fn assess(
   assess_after(item, rule, tenancy, charged, today)
 }
 
+// If a log has one defect twice, however that came about, one of the two entries is charged to
+// nobody. The two assessments may be one tenancy's, or those of any two.
+pub proof fn double_is_charged_once(
+  item: Item,
+  rules: (Rule, Rule),
+  earlier: ([Tenancy], [Tenancy]),
+  tenancies: (Tenancy, Tenancy),
+  days: (Day, Day),
+) {
+  claim every a in assess(item, rules.0, earlier.0, tenancies.0, days.0).lines {
+    every b in assess(item, rules.1, earlier.1, tenancies.1, days.1).lines {
+      if a.defect.id != b.defect.id and a.defect.is_double_of(b.defect) {
+        a.charge == 0 or b.charge == 0
+      }
+    }
+  }
+}
+
 // `paid_for` is just what those tenancies' own assessments charge. So that's what comes off the
 // value.
 pub proof fn earlier_charges_come_off(
