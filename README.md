@@ -119,6 +119,8 @@ each comparison with a slow model, and forecast_model.tests does so for the pace
 - **Value isn't paid for twice.** Earlier tenancies' charges for damage that's still unrepaired come
   off what an item can be charged for. One that was beyond repair at move-in, or when the tenancy
   first inspected it, has no value left.
+- **If a backup or an older log has a defect twice,** only the entry that was seen first can be
+  charged. The comparison lists the other as logged twice.
 - **Comparisons are drafts.** Nothing records what a tenant really paid, and changing the log or a
   rule redrafts past comparisons too. Print one to keep it.
 - **Learned wear never sets a charge.** A category's life is its days of ordinary use for each four

@@ -10,7 +10,14 @@ part lemmas/charges
 
 // Why a defect is or isn't this tenancy's to pay for. `gone` means that it was no longer there at
 // the tenancy's last inspection, and the landlord logged no repair, so the tenant put it right.
-pub type Verdict = damage | gone | fair_wear | already_there | cannot_place | came_later
+pub type Verdict =
+  | damage
+  | gone
+  | logged_twice
+  | fair_wear
+  | already_there
+  | cannot_place
+  | came_later
 
 // `asked` is what it would take to put the defect right, or none if nobody has priced that yet.
 pub type Line {
@@ -57,13 +64,16 @@ pub fn verdict_on(item: Item, defect: Defect, tenancy: Tenancy) -> Verdict {
   claim (result == :damage)
     == (is_attributed(item, defect, tenancy)
       and not defect.kind.is_wear
+      and not item.is_second_entry(defect)
       and not is_gone(item, defect, tenancy))
 
+  is_second_entry = item.is_second_entry(defect)
   match bracket_of(item, defect).standing(tenancy) {
     :before => :already_there
     :after => :came_later
     _ if defect.kind.is_wear => :fair_wear
     :partly_within => :cannot_place
+    :within if is_second_entry => :logged_twice
     :within => if is_gone(item, defect, tenancy) { :gone } else { :damage }
   }
 }
@@ -88,7 +98,7 @@ fn cost_of(defect: Defect, item: Item) -> Price? {
 
 // Charges each defect in turn, for as long as there's any value left to charge against.
 fn charge_lines(item: Item, tenancy: Tenancy, available: Price) -> List<Line> {
-  claim result.size == item.defects.size
+  claim result.size == item.defects.size and has_comparable_words(item)
   claim result.sum(line => line.charge) <= available
   claim every i, line in result {
     line.defect == item.defects[i]
@@ -106,6 +116,8 @@ fn charge_lines(item: Item, tenancy: Tenancy, available: Price) -> List<Line> {
 
   var lines = List<Line>(), left = available
   for at, defect in item.defects {
+    invariant every done in item.defects[..at] { item.is_second_entry(done) returns _ }
+    invariant lines.sum(line => line.charge) == available - left
     invariant available - left
       == min(available, item.defects[..at].sum(each => owed(item, each, tenancy)))
 
@@ -154,6 +166,7 @@ spec fn unrepaired_shares(item: Item, tenancy: Tenancy, available: Money, day: D
 fn owed(item: Item, defect: Defect, tenancy: Tenancy) -> Price {
   spec is_theirs = is_attributed(item, defect, tenancy) and not defect.kind.is_wear
   claim if is_theirs
+      and not item.is_second_entry(defect)
       and not is_gone(item, defect, tenancy)
       and cost_of(defect, item) is some(cost) {
     result == cost
@@ -251,7 +264,7 @@ pub fn assess(
       and line.verdict == verdict_on(item, line.defect, tenancy)
   }
 
-  claim result.lines.size == item.defects.size
+  claim result.lines.size == item.defects.size and has_comparable_words(item)
   claim every i, line in result.lines {
     line.defect == item.defects[i]
       and if line.charge > 0 {
@@ -307,6 +320,12 @@ pub proof fn double_is_charged_once(
       if a.defect.id != b.defect.id and a.defect.is_double_of(b.defect) {
         a.charge == 0 or b.charge == 0
       }
+    }
+  }
+
+  prove every a in item.defects {
+    every b in item.defects {
+      if a.id != b.id and a.is_double_of(b) { item.is_second_entry(a) or item.is_second_entry(b) }
     }
   }
 }

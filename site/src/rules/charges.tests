@@ -26,6 +26,16 @@ test "several defects share one item's remaining value" {
   expect for_ann(defects) == [(:damage, 300), (:damage, 200), (:damage, 0)]
 }
 
+test "two entries in the same words are charged once, unless a repair came between them" {
+  (early, late) =
+    (mark(["2023-01-01", "2024-01-01"], :quoted(80)), mark(["2024-01-01"], :quoted(80)))
+  again = Defect { ..late, id: 2 }
+  mended = Defect { ..mark(["2023-01-01"]), repair: Repair { date: day("2023-02-01"), cost: 65 } }
+  expect for_ann([again, early]) == [(:logged_twice, 0), (:damage, 80)]
+  expect for_ann([late, again]) == [(:damage, 80), (:logged_twice, 0)]
+  expect for_ann([mended, again]) == [(:damage, 65), (:damage, 80)]
+}
+
 test "an item that's beyond repair costs what it was still worth, and not a new one" {
   expect for_ann([mark(["2024-01-01"], :beyond_repair)]) == [(:damage, 500)]
 }
@@ -47,7 +57,7 @@ test "damage isn't taken to have gone just because the item was skipped at move-
 
 test "the next tenant isn't charged for the same defect, or for value that has been paid for" {
   old_burn = mark(["2024-01-01", "2025-01-01"], :quoted(300))
-  item = inspected(visits, [old_burn, mark(["2025-01-01"], :beyond_repair)])
+  item = inspected(visits, [old_burn, mark(["2025-01-01"], :beyond_repair, id: 2)])
   expect outcome(assess(item, rule, [], ann, today)) == [(:damage, 300), (:came_later, 0)]
 
   // 1,095 of 2,922 days are left, which is 374.74, and Ann's 300 comes off that.
@@ -83,11 +93,13 @@ test "damage that one visit overlooked is still charged if the move-out found it
 
 test "an item that was beyond repair at move-in has no value left to charge for" {
   ruin = mark(["2022-01-01", "2023-01-01", "2024-01-01"], :beyond_repair)
-  expect for_ann([ruin, mark(["2024-01-01"], :quoted(80))]) == [(:already_there, 0), (:damage, 0)]
+  expect for_ann([ruin, mark(["2024-01-01"], :quoted(80), id: 2)])
+    == [(:already_there, 0), (:damage, 0)]
 }
 
 test "nor has one that the tenancy's first inspection found beyond repair, a day after move-in" {
   checks: List<Str> = ["2022-01-02", "2024-01-01"]
-  item = inspected(checks, [mark(checks, :beyond_repair), mark(["2024-01-01"], :beyond_repair)])
+  item =
+    inspected(checks, [mark(checks, :beyond_repair), mark(["2024-01-01"], :beyond_repair, id: 2)])
   expect outcome(assess(item, rule, [], ann, today)) == [(:cannot_place, 0), (:damage, 0)]
 }

@@ -78,6 +78,13 @@ pub fn Item.has_double(self) -> Bool {
   @defects.any(a => @defects.any(b => a.id != b.id and a.is_double_of(b)))
 }
 
+// If a defect is in the log twice, the entry that was seen first stands for it.
+pub fn Item.is_second_entry(self, defect: Defect) -> Bool {
+  @defects.any(first => {
+    (first.first_seen(), first.id) < (defect.first_seen(), defect.id) and first.is_double_of(defect)
+  })
+}
+
 // How a defect's story ended. One that has `vanished` was missing at an inspection, with no repair.
 pub type Fate = open | repaired(Repair) | vanished(Day) | removed(Day)
 

@@ -12,6 +12,7 @@ import ../words { date, money }
 pub table verdict_label(verdict: Verdict) -> Str {
   :damage        => "Damage"
   :gone          => "Put right"
+  :logged_twice  => "Logged twice"
   :fair_wear     => "Fair wear"
   :already_there => "Already there"
   :cannot_place  => "Can't be placed"
@@ -25,6 +26,7 @@ pub fn evidence(finding: Finding, tenancy: Tenancy, home: Home) -> Text {
   match finding.line.verdict {
     :damage => "{words.window(bracket)}, wholly within this tenancy."
     :gone => "A later inspection found that it had gone, at no cost to the landlord."
+    :logged_twice => "Another entry for this item has the same words, with no repair between them."
     :fair_wear => "{defect.kind.label} is part of living in a home."
     :already_there => "First seen on {date(bracket.first_seen)}, so it came with the home."
     :came_later => "{words.window(bracket)}, after this tenancy."

@@ -1,8 +1,14 @@
 // Facts about sums that charges.stet's proofs need. None of them is a rule in itself.
 part of charges
 
+// Comparing descriptions could run out of memory, so inside a sum a proof has to be told that it
+// doesn't. An assessment that has returned shows that.
+spec fn has_comparable_words(item: Item) -> Bool {
+  every defect in item.defects { item.is_second_entry(defect) returns _ }
+}
+
 proof fn shares_add_up(lines: [Line], item: Item, tenancy: Tenancy, available: Money, day: Day) {
-  require lines.size == item.defects.size
+  require lines.size == item.defects.size and has_comparable_words(item)
   require every i, line in lines {
     line.defect == item.defects[i] and line.charge == share(item, tenancy, available, i)
   }
@@ -52,7 +58,9 @@ proof fn one_more_is_paid_for(
   lines: [Line],
   today: Day,
 ) {
-  require 0 <= at < tenancies.size and lines.size == item.defects.size
+  require 0 <= at < tenancies.size
+    and lines.size == item.defects.size
+    and has_comparable_words(item)
 
   spec move_out = valuation_day(item, tenancies[at], today)
   spec available = value_left(item, rule, tenancies[at], move_out, unrepaired(charged, move_out))
