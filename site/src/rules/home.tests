@@ -104,3 +104,9 @@ test "a saved log that has a defect twice already can still be added to, and men
   expect home.correct_visit(day("2023-01-01"), Visit { date: day("2023-01-02") }) succeeds
   expect home.remove_defect(1, 2) succeeds
 }
+
+test "a second space or a full stop doesn't make a known defect a new one" {
+  var home = stained_hall()
+  again = Defect { ..mark(["2021-06-01"], id: 2), description: each("Mark  1", "Mark 1.") }
+  expect home.add_defect(1, again) fails HomeError.defect_logged_already
+}
