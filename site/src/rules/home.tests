@@ -1,3 +1,4 @@
+import unicode
 import ./defect { Repair }
 import ./examples { carpet, day, home_with, inspected, mark }
 import ./fitting { Contradiction }
@@ -109,4 +110,47 @@ test "a second space or a full stop doesn't make a known defect a new one" {
   var home = stained_hall()
   again = Defect { ..mark(["2021-06-01"], id: 2), description: each("Mark  1", "Mark 1.") }
   expect home.add_defect(1, again) fails HomeError.defect_logged_already
+}
+
+const vocabulary: List<Str> = ["ink", "stain", "café", "1", "2", "12", "←", "→", "染み"]
+const gaps: List<Str> = [" ", "  ", "\u{a0}", "-", ", ", ". ", " – ", "!", "’", "。"]
+
+data Typed { word: u8, is_capitals: Bool, gap: u8 }
+
+fn Typed.plain(self) -> Str { vocabulary[@word % vocabulary.size] }
+
+fn typed_out(words: [Typed]) -> Text {
+  "Mark "
+    + words
+      .map(it => {
+        "{if it.is_capitals { unicode.upper(it.plain()) } else { it.plain() }}{gaps[it.gap % gaps.size]}"
+      })
+      .join("")
+}
+
+test "a description is refused just if it has a known defect's words, however they're typed" (
+  words: List<(Typed, Typed)>,
+  is_reworded: Bool,
+) {
+  known = words.map(it => it.0)
+  new = words.map(it => if is_reworded { it.1 } else { Typed { ..it.1, word: it.0.word } })
+  var home = stained_hall()
+  home.describe_defect(1, 1, typed_out(known), :stain, :unpriced)
+  var corrected = copy home
+  corrected.add_defect(1, Defect { ..mark(["2021-06-01"], id: 2), description: "Other" })
+
+  again = Defect { ..mark(["2021-06-01"], id: 2), description: typed_out(new) }
+  if known.map(it => it.plain()) == new.map(it => it.plain()) {
+    expect home.add_defect(1, again) fails HomeError.defect_logged_already
+    expect corrected.describe_defect(
+      1,
+      2,
+      again.description,
+      :stain,
+      :unpriced,
+    ) fails HomeError.defects_alike
+  } else {
+    expect home.add_defect(1, again) succeeds
+    expect corrected.describe_defect(1, 2, again.description, :stain, :unpriced) succeeds
+  }
 }
