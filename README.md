@@ -86,8 +86,8 @@ The page tests each of these and refuses what fails. It's proved that the test i
   the same words on the same item with no repair between. Finding such a pair is only tested. A
   fitting that has one already, from an older log, only refuses a new defect in the same words.
 
-The page can't know that two descriptions are of one stain. One that's logged again in other words
-is a second defect, and could be charged again.
+Case, spacing and punctuation are ignored, but the page can't know that two descriptions are of one
+stain. One that's logged again in other words is a second defect, and could be charged again.
 
 ### Where the proofs stop
 

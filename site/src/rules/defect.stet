@@ -1,5 +1,6 @@
 // A defect is one mark or fault, which is followed from visit to visit.
-import ./units { Day, Id, Name, Price, is_same_name }
+import unicode
+import ./units { Day, Id, Name, Price }
 
 // Fair wear is recorded and followed as damage is, but nobody is charged for it.
 pub table Kind | label: Str          | is_wear: Bool {
@@ -85,7 +86,18 @@ pub fn Defect.could_be_seen_on(self, day: Day) -> Bool {
 pub fn Defect.is_double_of(self, other: Defect) -> Bool {
   @could_be_seen_on(other.first_seen())
     and other.could_be_seen_on(@first_seen())
-    and is_same_name(@description, other.description)
+    and @has_same_words(other)
+}
+
+// Case, spacing and punctuation don't count.
+pub fn Defect.has_same_words(self, other: Defect) -> Bool {
+  words_in(@description) == words_in(other.description)
+}
+
+fn words_in(description: Str) -> Text {
+  folded = unicode.name_key(description)
+  spaced = unicode.split_where(folded, c => unicode.category(c).label.starts_with("P")).join(" ")
+  unicode.words(spaced).join(" ")
 }
 
 pub fn Defect.quote(self) -> Price? {

@@ -186,9 +186,7 @@ pub fn Home.add_defect(edit self, id: Id, defect: Defect) {
 
   day = defect.first_seen()
   @change_item(id, day, item => {
-    if item.defects.any(
-      known => is_same_name(known.description, defect.description) and known.could_be_seen_on(day)
-    ) {
+    if item.defects.any(known => known.has_same_words(defect) and known.could_be_seen_on(day)) {
       fail HomeError.defect_logged_already
     }
 
