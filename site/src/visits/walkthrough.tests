@@ -71,6 +71,21 @@ test "skipping an item asks first if that would lose a defect's first sighting" 
   expect tab.has_text(role(:status), "11 of 13")
 }
 
+// Graded again, the screen would have its hair dye back, though Marta had cleaned it.
+test "skipping an item asks first if that would forget that a defect had gone" {
+  tab = open_tab("/homes/1/visits/2026-06-28")
+  grade(tab, "Bathroom · Shower screen", "Not inspected")
+  expect tab.count(css("dialog.confirm")) == 1
+  tab.click("Cancel")
+  expect not tab.is_checked("Hair dye on the seal")
+}
+
+test "deleting a visit warns that it was the first to see a defect" {
+  tab = open_tab("/homes/1/visits/2025-02-28")
+  tab.click("Delete visit")
+  expect tab.has_text(css("dialog.confirm"), "This visit was the first to see 1 defect.")
+}
+
 test "deleting the move-in visit widens the windows that began with it" {
   tab = open_tab("/homes/1/visits/2025-02-28")
   tab.click("Delete visit")
