@@ -126,8 +126,8 @@ each comparison with a slow model, and forecast_model.tests does so for the pace
 - **Learned wear never sets a charge.** A category's life is its days of ordinary use for each four
   grades lost, in all your homes, with the agency's rule counted as one item's whole life.
 - **A home has one visit a day.** Visits and work can't be dated ahead, but can be logged late.
-- **Skipping an item asks first** if that visit was the first to see a defect. Grading it again
-  doesn't bring the sighting back, so tick it again, or use Undo.
+- **Skipping an item asks first** if grading it again wouldn't bring back the same ticks, as when
+  that visit first saw a defect, or found that one had gone. Deleting a visit gives the same warning.
 - **Removing a replacement** gives its inspections to the item before it. If that one had been taken
   out on an earlier day it stays out, and the removal is refused if a visit has graded the new one.
 - **The forecast** has each fitting's next replacement only, at what it cost last time.

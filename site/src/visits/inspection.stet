@@ -6,6 +6,7 @@ import ../rules/item { Grade, Item }
 import ../rules/units { Day, Id }
 import ../state
 import ../words
+import ./losses { losses }
 import ./sightings { Sightings }
 
 pub view Inspection(home_id: Id, fitting: Fitting, item: Item, day: Day) {
@@ -22,7 +23,7 @@ pub view Inspection(home_id: Id, fitting: Fitting, item: Item, day: Day) {
   action skip_item() {
     skip if running
 
-    detail = losses(item, day).join(" ")
+    detail = losses([item], day).join(" ")
     if detail != "" and not await confirm_deletion("Delete what was found here?", detail) { return }
     state.change_home(home_id, "skipped {fitting.title()}", home => home.skip(fitting.id, day))
   }
@@ -47,23 +48,6 @@ pub view Inspection(home_id: Id, fitting: Fitting, item: Item, day: Day) {
       <Sightings home_id={home_id} fitting={fitting} item={item} day={day}/>
     }
   </li>
-}
-
-// What would be lost with the inspection on this day, and wouldn't come back by grading it again.
-fn losses(item: Item, day: Day) -> List<Text> {
-  lost = item.seen_only_on(day).size
-  seen_later = item.defects.count(defect => defect.first_seen() == day) - lost
-  var warnings = List<Text>()
-  if lost > 0 {
-    warnings.push("No other visit saw {lost.with_noun("defect", "defects")} that this one found.")
-  }
-
-  if seen_later > 0 {
-    warnings.push("This visit was the first to see {seen_later.with_noun("defect", "defects")}.")
-    warnings.push("If you grade the item again, tick what it saw, or a tenant may be blamed.")
-  }
-
-  warnings
 }
 
 view GradeButton(grade: Grade?, is_chosen: Bool, on.click) {

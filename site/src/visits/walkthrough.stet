@@ -9,6 +9,7 @@ import ../rules/units { Day, Id }
 import ../state
 import ../words
 import ./inspection { Inspection }
+import ./losses { losses }
 import ./visit_form { VisitDialog }
 
 view VisitScreen(home_id: Id, date: Day) at "/homes/{home_id}/visits/{date}" in Frame {
@@ -34,7 +35,7 @@ view Walkthrough(home: Home, visit: Visit) {
     <button class="ghost" on.click={@is_editing = true}>
       <Icon name={icons.pencil}/>"Edit visit"
     </button>
-    <button class="ghost" on.click={delete(home.id, visit.date)}>
+    <button class="ghost" on.click={delete(home, visit.date)}>
       <Icon name={icons.trash}/>"Delete visit"
     </button>
   </header>
@@ -72,11 +73,13 @@ view Walkthrough(home: Home, visit: Visit) {
   }
 }
 
-action delete(home_id: Id, day: Day) {
+action delete(home: Home, day: Day) {
   skip if running
 
-  detail = "Its grades go with it, and so does any defect that no other visit saw."
+  var warnings = losses(home.fittings.flat_map(fitting => fitting.items), day)
+  warnings.insert(0, "Its grades go with it, and so does any defect that no other visit saw.")
+  detail = warnings.join(" ")
   if not await confirm_deletion("Delete the visit on {words.date(day)}?", detail) { return }
-  state.change_home(home_id, "deleted a visit", home => home.remove_visit(day))
-  router.replace("/homes/{home_id}/visits")
+  state.change_home(home.id, "deleted a visit", it => it.remove_visit(day))
+  router.replace("/homes/{home.id}/visits")
 }

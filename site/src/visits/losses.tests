@@ -10,7 +10,7 @@ test "whatever a clerk does, skipping an item asks first just if grading it agai
       var regraded = copy item
       regraded.forget_inspection(check.date)
       regraded.inspect(check.date, check.grade)
-      expect losses(item, check.date).is_empty() == (sightings(regraded) == sightings(item))
+      expect losses([item], check.date).is_empty() == (sightings(regraded) == sightings(item))
     }
   }
 }
