@@ -1,4 +1,8 @@
+import messages
 import test_tabs { BrowserTab, css, open_tab }
+import ../rules/clerk { Step, home_after, on }
+import ../rules/policy { Policy }
+import ../rules/statement { draft }
 import ../steps { grade, log_stain, open_comparison, open_fitting }
 
 fn reason_for(tab: BrowserTab, description: Str) -> Text {
@@ -39,4 +43,40 @@ test "an item isn't said never to have been clear if a later inspection found it
   tab.click("Paint drip")
   expect reason_for(tab, "Paint drip")
     == "Appeared on or before Jun 28, 2026. The item had no earlier inspection."
+}
+
+// Returns the words of a reason that the log contradicts.
+fn untruths(reason: Str, finding: Finding, tenancy: Tenancy) -> List<Text> {
+  (defect, days) = (finding.line.defect, finding.entry.placed.item.checks.map(check => check.date))
+  clear = days.filter(day => not defect.seen.has(day))
+  met_on = defect.seen.filter(day => tenancy.covers(day)).min() else tenancy.start
+  facts: List<(Str, Bool)> = [
+    ("at no cost", (defect.repair?.cost else 0) == 0),
+    ("had gone", clear.any(day => defect.first_seen() < day and tenancy.covers(day))),
+    (
+      "before its repair",
+      clear.any(day => defect.first_seen() < day < (defect.repair?.date else day)),
+    ),
+    ("came with the home", not clear.any(day => tenancy.start <= day < met_on)),
+    ("before this tenancy", defect.first_seen() < tenancy.start),
+    ("No inspection ever", clear.is_empty()),
+    ("no earlier inspection", days.min() == defect.first_seen()),
+    (
+      "wholly within",
+      clear.any(day => tenancy.start <= day < defect.first_seen())
+        and tenancy.covers(defect.first_seen()),
+    ),
+  ]
+
+  facts.filter(((said, is_true)) => reason.contains(said) and not is_true).map(fact => "{fact.0}")
+}
+
+test "whatever a clerk does, no reason says what the log contradicts" (steps: List<Step>)
+    with Intl = messages.English {} {
+  home = home_after(steps)
+  for position, tenancy in home.tenancies.all {
+    for finding in draft(home, position, Policy {}, on(8)).findings() {
+      expect untruths(evidence(finding, tenancy, home), finding, tenancy) == []
+    }
+  }
 }
