@@ -25,9 +25,11 @@ pub fn evidence(finding: Finding, tenancy: Tenancy, home: Home) -> Text {
   (defect, bracket) = (finding.line.defect, finding.line.bracket)
   match finding.line.verdict {
     :damage => "{words.window(bracket)}, wholly within this tenancy."
+    :gone if defect.repair is some(repair) => "An inspection found that it had gone before its repair on {date(repair.date)}."
     :gone => "A later inspection found that it had gone, at no cost to the landlord."
     :logged_twice => "Another entry for this item has the same words, with no repair between them."
     :fair_wear => "{defect.kind.label} is part of living in a home."
+    :already_there if missed_on(finding, tenancy) is some(day) => "First seen on {date(bracket.first_seen)}, before this tenancy, though it wasn't found on {date(day)}."
     :already_there => "First seen on {date(bracket.first_seen)}, so it came with the home."
     :came_later => "{words.window(bracket)}, after this tenancy."
     :cannot_place => "{words.window(bracket)}{overhang(bracket, tenancy)}"
@@ -35,9 +37,16 @@ pub fn evidence(finding: Finding, tenancy: Tenancy, home: Home) -> Text {
   }
 }
 
+// The day of the tenancy's first inspection of the item, if that didn't find the defect.
+fn missed_on(finding: Finding, tenancy: Tenancy) -> Day? {
+  inspections = finding.entry.placed.item.checks.map(check => check.date)
+  first = try inspections.filter(day => tenancy.covers(day)).min()
+  if finding.line.defect.seen.has(first) { none } else { first }
+}
+
 // Says how the window reaches outside the tenancy.
 fn overhang(bracket: Bracket, tenancy: Tenancy) -> Text {
-  clear = bracket.last_clear else return ". No inspection ever found the item without it."
+  clear = bracket.last_clear else return ". The item had no earlier inspection."
   var parts = List<Text>()
   if clear < tenancy.start {
     parts.push("opens {days(clear, tenancy.start)} before move-in")

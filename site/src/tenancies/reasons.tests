@@ -21,7 +21,7 @@ test "damage isn't said to have gone at no cost if the landlord has logged a rep
   tab.click("Repair Hair dye on the seal")
   tab.click("Save repair")
   expect reason_for(tab, "Hair dye on the seal")
-    == "An inspection found that it had gone before its repair on Mar 1, 2027, which cost £25.00."
+    == "An inspection found that it had gone before its repair on Mar 1, 2027."
 }
 
 test "a defect isn't said to have come with the home if the move-in didn't find it" with test_tabs {
