@@ -14,6 +14,34 @@ only been tried in Chromium.
 
 Serve site/dist at the top of a site, with index.html as the answer to any unknown path.
 
+## Questions for the owner
+
+The brief doesn't settle these, and each can change a charge. The first three can overcharge a
+tenant, so settle them before a release.
+
+1. **Should the page ask when things are logged out of order?** A visit's ticks stay as they were
+   when it was graded. So a visit that's started under today's date, and then moved back to Ann's
+   move-out, takes Bo's ticked stain with it, and Ann is charged. A defect that's added at an earlier
+   visit is unticked at later ones, and counts as put right. So does an old item's defect once its
+   replacement is removed. The page could have the clerk confirm those ticks.
+2. **What if a repair doesn't work?** A defect can't be ticked after its repair. If it's logged
+   again it's a new one, so a tenant can be charged for the cleaning and for the stain that it left.
+   The page could let a repair be marked as failed.
+3. **Has an item any value once it's beyond repair through age?** If that happens during a tenancy
+   it keeps its depreciated value, and the tenant can be charged all of it for a later spill. It
+   could have none from that inspection on.
+4. **Is a mark that went and came back a new one?** With no repair logged it's the same defect, so a
+   later tenant isn't charged, even after a clear move-in, unless it's described in other words.
+5. **Should an earlier charge come off the value once the mark has gone?** It does until a repair is
+   logged, and it isn't depreciated.
+6. **Which item does a visit see on the day of a replacement?** It's the old one if the visit was
+   graded before the replacement was logged, and otherwise the new one. So a carpet that's fitted on
+   move-in day, and logged late, has no move-in inspection. The page could ask.
+7. **Should a comparison that has been issued be kept?** Nothing records what was paid, so if a rule
+   or the log changes afterwards, the next tenant's limit comes from the redraft.
+8. **Should these be refused?** The page accepts a repair dated after its item was taken out, a
+   backup with days that haven't come, and a log in the browser that was made inconsistent by hand.
+
 ## Using it
 
 It opens on a made-up flat whose tenant has just left. For your own, choose **Add a home**, list its
@@ -52,26 +80,32 @@ input, for calls that return.
 - **Value isn't paid for twice.** What earlier comparisons charge for damage that's still unrepaired
   comes off that value, to the penny. So for damage that's never repaired, an item's tenants pay no
   more than it cost between them, if their comparisons are drafted under one rule. (charges.stet)
+- **Nobody pays for an item that may have been ruined when they came.** While the log has it as
+  beyond repair, nothing is charged for it, unless an inspection in that tenancy had found it without
+  that defect first. Nothing else comes off an item's value. (charges.stet)
 - **No logged defect is charged twice.** A comparison has each item once. If a home's defects have
   different ids, none is listed twice on a comparison, or charged on two, even if the tenancies
-  share a day or the rules change between the drafts. Tenancies never overlap. (statement.stet,
-  tenancy.stet)
+  share a day or the rules change between the drafts. Of two entries on one item that have the same
+  words and no repair between them, at most one is charged. Tenancies never overlap. (statement.stet,
+  charges.stet, tenancy.stet)
 - **Only attributed damage is charged,** and never a kind of defect that counts as fair wear. All
-  such damage is listed. Unless it has been put right, each is charged its price in turn, up to the
-  value that's left. The charges that are listed add up to the total. (charges.stet, statement.stet)
-- **Two inspections only count as ordinary wear if no damage came or went between them.**
-  (wear.stet)
+  such damage is listed. Unless it has been put right or repeats another entry, each is charged its
+  price in turn, up to the value that's left. The charges that are listed add up to the total.
+  (charges.stet, statement.stet)
+- **Wear is only learned from two inspections that saw the same damage.** (wear.stet)
 
 ### Proved, of the edits that make the log
 
 - **An edit makes up no inspection, and loses no sighting that it wasn't asked to.** Grading,
   skipping, ticking, logging, describing, repairing or deleting a defect, and logging or removing a
-  replacement each change just what they say, in one fitting. Moving or deleting a visit moves or
-  deletes just that day's grades and sightings. A new visit has inspected nothing. Saving a tenancy
-  keeps the others. (home.stet, fitting.stet, item.stet, tenancy.stet)
-- **Logging a replacement never blames a tenant afresh.** Grading only does if the visit is in that
-  tenancy, and came before the defect was found. Skipping an item, or deleting a visit, only does if
-  that visit was the first to see the defect. (bracket.stet, fitting.stet)
+  replacement each change just what they say, in one fitting. An item's first grade at a visit also
+  ticks the defects that were still open. Moving or deleting a visit moves or deletes just that day's
+  grades and sightings. A new visit has inspected nothing. Saving a tenancy keeps the others.
+  (home.stet, fitting.stet, item.stet, tenancy.stet)
+- **Logging a replacement never attributes a defect to a tenant afresh.** Grading only does if the
+  visit is in that tenancy, and came before the defect was found. Skipping an item, or deleting a
+  visit, only does if that visit was the first to see the defect. A charge can still rise, as when
+  the visit that found a stain gone is deleted. (bracket.stet, fitting.stet)
 - **An edit that's refused changes nothing.**
 
 ### Checked on every call
@@ -83,8 +117,8 @@ The page tests each of these and refuses what fails. It's proved that the test i
   inspections, never after their repair. A backup also needs a visit for each grade. (fitting.stet,
   audit.stet)
 - **No edit to a defect or a replacement, or move of a visit, leaves a defect in the log twice,** by
-  the same words on the same item with no repair between. Finding such a pair is only tested. A
-  fitting that has one already, from an older log, only refuses a new defect in the same words.
+  the same words on the same item with no repair between. A fitting that has such a pair already,
+  from a backup or an older log, only refuses a new defect in the same words.
 
 Case, spacing and punctuation are ignored, but the page can't know that two descriptions are of one
 stain. One that's logged again in other words is a second defect, and could be charged again.
@@ -98,15 +132,17 @@ These are only tested:
   That includes the defects' ids, which are random.
 - That a fair edit is accepted, and that an edit keeps a fitting in its room. Taking an item out and
   correcting one are proved of the fitting, but not on their way into the home.
-- Telling that an item was beyond repair at move-in, which kinds are fair wear, which two visits are
+- Telling that two entries are of one defect, which kinds are fair wear, which two visits are
   compared, and which uncharged items and older defects are left off a comparison.
-- The learned pace, and the forecast's dates and sums.
+- The learned pace, and the forecast's dates and sums. Also a comparison's "Ordinary wear", which
+  goes by the first and last grades of an item that has no damage to charge for.
 - Refusing days that haven't come, saving, Undo, and the rest of a backup's checks. What the browser
   itself has saved isn't audited when the page opens.
 
 A clerk in rules/clerk.tests makes random edits to two fittings, under any curve and lives of up to
 twelve years. audit.tests checks the log after each edit. charges_model.tests compares each line of
 each comparison with a slow model, and forecast_model.tests does so for the pace and the forecast.
+reasons.tests checks the printed reasons against the log, and losses.tests when a skip asks first.
 
 ## Where the brief was silent
 
