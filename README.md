@@ -82,7 +82,7 @@ input, for calls that return.
   more than it cost between them, if their comparisons are drafted under one rule. (charges.stet)
 - **Nobody pays for an item that may have been ruined when they came.** While the log has it as
   beyond repair, nothing is charged for it, unless an inspection in that tenancy had found it without
-  that defect first. Nothing else comes off an item's value. (charges.stet)
+  that defect first. Only this and earlier charges come off an item's value. (charges.stet)
 - **No logged defect is charged twice.** A comparison has each item once. If a home's defects have
   different ids, none is listed twice on a comparison, or charged on two, even if the tenancies
   share a day or the rules change between the drafts. Of two entries on one item that have the same
