@@ -67,6 +67,7 @@ pub fn verdict_on(item: Item, defect: Defect, tenancy: Tenancy) -> Verdict {
       and not item.is_second_entry(defect)
       and not is_gone(item, defect, tenancy))
 
+  // This is asked of every defect, which is how the proofs know `has_comparable_words`.
   is_second_entry = item.is_second_entry(defect)
   match bracket_of(item, defect).standing(tenancy) {
     :before => :already_there

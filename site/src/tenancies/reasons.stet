@@ -25,7 +25,8 @@ pub fn evidence(finding: Finding, tenancy: Tenancy, home: Home) -> Text {
   (defect, bracket) = (finding.line.defect, finding.line.bracket)
   match finding.line.verdict {
     :damage => "{words.window(bracket)}, wholly within this tenancy."
-    :gone if defect.repair is some(repair) => "An inspection found that it had gone before its repair on {date(repair.date)}."
+    :gone if defect.repair is some(repair) =>
+      "An inspection found that it had gone before its repair on {date(repair.date)}."
     :gone => "A later inspection found that it had gone, at no cost to the landlord."
     :logged_twice => "Another entry for this item has the same words, with no repair between them."
     :fair_wear => "{defect.kind.label} is part of living in a home."
