@@ -81,3 +81,34 @@ pub fn open_fitting(tab: BrowserTab, title: Str) {
   tab.click(role(:link, "Timeline"))
   tab.click(css("[data-fitting='{title}'] a"))
 }
+
+pub const hall = "Hall · Carpet"
+
+// The carpet cost 1,000 in 2020, so it's worth 500 when Ann leaves.
+pub fn open_hall() -> BrowserTab {
+  tab = open_new_home()
+  tab.click("Add fittings")
+  add_carpet(tab, "Hall")
+  tab.click("Done")
+  add_tenancy(tab, "Ann", "2022-01-01", "2024-01-01")
+  add_tenancy(tab, "Bo", "2024-02-01", "2026-01-01")
+  tab
+}
+
+// Grades the carpet on each day, and stays at the last visit.
+pub fn visit_hall(tab: BrowserTab, dates: [Str]) {
+  for date in dates {
+    start_visit(tab, date)
+    grade(tab, hall, "Good")
+  }
+}
+
+pub fn open_visit(tab: BrowserTab, date: Str) {
+  tab.click(role(:link, "Visits"))
+  tab.click(css("a[href$='/visits/{date}']"))
+}
+
+pub fn total_for(tab: BrowserTab, tenant: Str) -> Text {
+  open_comparison(tab, tenant)
+  tab.texts(css(".total strong")).join(" ")
+}

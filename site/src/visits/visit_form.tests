@@ -1,0 +1,41 @@
+import test_tabs { BrowserTab }
+import ../steps { complaints, fill, hall, log_stain, open_hall, open_visit, total_for, visit_hall }
+
+with test_tabs
+
+fn move_to(tab: BrowserTab, date: Str) {
+  tab.click("Edit visit")
+  fill(tab, [("Day of the visit", date)], "Save visit")
+}
+
+test "a visit can't take a later tenant's stain back with it" {
+  tab = open_hall()
+  visit_hall(tab, ["2022-01-01", "2024-02-01", "2026-01-01"])
+  log_stain(tab, hall, "Ink", quote: "80")
+  visit_hall(tab, ["2027-03-01"])
+  move_to(tab, "2024-01-01")
+  expect complaints(tab) == [
+    "That would change which visit first saw a defect. If “Ink” on Hall · Carpet wasn't there, untick it at this visit.",
+  ]
+
+  tab.click("Cancel")
+  tab.click("Ink")
+  move_to(tab, "2024-01-01")
+  expect tab.address().ends_with("/visits/2024-01-01")
+  expect total_for(tab, "Ann") == "£0.00" and total_for(tab, "Bo") == "£80.00"
+}
+
+test "the visit that first saw a stain can move, but not past another that saw it" {
+  tab = open_hall()
+  visit_hall(tab, ["2022-01-01", "2024-01-01"])
+  log_stain(tab, hall, "Ink", quote: "80")
+  visit_hall(tab, ["2024-02-01"])
+  open_visit(tab, "2024-01-01")
+  move_to(tab, "2024-03-01")
+  expect complaints(tab) == [
+    "That would change which visit first saw a defect. If “Ink” on Hall · Carpet wasn't there, untick it at the visit on Feb 1, 2024.",
+  ]
+
+  fill(tab, [("Day of the visit", "2023-12-31")], "Save visit")
+  expect tab.address().ends_with("/visits/2023-12-31") and total_for(tab, "Ann") == "£80.00"
+}
