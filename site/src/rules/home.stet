@@ -284,6 +284,14 @@ pub fn Home.correct_visit(edit self, day: Day, visit: Visit) {
     @has_changed_each_item(old self, (now, was) => now.is_moved_from(was, day, visit.date))
   }
 
+  // The same visit is still the first to have seen each defect.
+  claim if succeeds {
+    @has_changed_each_item(old self, (now, was) => every i, defect in was.defects {
+      first = defect.first_seen()
+      now.defects[i].first_seen() == if first == day { visit.date } else { first }
+    })
+  }
+
   claim if succeeds {
     every i, fitting in @fittings {
       fitting.could_have_happened() and (old @fittings[i].has_double() or not fitting.has_double())
