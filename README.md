@@ -20,8 +20,7 @@ The brief doesn't settle these, and each can change a charge. The first three ca
 tenant, so settle them before a release.
 
 1. **Should the page ask when things are logged out of order?** A visit's ticks stay as they were
-   when it was graded. So a visit that's started under today's date, and then moved back to Ann's
-   move-out, takes Bo's ticked stain with it, and Ann is charged. A defect that's added at an earlier
+   when it was graded. A defect that's added at an earlier
    visit is unticked at later ones, and counts as put right. So does an old item's defect once its
    replacement is removed. The page could have the clerk confirm those ticks.
 2. **What if a repair doesn't work?** A defect can't be ticked after its repair. If it's logged
@@ -102,6 +101,7 @@ input, for calls that return.
   ticks the defects that were still open. Moving or deleting a visit moves or deletes just that day's
   grades and sightings. A new visit has inspected nothing. Saving a tenancy keeps the others.
   (home.stet, fitting.stet, item.stet, tenancy.stet)
+- **Correcting a visit's date never changes which visit first saw a defect.** (home.stet)
 - **Logging a replacement never attributes a defect to a tenant afresh.** Grading only does if the
   visit is in that tenancy, and came before the defect was found. Skipping an item, or deleting a
   visit, only does if that visit was the first to see the defect. A charge can still rise, as when
@@ -162,6 +162,8 @@ reasons.tests checks the printed reasons against the log, and losses.tests when 
 - **Learned wear never sets a charge.** A category's life is its days of ordinary use for each four
   grades lost, in all your homes, with the agency's rule counted as one item's whole life.
 - **A home has one visit a day.** Visits and work can't be dated ahead, but can be logged late.
+- **A visit can't be moved** if a different visit would then be the first to have seen any defect.
+  The refusal names each one, and the visits to untick it at.
 - **Skipping an item asks first** if grading it again wouldn't bring back the same ticks, as when
   that visit first saw a defect, or found that one had gone. Deleting a visit gives the same warning.
 - **Removing a replacement** gives its inspections to the item before it. If that one had been taken

@@ -1,15 +1,30 @@
 // What the page says when the rules turn a change down.
 import ./rules/fitting { Contradiction }
-import ./rules/home { HomeError }
+import ./rules/home { HomeError, Overtaken }
 import ./rules/tenancy { TenancyError }
-import ./words { date }
+import ./rules/units { Day }
+import ./words { date, dates }
 
-pub table of_home(error: HomeError) -> Str {
-  :gone                  => "That's no longer in the logbook. It may have been deleted in another tab."
-  :day_has_visit         => "There's already a visit on that day. Add to that one instead."
-  :name_taken            => "That room already has a fitting with this name."
-  :defect_logged_already => "That defect is already in the log. Tick it, or describe how this one differs."
-  :defects_alike         => "That would leave one defect in the log twice. Delete one of the two, or describe how they differ."
+pub fn of_home(error: HomeError) -> Text {
+  match error {
+    :gone => "That's no longer in the logbook. It may have been deleted in another tab."
+    :day_has_visit => "There's already a visit on that day. Add to that one instead."
+    :name_taken => "That room already has a fitting with this name."
+    :defect_logged_already => "That defect is already in the log. Tick it, or describe how this one differs."
+    :defects_alike => "That would leave one defect in the log twice. Delete one of the two, or describe how they differ."
+    :changes_first_sightings(moved_from, defects) => "That would change which visit first saw a defect. "
+      + defects.map(defect => where_to_untick(defect, moved_from)).join(" ")
+  }
+}
+
+fn where_to_untick(defect: Overtaken, moved_from: Day) -> Text {
+  visits = match defect.days {
+    [day] if day == moved_from => "this visit"
+    [day] => "the visit on {date(day)}"
+    else => "the visits on {dates(defect.days)}"
+  }
+
+  "If “{defect.description}” on {defect.fitting} wasn't there, untick it at {visits}."
 }
 
 pub fn of_history(error: Contradiction) -> Text {

@@ -12,6 +12,8 @@ import ./state
 
 pub fn date(day: time.Date) -> Text { locale.date(day) }
 
+pub fn dates(days: [Day]) -> Text { locale.list(days.map(day => date(day))) }
+
 pub fn money(amount: Money) -> Text { locale.money(amount, state.book.currency.code) }
 
 pub fn period(tenancy: Tenancy) -> Text {

@@ -1,7 +1,7 @@
 // One property: its inventory, its visits and its tenancies.
 import ./defect { Defect, Kind, Remedy, Repair }
 import ./fitting { Fitting }
-import ./item { Grade, Item }
+import ./item { Grade, Item, stays_first }
 import ./tenancy { Tenancies }
 import ./units { Day, Id, Name, Price, is_same_name }
 
@@ -19,7 +19,16 @@ pub data Home {
 }
 
 // `gone` means that what was to be changed has been deleted, perhaps in another tab.
-pub type HomeError = gone | day_has_visit | name_taken | defect_logged_already | defects_alike
+pub type HomeError =
+  | gone
+  | day_has_visit
+  | name_taken
+  | defect_logged_already
+  | defects_alike
+  | changes_first_sightings(moved_from: Day, defects: List<Overtaken>)
+
+// If a visit were moved, a defect's ticks on these `days` would come before its first sighting.
+pub data Overtaken { fitting: Text, description: Text, days: List<Day> }
 
 pub data Room { key name: Text, fittings: List<Fitting> }
 
@@ -271,7 +280,24 @@ spec fn Home.has_changed_each_item(self, was: Home, is_change: fn(Item, Item) ->
     and every i, fitting in was.fittings { @fittings[i].has_changed_each_item(fitting, is_change) }
 }
 
-// If the visit's date is corrected, all that it found moves with it.
+fn Home.overtaken_by_moving(self, from: Day, to: Day) -> List<Overtaken> {
+  claim if result.is_empty() {
+    every fitting in @fittings {
+      every item in fitting.items {
+        every defect in item.defects { stays_first(defect, from, to) }
+      }
+    }
+  }
+
+  @fittings.flat_map(fitting => fitting.items.flat_map(item => item.defects.filter_map(defect => {
+    days = item.overtaking_sightings(defect, from, to)
+    if days.is_empty() { return none }
+    Overtaken { fitting: fitting.title(), description: defect.description, days: days.sorted() }
+  })))
+}
+
+// If the visit's date is corrected, all that it found moves with it. Grading ticks what was open on
+// the old date, so a move that would change who first saw a defect could change who pays for it.
 pub fn Home.correct_visit(edit self, day: Day, visit: Visit) {
   claim if fails { identical(self, old self) }
   claim if succeeds {
@@ -302,6 +328,8 @@ pub fn Home.correct_visit(edit self, day: Day, visit: Visit) {
   var changed = copy self
   changed.visits.retain(it => it.date != day)
   changed.add_visit(visit)
+  overtaken = @overtaken_by_moving(day, visit.date)
+  if not overtaken.is_empty() { fail HomeError.changes_first_sightings(day, overtaken) }
   for edit fitting in changed.fittings {
     had_double = fitting.has_double()
     fitting.move_inspections(day, visit.date)

@@ -1,4 +1,5 @@
 import unicode
+import ./clerk { Step, When, home_after, on }
 import ./defect { Repair }
 import ./examples { carpet, day, home_with, inspected, mark }
 import ./fitting { Contradiction }
@@ -53,6 +54,41 @@ test "a visit's findings move with its date, unless that contradicts the history
   expect home == home_with(moved, [carpet(inspected(moved, [mark(["2021-07-01"])]))])
 }
 
+// Puts each defect's sightings in their new order, and lists those that are ahead of its first.
+fn model_overtaken(home: Home, from: Day, to: Day) -> List<Overtaken> {
+  var found = List<Overtaken>()
+  for fitting in home.fittings {
+    for defect in fitting.items.flat_map(item => item.defects) {
+      reordered = defect.seen.sorted_by(day => if day == from { to } else { day })
+      place = reordered.find(defect.seen.sorted()[0]) else panic("it's one of the sightings")
+      if place == 0 { continue }
+      (description, days) = (defect.description, reordered[..place])
+      found.push(Overtaken { fitting: fitting.title(), description, days })
+    }
+  }
+
+  found
+}
+
+test "a move is refused for just the defects that another visit would then have seen first" (
+  steps: List<Step>,
+  from: When,
+  to: When,
+) {
+  var home = home_after(steps)
+  if home.visit_on(on(from)) is none { return }
+
+  // The clerk never visits between two steps of the calendar, so this day is free.
+  new_day: Day = on(to).plus_days(100) else panic("that's a near date")
+  expected = model_overtaken(home, on(from), new_day)
+  var named = List<Overtaken>()
+  home.correct_visit(on(from), Visit { date: new_day }) catch error {
+    if error is HomeError(:changes_first_sightings(_, defects)) { named = defects }
+  }
+
+  expect named == expected
+}
+
 test "deleting a visit deletes what it found" {
   var home = stained_hall()
   home.remove_visit(day("2021-06-01"))
@@ -104,6 +140,14 @@ test "a saved log that has a defect twice already can still be added to, and men
   expect home.grade(1, day("2023-01-01"), :worn) succeeds
   expect home.correct_visit(day("2023-01-01"), Visit { date: day("2023-01-02") }) succeeds
   expect home.remove_defect(1, 2) succeeds
+}
+
+test "a move can't put the second of two such entries first" {
+  var home = stained_twice("Mark 1")
+  home.fittings[0].items[0].defects[0].repair = none
+  expect home.correct_visit(day("2023-01-01"), Visit {
+    date: day("2021-06-01"),
+  }) fails HomeError.changes_first_sightings(..)
 }
 
 test "a second space or a full stop doesn't make a known defect a new one" {

@@ -80,9 +80,11 @@ pub fn Item.has_double(self) -> Bool {
 
 // If a defect is in the log twice, the entry that was seen first stands for it.
 pub fn Item.is_second_entry(self, defect: Defect) -> Bool {
-  @defects.any(first => {
-    (first.first_seen(), first.id) < (defect.first_seen(), defect.id) and first.is_double_of(defect)
-  })
+  @defects.any(first => repeats(defect, first))
+}
+
+fn repeats(defect: Defect, first: Defect) -> Bool {
+  (first.first_seen(), first.id) < (defect.first_seen(), defect.id) and first.is_double_of(defect)
 }
 
 // How a defect's story ended. One that has `vanished` was missing at an inspection, with no repair.
@@ -153,6 +155,26 @@ pub spec fn Item.is_skipped_from(self, was: Item, day: Day) -> Bool {
       @defects[i].is_same_apart_from_sightings(defect)
         and @defects[i].seen == defect.seen.filter(seen => seen != day)
     }
+}
+
+// The sightings of a defect that would come before its first, if the visit on `from` were moved to
+// `to`. A defect that's in the log twice was first seen when its first entry was.
+pub fn Item.overtaking_sightings(self, defect: Defect, from: Day, to: Day) -> List<Day> {
+  claim if result.is_empty() { stays_first(defect, from, to) }
+
+  defect.seen.filter(day => {
+    overtakes(day, defect, from, to)
+      or @defects.any(first => overtakes(day, first, from, to) and repeats(defect, first))
+  })
+}
+
+fn overtakes(day: Day, defect: Defect, from: Day, to: Day) -> Bool {
+  first = defect.first_seen()
+  if day == from { first != from and to < first } else { first == from and day < to }
+}
+
+pub spec fn stays_first(defect: Defect, from: Day, to: Day) -> Bool {
+  every day in defect.seen { not overtakes(day, defect, from, to) }
 }
 
 pub fn Item.move_inspection(edit self, from: Day, to: Day) {

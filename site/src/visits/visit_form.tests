@@ -1,4 +1,4 @@
-import test_tabs { BrowserTab }
+import test_tabs { BrowserTab, open_tab }
 import ../steps { complaints, fill, hall, log_stain, open_hall, open_visit, total_for, visit_hall }
 
 with test_tabs
@@ -38,4 +38,20 @@ test "the visit that first saw a stain can move, but not past another that saw i
 
   fill(tab, [("Day of the visit", "2023-12-31")], "Save visit")
   expect tab.address().ends_with("/visits/2023-12-31") and total_for(tab, "Ann") == "£80.00"
+}
+
+test "a refused move names every fitting and defect, and every visit to untick it at" {
+  tab = open_tab("/homes/1/visits/2025-01-28")
+  move_to(tab, "2025-11-01")
+  expect complaints(tab) == [
+    "That would change which visit first saw a defect. If “Iron burn near the window” on Living room · Carpet wasn't there, untick it at the visits on Feb 28, 2025 and Oct 28, 2025.",
+  ]
+
+  tab.visit("/homes/1/visits/2027-02-28")
+  move_to(tab, "2025-03-01")
+  expect complaints(tab)[0].split_text(" If ").list()[1..] == [
+    "“Six picture-hook holes” on Living room · Walls wasn't there, untick it at this visit.",
+    "“Sun-faded lining” on Living room · Curtains wasn't there, untick it at this visit.",
+    "“Pan scorch beside the hob” on Kitchen · Worktop wasn't there, untick it at this visit.",
+  ]
 }
