@@ -1,0 +1,103 @@
+import test_tabs { BrowserTab, css, role }
+import ../steps {
+  fill, hall, log_stain, open_fitting, open_hall, open_visit, total_for, visit_hall,
+}
+
+with test_tabs
+
+fn question(tab: BrowserTab) -> List<Text> { tab.texts(css("dialog.question :is(h2, p)")) }
+
+fn stories(tab: BrowserTab) -> List<Text> {
+  open_fitting(tab, hall)
+  tab.texts(css(".story h3"))
+}
+
+fn log_forgotten_ink() -> BrowserTab {
+  tab = open_hall()
+  visit_hall(tab, ["2022-01-01", "2023-01-01", "2024-01-01"])
+  open_visit(tab, "2023-01-01")
+  log_stain(tab, hall, "Ink", quote: "200")
+  expect question(tab) == [
+    "Was “Ink” still there?",
+    "Hall · Carpet was inspected again on Jan 1, 2024. Yes ticks it at that visit, and No records that it had gone.",
+  ]
+  tab
+}
+
+test "a forgotten stain is charged if it was still there, and one Undo takes it all back" {
+  tab = log_forgotten_ink()
+  tab.click("Yes")
+  expect tab.count(css("dialog")) == 0 and total_for(tab, "Ann") == "£200.00"
+  expect stories(tab) == ["Ink"]
+  tab.click("Undo")
+  expect tab.is_visible("Undone: logged a defect") and stories(tab) == []
+}
+
+test "a forgotten stain is only put right if the clerk says that it had gone" {
+  tab = log_forgotten_ink()
+  tab.click("No")
+  expect total_for(tab, "Ann") == "£0.00" and tab.texts(css(".uncharged .badge")) == ["Put right"]
+}
+
+test "cancelling the question logs nothing, and goes back to the form" {
+  tab = log_forgotten_ink()
+  if each(true, false) {
+    tab.press("escape")
+  } else {
+    tab.click(css(".question button", text: "Cancel"))
+  }
+
+  expect question(tab) == [] and tab.value("What and where") == "Ink"
+  tab.click("Cancel")
+  expect stories(tab) == []
+}
+
+fn remove_replacement(tab: BrowserTab) {
+  open_fitting(tab, hall)
+  tab.click("More")
+  tab.click(role(:menuitem, "Remove the last replacement"))
+}
+
+// The carpet has these stains in 2023, and then a replacement that Ann's move-out visit inspects.
+fn replace_stained(stains: [Str]) -> BrowserTab {
+  tab = open_hall()
+  visit_hall(tab, ["2022-01-01", "2023-01-01"])
+  for stain in stains { log_stain(tab, hall, stain, quote: "200") }
+  open_fitting(tab, hall)
+  tab.click("Log a replacement")
+  fill(tab, [("Replaced on", "2023-06-01")], "Save replacement")
+  visit_hall(tab, ["2024-01-01"])
+  tab
+}
+
+test "removing a replacement asks whether the old item's stain was still there" {
+  tab = replace_stained(["Ink"])
+  remove_replacement(tab)
+  expect question(tab) == [
+    "Was “Ink” still there?",
+    "Hall · Carpet was inspected again on Jan 1, 2024. Yes ticks it at that visit, and No records that it had gone.",
+  ]
+  tab.click("Yes")
+  expect total_for(tab, "Ann") == "£200.00"
+}
+
+test "removing a repair asks about the inspections since" {
+  tab = open_hall()
+  visit_hall(tab, ["2022-01-01", "2023-01-01"])
+  log_stain(tab, hall, "Ink", quote: "200")
+  open_fitting(tab, hall)
+  tab.click("Repair Ink")
+  fill(tab, [("Repaired on", "2023-01-01"), ("Cost to the landlord (GBP)", "80")], "Save repair")
+  visit_hall(tab, ["2024-01-01", "2023-06-01"])
+  open_fitting(tab, hall)
+  tab.click("Repair Ink")
+  tab.click("Remove repair")
+  expect question(tab) == [
+    "Was “Ink” still there?",
+    "Hall · Carpet was inspected again on Jun 1, 2023 and Jan 1, 2024. Yes ticks it at those visits, and No records that it had gone.",
+  ]
+  tab.click("Yes")
+  expect tab.count(css("dialog")) == 0 and total_for(tab, "Ann") == "£200.00"
+  open_visit(tab, "2023-06-01")
+  expect tab.is_checked("Ink")
+}
