@@ -2,6 +2,7 @@ import ./clerk { Spot, Step, When, on, opening_home, take_step }
 import ./defect { Defect }
 import ./examples { carpet, day, home_with, inspected, let_to }
 import ./item { Check }
+import ./units { Day }
 
 fn is_sound(home: Home) -> Bool { is_consistent(Logbook { homes: [copy home] }) }
 
@@ -59,6 +60,43 @@ test "whatever a clerk does, the log is consistent, and a walk round is never re
     take_step(edit home, step) catch _ { is_accepted = false }
     expect expected is none or expected == is_accepted
     expect is_sound(home) and not has_one_stain_twice(home)
+  }
+}
+
+// Each box that a visit's screen has for a defect, and whether it's ticked.
+data Tickbox { defect_id: Int, day: Day, is_ticked: Bool, is_later: Bool }
+
+fn tickboxes(home: Home) -> List<Tickbox> {
+  home.fittings
+    .flat_map(fitting => fitting.items)
+    .flat_map(item => item.defects.flat_map(defect => {
+      days = item.checks.map(check => check.date).sorted()
+      days.filter(day => day <= (defect.repair?.date else day)).map(day => Tickbox {
+        defect_id: defect.id,
+        day,
+        is_ticked: defect.seen.has(day),
+        is_later: defect.seen.any(seen => seen < day),
+      })
+    }))
+}
+
+// The boxes that have appeared at visits after a defect's first, where the clerk isn't looking.
+fn new_tickboxes(was: Home, now: Home) -> List<Tickbox> {
+  known = tickboxes(was).map(it => (it.defect_id, it.day))
+  tickboxes(now).filter(it => it.is_later and not known.has((it.defect_id, it.day)))
+}
+
+test "whatever a clerk does, no other visit comes to have found a defect gone unless they say so" (
+  steps: List<Step>,
+) {
+  var home = opening_home()
+  for step in steps {
+    was = copy home
+    take_step(edit home, step) catch _ { continue }
+
+    // The clerk is at the visit that's graded or moved, and can see its boxes.
+    if step is :inspect(..) | :move_visit(..) { continue }
+    expect new_tickboxes(was, home).filter(it => not it.is_ticked) == []
   }
 }
 
