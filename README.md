@@ -16,13 +16,9 @@ Serve site/dist at the top of a site, with index.html as the answer to any unkno
 
 ## Questions for the owner
 
-The brief doesn't settle these, and each can change a charge. The first three can overcharge a
+The brief doesn't settle these, and each can change a charge. Numbers 2 and 3 can overcharge a
 tenant, so settle them before a release.
 
-1. **Should the page ask when things are logged out of order?** A visit's ticks stay as they were
-   when it was graded. A defect that's added at an earlier
-   visit is unticked at later ones, and counts as put right. So does an old item's defect once its
-   replacement is removed. The page could have the clerk confirm those ticks.
 2. **What if a repair doesn't work?** A defect can't be ticked after its repair. If it's logged
    again it's a new one, so a tenant can be charged for the cleaning and for the stain that it left.
    The page could let a repair be marked as failed.
@@ -164,6 +160,10 @@ reasons.tests checks the printed reasons against the log, and losses.tests when 
 - **A home has one visit a day.** Visits and work can't be dated ahead, but can be logged late.
 - **A visit can't be moved** if a different visit would then be the first to have seen any defect.
   The refusal names each one, and the visits to untick it at.
+- **The page asks whether a defect was still there** if an edit would leave it unticked at later
+  inspections that never offered it. That's logging a defect, removing a replacement, and removing a
+  repair or moving it to a later day. Each defect has one question. Yes ticks it at all of those
+  inspections, No at none, and Cancel drops the whole edit. One Undo takes back the edit and its ticks.
 - **Skipping an item asks first** if grading it again wouldn't bring back the same ticks, as when
   that visit first saw a defect, or found that one had gone. Deleting a visit gives the same warning.
 - **Removing a replacement** gives its inspections to the item before it. If that one had been taken

@@ -8,6 +8,7 @@ import ../rules/defect { Defect, Kind, Remedy }
 import ../rules/fitting { Fitting }
 import ../rules/units { Day, Id, Name, Price }
 import ../state
+import ./questions { Pending, QuestionDialog, attempt }
 
 data Details { description: Name, kind: Kind, quote: Price?, is_beyond_repair: Bool }
 
@@ -27,6 +28,7 @@ fn Details.remedy(self) -> Remedy {
 
 pub view NewDefectDialog(home_id: Id, fitting: Fitting, day: Day, on.close) {
   var draft = Draft<Details>.blank()
+  var pending: Pending? = none
 
   fn add(details: Details) {
     defect = Defect {
@@ -37,8 +39,8 @@ pub view NewDefectDialog(home_id: Id, fitting: Fitting, day: Day, on.close) {
       remedy: details.remedy(),
     }
 
-    state.change_home(home_id, "logged a defect", home => home.add_defect(fitting.id, defect))
-    on.close()
+    @pending = attempt(home_id, fitting.id, "logged a defect", :add_defect(defect))
+    if @pending is none { on.close() }
   }
 
   <FormDialog title="New defect on {fitting.title()}" on.close={on.close()}>
@@ -47,6 +49,7 @@ pub view NewDefectDialog(home_id: Id, fitting: Fitting, day: Day, on.close) {
       <FormButtons label="Log defect" on.cancel={on.close()}/>
     </form>
   </FormDialog>
+  <QuestionDialog pending={edit @pending} on.saved={on.close()}/>
 }
 
 pub view EditDefectDialog(home_id: Id, fitting_id: Id, defect: Defect, on.close) {

@@ -1,6 +1,6 @@
-import test_tabs { BrowserTab, css, role }
+import test_tabs { BrowserTab, css, open_tab, role }
 import ../steps {
-  fill, hall, log_stain, open_fitting, open_hall, open_visit, total_for, visit_hall,
+  fill, hall, log_stain, open_fitting, open_hall, open_visit, start_visit, total_for, visit_hall,
 }
 
 with test_tabs
@@ -100,4 +100,50 @@ test "removing a repair asks about the inspections since" {
   expect tab.count(css("dialog")) == 0 and total_for(tab, "Ann") == "£200.00"
   open_visit(tab, "2023-06-01")
   expect tab.is_checked("Ink")
+}
+
+test "so does moving a repair to after an inspection" {
+  tab = open_tab("/")
+  open_fitting(tab, "Kitchen · Fridge")
+  tab.click("Repair Cracked salad drawer")
+  fill(tab, [("Repaired on", "2026-07-01")], "Save repair")
+  expect question(tab)[1].starts_with("Kitchen · Fridge was inspected again on Jun 28, 2026. ")
+  tab.click("Yes")
+  expect total_for(tab, "Marta Kowal") == "£326.31"
+}
+
+test "each defect has its own answer, and nothing is saved until the last" {
+  tab = replace_stained(["Ink", "Wine"])
+  remove_replacement(tab)
+  tab.click("Yes")
+  expect question(tab)[0] == "Was “Wine” still there?"
+  tab.click("Cancel")
+  expect question(tab) == [] and tab.count(css(".item h2")) == 2
+
+  remove_replacement(tab)
+  tab.click("No")
+  tab.click("Yes")
+  expect total_for(tab, "Ann") == "£200.00" and tab.texts(css(".charge h3")) == ["Wine"]
+  tab.click("Undo")
+  open_fitting(tab, hall)
+  expect tab.count(css(".item h2")) == 2
+}
+
+test "nothing is asked about an earlier visit, or one that skipped the item" {
+  tab = open_hall()
+  start_visit(tab, "2024-01-01")
+  visit_hall(tab, ["2022-01-01", "2023-01-01"])
+  log_stain(tab, hall, "Ink", quote: "200")
+  expect tab.count(css("dialog")) == 0 and total_for(tab, "Ann") == "£200.00"
+}
+
+test "an answer isn't taken for an inspection that another tab has logged since the question" {
+  tab = log_forgotten_ink()
+  other = open_tab(tab.address())
+  visit_hall(other, ["2023-06-01"])
+  tab.click("Yes")
+  expect question(tab)[1].contains("on Jun 1, 2023 and Jan 1, 2024. ")
+  tab.click("Yes")
+  open_visit(other, "2023-06-01")
+  expect other.is_checked("Ink") and total_for(other, "Ann") == "£200.00"
 }

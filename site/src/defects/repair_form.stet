@@ -6,16 +6,18 @@ import ../forms { FormButtons, FormDialog, PriceField, refuse_future }
 import ../rules/defect { Defect, Repair }
 import ../rules/units { Id }
 import ../state
+import ./questions { Pending, QuestionDialog, attempt }
 
 pub view RepairDialog(home_id: Id, fitting_id: Id, defect: Defect, on.close) {
   var draft = Draft.of(defect.repair).preset((edit new) => if defect.repair is none {
     new.date.set(state.today)
     if defect.quote() is some(price) { new.cost.set(price) }
   })
+  var pending: Pending? = none
 
   fn set_repair(name: Str, repair: Repair?) {
-    state.change_home(home_id, name, home => home.set_repair(fitting_id, defect.id, repair))
-    on.close()
+    @pending = attempt(home_id, fitting_id, name, :set_repair(defect.id, repair))
+    if @pending is none { on.close() }
   }
 
   fn save(change: Edit<Repair?>) {
@@ -40,4 +42,5 @@ pub view RepairDialog(home_id: Id, fitting_id: Id, defect: Defect, on.close) {
       </FormButtons>
     </form>
   </FormDialog>
+  <QuestionDialog pending={edit @pending} on.saved={on.close()}/>
 }

@@ -2,6 +2,7 @@
 import icons { Icon }
 import router
 import widgets/menus
+import ../defects/questions { Pending, QuestionDialog, attempt }
 import ../forms { confirm_deletion }
 import ../rules/fitting { Fitting }
 import ../rules/home { Home }
@@ -13,6 +14,7 @@ type Form = details | replacement | removal
 
 pub view FittingActions(home: Home, fitting: Fitting) {
   var open_form: Form? = none
+  var pending: Pending? = none
 
   fn put_back() {
     state.change_fitting(
@@ -24,7 +26,7 @@ pub view FittingActions(home: Home, fitting: Fitting) {
   }
 
   fn unreplace() {
-    state.change_home(home.id, "removed a replacement", it => it.unreplace(fitting.id))
+    @pending = attempt(home.id, fitting.id, "removed a replacement", :unreplace)
   }
 
   action delete() {
@@ -59,6 +61,7 @@ pub view FittingActions(home: Home, fitting: Fitting) {
   <button class="primary" on.click={@open_form = :replacement}>
     <Icon name={icons.refresh_cw}/>"Log a replacement"
   </button>
+  <QuestionDialog pending={edit @pending}/>
   match @open_form {
     some(:details) => <EditFittingDialog
       home={home}

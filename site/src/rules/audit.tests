@@ -87,16 +87,21 @@ fn new_tickboxes(was: Home, now: Home) -> List<Tickbox> {
 }
 
 test "whatever a clerk does, no other visit comes to have found a defect gone unless they say so" (
-  steps: List<Step>,
+  steps: List<(Step, Bool)>,
 ) {
   var home = opening_home()
-  for step in steps {
+  for (step, was_there) in steps {
     was = copy home
-    take_step(edit home, step) catch _ { continue }
+    take_step(edit home, step, was_there: was_there) catch _ { continue }
 
     // The clerk is at the visit that's graded or moved, and can see its boxes.
     if step is :inspect(..) | :move_visit(..) { continue }
-    expect new_tickboxes(was, home).filter(it => not it.is_ticked) == []
+    expect new_tickboxes(was, home).filter(it => it.is_ticked != was_there) == []
+
+    // An answer ticks nothing else.
+    if step is :tick(..) { continue }
+    unticked = tickboxes(was).filter(it => not it.is_ticked).map(it => (it.defect_id, it.day))
+    expect not tickboxes(home).any(it => it.is_ticked and unticked.has((it.defect_id, it.day)))
   }
 }
 

@@ -1,4 +1,5 @@
 // A clerk who does things at random to a small home, by the same calls as the page.
+import ./amendment { Amendment, Answer, amend }
 import ./defect { Defect, Kind, Remedy, Repair }
 import ./examples { carpet, day, home_with, inspected }
 import ./fitting { Fitting }
@@ -66,7 +67,15 @@ fn free_id(home: Home) -> Int {
   id
 }
 
-pub fn take_step(edit home: Home, step: Step) {
+fn amend_and_answer(edit home: Home, spot: Spot, amendment: Amendment, was_there: Bool) {
+  var answers = List<Answer>()
+  while amend(edit home, spot.id, amendment, answers) is some(question) {
+    answers.push(Answer { question, was_there })
+  }
+}
+
+// `was_there` is the clerk's answer to any question that the step raises.
+pub fn take_step(edit home: Home, step: Step, was_there: Bool = false) {
   match step {
     :inspect(spot, when, grade) => {
       if home.visit_on(on(when)) is none { home.add_visit(Visit { date: on(when) }) }
@@ -82,17 +91,19 @@ pub fn take_step(edit home: Home, step: Step) {
         remedy: note.remedy(),
       }
 
-      home.add_defect(spot.id, defect)
+      amend_and_answer(edit home, spot, :add_defect(defect), was_there)
     }
     :tick(spot, when, id, is_seen) => home.tick(spot.id, on(when), id, is_seen)
     :describe(spot, id, note) =>
       home.describe_defect(spot.id, id, note.description(), note.kind, note.remedy())
-    :repair(spot, id, when, hundreds) =>
-      home.set_repair(spot.id, id, Repair { date: on(when), cost: price(hundreds) })
-    :unrepair(spot, id) => home.set_repair(spot.id, id, none)
+    :repair(spot, id, when, hundreds) => {
+      repair = Repair { date: on(when), cost: price(hundreds) }
+      amend_and_answer(edit home, spot, :set_repair(id, repair), was_there)
+    }
+    :unrepair(spot, id) => amend_and_answer(edit home, spot, :set_repair(id, none), was_there)
     :delete_defect(spot, id) => home.remove_defect(spot.id, id)
     :replace(spot, when, hundreds) => home.replace(spot.id, on(when), price(hundreds))
-    :unreplace(spot) => home.unreplace(spot.id)
+    :unreplace(spot) => amend_and_answer(edit home, spot, :unreplace, was_there)
     :take_out(spot, when) =>
       home.change_fitting(spot.id, fitting => fitting.set_removed(when.map(it => on(it))))
     :correct_latest(spot, when, hundreds) => home.change_fitting(spot.id, fitting => {
