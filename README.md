@@ -151,6 +151,9 @@ reasons.tests checks the printed reasons against the log, and losses.tests when 
 - **Value isn't paid for twice.** Earlier tenancies' charges for damage that's still unrepaired come
   off what an item can be charged for. One that was beyond repair at move-in, or when the tenancy
   first inspected it, has no value left.
+- **A repair can be marked as failed.** It stays in the defect's story, with its day and cost, and
+  counts for nothing else. "It didn't fail" takes that back, while the defect has no other repair and
+  isn't ticked at a later visit.
 - **If a backup or an older log has a defect twice,** only the entry that was seen first can be
   charged. The comparison lists the other as logged twice.
 - **Comparisons are drafts.** Nothing records what a tenant really paid, and changing the log or a
@@ -162,7 +165,7 @@ reasons.tests checks the printed reasons against the log, and losses.tests when 
   The refusal names each one, and the visits to untick it at.
 - **The page asks whether a defect was still there** if an edit would leave it unticked at later
   inspections that never offered it. That's logging a defect, removing a replacement, and removing a
-  repair or moving it to a later day. Each defect has one question. Yes ticks it at all of those
+  repair, failing it or moving it to a later day. Each defect has one question. Yes ticks it at all of those
   inspections, No at none, and Cancel drops the whole edit. One Undo takes back the edit and its ticks.
 - **Skipping an item asks first** if grading it again wouldn't bring back the same ticks, as when
   that visit first saw a defect, or found that one had gone. Deleting a visit gives the same warning.

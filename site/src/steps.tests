@@ -112,3 +112,18 @@ pub fn total_for(tab: BrowserTab, tenant: Str) -> Text {
   open_comparison(tab, tenant)
   tab.texts(css(".total strong")).join(" ")
 }
+
+pub fn log_repair(tab: BrowserTab, description: Str, date: Str, cost: Str) {
+  open_fitting(tab, hall)
+  tab.click("Repair {description}")
+  fill(tab, [("Repaired on", date), ("Cost to the landlord (GBP)", cost)], "Save repair")
+}
+
+// Ink is found in 2023, and cleaned a month later for 80.
+pub fn open_cleaned_hall() -> BrowserTab {
+  tab = open_hall()
+  visit_hall(tab, ["2022-01-01", "2023-01-01"])
+  log_stain(tab, hall, "Ink", quote: "80")
+  log_repair(tab, "Ink", "2023-02-01", "80")
+  tab
+}

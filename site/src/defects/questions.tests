@@ -1,6 +1,6 @@
 import test_tabs { BrowserTab, css, open_tab, role }
 import ../steps {
-  fill, hall, log_stain, open_fitting, open_hall, open_visit, start_visit, total_for, visit_hall,
+  fill, hall, log_repair, log_stain, open_fitting, open_hall, open_visit, start_visit, total_for, visit_hall,
 }
 
 with test_tabs
@@ -85,9 +85,7 @@ test "removing a repair asks about the inspections since" {
   tab = open_hall()
   visit_hall(tab, ["2022-01-01", "2023-01-01"])
   log_stain(tab, hall, "Ink", quote: "200")
-  open_fitting(tab, hall)
-  tab.click("Repair Ink")
-  fill(tab, [("Repaired on", "2023-01-01"), ("Cost to the landlord (GBP)", "80")], "Save repair")
+  log_repair(tab, "Ink", "2023-01-01", "80")
   visit_hall(tab, ["2024-01-01", "2023-06-01"])
   open_fitting(tab, hall)
   tab.click("Repair Ink")

@@ -13,6 +13,7 @@
 .heading { display: flex; flex-wrap: wrap; align-items: baseline; gap: 0 0.6rem }
 h3 { margin: 0; font-size: 1rem; overflow-wrap: anywhere }
 p { margin: 0; font-size: 0.92rem }
+.failed-repair { display: flex; flex-wrap: wrap; gap: 0 0.6rem }
 .outcome { margin-inline-start: auto; color: var(--tone); font-size: 0.85rem }
 
 .bracket { display: flex; align-items: center; gap: 0.75rem }

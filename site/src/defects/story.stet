@@ -2,20 +2,27 @@
 import icons { Icon }
 import locale
 import ../rules/bracket { Origin, bracket_of, origin_of }
-import ../rules/defect { Defect }
+import ../rules/defect { Defect, Repair }
 import ../rules/home { Home }
 import ../rules/item { Item }
 import ../rules/units { Day, Id }
+import ../state
 import ../words { date, money }
 import ./defect_form { EditDefectDialog }
+import ./questions { Pending, QuestionDialog, attempt }
 import ./repair_form { RepairDialog }
 
 type Form = details | repair
 
 pub view DefectStory(home: Home, fitting_id: Id, item: Item, defect: Defect) {
   var open_form: Form? = none
+  var pending: Pending? = none
   live bracket = bracket_of(item, defect)
   live origin = origin_of(item, defect, home.tenancies)
+
+  fn fail_repair() {
+    @pending = attempt(home.id, fitting_id, "marked a repair as failed", :fail_repair(defect.id))
+  }
 
   <li class="story {words.tone_of(defect, @origin, home)}" id="defect-{defect.id}">
     <div class="heading">
@@ -31,6 +38,9 @@ pub view DefectStory(home: Home, fitting_id: Id, item: Item, defect: Defect) {
     <p>
       "{reason(@origin, defect)}{words.skipped_visits(home, item, @bracket)} {ending(item, defect)}"
     </p>
+    for i, repair in defect.failed_repairs.sorted_by(it => it.date) key i {
+      <FailedRepair home_id={home.id} fitting_id={fitting_id} defect={defect} repair={repair}/>
+    }
     <div class="row">
       <button
         class="small"
@@ -40,6 +50,15 @@ pub view DefectStory(home: Home, fitting_id: Id, item: Item, defect: Defect) {
         <Icon name={icons.wrench}/>
         if defect.repair is none { "Log a repair" } else { "Edit the repair" }
       </button>
+      if defect.repair is not none {
+        <button
+          class="small"
+          aria-label="Mark as failed: the repair of {defect.description}"
+          on.click={fail_repair()}
+        >
+          "Mark as failed"
+        </button>
+      }
       <button
         class="small ghost"
         aria-label="Edit {defect.description}"
@@ -63,7 +82,30 @@ pub view DefectStory(home: Home, fitting_id: Id, item: Item, defect: Defect) {
         on.close={@open_form = none}
       />
     }
+    <QuestionDialog pending={edit @pending}/>
   </li>
+}
+
+view FailedRepair(home_id: Id, fitting_id: Id, defect: Defect, repair: Repair) {
+  fn restore() {
+    state.change_home(home_id, "marked a repair as not failed", home => {
+      home.restore_repair(fitting_id, defect.id, repair)
+    })
+  }
+
+  <p class="failed-repair">
+    <span>"A repair on {date(repair.date)} for {money(repair.cost)} failed."</span>
+    // A defect has one repair that counts, so a later one has to be removed or failed first.
+    if defect.repair is none {
+      <button
+        class="link"
+        aria-label="It didn't fail: the repair of {defect.description} on {date(repair.date)}"
+        on.click={restore()}
+      >
+        "It didn't fail"
+      </button>
+    }
+  </p>
 }
 
 view End(home_id: Id, label: Str, day: Day?) {

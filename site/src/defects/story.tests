@@ -1,5 +1,8 @@
 import test_tabs { BrowserTab, css, open_tab, role }
-import ../steps { complaints, fill, open_comparison, open_fitting }
+import ../steps {
+  complaints, fill, hall, log_repair, open_cleaned_hall, open_comparison, open_fitting, open_visit,
+  total_for, visit_hall,
+}
 
 with test_tabs
 
@@ -52,4 +55,62 @@ test "a repair can't come before a visit that still saw the defect, or after tod
   expect complaints(tab)[0].starts_with("A defect would be seen on Feb 28, 2027, after its repair.")
   fill(tab, [("Repaired on", "2027-03-02")], "Save repair")
   expect complaints(tab) == ["That day hasn't come yet."]
+}
+
+fn fail_repair(tab: BrowserTab) {
+  open_fitting(tab, hall)
+  tab.click("Mark as failed: the repair of Ink")
+}
+
+const take_back = "It didn't fail: the repair of Ink on Feb 1, 2023"
+
+test "a stain whose repair failed keeps its window, and is ticked, priced and repaired again" {
+  tab = open_cleaned_hall()
+  visit_hall(tab, ["2024-01-01"])
+  fail_repair(tab)
+  expect tab.has_text(css("dialog.question"), "inspected again on Jan 1, 2024.")
+  tab.click("Yes")
+  tab.click("Edit Ink")
+  fill(tab, [("Quote for the repair (GBP)", "150")], "Save defect")
+  expect tab.is_visible(take_back)
+  expect total_for(tab, "Ann") == "£150.00" and tab.texts(css(".amount")) == ["£150.00"]
+
+  log_repair(tab, "Ink", "2024-01-15", "120")
+  tab.reload()
+  expect story_of(tab, hall) == [
+    "Last inspected without it Jan 1, 2022",
+    "First seen Jan 1, 2023",
+    "The whole window lies within the tenancy of Ann. It was repaired on Jan 15, 2024 for £120.00.",
+    "A repair on Feb 1, 2023 for £80.00 failed.",
+  ]
+  expect not tab.is_visible(take_back) and total_for(tab, "Ann") == "£120.00"
+}
+
+test "marking a repair as failed can be taken back, once no later visit has the stain ticked" {
+  tab = open_cleaned_hall()
+  visit_hall(tab, ["2024-01-01"])
+  before = story_of(tab, hall)
+  fail_repair(tab)
+  tab.click("Yes")
+  tab.reload()
+  tab.click(take_back)
+  expect tab.is_visible(
+    "A defect would be seen on Jan 1, 2024, after its repair. If it had gone by then, untick it at that visit."
+  )
+
+  open_visit(tab, "2024-01-01")
+  tab.click("Ink")
+  open_fitting(tab, hall)
+  tab.click(take_back)
+  expect story_of(tab, hall) == before and total_for(tab, "Ann") == "£80.00"
+}
+
+test "a stain that went after its repair had failed isn't said to have cost the landlord nothing" {
+  tab = open_cleaned_hall()
+  visit_hall(tab, ["2024-01-01"])
+  fail_repair(tab)
+  tab.click("No")
+  expect total_for(tab, "Ann") == "£0.00"
+  expect tab.texts(css(".uncharged p"))
+    == ["A later inspection found that it had gone. A repair that failed isn't charged for."]
 }

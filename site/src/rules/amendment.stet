@@ -6,7 +6,7 @@ import ./home { Home, HomeError }
 import ./item { Item }
 import ./units { Day, Id }
 
-pub type Amendment = add_defect(Defect) | set_repair(defect_id: Id, repair: Repair?) | unreplace
+pub type Amendment = add_defect(Defect) | set_repair(defect_id: Id, repair: Repair?) | fail_repair(defect_id: Id) | unreplace
 
 // Was this defect still there on these days?
 pub data Question { fitting: Text, defect_id: Id, description: Text, days: List<Day> }
@@ -22,6 +22,7 @@ pub fn amend(edit home: Home, id: Id, amendment: Amendment, answers: [Answer]) -
   match amendment {
     :add_defect(defect) => changed.add_defect(id, defect)
     :set_repair(defect_id, repair) => changed.set_repair(id, defect_id, repair)
+    :fail_repair(defect_id) => changed.fail_repair(id, defect_id)
     :unreplace => changed.unreplace(id)
   }
 

@@ -1,7 +1,7 @@
 // Comparisons have to agree, line by line, with a slow model that's written from the brief and
 // README.md. It walks the calendar, and calls none of the rules.
 import ./charges { Verdict }
-import ./clerk { Life, Step, Terms, When, home_after, on }
+import ./clerk { Hundreds, Life, Step, Terms, When, home_after, on, take_step }
 import ./defect { Defect, Kind }
 import ./examples
 import ./home { Home }
@@ -192,4 +192,19 @@ test "whatever a clerk does, each line of each comparison is the model's" (
 ) {
   home = home_after(steps)
   expect sheets(home, terms, on(today)) == model_sheets(home, terms, on(today))
+}
+
+test "however many repairs of a stain fail, the comparisons are as if there had been none" (
+  repairs: List<Hundreds>,
+  terms: Terms,
+) {
+  // The carpet's first stain is seen at every visit, so it can only be repaired after the last.
+  var home = home_after([])
+  for hundreds in repairs {
+    take_step(edit home, :repair(:carpet, 0, 8, hundreds))
+    take_step(edit home, :fail_repair(:carpet, 0))
+  }
+
+  expect home.fittings[0].items[0].defects[0].failed_repairs.size == repairs.size
+  expect sheets(home, terms) == sheets(home_after([]), terms)
 }

@@ -33,6 +33,8 @@ pub type Step =
   | describe(Spot, Which, Note)
   | repair(Spot, Which, When, Hundreds)
   | unrepair(Spot, Which)
+  | fail_repair(Spot, Which)
+  | restore_repair(Spot, Which)
   | delete_defect(Spot, Which)
   | replace(Spot, When, Hundreds)
   | unreplace(Spot)
@@ -59,9 +61,13 @@ fn Note.remedy(self) -> Remedy {
   }
 }
 
+pub fn all_defects(home: Home) -> List<Defect> {
+  home.fittings.flat_map(fitting => fitting.items).flat_map(item => item.defects)
+}
+
 // A new defect gets the lowest id that's free, so that later steps often name it.
 fn free_id(home: Home) -> Int {
-  defects = home.fittings.flat_map(fitting => fitting.items).flat_map(item => item.defects)
+  defects = all_defects(home)
   var id = 0
   while defects.any(defect => defect.id == id) { id += 1 }
   id
@@ -101,6 +107,11 @@ pub fn take_step(edit home: Home, step: Step, was_there: Bool = false) {
       amend_and_answer(edit home, spot, :set_repair(id, repair), was_there)
     }
     :unrepair(spot, id) => amend_and_answer(edit home, spot, :set_repair(id, none), was_there)
+    :fail_repair(spot, id) => amend_and_answer(edit home, spot, :fail_repair(id), was_there)
+    :restore_repair(spot, id) => {
+      defect = all_defects(home).first_where(it => it.id == id) else return
+      home.restore_repair(spot.id, id, defect.failed_repairs.first() else return)
+    }
     :delete_defect(spot, id) => home.remove_defect(spot.id, id)
     :replace(spot, when, hundreds) => home.replace(spot.id, on(when), price(hundreds))
     :unreplace(spot) => amend_and_answer(edit home, spot, :unreplace, was_there)

@@ -29,6 +29,8 @@ pub data Defect {
   seen: List<Day>,
   remedy: Remedy = :unpriced,
   repair: Repair? = none,
+  // These are kept for its story, and count for nothing else.
+  failed_repairs: List<Repair> = [],
 } where not seen.is_empty()
 
 pub fn Defect.first_seen(self) -> Day {
@@ -45,6 +47,35 @@ pub fn Defect.last_seen(self) -> Day {
 
 pub fn Defect.is_repaired_by(self, day: Day) -> Bool {
   @repair is some(repair) and repair.date <= day
+}
+
+pub fn Defect.with_repair_failed(self) -> Defect {
+  claim result == Defect { ..self, repair: none, failed_repairs: result.failed_repairs }
+  claim match @repair {
+    some(repair) => result.failed_repairs == @failed_repairs + [repair]
+    none => result.failed_repairs == @failed_repairs
+  }
+
+  var failed = copy self
+  if failed.repair.take() is some(repair) { failed.failed_repairs.push(repair) }
+  failed
+}
+
+// Takes back marking this repair as failed. That can't displace another repair.
+pub fn Defect.with_repair_restored(self, repair: Repair) -> Defect {
+  claim if @repair is none and @failed_repairs.has(repair) {
+    result == Defect { ..self, repair, failed_repairs: result.failed_repairs }
+      and is_permutation(result.failed_repairs + [repair], @failed_repairs)
+  } else {
+    result == self
+  }
+
+  var restored = copy self
+  if @repair is none and @failed_repairs.find(repair) is some(position) {
+    restored.repair = restored.failed_repairs.remove(position)
+  }
+
+  restored
 }
 
 pub spec fn Defect.is_same_apart_from_sightings(self, other: Defect) -> Bool {

@@ -232,6 +232,22 @@ pub fn Home.set_repair(edit self, id: Id, defect_id: Id, repair: Repair?) {
   @change_defect(id, defect_id, it => Defect { ..it, repair })
 }
 
+pub fn Home.fail_repair(edit self, id: Id, defect_id: Id) {
+  claim if succeeds {
+    @has_changed_one_defect(id, defect_id, old self, was => was.with_repair_failed())
+  }
+
+  @change_defect(id, defect_id, it => it.with_repair_failed())
+}
+
+pub fn Home.restore_repair(edit self, id: Id, defect_id: Id, repair: Repair) {
+  claim if succeeds {
+    @has_changed_one_defect(id, defect_id, old self, was => was.with_repair_restored(repair))
+  }
+
+  @change_defect(id, defect_id, it => it.with_repair_restored(repair))
+}
+
 fn Home.change_defect(edit self, id: Id, defect_id: Id, changed: fn(Defect) -> Defect) {
   claim if succeeds { @has_changed_one_defect(id, defect_id, old self, changed) }
 

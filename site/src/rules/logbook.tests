@@ -24,3 +24,9 @@ test "the example teaches a real home nothing about wear" {
   expect book.wear_for(book.homes[0]).pace(:carpet).days_watched > 0
   expect book.wear_for(book.homes[1]).pace(:carpet).days_watched == 0
 }
+
+test "a defect that was saved before a repair could fail still reads" {
+  book = Logbook { homes: [example_home(day("2027-03-01"))] }
+  saved = json.encode(book).replace(`,"failed_repairs":[]`, "")
+  expect not saved.contains("failed_repairs") and json.decode<Logbook>(saved) == book
+}

@@ -27,6 +27,8 @@ pub fn evidence(finding: Finding, tenancy: Tenancy, home: Home) -> Text {
     :damage => "{words.window(bracket)}, wholly within this tenancy."
     :gone if defect.repair is some(repair) =>
       "An inspection found that it had gone before its repair on {date(repair.date)}."
+    :gone if not defect.failed_repairs.is_empty() =>
+      "A later inspection found that it had gone. A repair that failed isn't charged for."
     :gone => "A later inspection found that it had gone, at no cost to the landlord."
     :logged_twice => "Another entry for this item has the same words, with no repair between them."
     :fair_wear => "{defect.kind.label} is part of living in a home."

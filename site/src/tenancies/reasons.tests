@@ -51,7 +51,7 @@ fn untruths(reason: Str, finding: Finding, tenancy: Tenancy) -> List<Text> {
   clear = days.filter(day => not defect.seen.has(day))
   met_on = defect.seen.filter(day => tenancy.covers(day)).min() else tenancy.start
   facts: List<(Str, Bool)> = [
-    ("at no cost", (defect.repair?.cost else 0) == 0),
+    ("at no cost", (defect.repair?.cost else 0) + defect.failed_repairs.sum(it => it.cost) == 0),
     ("had gone", clear.any(day => defect.first_seen() < day and tenancy.covers(day))),
     (
       "before its repair",
