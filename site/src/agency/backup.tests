@@ -1,5 +1,10 @@
+import json
 import test_tabs { BrowserTab, css, open_tab, role, wait }
-import ../steps { choose_from_homes, fill, grade, open_comparison, open_new_home }
+import ../rules/examples { day }
+import ../steps {
+  choose_from_homes, fill, grade, hall, log_stain, open_cleaned_hall, open_comparison,
+  open_new_home, total_for, visit_hall,
+}
 
 with test_tabs
 
@@ -90,4 +95,21 @@ test "a defect that a backup has twice is only charged once, and the comparison 
   open_comparison(tab, "Marta Kowal")
   expect tab.texts(css(".amount")) == ["£60.00", "£28.00", "£153.31"]
   expect tab.texts(css(".uncharged .badge"))[..2] == ["Already there", "Logged twice"]
+}
+
+test "a backup that has a stain again after its repair, with no inspection between, charges it once" {
+  tab = open_cleaned_hall()
+  visit_hall(tab, ["2023-06-01", "2024-01-01"])
+  log_stain(tab, hall, "Ink", quote: "150")
+  var book = json.decode<Logbook>(backup_from(tab))
+  book.homes[1].remove_visit(day("2023-06-01"))
+  restore(tab, json.encode(book))
+  tab.click("Restore")
+  tab.reload()
+  expect total_for(tab, "Ann") == "£80.00"
+  expect tab.texts(css(".uncharged :is(h3, p, .badge)")) == [
+    "Ink",
+    "Another entry for this item has the same words, and no inspection between the two found that a repair had worked.",
+    "Logged twice",
+  ]
 }

@@ -1,5 +1,8 @@
 import test_tabs { BrowserTab, css, open_tab, role }
-import ../steps { complaints, confirm, fill, grade, log_stain, start_visit }
+import ../steps {
+  complaints, confirm, fill, grade, hall, log_stain, open_cleaned_hall, start_visit, total_for,
+  visit_hall,
+}
 
 with test_tabs
 
@@ -71,4 +74,23 @@ test "a defect can't be given the words of another on the same item" {
   tab.click("Edit Red wine stain by the sofa")
   fill(tab, [("What and where", "Iron burn near the window")], "Save defect")
   expect complaints(tab)[0].starts_with("That would leave one defect in the log twice.")
+}
+
+test "a stain that's still there after its repair can't be logged again" {
+  tab = open_cleaned_hall()
+  visit_hall(tab, ["2024-01-01"])
+  log_stain(tab, hall, "Ink", quote: "150")
+  expect complaints(tab) == [
+    "That defect is already in the log, and no inspection between its repair and this visit found it gone. Mark the repair as failed, on the fitting's page, or describe how this one differs.",
+  ]
+
+  tab.click("Cancel")
+  expect total_for(tab, "Ann") == "£80.00"
+}
+
+test "a stain is a new one if an inspection found that the repair had worked" {
+  tab = open_cleaned_hall()
+  visit_hall(tab, ["2023-06-01", "2024-01-01"])
+  log_stain(tab, hall, "Ink", quote: "150")
+  expect total_for(tab, "Ann") == "£230.00"
 }
