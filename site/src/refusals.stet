@@ -10,10 +10,12 @@ pub fn of_home(error: HomeError) -> Text {
     :gone => "That's no longer in the logbook. It may have been deleted in another tab."
     :day_has_visit => "There's already a visit on that day. Add to that one instead."
     :name_taken => "That room already has a fitting with this name."
-    :defect_logged_already => "That defect is already in the log. Tick it, or describe how this one differs."
+    :defect_logged_already =>
+      "That defect is already in the log. Tick it, or describe how this one differs."
     :defects_alike => "That would leave one defect in the log twice. Delete one of the two, or describe how they differ."
-    :changes_first_sightings(moved_from, defects) => "That would change which visit first saw a defect. "
-      + defects.map(defect => where_to_untick(defect, moved_from)).join(" ")
+    :changes_first_sightings(moved_from, defects) =>
+      "That would change which visit first saw a defect. "
+        + defects.map(defect => where_to_untick(defect, moved_from)).join(" ")
   }
 }
 

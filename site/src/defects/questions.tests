@@ -1,6 +1,7 @@
 import test_tabs { BrowserTab, css, open_tab, role }
 import ../steps {
-  fill, hall, log_repair, log_stain, open_fitting, open_hall, open_visit, start_visit, total_for, visit_hall,
+  fill, hall, log_repair, log_stain, open_fitting, open_hall, open_visit, start_visit, total_for,
+  visit_hall,
 }
 
 with test_tabs

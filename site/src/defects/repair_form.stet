@@ -13,6 +13,7 @@ pub view RepairDialog(home_id: Id, fitting_id: Id, defect: Defect, on.close) {
     new.date.set(state.today)
     if defect.quote() is some(price) { new.cost.set(price) }
   })
+
   var pending: Pending? = none
 
   fn set_repair(name: Str, repair: Repair?) {

@@ -6,7 +6,11 @@ import ./home { Home, HomeError }
 import ./item { Item }
 import ./units { Day, Id }
 
-pub type Amendment = add_defect(Defect) | set_repair(defect_id: Id, repair: Repair?) | fail_repair(defect_id: Id) | unreplace
+pub type Amendment =
+  | add_defect(Defect)
+  | set_repair(defect_id: Id, repair: Repair?)
+  | fail_repair(defect_id: Id)
+  | unreplace
 
 // Was this defect still there on these days?
 pub data Question { fitting: Text, defect_id: Id, description: Text, days: List<Day> }

@@ -307,8 +307,18 @@ pub fn assess(
   assess_after(item, rule, tenancy, charged, today)
 }
 
-// If a log has one defect twice, however that came about, one of the two entries is charged to
-// nobody. The two assessments may be one tenancy's, or those of any two.
+// `mended` was repaired, and then an inspection found neither it nor the entry that came `next`.
+spec fn was_found_clear_between(item: Item, mended: Defect, next: Defect) -> Bool {
+  mended.repair is some(repair) and any check in item.checks {
+    repair.date <= check.date
+      and not mended.seen.has(check.date)
+      and every day in next.seen { check.date < day }
+  }
+}
+
+// One mark is charged once. However a log came to have two entries in the same words, they're only
+// both charged if someone saw that a repair had worked in between. The two assessments may be one
+// tenancy's, or those of any two.
 pub proof fn double_is_charged_once(
   item: Item,
   rules: (Rule, Rule),
@@ -318,8 +328,11 @@ pub proof fn double_is_charged_once(
 ) {
   claim every a in assess(item, rules.0, earlier.0, tenancies.0, days.0).lines {
     every b in assess(item, rules.1, earlier.1, tenancies.1, days.1).lines {
-      if a.defect.id != b.defect.id and a.defect.is_double_of(b.defect) {
-        a.charge == 0 or b.charge == 0
+      if a.defect.id != b.defect.id and a.defect.has_same_words(b.defect) {
+        a.charge == 0
+          or b.charge == 0
+          or was_found_clear_between(item, a.defect, b.defect)
+          or was_found_clear_between(item, b.defect, a.defect)
       }
     }
   }
