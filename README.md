@@ -16,12 +16,9 @@ Serve site/dist at the top of a site, with index.html as the answer to any unkno
 
 ## Questions for the owner
 
-The brief doesn't settle these, and each can change a charge. Numbers 2 and 3 can overcharge a
-tenant, so settle them before a release.
+The brief doesn't settle these, and each can change a charge. Number 3 can overcharge a
+tenant, so settle it before a release.
 
-2. **What if a repair doesn't work?** A defect can't be ticked after its repair. If it's logged
-   again it's a new one, so a tenant can be charged for the cleaning and for the stain that it left.
-   The page could let a repair be marked as failed.
 3. **Has an item any value once it's beyond repair through age?** If that happens during a tenancy
    it keeps its depreciated value, and the tenant can be charged all of it for a later spill. It
    could have none from that inspection on.
@@ -80,9 +77,11 @@ input, for calls that return.
   that defect first. Only this and earlier charges come off an item's value. (charges.stet)
 - **No logged defect is charged twice.** A comparison has each item once. If a home's defects have
   different ids, none is listed twice on a comparison, or charged on two, even if the tenancies
-  share a day or the rules change between the drafts. Of two entries on one item that have the same
-  words and no repair between them, at most one is charged. Tenancies never overlap. (statement.stet,
-  charges.stet, tenancy.stet)
+  share a day or the rules change between the drafts. Tenancies never overlap. (statement.stet,
+  tenancy.stet)
+- **One mark is charged once, however many repairs of it fail.** Two entries on one item that have
+  the same words are only both charged if a repair, and then an inspection that found neither, came
+  between them. A failed repair is never a defect's price. (charges.stet)
 - **Only attributed damage is charged,** and never a kind of defect that counts as fair wear. All
   such damage is listed. Unless it has been put right or repeats another entry, each is charged its
   price in turn, up to the value that's left. The charges that are listed add up to the total.
@@ -113,8 +112,8 @@ The page tests each of these and refuses what fails. It's proved that the test i
   inspections, never after their repair. A backup also needs a visit for each grade. (fitting.stet,
   audit.stet)
 - **No edit to a defect or a replacement, or move of a visit, leaves a defect in the log twice,** by
-  the same words on the same item with no repair between. A fitting that has such a pair already,
-  from a backup or an older log, only refuses a new defect in the same words.
+  the same words on the same item, without a repair and then a clear inspection between. A fitting
+  that has such a pair already only refuses a new defect in the same words.
 
 Case, spacing and punctuation are ignored, but the page can't know that two descriptions are of one
 stain. One that's logged again in other words is a second defect, and could be charged again.
@@ -154,8 +153,11 @@ reasons.tests checks the printed reasons against the log, and losses.tests when 
 - **A repair can be marked as failed.** It stays in the defect's story, with its day and cost, and
   counts for nothing else. "It didn't fail" takes that back, while the defect has no other repair and
   isn't ticked at a later visit.
-- **If a backup or an older log has a defect twice,** only the entry that was seen first can be
-  charged. The comparison lists the other as logged twice.
+- **A repair isn't an inspection.** A defect can't be logged again until an inspection after its
+  repair has found it gone. One on the day of the repair counts, unless it saw the defect.
+- **If the log has a defect twice,** only the entry that was seen first can be charged. The comparison
+  lists the other as logged twice, or as already there for a tenant who came later. Such a pair comes
+  from a backup or an older log, or from skipping or deleting the only inspection between the two.
 - **Comparisons are drafts.** Nothing records what a tenant really paid, and changing the log or a
   rule redrafts past comparisons too. Print one to keep it.
 - **Learned wear never sets a charge.** A category's life is its days of ordinary use for each four

@@ -12,6 +12,7 @@ pub fn of_home(error: HomeError) -> Text {
     :name_taken => "That room already has a fitting with this name."
     :defect_logged_already =>
       "That defect is already in the log. Tick it, or describe how this one differs."
+    :defect_outlasted_repair => "That defect is already in the log, and no inspection between its repair and this visit found it gone. Mark the repair as failed, on the fitting's page, or describe how this one differs."
     :defects_alike => "That would leave one defect in the log twice. Delete one of the two, or describe how they differ."
     :changes_first_sightings(moved_from, defects) =>
       "That would change which visit first saw a defect. "

@@ -1,26 +1,28 @@
-import ./clerk { Spot, Step, When, on, opening_home, take_step }
+import ./clerk { Spot, Start, Step, When, on, opening_home, take_step }
 import ./defect { Defect }
 import ./examples { carpet, day, home_with, inspected, let_to }
-import ./item { Check }
+import ./item { Check, Item }
 import ./units { Day }
 
 fn is_sound(home: Home) -> Bool { is_consistent(Logbook { homes: [copy home] }) }
 
-// Two entries could be of one stain if they have the same words, and neither had been repaired when
-// the other was found.
-fn has_one_stain_twice(home: Home) -> Bool {
-  home.fittings.flat_map(fitting => fitting.items).any(item => {
+// Two entries are of one stain if they have the same words, unless one was repaired and then found
+// gone before the other was found.
+fn has_one_stain_twice(items: [Item]) -> Bool {
+  items.any(item => {
     item.defects.any(a => item.defects.any(b => {
       a.id != b.id
         and a.description == b.description
-        and not is_mended_before(a, b)
-        and not is_mended_before(b, a)
+        and not is_gone_before(item, a, b)
+        and not is_gone_before(item, b, a)
     }))
   })
 }
 
-fn is_mended_before(a: Defect, b: Defect) -> Bool {
-  a.repair is some(repair) and b.seen.all(day => repair.date < day)
+fn is_gone_before(item: Item, a: Defect, b: Defect) -> Bool {
+  repair = a.repair else return false
+  clear = item.checks.map(check => check.date).filter(day => not (a.seen + b.seen).has(day))
+  clear.any(day => repair.date <= day and b.seen.all(seen => day < seen))
 }
 
 fn is_there(home: Home, spot: Spot, when: When) -> Bool {
@@ -37,13 +39,15 @@ fn should_accept(home: Home, step: Step) -> Bool? {
     :skip(spot, when) | :tick(spot, when, _, false) =>
       has_visit(home, when) and is_there(home, spot, when)
     :tick(spot, when, id, true) => {
-      item = try home.fittings[Int(spot)].items.first_where(it => it.was_inspected(on(when)))
-      defect = try item.defects.first_where(it => it.id == id)
-      if defect.first_seen() <= on(when) {
-        on(when) <= (defect.repair?.date else on(8))
-      } else {
-        none
-      }
+      items = home.fittings[Int(spot)].items
+      var item = copy (try items.first_where(it => it.was_inspected(on(when))))
+      defect = copy (try item.defects.first_where(it => it.id == id))
+      if on(when) < defect.first_seen() { return none }
+
+      // On the day of its repair, this visit may be all that tells it from a later stain.
+      item.set_seen(id, on(when), true)
+      on(when) <= (defect.repair?.date else on(8))
+        and (has_one_stain_twice(items) or not has_one_stain_twice([item]))
     }
     :delete_defect(..) | :delete_visit(_) | :delete_tenancy(_) => true
     else => none
@@ -51,15 +55,23 @@ fn should_accept(home: Home, step: Step) -> Bool? {
 }
 
 test "whatever a clerk does, the log is consistent, and a walk round is never refused" (
+  start: Start,
   steps: List<Step>,
 ) {
-  var home = opening_home()
+  var home = opening_home(start)
   for step in steps {
     expected = should_accept(home, step)
+    had_twice = home.fittings.map(fitting => has_one_stain_twice(fitting.items))
     var is_accepted = true
     take_step(edit home, step) catch _ { is_accepted = false }
     expect expected is none or expected == is_accepted
-    expect is_sound(home) and not has_one_stain_twice(home)
+    expect is_sound(home)
+
+    // Only losing an inspection can make one stain of two.
+    if step is :skip(..) | :delete_visit(_) { continue }
+    for i, fitting in home.fittings {
+      expect had_twice[i] or not has_one_stain_twice(fitting.items)
+    }
   }
 }
 
@@ -87,9 +99,10 @@ fn new_tickboxes(was: Home, now: Home) -> List<Tickbox> {
 }
 
 test "whatever a clerk does, no other visit comes to have found a defect gone unless they say so" (
+  start: Start,
   steps: List<(Step, Bool)>,
 ) {
-  var home = opening_home()
+  var home = opening_home(start)
   for (step, was_there) in steps {
     was = copy home
     take_step(edit home, step, was_there: was_there) catch _ { continue }

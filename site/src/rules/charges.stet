@@ -72,9 +72,9 @@ pub fn verdict_on(item: Item, defect: Defect, tenancy: Tenancy) -> Verdict {
   match bracket_of(item, defect).standing(tenancy) {
     :before => :already_there
     :after => :came_later
+    _ if is_second_entry => :logged_twice
     _ if defect.kind.is_wear => :fair_wear
     :partly_within => :cannot_place
-    :within if is_second_entry => :logged_twice
     :within => if is_gone(item, defect, tenancy) { :gone } else { :damage }
   }
 }
@@ -339,7 +339,12 @@ pub proof fn double_is_charged_once(
 
   prove every a in item.defects {
     every b in item.defects {
-      if a.id != b.id and a.is_double_of(b) { item.is_second_entry(a) or item.is_second_entry(b) }
+      if a.id != b.id and a.has_same_words(b) {
+        item.is_second_entry(a)
+          or item.is_second_entry(b)
+          or was_found_clear_between(item, a, b)
+          or was_found_clear_between(item, b, a)
+      }
     }
   }
 }

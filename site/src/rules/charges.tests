@@ -26,14 +26,27 @@ test "several defects share one item's remaining value" {
   expect for_ann(defects) == [(:damage, 300), (:damage, 200), (:damage, 0)]
 }
 
-test "two entries in the same words are charged once, unless a repair came between them" {
+test "two entries in the same words are charged once, unless a repair was found to have worked" {
   (early, late) =
     (mark(["2023-01-01", "2024-01-01"], :quoted(80)), mark(["2024-01-01"], :quoted(80)))
   again = Defect { ..late, id: 2 }
   mended = Defect { ..mark(["2023-01-01"]), repair: Repair { date: day("2023-02-01"), cost: 65 } }
   expect for_ann([again, early]) == [(:logged_twice, 0), (:damage, 80)]
   expect for_ann([late, again]) == [(:damage, 80), (:logged_twice, 0)]
-  expect for_ann([mended, again]) == [(:damage, 65), (:damage, 80)]
+  expect for_ann([mended, again]) == [(:damage, 65), (:logged_twice, 0)]
+
+  // A visit on the day of the repair counts, unless it saw the stain.
+  checks = visits + ["2023-02-01"]
+  seen_that_day = Defect { ..mended, seen: mended.seen + [day("2023-02-01")] }
+  expect assess(inspected(checks, [mended, again]), rule, [], ann, today).total() == 145
+  expect assess(inspected(checks, [seen_that_day, again]), rule, [], ann, today).total() == 65
+}
+
+test "a second entry is listed as one even if its window runs past move-out" {
+  mended = Defect { ..mark(["2023-01-01"]), repair: Repair { date: day("2023-02-01"), cost: 65 } }
+  again = Defect { ..mark(["2025-01-01"]), id: 2 }
+  item = inspected(["2022-01-01", "2023-01-01", "2025-01-01"], [mended, again])
+  expect outcome(assess(item, rule, [], ann, today)) == [(:damage, 65), (:logged_twice, 0)]
 }
 
 test "an item that's beyond repair costs what it was still worth, and not a new one" {
@@ -69,7 +82,7 @@ test "the next tenant isn't charged for the same defect, or for value that has b
 test "a repair gives the item back the value that was charged for" {
   repair = Repair { date: day("2024-01-05"), cost: 300 }
   mended = Defect { ..mark(["2024-01-01"]), repair }
-  item = inspected(visits, [mended, mark(["2025-01-01"], :beyond_repair)])
+  item = inspected(visits, [mended, mark(["2025-01-01"], :beyond_repair, id: 2)])
   expect assess(item, rule, [ann], bo, today).total() == 374.74
 }
 

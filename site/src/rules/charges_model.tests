@@ -1,7 +1,7 @@
 // Comparisons have to agree, line by line, with a slow model that's written from the brief and
 // README.md. It walks the calendar, and calls none of the rules.
 import ./charges { Verdict }
-import ./clerk { Hundreds, Life, Step, Terms, When, home_after, on, take_step }
+import ./clerk { Hundreds, Life, Start, Step, Terms, When, home_after, on, take_step }
 import ./defect { Defect, Kind }
 import ./examples
 import ./home { Home }
@@ -56,6 +56,21 @@ fn model_is_put_right(item: Item, defect: Defect, tenancy: Tenancy) -> Bool {
   is_put_right
 }
 
+// Walks on from the first entry's first sighting. The other is the same defect if it's found before
+// an inspection has followed a repair and found neither.
+fn model_repeats(item: Item, defect: Defect, first: Defect) -> Bool {
+  if first.id == defect.id or first.description != defect.description { return false }
+  var has_begun = false
+  for when in 0..=8 {
+    if not is_checked(item, when) { continue }
+    has_first = first.seen.has(on(when))
+    if defect.seen.has(on(when)) { return has_begun or has_first and first.id < defect.id }
+    if has_first { has_begun = true } else if is_mended(first, on(when)) { return false }
+  }
+
+  panic("every defect was seen at an inspection")
+}
+
 fn model_verdict(item: Item, defect: Defect, tenancy: Tenancy) -> Verdict {
   if defect.seen.any(day => day <= tenancy.start) { return :already_there }
   for check in item.checks {
@@ -63,6 +78,7 @@ fn model_verdict(item: Item, defect: Defect, tenancy: Tenancy) -> Verdict {
     if has_left and defect.seen.all(day => check.date < day) { return :came_later }
   }
 
+  if item.defects.any(first => model_repeats(item, defect, first)) { return :logged_twice }
   if fair_wear.has(defect.kind) { return :fair_wear }
   if not model_is_theirs(item, defect, tenancy) { return :cannot_place }
   if model_is_put_right(item, defect, tenancy) { :gone } else { :damage }
@@ -186,11 +202,12 @@ fn charges(sheet: Sheet) -> List<(Id, Money)> {
 expect sheets(home_after([])).map(charges) == [[(0, 400), (2, 0)], [(1, 257.76), (3, 219.25)], []]
 
 test "whatever a clerk does, each line of each comparison is the model's" (
+  start: Start,
   steps: List<Step>,
   terms: Terms,
   today: When,
 ) {
-  home = home_after(steps)
+  home = home_after(steps, start)
   expect sheets(home, terms, on(today)) == model_sheets(home, terms, on(today))
 }
 

@@ -154,7 +154,26 @@ const opening_steps: List<Step> = [
   :find(:oven, 4, Note { words: 1, pricing: :beyond_repair }),
 ]
 
-pub fn opening_home() -> Home {
+// Random steps would seldom bring a stain back after its repair, so a log can start out that way.
+pub type Start = plain | stained_again | logged_twice
+
+// The oven's first stain is cleaned, found gone, and then found again.
+const restaining_steps: List<Step> = [
+  :tick(:oven, 3, 2, false),
+  :tick(:oven, 4, 2, false),
+  :repair(:oven, 2, 2, 1),
+  :find(:oven, 4, Note { words: 0, pricing: :quoted(1) }),
+]
+
+fn Start.steps(self) -> List<Step> {
+  match self {
+    :plain => opening_steps
+    :stained_again => opening_steps + restaining_steps
+    :logged_twice => opening_steps + restaining_steps + [:skip(:oven, 3)]
+  }
+}
+
+pub fn opening_home(start: Start = :plain) -> Home {
   oven = inspected([], cost: 333.33)
   var home = home_with(
     [],
@@ -164,15 +183,15 @@ pub fn opening_home() -> Home {
     ],
   )
 
-  for step in opening_steps {
+  for step in start.steps() {
     take_step(edit home, step) catch _ { panic("that's a fair step") }
   }
 
   home
 }
 
-pub fn home_after(steps: [Step]) -> Home {
-  var home = opening_home()
+pub fn home_after(steps: [Step], start: Start = :plain) -> Home {
+  var home = opening_home(start)
   for step in steps {
     take_step(edit home, step) catch _ { continue }
   }

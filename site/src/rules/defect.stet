@@ -113,13 +113,6 @@ pub fn Defect.could_be_seen_on(self, day: Day) -> Bool {
   @repair is none or @repair is some(repair) and day <= repair.date
 }
 
-// Two entries with the same words are one defect, unless a repair came between them.
-pub fn Defect.is_double_of(self, other: Defect) -> Bool {
-  @could_be_seen_on(other.first_seen())
-    and other.could_be_seen_on(@first_seen())
-    and @has_same_words(other)
-}
-
 // Case, spacing and punctuation don't count.
 pub fn Defect.has_same_words(self, other: Defect) -> Bool {
   words_in(@description) == words_in(other.description)

@@ -177,6 +177,20 @@ pub spec fn Fitting.has_changed_each_item(
     and every i, item in was.items { is_change(@items[i], item) }
 }
 
+// Only the item that a visit on this day saw, or would have seen, has changed.
+pub spec fn Fitting.has_changed_item_on(
+  self,
+  day: Day,
+  was: Fitting,
+  is_change: fn(Item, Item) -> Bool,
+) -> Bool {
+  was.position_on(day) is some(position)
+    and self == Fitting { ..was, items: @items }
+    and @items.size == was.items.size
+    and (every i, other in was.items { i == position or @items[i] == other })
+    and is_change(@items[position], was.items[position])
+}
+
 pub fn Fitting.move_inspections(edit self, from: Day, to: Day) {
   claim @has_changed_each_item(old self, (now, was) => now.is_moved_from(was, from, to))
 

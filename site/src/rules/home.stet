@@ -24,6 +24,7 @@ pub type HomeError =
   | day_has_visit
   | name_taken
   | defect_logged_already
+  | defect_outlasted_repair
   | defects_alike
   | changes_first_sightings(moved_from: Day, defects: List<Overtaken>)
 
@@ -82,19 +83,23 @@ spec fn Home.has_saved(self, fitting: Fitting, was: Home) -> Bool {
 
 // A change that would make the fitting's history contradict itself is refused whole. So is one that
 // would have a defect logged twice, though an older log that has one already can still be edited.
-pub fn Home.change_fitting<E>(edit self, id: Id, change: fn(edit Fitting) fails E) {
+pub fn Home.change_fitting<E>(
+  edit self,
+  id: Id,
+  change: fn(edit Fitting) fails E,
+  may_double: Bool = false,
+) {
   claim if fails { identical(self, old self) }
 
   var fitting = copy (@fitting(id) else fail HomeError.gone)
-  had_double = fitting.has_double()
+  is_double_allowed = may_double or fitting.has_double()
   change(edit fitting)
-  if not had_double and fitting.has_double() { fail HomeError.defects_alike }
+  if not is_double_allowed and fitting.has_double() { fail HomeError.defects_alike }
   @save_fitting(fitting)
 }
 
-// Only the fitting with this id has changed. Its history could still have happened, and it hasn't
-// come to have a defect twice.
-spec fn Home.has_changed_only(
+// Only the fitting with this id has changed, and its history could still have happened.
+spec fn Home.has_changed_fitting(
   self,
   id: Id,
   was: Home,
@@ -106,8 +111,19 @@ spec fn Home.has_changed_only(
     and @fittings.size == was.fittings.size
     and (every i, other in was.fittings { i == position or @fittings[i] == other })
     and now.could_have_happened()
-    and (was.fittings[position].has_double() or not now.has_double())
     and is_change(now, Fitting { ..was.fittings[position], room: now.room })
+}
+
+// Nor has it come to have a defect twice.
+spec fn Home.has_changed_only(
+  self,
+  id: Id,
+  was: Home,
+  is_change: fn(Fitting, Fitting) -> Bool,
+) -> Bool {
+  @has_changed_fitting(id, was, (now, before) => {
+    (before.has_double() or not now.has_double()) and is_change(now, before)
+  })
 }
 
 pub fn Home.replace(edit self, id: Id, day: Day, cost: Price) {
@@ -134,13 +150,8 @@ spec fn Home.has_changed_one_item(
   was: Home,
   is_change: fn(Item, Item) -> Bool,
 ) -> Bool {
-  was.has_visit_on(day) and @has_changed_only(id, was, (now, before) => {
-    before.position_on(day) is some(position)
-      and now == Fitting { ..before, items: now.items }
-      and now.items.size == before.items.size
-      and (every i, other in before.items { i == position or now.items[i] == other })
-      and is_change(now.items[position], before.items[position])
-  })
+  was.has_visit_on(day)
+    and @has_changed_only(id, was, (now, before) => now.has_changed_item_on(day, before, is_change))
 }
 
 pub fn Home.grade(edit self, id: Id, day: Day, grade: Grade) {
@@ -151,12 +162,17 @@ pub fn Home.grade(edit self, id: Id, day: Day, grade: Grade) {
   @change_item(id, day, item => item.inspect(day, grade))
 }
 
+// If this was the only inspection between a repair and a second entry in the same words, the two
+// become one defect. Refusing that would keep an inspection that never happened, and a second
+// charge.
 pub fn Home.skip(edit self, id: Id, day: Day) {
   claim if succeeds {
-    @has_changed_one_item(id, day, old self, (now, was) => now.is_skipped_from(was, day))
+    (old self).has_visit_on(day) and @has_changed_fitting(id, old self, (fitting, before) => {
+      fitting.has_changed_item_on(day, before, (now, was) => now.is_skipped_from(was, day))
+    })
   }
 
-  @change_item(id, day, item => item.forget_inspection(day))
+  @change_item(id, day, item => item.forget_inspection(day), may_double: true)
 }
 
 pub fn Home.tick(edit self, id: Id, day: Day, defect_id: Id, is_seen: Bool) {
@@ -173,12 +189,18 @@ pub fn Home.tick(edit self, id: Id, day: Day, defect_id: Id, is_seen: Bool) {
 }
 
 // Changes the item that a visit saw, or would have seen, in a fitting's place.
-fn Home.change_item<E>(edit self, id: Id, day: Day, change: fn(edit Item) fails E) {
+fn Home.change_item<E>(
+  edit self,
+  id: Id,
+  day: Day,
+  change: fn(edit Item) fails E,
+  may_double: Bool = false,
+) {
   if @visit_on(day) is none { fail HomeError.gone }
   @change_fitting(id, fitting => {
     position = fitting.position_on(day) else fail HomeError.gone
     change(edit fitting.items[position])
-  })
+  }, may_double: may_double)
 }
 
 // Logging a known defect afresh would give it a second window, and perhaps a second charge.
@@ -195,10 +217,9 @@ pub fn Home.add_defect(edit self, id: Id, defect: Defect) {
 
   day = defect.first_seen()
   @change_item(id, day, item => {
-    if item.defects.any(known => known.has_same_words(defect) and known.could_be_seen_on(day)) {
-      fail HomeError.defect_logged_already
-    }
-
+    known = item.defects.filter(other => item.is_double(other, defect))
+    if known.any(other => not other.is_repaired_by(day)) { fail HomeError.defect_logged_already }
+    if not known.is_empty() { fail HomeError.defect_outlasted_repair }
     item.defects.push(defect)
   })
 }

@@ -1,5 +1,5 @@
 import unicode
-import ./clerk { Step, When, home_after, on }
+import ./clerk { Start, Step, When, home_after, on }
 import ./defect { Repair }
 import ./examples { carpet, day, home_with, inspected, mark }
 import ./fitting { Contradiction }
@@ -27,7 +27,7 @@ test "a day has one visit, which starts with nothing inspected" {
   expect home.tally(day("2021-06-01")) == Tally { in_place: 1, inspected: 1, first_sightings: 1 }
 }
 
-test "a known defect can't be logged again, until it has been repaired" {
+test "a known defect can't be logged again, until it has been repaired and found gone" {
   var home = stained_hall()
   home.add_visit(Visit { date: day("2022-01-01") })
   home.grade(1, day("2022-01-01"), :fair)
@@ -36,6 +36,11 @@ test "a known defect can't be logged again, until it has been repaired" {
 
   home.tick(1, day("2022-01-01"), 1, false)
   home.set_repair(1, 1, Repair { date: day("2021-07-01"), cost: 30 })
+  expect home.add_defect(1, again) fails HomeError.defect_outlasted_repair
+
+  home.add_visit(Visit { date: day("2021-08-01") })
+  expect home.add_defect(1, again) fails HomeError.defect_outlasted_repair
+  home.grade(1, day("2021-08-01"), :fair)
   home.add_defect(1, again)
   expect home.fittings[0].latest().defects.size == 2
 }
@@ -54,16 +59,21 @@ test "a visit's findings move with its date, unless that contradicts the history
   expect home == home_with(moved, [carpet(inspected(moved, [mark(["2021-07-01"])]))])
 }
 
-// Puts each defect's sightings in their new order, and lists those that are ahead of its first.
+// Lists the sightings that would be ahead of their defect's first, or of an earlier entry's for it.
 fn model_overtaken(home: Home, from: Day, to: Day) -> List<Overtaken> {
+  order = home.visits.map(it => it.date).sorted_by(day => if day == from { to } else { day })
   var found = List<Overtaken>()
   for fitting in home.fittings {
-    for defect in fitting.items.flat_map(item => item.defects) {
-      reordered = defect.seen.sorted_by(day => if day == from { to } else { day })
-      place = reordered.find(defect.seen.sorted()[0]) else panic("it's one of the sightings")
-      if place == 0 { continue }
-      (description, days) = (defect.description, reordered[..place])
-      found.push(Overtaken { fitting: fitting.title(), description, days })
+    for item in fitting.items {
+      for defect in item.defects {
+        firsts = item.defects
+          .filter(it => it.first_seen() <= defect.first_seen() and item.is_double(it, defect))
+          .map(it => it.first_seen())
+        place = order.find_last_where(day => firsts.has(day)) else panic("it's its own double")
+        days = order[..place].filter(day => defect.seen.has(day))
+        if days.is_empty() { continue }
+        found.push(Overtaken { fitting: fitting.title(), description: defect.description, days })
+      }
     }
   }
 
@@ -71,11 +81,12 @@ fn model_overtaken(home: Home, from: Day, to: Day) -> List<Overtaken> {
 }
 
 test "a move is refused for just the defects that another visit would then have seen first" (
+  start: Start,
   steps: List<Step>,
   from: When,
   to: When,
 ) {
-  var home = home_after(steps)
+  var home = home_after(steps, start)
   if home.visit_on(on(from)) is none { return }
 
   // The clerk never visits between two steps of the calendar, so this day is free.
@@ -95,16 +106,16 @@ test "deleting a visit deletes what it found" {
   expect home == home_with(["2021-01-01"], [carpet(inspected(["2021-01-01"]))])
 }
 
-const yearly: List<Str> = ["2021-01-01", "2022-01-01", "2023-01-01"]
+const rounds: List<Str> = ["2021-01-01", "2022-01-01", "2022-12-31", "2023-01-01"]
 
-// Mark 1 was found in 2022 and cleaned that June. Then another was found in 2023.
+// Mark 1 was found in 2022, cleaned that June, and found gone. Then another was found in 2023.
 fn stained_twice(description: Str) -> Home {
   repair = Repair { date: day("2022-06-01"), cost: 30 }
   defects = [
     Defect { ..mark(["2022-01-01"]), repair },
     Defect { ..mark(["2023-01-01"], id: 2), description },
   ]
-  home_with(yearly, [carpet(inspected(yearly, defects))])
+  home_with(rounds, [carpet(inspected(rounds, defects))])
 }
 
 test "a defect can't come to be logged twice by correcting its words" {
@@ -127,11 +138,32 @@ test "nor by taking away the repair that came between the two, or moving it or a
   expect home.set_repair(1, 1, Repair { ..too_late, date: day("2022-12-31") }) succeeds
 }
 
+test "nor by failing that repair, or by ticking or moving the inspection that followed it" {
+  var home = stained_twice("Mark 1")
+  expect home.fail_repair(1, 1) fails HomeError.defects_alike
+  expect home.tick(1, day("2022-12-31"), 2, true) fails HomeError.defects_alike
+  expect home.correct_visit(day("2022-12-31"), Visit {
+    date: day("2023-02-01"),
+  }) fails HomeError.defects_alike
+}
+
 test "nor by taking back a replacement" {
   var home = stained_twice("Mark 1")
   home.replace(1, day("2022-06-01"), 700)
   home.set_repair(1, 1, none)
   expect home.unreplace(1) fails HomeError.defects_alike
+}
+
+test "the inspection after the repair can be taken out, and the two entries are one defect" {
+  var home = stained_twice("Mark 1")
+  if each(true, false) {
+    home.skip(1, day("2022-12-31"))
+  } else {
+    home.remove_visit(day("2022-12-31"))
+  }
+
+  item = home.fittings[0].latest()
+  expect item.defects.map(defect => item.is_second_entry(defect)) == [false, true]
 }
 
 test "a saved log that has a defect twice already can still be added to, and mended" {

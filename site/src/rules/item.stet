@@ -74,17 +74,30 @@ pub fn Item.is_open_on(self, defect: Defect, day: Day) -> Bool {
   latest is some(check) and defect.seen.has(check.date) and not defect.is_repaired_by(day)
 }
 
+// Two entries with the same words are one defect, unless a repair and then an inspection that found
+// neither came between them.
+pub fn Item.is_double(self, a: Defect, b: Defect) -> Bool {
+  not @was_clear_between(a, b) and not @was_clear_between(b, a) and a.has_same_words(b)
+}
+
+// An inspection on the day of the repair came after it, unless it saw the defect.
+fn Item.was_clear_between(self, mended: Defect, next: Defect) -> Bool {
+  repair = mended.repair else return false
+  found_again = next.first_seen()
+  @checks.any(check => repair.date <= check.date < found_again and not mended.seen.has(check.date))
+}
+
 pub fn Item.has_double(self) -> Bool {
-  @defects.any(a => @defects.any(b => a.id != b.id and a.is_double_of(b)))
+  @defects.any(a => @defects.any(b => a.id != b.id and @is_double(a, b)))
 }
 
 // If a defect is in the log twice, the entry that was seen first stands for it.
 pub fn Item.is_second_entry(self, defect: Defect) -> Bool {
-  @defects.any(first => repeats(defect, first))
+  @defects.any(first => @repeats(defect, first))
 }
 
-fn repeats(defect: Defect, first: Defect) -> Bool {
-  (first.first_seen(), first.id) < (defect.first_seen(), defect.id) and first.is_double_of(defect)
+fn Item.repeats(self, defect: Defect, first: Defect) -> Bool {
+  (first.first_seen(), first.id) < (defect.first_seen(), defect.id) and @is_double(first, defect)
 }
 
 // How a defect's story ended. One that has `vanished` was missing at an inspection, with no repair.
@@ -164,7 +177,7 @@ pub fn Item.overtaking_sightings(self, defect: Defect, from: Day, to: Day) -> Li
 
   defect.seen.filter(day => {
     overtakes(day, defect, from, to)
-      or @defects.any(first => overtakes(day, first, from, to) and repeats(defect, first))
+      or @defects.any(first => overtakes(day, first, from, to) and @repeats(defect, first))
   })
 }
 

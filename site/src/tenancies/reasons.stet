@@ -30,7 +30,7 @@ pub fn evidence(finding: Finding, tenancy: Tenancy, home: Home) -> Text {
     :gone if not defect.failed_repairs.is_empty() =>
       "A later inspection found that it had gone. A repair that failed isn't charged for."
     :gone => "A later inspection found that it had gone, at no cost to the landlord."
-    :logged_twice => "Another entry for this item has the same words, with no repair between them."
+    :logged_twice => "Another entry for this item has the same words, and no inspection between the two found that a repair had worked."
     :fair_wear => "{defect.kind.label} is part of living in a home."
     :already_there if missed_on(finding, tenancy) is some(day) => "First seen on {date(bracket.first_seen)}, before this tenancy, though it wasn't found on {date(day)}."
     :already_there => "First seen on {date(bracket.first_seen)}, so it came with the home."

@@ -1,6 +1,6 @@
 import messages
 import test_tabs { BrowserTab, css, open_tab }
-import ../rules/clerk { Step, home_after, on }
+import ../rules/clerk { Start, Step, home_after, on }
 import ../rules/policy { Policy }
 import ../rules/statement { draft }
 import ../steps { grade, log_stain, open_comparison, open_fitting }
@@ -50,7 +50,16 @@ fn untruths(reason: Str, finding: Finding, tenancy: Tenancy) -> List<Text> {
   (defect, days) = (finding.line.defect, finding.entry.placed.item.checks.map(check => check.date))
   clear = days.filter(day => not defect.seen.has(day))
   met_on = defect.seen.filter(day => tenancy.covers(day)).min() else tenancy.start
+  namesakes = finding.entry.placed.item.defects.filter(
+    other => other.id != defect.id and other.description == defect.description
+  )
   facts: List<(Str, Bool)> = [
+    (
+      "no inspection between the two",
+      namesakes.any(other => not clear.any(day => {
+        other.is_repaired_by(day) and not other.seen.has(day) and day < defect.first_seen()
+      })),
+    ),
     ("at no cost", (defect.repair?.cost else 0) + defect.failed_repairs.sum(it => it.cost) == 0),
     ("had gone", clear.any(day => defect.first_seen() < day and tenancy.covers(day))),
     (
@@ -71,9 +80,11 @@ fn untruths(reason: Str, finding: Finding, tenancy: Tenancy) -> List<Text> {
   facts.filter(((said, is_true)) => reason.contains(said) and not is_true).map(fact => "{fact.0}")
 }
 
-test "whatever a clerk does, no reason says what the log contradicts" (steps: List<Step>)
-    with Intl = messages.English {} {
-  home = home_after(steps)
+test "whatever a clerk does, no reason says what the log contradicts" (
+  start: Start,
+  steps: List<Step>,
+) with Intl = messages.English {} {
+  home = home_after(steps, start)
   for position, tenancy in home.tenancies.all {
     for finding in draft(home, position, Policy {}, on(8)).findings() {
       expect untruths(evidence(finding, tenancy, home), finding, tenancy) == []
