@@ -1,6 +1,7 @@
 import test_tabs { BrowserTab, css, open_tab }
 import ../steps {
-  add_carpet, add_tenancy, fill, grade, log_stain, open_comparison, open_new_home, start_visit,
+  add_carpet, add_tenancy, fill, grade, hall, log_stain, open_comparison, open_hall, open_new_home,
+  rows, start_visit, total_for, visit_hall,
 }
 
 with test_tabs
@@ -101,4 +102,51 @@ test "a second defect that's beyond repair is charged what the first has left" {
   open_comparison(tab, "Marta Kowal")
   expect tab.texts(css(".amount"))[1..3] == ["£60.00", "£211.81"]
   expect tab.texts(css(".charge .value"))[2].ends_with("less £60.00 for other damage.")
+}
+
+fn log_thinning(tab: BrowserTab, is_beyond_repair: Bool) {
+  tab.click("New defect on {hall}")
+  if is_beyond_repair { tab.click("The item is beyond repair") }
+  fill(tab, [("What and where", "Threadbare"), ("Kind", "Thinning")], "Log defect")
+}
+
+test "a carpet that has worn through isn't charged for, whether it was stained before or after" {
+  tab = open_hall()
+  visit_hall(tab, ["2022-01-01"])
+  worn_on = each("2023-01-01", "2024-01-01")
+  for day in ["2023-01-01", "2024-01-01"] {
+    visit_hall(tab, [day])
+    if day == worn_on { log_thinning(tab, true) } else { log_stain(tab, hall, "Ink", quote: "900") }
+  }
+
+  expect total_for(tab, "Ann") == "£0.00"
+  expect tab.texts(css(".charge h3, .charge .amount")) == ["Ink", "£0.00"]
+  expect tab.texts(css(".charge p"))[0].ends_with(
+    "this tenancy. The item had worn out and had to be replaced anyway, so nothing is charged."
+  )
+  expect tab.texts(css(".charge .value")) == [
+    "Cost £1,000.00 on Jan 1, 2020, over 8 years. Worth £0.00 on Jan 1, 2024, as it had worn out.",
+  ]
+  expect rows(tab, "Room by room") == ["Hall · Carpet Good Good Damaged Worn out £0.00"]
+}
+
+test "damage to an item that had worn out by move-in needs no quote, and blames no other damage" {
+  tab = open_hall()
+  visit_hall(tab, ["2022-01-01"])
+  log_thinning(tab, true)
+  visit_hall(tab, ["2024-01-01"])
+  log_stain(tab, hall, "Ink")
+  expect total_for(tab, "Ann") == "£0.00" and tab.texts(css(".amount")) == ["£0.00"]
+  expect tab.texts(css(".charge .value"))[0]
+    .ends_with("Worth £0.00 on Jan 1, 2024, as it had worn out.")
+}
+
+test "wear takes nothing off unless it had put the item beyond repair by move-out" {
+  tab = open_hall()
+  visit_hall(tab, ["2022-01-01", "2024-01-01"])
+  log_stain(tab, hall, "Ink", quote: "900")
+  is_found_later = each(true, false)
+  if is_found_later { visit_hall(tab, ["2024-02-01"]) }
+  log_thinning(tab, is_found_later)
+  expect total_for(tab, "Ann") == "£500.00" and not tab.has_text(css(".charge"), "worn out")
 }
