@@ -283,6 +283,15 @@ pub fn assess(
     }
   }
 
+  // Nor for one that fair wear had put beyond repair, whenever that began.
+  claim every wear in item.defects {
+    if wear.kind.is_wear
+        and wear.remedy == :beyond_repair
+        and item.is_open_on(wear, result.valued_on) {
+      every line in result.lines { line.charge == 0 }
+    }
+  }
+
   // Apart from what earlier tenants pay, only such a ruin takes anything off the value.
   claim if result.written_off > paid_for(item, rule, earlier, result.valued_on, today) {
     any ruin in item.defects {
