@@ -16,12 +16,8 @@ Serve site/dist at the top of a site, with index.html as the answer to any unkno
 
 ## Questions for the owner
 
-The brief doesn't settle these, and each can change a charge. Number 3 can overcharge a
-tenant, so settle it before a release.
+The brief doesn't settle these, and each can change a charge.
 
-3. **Has an item any value once it's beyond repair through age?** If that happens during a tenancy
-   it keeps its depreciated value, and the tenant can be charged all of it for a later spill. It
-   could have none from that inspection on.
 4. **Is a mark that went and came back a new one?** With no repair logged it's the same defect, so a
    later tenant isn't charged, even after a clear move-in, unless it's described in other words.
 5. **Should an earlier charge come off the value once the mark has gone?** It does until a repair is
@@ -74,7 +70,10 @@ input, for calls that return.
   more than it cost between them, if their comparisons are drafted under one rule. (charges.stet)
 - **Nobody pays for an item that may have been ruined when they came.** While the log has it as
   beyond repair, nothing is charged for it, unless an inspection in that tenancy had found it without
-  that defect first. Only this and earlier charges come off an item's value. (charges.stet)
+  that defect first. (charges.stet)
+- **Nobody pays for an item that fair wear had put beyond repair by the day it's valued,** going by
+  its latest inspection up to that day. Only these two rules and earlier charges take anything off an
+  item's depreciated value. (charges.stet)
 - **No logged defect is charged twice.** A comparison has each item once. If a home's defects have
   different ids, none is listed twice on a comparison, or charged on two, even if the tenancies
   share a day or the rules change between the drafts. Tenancies never overlap. (statement.stet,
@@ -150,6 +149,9 @@ reasons.tests checks the printed reasons against the log, and losses.tests when 
 - **Value isn't paid for twice.** Earlier tenancies' charges for damage that's still unrepaired come
   off what an item can be charged for. One that was beyond repair at move-in, or when the tenancy
   first inspected it, has no value left.
+- **An item that has worn out has no value left.** That's one that's beyond repair through a kind of
+  fair wear on the day that a comparison values it. Damage from before or after is listed at nothing,
+  quoted or not. The fitting's own screen still shows its value by the agency's rule alone.
 - **A repair can be marked as failed.** It stays in the defect's story, with its day and cost, and
   counts for nothing else. "It didn't fail" takes that back, while the defect has no other repair and
   isn't ticked at a later visit.

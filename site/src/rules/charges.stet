@@ -31,7 +31,9 @@ pub type Line {
 
 pub data Assessment {
   valued_on: Day,
-  // The item's depreciated value.
+  // Fair wear had put the item beyond repair by that day.
+  had_worn_out: Bool,
+  // The item's depreciated value, or nothing if it had worn out.
   value: Price,
   // How much of that value went to earlier tenancies' charges, for damage that's still there. It's
   // all of it if the item may already have been beyond repair at move-in.
@@ -145,7 +147,8 @@ spec fn share(item: Item, tenancy: Tenancy, available: Money, at: Int) -> Money 
 
 // What's left of an item's value on `day` for a tenancy to be charged against.
 spec fn value_left(item: Item, rule: Rule, tenancy: Tenancy, day: Day, paid: Money) -> Money {
-  if was_ruined_before(item, tenancy, day) { 0 } else { max(0, value_on(item, rule, day) - paid) }
+  if has_worn_out(item, day) or was_ruined_before(item, tenancy, day) { return 0 }
+  max(0, value_on(item, rule, day) - paid)
 }
 
 // What these tenancies were charged for damage that still hadn't been repaired on `day`.
@@ -216,6 +219,13 @@ fn was_ruined_before(item: Item, tenancy: Tenancy, day: Day) -> Bool {
   })
 }
 
+// It has to be replaced anyway, so no damage has cost the landlord anything, whichever came first.
+fn has_worn_out(item: Item, day: Day) -> Bool {
+  item.defects.any(defect => {
+    defect.kind.is_wear and defect.remedy == :beyond_repair and item.is_open_on(defect, day)
+  })
+}
+
 // `charged` has the lines of this item's earlier tenancies.
 fn assess_after(
   item: Item,
@@ -225,7 +235,8 @@ fn assess_after(
   today: Day,
 ) -> Assessment {
   valued_on = valuation_day(item, tenancy, today)
-  value = value_on(item, rule, valued_on)
+  had_worn_out = has_worn_out(item, valued_on)
+  value: Price = if had_worn_out { 0 } else { value_on(item, rule, valued_on) }
   lost = if was_ruined_before(item, tenancy, valued_on) {
     value
   } else {
@@ -234,7 +245,7 @@ fn assess_after(
 
   written_off = min(value, lost)
   lines = charge_lines(item, tenancy, value - written_off)
-  Assessment { valued_on, value, written_off, lines }
+  Assessment { valued_on, had_worn_out, value, written_off, lines }
 }
 
 // The landlord can't be paid for the same value twice. So whatever the `earlier` tenancies were
@@ -247,7 +258,11 @@ pub fn assess(
   today: Day,
 ) -> Assessment {
   claim result.valued_on == valuation_day(item, tenancy, today)
-  claim result.value == value_on(item, rule, valuation_day(item, tenancy, today))
+  claim result.had_worn_out == any wear in item.defects {
+    wear.kind.is_wear and wear.remedy == :beyond_repair and item.is_open_on(wear, result.valued_on)
+  }
+
+  claim result.value == if result.had_worn_out { 0 } else { value_on(item, rule, result.valued_on) }
   claim result.lines.sum(line => line.charge) <= result.value - result.written_off
   claim result.lines.sum(line => line.charge) == min(
     result.value - result.written_off,
@@ -292,7 +307,8 @@ pub fn assess(
     }
   }
 
-  // Apart from what earlier tenants pay, only such a ruin takes anything off the value.
+  // Apart from what earlier tenants pay, only a ruin from before their time takes anything off that
+  // value.
   claim if result.written_off > paid_for(item, rule, earlier, result.valued_on, today) {
     any ruin in item.defects {
       ruin.remedy == :beyond_repair

@@ -1,4 +1,4 @@
-import ./defect { Repair }
+import ./defect { Kind, Repair }
 import ./examples { day, inspected, let_to, mark }
 
 // The item cost 1,000 in 2020 and lasts eight years, so it's worth 500 when Ann leaves.
@@ -115,4 +115,18 @@ test "nor has one that the tenancy's first inspection found beyond repair, a day
   item =
     inspected(checks, [mark(checks, :beyond_repair), mark(["2024-01-01"], :beyond_repair, id: 2)])
   expect outcome(assess(item, rule, [], ann, today)) == [(:cannot_place, 0), (:damage, 0)]
+}
+
+test "an item that has worn out has no value, even for damage that the landlord had repaired" {
+  cleaned = Defect { ..mark(["2023-01-01"]), repair: Repair { date: day("2023-02-01"), cost: 65 } }
+  worn = mark(["2024-01-01"], :beyond_repair, each(Kind.all.filter(kind => kind.is_wear)), id: 2)
+  assessment = assess(inspected(visits, [cleaned, worn]), rule, [], ann, today)
+  expect (assessment.had_worn_out, assessment.value, assessment.written_off) == (true, 0, 0)
+  expect outcome(assessment) == [(:damage, 0), (:fair_wear, 0)]
+}
+
+test "it keeps its value if that wear had been repaired, or found gone, by the day it's valued" {
+  worn = mark(["2023-01-01"], :beyond_repair, :thinning, id: 2)
+  rewoven = Defect { ..worn, repair: Repair { date: day("2023-02-01"), cost: 200 } }
+  expect for_ann([mark(["2024-01-01"], :quoted(900)), each(worn, rewoven)])[0] == (:damage, 500)
 }

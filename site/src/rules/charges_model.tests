@@ -136,7 +136,12 @@ fn model_item(
     if not model_was_let(item, tenancy) { continue }
     edit sheet = sheets[position]
     valued_on = min(tenancy.end else today, item.removed else never_ends)
-    value = model_value(item, valued_on, rule.0, rule.1)
+    var value = model_value(item, valued_on, rule.0, rule.1)
+    for defect in item.defects {
+      is_worn_through = fair_wear.has(defect.kind) and defect.remedy == :beyond_repair
+      if is_worn_through and model_is_there(item, defect, valued_on) { value = 0 }
+    }
+
     var left = value
     for i, defect in item.defects {
       was_ruined = defect.remedy == :beyond_repair and not model_is_theirs(item, defect, tenancy)

@@ -113,13 +113,18 @@ spec fn is_fair(entry: Entry, tenancy: Tenancy, policy: Policy, today: Day) -> B
 }
 
 // The limit again, straight from the dates and the agency's rule. The value that's printed is what
-// depreciation leaves on move-out day, or when the item was taken out if that was sooner.
+// depreciation leaves on move-out day, or when the item was taken out if that was sooner, unless it
+// had worn out.
 spec fn is_within_value(entry: Entry, tenancy: Tenancy, policy: Policy, today: Day) -> Bool {
   (item, assessment) = (entry.placed.item, entry.assessment)
   day = min(tenancy.end else today, item.removed else tenancy.end else today)
   age = day.day_number() - item.fitted.day_number()
   assessment.valued_on == day
-    and is_depreciated(assessment.value, item.cost, policy.rule(entry.placed.category), age)
+    and (if assessment.had_worn_out {
+      assessment.value == 0
+    } else {
+      is_depreciated(assessment.value, item.cost, policy.rule(entry.placed.category), age)
+    })
     and assessment.lines.sum(line => line.charge) <= assessment.value - assessment.written_off
 }
 

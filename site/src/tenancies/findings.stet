@@ -17,7 +17,7 @@ pub view Charge(finding: Finding, tenancy: Tenancy, home: Home) {
     </div>
     <ValueBar entry={finding.entry} charge={finding.line.charge}/>
     <strong class="amount">
-      if finding.line.asked is none {
+      if finding.line.asked is none and not finding.entry.assessment.had_worn_out {
         <span class="badge warning">"Needs a quote"</span>
       } else {
         {money(finding.line.charge)}
@@ -84,6 +84,7 @@ view ValueBar(entry: Entry, charge: Money) {
     <small class="muted">
       "Cost {money(@cost)} on {date(entry.placed.item.fitted)}, over {@life.with_noun("year", "years")}. "
       "Worth {money(@assessment.value)} on {date(@assessment.valued_on)}"
+      if @assessment.had_worn_out { ", as it had worn out" }
       if @other_charges > 0 { ", less {money(@other_charges)} for other damage" }
       "."
     </small>

@@ -63,6 +63,10 @@ fn overhang(bracket: Bracket, tenancy: Tenancy) -> Text {
 }
 
 pub fn pricing(finding: Finding) -> Text {
+  if finding.entry.assessment.had_worn_out {
+    return "The item had worn out and had to be replaced anyway, so nothing is charged."
+  }
+
   line = finding.line
   asked = line.asked else return "Nothing can be suggested until it has a quote."
   limit = if line.charge < asked { ", which is more than the value that's left" } else { "" }

@@ -37,6 +37,7 @@ pub view RoomByRoom(home: Home, statement: Statement) {
         "opening" => <Condition item={entry.placed.item} visit={statement.opening}/>
         "closing" => <Condition item={entry.placed.item} visit={statement.closing}/>
         "change" => <Change entry={entry} statement={statement} wear={@wear}/>
+        "life" if entry.assessment.had_worn_out => "Worn out"
         "life" => "{words.length_of(days_left(entry))}"
         else => "{words.money(entry.assessment.value)}"
       }
