@@ -31,9 +31,12 @@ pub fn amend(edit home: Home, id: Id, amendment: Amendment, answers: [Answer]) -
   }
 
   was = home.fitting(id) else fail HomeError.gone
-  for question in questions(was, changed.fitting(id) else fail HomeError.gone) {
-    answer = answers.first_where(it => it.question == question) else return question
-    if not answer.was_there { continue }
+  raised = questions(was, changed.fitting(id) else fail HomeError.gone)
+  for question in raised {
+    if not answers.any(answer => answer.question == question) { return question }
+  }
+
+  for question in raised.filter(it => answers.has(Answer { question: it, was_there: true })) {
     for day in question.days { changed.tick(id, day, question.defect_id, true) }
   }
 
