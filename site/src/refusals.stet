@@ -27,7 +27,9 @@ fn where_to_untick(defect: Overtaken, moved_from: Day) -> Text {
     else => "the visits on {dates(defect.days)}"
   }
 
-  "If “{defect.description}” on {defect.fitting} wasn't there, untick it at {visits}."
+  // An entry's only sighting can't be unticked.
+  otherwise = if defect.is_second_entry { " It's in the log twice, so that entry could be deleted instead." } else { "" }
+  "If “{defect.description}” on {defect.fitting} wasn't there, untick it at {visits}.{otherwise}"
 }
 
 pub fn of_history(error: Contradiction) -> Text {

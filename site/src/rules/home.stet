@@ -29,7 +29,7 @@ pub type HomeError =
   | changes_first_sightings(moved_from: Day, defects: List<Overtaken>)
 
 // If a visit were moved, a defect's ticks on these `days` would come before its first sighting.
-pub data Overtaken { fitting: Text, description: Text, days: List<Day> }
+pub data Overtaken { fitting: Text, description: Text, days: List<Day>, is_second_entry: Bool }
 
 pub data Room { key name: Text, fittings: List<Fitting> }
 
@@ -329,7 +329,12 @@ fn Home.overtaken_by_moving(self, from: Day, to: Day) -> List<Overtaken> {
   @fittings.flat_map(fitting => fitting.items.flat_map(item => item.defects.filter_map(defect => {
     days = item.overtaking_sightings(defect, from, to)
     if days.is_empty() { return none }
-    Overtaken { fitting: fitting.title(), description: defect.description, days: days.sorted() }
+    Overtaken {
+      fitting: fitting.title(),
+      description: defect.description,
+      days: days.sorted(),
+      is_second_entry: item.is_second_entry(defect),
+    }
   })))
 }
 

@@ -72,7 +72,12 @@ fn model_overtaken(home: Home, from: Day, to: Day) -> List<Overtaken> {
         place = order.find_last_where(day => firsts.has(day)) else panic("it's its own double")
         days = order[..place].filter(day => defect.seen.has(day))
         if days.is_empty() { continue }
-        found.push(Overtaken { fitting: fitting.title(), description: defect.description, days })
+        found.push(Overtaken {
+          fitting: fitting.title(),
+          description: defect.description,
+          days,
+          is_second_entry: item.is_second_entry(defect),
+        })
       }
     }
   }

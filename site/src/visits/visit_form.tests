@@ -1,5 +1,8 @@
 import test_tabs { BrowserTab, open_tab }
-import ../steps { complaints, fill, hall, log_stain, open_hall, open_visit, total_for, visit_hall }
+import ../steps {
+  complaints, fill, grade, hall, log_stain, open_cleaned_hall, open_hall, open_visit, total_for,
+  visit_hall,
+}
 
 with test_tabs
 
@@ -54,4 +57,18 @@ test "a refused move names every fitting and defect, and every visit to untick i
     "“Sun-faded lining” on Living room · Curtains wasn't there, untick it at this visit.",
     "“Pan scorch beside the hob” on Kitchen · Worktop wasn't there, untick it at this visit.",
   ]
+}
+
+test "if it's a second entry that would come first, the refusal says that it can be deleted" {
+  tab = open_cleaned_hall()
+  visit_hall(tab, ["2023-06-01", "2024-01-01"])
+  log_stain(tab, hall, "Ink", quote: "150")
+  open_visit(tab, "2023-06-01")
+  grade(tab, hall, "Not inspected")
+  open_visit(tab, "2024-01-01")
+  move_to(tab, "2022-06-01")
+  expect complaints(tab)[0]
+    .ends_with("at this visit. It's in the log twice, so that entry could be deleted instead.")
+  tab.click("Cancel")
+  expect total_for(tab, "Ann") == "£80.00"
 }
