@@ -60,7 +60,7 @@ form > footer > .ghost { margin-inline-end: auto }
   break-after: avoid;
 }
 
-.sheet h2 { margin: 0; font-family: var(--font-heading); font-size: 1.3rem }
+.sheet > .title h2 { margin: 0; font-family: var(--font-heading); font-size: 1.3rem }
 .sheet > p { margin-block: 0 0.75rem }
 
 /* A key says what a chart's colors mean. */
