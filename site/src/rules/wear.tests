@@ -35,6 +35,12 @@ test "new damage and repairs are left out, but fair wear and old damage aren't" 
   expect carpet_life([worn_out_in_four_years([mark(["2020-01-01", "2024-01-01"])])]) == 2191
 }
 
+test "a repair that failed lifted no grade, so it leaves nothing out" {
+  repair = Repair { date: day("2022-01-01"), cost: 9 }
+  stain = Defect { ..mark(["2020-01-01", "2024-01-01"]), failed_repairs: [repair] }
+  expect carpet_life([worn_out_in_four_years([stain])]) == 2191
+}
+
 test "a kinder clerk, or years spent worn out, can't make a life endless" {
   expect carpet_life([graded([("2020-01-01", :worn), ("2020-01-02", :as_new)])]) == 2923
   expect carpet_life([graded([("2020-01-01", :worn_out), ("2030-01-01", :worn_out)])]) == 2922
