@@ -14,29 +14,14 @@ only been tried in Chromium.
 
 Serve site/dist at the top of a site, with index.html as the answer to any unknown path.
 
-## Questions for the owner
-
-The brief doesn't settle these, and each can change a charge.
-
-4. **Is a mark that went and came back a new one?** With no repair logged it's the same defect, so a
-   later tenant isn't charged, even after a clear move-in, unless it's described in other words.
-5. **Should an earlier charge come off the value once the mark has gone?** It does until a repair is
-   logged, and it isn't depreciated.
-6. **Which item does a visit see on the day of a replacement?** It's the old one if the visit was
-   graded before the replacement was logged, and otherwise the new one. So a carpet that's fitted on
-   move-in day, and logged late, has no move-in inspection. The page could ask.
-7. **Should a comparison that has been issued be kept?** Nothing records what was paid, so if a rule
-   or the log changes afterwards, the next tenant's limit comes from the redraft.
-8. **Should these be refused?** The page accepts a repair dated after its item was taken out, a
-   backup with days that haven't come, and a log in the browser that was made inconsistent by hand.
-
 ## Using it
 
 It opens on a made-up flat whose tenant has just left. For your own, choose **Add a home**, list its
 fittings, add the tenancy, and log a visit on move-in day.
 
 - **Timeline** draws every grade, and every defect's window, over the tenancies. Open a fitting
-  there to see its value and its defects' stories, or to log a repair or a replacement.
+  there to see its value and its defects' stories, to log a repair or mark one as failed, or to log a
+  replacement.
 - **Visits** is the walk round. Grade each fitting, untick defects that have gone, and add new ones.
   Each press is saved at once.
 - **Tenancies** has each move-out comparison, with a reason for every line, ready to print.
@@ -90,17 +75,17 @@ input, for calls that return.
 ### Proved, of the edits that make the log
 
 - **An edit makes up no inspection, and loses no sighting that it wasn't asked to.** Grading,
-  skipping, ticking, logging, describing, repairing or deleting a defect, and logging or removing a
-  replacement each change just what they say, in one fitting. An item's first grade at a visit also
-  ticks the defects that were still open. Moving or deleting a visit moves or deletes just that day's
-  grades and sightings. A new visit has inspected nothing. Saving a tenancy keeps the others.
-  (home.stet, fitting.stet, item.stet, tenancy.stet)
-- **Correcting a visit's date never changes which visit first saw a defect.** (home.stet)
+  skipping, ticking, logging, describing, repairing or deleting a defect, marking a repair as failed
+  or taking that back, and logging or removing a replacement each change just what they say, in one
+  fitting. An item's first grade at a visit also ticks the defects that were still open. Moving or
+  deleting a visit moves or deletes just that day's grades and sightings. A new visit has inspected
+  nothing. Saving a tenancy keeps the others. (home.stet, fitting.stet, item.stet, defect.stet,
+  tenancy.stet)
 - **Logging a replacement never attributes a defect to a tenant afresh.** Grading only does if the
   visit is in that tenancy, and came before the defect was found. Skipping an item, or deleting a
   visit, only does if that visit was the first to see the defect. A charge can still rise, as when
   the visit that found a stain gone is deleted. (bracket.stet, fitting.stet)
-- **An edit that's refused changes nothing.**
+- **An edit that's refused changes nothing,** and nor does one that's still waiting for an answer.
 
 ### Checked on every call
 
@@ -110,6 +95,8 @@ The page tests each of these and refuses what fails. It's proved that the test i
   restored. Items are only inspected while they're in the home, and defects only seen at
   inspections, never after their repair. A backup also needs a visit for each grade. (fitting.stet,
   audit.stet)
+- **Correcting a visit's date never changes which visit first saw a defect.** That's proved of each
+  entry. That a defect's second entry can't be moved ahead of its first is only tested. (home.stet)
 - **No edit to a defect or a replacement, or move of a visit, leaves a defect in the log twice,** by
   the same words on the same item, without a repair and then a clear inspection between. A fitting
   that has such a pair already only refuses a new defect in the same words.
@@ -126,29 +113,39 @@ These are only tested:
   That includes the defects' ids, which are random.
 - That a fair edit is accepted, and that an edit keeps a fitting in its room. Taking an item out and
   correcting one are proved of the fitting, but not on their way into the home.
+- That an edit which may raise a question is passed on unaltered, that each question is put to the
+  clerk, and that an answer ticks just its own days. Only finding the days to ask about is proved.
 - Telling that two entries are of one defect, which kinds are fair wear, which two visits are
   compared, and which uncharged items and older defects are left off a comparison.
+- What a refused move names, and that a failed repair has no effect on the wear that's learned.
 - The learned pace, and the forecast's dates and sums. Also a comparison's "Ordinary wear", which
   goes by the first and last grades of an item that has no damage to charge for.
 - Refusing days that haven't come, saving, Undo, and the rest of a backup's checks. What the browser
   itself has saved isn't audited when the page opens.
 
 A clerk in rules/clerk.tests makes random edits to two fittings, under any curve and lives of up to
-twelve years. audit.tests checks the log after each edit. charges_model.tests compares each line of
-each comparison with a slow model, and forecast_model.tests does so for the pace and the forecast.
-reasons.tests checks the printed reasons against the log, and losses.tests when a skip asks first.
+twelve years. audit.tests checks the log and the answers' ticks after each edit. charges_model.tests
+compares each line of each comparison with a slow model, forecast_model.tests does so for the pace
+and the forecast, and home.tests for a refused move. reasons.tests checks the printed reasons against
+the log, and losses.tests when a skip asks first.
 
 ## Where the brief was silent
 
 - **A tenancy's dates are taken strictly.** Its first and last days count. An inspection on the day
   before move-in, or the day after move-out, is outside it, and the comparison says by how much.
 - **Being new isn't an inspection.** A replacement has no clean record until a visit grades it.
+- **A visit on the day of a replacement** sees the old item if it was graded before the replacement
+  was logged, and otherwise the new one. So a carpet that's fitted on move-in day, and logged late,
+  has no move-in inspection.
+- **A mark that went and came back is the same defect,** if no repair was logged. So a later tenant
+  isn't charged for it, even after a clear move-in, unless it's described in other words.
 - **A charge** is the repair's real cost, or else its quote, or the value that's left if the item is
   beyond repair. Items are valued on move-out day, or when they were taken out if that was sooner,
   and rounded down. Damage that had gone by move-out, with no repair logged, isn't charged.
 - **Value isn't paid for twice.** Earlier tenancies' charges for damage that's still unrepaired come
-  off what an item can be charged for. One that was beyond repair at move-in, or when the tenancy
-  first inspected it, has no value left.
+  off what an item can be charged for, without being depreciated. They do so until a repair is logged,
+  even if the mark has gone. An item that was beyond repair at move-in, or when the tenancy first
+  inspected it, has no value left.
 - **An item that has worn out has no value left.** That's one that's beyond repair through a kind of
   fair wear on the day that a comparison values it. Damage from before or after is listed at nothing,
   quoted or not. The fitting's own screen still shows its value by the agency's rule alone.
@@ -161,27 +158,33 @@ reasons.tests checks the printed reasons against the log, and losses.tests when 
   lists the other as logged twice, or as already there for a tenant who came later. Such a pair comes
   from a backup or an older log, or from skipping or deleting the only inspection between the two.
 - **Comparisons are drafts.** Nothing records what a tenant really paid, and changing the log or a
-  rule redrafts past comparisons too. Print one to keep it.
+  rule redrafts past comparisons too. The next tenant's limit comes from the redraft. Print a
+  comparison to keep it.
 - **Learned wear never sets a charge.** A category's life is its days of ordinary use for each four
   grades lost, in all your homes, with the agency's rule counted as one item's whole life.
 - **A home has one visit a day.** Visits and work can't be dated ahead, but can be logged late.
 - **A visit can't be moved** if a different visit would then be the first to have seen any defect.
-  The refusal names each one, and the visits to untick it at.
+  The refusal names each one, and the visits to untick it at. Any other move keeps the visit's ticks
+  as they are, and asks nothing, even if it now finds a defect gone.
 - **The page asks whether a defect was still there** if an edit would leave it unticked at later
   inspections that never offered it. That's logging a defect, removing a replacement, and removing a
-  repair, failing it or moving it to a later day. Each defect has one question. Yes ticks it at all of those
-  inspections, No at none, and Cancel drops the whole edit. One Undo takes back the edit and its ticks.
+  repair, failing it or moving it to a later day. Each defect has one question. Yes ticks it at all
+  of those inspections, No at none, and Cancel drops the whole edit. One Undo takes back the edit and
+  its ticks.
 - **Skipping an item asks first** if grading it again wouldn't bring back the same ticks, as when
   that visit first saw a defect, or found that one had gone. Deleting a visit gives the same warning.
 - **Removing a replacement** gives its inspections to the item before it. If that one had been taken
   out on an earlier day it stays out, and the removal is refused if a visit has graded the new one.
 - **The forecast** has each fitting's next replacement only, at what it cost last time.
+- **Some odd logs are accepted:** a repair that's dated after its item was taken out, a backup with
+  days that haven't come, and a log in the browser that was made inconsistent by hand.
 
 ## Stet's parts
 
 The page uses the look, icons, data_table, dialog, toasts, menus, tooltips, combobox, uploads and
 undo. These might have fitted, and were left:
 
+- dialog's `confirm` can't tell No from Cancel, so "Was it still there?" uses its `AlertDialog`.
 - zoomable scales a picture, but the timeline is rows of links whose names have to stay in place.
 - tree_view folds branches away, and a walk round needs every fitting in view.
 - tabs switch a panel, and each section here is a screen with an address of its own.

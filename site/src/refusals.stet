@@ -28,7 +28,12 @@ fn where_to_untick(defect: Overtaken, moved_from: Day) -> Text {
   }
 
   // An entry's only sighting can't be unticked.
-  otherwise = if defect.is_second_entry { " It's in the log twice, so that entry could be deleted instead." } else { "" }
+  otherwise = if defect.is_second_entry {
+    " It's in the log twice, so that entry could be deleted instead."
+  } else {
+    ""
+  }
+
   "If “{defect.description}” on {defect.fitting} wasn't there, untick it at {visits}.{otherwise}"
 }
 
