@@ -82,7 +82,7 @@ spec fn Home.has_saved(self, fitting: Fitting, was: Home) -> Bool {
 }
 
 // A change that would make the fitting's history contradict itself is refused whole. So is one that
-// would have a defect logged twice, though an older log that has one already can still be edited.
+// would have a defect logged twice, unless it `may_double` or the fitting has one twice already.
 pub fn Home.change_fitting<E>(
   edit self,
   id: Id,
