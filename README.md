@@ -33,6 +33,33 @@ fittings and 24 visits each take 2 MB of the 5 or so that a browser allows. Undo
 changes, until the page is reloaded or another tab saves. If one tab can't save and another then
 does, the first can't save again until it's reloaded, and offers its changes as a download.
 
+## Settling a move-out
+
+A tenancy may have a deposit, and none counts as nothing. Once move-out day has come, its comparison
+can be settled, on a day from then to today.
+
+- **Each suggested charge is agreed** at anything from nothing to its suggestion, with an optional
+  note. Lowering one makes no room for another, and one that needs a quote can only be nothing.
+- **Other deductions** each have a description and an amount above nothing, and never affect an
+  item's value. The balance is the deposit less these and the agreed charges.
+- **A settlement never changes.** It keeps its words, its amounts, the home's name and the currency.
+  It only goes by reopening, Undo, restoring a backup or deleting its home. The rest of the
+  comparison is marked as coming from today's log.
+- **A notice names each defect that the log would now suggest differently,** and warns of any that
+  was agreed above today's suggestion. It isn't printed. A defect that isn't among the charges counts
+  as suggested at nothing, and needing a quote counts as different from any amount.
+- **Agreed amounts come off a later tenant's limit,** in place of the suggestions, until the defect
+  is repaired. They follow the defect if a replacement that's logged late moves it to another item.
+- **A defect that one tenancy has paid for is never suggested to another,** earlier or later. Where
+  it would have been charged, it's listed as "Already settled". That covers a second entry, going by
+  the words that the two have today. A waived defect can be charged to whoever it belongs to.
+- **A tenancy can't be settled or reopened while a later one of that home is settled.**
+- **A settled tenancy can't be edited or deleted,** and no defect on a settlement can leave the log,
+  even a waived one, unless its home is deleted. The refusal names each settlement to reopen.
+- **A backup is refused** if it agrees more than was suggested, or has one entry paid for twice. So
+  is one with a settlement that the page couldn't have made: dated before move-out, or listing a
+  defect twice or one that isn't in the log.
+
 ## The rules, and what's proved
 
 The rules are in site/src/rules/, which has no vars or views. What this calls proved holds for every
@@ -157,9 +184,8 @@ the log, and losses.tests when a skip asks first.
 - **If the log has a defect twice,** only the entry that was seen first can be charged. The comparison
   lists the other as logged twice, or as already there for a tenant who came later. Such a pair comes
   from a backup or an older log, or from skipping or deleting the only inspection between the two.
-- **Comparisons are drafts.** Nothing records what a tenant really paid, and changing the log or a
-  rule redrafts past comparisons too. The next tenant's limit comes from the redraft. Print a
-  comparison to keep it.
+- **Comparisons are drafts until they're settled.** Changing the log or a rule redrafts past ones
+  too, and the next tenant's limit comes from the redraft.
 - **Learned wear never sets a charge.** A category's life is its days of ordinary use for each four
   grades lost, in all your homes, with the agency's rule counted as one item's whole life.
 - **A home has one visit a day.** Visits and work can't be dated ahead, but can be logged late.
