@@ -1,9 +1,9 @@
 // Who had the home, and when.
 import json { Json }
-import ./units { Day, Id, Name }
+import ./units { Day, Id, Name, Price }
 
 // A tenancy includes its first and last days. One with no end is still running.
-pub data Tenancy { key id: Id, tenant: Name, start: Day, end: Day? = none }
+pub data Tenancy { key id: Id, tenant: Name, start: Day, end: Day? = none, deposit: Price? = none }
 
 pub fn Tenancy.covers(self, day: Day) -> Bool {
   claim result == not (day < @start or @end is some(end) and end < day)

@@ -4,21 +4,21 @@ import editing { Draft }
 import form_state
 import router
 import unicode
-import ../forms { FormButtons, FormDialog, confirm_deletion }
+import ../forms { FormButtons, FormDialog, confirm_deletion, in_currency }
 import ../rules/tenancy { Tenancy }
-import ../rules/units { Day, Id, Name }
+import ../rules/units { Day, Id, Name, Price }
 import ../state
 
-data Terms { tenant: Name, start: Day, end: Day? }
+data Terms { tenant: Name, start: Day, end: Day?, deposit: Price? }
 
 pub view TenancyDialog(home_id: Id, existing: Tenancy?, on.close) {
   var draft =
-    Draft.of(existing.map(it => Terms { tenant: it.tenant, start: it.start, end: it.end }))
+    Draft.of(existing.map(it => Terms { tenant: it.tenant, start: it.start, end: it.end, deposit: it.deposit }))
 
   fn save(change: Edit<Terms?>) {
-    terms = form_state.typed(change) else return
+    Terms { tenant, start, end, deposit } = form_state.typed(change) else return
     id = existing?.id else state.new_id()
-    tenancy = Tenancy { id, tenant: unicode.trim(terms.tenant), start: terms.start, end: terms.end }
+    tenancy = Tenancy { id, tenant: unicode.trim(tenant), start, end, deposit }
     state.change_home(
       home_id,
       "saved the tenancy of {tenancy.tenant}",
@@ -48,6 +48,11 @@ pub view TenancyDialog(home_id: Id, existing: Tenancy?, on.close) {
       <label>"Move-in day" <input type="date" value={edit @draft.start}/></label>
       <label>"Move-out day" <input type="date" value={edit @draft.end}/></label>
       <small class="muted">"Leave this blank until it's known."</small>
+      <label>
+        {in_currency("Deposit")}
+        <input inputmode="decimal" autocomplete="off" value={edit @draft.deposit}/>
+      </label>
+      <small class="muted">"Leave this blank if there's none."</small>
       <FormButtons label="Save tenancy" on.cancel={on.close()}>
         if existing is some(tenancy) {
           <button type="button" class="ghost" on.click={delete(tenancy)}>"Delete tenancy"</button>

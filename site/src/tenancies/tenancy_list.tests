@@ -59,3 +59,17 @@ test "a form that's open takes in another tab's change, and doesn't save over it
   first.click("Save tenancy")
   expect rows(first, "Tenancies")[0].starts_with("Marta Kowalska Feb 28, 2025 Feb 27, 2027")
 }
+
+test "a tenancy may have a deposit, which other edits keep" {
+  tab = open_tab("/homes/1/tenancies")
+  tab.click("Edit Marta Kowal")
+  expect tab.value("Deposit (GBP)") == ""
+  fill(tab, [("Deposit (GBP)", "-1")], "Save tenancy")
+  expect complaints(tab) == ["Enter an amount from 0 to 1,000,000."]
+  fill(tab, [("Deposit (GBP)", "950.50")], "Save tenancy")
+  tab.click("Edit Marta Kowal")
+  fill(tab, [("Tenant's name", "Marta K")], "Save tenancy")
+  tab.reload()
+  tab.click("Edit Marta K")
+  expect tab.value("Deposit (GBP)") == "950.50"
+}
