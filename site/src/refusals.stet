@@ -1,9 +1,11 @@
 // What the page says when the rules turn a change down.
+import locale
 import ./rules/fitting { Contradiction }
 import ./rules/home { HomeError, Overtaken }
+import ./rules/settlement { SettlementError }
 import ./rules/tenancy { TenancyError }
 import ./rules/units { Day }
-import ./words { date, dates }
+import ./words { date, dates, money }
 
 pub fn of_home(error: HomeError) -> Text {
   match error {
@@ -55,4 +57,22 @@ pub fn of_tenancy(error: TenancyError) -> Text {
     :ends_too_soon => "Move-out has to come after move-in."
     :overlaps(tenant) => "That overlaps the tenancy of {tenant}. One may start on the day that another ends, but no sooner."
   }
+}
+
+pub fn of_settlement(error: SettlementError) -> Text {
+  match error {
+    :not_moved_out => "A tenancy can't be settled until its move-out day has come."
+    :before_move_out(day) => "It can't be settled before move-out day, which was {date(day)}."
+    :after_today => "The day of settlement hasn't come yet."
+    :charges_changed => "The suggested charges have just changed. Check them, and try again."
+    :beyond_suggestion(description, some(suggested)) => "“{description}” has to be agreed at an amount from nothing to the {money(suggested)} that's suggested."
+    :beyond_suggestion(description, none) =>
+      "“{description}” needs a quote, so it can only be agreed at nothing."
+    :settled(tenant) => "This tenancy has been settled. {reopen_first([tenant])}"
+    :later_settled(tenants) => "A later tenancy has been settled. {reopen_first(tenants)}"
+  }
+}
+
+fn reopen_first(tenants: [Text]) -> Text {
+  "Reopen the {if tenants.size == 1 { "settlement" } else { "settlements" }} of {locale.list(tenants)} first."
 }

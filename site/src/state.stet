@@ -12,6 +12,7 @@ import ./rules/example_home { example_home }
 import ./rules/fitting { Contradiction, Fitting }
 import ./rules/home { Home, HomeError }
 import ./rules/logbook { Logbook }
+import ./rules/settlement { SettlementError }
 import ./rules/tenancy { TenancyError }
 import ./rules/units { Day, Id }
 
@@ -58,7 +59,7 @@ pub live can_undo = @history.can_undo()
 // and fails with a sentence that the form, or else the page, shows.
 pub fn change(
   name: Str,
-  make_change: fn(edit Logbook) fails HomeError | Contradiction | TenancyError,
+  make_change: fn(edit Logbook) fails HomeError | Contradiction | TenancyError | SettlementError,
 ) {
   @store.read_again()
   var changed = copy @store.value
@@ -67,6 +68,7 @@ pub fn change(
       HomeError(error) => refusals.of_home(error)
       Contradiction(error) => refusals.of_history(error)
       TenancyError(error) => refusals.of_tenancy(error)
+      SettlementError(error) => refusals.of_settlement(error)
     })
   }
 
@@ -79,7 +81,7 @@ pub fn change(
 pub fn change_home(
   id: Id,
   name: Str,
-  make_change: fn(edit Home) fails HomeError | Contradiction | TenancyError,
+  make_change: fn(edit Home) fails HomeError | Contradiction | TenancyError | SettlementError,
 ) {
   change(name, book => book.change_home(id, home => make_change(edit home)))
 }

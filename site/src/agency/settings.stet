@@ -1,6 +1,6 @@
 // What applies to every home in the logbook.
 import ../frame { Frame }
-import ../rules/logbook { Currency }
+import ../rules/units { Currency }
 import ../rules/wear { learn }
 import ../state
 import ./backup { Backup }

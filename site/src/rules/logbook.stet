@@ -2,17 +2,8 @@
 import json { Json }
 import ./home { Home, HomeError }
 import ./policy { Policy }
-import ./units { Id }
+import ./units { Currency, Id }
 import ./wear { Wear, learn }
-
-pub table Currency | code: Str | label: Str {
-  gbp              | "GBP"     | "Pounds"
-  eur              | "EUR"     | "Euros"
-  usd              | "USD"     | "US dollars"
-  cad              | "CAD"     | "Canadian dollars"
-  aud              | "AUD"     | "Australian dollars"
-  nzd              | "NZD"     | "New Zealand dollars"
-}
 
 // `homes` has no default, so that some other JSON file isn't taken for an empty logbook.
 pub data Logbook { homes: List<Home>, policy: Policy = Policy {}, currency: Currency = :gbp }

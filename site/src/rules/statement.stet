@@ -7,12 +7,14 @@ import ./home { Home }
 import ./item { Item }
 import ./policy { Category, Policy, is_depreciated, value_on }
 import ./tenancy { Tenancy }
-import ./units { Day, Id, Money }
+import ./units { Day, Id, Money, Price }
 
 part lemmas/statement
 
 // One item, and where it was.
 pub data Placed { fitting_id: Id, room: Text, name: Text, category: Category, item: Item }
+
+pub fn Placed.title(self) -> Text { "{@room} · {@name}" }
 
 pub data Entry { placed: Placed, assessment: Assessment }
 
@@ -224,6 +226,11 @@ pub proof fn never_printed_as_two_charges(
 
 // A defect, as one tenancy's comparison lists it.
 pub data Finding { key id: Id, entry: Entry, line: Line }
+
+// What a charged defect is suggested at, or none if it needs a quote first.
+pub fn Finding.suggestion(self) -> Price? {
+  if @line.asked is none and not @entry.assessment.had_worn_out { none } else { @line.charge }
+}
 
 // This leaves out defects that came after the tenancy, and those that had gone before it.
 pub fn Statement.findings(self) -> List<Finding> {

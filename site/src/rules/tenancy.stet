@@ -1,9 +1,17 @@
 // Who had the home, and when.
 import json { Json }
-import ./units { Day, Id, Name, Price }
+import ./settlement { Settlement, SettlementError }
+import ./units { Day, Id, Money, Name, Price }
 
 // A tenancy includes its first and last days. One with no end is still running.
-pub data Tenancy { key id: Id, tenant: Name, start: Day, end: Day? = none, deposit: Price? = none }
+pub data Tenancy {
+  key id: Id,
+  tenant: Name,
+  start: Day,
+  end: Day? = none,
+  deposit: Price? = none,
+  settlement: Settlement? = none,
+}
 
 pub fn Tenancy.covers(self, day: Day) -> Bool {
   claim result == not (day < @start or @end is some(end) and end < day)
@@ -13,6 +21,18 @@ pub fn Tenancy.covers(self, day: Day) -> Bool {
 
 // The next tenant may move in on the day that this one leaves.
 pub fn Tenancy.is_before(self, next: Tenancy) -> Bool { @end is some(end) and end <= next.start }
+
+// This is the move-out day, if that has come.
+pub fn Tenancy.moved_out_by(self, today: Day) -> Day? {
+  if @end is some(end) and end <= today { end } else { none }
+}
+
+// What's to be returned to the tenant. It's negative if they still owe something.
+pub fn Tenancy.balance_after(self, deducted: Money) -> Money { (@deposit else 0) - deducted }
+
+fn Tenancy.check_unsettled(self) {
+  if @settlement is not none { fail SettlementError.settled(@tenant) }
+}
 
 fn Tenancy.has_length(self) -> Bool { @end is none or @end is some(end) and @start < end }
 
@@ -30,6 +50,8 @@ pub type Tenancies { pub readonly all: List<Tenancy> = [] }
 pub Tenancies is Json
 
 pub fn Tenancies.new() -> Tenancies { Tenancies {} }
+
+pub fn Tenancies.position_of(self, id: Id) -> Size? { @all.find_where(tenancy => tenancy.id == id) }
 
 pub fn Tenancies.add(edit self, tenancy: Tenancy) {
   spec is_free = every other in old @all { other.is_before(tenancy) or tenancy.is_before(other) }
@@ -49,11 +71,14 @@ pub fn Tenancies.add(edit self, tenancy: Tenancy) {
 
 pub fn Tenancies.remove(edit self, id: Id) {
   claim match (old @all).find_where(tenancy => tenancy.id == id) {
-    some(position) => @all == (old @all).without(position)
-    none => identical(self, old self)
+    some(position) if old @all[position].settlement is none =>
+      succeeds and @all == (old @all).without(position)
+    some(_) => fails and identical(self, old self)
+    none => succeeds and identical(self, old self)
   }
 
-  position = @all.find_where(tenancy => tenancy.id == id) else return
+  position = @position_of(id) else return
+  @all[position].check_unsettled()
   @all.remove(position)
 }
 
@@ -67,4 +92,30 @@ pub fn Tenancies.save(edit self, tenancy: Tenancy) {
   changed.remove(tenancy.id)
   changed.add(tenancy)
   self = changed
+}
+
+// A later tenant's limit came from what this one was charged, so the later one has to be reopened
+// before that can be settled or unsettled.
+pub fn Tenancies.check_none_settled_after(self, position: Size) {
+  require position < @all.size
+
+  later = @all[position + 1..].filter(tenancy => tenancy.settlement is not none)
+  if not later.is_empty() {
+    fail SettlementError.later_settled(later.reversed().map(tenancy => tenancy.tenant))
+  }
+}
+
+pub fn Tenancies.settle(edit self, position: Size, settlement: Settlement) {
+  require position < @all.size
+
+  @all[position].check_unsettled()
+  @check_none_settled_after(position)
+  @all[position].settlement = settlement
+}
+
+pub fn Tenancies.reopen(edit self, position: Size) {
+  require position < @all.size
+
+  @check_none_settled_after(position)
+  @all[position].settlement = none
 }

@@ -8,6 +8,15 @@ pub type Day = time.Date where 1900 <= it.year <= 2199, "Enter a date from 1900 
 pub type Money = Decimal(2)
 pub type Price = Money where 0 <= it <= 1_000_000, "Enter an amount from 0 to 1,000,000."
 
+pub table Currency | code: Str | label: Str {
+  gbp              | "GBP"     | "Pounds"
+  eur              | "EUR"     | "Euros"
+  usd              | "USD"     | "US dollars"
+  cad              | "CAD"     | "Canadian dollars"
+  aud              | "AUD"     | "Australian dollars"
+  nzd              | "NZD"     | "New Zealand dollars"
+}
+
 pub type Name = Text where not unicode.trim(it).is_empty(), "Fill this in."
 
 pub fn is_same_name(a: Str, b: Str) -> Bool { unicode.name_key(a) == unicode.name_key(b) }

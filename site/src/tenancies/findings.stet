@@ -17,10 +17,10 @@ pub view Charge(finding: Finding, tenancy: Tenancy, home: Home) {
     </div>
     <ValueBar entry={finding.entry} charge={finding.line.charge}/>
     <strong class="amount">
-      if finding.line.asked is none and not finding.entry.assessment.had_worn_out {
-        <span class="badge warning">"Needs a quote"</span>
+      if finding.suggestion() is some(amount) {
+        {money(amount)}
       } else {
-        {money(finding.line.charge)}
+        <span class="badge warning">"Needs a quote"</span>
       }
     </strong>
   </li>
@@ -45,7 +45,7 @@ view Heading(finding: Finding, home: Home) {
 
   <div class="heading">
     <h3>{@defect.description}</h3>
-    <small class="muted">"{@placed.room} · {@placed.name}"</small>
+    <small class="muted">{@placed.title()}</small>
     <button
       class="ghost icon small screen-only"
       aria-label="Edit {@defect.description}"

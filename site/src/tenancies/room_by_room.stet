@@ -33,7 +33,7 @@ pub view RoomByRoom(home: Home, statement: Statement) {
     view cell(row, field) {
       entry = statement.entries.get(row.position) else return
       match field {
-        "fitting" => "{entry.placed.room} · {entry.placed.name}"
+        "fitting" => "{entry.placed.title()}"
         "opening" => <Condition item={entry.placed.item} visit={statement.opening}/>
         "closing" => <Condition item={entry.placed.item} visit={statement.closing}/>
         "change" => <Change entry={entry} statement={statement} wear={@wear}/>

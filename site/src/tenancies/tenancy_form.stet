@@ -11,9 +11,13 @@ import ../state
 
 data Terms { tenant: Name, start: Day, end: Day?, deposit: Price? }
 
-pub view TenancyDialog(home_id: Id, existing: Tenancy?, on.close) {
-  var draft =
-    Draft.of(existing.map(it => Terms { tenant: it.tenant, start: it.start, end: it.end, deposit: it.deposit }))
+pub view TenancyDialog(home_id: Id, existing: read Tenancy?, on.close) {
+  var draft = Draft.of(existing.map(it => Terms {
+    tenant: it.tenant,
+    start: it.start,
+    end: it.end,
+    deposit: it.deposit,
+  }))
 
   fn save(change: Edit<Terms?>) {
     Terms { tenant, start, end, deposit } = form_state.typed(change) else return
