@@ -49,7 +49,9 @@ fn should_accept(home: Home, step: Step) -> Bool? {
       on(when) <= (defect.repair?.date else on(8))
         and (has_one_stain_twice(items) or not has_one_stain_twice([item]))
     }
-    :delete_defect(..) | :delete_visit(_) | :delete_tenancy(_) => true
+    :delete_defect(..) | :delete_visit(_) => true
+    :delete_tenancy(id) =>
+      not home.tenancies.all.any(it => it.id == id and it.settlement is not none)
     else => none
   }
 }

@@ -2,6 +2,7 @@
 import ./bracket { Bracket, bracket_of, is_attributed }
 import ./defect { Defect }
 import ./item { Item }
+import ./payment { Payment, other_payer }
 import ./policy { Rule, value_on }
 import ./tenancy { Tenancy }
 import ./units { Day, Money, Price }
@@ -12,6 +13,7 @@ part lemmas/charges
 // the tenancy's last inspection, and the landlord logged no repair, so the tenant put it right.
 pub type Verdict =
   | damage
+  | already_settled(by: Text)
   | gone
   | logged_twice
   | fair_wear
@@ -62,12 +64,13 @@ fn is_gone(item: Item, defect: Defect, tenancy: Tenancy) -> Bool {
   })
 }
 
-pub fn verdict_on(item: Item, defect: Defect, tenancy: Tenancy) -> Verdict {
+pub fn verdict_on(item: Item, defect: Defect, tenancy: Tenancy, payments: [Payment]) -> Verdict {
   claim (result == :damage)
     == (is_attributed(item, defect, tenancy)
       and not defect.kind.is_wear
       and not item.is_second_entry(defect)
-      and not is_gone(item, defect, tenancy))
+      and not is_gone(item, defect, tenancy)
+      and other_payer(payments, defect, tenancy) is none)
 
   // This is asked of every defect, which is how the proofs know `has_comparable_words`.
   is_second_entry = item.is_second_entry(defect)
@@ -77,7 +80,9 @@ pub fn verdict_on(item: Item, defect: Defect, tenancy: Tenancy) -> Verdict {
     _ if is_second_entry => :logged_twice
     _ if defect.kind.is_wear => :fair_wear
     :partly_within => :cannot_place
-    :within => if is_gone(item, defect, tenancy) { :gone } else { :damage }
+    :within if is_gone(item, defect, tenancy) => :gone
+    :within if other_payer(payments, defect, tenancy) is some(tenant) => :already_settled(tenant)
+    :within => :damage
   }
 }
 
@@ -100,36 +105,36 @@ fn cost_of(defect: Defect, item: Item) -> Price? {
 }
 
 // Charges each defect in turn, for as long as there's any value left to charge against.
-fn charge_lines(item: Item, tenancy: Tenancy, available: Price) -> List<Line> {
+fn charge_lines(item: Item, tenancy: Tenancy, available: Price, payments: [Payment]) -> List<Line> {
   claim result.size == item.defects.size and has_comparable_words(item)
   claim result.sum(line => line.charge) <= available
   claim every i, line in result {
     line.defect == item.defects[i]
-      and line.verdict == verdict_on(item, item.defects[i], tenancy)
+      and line.verdict == verdict_on(item, item.defects[i], tenancy, payments)
       and line.bracket == bracket_of(item, item.defects[i])
       and line.asked == cost_of(item.defects[i], item)
-      and line.charge <= owed(item, item.defects[i], tenancy)
+      and line.charge <= owed(item, item.defects[i], tenancy, payments)
   }
 
-  claim every i, line in result { line.charge == share(item, tenancy, available, i) }
+  claim every i, line in result { line.charge == share(item, tenancy, available, i, payments) }
 
   // The tenancy is let off nothing else: it's charged for all its damage, up to that limit.
   claim result.sum(line => line.charge)
-    == min(available, item.defects.sum(defect => owed(item, defect, tenancy)))
+    == min(available, item.defects.sum(defect => owed(item, defect, tenancy, payments)))
 
   var lines = List<Line>(), left = available
   for at, defect in item.defects {
     invariant every done in item.defects[..at] { item.is_second_entry(done) returns _ }
     invariant lines.sum(line => line.charge) == available - left
     invariant available - left
-      == min(available, item.defects[..at].sum(each => owed(item, each, tenancy)))
+      == min(available, item.defects[..at].sum(each => owed(item, each, tenancy, payments)))
 
-    charge = min(owed(item, defect, tenancy), left)
+    charge = min(owed(item, defect, tenancy, payments), left)
     left -= charge
     lines.push(Line {
       defect,
       bracket: bracket_of(item, defect),
-      verdict: verdict_on(item, defect, tenancy),
+      verdict: verdict_on(item, defect, tenancy, payments),
       asked: cost_of(defect, item),
       charge,
     })
@@ -139,10 +144,16 @@ fn charge_lines(item: Item, tenancy: Tenancy, available: Price) -> List<Line> {
 }
 
 // What the defect at this position is charged: its price, or what those before it have left.
-spec fn share(item: Item, tenancy: Tenancy, available: Money, at: Int) -> Money {
+spec fn share(
+  item: Item,
+  tenancy: Tenancy,
+  available: Money,
+  at: Int,
+  payments: [Payment],
+) -> Money {
   defect = item.defects.get(at) else return 0
-  taken = item.defects[..at].sum(each => owed(item, each, tenancy))
-  min(owed(item, defect, tenancy), max(0, available - taken))
+  taken = item.defects[..at].sum(each => owed(item, each, tenancy, payments))
+  min(owed(item, defect, tenancy, payments), max(0, available - taken))
 }
 
 // What's left of an item's value on `day` for a tenancy to be charged against.
@@ -151,34 +162,67 @@ spec fn value_left(item: Item, rule: Rule, tenancy: Tenancy, day: Day, paid: Mon
   max(0, value_on(item, rule, day) - paid)
 }
 
-// What these tenancies were charged for damage that still hadn't been repaired on `day`.
-spec fn paid_for(item: Item, rule: Rule, tenancies: [Tenancy], day: Day, today: Day) -> Money {
+// What these tenancies were charged for damage that still hadn't been repaired on `day`. For one
+// that's settled, that's what was agreed.
+spec fn paid_for(
+  item: Item,
+  rule: Rule,
+  tenancies: [Tenancy],
+  day: Day,
+  today: Day,
+  payments: [Payment],
+) -> Money {
   last = tenancies.last() else return 0
   (earlier, move_out) = (tenancies[..tenancies.size - 1], valuation_day(item, last, today))
-  available = value_left(item, rule, last, move_out, paid_for(item, rule, earlier, move_out, today))
-  paid_for(item, rule, earlier, day, today) + unrepaired_shares(item, last, available, day)
+  if last.settlement is not none {
+    return paid_for(item, rule, earlier, day, today, payments) + unrepaired_agreed(item, last, day)
+  }
+
+  available =
+    value_left(item, rule, last, move_out, paid_for(item, rule, earlier, move_out, today, payments))
+  paid_for(item, rule, earlier, day, today, payments)
+    + unrepaired_shares(item, last, available, day, payments)
 }
 
-spec fn unrepaired_shares(item: Item, tenancy: Tenancy, available: Money, day: Day) -> Money {
-  range_list(0, item.defects.size).sum(at => if item.defects[at].is_repaired_by(day) {
+spec fn unrepaired_agreed(item: Item, tenancy: Tenancy, day: Day) -> Money {
+  item.defects.sum(defect => if defect.is_repaired_by(day) {
     0
   } else {
-    share(item, tenancy, available, at)
+    tenancy.agreed_for(defect.id)
   })
 }
 
-fn owed(item: Item, defect: Defect, tenancy: Tenancy) -> Price {
+spec fn unrepaired_shares(
+  item: Item,
+  tenancy: Tenancy,
+  available: Money,
+  day: Day,
+  payments: [Payment],
+) -> Money {
+  range_list(0, item.defects.size).sum(at => if item.defects[at].is_repaired_by(day) {
+    0
+  } else {
+    share(item, tenancy, available, at, payments)
+  })
+}
+
+fn owed(item: Item, defect: Defect, tenancy: Tenancy, payments: [Payment]) -> Price {
   spec is_theirs = is_attributed(item, defect, tenancy) and not defect.kind.is_wear
   claim if is_theirs
       and not item.is_second_entry(defect)
       and not is_gone(item, defect, tenancy)
+      and other_payer(payments, defect, tenancy) is none
       and cost_of(defect, item) is some(cost) {
     result == cost
   } else {
     result == 0
   }
 
-  if verdict_on(item, defect, tenancy) == :damage { cost_of(defect, item) else 0 } else { 0 }
+  if verdict_on(item, defect, tenancy, payments) == :damage {
+    cost_of(defect, item) else 0
+  } else {
+    0
+  }
 }
 
 // An item is valued on move-out day, or when it was taken out if that was sooner. While a tenancy
@@ -198,10 +242,21 @@ spec fn unrepaired(lines: [Line], day: Day) -> Money {
   })
 }
 
-fn unrepaired_total(charged: [Line], day: Day) -> Money {
-  claim result == unrepaired(charged, day)
+// What an earlier tenancy agreed to for a defect, or else what its draft suggests.
+data Debit { defect: Defect, amount: Money }
 
-  charged.sum(line => if line.defect.is_repaired_by(day) { 0 } else { line.charge })
+spec fn outstanding(charged: [Debit], day: Day) -> Money {
+  charged.sum(debit => if debit.defect.repair is some(repair) and repair.date <= day {
+    0
+  } else {
+    debit.amount
+  })
+}
+
+fn unrepaired_total(charged: [Debit], day: Day) -> Money {
+  claim result == outstanding(charged, day)
+
+  charged.sum(debit => if debit.defect.is_repaired_by(day) { 0 } else { debit.amount })
 }
 
 // An inspection during the tenancy came before every sighting of the defect.
@@ -226,13 +281,14 @@ fn has_worn_out(item: Item, day: Day) -> Bool {
   })
 }
 
-// `charged` has the lines of this item's earlier tenancies.
+// `charged` is from this item's earlier tenancies.
 fn assess_after(
   item: Item,
   rule: Rule,
   tenancy: Tenancy,
-  charged: [Line],
+  charged: [Debit],
   today: Day,
+  payments: [Payment],
 ) -> Assessment {
   valued_on = valuation_day(item, tenancy, today)
   had_worn_out = has_worn_out(item, valued_on)
@@ -244,18 +300,20 @@ fn assess_after(
   }
 
   written_off = min(value, lost)
-  lines = charge_lines(item, tenancy, value - written_off)
+  lines = charge_lines(item, tenancy, value - written_off, payments)
   Assessment { valued_on, had_worn_out, value, written_off, lines }
 }
 
 // The landlord can't be paid for the same value twice. So whatever the `earlier` tenancies were
-// charged for damage that's still there comes off what this one can be charged.
+// charged for damage that's still there comes off what this one can be charged. The `payments`
+// for the item may be any tenancy's, even a later one's.
 pub fn assess(
   item: Item,
   rule: Rule,
   earlier: [Tenancy],
   tenancy: Tenancy,
   today: Day,
+  payments: [Payment] = [],
 ) -> Assessment {
   claim result.valued_on == valuation_day(item, tenancy, today)
   claim result.had_worn_out == any wear in item.defects {
@@ -266,18 +324,18 @@ pub fn assess(
   claim result.lines.sum(line => line.charge) <= result.value - result.written_off
   claim result.lines.sum(line => line.charge) == min(
     result.value - result.written_off,
-    item.defects.sum(defect => owed(item, defect, tenancy)),
+    item.defects.sum(defect => owed(item, defect, tenancy, payments)),
   )
   claim result.value - result.written_off == value_left(
     item,
     rule,
     tenancy,
     result.valued_on,
-    paid_for(item, rule, earlier, result.valued_on, today),
+    paid_for(item, rule, earlier, result.valued_on, today, payments),
   )
   claim every i, line in result.lines {
-    line.charge == share(item, tenancy, result.value - result.written_off, i)
-      and line.verdict == verdict_on(item, line.defect, tenancy)
+    line.charge == share(item, tenancy, result.value - result.written_off, i, payments)
+      and line.verdict == verdict_on(item, line.defect, tenancy, payments)
   }
 
   claim result.lines.size == item.defects.size and has_comparable_words(item)
@@ -309,7 +367,7 @@ pub fn assess(
 
   // Apart from what earlier tenants pay, only a ruin from before their time takes anything off that
   // value.
-  claim if result.written_off > paid_for(item, rule, earlier, result.valued_on, today) {
+  claim if result.written_off > paid_for(item, rule, earlier, result.valued_on, today, payments) {
     any ruin in item.defects {
       ruin.remedy == :beyond_repair
         and item.is_open_on(ruin, result.valued_on)
@@ -317,19 +375,25 @@ pub fn assess(
     }
   }
 
-  var charged = List<Line>()
+  var charged = List<Debit>()
   for at, previous in earlier {
     // Each tenancy is valued on a day of its own, so this has to hold for any day.
     invariant every day: Day {
-      unrepaired(charged, day) == paid_for(item, rule, earlier[..at], day, today)
+      outstanding(charged, day) == paid_for(item, rule, earlier[..at], day, today, payments)
     }
 
-    assessment = assess_after(item, rule, previous, charged, today)
-    proof one_more_is_paid_for(item, rule, earlier, at, charged, assessment.lines, today)
-    charged.extend(assessment.lines.filter(line => line.charge > 0))
+    debits = if previous.settlement is none {
+      lines = assess_after(item, rule, previous, charged, today, payments).lines
+      lines.map(line => Debit { defect: line.defect, amount: line.charge })
+    } else {
+      item.defects.map(defect => Debit { defect, amount: previous.agreed_for(defect.id) })
+    }
+
+    proof one_more_is_paid_for(item, rule, earlier, at, charged, debits, today, payments)
+    charged.extend(debits.filter(debit => debit.amount > 0))
   }
 
-  assess_after(item, rule, tenancy, charged, today)
+  assess_after(item, rule, tenancy, charged, today, payments)
 }
 
 // `mended` was repaired, and then an inspection found neither it nor the entry that came `next`.
@@ -350,9 +414,10 @@ pub proof fn double_is_charged_once(
   earlier: ([Tenancy], [Tenancy]),
   tenancies: (Tenancy, Tenancy),
   days: (Day, Day),
+  payments: [Payment],
 ) {
-  claim every a in assess(item, rules.0, earlier.0, tenancies.0, days.0).lines {
-    every b in assess(item, rules.1, earlier.1, tenancies.1, days.1).lines {
+  claim every a in assess(item, rules.0, earlier.0, tenancies.0, days.0, payments).lines {
+    every b in assess(item, rules.1, earlier.1, tenancies.1, days.1, payments).lines {
       if a.defect.id != b.defect.id and a.defect.has_same_words(b.defect) {
         a.charge == 0
           or b.charge == 0
@@ -383,14 +448,22 @@ pub proof fn earlier_charges_come_off(
   tenancy: Tenancy,
   day: Day,
   today: Day,
+  payments: [Payment],
 ) {
-  claim paid_for(item, rule, [], day, today) == 0
-  claim paid_for(item, rule, earlier + [tenancy], day, today)
-    == paid_for(item, rule, earlier, day, today)
-      + unrepaired(assess(item, rule, earlier, tenancy, today).lines, day)
+  claim paid_for(item, rule, [], day, today, payments) == 0
+  claim paid_for(item, rule, earlier + [tenancy], day, today, payments)
+    == paid_for(item, rule, earlier, day, today, payments)
+      + unrepaired(assess(item, rule, earlier, tenancy, today, payments).lines, day)
 
-  assessment = assess(item, rule, earlier, tenancy, today)
-  shares_add_up(assessment.lines, item, tenancy, assessment.value - assessment.written_off, day)
+  assessment = assess(item, rule, earlier, tenancy, today, payments)
+  shares_add_up(
+    assessment.lines,
+    item,
+    tenancy,
+    assessment.value - assessment.written_off,
+    day,
+    payments,
+  )
 }
 
 // For damage that has never been repaired, all of an item's tenants together pay no more than it
@@ -401,16 +474,24 @@ pub proof fn never_paid_for_twice(
   tenancies: [Tenancy],
   day: Day,
   today: Day,
+  payments: [Payment],
 ) {
   require has_had_its_repairs(item, day)
-  claim paid_for(item, rule, tenancies, day, today) <= item.cost
+  claim paid_for(item, rule, tenancies, day, today, payments) <= item.cost
 
   if tenancies.last() is some(last) {
     (earlier, move_out) = (tenancies[..tenancies.size - 1], valuation_day(item, last, today))
-    paid = paid_for(item, rule, earlier, move_out, today)
-    never_paid_for_twice(item, rule, earlier, day, today)
-    repairs_only_lower_it(item, rule, earlier, day, move_out, today)
-    shares_fit(item, last, value_left(item, rule, last, move_out, paid), day, item.defects.size)
+    paid = paid_for(item, rule, earlier, move_out, today, payments)
+    never_paid_for_twice(item, rule, earlier, day, today, payments)
+    repairs_only_lower_it(item, rule, earlier, day, move_out, today, payments)
+    shares_fit(
+      item,
+      last,
+      value_left(item, rule, last, move_out, paid),
+      day,
+      item.defects.size,
+      payments,
+    )
   }
 }
 

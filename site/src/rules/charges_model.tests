@@ -71,7 +71,18 @@ fn model_repeats(item: Item, defect: Defect, first: Defect) -> Bool {
   panic("every defect was seen at an inspection")
 }
 
-fn model_verdict(item: Item, defect: Defect, tenancy: Tenancy) -> Verdict {
+fn model_agreed(tenancy: Tenancy, defect: Defect) -> Money {
+  tenancy.settlement?.charges.first_where(charge => charge.defect_id == defect.id)?.agreed else 0
+}
+
+fn model_has_paid(tenancy: Tenancy, item: Item, defect: Defect) -> Bool {
+  item.defects.any(entry => {
+    is_twin = model_repeats(item, defect, entry) or model_repeats(item, entry, defect)
+    model_agreed(tenancy, entry) > 0 and (entry == defect or is_twin)
+  })
+}
+
+fn model_verdict(item: Item, defect: Defect, tenancy: Tenancy, everyone: [Tenancy]) -> Verdict {
   if defect.seen.any(day => day <= tenancy.start) { return :already_there }
   for check in item.checks {
     has_left = tenancy.end is some(end) and end <= check.date
@@ -81,7 +92,14 @@ fn model_verdict(item: Item, defect: Defect, tenancy: Tenancy) -> Verdict {
   if item.defects.any(first => model_repeats(item, defect, first)) { return :logged_twice }
   if fair_wear.has(defect.kind) { return :fair_wear }
   if not model_is_theirs(item, defect, tenancy) { return :cannot_place }
-  if model_is_put_right(item, defect, tenancy) { :gone } else { :damage }
+  if model_is_put_right(item, defect, tenancy) { return :gone }
+  for other in everyone {
+    if other != tenancy and model_has_paid(other, item, defect) {
+      return :already_settled(other.tenant)
+    }
+  }
+
+  :damage
 }
 
 // As far as the log knows, it's there if the latest inspection saw it, and it hasn't been repaired.
@@ -133,6 +151,10 @@ fn model_item(
 ) {
   var paid: List<Money> = item.defects.map(_ => 0)
   for position, tenancy in tenancies {
+    if position > 0 {
+      for i, defect in item.defects { paid[i] += model_agreed(tenancies[position - 1], defect) }
+    }
+
     if not model_was_let(item, tenancy) { continue }
     edit sheet = sheets[position]
     valued_on = min(tenancy.end else today, item.removed else never_ends)
@@ -151,9 +173,10 @@ fn model_item(
 
     sheet.rows.push(Row { fitting_id, fitted: item.fitted, valued_on, value, left })
     for i, defect in item.defects {
-      (verdict, asked) = (model_verdict(item, defect, tenancy), model_asked(item, defect))
+      (verdict, asked) =
+        (model_verdict(item, defect, tenancy, tenancies), model_asked(item, defect))
       charge: Money = if verdict == :damage { min(asked else 0, left) } else { 0 }
-      paid[i] += charge
+      if tenancy.settlement is none { paid[i] += charge }
       left -= charge
       sheet.total += charge
 
@@ -205,6 +228,17 @@ fn charges(sheet: Sheet) -> List<(Id, Money)> {
 // The second tenant's 500 is held to 657.76 of value, less the first's 400. The oven that they
 // ruined had 1,922 of its 2,922 days left.
 expect sheets(home_after([])).map(charges) == [[(0, 400), (2, 0)], [(1, 257.76), (3, 219.25)], []]
+
+fn already_settled(start: Start) -> List<List<Id>> {
+  sheets(home_after([], start)).map(sheet => {
+    sheet.lines.filter(line => line.verdict is :already_settled(_)).map(line => line.id)
+  })
+}
+
+// These starts do what they're for.
+expect already_settled(:passed_on) == [[], [0], []]
+expect already_settled(:passed_back) == [[1], [], []]
+expect already_settled(:paid_twin) == [[], [4], []]
 
 test "whatever a clerk does, each line of each comparison is the model's" (
   start: Start,

@@ -6,8 +6,10 @@ import ./fitting { Fitting }
 import ./home { Home, Visit }
 import ./item { Grade }
 import ./policy { Curve, Policy, Rule }
+import ./settling { Agreement, Offer, reopen, settle }
+import ./statement { draft }
 import ./tenancy { Tenancy }
-import ./units { Day, Name, Price }
+import ./units { Day, Money, Name, Price }
 
 // With few days to choose from, visits, repairs and changeovers often fall on the same one.
 pub type When = Int where 0 <= it <= 8
@@ -24,6 +26,18 @@ pub type Pricing = unpriced | quoted(Hundreds) | beyond_repair
 
 // Defects with the same `words` have the same description.
 pub data Note { words: Which, kind: Kind = :stain, pricing: Pricing }
+
+// How much of each suggestion is agreed.
+pub type Bargain = in_full | half | waived | first_waived
+
+fn Bargain.amount(self, position: Int, suggested: Money) -> Money {
+  match self {
+    :in_full => suggested
+    :half => Money.units(suggested.units / 2)
+    :waived => 0
+    :first_waived => if position == 0 { 0 } else { suggested }
+  }
+}
 
 pub type Step =
   | inspect(Spot, When, Grade)
@@ -44,6 +58,8 @@ pub type Step =
   | delete_visit(When)
   | let_home(Which, When, When?)
   | delete_tenancy(Which)
+  | settle(Which, Bargain)
+  | reopen(Which)
 
 pub fn on(when: When) -> Day {
   day("2020-01-01").plus_days(200 * when) else panic("that's a near date")
@@ -78,6 +94,18 @@ fn amend_and_answer(edit home: Home, spot: Spot, amendment: Amendment, was_there
   while amend(edit home, spot.id, amendment, answers) is some(question) {
     answers.push(Answer { question, was_there })
   }
+}
+
+// This is done on the last day, under the usual rules.
+fn settle_by(edit home: Home, id: Which, bargain: Bargain) {
+  position = home.tenancies.position_of(id) else return
+  charged = draft(home, position, Policy {}, on(8)).charged()
+  agreements = List.filled_by(charged.size, i => Agreement {
+    defect_id: charged[i].id,
+    amount: bargain.amount(i, charged[i].line.charge),
+  })
+
+  settle(edit home, id, Offer { day: on(8), agreements }, Policy {}, :gbp, on(8), _ => [])
 }
 
 // `was_there` is the clerk's answer to any question that the step raises.
@@ -127,6 +155,8 @@ pub fn take_step(edit home: Home, step: Step, was_there: Bool = false) {
       home.tenancies.save(tenancy)
     }
     :delete_tenancy(id) => home.tenancies.remove(id)
+    :settle(id, bargain) => settle_by(edit home, id, bargain)
+    :reopen(id) => reopen(edit home, id)
   }
 }
 
@@ -154,8 +184,16 @@ const opening_steps: List<Step> = [
   :find(:oven, 4, Note { words: 1, pricing: :beyond_repair }),
 ]
 
-// Random steps would seldom bring a stain back after its repair, so a log can start out that way.
-pub type Start = plain | stained_again | logged_twice
+// Random steps would seldom bring a stain back after its repair, or pass a settled one to another
+// tenant, so a log can start out that way.
+pub type Start =
+  | plain
+  | stained_again
+  | logged_twice
+  | settled
+  | passed_on
+  | passed_back
+  | paid_twin
 
 // The oven's first stain is cleaned, found gone, and then found again.
 const restaining_steps: List<Step> = [
@@ -165,11 +203,28 @@ const restaining_steps: List<Step> = [
   :find(:oven, 4, Note { words: 0, pricing: :quoted(1) }),
 ]
 
+// The carpet's first stain now falls in the second tenancy.
+const passing_on_steps: List<Step> = [:tick(:carpet, 2, 0, false), :tick(:carpet, 3, 0, false)]
+
+// The first tenant pays for the oven's stain. Its second entry is left as the one that came first,
+// in the second tenancy.
+const twin_steps: List<Step> = [
+  :settle(0, :half),
+  :unrepair(:oven, 2),
+  :inspect(:oven, 5, :worn),
+  :tick(:oven, 5, 2, true),
+  :tick(:oven, 1, 2, false),
+]
+
 fn Start.steps(self) -> List<Step> {
   match self {
     :plain => opening_steps
     :stained_again => opening_steps + restaining_steps
     :logged_twice => opening_steps + restaining_steps + [:skip(:oven, 3)]
+    :settled => opening_steps + [:settle(0, :half), :settle(1, :in_full)]
+    :passed_on => opening_steps + [:settle(0, :half)] + passing_on_steps
+    :passed_back => opening_steps + [:settle(1, :half), :tick(:carpet, 3, 1, true)]
+    :paid_twin => Start.logged_twice.steps() + twin_steps + [:inspect(:oven, 3, :fair)]
   }
 }
 

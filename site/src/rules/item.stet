@@ -80,6 +80,8 @@ pub fn Item.is_double(self, a: Defect, b: Defect) -> Bool {
   not @was_clear_between(a, b) and not @was_clear_between(b, a) and a.has_same_words(b)
 }
 
+pub fn Item.is_same_defect(self, a: Defect, b: Defect) -> Bool { a.id == b.id or @is_double(a, b) }
+
 // An inspection on the day of the repair came after it, unless it saw the defect.
 fn Item.was_clear_between(self, mended: Defect, next: Defect) -> Bool {
   repair = mended.repair else return false

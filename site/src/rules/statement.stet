@@ -5,6 +5,7 @@ import ./defect { Defect }
 import ./fitting { Fitting }
 import ./home { Home }
 import ./item { Item }
+import ./payment { payments_for }
 import ./policy { Category, Policy, is_depreciated, value_on }
 import ./tenancy { Tenancy }
 import ./units { Day, Id, Money, Price }
@@ -84,13 +85,15 @@ pub fn draft(home: Home, position: Size, policy: Policy, today: Day) -> Statemen
   // Each item is assessed by its own category's rule, after all the tenancies that came before.
   claim every entry in result.entries {
     (rule, earlier) = (policy.rule(entry.placed.category), home.tenancies.all[..position])
-    entry.assessment == assess(entry.placed.item, rule, earlier, result.tenancy, today)
+    payments = payments_for(entry.placed.item, home.tenancies.all)
+    entry.assessment == assess(entry.placed.item, rule, earlier, result.tenancy, today, payments)
   }
 
   (earlier, tenancy) = (home.tenancies.all[..position], home.tenancies.all[position])
   entries = items_let(home, tenancy).map(placed => {
     rule = policy.rule(placed.category)
-    Entry { placed, assessment: assess(placed.item, rule, earlier, tenancy, today) }
+    payments = payments_for(placed.item, home.tenancies.all)
+    Entry { placed, assessment: assess(placed.item, rule, earlier, tenancy, today, payments) }
   })
 
   days = home.visits.map(visit => visit.date).filter(day => tenancy.covers(day))

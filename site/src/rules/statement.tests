@@ -1,5 +1,8 @@
 import ./defect { Defect, Repair }
-import ./examples { carpet, day, home_with, inspected, let_to, mark }
+import ./examples {
+  ann, ann_and_bo, bo, carpet, day, home_with, inspected, let_to, mark, settle_at,
+}
+import ./charges { Verdict }
 
 const today = day("2026-01-01")
 
@@ -46,4 +49,43 @@ test "a comparison lists what was there at move-in, but not what was mended befo
   expect draft(home, 0, Policy {}, today).findings().map(finding => finding.id) == [1, 2]
   expect draft(home, 1, Policy {}, today).findings().map(it => (it.id, it.line.verdict))
     == [(2, :already_there), (3, :cannot_place)]
+}
+
+fn outcomes(home: Home, position: Size) -> List<(Verdict, Money)> {
+  draft(home, position, Policy {}, today).findings().map(it => (it.line.verdict, it.line.charge))
+}
+
+test "what was agreed comes off the next tenant's limit, until the defect is repaired" {
+  var home = ann_and_bo()
+  expect outcomes(home, 1) == [(:already_there, 0), (:damage, 49.82)]
+  settle_at(edit home, ann, [150])
+  expect outcomes(home, 1) == [(:already_there, 0), (:damage, 99.82)]
+  home.set_repair(1, 1, Repair { date: day("2026-01-02"), cost: 180 })
+  expect outcomes(home, 1)[1] == (:damage, 99.82)
+  home.set_repair(1, 1, Repair { date: day("2026-01-01"), cost: 180 })
+  expect outcomes(home, 1)[1] == (:damage, 200)
+}
+
+test "an item that was beyond repair at move-in has no value, even if that was waived" {
+  var home = ann_and_bo()
+  home.describe_defect(1, 1, "Mark 1", :burn, :beyond_repair)
+  settle_at(edit home, ann, [each(0, 10)])
+  expect outcomes(home, 1) == [(:already_there, 0), (:damage, 0)]
+}
+
+test "what a later tenant paid for isn't suggested to an earlier one, or taken off their limit" {
+  var home = ann_and_bo()
+  settle_at(edit home, bo, [49.82])
+  home.tick(1, day("2024-01-01"), 2, true)
+  home.describe_defect(1, 1, "Mark 1", :stain, :quoted(900))
+  expect outcomes(home, 0) == [(:damage, 500), (:already_settled("Bo"), 0)]
+}
+
+test "a stain that's paid for, repaired and found gone doesn't excuse a new one in the same words" {
+  var home = ann_and_bo()
+  settle_at(edit home, ann, [150])
+  for visit in ["2024-02-01", "2026-01-01"] { home.tick(1, day(visit), 1, false) }
+  home.set_repair(1, 1, Repair { date: day("2024-01-15"), cost: 150 })
+  home.describe_defect(1, 2, "Mark 1", :stain, :quoted(200))
+  expect outcomes(home, 1) == [(:damage, 200)]
 }

@@ -30,6 +30,12 @@ pub fn Tenancy.moved_out_by(self, today: Day) -> Day? {
 // What's to be returned to the tenant. It's negative if they still owe something.
 pub fn Tenancy.balance_after(self, deducted: Money) -> Money { (@deposit else 0) - deducted }
 
+// This is nothing if the defect was waived, or isn't on a settlement of this tenancy.
+pub fn Tenancy.agreed_for(self, defect_id: Id) -> Money {
+  settlement = @settlement else return 0
+  settlement.charges.sum(charge => if charge.defect_id == defect_id { charge.agreed } else { 0 })
+}
+
 fn Tenancy.check_unsettled(self) {
   if @settlement is not none { fail SettlementError.settled(@tenant) }
 }

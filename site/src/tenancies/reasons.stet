@@ -10,13 +10,14 @@ import ../rules/units { Day }
 import ../words { date, money }
 
 pub table verdict_label(verdict: Verdict) -> Str {
-  :damage        => "Damage"
-  :gone          => "Put right"
-  :logged_twice  => "Logged twice"
-  :fair_wear     => "Fair wear"
-  :already_there => "Already there"
-  :cannot_place  => "Can't be placed"
-  :came_later    => "Came later"
+  :damage             => "Damage"
+  :already_settled(_) => "Already settled"
+  :gone               => "Put right"
+  :logged_twice       => "Logged twice"
+  :fair_wear          => "Fair wear"
+  :already_there      => "Already there"
+  :cannot_place       => "Can't be placed"
+  :came_later         => "Came later"
 }
 
 fn days(from: Day, to: Day) -> Text { time.days_between(from, to).with_noun("day", "days") }
@@ -25,6 +26,8 @@ pub fn evidence(finding: Finding, tenancy: Tenancy, home: Home) -> Text {
   (defect, bracket) = (finding.line.defect, finding.line.bracket)
   match finding.line.verdict {
     :damage => "{words.window(bracket)}, wholly within this tenancy."
+    :already_settled(tenant) =>
+      "{tenant} has paid for this in a settlement, so it isn't charged again."
     :gone if defect.repair is some(repair) =>
       "An inspection found that it had gone before its repair on {date(repair.date)}."
     :gone if not defect.failed_repairs.is_empty() =>

@@ -7,24 +7,40 @@ spec fn has_comparable_words(item: Item) -> Bool {
   every defect in item.defects { item.is_second_entry(defect) returns _ }
 }
 
-proof fn shares_add_up(lines: [Line], item: Item, tenancy: Tenancy, available: Money, day: Day) {
+proof fn shares_add_up(
+  lines: [Line],
+  item: Item,
+  tenancy: Tenancy,
+  available: Money,
+  day: Day,
+  payments: [Payment],
+) {
   require lines.size == item.defects.size and has_comparable_words(item)
   require every i, line in lines {
-    line.defect == item.defects[i] and line.charge == share(item, tenancy, available, i)
+    line.defect == item.defects[i] and line.charge == share(item, tenancy, available, i, payments)
   }
 
-  claim unrepaired(lines, day) == unrepaired_shares(item, tenancy, available, day)
+  claim unrepaired(lines, day) == unrepaired_shares(item, tenancy, available, day, payments)
 }
 
-proof fn shares_fit(item: Item, tenancy: Tenancy, available: Money, day: Day, count: Int) {
+proof fn shares_fit(
+  item: Item,
+  tenancy: Tenancy,
+  available: Money,
+  day: Day,
+  count: Int,
+  payments: [Payment],
+) {
   require 0 <= available and 0 <= count <= item.defects.size
   claim range_list(0, count).sum(at => if item.defects[at].is_repaired_by(day) {
     0
   } else {
-    share(item, tenancy, available, at)
-  }) <= min(available, item.defects[..count].sum(each => owed(item, each, tenancy)))
+    share(item, tenancy, available, at, payments)
+  }) <= min(available, item.defects[..count].sum(each => owed(item, each, tenancy, payments)))
 
-  if count > 0 { shares_fit(item, tenancy, available, day, count - 1) }
+  if count > 0 {
+    shares_fit(item, tenancy, available, day, count - 1, payments)
+  }
 }
 
 proof fn repairs_only_lower_it(
@@ -34,53 +50,62 @@ proof fn repairs_only_lower_it(
   day: Day,
   other: Day,
   today: Day,
+  payments: [Payment],
 ) {
   require has_had_its_repairs(item, day)
-  claim paid_for(item, rule, tenancies, day, today) <= paid_for(item, rule, tenancies, other, today)
+  claim paid_for(item, rule, tenancies, day, today, payments)
+    <= paid_for(item, rule, tenancies, other, today, payments)
 
   if tenancies.last() is some(last) {
     (earlier, move_out) = (tenancies[..tenancies.size - 1], valuation_day(item, last, today))
-    available =
-      value_left(item, rule, last, move_out, paid_for(item, rule, earlier, move_out, today))
-    repairs_only_lower_it(item, rule, earlier, day, other, today)
-    prove unrepaired_shares(item, last, available, day)
-      <= unrepaired_shares(item, last, available, other)
+    available = value_left(
+      item,
+      rule,
+      last,
+      move_out,
+      paid_for(item, rule, earlier, move_out, today, payments),
+    )
+    repairs_only_lower_it(item, rule, earlier, day, other, today, payments)
+    prove unrepaired_shares(item, last, available, day, payments)
+      <= unrepaired_shares(item, last, available, other, payments)
   }
 }
 
-// This is one turn of the loop in `assess`, where `lines` are those of the tenancy at `at`.
+// This is one turn of the loop in `assess`, where `debits` are those of the tenancy at `at`.
 proof fn one_more_is_paid_for(
   item: Item,
   rule: Rule,
   tenancies: [Tenancy],
   at: Int,
-  charged: [Line],
-  lines: [Line],
+  charged: [Debit],
+  debits: [Debit],
   today: Day,
+  payments: [Payment],
 ) {
   require 0 <= at < tenancies.size
-    and lines.size == item.defects.size
-    and has_comparable_words(item)
+    and debits.size == item.defects.size
+    and (tenancies[at].settlement is not none or has_comparable_words(item))
 
-  spec move_out = valuation_day(item, tenancies[at], today)
-  spec available = value_left(item, rule, tenancies[at], move_out, unrepaired(charged, move_out))
+  spec tenancy = tenancies[at]
+  spec move_out = valuation_day(item, tenancy, today)
+  spec available = value_left(item, rule, tenancy, move_out, outstanding(charged, move_out))
 
-  require every i, line in lines {
-    line.defect == item.defects[i] and line.charge == share(item, tenancies[at], available, i)
+  require every i, debit in debits {
+    debit.defect == item.defects[i]
+      and debit.amount
+        == if tenancy.settlement is none {
+          share(item, tenancy, available, i, payments)
+        } else {
+          tenancy.agreed_for(debit.defect.id)
+        }
   }
 
   require every day: Day {
-    unrepaired(charged, day) == paid_for(item, rule, tenancies[..at], day, today)
+    outstanding(charged, day) == paid_for(item, rule, tenancies[..at], day, today, payments)
   }
 
   claim every day: Day {
-    unrepaired(charged + lines.filter(line => line.charge > 0), day)
-      == paid_for(item, rule, tenancies[..at + 1], day, today)
-  }
-
-  prove every day: Day {
-    unrepaired(lines, day) == unrepaired_shares(item, tenancies[at], available, day)
-  } by {
-    shares_add_up(lines, item, tenancies[at], available, day)
+    outstanding(charged + debits.filter(debit => debit.amount > 0), day)
+      == paid_for(item, rule, tenancies[..at + 1], day, today, payments)
   }
 }
