@@ -70,6 +70,8 @@ pub fn of_settlement(error: SettlementError) -> Text {
       "“{description}” needs a quote, so it can only be agreed at nothing."
     :settled(tenant) => "This tenancy has been settled. {reopen_first([tenant])}"
     :later_settled(tenants) => "A later tenancy has been settled. {reopen_first(tenants)}"
+    :loses_defect(tenants) =>
+      "That would take a settled defect out of the log. {reopen_first(tenants)}"
   }
 }
 

@@ -2,6 +2,8 @@
 import ./fitting { Fitting }
 import ./home { Home }
 import ./logbook { Logbook }
+import ./tenancy { Tenancy }
+import ./units { Id }
 
 pub fn is_consistent(book: Logbook) -> Bool {
   // A file can't bring in an inspection with no visit, or a sighting with no inspection.
@@ -22,13 +24,25 @@ spec fn is_witnessed(fitting: Fitting, home: Home) -> Bool {
 
 fn is_consistent_home(home: Home) -> Bool {
   days = home.visits.map(visit => visit.date)
-  defects = home.fittings.flat_map(fitting => fitting.items).flat_map(item => item.defects)
+  defect_ids = home.defect_ids()
+  paid = home.tenancies.all.flat_map(it => it.settled_charges().filter(charge => charge.agreed > 0))
   are_distinct(days)
     and days == days.sorted()
     and are_distinct(home.tenancies.all.map(tenancy => tenancy.id))
     and are_distinct(home.fittings.map(fitting => fitting.id))
-    and are_distinct(defects.map(defect => defect.id))
+    and are_distinct(defect_ids)
+    and are_distinct(paid.map(charge => charge.defect_id))
+    and home.tenancies.all.all(tenancy => has_consistent_settlement(tenancy, defect_ids))
     and home.fittings.all(fitting => is_consistent_fitting(fitting, home))
+}
+
+// One that agrees more than was suggested can't even be read.
+fn has_consistent_settlement(tenancy: Tenancy, defect_ids: [Id]) -> Bool {
+  settlement = tenancy.settlement else return true
+  listed = settlement.charges.map(charge => charge.defect_id)
+  tenancy.moved_out_by(settlement.day) is not none
+    and are_distinct(listed)
+    and listed.all(id => defect_ids.has(id))
 }
 
 fn is_consistent_fitting(fitting: Fitting, home: Home) -> Bool {

@@ -1,7 +1,8 @@
-import ./clerk { Spot, Start, Step, When, on, opening_home, take_step }
+import ./clerk { Spot, Start, Step, When, all_defects, home_after, on, opening_home, take_step }
 import ./defect { Defect }
 import ./examples { carpet, day, home_with, inspected, let_to }
 import ./item { Check, Item }
+import ./tenancy { Tenancies }
 import ./units { Day }
 
 fn is_sound(home: Home) -> Bool { is_consistent(Logbook { homes: [copy home] }) }
@@ -31,11 +32,21 @@ fn is_there(home: Home, spot: Spot, when: When) -> Bool {
 
 fn has_visit(home: Home, when: When) -> Bool { home.visits.any(visit => visit.date == on(when)) }
 
+fn is_on_a_settlement(home: Home, defect: Defect) -> Bool {
+  home.tenancies.all.any(it => it.settled_charges().any(charge => charge.defect_id == defect.id))
+}
+
+fn has_settled_defect(home: Home, spot: Spot, is_meant: fn(Defect) -> Bool) -> Bool {
+  defects = home.fittings[Int(spot)].items.flat_map(item => item.defects)
+  defects.any(defect => is_meant(defect) and is_on_a_settlement(home, defect))
+}
+
 // The proofs say what an edit does if it's accepted, and a page that refused them all would pass.
 // This says whether the edits of a walk round have to be accepted, or is none for another step.
 fn should_accept(home: Home, step: Step) -> Bool? {
   match step {
     :inspect(spot, when, _) => is_there(home, spot, when)
+    :skip(spot, when) if has_settled_defect(home, spot, it => it.seen == [on(when)]) => false
     :skip(spot, when) | :tick(spot, when, _, false) =>
       has_visit(home, when) and is_there(home, spot, when)
     :tick(spot, when, id, true) => {
@@ -49,7 +60,9 @@ fn should_accept(home: Home, step: Step) -> Bool? {
       on(when) <= (defect.repair?.date else on(8))
         and (has_one_stain_twice(items) or not has_one_stain_twice([item]))
     }
-    :delete_defect(..) | :delete_visit(_) => true
+    :delete_defect(spot, id) => not has_settled_defect(home, spot, it => it.id == id)
+    :delete_visit(when) =>
+      not Spot.all.any(spot => has_settled_defect(home, spot, it => it.seen == [on(when)]))
     :delete_tenancy(id) =>
       not home.tenancies.all.any(it => it.id == id and it.settlement is not none)
     else => none
@@ -73,6 +86,24 @@ test "whatever a clerk does, the log is consistent, and a walk round is never re
     if step is :skip(..) | :delete_visit(_) { continue }
     for i, fitting in home.fittings {
       expect had_twice[i] or not has_one_stain_twice(fitting.items)
+    }
+  }
+}
+
+test "whatever a clerk does, a settlement only goes by reopening, and its defects stay in the log" (
+  start: Start,
+  steps: List<Step>,
+) {
+  var home = opening_home(start)
+  for step in steps {
+    settled = home.tenancies.all.filter(it => it.settlement is not none)
+    take_step(edit home, step) catch _ { continue }
+    for tenancy in settled {
+      if step == :reopen(settled[settled.size - 1].id) and tenancy == settled.last() { continue }
+      expect home.tenancies.all.has(tenancy)
+      for charge in tenancy.settled_charges() {
+        expect all_defects(home).any(defect => defect.id == charge.defect_id)
+      }
     }
   }
 }
@@ -151,6 +182,40 @@ test "a log isn't consistent after any of these edits by hand" {
   }
 
   expect not is_sound(home)
+}
+
+type Forgery = paid_twice | listed_twice | defect_missing | before_move_out | no_move_out
+
+test "a log isn't consistent after any of these edits to a settlement" {
+  var home = opening_home(:settled)
+  expect is_sound(home)
+  var tenancies = copy home.tenancies.all
+  (stain, unpriced) = (tenancies[0].settled_charges()[0], tenancies[0].settled_charges()[1])
+  var settlement = copy (tenancies[1].settlement else panic("it's settled"))
+  match each(Forgery.all) {
+    :paid_twice => settlement.charges.push(stain)
+    :listed_twice => settlement.charges.extend([unpriced, unpriced])
+    :defect_missing => settlement.charges[0].defect_id = 99
+    :before_move_out => settlement.day = on(4)
+    :no_move_out => {
+      tenancies.truncate(2)
+      tenancies[1].end = none
+    }
+  }
+
+  tenancies[1].settlement = settlement
+  home.tenancies = Tenancies()
+  for tenancy in tenancies { home.tenancies.add(tenancy) }
+  expect not is_sound(home)
+}
+
+test "a log is consistent if two tenancies paid for entries that have since become one defect" {
+  steps: List<Step> = [
+    :delete_defect(:oven, 3), :settle(0, :half), :settle(1, :half), :skip(:oven, 3),
+  ]
+  home = home_after(steps, :stained_again)
+  expect home.tenancies.all[0].agreed_for(2) == 50 and home.tenancies.all[1].agreed_for(4) == 50
+  expect is_sound(home) and home.fittings[1].has_double()
 }
 
 expect not is_consistent(Logbook { homes: [opening_home(), opening_home()] })

@@ -110,6 +110,10 @@ fn settle_by(edit home: Home, id: Which, bargain: Bargain) {
 
 // `was_there` is the clerk's answer to any question that the step raises.
 pub fn take_step(edit home: Home, step: Step, was_there: Bool = false) {
+  home.change(changed => make_edit(edit changed, step, was_there))
+}
+
+fn make_edit(edit home: Home, step: Step, was_there: Bool) {
   match step {
     :inspect(spot, when, grade) => {
       if home.visit_on(on(when)) is none { home.add_visit(Visit { date: on(when) }) }

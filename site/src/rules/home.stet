@@ -2,6 +2,7 @@
 import ./defect { Defect, Kind, Remedy, Repair }
 import ./fitting { Fitting }
 import ./item { Grade, Item, stays_first }
+import ./settlement { SettlementError }
 import ./tenancy { Tenancies }
 import ./units { Day, Id, Name, Price, is_same_name }
 
@@ -45,6 +46,28 @@ pub fn Home.fitting(self, id: Id) -> read Fitting? { @fittings.first_where(it =>
 pub fn Home.visit_on(self, day: Day) -> read Visit? { @visits.first_where(it => it.date == day) }
 
 spec fn Home.has_visit_on(self, day: Day) -> Bool { @visits.any(visit => visit.date == day) }
+
+pub fn Home.defect_ids(self) -> List<Id> {
+  @fittings.flat_map(fitting => fitting.items.flat_map(item => item.defects.map(it => it.id)))
+}
+
+// Every edit to a home goes through here, so none can take a defect on a settlement out of the log.
+pub fn Home.change<E>(edit self, change: fn(edit Home) fails E) {
+  var changed = copy self
+  change(edit changed)
+  @check_settled_defects_kept(changed)
+  self = changed
+}
+
+fn Home.check_settled_defects_kept(self, changed: Home) {
+  kept = Set.of(changed.defect_ids())
+  lost = @defect_ids().filter(id => not kept.has(id))
+  holders =
+    @tenancies.all.filter(it => it.settled_charges().any(charge => lost.has(charge.defect_id)))
+  if not holders.is_empty() {
+    fail SettlementError.loses_defect(holders.reversed().map(tenancy => tenancy.tenant))
+  }
+}
 
 // A room is spelled as it was the first time, so that "hall" doesn't start a second Hall.
 pub fn Home.save_fitting(edit self, take fitting: Fitting) {

@@ -13,7 +13,7 @@ pub fn Logbook.home(self, id: Id) -> read Home? { @homes.first_where(home => hom
 
 pub fn Logbook.change_home<E>(edit self, id: Id, change: fn(edit Home) fails E) {
   position = @homes.find_where(home => home.id == id) else fail HomeError.gone
-  change(edit @homes[position])
+  @homes[position].change(home => change(edit home))
 }
 
 // A home learns from all the agency's others, but the made-up example teaches a real one nothing.

@@ -41,3 +41,4 @@ pub type SettlementError =
   | beyond_suggestion(description: Text, suggested: Price?)
   | settled(tenant: Text)
   | later_settled(tenants: List<Text>)
+  | loses_defect(tenants: List<Text>)

@@ -91,3 +91,16 @@ test "a tenancy can't be settled or reopened while a later one is settled" {
   expect reopen(edit home, ann) fails :later_settled(["Cy", "Bo"])
   for id in [3, bo, ann] { expect reopen(edit home, id) succeeds }
 }
+
+test "no edit takes a settled defect out of the log, even one that was waived" {
+  var home = ann_and_bo()
+  settle_at(edit home, ann, [each(0, 150)])
+  settle_at(edit home, bo, [10])
+  was = copy home
+  expect home.change(it => it.remove_defect(1, 1)) fails :loses_defect(["Ann"])
+  expect home.change(it => it.skip(1, day("2026-01-01"))) fails :loses_defect(["Bo"])
+  expect home.change(it => it.remove_visit(day("2026-01-01"))) fails :loses_defect(["Bo"])
+  expect home.change(it => it.fittings.clear()) fails :loses_defect(["Bo", "Ann"])
+  expect home == was
+  expect home.change(it => it.remove_visit(day("2024-01-01"))) succeeds
+}

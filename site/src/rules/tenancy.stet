@@ -1,6 +1,6 @@
 // Who had the home, and when.
 import json { Json }
-import ./settlement { Settlement, SettlementError }
+import ./settlement { AgreedCharge, Settlement, SettlementError }
 import ./units { Day, Id, Money, Name, Price }
 
 // A tenancy includes its first and last days. One with no end is still running.
@@ -30,10 +30,13 @@ pub fn Tenancy.moved_out_by(self, today: Day) -> Day? {
 // What's to be returned to the tenant. It's negative if they still owe something.
 pub fn Tenancy.balance_after(self, deducted: Money) -> Money { (@deposit else 0) - deducted }
 
+pub fn Tenancy.settled_charges(self) -> [AgreedCharge] {
+  if @settlement is some(settlement) { settlement.charges } else { [] }
+}
+
 // This is nothing if the defect was waived, or isn't on a settlement of this tenancy.
 pub fn Tenancy.agreed_for(self, defect_id: Id) -> Money {
-  settlement = @settlement else return 0
-  settlement.charges.sum(charge => if charge.defect_id == defect_id { charge.agreed } else { 0 })
+  @settled_charges().sum(charge => if charge.defect_id == defect_id { charge.agreed } else { 0 })
 }
 
 fn Tenancy.check_unsettled(self) {
