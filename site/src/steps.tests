@@ -127,3 +127,53 @@ pub fn open_cleaned_hall() -> BrowserTab {
   log_repair(tab, "Ink", "2023-02-01", "80")
   tab
 }
+
+// Ann has a deposit of 900. Ink is hers and Wine is Bo's, and each is quoted at 200. So her draft
+// is 200, and his is the 49.82 that's left of 249.82. This ends on her comparison.
+pub fn open_stained_hall() -> BrowserTab {
+  tab = open_hall()
+  visit_hall(tab, ["2022-01-01", "2024-01-01"])
+  log_stain(tab, hall, "Ink", quote: "200")
+  visit_hall(tab, ["2024-02-01", "2026-01-01"])
+  log_stain(tab, hall, "Wine", quote: "200")
+  open_comparison(tab, "Ann")
+  tab.click("Edit tenancy")
+  fill(tab, [("Deposit (GBP)", "900")], "Save tenancy")
+  tab
+}
+
+pub fn agreed_for(description: Str) -> Text { "Agreed for {description} on {hall}" }
+
+pub fn add_deduction(tab: BrowserTab, description: Str, amount: Str, number: Int = 1) {
+  tab.click("Add another deduction")
+  tab.type("Description of deduction {number}", description)
+  tab.type("Amount of deduction {number}", amount)
+}
+
+// Ann agrees Ink at `ink`, and Cleaning at 90.
+pub fn open_settled_hall(ink: Str = "150") -> BrowserTab {
+  tab = open_stained_hall()
+  tab.click("Settle")
+  add_deduction(tab, "Cleaning", "90")
+  fill(tab, [("Day of settlement", "2024-01-10"), (agreed_for("Ink"), ink)], "Save settlement")
+  tab
+}
+
+pub fn settle_as_suggested(tab: BrowserTab, tenant: Str) {
+  open_comparison(tab, tenant)
+  tab.click("Settle")
+  tab.click("Save settlement")
+}
+
+pub fn reopen_for(tab: BrowserTab, tenant: Str) {
+  open_comparison(tab, tenant)
+  tab.click("Reopen")
+  confirm(tab)
+}
+
+pub fn balance(tab: BrowserTab) -> List<Text> { tab.texts(css(".balance > div")) }
+
+pub fn settlement_of(tab: BrowserTab, tenant: Str) -> List<Text> {
+  open_comparison(tab, tenant)
+  tab.texts(css(".settlement :is(dl > div, li)"))
+}

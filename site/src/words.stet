@@ -7,14 +7,16 @@ import ./rules/forecast { Outlook }
 import ./rules/home { Home }
 import ./rules/item { Item }
 import ./rules/tenancy { Tenancy }
-import ./rules/units { Day, Money }
+import ./rules/units { Currency, Day, Money }
 import ./state
 
 pub fn date(day: time.Date) -> Text { locale.date(day) }
 
 pub fn dates(days: [Day]) -> Text { locale.list(days.map(day => date(day))) }
 
-pub fn money(amount: Money) -> Text { locale.money(amount, state.book.currency.code) }
+pub fn money(amount: Money) -> Text { money_in(amount, state.book.currency) }
+
+pub fn money_in(amount: Money, currency: Currency) -> Text { locale.money(amount, currency.code) }
 
 pub fn period(tenancy: Tenancy) -> Text {
   if tenancy.end is some(end) {

@@ -18,7 +18,7 @@ view AgencyScreen() at "/agency" in Frame {
     <hgroup>
       <h1>"Agency rules"</h1>
       <p>
-        "These apply to every home. Changing one redrafts every comparison, past ones included."
+        "These apply to every home. Changing one redrafts every comparison, past ones included, but no settlement."
       </p>
     </hgroup>
   </header>
@@ -35,7 +35,9 @@ view AgencyScreen() at "/agency" in Frame {
   </div>
   <div class="sheet">
     <div class="title"><h2>"Currency"</h2></div>
-    <p class="muted">"This changes the symbol. It doesn't convert any amount."</p>
+    <p class="muted">
+      "This changes the symbol. It doesn't convert any amount, and a settlement keeps its own."
+    </p>
     <select
       aria-label="Currency"
       value={state.book.currency}

@@ -72,7 +72,7 @@ action delete(id: Id, name: Text) {
 
   if not await confirm_deletion(
     "Delete {name}?",
-    "Its fittings, visits and tenancies go with it.",
+    "Its fittings, visits, tenancies and settlements go with it.",
   ) {
     return
   }

@@ -235,6 +235,11 @@ pub fn Finding.suggestion(self) -> Price? {
   if @line.asked is none and not @entry.assessment.had_worn_out { none } else { @line.charge }
 }
 
+// How much of the item's value has gone on other damage, in this tenancy or before it.
+pub fn Finding.other_charges(self) -> Money {
+  @entry.assessment.written_off + @entry.assessment.total() - @line.charge
+}
+
 // This leaves out defects that came after the tenancy, and those that had gone before it.
 pub fn Statement.findings(self) -> List<Finding> {
   claim every finding in result {

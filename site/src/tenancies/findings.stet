@@ -2,11 +2,9 @@
 import icons { Icon }
 import ../defects/defect_form { EditDefectDialog }
 import ../rules/home { Home }
-import ../rules/statement { Entry, Finding }
+import ../rules/statement { Finding }
 import ../rules/tenancy { Tenancy }
-import ../rules/units { Money }
-import ../state
-import ../words { date, money }
+import ../words { money }
 import ./reasons
 
 pub view Charge(finding: Finding, tenancy: Tenancy, home: Home) {
@@ -15,7 +13,7 @@ pub view Charge(finding: Finding, tenancy: Tenancy, home: Home) {
       <Heading finding={finding} home={home}/>
       <p>"{reasons.evidence(finding, tenancy, home)} {reasons.pricing(finding)}"</p>
     </div>
-    <ValueBar entry={finding.entry} charge={finding.line.charge}/>
+    <ValueBar finding={finding}/>
     <strong class="amount">
       if finding.suggestion() is some(amount) {
         {money(amount)}
@@ -65,29 +63,21 @@ view Heading(finding: Finding, home: Home) {
 }
 
 // The whole bar is what the item cost, so a tenant can see how much of that time has taken.
-view ValueBar(entry: Entry, charge: Money) {
-  live cost = entry.placed.item.cost
-  live assessment = entry.assessment
-  live other_charges = @assessment.written_off + @assessment.total() - charge
-  live life = state.book.policy.rule(entry.placed.category).life
+view ValueBar(finding: Finding) {
+  live cost = finding.entry.placed.item.cost
+  live assessment = finding.entry.assessment
 
   <div class="value">
     <div class="bar" aria-hidden="true">
       <span class="used" style.flex-grow={(@cost - @assessment.value).units}></span>
-      <span class="others" style.flex-grow={@other_charges.units}></span>
-      <span class="this" style.flex-grow={charge.units}></span>
+      <span class="others" style.flex-grow={finding.other_charges().units}></span>
+      <span class="this" style.flex-grow={finding.line.charge.units}></span>
       <span
         class="left"
         style.flex-grow={(@assessment.available() - @assessment.total()).units}
       ></span>
     </div>
-    <small class="muted">
-      "Cost {money(@cost)} on {date(entry.placed.item.fitted)}, over {@life.with_noun("year", "years")}. "
-      "Worth {money(@assessment.value)} on {date(@assessment.valued_on)}"
-      if @assessment.had_worn_out { ", as it had worn out" }
-      if @other_charges > 0 { ", less {money(@other_charges)} for other damage" }
-      "."
-    </small>
+    <small class="muted">{reasons.valuation(finding)}</small>
   </div>
 }
 

@@ -7,6 +7,7 @@ import ../rules/home { Home }
 import ../rules/statement { Finding, Statement }
 import ../rules/tenancy { Tenancy }
 import ../rules/units { Day }
+import ../state
 import ../words { date, money }
 
 pub table verdict_label(verdict: Verdict) -> Str {
@@ -79,6 +80,22 @@ pub fn pricing(finding: Finding) -> Text {
       "Beyond repair, so the charge is the value that's left."
     none => "Quoted at {money(asked)}{limit}."
   }
+}
+
+// What the item was worth, and how much of that has gone on its other damage.
+pub fn valuation(finding: Finding) -> Text {
+  (item, assessment) = (finding.entry.placed.item, finding.entry.assessment)
+  life = state.book.policy.rule(finding.entry.placed.category).life
+  worn_out = if assessment.had_worn_out { ", as it had worn out" } else { "" }
+  others = finding.other_charges()
+  less = if others > 0 { ", less {money(others)} for other damage" } else { "" }
+  "Cost {money(item.cost)} on {date(item.fitted)}, over {life.with_noun("year", "years")}. "
+    + "Worth {money(assessment.value)} on {date(assessment.valued_on)}{worn_out}{less}."
+}
+
+// All that a draft says of a charge, for a settlement to keep.
+pub fn of_charge(finding: Finding, tenancy: Tenancy, home: Home) -> List<Text> {
+  [evidence(finding, tenancy, home), pricing(finding), valuation(finding)]
 }
 
 // What a reader should know about the visits before trusting the comparison.
