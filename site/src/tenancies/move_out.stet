@@ -13,6 +13,7 @@ import ../state
 import ../words
 import ./findings { Charge, Uncharged, ValueKey }
 import ./reasons
+import ./revision_notice { RevisionNotice }
 import ./room_by_room { RoomByRoom }
 import ./settle_form { SettleDialog }
 import ./settlement_sheet { SettlementSheet }
@@ -67,6 +68,7 @@ view MoveOut(home: Home, statement: Statement) {
     </button>
   </header>
   if @tenancy.settlement is some(settlement) {
+    <RevisionNotice home={home} statement={statement} currency={settlement.currency}/>
     <SettlementSheet tenancy={@tenancy} settlement={settlement}/>
   }
   for caveat in reasons.caveats(statement, home, state.today) {

@@ -1,0 +1,76 @@
+import test_tabs { BrowserTab, css, open_tab, role }
+import ../steps {
+  fill, hall, log_stain, open_comparison, open_fitting, open_settled_hall, open_visit, reopen_for,
+  settle_as_suggested, settlement_of, total_for,
+}
+
+with test_tabs
+
+fn notice_for(tab: BrowserTab, tenant: Str) -> List<Text> {
+  open_comparison(tab, tenant)
+  tab.texts(css(".revisions li"))
+}
+
+fn edit_ink(tab: BrowserTab, field: Str, text: Str) {
+  open_fitting(tab, hall)
+  tab.click("Edit Ink")
+  fill(tab, [(field, text)], "Save defect")
+}
+
+fn shorten_carpets_life(tab: BrowserTab, years: Str) {
+  tab.click(role(:link, "Agency"))
+  tab.type("Life of Carpets", years)
+  tab.press("enter")
+}
+
+test "a settlement outlasts a new rule and a new name, and the notice warns of what was overpaid" {
+  tab = open_settled_hall()
+  settled = settlement_of(tab, "Ann")
+  expect tab.count(css(".revisions")) == 0
+  shorten_carpets_life(tab, "4")
+  edit_ink(tab, "What and where", "Biro")
+  expect settlement_of(tab, "Ann") == settled and total_for(tab, "Bo") == "£0.00"
+  expect notice_for(tab, "Ann") == [
+    "“Ink” (now “Biro”) on Hall · Carpet: £200.00 then, and £0.00 now. It was agreed at £150.00, which is above today's suggestion.",
+  ]
+}
+
+test "a defect that's logged late is in the notice, and counts for nothing until it's reopened" {
+  tab = open_settled_hall()
+  settled = settlement_of(tab, "Ann")
+  open_visit(tab, "2024-01-01")
+  log_stain(tab, hall, "Oil", quote: "40")
+  tab.click("Yes")
+  expect settlement_of(tab, "Ann") == settled and total_for(tab, "Bo") == "£99.82"
+  expect notice_for(tab, "Ann") == ["“Oil” on Hall · Carpet: £0.00 then, and £40.00 now."]
+  reopen_for(tab, "Ann")
+  expect total_for(tab, "Ann") == "£240.00" and total_for(tab, "Bo") == "£9.82"
+  expect notice_for(tab, "Ann") == []
+}
+
+test "the warning is only for an amount above today's suggestion, or one that now needs a quote" {
+  tab = open_settled_hall()
+  warning = " It was agreed at £150.00, which is above today's suggestion."
+  cases: List<(Text, Text)> = [
+    ("150", "£150.00 now."),
+    ("149.99", "£149.99 now.{warning}"),
+    ("", "in need of a quote now.{warning}"),
+  ]
+
+  for (quote, ending) in cases {
+    edit_ink(tab, "Quote for the repair (GBP)", quote)
+    expect notice_for(tab, "Ann") == ["“Ink” on Hall · Carpet: £200.00 then, and {ending}"]
+  }
+}
+
+test "the settlement is printed, and the notice isn't" {
+  tab = open_tab("/")
+  settle_as_suggested(tab, "Marta Kowal")
+  shorten_carpets_life(tab, "4")
+  open_comparison(tab, "Marta Kowal")
+  expect tab.is_visible(css(".revisions"))
+  tab.set_printing(true)
+  expect not tab.is_visible(css(".revisions"))
+  expect tab.is_visible(css(".settlement"))
+    and tab.is_visible(css(".sheet:last-of-type .title .badge"))
+}
