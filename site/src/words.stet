@@ -6,6 +6,7 @@ import ./rules/defect { Defect }
 import ./rules/forecast { Outlook }
 import ./rules/home { Home }
 import ./rules/item { Item }
+import ./rules/settlement { Settlement }
 import ./rules/tenancy { Tenancy }
 import ./rules/units { Currency, Day, Money }
 import ./state
@@ -17,6 +18,10 @@ pub fn dates(days: [Day]) -> Text { locale.list(days.map(day => date(day))) }
 pub fn money(amount: Money) -> Text { money_in(amount, state.book.currency) }
 
 pub fn money_in(amount: Money, currency: Currency) -> Text { locale.money(amount, currency.code) }
+
+pub fn agreed_total(settlement: Settlement) -> Text {
+  money_in(settlement.total(), settlement.currency)
+}
 
 pub fn period(tenancy: Tenancy) -> Text {
   if tenancy.end is some(end) {

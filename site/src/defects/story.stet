@@ -7,7 +7,7 @@ import ../rules/home { Home }
 import ../rules/item { Item }
 import ../rules/units { Day, Id }
 import ../state
-import ../words { date, money }
+import ../words { date, money, money_in }
 import ./defect_form { EditDefectDialog }
 import ./questions { Pending, QuestionDialog, attempt }
 import ./repair_form { RepairDialog }
@@ -38,6 +38,7 @@ pub view DefectStory(home: Home, fitting_id: Id, item: Item, defect: Defect) {
     <p>
       "{reason(@origin, defect)}{words.skipped_visits(home, item, @bracket)} {ending(item, defect)}"
     </p>
+    for i, sentence in settlements(home, item, defect) key i { <p class="settled">{sentence}</p> }
     for i, repair in defect.failed_repairs.sorted_by(it => it.date) key i {
       <FailedRepair home_id={home.id} fitting_id={fitting_id} defect={defect} repair={repair}/>
     }
@@ -127,6 +128,23 @@ fn reason(origin: Origin, defect: Defect) -> Text {
     :while_empty => "That window falls outside every tenancy in the log."
     :straddles(tenancies) => "Only part of the window lies within the tenancy of {locale.list(tenancies.map(it => it.tenant), :disjunction)}."
   }
+}
+
+// A defect that was waived may be on a later settlement too.
+fn settlements(home: Home, item: Item, defect: Defect) -> List<Text> {
+  entries = item.defects.filter(entry => item.is_same_defect(entry, defect)).map(entry => entry.id)
+  var sentences = List<Text>()
+  for tenancy in home.tenancies.all {
+    settlement = tenancy.settlement else continue
+    for charge in settlement.charges {
+      if not entries.has(charge.defect_id) { continue }
+      amount = money_in(charge.agreed, settlement.currency)
+      under = if charge.defect_id == defect.id { "" } else { ", under another entry" }
+      sentences.push("{tenancy.tenant} settled it for {amount} on {date(settlement.day)}{under}.")
+    }
+  }
+
+  sentences
 }
 
 fn ending(item: Item, defect: Defect) -> Text {

@@ -1,7 +1,7 @@
 import test_tabs { BrowserTab, css, open_tab, role }
 import ../steps {
-  complaints, fill, hall, log_repair, open_cleaned_hall, open_comparison, open_fitting, open_visit,
-  total_for, visit_hall,
+  complaints, fill, hall, log_repair, open_cleaned_hall, open_comparison, open_fitting,
+  open_settled_hall, open_visit, total_for, visit_hall,
 }
 
 with test_tabs
@@ -113,4 +113,12 @@ test "a stain that went after its repair had failed isn't said to have cost the 
   expect total_for(tab, "Ann") == "£0.00"
   expect tab.texts(css(".uncharged p"))
     == ["A later inspection found that it had gone. A repair that failed isn't charged for."]
+}
+
+test "a story says who settled the defect, and for how much" {
+  (typed, shown) = each(("150", "£150.00"), ("0", "£0.00"))
+  tab = open_settled_hall(ink: typed)
+  open_fitting(tab, hall)
+  expect tab.texts(css(".story :is(h3, .settled)"))
+    == ["Ink", "Ann settled it for {shown} on Jan 10, 2024.", "Wine"]
 }

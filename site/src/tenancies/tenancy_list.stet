@@ -31,7 +31,7 @@ fn row_for(statement: Statement) -> TenancyRow {
     start: tenancy.start,
     end: tenancy.end,
     unplaced: statement.findings().count(finding => finding.line.verdict == :cannot_place),
-    total: statement.total(),
+    total: tenancy.settlement?.total() else statement.total(),
   }
 }
 
@@ -51,12 +51,16 @@ view Tenancies(home: Home) {
       row_for(draft(home, position, state.book.policy, state.today))
     })
     .reversed()
+  live has_settlement = home.tenancies.all.any(tenancy => tenancy.settlement is not none)
   live columns = [
     data_table.column("tenant", "Tenant"),
     data_table.column("start", "Move-in"),
     data_table.column("end", "Move-out"),
     data_table.column("unplaced", "Can't be placed"),
-    data_table.column("total", "Suggested charges"),
+    data_table.column(
+      "total",
+      if @has_settlement { "Suggested or agreed" } else { "Suggested charges" },
+    ),
     data_table.actions_column("Edit"),
   ]
   live table = data_table.table(@rows, row => "{row.id}", @columns, is_paged: false)
@@ -78,6 +82,11 @@ view Tenancies(home: Home) {
         "start" => "{words.date(row.start)}"
         "end" => if row.end is some(end) { {words.date(end)} } else { "Not set" }
         "unplaced" => "{row.unplaced}"
+        "total"
+          if home.tenancies.all.first_where(it => it.id == row.id)?.settlement
+            is some(settlement) => <span>
+              <span class="badge success">"Settled"</span>" {words.agreed_total(settlement)}"
+            </span>
         "total" => "{words.money(row.total)}"
         else => <button
           class="ghost icon small"

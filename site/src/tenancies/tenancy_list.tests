@@ -1,5 +1,5 @@
 import test_tabs { css, open_tab, role, wait }
-import ../steps { add_tenancy, complaints, confirm, fill, rows }
+import ../steps { add_tenancy, complaints, confirm, fill, open_settled_hall, rows }
 
 with test_tabs
 
@@ -72,4 +72,11 @@ test "a tenancy may have a deposit, which other edits keep" {
   tab.reload()
   tab.click("Edit Marta K")
   expect tab.value("Deposit (GBP)") == "950.50"
+}
+
+test "a settled tenancy is marked, with its agreed total and other deductions" {
+  tab = open_settled_hall()
+  tab.click(role(:link, "Tenancies"))
+  expect rows(tab, "Tenancies")
+    == ["Bo Feb 1, 2024 Jan 1, 2026 0 £99.82", "Ann Jan 1, 2022 Jan 1, 2024 0 Settled £240.00"]
 }

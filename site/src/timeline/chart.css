@@ -6,11 +6,14 @@
 }
 
 .chart {
+  --band-heads: 2.3rem;
   position: relative;
   min-width: calc(24rem + var(--stops) * 3rem);
-  padding: 2.3rem 0 0.75rem;
+  padding: var(--band-heads) 0 0.75rem;
   print-color-adjust: exact;
 }
+
+.chart.has-settlement { --band-heads: 4.4rem }
 
 .line {
   position: relative;
@@ -70,9 +73,12 @@
   white-space: nowrap;
 }
 
+.band > :not(:only-child) { padding-bottom: 0 }
+.band > small { padding-top: 0; font-weight: 400; line-height: 1.3 }
+
 .dates { min-height: 2.6rem; border-bottom: 1px solid var(--border); font-size: 0.8rem }
 .dates .point { color: inherit; line-height: 1.2; text-decoration: none }
-.dates .name { box-shadow: 0 -2.3rem 0 var(--card) }
+.dates .name { box-shadow: 0 calc(-1 * var(--band-heads)) 0 var(--card) }
 .same-year small { visibility: hidden }
 .dates small { color: var(--muted-foreground); font-size: 0.7rem }
 

@@ -22,7 +22,11 @@ pub view Chart(home: Home) {
   }
 
   <div id="timeline" class="scroller" tabindex="0" role="region" aria-label="Timeline">
-    <div class="chart" style.--stops={@axis.stop_count()}>
+    <div
+      class="chart"
+      class.has-settlement={home.tenancies.all.any(it => it.settlement is not none)}
+      style.--stops={@axis.stop_count()}
+    >
       <Backdrop home={home} axis={@axis}/>
       <VisitDates home={home} axis={@axis}/>
       for room in home.rooms() {
@@ -55,6 +59,10 @@ view Backdrop(home: Home, axis: Axis) {
           extent={axis.extent(tenancy.start, tenancy.end)}
         >
           <a href="/homes/{home.id}/tenancies/{tenancy.id}">{tenancy.tenant}</a>
+          if tenancy.settlement is some(settlement) {
+            <small>"Settled"</small>
+            <small>{words.agreed_total(settlement)}</small>
+          }
         </Stretch>
       }
     </div>

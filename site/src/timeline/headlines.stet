@@ -63,12 +63,21 @@ view LatestComparison(home: Home) {
   live position = home.tenancies.all.find_last_where(it => it.start <= state.today) else 0
   live statement = draft(home, @position, state.book.policy, state.today)
   live findings = @statement.findings()
+  live charged = @findings.count(it => it.line.charge > 0)
+
+  (figure, detail) = match @statement.tenancy.settlement {
+    some(settlement) => (words.agreed_total(settlement), "Settled on {words.date(settlement.day)}")
+    none => (
+      money(@statement.total()),
+      "Suggested for {@charged} of {@findings.size.with_noun("defect", "defects")}",
+    )
+  }
 
   <Headline
     href="/homes/{home.id}/tenancies/{@statement.tenancy.id}"
     title="Move-out comparison for {@statement.tenancy.tenant}"
-    figure={money(@statement.total())}
-    detail="Suggested for {@findings.count(it => it.line.charge > 0)} of {@findings.size.with_noun("defect", "defects")}"
+    figure={figure}
+    detail={detail}
   />
 }
 

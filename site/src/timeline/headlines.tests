@@ -1,5 +1,7 @@
-import test_tabs { css, open_tab }
-import ../steps { add_carpet, add_tenancy, fill, open_new_home }
+import test_tabs { css, open_tab, role }
+import ../steps {
+  add_carpet, add_deduction, add_tenancy, fill, open_comparison, open_new_home, open_settled_hall,
+}
 
 with test_tabs
 
@@ -36,4 +38,20 @@ test "a new home is led through its first steps" {
   expect tab.texts(css("h1")) == ["Move-in, Ann"]
   tab.click("Finish")
   expect tab.count(css(".step")) == 0 and tab.count(css(".headline")) == 3
+}
+
+test "the timeline marks each settled tenancy, and gives its agreed total" {
+  tab = open_settled_hall()
+  tab.click(role(:link, "Timeline"))
+  expect tab.texts(css(".band")) == ["Ann Settled £240.00", "Bo"]
+  expect tab.texts(css(".headline"))[0]
+    == "Move-out comparison for Bo £99.82 Suggested for 1 of 2 defects"
+
+  open_comparison(tab, "Bo")
+  tab.click("Settle")
+  add_deduction(tab, "Keys", "10")
+  tab.click("Save settlement")
+  tab.click(role(:link, "Timeline"))
+  expect tab.texts(css(".headline"))[0]
+    == "Move-out comparison for Bo £109.82 Settled on Mar 1, 2027"
 }
