@@ -2,8 +2,8 @@ import json
 import test_tabs { BrowserTab, css, open_tab, role, wait }
 import ../rules/examples { day }
 import ../steps {
-  choose_from_homes, fill, grade, hall, log_stain, open_cleaned_hall, open_comparison,
-  open_new_home, total_for, visit_hall,
+  choose_from_homes, fill, grade, hall, log_stain, open_cleaned_hall, open_comparison, open_fitting,
+  open_new_home, open_settled_hall, settle_as_suggested, settlement_of, total_for, visit_hall,
 }
 
 with test_tabs
@@ -112,4 +112,79 @@ test "a backup that has a stain again after its repair, with no inspection betwe
     "Another entry for this item has the same words, and no inspection between the two found that a repair had worked.",
     "Logged twice",
   ]
+}
+
+test "a backup keeps deposits and settlements" {
+  first = open_settled_hall()
+  settled = settlement_of(first, "Ann")
+  tab = open_tab("/agency", browser: "office")
+  restore(tab, backup_from(first))
+  tab.click("Restore")
+  choose_from_homes(tab, "2 Mill Lane")
+  expect settlement_of(tab, "Ann") == settled and settled.has("To return to the tenant £660.00")
+  expect total_for(tab, "Bo") == "£99.82"
+}
+
+test "a backup that agrees more than was suggested, or has an entry paid for twice, is turned away" {
+  tab = open_settled_hall()
+  settle_as_suggested(tab, "Bo")
+  text = backup_from(tab)
+  ids = json.decode<Logbook>(text).homes[1].defect_ids()
+  forged = [
+    text.replace(`"agreed":150.00`, `"agreed":200.01`),
+    text.replace(`"suggested":200.00,`, ""),
+    text.replace("\"defect_id\":{ids[1]}", "\"defect_id\":{ids[0]}"),
+  ]
+
+  for damaged in forged {
+    tab.reload()
+    restore(tab, damaged)
+    expect tab.has_text(role(:alert), "isn't a backup from this page") and tab.is_disabled("Undo")
+  }
+
+  restore(tab, text.replace(`"agreed":150.00`, `"agreed":200.00`))
+  expect tab.is_visible("Restore this backup?")
+}
+
+test "a defect that has been paid for isn't suggested under a second entry that comes first" {
+  tab = open_settled_hall()
+  var book = json.decode<Logbook>(backup_from(tab))
+  edit defects = book.homes[1].fittings[0].items[0].defects
+  defects[0].seen = [day("2026-01-01")]
+  (defects[1].id, defects[1].description) = (1, "ink.")
+  restore(tab, json.encode(book))
+  tab.click("Restore")
+  expect total_for(tab, "Bo") == "£0.00"
+  expect tab.texts(css(".uncharged :is(h3, .badge)"))
+    == ["Ink", "Logged twice", "ink.", "Already settled"]
+  open_fitting(tab, hall)
+  expect tab.texts(css(".settled"))[1]
+    == "Ann settled it for £150.00 on Jan 10, 2024, under another entry."
+}
+
+// This is how a log was written before there were deposits and settlements.
+const old_log = """
+  \{"homes":[\{"id":5,"name":"2 Mill Lane","is_example":false,"tenancies":\{"all":[
+  \{"id":1,"tenant":"Ann","start":"2022-01-01","end":"2024-01-01"},
+  \{"id":2,"tenant":"Bo","start":"2024-01-01","end":"2026-01-01"}]},
+  "visits":[\{"date":"2022-01-01"},\{"date":"2024-01-01"},\{"date":"2026-01-01"}],
+  "fittings":[\{"id":3,"room":"Hall","name":"Carpet","category":"carpet","items":[
+  \{"fitted":"2020-01-01","cost":1000.00,"checks":[\{"date":"2022-01-01","grade":"good"},
+  \{"date":"2024-01-01","grade":"good"},\{"date":"2026-01-01","grade":"good"}],"defects":[
+  \{"id":6,"kind":"stain","description":"Ink","seen":["2024-01-01"],"remedy":\{"quoted":200.00}},
+  \{"id":7,"kind":"stain","description":"Wine","seen":["2026-01-01"],"remedy":\{"quoted":200.00}}
+  ]}]}]}],"policy":\{"rules":[]},"currency":"eur"}
+  """
+
+test "an old log or backup opens with nothing settled, and the same charges" {
+  tab = open_tab("/agency")
+  if each(true, false) {
+    tab.store(:unsent, "logbook", old_log)
+    tab.reload()
+  } else {
+    restore(tab, old_log)
+    tab.click("Restore")
+  }
+
+  expect total_for(tab, "Ann") == "€200.00" and total_for(tab, "Bo") == "€49.82"
 }
