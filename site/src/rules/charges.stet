@@ -243,7 +243,7 @@ spec fn unrepaired(lines: [Line], day: Day) -> Money {
 }
 
 // What an earlier tenancy agreed to for a defect, or else what its draft suggests.
-data Debit { defect: Defect, amount: Money }
+data Debit { defect: Defect, amount: Money } where amount >= 0
 
 spec fn outstanding(charged: [Debit], day: Day) -> Money {
   charged.sum(debit => if debit.defect.repair is some(repair) and repair.date <= day {
@@ -439,8 +439,8 @@ pub proof fn double_is_charged_once(
   }
 }
 
-// `paid_for` is just what those tenancies' own assessments charge. So that's what comes off the
-// value.
+// `paid_for` is just what those tenancies' own assessments charge, or their settlements. So that's
+// what comes off the value.
 pub proof fn earlier_charges_come_off(
   item: Item,
   rule: Rule,
@@ -453,7 +453,11 @@ pub proof fn earlier_charges_come_off(
   claim paid_for(item, rule, [], day, today, payments) == 0
   claim paid_for(item, rule, earlier + [tenancy], day, today, payments)
     == paid_for(item, rule, earlier, day, today, payments)
-      + unrepaired(assess(item, rule, earlier, tenancy, today, payments).lines, day)
+      + if tenancy.settlement is none {
+        unrepaired(assess(item, rule, earlier, tenancy, today, payments).lines, day)
+      } else {
+        unrepaired_agreed(item, tenancy, day)
+      }
 
   assessment = assess(item, rule, earlier, tenancy, today, payments)
   shares_add_up(
@@ -467,7 +471,7 @@ pub proof fn earlier_charges_come_off(
 }
 
 // For damage that has never been repaired, all of an item's tenants together pay no more than it
-// cost.
+// cost, so long as each settlement is within the limit that the log now gives it.
 pub proof fn never_paid_for_twice(
   item: Item,
   rule: Rule,
@@ -477,6 +481,7 @@ pub proof fn never_paid_for_twice(
   payments: [Payment],
 ) {
   require has_had_its_repairs(item, day)
+    and are_settled_within_limits(item, rule, tenancies, day, today, payments)
   claim paid_for(item, rule, tenancies, day, today, payments) <= item.cost
 
   if tenancies.last() is some(last) {
@@ -493,6 +498,22 @@ pub proof fn never_paid_for_twice(
       payments,
     )
   }
+}
+
+spec fn are_settled_within_limits(
+  item: Item,
+  rule: Rule,
+  tenancies: [Tenancy],
+  day: Day,
+  today: Day,
+  payments: [Payment],
+) -> Bool {
+  last = tenancies.last() else return true
+  (earlier, move_out) = (tenancies[..tenancies.size - 1], valuation_day(item, last, today))
+  paid = paid_for(item, rule, earlier, move_out, today, payments)
+  are_settled_within_limits(item, rule, earlier, day, today, payments)
+    and (last.settlement is none
+      or unrepaired_agreed(item, last, day) <= value_left(item, rule, last, move_out, paid))
 }
 
 spec fn has_had_its_repairs(item: Item, day: Day) -> Bool {

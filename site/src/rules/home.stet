@@ -47,19 +47,36 @@ pub fn Home.visit_on(self, day: Day) -> read Visit? { @visits.first_where(it => 
 
 spec fn Home.has_visit_on(self, day: Day) -> Bool { @visits.any(visit => visit.date == day) }
 
+spec fn Home.has_defect(self, id: Id) -> Bool { @fittings.any(fitting => fitting.has_defect(id)) }
+
 pub fn Home.defect_ids(self) -> List<Id> {
+  claim every id: Id { result.has(id) == @has_defect(id) }
+
   @fittings.flat_map(fitting => fitting.items.flat_map(item => item.defects.map(it => it.id)))
 }
 
 // Every edit to a home goes through here, so none can take a defect on a settlement out of the log.
 pub fn Home.change<E>(edit self, change: fn(edit Home) fails E) {
+  claim if fails { identical(self, old self) }
+  claim @has_kept_settled_defects(old self)
+
   var changed = copy self
   change(edit changed)
   @check_settled_defects_kept(changed)
   self = changed
 }
 
+pub spec fn Home.has_kept_settled_defects(self, was: Home) -> Bool {
+  every tenancy in was.tenancies.all {
+    every charge in tenancy.settled_charges() {
+      if was.has_defect(charge.defect_id) { @has_defect(charge.defect_id) }
+    }
+  }
+}
+
 fn Home.check_settled_defects_kept(self, changed: Home) {
+  claim succeeds == changed.has_kept_settled_defects(self)
+
   kept = Set.of(changed.defect_ids())
   lost = @defect_ids().filter(id => not kept.has(id))
   holders =

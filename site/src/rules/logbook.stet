@@ -12,6 +12,9 @@ pub Logbook is Json { is_saved = true }
 pub fn Logbook.home(self, id: Id) -> read Home? { @homes.first_where(home => home.id == id) }
 
 pub fn Logbook.change_home<E>(edit self, id: Id, change: fn(edit Home) fails E) {
+  claim @homes.size == old @homes.size
+  claim every i, home in old @homes { @homes[i].has_kept_settled_defects(home) }
+
   position = @homes.find_where(home => home.id == id) else fail HomeError.gone
   @homes[position].change(home => change(edit home))
 }

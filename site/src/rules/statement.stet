@@ -1,11 +1,11 @@
 // The move-out comparison for one tenancy.
 import ./bracket { is_attributed, one_tenancy_at_most }
-import ./charges { Assessment, Line, assess, valuation_day }
+import ./charges { Assessment, Line, assess, valuation_day, verdict_on }
 import ./defect { Defect }
 import ./fitting { Fitting }
 import ./home { Home }
 import ./item { Item }
-import ./payment { payments_for }
+import ./payment { Payment, has_paid_for, payments_for }
 import ./policy { Category, Policy, is_depreciated, value_on }
 import ./tenancy { Tenancy }
 import ./units { Day, Id, Money, Price }
@@ -149,6 +149,42 @@ pub proof fn never_charged_twice(
           a.assessment.lines[i].charge == 0 or b.assessment.lines[i].charge == 0
         }
       }
+    }
+  }
+}
+
+// What one tenancy has paid for is never suggested to another, under any entry, wherever its window
+// now lies.
+pub proof fn paid_is_never_suggested(
+  home: Home,
+  position: Size,
+  policy: Policy,
+  today: Day,
+  payer: Tenancy,
+) {
+  require position < home.tenancies.all.size
+  require home.tenancies.all.has(payer) and payer.id != home.tenancies.all[position].id
+  claim every finding in draft(home, position, policy, today).findings() {
+    if has_paid_for(payer, finding.entry.placed.item, finding.line.defect) {
+      finding.line.verdict != :damage and finding.line.charge == 0
+    }
+  }
+
+  statement = draft(home, position, policy, today)
+  prove every entry in statement.entries {
+    every line in entry.assessment.lines {
+      if has_paid_for(payer, entry.placed.item, line.defect) { line.verdict != :damage }
+    }
+  } by {
+    payments = payments_for(entry.placed.item, home.tenancies.all)
+    prove entry.placed.item.defects.has(line.defect)
+    prove line.verdict == verdict_on(entry.placed.item, line.defect, statement.tenancy, payments)
+    prove if has_paid_for(payer, entry.placed.item, line.defect) {
+      payments.has(Payment {
+        defect_id: line.defect.id,
+        tenancy_id: payer.id,
+        tenant: payer.tenant,
+      })
     }
   }
 }

@@ -24,6 +24,8 @@ pub fn Tenancy.is_before(self, next: Tenancy) -> Bool { @end is some(end) and en
 
 // This is the move-out day, if that has come.
 pub fn Tenancy.moved_out_by(self, today: Day) -> Day? {
+  claim if @end is some(end) and end <= today { result == end } else { result is none }
+
   if @end is some(end) and end <= today { end } else { none }
 }
 
@@ -36,6 +38,10 @@ pub fn Tenancy.settled_charges(self) -> [AgreedCharge] {
 
 // This is nothing if the defect was waived, or isn't on a settlement of this tenancy.
 pub fn Tenancy.agreed_for(self, defect_id: Id) -> Money {
+  claim result >= 0
+  claim (result > 0)
+    == any charge in @settled_charges() { charge.defect_id == defect_id and charge.agreed > 0 }
+
   @settled_charges().sum(charge => if charge.defect_id == defect_id { charge.agreed } else { 0 })
 }
 
@@ -53,6 +59,10 @@ pub type Tenancies { pub readonly all: List<Tenancy> = [] }
   // allow(slow-guard): one home has a few dozen tenancies at most.
   claim every later in 0..@all.size {
     every earlier in 0..later { @all[earlier].is_before(@all[later]) }
+  }
+  // Only reopening it can change or remove a settled tenancy.
+  claim every method except [reopen] {
+    every tenancy in old @all { tenancy.settlement is none or @all.has(tenancy) }
   }
 
 // The claims are checked as a saved list is read.
@@ -107,15 +117,22 @@ pub fn Tenancies.save(edit self, tenancy: Tenancy) {
 // before that can be settled or unsettled.
 pub fn Tenancies.check_none_settled_after(self, position: Size) {
   require position < @all.size
+  claim succeeds == every later in @all[position + 1..] { later.settlement is none }
 
-  later = @all[position + 1..].filter(tenancy => tenancy.settlement is not none)
-  if not later.is_empty() {
-    fail SettlementError.later_settled(later.reversed().map(tenancy => tenancy.tenant))
+  settled = @all[position + 1..].filter(tenancy => tenancy.settlement is not none)
+  if not settled.is_empty() {
+    fail SettlementError.later_settled(settled.reversed().map(tenancy => tenancy.tenant))
   }
 }
 
 pub fn Tenancies.settle(edit self, position: Size, settlement: Settlement) {
   require position < @all.size
+  claim succeeds == every tenancy in old @all[position..] { tenancy.settlement is none }
+  claim if fails {
+    identical(self, old self)
+  } else {
+    @has_set_settlement(old self, position, settlement)
+  }
 
   @all[position].check_unsettled()
   @check_none_settled_after(position)
@@ -124,7 +141,24 @@ pub fn Tenancies.settle(edit self, position: Size, settlement: Settlement) {
 
 pub fn Tenancies.reopen(edit self, position: Size) {
   require position < @all.size
+  claim succeeds == every later in old @all[position + 1..] { later.settlement is none }
+  claim if fails {
+    identical(self, old self)
+  } else {
+    @has_set_settlement(old self, position, none)
+  }
 
   @check_none_settled_after(position)
   @all[position].settlement = none
+}
+
+pub spec fn Tenancies.has_set_settlement(
+  self,
+  was: Tenancies,
+  position: Size,
+  settlement: Settlement?,
+) -> Bool {
+  @all.size == was.all.size and every i, tenancy in was.all {
+    @all[i] == if i == position { Tenancy { ..tenancy, settlement } } else { tenancy }
+  }
 }

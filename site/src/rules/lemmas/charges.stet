@@ -23,6 +23,31 @@ proof fn shares_add_up(
   claim unrepaired(lines, day) == unrepaired_shares(item, tenancy, available, day, payments)
 }
 
+proof fn drafted_debits_add_up(
+  debits: [Debit],
+  item: Item,
+  tenancy: Tenancy,
+  available: Money,
+  day: Day,
+  payments: [Payment],
+) {
+  require debits.size == item.defects.size and has_comparable_words(item)
+  require every i, debit in debits {
+    debit.defect == item.defects[i] and debit.amount == share(item, tenancy, available, i, payments)
+  }
+
+  claim outstanding(debits, day) == unrepaired_shares(item, tenancy, available, day, payments)
+}
+
+proof fn agreed_debits_add_up(debits: [Debit], item: Item, tenancy: Tenancy, day: Day) {
+  require debits.size == item.defects.size
+  require every i, debit in debits {
+    debit.defect == item.defects[i] and debit.amount == tenancy.agreed_for(debit.defect.id)
+  }
+
+  claim outstanding(debits, day) == unrepaired_agreed(item, tenancy, day)
+}
+
 proof fn shares_fit(
   item: Item,
   tenancy: Tenancy,
@@ -107,5 +132,19 @@ proof fn one_more_is_paid_for(
   claim every day: Day {
     outstanding(charged + debits.filter(debit => debit.amount > 0), day)
       == paid_for(item, rule, tenancies[..at + 1], day, today, payments)
+  }
+
+  if tenancy.settlement is none {
+    prove every day: Day {
+      outstanding(debits, day) == unrepaired_shares(item, tenancy, available, day, payments)
+    } by {
+      drafted_debits_add_up(debits, item, tenancy, available, day, payments)
+    }
+  } else {
+    prove every day: Day {
+      outstanding(debits, day) == unrepaired_agreed(item, tenancy, day)
+    } by {
+      agreed_debits_add_up(debits, item, tenancy, day)
+    }
   }
 }
