@@ -81,18 +81,8 @@ proof fn repairs_only_lower_it(
   claim paid_for(item, rule, tenancies, day, today, payments)
     <= paid_for(item, rule, tenancies, other, today, payments)
 
-  if tenancies.last() is some(last) {
-    (earlier, move_out) = (tenancies[..tenancies.size - 1], valuation_day(item, last, today))
-    available = value_left(
-      item,
-      rule,
-      last,
-      move_out,
-      paid_for(item, rule, earlier, move_out, today, payments),
-    )
-    repairs_only_lower_it(item, rule, earlier, day, other, today, payments)
-    prove unrepaired_shares(item, last, available, day, payments)
-      <= unrepaired_shares(item, last, available, other, payments)
+  if not tenancies.is_empty() {
+    repairs_only_lower_it(item, rule, tenancies[..tenancies.size - 1], day, other, today, payments)
   }
 }
 
