@@ -24,14 +24,16 @@ fittings, add the tenancy, and log a visit on move-in day.
   replacement.
 - **Visits** is the walk round. Grade each fitting, untick defects that have gone, and add new ones.
   Each press is saved at once.
-- **Tenancies** has each move-out comparison, with a reason for every line, ready to print.
+- **Tenancies** has each move-out comparison, with a reason for every line, ready to print. Settle
+  it there against the deposit, or reopen it.
 - **Forecast** says what will need replacing, when, and for how much.
 - **Agency** has the depreciation rules beside the wear that has been learned, and backups.
 
 The log is kept in this browser alone, so download a backup now and then. Thirty homes with 60
-fittings and 24 visits each take 2 MB of the 5 or so that a browser allows. Undo goes back a hundred
-changes, until the page is reloaded or another tab saves. If one tab can't save and another then
-does, the first can't save again until it's reloaded, and offers its changes as a download.
+fittings and 24 visits each take 2 MB of the 5 or so that a browser allows, and a thousand settled
+charges take another 0.3 MB. Undo goes back a hundred changes, until the page is reloaded or another
+tab saves. If one tab can't save and another then does, the first can't save again until it's
+reloaded, and offers its changes as a download.
 
 ## Settling a move-out
 
@@ -78,8 +80,13 @@ input, for calls that return.
   it was taken out if that was sooner. It's rounded down by less than a penny. If it falls faster at
   first, the share is squared, and it's rounded down by less than two. (statement.stet, policy.stet)
 - **Value isn't paid for twice.** What earlier comparisons charge for damage that's still unrepaired
-  comes off that value, to the penny. So for damage that's never repaired, an item's tenants pay no
-  more than it cost between them, if their comparisons are drafted under one rule. (charges.stet)
+  comes off that value, to the penny. For a settled tenancy, that's what was agreed. So for damage
+  that's never repaired, an item's tenants pay no more than it cost between them, if their
+  comparisons are drafted under one rule and no settlement is above the limit that the log now gives
+  it. (charges.stet)
+- **A defect that one tenancy has paid for is never suggested to another,** wherever its window now
+  lies, or under another entry that the log has as the same defect. Only an amount above nothing
+  counts as paying. Tenancies are told apart by their ids. (statement.stet, payment.stet)
 - **Nobody pays for an item that may have been ruined when they came.** While the log has it as
   beyond repair, nothing is charged for it, unless an inspection in that tenancy had found it without
   that defect first. (charges.stet)
@@ -94,9 +101,9 @@ input, for calls that return.
   the same words are only both charged if a repair, and then an inspection that found neither, came
   between them. A failed repair is never a defect's price. (charges.stet)
 - **Only attributed damage is charged,** and never a kind of defect that counts as fair wear. All
-  such damage is listed. Unless it has been put right or repeats another entry, each is charged its
-  price in turn, up to the value that's left. The charges that are listed add up to the total.
-  (charges.stet, statement.stet)
+  such damage is listed. Unless it has been put right, repeats another entry or was paid for by
+  another tenancy, each is charged its price in turn, up to the value that's left. The charges that
+  are listed add up to the total. (charges.stet, statement.stet)
 - **Wear is only learned from two inspections that saw the same damage.** (wear.stet)
 
 ### Proved, of the edits that make the log
@@ -112,6 +119,9 @@ input, for calls that return.
   visit is in that tenancy, and came before the defect was found. Skipping an item, or deleting a
   visit, only does if that visit was the first to see the defect. A charge can still rise, as when
   the visit that found a stain gone is deleted. (bracket.stet, fitting.stet)
+- **No edit to a home's tenancies changes or removes a settled one, except reopening it.** A tenancy
+  is only settled or reopened if no later one is settled, and that changes no other. The edits
+  above leave the tenancies alone. (tenancy.stet, home.stet)
 - **An edit that's refused changes nothing,** and nor does one that's still waiting for an answer.
 
 ### Checked on every call
@@ -127,9 +137,14 @@ The page tests each of these and refuses what fails. It's proved that the test i
 - **No edit to a defect or a replacement, or move of a visit, leaves a defect in the log twice,** by
   the same words on the same item, without a repair and then a clear inspection between. A fitting
   that has such a pair already only refuses a new defect in the same words.
+- **No agreed amount is above what was suggested for it when it was settled.** A settlement has each
+  of that moment's suggested charges, at the amount that the clerk gave, and a day from move-out to
+  today. (settling.stet, settlement.stet)
+- **No edit to a home takes a defect on a settlement out of the log.** (home.stet, logbook.stet)
 
 Case, spacing and punctuation are ignored, but the page can't know that two descriptions are of one
-stain. One that's logged again in other words is a second defect, and could be charged again.
+stain. One that's logged again in other words is a second defect, and could be charged again, even if
+the first has been paid for. Renaming one of two entries parts them in the same way.
 
 ### Where the proofs stop
 
@@ -137,7 +152,9 @@ These are only tested:
 
 - That each button calls the right edit, and all that the screens show. A handler can also write to
   the logbook directly, as deleting a fitting does, so every page test audits it after each event.
-  That includes the defects' ids, which are random.
+  That includes the ids, which are random, and that no entry has been paid for twice.
+- That a fair settlement is accepted, the words that it keeps, its total and its balance. Also the
+  notice of what has changed since, and which tenant a refusal or "Already settled" names.
 - That a fair edit is accepted, and that an edit keeps a fitting in its room. Taking an item out and
   correcting one are proved of the fitting, but not on their way into the home.
 - That an edit which may raise a question is passed on unaltered, that each question is put to the
@@ -150,11 +167,12 @@ These are only tested:
 - Refusing days that haven't come, saving, Undo, and the rest of a backup's checks. What the browser
   itself has saved isn't audited when the page opens.
 
-A clerk in rules/clerk.tests makes random edits to two fittings, under any curve and lives of up to
-twelve years. audit.tests checks the log and the answers' ticks after each edit. charges_model.tests
-compares each line of each comparison with a slow model, forecast_model.tests does so for the pace
-and the forecast, and home.tests for a refused move. reasons.tests checks the printed reasons against
-the log, and losses.tests when a skip asks first.
+A clerk in rules/clerk.tests makes random edits to two fittings, and settles and reopens tenancies,
+under any curve and lives of up to twelve years. audit.tests checks the log, the settlements and the
+answers' ticks after each edit. charges_model.tests compares each line of each comparison with a slow
+model, forecast_model.tests does so for the pace and the forecast, home.tests for a refused move, and
+revision.tests for a settlement's notice. reasons.tests checks the printed reasons against the log,
+and losses.tests when a skip asks first.
 
 ## Where the brief was silent
 
@@ -211,6 +229,8 @@ The page uses the look, icons, data_table, dialog, toasts, menus, tooltips, comb
 undo. These might have fitted, and were left:
 
 - dialog's `confirm` can't tell No from Cancel, so "Was it still there?" uses its `AlertDialog`.
+- data_table has rows of cells to sort, and a settlement is a fixed statement whose lines are
+  paragraphs, like the charges that it takes the place of.
 - zoomable scales a picture, but the timeline is rows of links whose names have to stay in place.
 - tree_view folds branches away, and a walk round needs every fitting in view.
 - tabs switch a panel, and each section here is a screen with an address of its own.
