@@ -27,13 +27,29 @@ fittings, add the tenancy, and log a visit on move-in day.
 - **Tenancies** has each move-out comparison, with a reason for every line, ready to print. Settle
   it there against the deposit, or reopen it.
 - **Forecast** says what will need replacing, when, and for how much.
-- **Agency** has the depreciation rules beside the wear that has been learned, and backups.
+- **Agency** has the depreciation rules beside the wear that has been learned, the rate of VAT on
+  quotes, and backups.
 
 The log is kept in this browser alone, so download a backup now and then. Thirty homes with 60
 fittings and 24 visits each take 2 MB of the 5 or so that a browser allows, and a thousand settled
 charges take another 0.3 MB. Undo goes back a hundred changes, until the page is reloaded or another
 tab saves. If one tab can't save and another then does, the first can't save again until it's
 reloaded, and offers its changes as a download.
+
+## VAT on quotes
+
+Agency has one rate for all homes, from 0 to 100% with up to two decimal places. Anything else is
+refused, in a backup too. It starts at 0, as do logs and backups from before there was one.
+
+- **A charge that comes from a quote has VAT added,** each by itself, to the nearest penny with a half
+  going up. Its reason gives the quote, the VAT and the rate. The VAT is part of the charge in
+  totals, in settling, and in what comes off a later tenant's limit.
+- **VAT never takes a charge above the value that's left.** The limit applies to the quote and its
+  VAT together, so a quote of £450 at 20%, on a carpet that's worth £500, is suggested at £500.
+- **Nothing else gets VAT:** not a repair's real cost, an item that's beyond repair, or the forecast.
+- **A quote is typed, kept and shown before VAT.** While the rate is above 0, its field and its
+  defect's story say so. So does the form for a new repair, whose cost still starts at the quote.
+- **Changing the rate** redrafts every comparison, and changes no settlement.
 
 ## Settling a move-out
 
@@ -43,7 +59,8 @@ can be settled, on a day from then to today.
 - **Each suggested charge is agreed** at anything from nothing to its suggestion, with an optional
   note. Lowering one makes no room for another, and one that needs a quote can only be nothing.
 - **Other deductions** each have a description and an amount above nothing, and never affect an
-  item's value. The balance is the deposit less these and the agreed charges.
+  item's value. The balance is the deposit less these and the agreed charges. Its last line stays in
+  view as the form scrolls.
 - **A settlement never changes.** It keeps its words, its amounts, the home's name and the currency.
   It only goes by reopening, Undo, restoring a backup or deleting its home. The rest of the
   comparison is marked as coming from today's log.
@@ -184,9 +201,9 @@ and losses.tests when a skip asks first.
   has no move-in inspection.
 - **A mark that went and came back is the same defect,** if no repair was logged. So a later tenant
   isn't charged for it, even after a clear move-in, unless it's described in other words.
-- **A charge** is the repair's real cost, or else its quote, or the value that's left if the item is
-  beyond repair. Items are valued on move-out day, or when they were taken out if that was sooner,
-  and rounded down. Damage that had gone by move-out, with no repair logged, isn't charged.
+- **A charge** is the repair's real cost, or else its quote with VAT, or the value that's left if the
+  item is beyond repair. Items are valued on move-out day, or when they were taken out if that was
+  sooner, and rounded down. Damage that had gone by move-out, with no repair logged, isn't charged.
 - **Value isn't paid for twice.** Earlier tenancies' charges for damage that's still unrepaired come
   off what an item can be charged for, without being depreciated. They do so until a repair is logged,
   even if the mark has gone. An item that was beyond repair at move-in, or when the tenancy first
