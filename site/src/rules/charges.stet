@@ -6,6 +6,7 @@ import ./payment { Payment, other_payer }
 import ./policy { Rule, value_on }
 import ./tenancy { Tenancy }
 import ./units { Day, Money, Price }
+import ./vat { VatRate, vat_on }
 
 part lemmas/charges
 
@@ -21,12 +22,15 @@ pub type Verdict =
   | cannot_place
   | came_later
 
+// With its VAT, a quote can come to twice the highest price.
+pub type Cost = Money where 0 <= it <= 2_000_000
+
 // `asked` is what it would take to put the defect right, or none if nobody has priced that yet.
 pub type Line {
   pub readonly defect: Defect,
   pub readonly bracket: Bracket,
   pub readonly verdict: Verdict,
-  pub readonly asked: Price?,
+  pub readonly asked: Cost?,
   pub readonly charge: Price,
 }
   claim @charge == 0 or @verdict == :damage and @asked is some(asked) and @charge <= asked
@@ -40,6 +44,8 @@ pub data Assessment {
   // How much of that value went to earlier tenancies' charges, for damage that's still there. It's
   // all of it if the item may already have been beyond repair at move-in.
   written_off: Price,
+  // The rate at which VAT was added to the quotes.
+  vat_rate: VatRate,
   // There's a line for each of the item's defects, in the same order.
   lines: List<Line>,
 }
@@ -86,56 +92,66 @@ pub fn verdict_on(item: Item, defect: Defect, tenancy: Tenancy, payments: [Payme
   }
 }
 
-// A repair's real cost takes the place of any quote.
-fn cost_of(defect: Defect, item: Item) -> Price? {
+// A repair's real cost takes the place of any quote. Only a quote is before VAT.
+fn cost_of(defect: Defect, item: Item, vat_rate: VatRate) -> Cost? {
   claim (result is none) == (defect.repair is none and defect.remedy == :unpriced)
   claim if defect.repair is some(repair) {
     result == repair.cost
   } else {
-    (if defect.remedy is :quoted(price) { result == price })
+    (if defect.remedy is :quoted(price) { result == price + vat_on(price, vat_rate) })
       and if defect.remedy == :beyond_repair { result == item.cost }
   }
 
   if defect.repair is some(repair) { return repair.cost }
   match defect.remedy {
     :unpriced => none
-    :quoted(price) => price
+    :quoted(price) => price + vat_on(price, vat_rate)
     :beyond_repair => item.cost
   }
 }
 
 // Charges each defect in turn, for as long as there's any value left to charge against.
-fn charge_lines(item: Item, tenancy: Tenancy, available: Price, payments: [Payment]) -> List<Line> {
+fn charge_lines(
+  item: Item,
+  tenancy: Tenancy,
+  available: Price,
+  vat_rate: VatRate,
+  payments: [Payment],
+) -> List<Line> {
   claim result.size == item.defects.size and has_comparable_words(item)
   claim result.sum(line => line.charge) <= available
   claim every i, line in result {
     line.defect == item.defects[i]
       and line.verdict == verdict_on(item, item.defects[i], tenancy, payments)
       and line.bracket == bracket_of(item, item.defects[i])
-      and line.asked == cost_of(item.defects[i], item)
-      and line.charge <= owed(item, item.defects[i], tenancy, payments)
+      and line.asked == cost_of(item.defects[i], item, vat_rate)
+      and line.charge <= owed(item, item.defects[i], tenancy, vat_rate, payments)
   }
 
-  claim every i, line in result { line.charge == share(item, tenancy, available, i, payments) }
+  claim every i, line in result {
+    line.charge == share(item, tenancy, available, i, vat_rate, payments)
+  }
 
   // The tenancy is let off nothing else: it's charged for all its damage, up to that limit.
   claim result.sum(line => line.charge)
-    == min(available, item.defects.sum(defect => owed(item, defect, tenancy, payments)))
+    == min(available, item.defects.sum(defect => owed(item, defect, tenancy, vat_rate, payments)))
 
   var lines = List<Line>(), left = available
   for at, defect in item.defects {
     invariant every done in item.defects[..at] { item.is_second_entry(done) returns _ }
     invariant lines.sum(line => line.charge) == available - left
-    invariant available - left
-      == min(available, item.defects[..at].sum(each => owed(item, each, tenancy, payments)))
+    invariant available - left == min(
+      available,
+      item.defects[..at].sum(each => owed(item, each, tenancy, vat_rate, payments)),
+    )
 
-    charge = min(owed(item, defect, tenancy, payments), left)
+    charge = min(owed(item, defect, tenancy, vat_rate, payments), left)
     left -= charge
     lines.push(Line {
       defect,
       bracket: bracket_of(item, defect),
       verdict: verdict_on(item, defect, tenancy, payments),
-      asked: cost_of(defect, item),
+      asked: cost_of(defect, item, vat_rate),
       charge,
     })
   }
@@ -149,11 +165,12 @@ spec fn share(
   tenancy: Tenancy,
   available: Money,
   at: Int,
+  vat_rate: VatRate,
   payments: [Payment],
 ) -> Money {
   defect = item.defects.get(at) else return 0
-  taken = item.defects[..at].sum(each => owed(item, each, tenancy, payments))
-  min(owed(item, defect, tenancy, payments), max(0, available - taken))
+  taken = item.defects[..at].sum(each => owed(item, each, tenancy, vat_rate, payments))
+  min(owed(item, defect, tenancy, vat_rate, payments), max(0, available - taken))
 }
 
 // What's left of an item's value on `day` for a tenancy to be charged against.
@@ -170,18 +187,25 @@ spec fn paid_for(
   tenancies: [Tenancy],
   day: Day,
   today: Day,
+  vat_rate: VatRate,
   payments: [Payment],
 ) -> Money {
   last = tenancies.last() else return 0
   (earlier, move_out) = (tenancies[..tenancies.size - 1], valuation_day(item, last, today))
   if last.settlement is not none {
-    return paid_for(item, rule, earlier, day, today, payments) + unrepaired_agreed(item, last, day)
+    return paid_for(item, rule, earlier, day, today, vat_rate, payments)
+      + unrepaired_agreed(item, last, day)
   }
 
-  available =
-    value_left(item, rule, last, move_out, paid_for(item, rule, earlier, move_out, today, payments))
-  paid_for(item, rule, earlier, day, today, payments)
-    + unrepaired_shares(item, last, available, day, payments)
+  available = value_left(
+    item,
+    rule,
+    last,
+    move_out,
+    paid_for(item, rule, earlier, move_out, today, vat_rate, payments),
+  )
+  paid_for(item, rule, earlier, day, today, vat_rate, payments)
+    + unrepaired_shares(item, last, available, day, vat_rate, payments)
 }
 
 spec fn unrepaired_agreed(item: Item, tenancy: Tenancy, day: Day) -> Money {
@@ -197,29 +221,36 @@ spec fn unrepaired_shares(
   tenancy: Tenancy,
   available: Money,
   day: Day,
+  vat_rate: VatRate,
   payments: [Payment],
 ) -> Money {
   range_list(0, item.defects.size).sum(at => if item.defects[at].is_repaired_by(day) {
     0
   } else {
-    share(item, tenancy, available, at, payments)
+    share(item, tenancy, available, at, vat_rate, payments)
   })
 }
 
-fn owed(item: Item, defect: Defect, tenancy: Tenancy, payments: [Payment]) -> Price {
+fn owed(
+  item: Item,
+  defect: Defect,
+  tenancy: Tenancy,
+  vat_rate: VatRate,
+  payments: [Payment],
+) -> Cost {
   spec is_theirs = is_attributed(item, defect, tenancy) and not defect.kind.is_wear
   claim if is_theirs
       and not item.is_second_entry(defect)
       and not is_gone(item, defect, tenancy)
       and other_payer(payments, defect, tenancy) is none
-      and cost_of(defect, item) is some(cost) {
+      and cost_of(defect, item, vat_rate) is some(cost) {
     result == cost
   } else {
     result == 0
   }
 
   if verdict_on(item, defect, tenancy, payments) == :damage {
-    cost_of(defect, item) else 0
+    cost_of(defect, item, vat_rate) else 0
   } else {
     0
   }
@@ -288,6 +319,7 @@ fn assess_after(
   tenancy: Tenancy,
   charged: [Debit],
   today: Day,
+  vat_rate: VatRate,
   payments: [Payment],
 ) -> Assessment {
   valued_on = valuation_day(item, tenancy, today)
@@ -300,8 +332,8 @@ fn assess_after(
   }
 
   written_off = min(value, lost)
-  lines = charge_lines(item, tenancy, value - written_off, payments)
-  Assessment { valued_on, had_worn_out, value, written_off, lines }
+  lines = charge_lines(item, tenancy, value - written_off, vat_rate, payments)
+  Assessment { valued_on, had_worn_out, value, written_off, vat_rate, lines }
 }
 
 // The landlord can't be paid for the same value twice. So whatever the `earlier` tenancies were
@@ -313,6 +345,7 @@ pub fn assess(
   earlier: [Tenancy],
   tenancy: Tenancy,
   today: Day,
+  vat_rate: VatRate,
   payments: [Payment] = [],
 ) -> Assessment {
   claim result.valued_on == valuation_day(item, tenancy, today)
@@ -324,17 +357,17 @@ pub fn assess(
   claim result.lines.sum(line => line.charge) <= result.value - result.written_off
   claim result.lines.sum(line => line.charge) == min(
     result.value - result.written_off,
-    item.defects.sum(defect => owed(item, defect, tenancy, payments)),
+    item.defects.sum(defect => owed(item, defect, tenancy, vat_rate, payments)),
   )
   claim result.value - result.written_off == value_left(
     item,
     rule,
     tenancy,
     result.valued_on,
-    paid_for(item, rule, earlier, result.valued_on, today, payments),
+    paid_for(item, rule, earlier, result.valued_on, today, vat_rate, payments),
   )
   claim every i, line in result.lines {
-    line.charge == share(item, tenancy, result.value - result.written_off, i, payments)
+    line.charge == share(item, tenancy, result.value - result.written_off, i, vat_rate, payments)
       and line.verdict == verdict_on(item, line.defect, tenancy, payments)
   }
 
@@ -344,7 +377,7 @@ pub fn assess(
       and if line.charge > 0 {
         is_attributed(item, item.defects[i], tenancy)
           and not line.defect.kind.is_wear
-          and cost_of(line.defect, item) is some(cost)
+          and cost_of(line.defect, item, vat_rate) is some(cost)
           and line.charge <= cost
       }
   }
@@ -367,7 +400,8 @@ pub fn assess(
 
   // Apart from what earlier tenants pay, only a ruin from before their time takes anything off that
   // value.
-  claim if result.written_off > paid_for(item, rule, earlier, result.valued_on, today, payments) {
+  claim if result.written_off
+      > paid_for(item, rule, earlier, result.valued_on, today, vat_rate, payments) {
     any ruin in item.defects {
       ruin.remedy == :beyond_repair
         and item.is_open_on(ruin, result.valued_on)
@@ -379,21 +413,22 @@ pub fn assess(
   for at, previous in earlier {
     // Each tenancy is valued on a day of its own, so this has to hold for any day.
     invariant every day: Day {
-      outstanding(charged, day) == paid_for(item, rule, earlier[..at], day, today, payments)
+      outstanding(charged, day)
+        == paid_for(item, rule, earlier[..at], day, today, vat_rate, payments)
     }
 
     debits = if previous.settlement is none {
-      lines = assess_after(item, rule, previous, charged, today, payments).lines
+      lines = assess_after(item, rule, previous, charged, today, vat_rate, payments).lines
       lines.map(line => Debit { defect: line.defect, amount: line.charge })
     } else {
       item.defects.map(defect => Debit { defect, amount: previous.agreed_for(defect.id) })
     }
 
-    proof one_more_is_paid_for(item, rule, earlier, at, charged, debits, today, payments)
+    proof one_more_is_paid_for(item, rule, earlier, at, charged, debits, today, vat_rate, payments)
     charged.extend(debits.filter(debit => debit.amount > 0))
   }
 
-  assess_after(item, rule, tenancy, charged, today, payments)
+  assess_after(item, rule, tenancy, charged, today, vat_rate, payments)
 }
 
 // `mended` was repaired, and then an inspection found neither it nor the entry that came `next`.
@@ -414,10 +449,13 @@ pub proof fn double_is_charged_once(
   earlier: ([Tenancy], [Tenancy]),
   tenancies: (Tenancy, Tenancy),
   days: (Day, Day),
+  vat_rates: (VatRate, VatRate),
   payments: [Payment],
 ) {
-  claim every a in assess(item, rules.0, earlier.0, tenancies.0, days.0, payments).lines {
-    every b in assess(item, rules.1, earlier.1, tenancies.1, days.1, payments).lines {
+  claim every a in assess(
+    item, rules.0, earlier.0, tenancies.0, days.0, vat_rates.0, payments,
+  ).lines {
+    every b in assess(item, rules.1, earlier.1, tenancies.1, days.1, vat_rates.1, payments).lines {
       if a.defect.id != b.defect.id and a.defect.has_same_words(b.defect) {
         a.charge == 0
           or b.charge == 0
@@ -448,24 +486,26 @@ pub proof fn earlier_charges_come_off(
   tenancy: Tenancy,
   day: Day,
   today: Day,
+  vat_rate: VatRate,
   payments: [Payment],
 ) {
-  claim paid_for(item, rule, [], day, today, payments) == 0
-  claim paid_for(item, rule, earlier + [tenancy], day, today, payments)
-    == paid_for(item, rule, earlier, day, today, payments)
+  claim paid_for(item, rule, [], day, today, vat_rate, payments) == 0
+  claim paid_for(item, rule, earlier + [tenancy], day, today, vat_rate, payments)
+    == paid_for(item, rule, earlier, day, today, vat_rate, payments)
       + if tenancy.settlement is none {
-        unrepaired(assess(item, rule, earlier, tenancy, today, payments).lines, day)
+        unrepaired(assess(item, rule, earlier, tenancy, today, vat_rate, payments).lines, day)
       } else {
         unrepaired_agreed(item, tenancy, day)
       }
 
-  assessment = assess(item, rule, earlier, tenancy, today, payments)
+  assessment = assess(item, rule, earlier, tenancy, today, vat_rate, payments)
   shares_add_up(
     assessment.lines,
     item,
     tenancy,
     assessment.value - assessment.written_off,
     day,
+    vat_rate,
     payments,
   )
 }
@@ -478,23 +518,25 @@ pub proof fn never_paid_for_twice(
   tenancies: [Tenancy],
   day: Day,
   today: Day,
+  vat_rate: VatRate,
   payments: [Payment],
 ) {
   require has_had_its_repairs(item, day)
-    and are_settled_within_limits(item, rule, tenancies, day, today, payments)
-  claim paid_for(item, rule, tenancies, day, today, payments) <= item.cost
+    and are_settled_within_limits(item, rule, tenancies, day, today, vat_rate, payments)
+  claim paid_for(item, rule, tenancies, day, today, vat_rate, payments) <= item.cost
 
   if tenancies.last() is some(last) {
     (earlier, move_out) = (tenancies[..tenancies.size - 1], valuation_day(item, last, today))
-    paid = paid_for(item, rule, earlier, move_out, today, payments)
-    never_paid_for_twice(item, rule, earlier, day, today, payments)
-    repairs_only_lower_it(item, rule, earlier, day, move_out, today, payments)
+    paid = paid_for(item, rule, earlier, move_out, today, vat_rate, payments)
+    never_paid_for_twice(item, rule, earlier, day, today, vat_rate, payments)
+    repairs_only_lower_it(item, rule, earlier, day, move_out, today, vat_rate, payments)
     shares_fit(
       item,
       last,
       value_left(item, rule, last, move_out, paid),
       day,
       item.defects.size,
+      vat_rate,
       payments,
     )
   }
@@ -506,12 +548,13 @@ spec fn are_settled_within_limits(
   tenancies: [Tenancy],
   day: Day,
   today: Day,
+  vat_rate: VatRate,
   payments: [Payment],
 ) -> Bool {
   last = tenancies.last() else return true
   (earlier, move_out) = (tenancies[..tenancies.size - 1], valuation_day(item, last, today))
-  paid = paid_for(item, rule, earlier, move_out, today, payments)
-  are_settled_within_limits(item, rule, earlier, day, today, payments)
+  paid = paid_for(item, rule, earlier, move_out, today, vat_rate, payments)
+  are_settled_within_limits(item, rule, earlier, day, today, vat_rate, payments)
     and (last.settlement is none
       or unrepaired_agreed(item, last, day) <= value_left(item, rule, last, move_out, paid))
 }

@@ -3,6 +3,7 @@ import ./examples { day, inspected, let_to, mark }
 
 // The item cost 1,000 in 2020 and lasts eight years, so it's worth 500 when Ann leaves.
 const rule = Rule { life: 8 }
+const no_vat: VatRate = 0
 const ann = let_to("Ann", "2022-01-01", "2024-01-01", id: 1)
 const bo = let_to("Bo", "2024-01-01", "2025-01-01", id: 2)
 const today = day("2026-01-01")
@@ -12,8 +13,8 @@ fn outcome(assessment: Assessment) -> List<(Verdict, Money)> {
   assessment.lines.map(line => (line.verdict, line.charge))
 }
 
-fn for_ann(defects: List<Defect>) -> List<(Verdict, Money)> {
-  outcome(assess(inspected(visits, defects), rule, [], ann, today))
+fn for_ann(defects: List<Defect>, vat_rate: VatRate = no_vat) -> List<(Verdict, Money)> {
+  outcome(assess(inspected(visits, defects), rule, [], ann, today, vat_rate))
 }
 
 test "damage is charged at its quote, and wear isn't charged at all" {
@@ -38,15 +39,16 @@ test "two entries in the same words are charged once, unless a repair was found 
   // A visit on the day of the repair counts, unless it saw the stain.
   checks = visits + ["2023-02-01"]
   seen_that_day = Defect { ..mended, seen: mended.seen + [day("2023-02-01")] }
-  expect assess(inspected(checks, [mended, again]), rule, [], ann, today).total() == 145
-  expect assess(inspected(checks, [seen_that_day, again]), rule, [], ann, today).total() == 65
+  expect assess(inspected(checks, [mended, again]), rule, [], ann, today, no_vat).total() == 145
+  expect assess(inspected(checks, [seen_that_day, again]), rule, [], ann, today, no_vat).total()
+    == 65
 }
 
 test "a second entry is listed as one even if its window runs past move-out" {
   mended = Defect { ..mark(["2023-01-01"]), repair: Repair { date: day("2023-02-01"), cost: 65 } }
   again = Defect { ..mark(["2025-01-01"]), id: 2 }
   item = inspected(["2022-01-01", "2023-01-01", "2025-01-01"], [mended, again])
-  expect outcome(assess(item, rule, [], ann, today)) == [(:damage, 65), (:logged_twice, 0)]
+  expect outcome(assess(item, rule, [], ann, today, no_vat)) == [(:damage, 65), (:logged_twice, 0)]
 }
 
 test "an item that's beyond repair costs what it was still worth, and not a new one" {
@@ -65,16 +67,16 @@ test "damage that has gone by move-out is only charged if the landlord paid for 
 
 test "damage isn't taken to have gone just because the item was skipped at move-out" {
   item = inspected(["2022-01-01", "2023-01-01"], [mark(["2023-01-01"], :quoted(80))])
-  expect outcome(assess(item, rule, [], ann, today)) == [(:damage, 80)]
+  expect outcome(assess(item, rule, [], ann, today, no_vat)) == [(:damage, 80)]
 }
 
 test "the next tenant isn't charged for the same defect, or for value that has been paid for" {
   old_burn = mark(["2024-01-01", "2025-01-01"], :quoted(300))
   item = inspected(visits, [old_burn, mark(["2025-01-01"], :beyond_repair, id: 2)])
-  expect outcome(assess(item, rule, [], ann, today)) == [(:damage, 300), (:came_later, 0)]
+  expect outcome(assess(item, rule, [], ann, today, no_vat)) == [(:damage, 300), (:came_later, 0)]
 
   // 1,095 of 2,922 days are left, which is 374.74, and Ann's 300 comes off that.
-  assessment = assess(item, rule, [ann], bo, today)
+  assessment = assess(item, rule, [ann], bo, today, no_vat)
   expect (assessment.value, assessment.written_off) == (374.74, 300)
   expect outcome(assessment) == [(:already_there, 0), (:damage, 74.74)]
 }
@@ -83,7 +85,7 @@ test "a repair gives the item back the value that was charged for" {
   repair = Repair { date: day("2024-01-05"), cost: 300 }
   mended = Defect { ..mark(["2024-01-01"]), repair }
   item = inspected(visits, [mended, mark(["2025-01-01"], :beyond_repair, id: 2)])
-  expect assess(item, rule, [ann], bo, today).total() == 374.74
+  expect assess(item, rule, [ann], bo, today, no_vat).total() == 374.74
 }
 
 test "an item is valued when it's taken out, or today if the tenancy is still running" {
@@ -101,7 +103,7 @@ test "a mark that had gone by move-out isn't charged because it came back for th
 test "damage that one visit overlooked is still charged if the move-out found it" {
   checks: List<Str> = ["2022-01-01", "2022-06-01", "2023-01-01", "2024-01-01"]
   item = inspected(checks, [mark(["2022-06-01", "2024-01-01"], :quoted(80))])
-  expect assess(item, rule, [], ann, today).total() == 80
+  expect assess(item, rule, [], ann, today, no_vat).total() == 80
 }
 
 test "an item that was beyond repair at move-in has no value left to charge for" {
@@ -114,13 +116,13 @@ test "nor has one that the tenancy's first inspection found beyond repair, a day
   checks: List<Str> = ["2022-01-02", "2024-01-01"]
   item =
     inspected(checks, [mark(checks, :beyond_repair), mark(["2024-01-01"], :beyond_repair, id: 2)])
-  expect outcome(assess(item, rule, [], ann, today)) == [(:cannot_place, 0), (:damage, 0)]
+  expect outcome(assess(item, rule, [], ann, today, no_vat)) == [(:cannot_place, 0), (:damage, 0)]
 }
 
 test "an item that has worn out has no value, even for damage that the landlord had repaired" {
   cleaned = Defect { ..mark(["2023-01-01"]), repair: Repair { date: day("2023-02-01"), cost: 65 } }
   worn = mark(["2024-01-01"], :beyond_repair, each(Kind.all.filter(kind => kind.is_wear)), id: 2)
-  assessment = assess(inspected(visits, [cleaned, worn]), rule, [], ann, today)
+  assessment = assess(inspected(visits, [cleaned, worn]), rule, [], ann, today, no_vat)
   expect (assessment.had_worn_out, assessment.value, assessment.written_off) == (true, 0, 0)
   expect outcome(assessment) == [(:damage, 0), (:fair_wear, 0)]
 }
@@ -129,4 +131,27 @@ test "it keeps its value if that wear had been repaired, or found gone, by the d
   worn = mark(["2023-01-01"], :beyond_repair, :thinning, id: 2)
   rewoven = Defect { ..worn, repair: Repair { date: day("2023-02-01"), cost: 200 } }
   expect for_ann([mark(["2024-01-01"], :quoted(900)), each(worn, rewoven)])[0] == (:damage, 500)
+}
+
+test "VAT is added to a quote, but not to a repair, a ruin or a defect with no price" {
+  ink = mark(["2024-01-01"], :quoted(200))
+  cleaned = Defect { ..ink, repair: Repair { date: day("2024-01-15"), cost: 180 } }
+  expect for_ann([ink], vat_rate: 20) == [(:damage, 240)]
+  expect for_ann([cleaned], vat_rate: 20) == [(:damage, 180)]
+  expect for_ann([cleaned.with_repair_failed()], vat_rate: 20) == [(:damage, 240)]
+  expect for_ann([mark(["2024-01-01"], :beyond_repair)], vat_rate: 20) == [(:damage, 500)]
+  expect for_ann([mark(["2024-01-01"])], vat_rate: 20) == [(:damage, 0)]
+}
+
+test "VAT counts towards the item's remaining value, and never takes a charge above it" {
+  (ink, oil) = (mark(["2024-01-01"], :quoted(250)), mark(["2024-01-01"], :quoted(200), id: 2))
+  expect for_ann([ink, oil], vat_rate: 20) == [(:damage, 300), (:damage, 200)]
+  expect for_ann([mark(["2024-01-01"], :quoted(1_000_000))], vat_rate: 100) == [(:damage, 500)]
+}
+
+test "an earlier tenant's VAT comes off the next one's limit" {
+  old_burn = mark(["2024-01-01", "2025-01-01"], :quoted(300))
+  item = inspected(visits, [old_burn, mark(["2025-01-01"], :quoted(50), id: 2)])
+  assessment = assess(item, rule, [ann], bo, today, 20)
+  expect (assessment.written_off, assessment.total()) == (360, 14.74)
 }

@@ -9,7 +9,8 @@ import ./item { Item }
 import ./policy { Curve }
 import ./statement { draft }
 import ./tenancy { Tenancy }
-import ./units { Day, Id, Money }
+import ./units { Day, Id, Money, Price }
+import ./vat { VatRate, vat_on }
 
 // What a comparison prints: a row for each item, and a line for each defect.
 data Row { fitting_id: Id, fitted: Day, valued_on: Day, value: Money, left: Money }
@@ -112,10 +113,15 @@ fn model_is_there(item: Item, defect: Defect, day: Day) -> Bool {
   is_there and not is_mended(defect, day)
 }
 
-fn model_asked(item: Item, defect: Defect) -> Money? {
+fn model_with_vat(quote: Money, rate: VatRate) -> Money {
+  exact = quote.units * (10_000 + rate.units)
+  Money.units(exact / 10_000 + if exact % 10_000 >= 5_000 { 1 } else { 0 })
+}
+
+fn model_asked(item: Item, defect: Defect, vat_rate: VatRate) -> Money? {
   match (defect.repair, defect.remedy) {
     (some(repair), _) => repair.cost
-    (none, :quoted(price)) => price
+    (none, :quoted(price)) => model_with_vat(price, vat_rate)
     (none, :beyond_repair) => item.cost
     (none, :unpriced) => none
   }
@@ -147,6 +153,7 @@ fn model_item(
   fitting_id: Id,
   item: Item,
   rule: (Life, Curve),
+  vat_rate: VatRate,
   today: Day,
 ) {
   var paid: List<Money> = item.defects.map(_ => 0)
@@ -174,7 +181,7 @@ fn model_item(
     sheet.rows.push(Row { fitting_id, fitted: item.fitted, valued_on, value, left })
     for i, defect in item.defects {
       (verdict, asked) =
-        (model_verdict(item, defect, tenancy, tenancies), model_asked(item, defect))
+        (model_verdict(item, defect, tenancy, tenancies), model_asked(item, defect, vat_rate))
       charge: Money = if verdict == :damage { min(asked else 0, left) } else { 0 }
       if tenancy.settlement is none { paid[i] += charge }
       left -= charge
@@ -192,7 +199,15 @@ fn model_sheets(home: Home, terms: Terms, today: Day) -> List<Sheet> {
   var sheets = home.tenancies.all.map(_ => Sheet {})
   for fitting in home.fittings {
     for item in fitting.items {
-      model_item(edit sheets, home.tenancies.all, fitting.id, item, terms.of(fitting), today)
+      model_item(
+        edit sheets,
+        home.tenancies.all,
+        fitting.id,
+        item,
+        terms.of(fitting),
+        terms.vat_rate,
+        today,
+      )
     }
   }
 
@@ -248,6 +263,11 @@ test "whatever a clerk does, each line of each comparison is the model's" (
 ) {
   home = home_after(steps, start)
   expect sheets(home, terms, on(today)) == model_sheets(home, terms, on(today))
+}
+
+// The clerk's quotes are whole hundreds, whose VAT never needs rounding.
+test "any quote's VAT is the model's" (quote: Price, rate: VatRate) {
+  expect quote + vat_on(quote, rate) == model_with_vat(quote, rate)
 }
 
 test "however many repairs of a stain fail, the comparisons are as if there had been none" (

@@ -10,6 +10,7 @@ import ./settling { Agreement, Offer, reopen, settle }
 import ./statement { draft }
 import ./tenancy { Tenancy }
 import ./units { Day, Money, Name, Price }
+import ./vat { VatRate }
 
 // With few days to choose from, visits, repairs and changeovers often fall on the same one.
 pub type When = Int where 0 <= it <= 8
@@ -261,11 +262,11 @@ pub fn home_after(steps: [Step], start: Start = :plain) -> Home {
 // The log spans four and a half years, so the shorter of these lives run out within it.
 pub type Life = Int where 1 <= it <= 12
 
-// What the agency has set for each of the two categories, if anything.
-pub data Terms { carpet: (Life, Curve)? = none, oven: (Life, Curve)? = none }
+// What the agency has set for each of the two categories, if anything, and for VAT.
+pub data Terms { carpet: (Life, Curve)? = none, oven: (Life, Curve)? = none, vat_rate: VatRate = 0 }
 
 pub fn Terms.policy(self) -> Policy {
-  var policy = Policy {}
+  var policy = Policy { vat_rate: @vat_rate }
   if @carpet is some((life, curve)) { policy.rules[:carpet] = Rule { life, curve } }
   if @oven is some((life, curve)) { policy.rules[:appliance] = Rule { life, curve } }
   policy

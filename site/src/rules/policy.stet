@@ -1,7 +1,8 @@
-// The agency's depreciation rules, and the value that they leave an item.
+// The agency's rules, and the value that depreciation leaves an item.
 import time
 import ./item { Item }
 import ./units { Day, Money, Price, years_in_days }
+import ./vat { VatRate }
 
 pub type Years = Int where 1 <= it <= 50, "Enter a whole number of years from 1 to 50."
 
@@ -24,7 +25,7 @@ pub table Curve | label: Str {
 pub data Rule { life: Years, curve: Curve = :straight }
 
 // A category that the agency hasn't set a rule for has its usual life, in a straight line.
-pub data Policy { rules: Map<Category, Rule> = Map() }
+pub data Policy { rules: Map<Category, Rule> = Map(), vat_rate: VatRate = 0 }
 
 pub fn Policy.rule(self, category: Category) -> Rule {
   claim match @rules.get(category) {

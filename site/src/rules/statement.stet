@@ -86,14 +86,18 @@ pub fn draft(home: Home, position: Size, policy: Policy, today: Day) -> Statemen
   claim every entry in result.entries {
     (rule, earlier) = (policy.rule(entry.placed.category), home.tenancies.all[..position])
     payments = payments_for(entry.placed.item, home.tenancies.all)
-    entry.assessment == assess(entry.placed.item, rule, earlier, result.tenancy, today, payments)
+    entry.assessment
+      == assess(entry.placed.item, rule, earlier, result.tenancy, today, policy.vat_rate, payments)
   }
 
   (earlier, tenancy) = (home.tenancies.all[..position], home.tenancies.all[position])
   entries = items_let(home, tenancy).map(placed => {
     rule = policy.rule(placed.category)
     payments = payments_for(placed.item, home.tenancies.all)
-    Entry { placed, assessment: assess(placed.item, rule, earlier, tenancy, today, payments) }
+    Entry {
+      placed,
+      assessment: assess(placed.item, rule, earlier, tenancy, today, policy.vat_rate, payments),
+    }
   })
 
   days = home.visits.map(visit => visit.date).filter(day => tenancy.covers(day))

@@ -13,14 +13,17 @@ proof fn shares_add_up(
   tenancy: Tenancy,
   available: Money,
   day: Day,
+  vat_rate: VatRate,
   payments: [Payment],
 ) {
   require lines.size == item.defects.size and has_comparable_words(item)
   require every i, line in lines {
-    line.defect == item.defects[i] and line.charge == share(item, tenancy, available, i, payments)
+    line.defect == item.defects[i]
+      and line.charge == share(item, tenancy, available, i, vat_rate, payments)
   }
 
-  claim unrepaired(lines, day) == unrepaired_shares(item, tenancy, available, day, payments)
+  claim unrepaired(lines, day)
+    == unrepaired_shares(item, tenancy, available, day, vat_rate, payments)
 }
 
 proof fn drafted_debits_add_up(
@@ -29,14 +32,17 @@ proof fn drafted_debits_add_up(
   tenancy: Tenancy,
   available: Money,
   day: Day,
+  vat_rate: VatRate,
   payments: [Payment],
 ) {
   require debits.size == item.defects.size and has_comparable_words(item)
   require every i, debit in debits {
-    debit.defect == item.defects[i] and debit.amount == share(item, tenancy, available, i, payments)
+    debit.defect == item.defects[i]
+      and debit.amount == share(item, tenancy, available, i, vat_rate, payments)
   }
 
-  claim outstanding(debits, day) == unrepaired_shares(item, tenancy, available, day, payments)
+  claim outstanding(debits, day)
+    == unrepaired_shares(item, tenancy, available, day, vat_rate, payments)
 }
 
 proof fn agreed_debits_add_up(debits: [Debit], item: Item, tenancy: Tenancy, day: Day) {
@@ -54,17 +60,22 @@ proof fn shares_fit(
   available: Money,
   day: Day,
   count: Int,
+  vat_rate: VatRate,
   payments: [Payment],
 ) {
   require 0 <= available and 0 <= count <= item.defects.size
   claim range_list(0, count).sum(at => if item.defects[at].is_repaired_by(day) {
     0
   } else {
-    share(item, tenancy, available, at, payments)
-  }) <= min(available, item.defects[..count].sum(each => owed(item, each, tenancy, payments)))
+    share(item, tenancy, available, at, vat_rate, payments)
+  })
+    <= min(
+      available,
+      item.defects[..count].sum(each => owed(item, each, tenancy, vat_rate, payments)),
+    )
 
   if count > 0 {
-    shares_fit(item, tenancy, available, day, count - 1, payments)
+    shares_fit(item, tenancy, available, day, count - 1, vat_rate, payments)
   }
 }
 
@@ -75,14 +86,24 @@ proof fn repairs_only_lower_it(
   day: Day,
   other: Day,
   today: Day,
+  vat_rate: VatRate,
   payments: [Payment],
 ) {
   require has_had_its_repairs(item, day)
-  claim paid_for(item, rule, tenancies, day, today, payments)
-    <= paid_for(item, rule, tenancies, other, today, payments)
+  claim paid_for(item, rule, tenancies, day, today, vat_rate, payments)
+    <= paid_for(item, rule, tenancies, other, today, vat_rate, payments)
 
   if not tenancies.is_empty() {
-    repairs_only_lower_it(item, rule, tenancies[..tenancies.size - 1], day, other, today, payments)
+    repairs_only_lower_it(
+      item,
+      rule,
+      tenancies[..tenancies.size - 1],
+      day,
+      other,
+      today,
+      vat_rate,
+      payments,
+    )
   }
 }
 
@@ -95,6 +116,7 @@ proof fn one_more_is_paid_for(
   charged: [Debit],
   debits: [Debit],
   today: Day,
+  vat_rate: VatRate,
   payments: [Payment],
 ) {
   require 0 <= at < tenancies.size
@@ -109,26 +131,28 @@ proof fn one_more_is_paid_for(
     debit.defect == item.defects[i]
       and debit.amount
         == if tenancy.settlement is none {
-          share(item, tenancy, available, i, payments)
+          share(item, tenancy, available, i, vat_rate, payments)
         } else {
           tenancy.agreed_for(debit.defect.id)
         }
   }
 
   require every day: Day {
-    outstanding(charged, day) == paid_for(item, rule, tenancies[..at], day, today, payments)
+    outstanding(charged, day)
+      == paid_for(item, rule, tenancies[..at], day, today, vat_rate, payments)
   }
 
   claim every day: Day {
     outstanding(charged + debits.filter(debit => debit.amount > 0), day)
-      == paid_for(item, rule, tenancies[..at + 1], day, today, payments)
+      == paid_for(item, rule, tenancies[..at + 1], day, today, vat_rate, payments)
   }
 
   if tenancy.settlement is none {
     prove every day: Day {
-      outstanding(debits, day) == unrepaired_shares(item, tenancy, available, day, payments)
+      outstanding(debits, day)
+        == unrepaired_shares(item, tenancy, available, day, vat_rate, payments)
     } by {
-      drafted_debits_add_up(debits, item, tenancy, available, day, payments)
+      drafted_debits_add_up(debits, item, tenancy, available, day, vat_rate, payments)
     }
   } else {
     prove every day: Day {
