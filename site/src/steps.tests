@@ -177,3 +177,9 @@ pub fn settlement_of(tab: BrowserTab, tenant: Str) -> List<Text> {
   open_comparison(tab, tenant)
   tab.texts(css(".settlement :is(dl > div, li)"))
 }
+
+pub fn set_vat(tab: BrowserTab, rate: Str) {
+  tab.click(role(:link, "Agency"))
+  tab.type("VAT on quotes", rate)
+  tab.press("enter")
+}

@@ -9,6 +9,7 @@ import ./rules/item { Item }
 import ./rules/settlement { Settlement }
 import ./rules/tenancy { Tenancy }
 import ./rules/units { Currency, Day, Money }
+import ./rules/vat { VatRate }
 import ./state
 
 pub fn date(day: time.Date) -> Text { locale.date(day) }
@@ -18,6 +19,8 @@ pub fn dates(days: [Day]) -> Text { locale.list(days.map(day => date(day))) }
 pub fn money(amount: Money) -> Text { money_in(amount, state.book.currency) }
 
 pub fn money_in(amount: Money, currency: Currency) -> Text { locale.money(amount, currency.code) }
+
+pub fn percent(rate: VatRate) -> Text { "{locale.number(rate)}%" }
 
 pub fn agreed_total(settlement: Settlement) -> Text {
   money_in(settlement.total(), settlement.currency)

@@ -3,7 +3,8 @@ import test_tabs { BrowserTab, css, open_tab, role, wait }
 import ../rules/examples { day }
 import ../steps {
   choose_from_homes, fill, grade, hall, log_stain, open_cleaned_hall, open_comparison, open_fitting,
-  open_new_home, open_settled_hall, settle_as_suggested, settlement_of, total_for, visit_hall,
+  open_new_home, open_settled_hall, open_stained_hall, set_vat, settle_as_suggested, settlement_of,
+  total_for, visit_hall,
 }
 
 with test_tabs
@@ -162,7 +163,31 @@ test "a defect that has been paid for isn't suggested under a second entry that 
     == "Ann settled it for £150.00 on Jan 10, 2024, under another entry."
 }
 
-// This is how a log was written before there were deposits and settlements.
+test "a backup keeps the rate of VAT" {
+  first = open_stained_hall()
+  set_vat(first, "20")
+  tab = open_tab("/agency", browser: "office")
+  restore(tab, backup_from(first))
+  tab.click("Restore")
+  expect tab.value("VAT on quotes") == "20"
+  choose_from_homes(tab, "2 Mill Lane")
+  expect total_for(tab, "Ann") == "£240.00"
+}
+
+test "a backup with a rate of VAT that isn't allowed is turned away" {
+  tab = open_tab("/")
+  text = backup_from(tab)
+  for rate in ["101", "100.01", "-1", "17.555", `"abc"`, "null"] {
+    tab.reload()
+    restore(tab, text.replace(`"vat_rate":0.00`, "\"vat_rate\":{rate}"))
+    expect tab.has_text(role(:alert), "isn't a backup from this page") and tab.is_disabled("Undo")
+  }
+
+  restore(tab, text.replace(`"vat_rate":0.00`, `"vat_rate":100`))
+  expect tab.is_visible("Restore this backup?")
+}
+
+// This is how a log was written before there were deposits, settlements and VAT.
 const old_log = """
   \{"homes":[\{"id":5,"name":"2 Mill Lane","is_example":false,"tenancies":\{"all":[
   \{"id":1,"tenant":"Ann","start":"2022-01-01","end":"2024-01-01"},
@@ -176,8 +201,9 @@ const old_log = """
   ]}]}]}],"policy":\{"rules":[]},"currency":"eur"}
   """
 
-test "an old log or backup opens with nothing settled, and the same charges" {
+test "an old log or backup opens with nothing settled, no VAT, and the same charges" {
   tab = open_tab("/agency")
+  set_vat(tab, "20")
   if each(true, false) {
     tab.store(:unsent, "logbook", old_log)
     tab.reload()
@@ -186,5 +212,6 @@ test "an old log or backup opens with nothing settled, and the same charges" {
     tab.click("Restore")
   }
 
+  expect tab.value("VAT on quotes") == "0"
   expect total_for(tab, "Ann") == "€200.00" and total_for(tab, "Bo") == "€49.82"
 }

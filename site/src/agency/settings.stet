@@ -5,6 +5,7 @@ import ../rules/wear { learn }
 import ../state
 import ./backup { Backup }
 import ./rules_table { RulesTable }
+import ./vat_setting { VatSetting }
 
 view AgencyScreen() at "/agency" in Frame {
   live wear = if state.open_home is some(home) {
@@ -33,6 +34,7 @@ view AgencyScreen() at "/agency" in Frame {
     </p>
     <RulesTable wear={@wear}/>
   </div>
+  <VatSetting/>
   <div class="sheet">
     <div class="title"><h2>"Currency"</h2></div>
     <p class="muted">

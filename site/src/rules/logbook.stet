@@ -3,6 +3,7 @@ import json { Json }
 import ./home { Home, HomeError }
 import ./policy { Policy }
 import ./units { Currency, Id }
+import ./vat { VatRate }
 import ./wear { Wear, learn }
 
 // `homes` has no default, so that some other JSON file isn't taken for an empty logbook.
@@ -17,6 +18,13 @@ pub fn Logbook.change_home<E>(edit self, id: Id, change: fn(edit Home) fails E) 
 
   position = @homes.find_where(home => home.id == id) else fail HomeError.gone
   @homes[position].change(home => change(edit home))
+}
+
+pub fn Logbook.set_vat_rate(edit self, rate: VatRate) {
+  // The settlements are in the homes, so a new rate changes none of them.
+  claim identical(self, Logbook { ..old self, policy: Policy { ..old @policy, vat_rate: rate } })
+
+  @policy.vat_rate = rate
 }
 
 // A home learns from all the agency's others, but the made-up example teaches a real one nothing.

@@ -71,13 +71,17 @@ pub fn pricing(finding: Finding) -> Text {
     return "The item had worn out and had to be replaced anyway, so nothing is charged."
   }
 
-  line = finding.line
+  (line, vat_rate) = (finding.line, finding.entry.assessment.vat_rate)
   asked = line.asked else return "Nothing can be suggested until it has a quote."
   limit = if line.charge < asked { ", which is more than the value that's left" } else { "" }
   match line.defect.repair {
     some(repair) => "Repaired on {date(repair.date)} for {money(asked)}{limit}."
     none if line.defect.remedy == :beyond_repair =>
       "Beyond repair, so the charge is the value that's left."
+    none if vat_rate > 0 and line.defect.quote() is some(quote) => {
+      vat = "{money(asked - quote)} of VAT at {words.percent(vat_rate)}"
+      "Quoted at {money(quote)} plus {vat}, making {money(asked)}{limit}."
+    }
     none => "Quoted at {money(asked)}{limit}."
   }
 }
