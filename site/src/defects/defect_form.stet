@@ -8,6 +8,7 @@ import ../rules/defect { Defect, Kind, Remedy }
 import ../rules/fitting { Fitting }
 import ../rules/units { Day, Id, Name, Price }
 import ../state
+import ../words { before_vat }
 import ./questions { Pending, QuestionDialog, attempt }
 
 data Details { description: Name, kind: Kind, quote: Price?, is_beyond_repair: Bool }
@@ -110,7 +111,7 @@ view DefectFields(edit details: Draft<Details>) {
   </label>
   if @details.is_beyond_repair.value() != true {
     <label>
-      {in_currency("Quote for the repair")}
+      {in_currency("Quote for the repair{before_vat()}")}
       <input inputmode="decimal" autocomplete="off" value={edit @details.quote}/>
     </label>
     <small class="muted">"You can leave this blank and price it later."</small>

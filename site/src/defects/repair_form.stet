@@ -33,6 +33,9 @@ pub view RepairDialog(home_id: Id, fitting_id: Id, defect: Defect, on.close) {
       <PriceField label="Cost to the landlord" price={edit @draft.cost}/>
       <small class="muted">
         "This takes the place of any quote. If the tenant paid for it, enter 0."
+        if state.book.policy.vat_rate > 0 and defect.repair is none and defect.quote() is not none {
+          " It starts at the quote, which is before VAT. Enter all that was paid, as no VAT is added."
+        }
       </small>
       <FormButtons label="Save repair" on.cancel={on.close()}>
         if defect.repair is not none {

@@ -154,7 +154,7 @@ fn ending(item: Item, defect: Defect) -> Text {
     :removed(day) => "It went with the item on {date(day)}."
     :open => "It was last seen on {date(defect.last_seen())}" + match defect.remedy {
       :unpriced => "."
-      :quoted(price) => ", and its repair is quoted at {money(price)}."
+      :quoted(price) => ", and its repair is quoted at {money(price)}{words.before_vat()}."
       :beyond_repair => ", and is beyond repair."
     }
   }

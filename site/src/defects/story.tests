@@ -1,7 +1,7 @@
 import test_tabs { BrowserTab, css, open_tab, role }
 import ../steps {
   complaints, fill, hall, log_repair, open_cleaned_hall, open_comparison, open_fitting,
-  open_settled_hall, open_visit, total_for, visit_hall,
+  open_settled_hall, open_stained_hall, open_visit, set_vat, total_for, visit_hall,
 }
 
 with test_tabs
@@ -121,4 +121,29 @@ test "a story says who settled the defect, and for how much" {
   open_fitting(tab, hall)
   expect tab.texts(css(".story :is(h3, .settled)"))
     == ["Ink", "Ann settled it for {shown} on Jan 10, 2024.", "Wine"]
+}
+
+test "a quote is kept and shown as it was given, and is said to be before VAT if there's any" {
+  tab = open_stained_hall()
+  expect story_of(tab, hall)[2].ends_with("its repair is quoted at £200.00.")
+  set_vat(tab, "20")
+  expect story_of(tab, hall)[2].ends_with("its repair is quoted at £200.00, before VAT.")
+  tab.click("Edit Ink")
+  expect tab.value("Quote for the repair, before VAT (GBP)") == "200.00"
+  tab.click("Save defect")
+  expect total_for(tab, "Ann") == "£240.00"
+
+  open_visit(tab, "2026-01-01")
+  tab.click("New defect on {hall}")
+  expect tab.is_visible("Quote for the repair, before VAT (GBP)")
+}
+
+test "a new repair's cost starts at the quote, and the form says if that's before VAT" {
+  tab = open_stained_hall()
+  rate = each("0", "20")
+  set_vat(tab, rate)
+  open_fitting(tab, hall)
+  tab.click("Repair Ink")
+  expect tab.value("Cost to the landlord (GBP)") == "200.00"
+  expect tab.has_text(css("dialog form"), "before VAT") == (rate == "20")
 }
