@@ -1,7 +1,7 @@
 import test_tabs { BrowserTab, css, open_tab, wait }
 import ../steps {
   add_deduction, add_tenancy, agreed_for, balance, complaints, confirm, fill, hall, log_stain,
-  open_comparison, open_settled_hall, open_stained_hall, open_visit, reopen_for,
+  open_comparison, open_settled_hall, open_stained_hall, open_visit, reopen_for, set_vat,
   settle_as_suggested, settlement_of, total_for,
 }
 
@@ -211,4 +211,46 @@ test "a form that's open drops a charge that another tab has deleted, and takes 
   first.click(each("Keep mine", "Use theirs"))
   first.click("Save settlement")
   expect first.texts(css(".agreed h3")) == ["Oil"]
+}
+
+test "VAT is settled as part of a charge, and a new rate doesn't change the settlement" {
+  tab = open_stained_hall()
+  set_vat(tab, "20")
+  open_comparison(tab, "Ann")
+  tab.click("Settle")
+  expect tab.value(agreed_for("Ink")) == "240.00"
+  fill(tab, [(agreed_for("Ink"), "240.01")], "Save settlement")
+  expect complaints(tab)[0].ends_with("to the £240.00 that's suggested.")
+  fill(tab, [(agreed_for("Ink"), "240")], "Save settlement")
+  settled = settlement_of(tab, "Ann")
+  expect settled[4].contains("Quoted at £200.00 plus £40.00 of VAT at 20%, making £240.00.")
+  expect settled[4].ends_with("Suggested £240.00 Agreed £240.00")
+  expect settled.last() == "To return to the tenant £660.00" and tab.count(css(".revisions")) == 0
+
+  set_vat(tab, "5")
+  expect settlement_of(tab, "Ann") == settled
+  expect tab.texts(css(".revisions li")) == [
+    "“Ink” on Hall · Carpet: £240.00 then, and £210.00 now. It was agreed at £240.00, which is above today's suggestion.",
+  ]
+  expect total_for(tab, "Bo") == "£9.82"
+}
+
+test "a settlement from before there was a rate gets no VAT, for its tenant or the next one's limit" {
+  tab = open_settled_hall()
+  set_vat(tab, "20")
+  expect settlement_of(tab, "Ann") == anns
+  expect tab.texts(css(".revisions li"))
+    == ["“Ink” on Hall · Carpet: £200.00 then, and £240.00 now."]
+  expect total_for(tab, "Bo") == "£99.82"
+}
+
+test "a form that's open settles at the rate that another tab has just set" {
+  (first, second) = open_two_tabs()
+  set_vat(second, "20")
+  wait(1s)
+  first.click("Save settlement")
+  first.click("Keep mine")
+  first.click("Save settlement")
+  expect first.has_text(css(".agreed"), "£40.00 of VAT at 20%")
+  expect first.texts(css(".agreed .figure")) == ["Suggested £240.00", "Agreed £150.00"]
 }
