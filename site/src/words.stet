@@ -23,7 +23,9 @@ pub fn money_in(amount: Money, currency: Currency) -> Text { locale.money(amount
 pub fn percent(rate: VatRate) -> Text { "{locale.number(rate)}%" }
 
 // This follows any mention of a quote's amount. It's empty while there's no VAT to add.
-pub fn before_vat() -> Str { if state.book.policy.vat_rate > 0 { ", before VAT" } else { "" } }
+pub fn before_vat() -> Str {
+  if state.book.policy.vat_rate > 0 { ", before VAT" } else { "" }
+}
 
 pub fn agreed_total(settlement: Settlement) -> Text {
   money_in(settlement.total(), settlement.currency)

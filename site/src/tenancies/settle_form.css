@@ -19,3 +19,7 @@
 
 .entry > p > small { flex-basis: 100% }
 .add { align-self: start; justify-self: start }
+[role="status"] { display: contents }
+
+/* Whatever takes the focus is scrolled clear of the balance's pinned line. */
+input, button { scroll-margin-bottom: 6rem }

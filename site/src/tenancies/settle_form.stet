@@ -77,7 +77,12 @@ pub view SettleDialog(home: Home, statement: Statement, on.close) {
         <Icon name={icons.plus}/>"Add another deduction"
       </button>
       <div role="status">
-        <Balance tenancy={@tenancy} deducted={@deducted} currency={state.book.currency}/>
+        <Balance
+          tenancy={@tenancy}
+          deducted={@deducted}
+          currency={state.book.currency}
+          is_pinned={true}
+        />
       </div>
       <FormButtons label="Save settlement" on.cancel={on.close()}/>
     </form>

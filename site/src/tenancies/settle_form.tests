@@ -1,4 +1,4 @@
-import test_tabs { BrowserTab, css, open_tab, wait }
+import test_tabs { BoundingBox, BrowserTab, css, open_tab, wait }
 import ../steps {
   add_deduction, add_tenancy, agreed_for, balance, complaints, confirm, fill, hall, log_stain,
   open_comparison, open_settled_hall, open_stained_hall, open_visit, reopen_for, set_vat,
@@ -253,4 +253,33 @@ test "a form that's open settles at the rate that another tab has just set" {
   first.click("Save settlement")
   expect first.has_text(css(".agreed"), "£40.00 of VAT at 20%")
   expect first.texts(css(".agreed .figure")) == ["Suggested £240.00", "Agreed £150.00"]
+}
+
+fn is_within(inner: BoundingBox, outer: BoundingBox) -> Bool {
+  outer.y <= inner.y and inner.y + inner.height <= outer.y + outer.height
+}
+
+test "the balance's last line stays in view, and never covers what has the focus" {
+  set_time_limit(120s)
+  (width, height) = each((1280, 720), (375, 760))
+  tab = open_tab("/homes/1/tenancies/4")
+  tab.resize(width, height)
+  tab.click("Settle")
+  tab.type("Agreed for Red wine stain by the sofa on Living room · Carpet", "50")
+  (last_line, frame) = (css(".balance > :last-child"), tab.bounding_box(css("dialog[open]")))
+  expect is_within(frame, BoundingBox { x: 0.0, y: 0.0, width: F64(width), height: F64(height) })
+  expect tab.texts(last_line) == ["Still owed by the tenant £291.31"]
+  expect is_within(tab.bounding_box(last_line), frame)
+
+  // Three more charges have two fields each, and then there are three buttons.
+  for _ in 0..9 {
+    tab.press("tab")
+    (focused, line) = (tab.bounding_box(css("dialog :focus")), tab.bounding_box(last_line))
+    expect is_within(line, frame) and is_within(focused, frame) and not focused.overlaps(line)
+  }
+
+  expect tab.is_focused("Save settlement")
+  tab.click("Save settlement")
+  expect tab.texts(css(".settlement .balance > :last-child"))
+    == ["Still owed by the tenant £291.31"]
 }
