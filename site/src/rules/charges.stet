@@ -348,7 +348,7 @@ pub fn assess(
   vat_rate: VatRate,
   payments: [Payment] = [],
 ) -> Assessment {
-  claim result.valued_on == valuation_day(item, tenancy, today)
+  claim result.valued_on == valuation_day(item, tenancy, today) and result.vat_rate == vat_rate
   claim result.had_worn_out == any wear in item.defects {
     wear.kind.is_wear and wear.remedy == :beyond_repair and item.is_open_on(wear, result.valued_on)
   }
@@ -369,6 +369,7 @@ pub fn assess(
   claim every i, line in result.lines {
     line.charge == share(item, tenancy, result.value - result.written_off, i, vat_rate, payments)
       and line.verdict == verdict_on(item, line.defect, tenancy, payments)
+      and line.asked == cost_of(line.defect, item, vat_rate)
   }
 
   claim result.lines.size == item.defects.size and has_comparable_words(item)

@@ -9,6 +9,7 @@ import ./payment { Payment, has_paid_for, payments_for }
 import ./policy { Category, Policy, is_depreciated, value_on }
 import ./tenancy { Tenancy }
 import ./units { Day, Id, Money, Price }
+import ./vat { VatRate, is_vat }
 
 part lemmas/statement
 
@@ -212,6 +213,33 @@ pub proof fn charges_are_attributed(home: Home, position: Size, policy: Policy, 
       and if finding.line.charge > 0 {
         is_attributed(item, defect, home.tenancies.all[position]) and not defect.kind.is_wear
       }
+  }
+}
+
+// VAT is added to each quote once, at the agency's rate, and to no other price.
+pub proof fn only_quotes_have_vat(home: Home, position: Size, policy: Policy, today: Day) {
+  require position < home.tenancies.all.size
+  claim every finding in draft(home, position, policy, today).findings() {
+    finding.entry.assessment.vat_rate == policy.vat_rate
+      and is_priced(finding.line, finding.entry.placed.item, policy.vat_rate)
+  }
+
+  // No tenant pays more than a repair really cost, or more than a quote while there's no VAT.
+  claim every finding in draft(home, position, policy, today).findings() {
+    (defect, charge) = (finding.line.defect, finding.line.charge)
+    (if defect.repair is some(repair) { charge <= repair.cost })
+      and if defect.repair is none and defect.remedy is :quoted(quote) and policy.vat_rate == 0 {
+        charge <= quote
+      }
+  }
+}
+
+spec fn is_priced(line: Line, item: Item, vat_rate: VatRate) -> Bool {
+  match (line.defect.repair, line.defect.remedy) {
+    (some(repair), _) => line.asked == repair.cost
+    (none, :quoted(quote)) => line.asked is some(asked) and is_vat(asked - quote, quote, vat_rate)
+    (none, :beyond_repair) => line.asked == item.cost
+    (none, :unpriced) => line.asked is none
   }
 }
 
