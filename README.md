@@ -39,7 +39,8 @@ reloaded, and offers its changes as a download.
 ## VAT on quotes
 
 Agency has one rate for all homes, from 0 to 100% with up to two decimal places. Anything else is
-refused, in a backup too. It starts at 0, as do logs and backups from before there was one.
+refused, in a backup too. It can be typed with a point or a comma. It starts at 0, as do logs and
+backups from before there was one.
 
 - **A charge that comes from a quote has VAT added,** each by itself, to the nearest penny with a half
   going up. Its reason gives the quote, the VAT and the rate. The VAT is part of the charge in
@@ -99,8 +100,8 @@ input, for calls that return.
 - **Value isn't paid for twice.** What earlier comparisons charge for damage that's still unrepaired
   comes off that value, to the penny. For a settled tenancy, that's what was agreed. So for damage
   that's never repaired, an item's tenants pay no more than it cost between them, if their
-  comparisons are drafted under one rule and no settlement is above the limit that the log now gives
-  it. (charges.stet)
+  comparisons are drafted under one rule and one rate of VAT, and no settlement is above the limit
+  that the log now gives it. (charges.stet)
 - **A defect that one tenancy has paid for is never suggested to another,** wherever its window now
   lies, or under another entry that the log has as the same defect. Only an amount above nothing
   counts as paying. Tenancies are told apart by their ids. (statement.stet, payment.stet)
@@ -121,6 +122,10 @@ input, for calls that return.
   such damage is listed. Unless it has been put right, repeats another entry or was paid for by
   another tenancy, each is charged its price in turn, up to the value that's left. The charges that
   are listed add up to the total. (charges.stet, statement.stet)
+- **VAT is only added to a quote, and only once.** A defect's price is its repair's cost if it has
+  one, the item's cost if that's beyond repair, or else its quote and the VAT on it, at the agency's
+  rate and to the nearest penny. At a rate of 0 that's just the quote. No charge is above its price,
+  and the limits above include the VAT. (vat.stet, statement.stet)
 - **Wear is only learned from two inspections that saw the same damage.** (wear.stet)
 
 ### Proved, of the edits that make the log
@@ -139,6 +144,8 @@ input, for calls that return.
 - **No edit to a home's tenancies changes or removes a settled one, except reopening it.** A tenancy
   is only settled or reopened if no later one is settled, and that changes no other. The edits
   above leave the tenancies alone. (tenancy.stet, home.stet)
+- **Setting the rate of VAT changes nothing else in the logbook,** and so no settlement.
+  (logbook.stet)
 - **An edit that's refused changes nothing,** and nor does one that's still waiting for an answer.
 
 ### Checked on every call
@@ -172,6 +179,8 @@ These are only tested:
   That includes the ids, which are random, and that no entry has been paid for twice.
 - That a fair settlement is accepted, the words that it keeps, its total and its balance. Also the
   notice of what has changed since, and which tenant a refusal or "Already settled" names.
+- Reading a rate of VAT as it's typed, the words that give VAT in a reason, and that the forecast
+  ignores it. Also that saving a defect's form keeps its quote as it was typed.
 - That a fair edit is accepted, and that an edit keeps a fitting in its room. Taking an item out and
   correcting one are proved of the fitting, but not on their way into the home.
 - That an edit which may raise a question is passed on unaltered, that each question is put to the
@@ -185,11 +194,11 @@ These are only tested:
   itself has saved isn't audited when the page opens.
 
 A clerk in rules/clerk.tests makes random edits to two fittings, and settles and reopens tenancies,
-under any curve and lives of up to twelve years. audit.tests checks the log, the settlements and the
-answers' ticks after each edit. charges_model.tests compares each line of each comparison with a slow
-model, forecast_model.tests does so for the pace and the forecast, home.tests for a refused move, and
-revision.tests for a settlement's notice. reasons.tests checks the printed reasons against the log,
-and losses.tests when a skip asks first.
+under any curve, any rate of VAT and lives of up to twelve years. audit.tests checks the log, the
+settlements and the answers' ticks after each edit. charges_model.tests compares each line of each
+comparison with a slow model, forecast_model.tests does so for the pace and the forecast, home.tests
+for a refused move, and revision.tests for a settlement's notice. reasons.tests checks the printed
+reasons against the log, and losses.tests when a skip asks first.
 
 ## Where the brief was silent
 
