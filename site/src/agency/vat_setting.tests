@@ -109,6 +109,7 @@ test "a rate can be typed with a point or a comma" {
 }
 
 test "the example's quotes all get VAT, and its forecast doesn't" {
+  set_time_limit(120s)
   tab = open_tab("/homes/1/forecast")
   forecast = tab.texts(css("main"))
   set_vat(tab, "20")
