@@ -85,6 +85,12 @@ can be settled, on a day from then to today.
 The rules are in site/src/rules/, which has no vars or views. What this calls proved holds for every
 input, for calls that return.
 
+Several rules depend on telling that two entries in the log are one defect, and that's only tested.
+The page goes by their words, and is meant to ignore case, spacing and punctuation. For now it
+misses a difference within a word, as in "5 cm" and "5cm" (see REVIEWS.md). A stain that's logged
+again in other words is a second defect, and could be charged again, even if the first has been paid
+for. Renaming one of two entries parts them in the same way.
+
 ### Proved, from the log to the comparison
 
 - **A defect is attributed to a tenancy only if its whole window lies within it.** That happens
@@ -95,62 +101,64 @@ input, for calls that return.
   forecast until it has had one. (bracket.stet, item.stet, forecast.stet)
 - **A comparison's charges for an item never add up to more than its remaining value.** That's its
   cost times the share of its life that's left, on move-out day (today, if there's none yet) or when
-  it was taken out if that was sooner. It's rounded down by less than a penny. If it falls faster at
-  first, the share is squared, and it's rounded down by less than two. (statement.stet, policy.stet)
-- **Value isn't paid for twice.** What earlier comparisons charge for damage that's still unrepaired
-  comes off that value, to the penny. For a settled tenancy, that's what was agreed. So for damage
-  that's never repaired, an item's tenants pay no more than it cost between them, if their
-  comparisons are drafted under one rule and one rate of VAT, and no settlement is above the limit
-  that the log now gives it. (charges.stet)
+  it was taken out if that was sooner. Under "Faster at first", that share is squared. The value is
+  rounded down, by less than a penny, or less than two if it's squared. (statement.stet, policy.stet)
+- **Value isn't paid for twice.** What earlier tenancies are charged for damage that's still
+  unrepaired comes off that value, to the penny. A settled tenancy counts at what was agreed, though
+  looking up that amount is only tested. So an item's tenants pay no more than it cost between them,
+  for damage that's never repaired. That holds under one depreciation rule and one rate of VAT, and
+  while each settlement is within the limit that today's log gives it. A later tenant's settlement
+  doesn't lower an earlier tenant's draft. (charges.stet)
 - **A defect that one tenancy has paid for is never suggested to another,** wherever its window now
-  lies, or under another entry that the log has as the same defect. Only an amount above nothing
-  counts as paying. Tenancies are told apart by their ids. (statement.stet, payment.stet)
+  lies. Nor is a second entry for it. Waiving a defect doesn't count as paying. (statement.stet,
+  payment.stet)
 - **Nobody pays for an item that may have been ruined when they came.** While the log has it as
   beyond repair, nothing is charged for it, unless an inspection in that tenancy had found it without
   that defect first. (charges.stet)
 - **Nobody pays for an item that fair wear had put beyond repair by the day it's valued,** going by
   its latest inspection up to that day. Only these two rules and earlier charges take anything off an
   item's depreciated value. (charges.stet)
-- **No logged defect is charged twice.** A comparison has each item once. If a home's defects have
-  different ids, none is listed twice on a comparison, or charged on two, even if the tenancies
-  share a day or the rules change between the drafts. Tenancies never overlap. (statement.stet,
-  tenancy.stet)
+- **No entry in the log is charged twice.** A comparison lists each item and each entry once at most.
+  No entry is charged on two comparisons, even if the tenancies share a day or the rules change
+  between the drafts. Tenancies never overlap. (statement.stet, tenancy.stet)
 - **One mark is charged once, however many repairs of it fail.** Two entries on one item that have
   the same words are only both charged if a repair, and then an inspection that found neither, came
   between them. A failed repair is never a defect's price. (charges.stet)
-- **Only attributed damage is charged,** and never a kind of defect that counts as fair wear. All
-  such damage is listed. Unless it has been put right, repeats another entry or was paid for by
-  another tenancy, each is charged its price in turn, up to the value that's left. The charges that
-  are listed add up to the total. (charges.stet, statement.stet)
+- **Only attributed damage is charged,** and never fair wear. All of a tenancy's damage is listed.
+  Each defect is charged its price in turn, up to the value that's left, unless it has been put
+  right, repeats another entry or was paid for by another tenancy. The charges that are listed add
+  up to the total. (charges.stet, statement.stet)
 - **VAT is only added to a quote, and only once.** A defect's price is its repair's cost if it has
   one, the item's cost if that's beyond repair, or else its quote and the VAT on it, at the agency's
   rate and to the nearest penny. At a rate of 0 that's just the quote. No charge is above its price,
   and the limits above include the VAT. (vat.stet, statement.stet)
-- **Wear is only learned from two inspections that saw the same damage.** (wear.stet)
+- **Wear is only learned from two inspections that saw the same damage.** That's proved of the pairs
+  that are picked. Working out a pace from them is only tested. (wear.stet)
 
 ### Proved, of the edits that make the log
 
-- **An edit makes up no inspection, and loses no sighting that it wasn't asked to.** Grading,
-  skipping, ticking, logging, describing, repairing or deleting a defect, marking a repair as failed
-  or taking that back, and logging or removing a replacement each change just what they say, in one
-  fitting. An item's first grade at a visit also ticks the defects that were still open. Moving or
-  deleting a visit moves or deletes just that day's grades and sightings. A new visit has inspected
-  nothing. Saving a tenancy keeps the others. (home.stet, fitting.stet, item.stet, defect.stet,
-  tenancy.stet)
-- **Logging a replacement never attributes a defect to a tenant afresh.** Grading only does if the
-  visit is in that tenancy, and came before the defect was found. Skipping an item, or deleting a
-  visit, only does if that visit was the first to see the defect. A charge can still rise, as when
-  the visit that found a stain gone is deleted. (bracket.stet, fitting.stet)
+- **An edit makes up no inspection, and loses no sighting that it wasn't asked to.** Grading or
+  skipping an item changes just that, in one fitting, except that its first grade at a visit also
+  ticks the defects that were still open. An edit to a defect, a repair or a replacement changes just
+  what it says. Moving or deleting a visit moves or deletes just that day's grades and sightings. A
+  new visit has inspected nothing. Saving a tenancy keeps the others. (home.stet, fitting.stet,
+  item.stet, defect.stet, tenancy.stet)
+- **Logging a replacement never makes a defect a tenant's if it wasn't before.** Grading an item only
+  does so if the visit is in that tenancy, and came before the defect was found. Skipping an item, or
+  deleting a visit, only does so if that visit was the first to see the defect. A charge can still
+  rise, as when the visit that found a stain gone is deleted. (bracket.stet, fitting.stet)
 - **No edit to a home's tenancies changes or removes a settled one, except reopening it.** A tenancy
   is only settled or reopened if no later one is settled, and that changes no other. The edits
   above leave the tenancies alone. (tenancy.stet, home.stet)
 - **Setting the rate of VAT changes nothing else in the logbook,** and so no settlement.
   (logbook.stet)
-- **An edit that's refused changes nothing,** and nor does one that's still waiting for an answer.
+- **An edit to a home that's refused changes nothing,** and nor does one that's still waiting for an
+  answer. (home.stet, amendment.stet)
 
 ### Checked on every call
 
-The page tests each of these and refuses what fails. It's proved that the test isn't skipped.
+The page checks each of these and refuses what fails. It's proved that these edits can't skip the
+check. That restoring a backup runs it is only tested.
 
 - **A fitting's history could have happened,** whenever it's saved, a visit is moved or a backup is
   restored. Items are only inspected while they're in the home, and defects only seen at
@@ -158,25 +166,24 @@ The page tests each of these and refuses what fails. It's proved that the test i
   audit.stet)
 - **Correcting a visit's date never changes which visit first saw a defect.** That's proved of each
   entry. That a defect's second entry can't be moved ahead of its first is only tested. (home.stet)
-- **No edit to a defect or a replacement, or move of a visit, leaves a defect in the log twice,** by
-  the same words on the same item, without a repair and then a clear inspection between. A fitting
-  that has such a pair already only refuses a new defect in the same words.
+- **No edit to a defect or a replacement, or move of a visit, leaves a defect in the log twice.**
+  That means two entries in the same words on one item, without a repair and then a clear inspection
+  between them. If a fitting already has such a pair, this isn't checked. Logging a known defect
+  again is still refused there, though that isn't proved.
 - **No agreed amount is above what was suggested for it when it was settled.** A settlement has each
   of that moment's suggested charges, at the amount that the clerk gave, and a day from move-out to
   today. (settling.stet, settlement.stet)
 - **No edit to a home takes a defect on a settlement out of the log.** (home.stet, logbook.stet)
 
-Case, spacing and punctuation are ignored, but the page can't know that two descriptions are of one
-stain. One that's logged again in other words is a second defect, and could be charged again, even if
-the first has been paid for. Renaming one of two entries parts them in the same way.
-
 ### Where the proofs stop
 
 These are only tested:
 
-- That each button calls the right edit, and all that the screens show. A handler can also write to
-  the logbook directly, as deleting a fitting does, so every page test audits it after each event.
-  That includes the ids, which are random, and that no entry has been paid for twice.
+- That each button calls the right edit, that it's saved to the right home and no other, and all that
+  the screens show. A button can also change the logbook directly, as deleting a fitting does, so
+  every page test audits it after each event, and checks that no entry has been paid for twice.
+- That each defect and tenancy has an id of its own, which the rules against charging twice rely on.
+  The ids are random.
 - That a fair settlement is accepted, the words that it keeps, its total and its balance. Also the
   notice of what has changed since, and which tenant a refusal or "Already settled" names.
 - Reading a rate of VAT as it's typed, the words that give VAT in a reason, and that the forecast
@@ -185,11 +192,11 @@ These are only tested:
   correcting one are proved of the fitting, but not on their way into the home.
 - That an edit which may raise a question is passed on unaltered, that each question is put to the
   clerk, and that an answer ticks just its own days. Only finding the days to ask about is proved.
-- Telling that two entries are of one defect, which kinds are fair wear, which two visits are
-  compared, and which uncharged items and older defects are left off a comparison.
+- Which kinds of defect are fair wear, which two visits are compared, and which uncharged items and
+  older defects are left off a comparison.
 - What a refused move names, and that a failed repair has no effect on the wear that's learned.
-- The learned pace, and the forecast's dates and sums. Also a comparison's "Ordinary wear", which
-  goes by the first and last grades of an item that has no damage to charge for.
+- The forecast's dates and sums. Also a comparison's "Ordinary wear", which goes by the first and
+  last grades of an item that has no damage to charge for.
 - Refusing days that haven't come, saving, Undo, and the rest of a backup's checks. What the browser
   itself has saved isn't audited when the page opens.
 
