@@ -3,8 +3,8 @@ import test_tabs { BrowserTab, css, open_tab, role, wait }
 import ../rules/examples { day }
 import ../steps {
   choose_from_homes, fill, grade, hall, log_stain, open_cleaned_hall, open_comparison, open_fitting,
-  open_new_home, open_settled_hall, open_stained_hall, set_vat, settle_as_suggested, settlement_of,
-  total_for, visit_hall,
+  open_hall, open_new_home, open_settled_hall, open_stained_hall, set_vat, settle_as_suggested,
+  settlement_of, total_for, visit_hall,
 }
 
 with test_tabs
@@ -113,6 +113,25 @@ test "a backup that has a stain again after its repair, with no inspection betwe
     "Another entry for this item has the same words, and no inspection between the two found that a repair had worked.",
     "Logged twice",
   ]
+}
+
+test "a log or backup that has a stain twice, spaced in two ways, opens and charges the first" {
+  tab = open_hall()
+  visit_hall(tab, ["2022-01-01", "2023-01-01"])
+  log_stain(tab, hall, "5 cm ink stain", quote: "200")
+  visit_hall(tab, ["2024-01-01"])
+  log_stain(tab, hall, "Wine", quote: "200")
+  text = backup_from(tab).replace(`"Wine"`, `"5cm ink stain"`)
+  if each(true, false) {
+    tab.store(:unsent, "logbook", text)
+    tab.reload()
+  } else {
+    restore(tab, text)
+    tab.click("Restore")
+  }
+
+  expect total_for(tab, "Ann") == "£200.00" and tab.texts(css(".charge h3")) == ["5 cm ink stain"]
+  expect tab.texts(css(".uncharged :is(h3, .badge)")) == ["5cm ink stain", "Logged twice"]
 }
 
 test "a backup keeps deposits and settlements" {

@@ -1,7 +1,7 @@
 import test_tabs { BrowserTab, css, open_tab, role }
 import ../steps {
-  complaints, confirm, fill, grade, hall, log_stain, open_cleaned_hall, start_visit, total_for,
-  visit_hall,
+  agreed_for, complaints, confirm, fill, grade, hall, log_stain, open_cleaned_hall, open_comparison,
+  open_hall, start_visit, total_for, visit_hall,
 }
 
 with test_tabs
@@ -93,4 +93,53 @@ test "a stain is a new one if an inspection found that the repair had worked" {
   visit_hall(tab, ["2023-06-01", "2024-01-01"])
   log_stain(tab, hall, "Ink", quote: "150")
   expect total_for(tab, "Ann") == "£230.00"
+}
+
+const logged_already =
+  "That defect is already in the log. Tick it, or describe how this one differs."
+
+// Both stains are found in Ann's time, a year apart.
+fn log_both(first: Str, second: Str) -> BrowserTab {
+  tab = open_hall()
+  visit_hall(tab, ["2022-01-01", "2023-01-01"])
+  log_stain(tab, hall, first, quote: "200")
+  visit_hall(tab, ["2024-01-01"])
+  log_stain(tab, hall, second, quote: "200")
+  tab
+}
+
+const respellings: List<(Str, Str)> = [
+  ("5 cm ink stain", "5cm ink stain"),
+  ("Child's crayon mark", "Childs crayon mark"),
+  ("T.V. scratch", "TV scratch"),
+  ("door-frame", "doorframe"),
+  ("1,5 cm burn", "1.5 cm burn"),
+]
+
+test "a stain can't be logged again with other spaces or punctuation, even within a word" {
+  (first, second) = each(respellings)
+  tab = log_both(first, second)
+  expect complaints(tab) == [logged_already]
+  tab.click("Cancel")
+  expect total_for(tab, "Ann") == "£200.00"
+}
+
+test "a burn of 1.5 cm and one of 15 cm are two defects" {
+  expect total_for(log_both("1.5 cm burn", "15 cm burn"), "Ann") == "£400.00"
+}
+
+test "a stain that has been settled can't be logged for the next tenant with a space left out" {
+  tab = open_hall()
+  visit_hall(tab, ["2022-01-01", "2024-01-01"])
+  log_stain(tab, hall, "5 cm ink stain", quote: "200")
+  open_comparison(tab, "Ann")
+  tab.click("Settle")
+  fill(tab, [(agreed_for("5 cm ink stain"), "100")], "Save settlement")
+  visit_hall(tab, ["2024-02-01"])
+  tab.click("5 cm ink stain")
+  visit_hall(tab, ["2026-01-01"])
+  log_stain(tab, hall, "5cm ink stain", quote: "200")
+  expect complaints(tab) == [logged_already]
+  tab.click("Cancel")
+  expect total_for(tab, "Bo") == "£0.00"
 }
