@@ -1,4 +1,6 @@
-import ./clerk { Spot, Start, Step, When, all_defects, home_after, on, opening_home, take_step }
+import ./clerk {
+  Spot, Start, Step, When, all_defects, has_same_note, home_after, on, opening_home, take_step,
+}
 import ./defect { Defect }
 import ./examples { carpet, day, home_with, inspected, let_to }
 import ./item { Check, Item }
@@ -13,7 +15,7 @@ fn has_one_stain_twice(items: [Item]) -> Bool {
   items.any(item => {
     item.defects.any(a => item.defects.any(b => {
       a.id != b.id
-        and a.description == b.description
+        and has_same_note(a, b)
         and not is_gone_before(item, a, b)
         and not is_gone_before(item, b, a)
     }))

@@ -1,7 +1,9 @@
 // Comparisons have to agree, line by line, with a slow model that's written from the brief and
 // README.md. It walks the calendar, and calls none of the rules.
 import ./charges { Verdict }
-import ./clerk { Hundreds, Life, Start, Step, Terms, When, home_after, on, take_step }
+import ./clerk {
+  Hundreds, Life, Start, Step, Terms, When, has_same_note, home_after, on, take_step,
+}
 import ./defect { Defect, Kind }
 import ./examples
 import ./home { Home }
@@ -60,7 +62,7 @@ fn model_is_put_right(item: Item, defect: Defect, tenancy: Tenancy) -> Bool {
 // Walks on from the first entry's first sighting. The other is the same defect if it's found before
 // an inspection has followed a repair and found neither.
 fn model_repeats(item: Item, defect: Defect, first: Defect) -> Bool {
-  if first.id == defect.id or first.description != defect.description { return false }
+  if first.id == defect.id or not has_same_note(first, defect) { return false }
   var has_begun = false
   for when in 0..=8 {
     if not is_checked(item, when) { continue }

@@ -25,8 +25,15 @@ pub table Spot | id: Int {
 
 pub type Pricing = unpriced | quoted(Hundreds) | beyond_repair
 
-// Defects with the same `words` have the same description.
-pub data Note { words: Which, kind: Kind = :stain, pricing: Pricing }
+pub table Spelling | text: Str {
+  spaced | "Mark "
+  run_together | "mark"
+  dotted | "M.A.R.K. "
+  broken | "Ma rk-"
+}
+
+// Defects with the same `words` have the same description, however it's spelled.
+pub data Note { words: Which, spelling: Spelling = :spaced, kind: Kind = :stain, pricing: Pricing }
 
 // How much of each suggestion is agreed.
 pub type Bargain = in_full | half | waived | first_waived
@@ -68,7 +75,12 @@ pub fn on(when: When) -> Day {
 
 fn price(hundreds: Hundreds) -> Price { Price.units(hundreds * 10_000) }
 
-fn Note.description(self) -> Name { "Mark {@words}" }
+fn Note.description(self) -> Name { "{@spelling.text}{@words}" }
+
+// This tells the models which words the clerk meant, without reading them as the rules do.
+pub fn has_same_note(a: Defect, b: Defect) -> Bool {
+  a.description.bytes.last() == b.description.bytes.last()
+}
 
 fn Note.remedy(self) -> Remedy {
   match @pricing {
@@ -205,7 +217,7 @@ const restaining_steps: List<Step> = [
   :tick(:oven, 3, 2, false),
   :tick(:oven, 4, 2, false),
   :repair(:oven, 2, 2, 1),
-  :find(:oven, 4, Note { words: 0, pricing: :quoted(1) }),
+  :find(:oven, 4, Note { words: 0, spelling: :run_together, pricing: :quoted(1) }),
 ]
 
 // The carpet's first stain now falls in the second tenancy.

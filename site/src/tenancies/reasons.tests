@@ -1,6 +1,6 @@
 import messages
 import test_tabs { BrowserTab, css, open_tab }
-import ../rules/clerk { Start, Step, home_after, on }
+import ../rules/clerk { Start, Step, has_same_note, home_after, on }
 import ../rules/policy { Policy }
 import ../rules/statement { draft }
 import ../steps { grade, log_stain, open_comparison, open_fitting }
@@ -51,7 +51,7 @@ fn untruths(reason: Str, finding: Finding, tenancy: Tenancy) -> List<Text> {
   clear = days.filter(day => not defect.seen.has(day))
   met_on = defect.seen.filter(day => tenancy.covers(day)).min() else tenancy.start
   namesakes = finding.entry.placed.item.defects.filter(
-    other => other.id != defect.id and other.description == defect.description
+    other => other.id != defect.id and has_same_note(other, defect)
   )
   facts: List<(Str, Bool)> = [
     (
