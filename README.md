@@ -86,10 +86,15 @@ The rules are in site/src/rules/, which has no vars or views. What this calls pr
 input, for calls that return.
 
 Several rules depend on telling that two entries in the log are one defect, and that's only tested.
-The page goes by their words, and is meant to ignore case, spacing and punctuation. For now it
-misses a difference within a word, as in "5 cm" and "5cm" (see REVIEWS.md). A stain that's logged
-again in other words is a second defect, and could be charged again, even if the first has been paid
-for. Renaming one of two entries parts them in the same way.
+
+- **The page goes by their words.** It ignores case, and all spaces and punctuation, even within a
+  word. So "5 cm" is "5cm", and "T.V." is "tv". Invisible characters count as spaces, and the marks
+  that get typed for an apostrophe (`` ` ``, ´ and ʼ) as punctuation.
+- **Digits that are parted stay parted,** whatever parts them. So "1.5" is "1,5", but isn't "15",
+  and "1,000" isn't "1000".
+- **Any other difference makes a second defect,** which could be charged again, even if the first
+  has been paid for. That may be other words, another order, a misspelling, an accent, or a symbol
+  such as + or £. Renaming one of two entries parts them in the same way.
 
 ### Proved, from the log to the comparison
 
@@ -200,12 +205,13 @@ These are only tested:
 - Refusing days that haven't come, saving, Undo, and the rest of a backup's checks. What the browser
   itself has saved isn't audited when the page opens.
 
-A clerk in rules/clerk.tests makes random edits to two fittings, and settles and reopens tenancies,
-under any curve, any rate of VAT and lives of up to twelve years. audit.tests checks the log, the
-settlements and the answers' ticks after each edit. charges_model.tests compares each line of each
-comparison with a slow model, forecast_model.tests does so for the pace and the forecast, home.tests
-for a refused move, and revision.tests for a settlement's notice. reasons.tests checks the printed
-reasons against the log, and losses.tests when a skip asks first.
+A clerk in rules/clerk.tests makes random edits to two fittings, spelling each defect in several
+ways, and settles and reopens tenancies, under any curve, any rate of VAT and lives of up to twelve
+years. audit.tests checks the log, the settlements and the answers' ticks after each edit.
+charges_model.tests compares each line of each comparison with a slow model, forecast_model.tests
+does so for the pace and the forecast, home.tests for a refused move, and revision.tests for a
+settlement's notice. reasons.tests checks the printed reasons against the log, and losses.tests when
+a skip asks first.
 
 ## Where the brief was silent
 

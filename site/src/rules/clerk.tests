@@ -26,10 +26,10 @@ pub table Spot | id: Int {
 pub type Pricing = unpriced | quoted(Hundreds) | beyond_repair
 
 pub table Spelling | text: Str {
-  spaced | "Mark "
-  run_together | "mark"
-  dotted | "M.A.R.K. "
-  broken | "Ma rk-"
+  spaced           | "Mark "
+  run_together     | "mark"
+  dotted           | "M.A.R.K. "
+  broken           | "Ma rk-"
 }
 
 // Defects with the same `words` have the same description, however it's spelled.

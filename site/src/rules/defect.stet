@@ -113,15 +113,36 @@ pub fn Defect.could_be_seen_on(self, day: Day) -> Bool {
   @repair is none or @repair is some(repair) and day <= repair.date
 }
 
-// Case, spacing and punctuation don't count.
+// Case, spaces and punctuation don't count, even within a word. But digits that they part stay
+// parted, so "1.5" isn't "15".
 pub fn Defect.has_same_words(self, other: Defect) -> Bool {
-  words_in(@description) == words_in(other.description)
+  key_of(@description) == key_of(other.description)
 }
 
-fn words_in(description: Str) -> Text {
-  folded = unicode.name_key(description)
-  spaced = unicode.split_where(folded, c => unicode.category(c).label.starts_with("P")).join(" ")
-  unicode.words(spaced).join(" ")
+fn key_of(description: Str) -> Text {
+  var key = "", follows_digit = false, follows_gap = false
+  for c in unicode.name_key(description).chars {
+    if is_gap(c) {
+      follows_gap = true
+      continue
+    }
+
+    is_digit = unicode.is_digit(c)
+    if follows_digit and follows_gap and is_digit { key.push(' ') }
+    key.push_char(c)
+    follows_digit = is_digit
+    follows_gap = false
+  }
+
+  key
+}
+
+// Unicode doesn't count the last three as punctuation, but they're typed for an apostrophe.
+fn is_gap(c: Char) -> Bool {
+  c.is_space()
+    or unicode.is_default_ignorable(c)
+    or unicode.category(c).label.starts_with("P")
+    or c is '`' | '´' | 'ʼ'
 }
 
 pub fn Defect.quote(self) -> Price? {
