@@ -183,3 +183,19 @@ pub fn set_vat(tab: BrowserTab, rate: Str) {
   tab.type("VAT on quotes", rate)
   tab.press("enter")
 }
+
+pub fn unsaved_warning() -> Text { css("[role=alert]", showing: "couldn't save your last change") }
+
+// Pointing fails the test if something else is in the way.
+pub fn expect_in_view(tab: BrowserTab, target: Str, window: (Int, Int)) {
+  box = tab.bounding_box(target)
+  expect 0.0 <= box.x and box.x + box.width <= F64(window.0)
+  expect 0.0 <= box.y and box.y + box.height <= F64(window.1)
+  for share in [0.1, 0.9] { tab.point_at(target, box.width / 2.0, box.height * share) }
+  expect tab.bounding_box(target) == box
+}
+
+pub fn expect_warning_in_view(tab: BrowserTab, window: (Int, Int)) {
+  expect_in_view(tab, unsaved_warning(), window)
+  expect_in_view(tab, "Download the logbook", window)
+}

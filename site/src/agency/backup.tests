@@ -2,9 +2,10 @@ import json
 import test_tabs { BrowserTab, css, open_tab, role, wait }
 import ../rules/examples { day }
 import ../steps {
-  choose_from_homes, fill, grade, hall, log_stain, open_cleaned_hall, open_comparison, open_fitting,
-  open_hall, open_new_home, open_settled_hall, open_stained_hall, set_vat, settle_as_suggested,
-  settlement_of, total_for, visit_hall,
+  choose_from_homes, expect_in_view, expect_warning_in_view, start_visit, unsaved_warning, fill,
+  grade, hall, log_stain, open_cleaned_hall, open_comparison, open_fitting, open_hall,
+  open_new_home, open_settled_hall, open_stained_hall, set_vat, settle_as_suggested, settlement_of,
+  total_for, visit_hall,
 }
 
 with test_tabs
@@ -60,6 +61,51 @@ test "when storage is full, the page says so, and a download has every change si
   expect tab.has_text(css(".progress-bar"), "13 of 14")
   tab.click("Download the logbook")
   expect tab.downloads()[0].text().contains("Unsaved")
+}
+
+// Starts a visit, and grades a carpet that's a long way down once the storage is full.
+fn grade_with_no_room(window: (Int, Int)) -> BrowserTab {
+  tab = open_tab("/")
+  tab.resize(window.0, window.1)
+  start_visit(tab, "2027-03-01")
+  tab.set_storage_full(true)
+  grade(tab, "Bedroom · Carpet", "Worn")
+  tab
+}
+
+test "when storage fills during a walk round, the warning is in view, down to the foot of the page" {
+  set_time_limit(120s)
+  window = each((375, 760), (1280, 720))
+  tab = grade_with_no_room(window)
+  expect tab.bounding_box(css("h1")).y < 0.0
+  expect_warning_in_view(tab, window)
+  tab.scroll_by(css("[data-fitting='Bedroom · Carpet']"), 0.0, 10_000.0)
+  expect_warning_in_view(tab, window)
+  expect_in_view(tab, "Finish", window)
+  tab.click("Finish")
+  expect tab.address() == "/homes/1" and tab.browser_messages() == []
+
+  tab.click("Download the logbook")
+  book = json.decode<Logbook>(tab.downloads()[0].text())
+  carpet = book.homes[0].fittings.first_where(it => it.title() == "Bedroom · Carpet")
+  expect carpet?.latest().grade_on(day("2027-03-01")) == :worn
+}
+
+test "a reload asks first while a grade isn't saved" {
+  tab = grade_with_no_room((1280, 720))
+  tab.reload()
+  expect tab.browser_messages() == ["Leave site?"]
+}
+
+test "once a save succeeds, the warning goes, and a reload asks nothing and keeps both grades" {
+  tab = grade_with_no_room((1280, 720))
+  expect tab.count(unsaved_warning()) == 1
+  tab.set_storage_full(false)
+  grade(tab, "Kitchen · Oven", "Fair")
+  expect tab.count(unsaved_warning()) == 0
+  tab.reload()
+  expect tab.browser_messages() == []
+  expect tab.texts(css("[aria-pressed=true]:not(.skipped)")) == ["Fair", "Worn"]
 }
 
 test "a tab that couldn't save doesn't erase what another has saved since" {
