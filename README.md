@@ -36,6 +36,11 @@ charges take another 0.3 MB. Undo goes back a hundred changes, until the page is
 tab saves. If one tab can't save and another then does, the first can't save again until it's
 reloaded, and offers its changes as a download.
 
+From the first change that can't be saved, as when the browser's storage is full, a warning and that
+download stay along the top of the window, on every screen and above any form. The browser also asks
+before that tab is reloaded or closed. Both stop once a save succeeds. The warning isn't printed. A
+phone's browser may close a tab without asking, so download at once.
+
 ## VAT on quotes
 
 Agency has one rate for all homes, from 0 to 100% with up to two decimal places. Anything else is
@@ -202,8 +207,8 @@ These are only tested:
 - What a refused move names, and that a failed repair has no effect on the wear that's learned.
 - The forecast's dates and sums. Also a comparison's "Ordinary wear", which goes by the first and
   last grades of an item that has no damage to charge for.
-- Refusing days that haven't come, saving, Undo, and the rest of a backup's checks. What the browser
-  itself has saved isn't audited when the page opens.
+- Refusing days that haven't come, saving and the warning when that fails, Undo, and the rest of a
+  backup's checks. What the browser itself has saved isn't audited when the page opens.
 
 A clerk in rules/clerk.tests makes random edits to two fittings, spelling each defect in several
 ways, and settles and reopens tenancies, under any curve, any rate of VAT and lives of up to twelve
@@ -268,6 +273,8 @@ The page uses the look, icons, data_table, dialog, toasts, menus, tooltips, comb
 undo. These might have fitted, and were left:
 
 - dialog's `confirm` can't tell No from Cancel, so "Was it still there?" uses its `AlertDialog`.
+- A toast can be dismissed, and covers the corner where Finish is. So the warning of an unsaved
+  change is a strip of its own, which the page makes room for.
 - data_table has rows of cells to sort, and a settlement is a fixed statement whose lines are
   paragraphs, like the charges that it takes the place of.
 - zoomable scales a picture, but the timeline is rows of links whose names have to stay in place.

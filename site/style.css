@@ -68,6 +68,37 @@ form > footer > .ghost { margin-inline-end: auto }
 .key li { display: flex; align-items: center; gap: 0.35rem; margin: 0; color: var(--muted-foreground) }
 .key span { width: 0.9rem; height: 10px; border-radius: 2px; print-color-adjust: exact }
 
+/* The warning of an unsaved change takes the top of the window, and all else starts below it. */
+@media screen {
+  :root:has(.unsaved) {
+    --unsaved-height: 2.5rem;
+    scroll-padding-top: calc(var(--unsaved-height) + 4rem);
+
+    @media (width < 48rem) { --unsaved-height: 3.5rem }
+    @media (width < 22rem) { --unsaved-height: 4.75rem }
+
+    .shell > header { top: var(--unsaved-height) }
+    dialog { top: var(--unsaved-height); max-height: calc(100dvh - var(--unsaved-height) - 2rem) }
+  }
+}
+
+.unsaved { height: var(--unsaved-height) }
+
+.unsaved-warning {
+  inset: 0 0 auto;
+  align-items: center;
+  justify-content: center;
+  box-sizing: border-box;
+  width: auto;
+  max-width: none;
+  height: var(--unsaved-height);
+  margin: 0;
+  padding-block: 0;
+  border: 0;
+  border-bottom: 2px solid var(--tired);
+  border-radius: 0;
+}
+
 @media (width < 700px) {
   h1 { font-size: 1.6rem }
   .sheet { padding-inline: 0.9rem }

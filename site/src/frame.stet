@@ -4,11 +4,12 @@ import router
 import widgets/dialog
 import widgets/toasts
 import widgets/tooltips
-import ./agency/backup { StorageWarning }
+import ./agency/backup { UnreadableWarning, UnsavedWarning }
 import ./homes/menu { HomeMenu }
 import ./state
 
 pub view Frame(children: view()) {
+  <UnsavedWarning/>
   <div class="shell">
     <header>
       <a class="brand" href="/" aria-label="Condition History">
@@ -37,7 +38,7 @@ pub view Frame(children: view()) {
       </button>
     </header>
     <main class="flow">
-      <StorageWarning/>
+      <UnreadableWarning/>
       children()
     </main>
     <dialog.ConfirmDialog/>

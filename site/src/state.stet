@@ -1,5 +1,6 @@
 // The logbook that's saved in the browser. Other files can read it, and change it only through
 // here.
+import browser
 import calls
 import locale
 import router
@@ -112,6 +113,14 @@ task remember_home {
   id = @addressed_home_id else return
   @last_home_id = id
   _ = Storage.set(:local, "last home", "{id}")
+}
+
+// This isn't `router.ask_before_leaving`, which would also ask at every link within the page.
+task ask_before_losing_changes {
+  run while @has_save_failed
+
+  window.on_beforeunload(unload => unload.prevent_default())
+  await sleep(forever)
 }
 
 // A clerk's tablet may keep the page open for days.

@@ -71,8 +71,7 @@ view RestoreDialog(backup: Logbook, on.close) {
   </FormDialog>
 }
 
-// Shown on every screen if what's on it isn't what the browser has saved.
-pub view StorageWarning() {
+pub view UnreadableWarning() {
   if state.is_unreadable {
     <p class="alert danger" role="alert">
       <span>
@@ -87,13 +86,24 @@ pub view StorageWarning() {
       </span>
     </p>
   }
-  if state.has_save_failed {
-    <p class="alert danger" role="alert">
+}
+
+// A strip along the top of the window, above any dialog. style.css makes room for it.
+pub view UnsavedWarning() {
+  if not state.has_save_failed { return }
+
+  <div class="unsaved">
+    <p
+      class="unsaved-warning alert danger screen-only"
+      role="alert"
+      popover="manual"
+      on.mount={Window.show_above_modals(element)}
+    >
       <span>
         "This browser couldn't save your last change. "
         <button class="link" on.click={download()}>"Download the logbook"</button>
         " so that it isn't lost."
       </span>
     </p>
-  }
+  </div>
 }
