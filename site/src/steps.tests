@@ -108,6 +108,11 @@ pub fn open_visit(tab: BrowserTab, date: Str) {
   tab.click(css("a[href$='/visits/{date}']"))
 }
 
+pub fn move_to(tab: BrowserTab, date: Str) {
+  tab.click("Edit visit")
+  fill(tab, [("Day of the visit", date)], "Save visit")
+}
+
 pub fn total_for(tab: BrowserTab, tenant: Str) -> Text {
   open_comparison(tab, tenant)
   tab.texts(css(".total strong")).join(" ")

@@ -1,15 +1,10 @@
-import test_tabs { BrowserTab, open_tab }
+import test_tabs { open_tab }
 import ../steps {
-  complaints, fill, grade, hall, log_stain, open_cleaned_hall, open_hall, open_visit, total_for,
-  visit_hall,
+  complaints, fill, grade, hall, log_stain, move_to, open_cleaned_hall, open_hall, open_visit,
+  total_for, visit_hall,
 }
 
 with test_tabs
-
-fn move_to(tab: BrowserTab, date: Str) {
-  tab.click("Edit visit")
-  fill(tab, [("Day of the visit", date)], "Save visit")
-}
 
 test "a visit can't take a later tenant's stain back with it" {
   tab = open_hall()
