@@ -40,7 +40,7 @@ pub view NewDefectDialog(home_id: Id, fitting: Fitting, day: Day, on.close) {
       remedy: details.remedy(),
     }
 
-    @pending = attempt(home_id, fitting.id, "logged a defect", :add_defect(defect))
+    @pending = attempt(home_id, "logged a defect", :add_defect(fitting.id, defect))
     if @pending is none { on.close() }
   }
 

@@ -8,7 +8,6 @@ import ../words
 // An edit that's waiting for an answer. None of it has been saved.
 pub type Pending {
   home_id: Id,
-  fitting_id: Id,
   name: Text,
   amendment: Amendment,
   answers: List<Answer>,
@@ -19,22 +18,20 @@ pub type Pending {
 // log, so an answer that another tab has outdated is asked for again.
 pub fn attempt(
   home_id: Id,
-  fitting_id: Id,
   name: Str,
   amendment: Amendment,
   answers: List<Answer> = [],
 ) -> Pending? {
   var next: Question? = none
-  state.change_home(home_id, name, home => next = amend(edit home, fitting_id, amendment, answers))
-  Pending { home_id, fitting_id, name, amendment, answers, question: try next }
+  state.change_home(home_id, name, home => next = amend(edit home, amendment, answers))
+  Pending { home_id, name, amendment, answers, question: try next }
 }
 
 // This isn't `dialog.confirm`, which can't tell No from Cancel.
 pub view QuestionDialog(edit pending: Pending?, on.saved) {
   fn answer(was_there: Bool) {
-    Pending { home_id, fitting_id, name, amendment, answers, question } = @pending else return
-    @pending =
-      attempt(home_id, fitting_id, name, amendment, answers + [Answer { question, was_there }])
+    Pending { home_id, name, amendment, answers, question } = @pending else return
+    @pending = attempt(home_id, name, amendment, answers + [Answer { question, was_there }])
     if @pending is none { on.saved() }
   }
 

@@ -17,7 +17,7 @@ pub view RepairDialog(home_id: Id, fitting_id: Id, defect: Defect, on.close) {
   var pending: Pending? = none
 
   fn set_repair(name: Str, repair: Repair?) {
-    @pending = attempt(home_id, fitting_id, name, :set_repair(defect.id, repair))
+    @pending = attempt(home_id, name, :set_repair(fitting_id, defect.id, repair))
     if @pending is none { on.close() }
   }
 

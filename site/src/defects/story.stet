@@ -21,7 +21,7 @@ pub view DefectStory(home: Home, fitting_id: Id, item: Item, defect: Defect) {
   live origin = origin_of(item, defect, home.tenancies)
 
   fn fail_repair() {
-    @pending = attempt(home.id, fitting_id, "marked a repair as failed", :fail_repair(defect.id))
+    @pending = attempt(home.id, "marked a repair as failed", :fail_repair(fitting_id, defect.id))
   }
 
   <li class="story {words.tone_of(defect, @origin, home)}" id="defect-{defect.id}">

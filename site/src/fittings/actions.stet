@@ -26,7 +26,7 @@ pub view FittingActions(home: Home, fitting: Fitting) {
   }
 
   fn unreplace() {
-    @pending = attempt(home.id, fitting.id, "removed a replacement", :unreplace)
+    @pending = attempt(home.id, "removed a replacement", :unreplace(fitting.id))
   }
 
   action delete() {

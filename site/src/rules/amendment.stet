@@ -7,37 +7,41 @@ import ./item { Item }
 import ./units { Day, Id }
 
 pub type Amendment =
-  | add_defect(Defect)
-  | set_repair(defect_id: Id, repair: Repair?)
-  | fail_repair(defect_id: Id)
-  | unreplace
+  | add_defect(fitting_id: Id, defect: Defect)
+  | set_repair(fitting_id: Id, defect_id: Id, repair: Repair?)
+  | fail_repair(fitting_id: Id, defect_id: Id)
+  | unreplace(fitting_id: Id)
 
 // Was this defect still there on these days?
-pub data Question { fitting: Text, defect_id: Id, description: Text, days: List<Day> }
+pub data Question { fitting_id: Id, fitting: Text, defect_id: Id, description: Text, days: List<Day> }
 
 pub data Answer { question: Question, was_there: Bool }
 
 // Makes the edit and the ticks that its answers call for, as one change. If it raises a question
 // that hasn't been answered, it changes nothing and returns that question.
-pub fn amend(edit home: Home, id: Id, amendment: Amendment, answers: [Answer]) -> Question? {
+pub fn amend(edit home: Home, amendment: Amendment, answers: [Answer]) -> Question? {
   claim if fails or result is not none { identical(home, old home) }
 
   var changed = copy home
   match amendment {
-    :add_defect(defect) => changed.add_defect(id, defect)
-    :set_repair(defect_id, repair) => changed.set_repair(id, defect_id, repair)
-    :fail_repair(defect_id) => changed.fail_repair(id, defect_id)
-    :unreplace => changed.unreplace(id)
+    :add_defect(id, defect) => changed.add_defect(id, defect)
+    :set_repair(id, defect_id, repair) => changed.set_repair(id, defect_id, repair)
+    :fail_repair(id, defect_id) => changed.fail_repair(id, defect_id)
+    :unreplace(id) => changed.unreplace(id)
   }
 
-  was = home.fitting(id) else fail HomeError.gone
-  raised = questions(was, changed.fitting(id) else fail HomeError.gone)
+  var raised = List<Question>()
+  for fitting in changed.fittings {
+    was = home.fitting(fitting.id) else fail HomeError.gone
+    if was != fitting { raised.extend(questions(was, fitting)) }
+  }
+
   for question in raised {
     if not answers.any(answer => answer.question == question) { return question }
   }
 
   for question in raised.filter(it => answers.has(Answer { question: it, was_there: true })) {
-    for day in question.days { changed.tick(id, day, question.defect_id, true) }
+    for day in question.days { changed.tick(question.fitting_id, day, question.defect_id, true) }
   }
 
   home = changed
@@ -60,7 +64,7 @@ fn questions(was: Fitting, now: Fitting) -> List<Question> {
   now.items.flat_map(item => item.defects.filter_map(defect => {
     days = unoffered_days(was, item, defect)
     if days.is_empty() { return none }
-    Question { fitting: now.title(), defect_id: defect.id, description: defect.description, days }
+    Question { fitting_id: now.id, fitting: now.title(), defect_id: defect.id, description: defect.description, days }
   }))
 }
 

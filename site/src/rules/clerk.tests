@@ -102,9 +102,9 @@ fn free_id(home: Home) -> Int {
   id
 }
 
-fn amend_and_answer(edit home: Home, spot: Spot, amendment: Amendment, was_there: Bool) {
+fn amend_and_answer(edit home: Home, amendment: Amendment, was_there: Bool) {
   var answers = List<Answer>()
-  while amend(edit home, spot.id, amendment, answers) is some(question) {
+  while amend(edit home, amendment, answers) is some(question) {
     answers.push(Answer { question, was_there })
   }
 }
@@ -142,24 +142,24 @@ fn make_edit(edit home: Home, step: Step, was_there: Bool) {
         remedy: note.remedy(),
       }
 
-      amend_and_answer(edit home, spot, :add_defect(defect), was_there)
+      amend_and_answer(edit home, :add_defect(spot.id, defect), was_there)
     }
     :tick(spot, when, id, is_seen) => home.tick(spot.id, on(when), id, is_seen)
     :describe(spot, id, note) =>
       home.describe_defect(spot.id, id, note.description(), note.kind, note.remedy())
     :repair(spot, id, when, hundreds) => {
       repair = Repair { date: on(when), cost: price(hundreds) }
-      amend_and_answer(edit home, spot, :set_repair(id, repair), was_there)
+      amend_and_answer(edit home, :set_repair(spot.id, id, repair), was_there)
     }
-    :unrepair(spot, id) => amend_and_answer(edit home, spot, :set_repair(id, none), was_there)
-    :fail_repair(spot, id) => amend_and_answer(edit home, spot, :fail_repair(id), was_there)
+    :unrepair(spot, id) => amend_and_answer(edit home, :set_repair(spot.id, id, none), was_there)
+    :fail_repair(spot, id) => amend_and_answer(edit home, :fail_repair(spot.id, id), was_there)
     :restore_repair(spot, id) => {
       defect = all_defects(home).first_where(it => it.id == id) else return
       home.restore_repair(spot.id, id, defect.failed_repairs.first() else return)
     }
     :delete_defect(spot, id) => home.remove_defect(spot.id, id)
     :replace(spot, when, hundreds) => home.replace(spot.id, on(when), price(hundreds))
-    :unreplace(spot) => amend_and_answer(edit home, spot, :unreplace, was_there)
+    :unreplace(spot) => amend_and_answer(edit home, :unreplace(spot.id), was_there)
     :take_out(spot, when) =>
       home.change_fitting(spot.id, fitting => fitting.set_removed(when.map(it => on(it))))
     :correct_latest(spot, when, hundreds) => home.change_fitting(spot.id, fitting => {
