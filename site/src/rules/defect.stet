@@ -120,21 +120,19 @@ pub fn Defect.has_same_words(self, other: Defect) -> Bool {
 }
 
 fn key_of(description: Str) -> Text {
-  var key = "", follows_digit = false, follows_gap = false
-  for c in unicode.name_key(description).chars {
-    if is_gap(c) {
-      follows_gap = true
-      continue
-    }
+  folded = unicode.name_key(description)
+  pieces = unicode.split_where(folded, is_gap).filter(piece => not piece.is_empty())
+  spaced = List.filled_by(pieces.size, i => {
+    space = if i > 0 and would_join_digits(pieces[i - 1], pieces[i]) { " " } else { "" }
+    "{space}{pieces[i]}"
+  })
 
-    is_digit = unicode.is_digit(c)
-    if follows_digit and follows_gap and is_digit { key.push(' ') }
-    key.push_char(c)
-    follows_digit = is_digit
-    follows_gap = false
-  }
+  spaced.join("")
+}
 
-  key
+fn would_join_digits(before: Str, after: Str) -> Bool {
+  unicode.split_suffix_where(before, unicode.is_digit).1 != ""
+    and unicode.split_prefix_where(after, unicode.is_digit).0 != ""
 }
 
 // Unicode doesn't count the last three as punctuation, but they're typed for an apostrophe.
