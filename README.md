@@ -164,6 +164,10 @@ Several rules depend on telling that two entries in the log are one defect, and 
   (logbook.stet)
 - **An edit to a home that's refused changes nothing,** and nor does one that's still waiting for an
   answer. (home.stet, amendment.stet)
+- **Moving a visit or ticking a defect never has a visit newly find a defect gone, unless the clerk
+  has answered No about that defect and day.** The same goes for the other edits that ask. That's
+  proved of an edit with no question, or with only No for answers. If any is Yes, it's proved that
+  the days to ask about are found, and the rest is only tested. (amendment.stet)
 
 ### Checked on every call
 
@@ -201,7 +205,7 @@ These are only tested:
 - That a fair edit is accepted, and that an edit keeps a fitting in its room. Taking an item out and
   correcting one are proved of the fitting, but not on their way into the home.
 - That an edit which may raise a question is passed on unaltered, that each question is put to the
-  clerk, and that an answer ticks just its own days. Only finding the days to ask about is proved.
+  clerk, and that Yes ticks just its own days. Also that nothing is asked without need.
 - Which kinds of defect are fair wear, which two visits are compared, and which uncharged items and
   older defects are left off a comparison.
 - What a refused move names, and that a failed repair has no effect on the wear that's learned.
@@ -252,13 +256,15 @@ a skip asks first.
   grades lost, in all your homes, with the agency's rule counted as one item's whole life.
 - **A home has one visit a day.** Visits and work can't be dated ahead, but can be logged late.
 - **A visit can't be moved** if a different visit would then be the first to have seen any defect.
-  The refusal names each one, and the visits to untick it at. Any other move keeps the visit's ticks
-  as they are, and asks nothing, even if it now finds a defect gone.
-- **The page asks whether a defect was still there** if an edit would leave it unticked at later
-  inspections that never offered it. That's logging a defect, removing a replacement, and removing a
-  repair, failing it or moving it to a later day. Each defect has one question. Yes ticks it at all
-  of those inspections, No at none, and Cancel drops the whole edit. One Undo takes back the edit and
-  its ticks.
+  The refusal names each one, and the visits to untick it at. A move that's refused asks nothing.
+- **The page asks whether a defect was still there** if an edit would have a visit find it gone,
+  when it didn't before. That's moving a visit, ticking a defect before its first sighting, logging
+  a defect, removing a replacement, and removing a repair, failing it or moving it to a later day.
+  Each defect has one question, which names its visits. Yes ticks it at all of them, No at none, and
+  Cancel drops the whole edit. One Undo takes back the edit and its ticks. Unticking asks nothing.
+- **A visit on the day of a repair** finds the defect gone if it leaves it unticked, but that lets
+  no tenant off. So moving a visit there from a later day asks, and so does moving it from there to
+  an earlier one. Failing or removing the repair doesn't ask about that visit.
 - **Skipping an item asks first** if grading it again wouldn't bring back the same ticks, as when
   that visit first saw a defect, or found that one had gone. Deleting a visit gives the same warning.
 - **Removing a replacement** gives its inspections to the item before it. If that one had been taken

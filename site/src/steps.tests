@@ -189,7 +189,9 @@ pub fn set_vat(tab: BrowserTab, rate: Str) {
   tab.press("enter")
 }
 
-pub fn unsaved_warning() -> Text { css("[role=alert]", showing: "couldn't save your last change") }
+pub fn unsaved_warning() -> Text {
+  css("[role=alert]", showing: "couldn't save your last change")
+}
 
 // Pointing fails the test if something else is in the way.
 pub fn expect_in_view(tab: BrowserTab, target: Str, window: (Int, Int)) {

@@ -1,4 +1,5 @@
-// Asks the clerk whether a defect was still there, at the inspections that an edit would add it to.
+// Asks the clerk whether a defect was still there, at the visits that an edit would have find it
+// gone.
 import widgets/dialog
 import ../rules/amendment { Amendment, Answer, Question, amend }
 import ../rules/units { Id }

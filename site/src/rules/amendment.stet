@@ -1,8 +1,8 @@
-// The edits that can put a defect on the list of an inspection that has already been made. Left
-// unticked, it would count as found gone there, so the clerk has to say whether it was.
+// The edits that can leave a defect unticked at an inspection that has already been made. It would
+// count as found gone there, so the clerk has to say whether it was.
 import ./defect { Defect, Repair }
 import ./fitting { Fitting }
-import ./home { Home, HomeError }
+import ./home { Home, Visit }
 import ./item { Item }
 import ./units { Day, Id }
 
@@ -11,9 +11,22 @@ pub type Amendment =
   | set_repair(fitting_id: Id, defect_id: Id, repair: Repair?)
   | fail_repair(fitting_id: Id, defect_id: Id)
   | unreplace(fitting_id: Id)
+  | tick(fitting_id: Id, day: Day, defect_id: Id)
+  | correct_visit(day: Day, visit: Visit)
+
+// The day that a visit was on before this edit, if it's now on `day`.
+fn Amendment.former_day(self, day: Day) -> Day {
+  if self is :correct_visit(from, visit) and visit.date == day { from } else { day }
+}
 
 // Was this defect still there on these days?
-pub data Question { fitting_id: Id, fitting: Text, defect_id: Id, description: Text, days: List<Day> }
+pub data Question {
+  fitting_id: Id,
+  fitting: Text,
+  defect_id: Id,
+  description: Text,
+  days: List<Day>,
+}
 
 pub data Answer { question: Question, was_there: Bool }
 
@@ -22,79 +35,139 @@ pub data Answer { question: Question, was_there: Bool }
 pub fn amend(edit home: Home, amendment: Amendment, answers: [Answer]) -> Question? {
   claim if fails or result is not none { identical(home, old home) }
 
+  // If no answer is Yes, each visit that newly finds a defect gone was named in a No.
+  claim if succeeds and result is none and not answers.any(answer => answer.was_there) {
+    every fitting in home.fittings {
+      is_all_asked(old home, fitting, amendment, answers.map(answer => answer.question))
+    }
+  }
+
   var changed = copy home
   match amendment {
     :add_defect(id, defect) => changed.add_defect(id, defect)
     :set_repair(id, defect_id, repair) => changed.set_repair(id, defect_id, repair)
     :fail_repair(id, defect_id) => changed.fail_repair(id, defect_id)
     :unreplace(id) => changed.unreplace(id)
+    :tick(id, day, defect_id) => changed.tick(id, day, defect_id, true)
+    :correct_visit(day, visit) => changed.correct_visit(day, visit)
   }
 
-  var raised = List<Question>()
-  for fitting in changed.fittings {
-    was = home.fitting(fitting.id) else fail HomeError.gone
-    if was != fitting { raised.extend(questions(was, fitting)) }
-  }
-
+  raised = changed.fittings.flat_map(fitting => questions(home, fitting, amendment))
   for question in raised {
     if not answers.any(answer => answer.question == question) { return question }
   }
 
-  for question in raised.filter(it => answers.has(Answer { question: it, was_there: true })) {
-    for day in question.days { changed.tick(question.fitting_id, day, question.defect_id, true) }
+  confirmed = raised.filter(it => answers.has(Answer { question: it, was_there: true }))
+  spec unticked = changed
+  prove every question in raised { answers.map(answer => answer.question).has(question) }
+  prove every fitting in changed.fittings { is_all_asked(home, fitting, amendment, raised) }
+  prove every fitting in changed.fittings {
+    is_all_asked(home, fitting, amendment, answers.map(answer => answer.question))
+  }
+
+  prove confirmed.is_empty() or answers.any(answer => answer.was_there)
+  for question in confirmed {
+    invariant not confirmed.is_empty() or identical(changed, unticked)
+
+    for day in question.days {
+      changed.tick(question.fitting_id, day, question.defect_id, true)
+    }
   }
 
   home = changed
   none
 }
 
-// There's one for each defect that an edit has left unticked at later inspections that never
-// offered it.
-fn questions(was: Fitting, now: Fitting) -> List<Question> {
-  claim every item in now.items {
-    every defect in item.defects {
-      every day: Day {
-        if is_unasked(was, item, defect, day) {
-          result.any(it => it.defect_id == defect.id and it.days.has(day))
-        }
-      }
-    }
-  }
+// There's one for each defect that some visit finds gone, and didn't before the edit.
+fn questions(was: Home, fitting: Fitting, amendment: Amendment) -> List<Question> {
+  claim is_all_asked(was, fitting, amendment, result)
 
-  now.items.flat_map(item => item.defects.filter_map(defect => {
-    days = unoffered_days(was, item, defect)
+  fitting.items.flat_map(item => item.defects.filter_map(defect => {
+    days = newly_gone_days(was, fitting.id, item, defect, amendment)
     if days.is_empty() { return none }
-    Question { fitting_id: now.id, fitting: now.title(), defect_id: defect.id, description: defect.description, days }
+    Question {
+      fitting_id: fitting.id,
+      fitting: fitting.title(),
+      defect_id: defect.id,
+      description: defect.description,
+      days,
+    }
   }))
 }
 
-fn unoffered_days(was: Fitting, item: Item, defect: Defect) -> List<Day> {
-  claim every day: Day { result.has(day) == is_unasked(was, item, defect, day) }
+fn newly_gone_days(
+  was: Home,
+  fitting_id: Id,
+  item: Item,
+  defect: Defect,
+  amendment: Amendment,
+) -> List<Day> {
+  claim every day: Day {
+    result.has(day) == is_newly_gone(was, fitting_id, item, defect, amendment, day)
+  }
 
   item.checks
     .map(check => check.date)
     .filter(day => {
-      defect.first_seen() < day
-        and defect.could_be_seen_on(day)
-        and not defect.seen.has(day)
-        and not offers(was, defect.id, day)
+      finds_gone(item, defect, day)
+        and not had_found_gone(was, fitting_id, defect.id, amendment.former_day(day), day)
     })
     .sorted()
 }
 
-// The visit on that day has a box to tick for the defect.
-fn offers(fitting: Fitting, defect_id: Id, day: Day) -> Bool {
-  fitting.items.any(item => {
-    item.defects.any(defect => defect.id == defect_id and defect.could_be_seen_on(day))
-      and item.was_inspected(day)
-  })
+// That day's visit has a box for the defect, which says "No longer there".
+fn finds_gone(item: Item, defect: Defect, day: Day) -> Bool {
+  claim result
+    == (item.was_inspected(day)
+      and defect.seen.any(seen => seen < day)
+      and not defect.seen.has(day)
+      and not (defect.repair is some(repair) and repair.date < day))
+
+  not defect.seen.has(day)
+    and defect.first_seen() < day
+    and defect.could_be_seen_on(day)
+    and item.was_inspected(day)
 }
 
-// The log would have the defect as gone at that day's inspection, though nobody could have said so.
-spec fn is_unasked(was: Fitting, item: Item, defect: Defect, day: Day) -> Bool {
-  item.was_inspected(day)
-    and defect.seen.any(seen => seen < day)
-    and not defect.seen.has(day)
-    and not (defect.repair is some(repair) and repair.date < day)
-    and not offers(was, defect.id, day)
+// A visit on the day of a repair may have followed it, so that says nothing of any other day.
+fn had_found_gone(was: Home, fitting_id: Id, defect_id: Id, former_day: Day, day: Day) -> Bool {
+  fitting = was.fitting(fitting_id) else return false
+  fitting.items.any(item => item.defects.any(defect => {
+    defect.id == defect_id
+      and finds_gone(item, defect, former_day)
+      and (former_day == day or not defect.is_repaired_by(former_day))
+  }))
+}
+
+// The log has the defect as gone at that day's inspection, and that visit hadn't said so before.
+spec fn is_newly_gone(
+  was: Home,
+  fitting_id: Id,
+  item: Item,
+  defect: Defect,
+  amendment: Amendment,
+  day: Day,
+) -> Bool {
+  finds_gone(item, defect, day)
+    and not (was.fitting(fitting_id) is some(fitting) and any before in fitting.items {
+      any entry in before.defects {
+        entry.id == defect.id and match amendment {
+          :correct_visit(from, visit) if visit.date == day and from != day =>
+            finds_gone(before, entry, from) and entry.repair?.date != from
+          else => finds_gone(before, entry, day)
+        }
+      }
+    })
+}
+
+spec fn is_all_asked(was: Home, fitting: Fitting, amendment: Amendment, asked: [Question]) -> Bool {
+  every item in fitting.items {
+    every defect in item.defects {
+      every day: Day {
+        if is_newly_gone(was, fitting.id, item, defect, amendment, day) {
+          asked.any(it => it.defect_id == defect.id and it.days.has(day))
+        }
+      }
+    }
+  }
 }

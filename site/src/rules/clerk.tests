@@ -144,7 +144,9 @@ fn make_edit(edit home: Home, step: Step, was_there: Bool) {
 
       amend_and_answer(edit home, :add_defect(spot.id, defect), was_there)
     }
-    :tick(spot, when, id, is_seen) => home.tick(spot.id, on(when), id, is_seen)
+    :tick(spot, when, id, true) =>
+      amend_and_answer(edit home, :tick(spot.id, on(when), id), was_there)
+    :tick(spot, when, id, false) => home.tick(spot.id, on(when), id, false)
     :describe(spot, id, note) =>
       home.describe_defect(spot.id, id, note.description(), note.kind, note.remedy())
     :repair(spot, id, when, hundreds) => {
@@ -165,7 +167,8 @@ fn make_edit(edit home: Home, step: Step, was_there: Bool) {
     :correct_latest(spot, when, hundreds) => home.change_fitting(spot.id, fitting => {
       fitting.correct_item(fitting.items.size - 1, on(when), price(hundreds))
     })
-    :move_visit(from, to) => home.correct_visit(on(from), Visit { date: on(to) })
+    :move_visit(from, to) =>
+      amend_and_answer(edit home, :correct_visit(on(from), Visit { date: on(to) }), was_there)
     :delete_visit(when) => home.remove_visit(on(when))
     :let_home(id, start, end) => {
       tenancy = Tenancy { id, tenant: "Tenant {id}", start: on(start), end: end.map(it => on(it)) }

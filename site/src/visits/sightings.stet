@@ -1,6 +1,7 @@
 // The defects under a fitting that has been graded at a visit.
 import icons { Icon }
 import ../defects/defect_form { EditDefectDialog, NewDefectDialog }
+import ../defects/questions { Pending, QuestionDialog, attempt }
 import ../rules/defect { Defect }
 import ../rules/fitting { Fitting }
 import ../rules/item { Item }
@@ -26,11 +27,16 @@ pub view Sightings(home_id: Id, fitting: Fitting, item: Item, day: Day) {
 
 view Sighting(home_id: Id, fitting_id: Id, defect: Defect, day: Day) {
   var is_editing = false
+  var pending: Pending? = none
 
   fn set_seen(is_seen: Bool) {
-    state.change_home(home_id, "{if is_seen { "ticked" } else { "unticked" }} a defect", home => {
-      home.tick(fitting_id, day, defect.id, is_seen)
-    })
+    if is_seen {
+      @pending = attempt(home_id, "ticked a defect", :tick(fitting_id, day, defect.id))
+    } else {
+      state.change_home(home_id, "unticked a defect", home => {
+        home.tick(fitting_id, day, defect.id, false)
+      })
+    }
   }
 
   <div class="sighting">
@@ -62,6 +68,7 @@ view Sighting(home_id: Id, fitting_id: Id, defect: Defect, day: Day) {
       on.close={@is_editing = false}
     />
   }
+  <QuestionDialog pending={edit @pending}/>
 }
 
 fn status(defect: Defect, day: Day) -> Text {

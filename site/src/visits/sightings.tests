@@ -47,6 +47,7 @@ test "ticking a defect at the move-in visit shows that it came with the flat" {
   tab = open_tab("/homes/1/visits/2025-02-28")
   expect tab.has_text(css("[data-fitting='Living room · Carpet']"), "Not found until Feb 28, 2027")
   tab.click("Red wine stain by the sofa")
+  tab.click(each("Yes", "No"))
   expect outcome(tab, "Red wine stain by the sofa") == ["While empty"]
 }
 

@@ -5,6 +5,7 @@ import form_state
 import icons { Icon }
 import router
 import unicode
+import ../defects/questions { Pending, QuestionDialog, attempt }
 import ../forms { FormButtons, FormDialog, refuse_future }
 import ../rules/home { Home, Visit }
 import ../state
@@ -25,20 +26,29 @@ pub view VisitDialog(home: Home, existing: Visit?, on.close) {
     new.set(Visit { date: state.today, clerk: home.visits.last()?.clerk else "" })
   })
 
+  var pending: Pending? = none
+
+  // This is the visit's screen, on the day that was last submitted.
+  var address: Href = "/"
+
+  fn follow_visit() {
+    router.replace(@address)
+    on.close()
+  }
+
   fn save(change: Edit<Visit?>) {
     Visit { date, clerk, note } = form_state.typed(change) else return
     refuse_future(date, "date")
     visit = Visit { date, clerk: unicode.trim(clerk), note: unicode.trim(note) }
-    address: Href = "/homes/{home.id}/visits/{date}"
+    @address = "/homes/{home.id}/visits/{date}"
     if existing is some(original) {
-      state.change_home(home.id, "edited a visit", it => it.correct_visit(original.date, visit))
-      router.replace(address)
+      @pending = attempt(home.id, "edited a visit", :correct_visit(original.date, visit))
+      if @pending is none { follow_visit() }
     } else {
       state.change_home(home.id, "started a visit", it => it.add_visit(visit))
-      router.push(address)
+      router.push(@address)
+      on.close()
     }
-
-    on.close()
   }
 
   <FormDialog
@@ -58,4 +68,5 @@ pub view VisitDialog(home: Home, existing: Visit?, on.close) {
       />
     </form>
   </FormDialog>
+  <QuestionDialog pending={edit @pending} on.saved={follow_visit()}/>
 }
