@@ -1,5 +1,8 @@
-import test_tabs { css, open_tab, role }
-import ../steps { complaints, confirm, fill, grade, open_new_home, rows, start_visit }
+import test_tabs { BrowserTab, css, open_tab, role }
+import ../steps {
+  complaints, confirm, fill, grade, hall, log_stain, open_fitting, open_hall, open_new_home,
+  open_visit, rows, start_visit, total_for, visit_hall,
+}
 
 with test_tabs
 
@@ -84,6 +87,42 @@ test "deleting a visit warns that it was the first to see a defect" {
   tab = open_tab("/homes/1/visits/2025-02-28")
   tab.click("Delete visit")
   expect tab.has_text(css("dialog.confirm"), "This visit was the first to see 1 defect.")
+}
+
+fn warning(tab: BrowserTab) -> Text { tab.texts(css("dialog.confirm p")).join(" ") }
+
+const of_the_old_carpet = "Hall · Carpet was replaced that day. This inspection was of the old item, and a fresh grade would be of the new one, so nothing that it found would come back."
+
+// Bo's move-in visit saw the old carpet, so the wine on the new one can't be put down to him.
+fn open_replacement_day() -> BrowserTab {
+  tab = open_hall()
+  visit_hall(tab, ["2022-01-01", "2024-01-01", "2024-02-01"])
+  open_fitting(tab, hall)
+  tab.click("Log a replacement")
+  fill(tab, [("Replaced on", "2024-02-01")], "Save replacement")
+  visit_hall(tab, ["2026-01-01"])
+  log_stain(tab, hall, "Wine", quote: "200")
+  open_visit(tab, "2024-02-01")
+  tab
+}
+
+test "skipping an item or deleting its visit warns if that inspected one that was then replaced" {
+  tab = open_replacement_day()
+  if each(true, false) { grade(tab, hall, "Not inspected") } else { tab.click("Delete visit") }
+  expect warning(tab).ends_with(of_the_old_carpet)
+  tab.click("Cancel")
+  expect tab.has_text(role(:status), "1 of 1") and total_for(tab, "Bo") == "£0.00"
+}
+
+test "once that's confirmed, a fresh grade is the new item's, and skipping it asks nothing" {
+  tab = open_replacement_day()
+  grade(tab, hall, "Not inspected")
+  confirm(tab)
+  grade(tab, hall, "Good")
+  expect total_for(tab, "Bo") == "£200.00"
+  open_visit(tab, "2024-02-01")
+  grade(tab, hall, "Not inspected")
+  expect tab.count(css("dialog")) == 0 and tab.has_text(role(:status), "0 of 1")
 }
 
 test "deleting the move-in visit widens the windows that began with it" {
