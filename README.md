@@ -266,7 +266,9 @@ a skip asks first.
   no tenant off. So moving a visit there from a later day asks, and so does moving it from there to
   an earlier one. Failing or removing the repair doesn't ask about that visit.
 - **Skipping an item asks first** if grading it again wouldn't bring back the same ticks, as when
-  that visit first saw a defect, or found that one had gone. Deleting a visit gives the same warning.
+  that visit first saw a defect, or found that one had gone. It also asks if the item was replaced
+  after its inspection that day, even with no defects, as a fresh grade would be of the new one.
+  Deleting a visit gives the same warnings.
 - **Removing a replacement** gives its inspections to the item before it. If that one had been taken
   out on an earlier day it stays out, and the removal is refused if a visit has graded the new one.
 - **The forecast** has each fitting's next replacement only, at what it cost last time.

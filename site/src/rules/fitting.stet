@@ -48,6 +48,12 @@ pub fn Fitting.position_on(self, day: Day) -> Size? {
 
 pub fn Fitting.item_on(self, day: Day) -> read Item? { @items[try @position_on(day)] }
 
+// The visit graded an item that was replaced that same day.
+pub fn Fitting.was_replaced_after_inspection(self, day: Day) -> Bool {
+  position = @position_on(day) else return false
+  @items[position].was_inspected(day) and @items[position + 1..].any(it => it.is_in_place_on(day))
+}
+
 pub fn Fitting.has_defect(self, defect_id: Id) -> Bool {
   @items.any(item => item.defects.any(defect => defect.id == defect_id))
 }

@@ -1,10 +1,13 @@
 // The warnings before an inspection goes, whether one item is skipped or a whole visit is deleted.
+import locale
+import ../rules/fitting { Fitting }
 import ../rules/item { Item }
 import ../rules/units { Day }
 
-// What would be lost with these items' inspections on this day, and wouldn't come back by grading
-// them again.
-pub fn losses(items: [Item], day: Day) -> List<Text> {
+// What would be lost with these fittings' inspections on this day, and wouldn't come back by
+// grading them again.
+pub fn losses(fittings: [Fitting], day: Day) -> List<Text> {
+  items: List<Item> = fittings.filter_map(fitting => fitting.item_on(day))
   lost = items.sum(item => item.seen_only_on(day).size)
   first_seen = items.sum(item => item.defects.count(defect => defect.first_seen() == day))
   changed = items.sum(item => changed_by_regrading(item, day))
@@ -25,7 +28,17 @@ pub fn losses(items: [Item], day: Day) -> List<Text> {
     warnings.push("If you log it again, tick just what it saw, or a tenant may be blamed.")
   }
 
+  replaced = fittings.filter(fitting => fitting.was_replaced_after_inspection(day))
+  if not replaced.is_empty() { warnings.push(of_old_items(replaced.map(it => it.title()))) }
   warnings
+}
+
+fn of_old_items(titles: [Text]) -> Text {
+  if titles is [title] {
+    return "{title} was replaced that day. This inspection was of the old item, and a fresh grade would be of the new one, so nothing that it found would come back."
+  }
+
+  "{locale.list(titles)} were replaced that day. Each inspection was of the old item, and a fresh grade would be of the new one, so nothing that they found would come back."
 }
 
 fn defects(count: Int) -> Text { count.with_noun("defect", "defects") }

@@ -1,5 +1,4 @@
 import ../rules/clerk { Spot, Start, Step, When, home_after }
-import ../rules/fitting { Fitting }
 import ../rules/home { Home }
 import ../rules/item { Check }
 
@@ -30,7 +29,7 @@ test "whatever a clerk does, skipping an item asks first just if grading it agai
     for i, item in fitting.items {
       for check in item.checks {
         now = regraded(home, spot, check)
-        warnings = losses([item], check.date)
+        warnings = losses([fitting], check.date)
         expect warnings.is_empty() == (findings(now) == findings(fitting))
 
         is_of_another_item = not now.items[i].was_inspected(check.date)

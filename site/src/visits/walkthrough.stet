@@ -76,7 +76,7 @@ view Walkthrough(home: Home, visit: Visit) {
 action delete(home: Home, day: Day) {
   skip if running
 
-  var warnings = losses(home.fittings.flat_map(fitting => fitting.items), day)
+  var warnings = losses(home.fittings, day)
   warnings.insert(0, "Its grades go with it, and so does any defect that no other visit saw.")
   detail = warnings.join(" ")
   if not await confirm_deletion("Delete the visit on {words.date(day)}?", detail) { return }

@@ -114,7 +114,22 @@ test "skipping an item or deleting its visit warns if that inspected one that wa
   expect tab.has_text(role(:status), "1 of 1") and total_for(tab, "Bo") == "£0.00"
 }
 
-test "once that's confirmed, a fresh grade is the new item's, and skipping it asks nothing" {
+test "deleting a visit names every fitting that was replaced after its inspection" {
+  tab = open_tab("/")
+  for title in ["Living room · Sofa", "Kitchen · Oven", "Bedroom · Roller blind"] {
+    open_fitting(tab, title)
+    tab.click("Log a replacement")
+    fill(tab, [("Replaced on", "2027-02-28")], "Save replacement")
+  }
+
+  // That visit skipped the blind.
+  open_visit(tab, "2027-02-28")
+  tab.click("Delete visit")
+  expect warning(tab)
+    .contains(". Living room · Sofa and Kitchen · Oven were replaced that day. Each")
+}
+
+test "once that skip is confirmed, a fresh grade is the new item's, and skipping it asks nothing" {
   tab = open_replacement_day()
   grade(tab, hall, "Not inspected")
   confirm(tab)
