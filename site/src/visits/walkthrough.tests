@@ -140,6 +140,40 @@ test "once that skip is confirmed, a fresh grade is the new item's, and skipping
   expect tab.count(css("dialog")) == 0 and tab.has_text(role(:status), "0 of 1")
 }
 
+test "skipping an item that wasn't inspected asks nothing, and changes nothing" {
+  tab = open_tab("/")
+  start_visit(tab, "2027-03-01")
+  grade(tab, "Living room · Carpet", "Not inspected")
+  expect tab.count(css("dialog")) == 0
+  tab.click("Undo")
+  expect tab.is_visible("Undone: started a visit")
+}
+
+const grades_go = "Its grades go with it, and so does any defect that no other visit saw."
+
+test "deleting a visit that graded nothing reports no findings" {
+  tab = open_tab("/")
+  start_visit(tab, "2027-03-01")
+  tab.click("Delete visit")
+  expect warning(tab) == grades_go
+}
+
+test "deleting a visit reports nothing of an item that had left the home" {
+  tab = open_tab("/homes/1/visits/2027-02-28")
+  tab.click("Delete visit")
+  expect warning(tab) == "{grades_go} No other visit saw 2 defects that this one found."
+}
+
+test "skipping an item still says so if the visit really did find a defect gone" {
+  tab = open_hall()
+  visit_hall(tab, ["2022-01-01", "2023-01-01"])
+  log_stain(tab, hall, "Ink", quote: "200")
+  visit_hall(tab, ["2024-01-01"])
+  tab.click("Ink")
+  grade(tab, hall, "Not inspected")
+  expect warning(tab).starts_with("This visit noted whether 1 defect had gone. ")
+}
+
 test "deleting the move-in visit widens the windows that began with it" {
   tab = open_tab("/homes/1/visits/2025-02-28")
   tab.click("Delete visit")
