@@ -1,4 +1,4 @@
-import ../rules/clerk { Spot, Start, Step, When, home_after }
+import ../rules/clerk { Spot, Start, Step, When, home_after, on }
 import ../rules/home { Home }
 import ../rules/item { Check }
 
@@ -35,6 +35,43 @@ test "whatever a clerk does, skipping an item asks first just if grading it agai
         is_of_another_item = not now.items[i].was_inspected(check.date)
         expect warnings.any(it => it.contains("of the old item")) == is_of_another_item
       }
+    }
+  }
+}
+
+fn count_in(warnings: [Text], start: Str) -> Int {
+  rest = warnings.filter_map(it => it.strip_prefix(start)).first() else return 0
+  rest.cut(' ').0.to_int() else panic("a count comes next")
+}
+
+test "whatever a clerk does, the warnings only count what that visit found, on items that it graded" (
+  start: Start,
+  steps: List<Step>,
+) {
+  home = home_after(steps, start)
+  for when in 0..=8 {
+    day = on(when)
+    var only_here = 0, first_here = 0, noted = 0
+    for item in home.fittings.flat_map(fitting => fitting.items) {
+      check = item.checks.first_where(it => it.date == day) else continue
+      var again = copy item
+      again.forget_inspection(day)
+      again.inspect(day, check.grade)
+      for defect in item.defects {
+        match again.defects.first_where(it => it.id == defect.id) {
+          none => only_here += 1
+          some(_) if defect.seen.min() == day => first_here += 1
+          some(now) => if now.seen.has(day) != defect.seen.has(day) { noted += 1 }
+        }
+      }
+    }
+
+    warnings = losses(home.fittings, day)
+    expect count_in(warnings, "No other visit saw ") == only_here
+    expect count_in(warnings, "This visit was the first to see ") == first_here
+    expect count_in(warnings, "This visit noted whether ") == noted
+    for fitting in home.fittings {
+      expect fitting.items.any(item => item.was_inspected(day)) or losses([fitting], day) == []
     }
   }
 }
