@@ -208,6 +208,7 @@ These are only tested:
   clerk, and that Yes ticks just its own days. Also that nothing is asked without need.
 - Which kinds of defect are fair wear, which two visits are compared, and which uncharged items and
   older defects are left off a comparison.
+- The warnings before a skip or a deletion.
 - What a refused move names, and that a failed repair has no effect on the wear that's learned.
 - The forecast's dates and sums. Also a comparison's "Ordinary wear", which goes by the first and
   last grades of an item that has no damage to charge for.
@@ -220,7 +221,8 @@ years. audit.tests checks the log, the settlements and the answers' ticks after 
 charges_model.tests compares each line of each comparison with a slow model, forecast_model.tests
 does so for the pace and the forecast, home.tests for a refused move, and revision.tests for a
 settlement's notice. reasons.tests checks the printed reasons against the log, and losses.tests when
-a skip asks first.
+a skip asks first and what it reports. defect.tests draws the ways of typing one description, and
+app.tests a session in which storage fills.
 
 ## Where the brief was silent
 
@@ -268,7 +270,8 @@ a skip asks first.
 - **Skipping an item asks first** if grading it again wouldn't bring back the same ticks, as when
   that visit first saw a defect, or found that one had gone. It also asks if the item was replaced
   after its inspection that day, even with no defects, as a fresh grade would be of the new one.
-  Deleting a visit gives the same warnings.
+  Deleting a visit gives the same warnings. They only count items that the visit inspected, and "Not
+  inspected" does nothing to an item that's already so.
 - **Removing a replacement** gives its inspections to the item before it. If that one had been taken
   out on an earlier day it stays out, and the removal is refused if a visit has graded the new one.
 - **The forecast** has each fitting's next replacement only, at what it cost last time.

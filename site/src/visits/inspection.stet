@@ -23,6 +23,7 @@ pub view Inspection(home_id: Id, fitting: Fitting, item: Item, day: Day) {
   action skip_item() {
     skip if running
 
+    if @chosen is none { return }
     detail = losses([fitting], day).join(" ")
     if detail != "" and not await confirm_deletion("Delete what was found here?", detail) { return }
     state.change_home(home_id, "skipped {fitting.title()}", home => home.skip(fitting.id, day))

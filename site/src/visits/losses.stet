@@ -7,7 +7,7 @@ import ../rules/units { Day }
 // What would be lost with these fittings' inspections on this day, and wouldn't come back by
 // grading them again.
 pub fn losses(fittings: [Fitting], day: Day) -> List<Text> {
-  items: List<Item> = fittings.filter_map(fitting => fitting.item_on(day))
+  items = fittings.flat_map(fitting => fitting.items.filter(item => item.was_inspected(day)))
   lost = items.sum(item => item.seen_only_on(day).size)
   first_seen = items.sum(item => item.defects.count(defect => defect.first_seen() == day))
   changed = items.sum(item => changed_by_regrading(item, day))
