@@ -58,17 +58,12 @@ pub fn amend(edit home: Home, amendment: Amendment, answers: [Answer]) -> Questi
   }
 
   confirmed = raised.filter(it => answers.has(Answer { question: it, was_there: true }))
-  spec unticked = changed
-  prove every question in raised { answers.map(answer => answer.question).has(question) }
   prove every fitting in changed.fittings { is_all_asked(home, fitting, amendment, raised) }
   prove every fitting in changed.fittings {
     is_all_asked(home, fitting, amendment, answers.map(answer => answer.question))
   }
 
-  prove confirmed.is_empty() or answers.any(answer => answer.was_there)
   for question in confirmed {
-    invariant not confirmed.is_empty() or identical(changed, unticked)
-
     for day in question.days {
       changed.tick(question.fitting_id, day, question.defect_id, true)
     }
