@@ -70,19 +70,21 @@ form > footer > .ghost { margin-inline-end: auto }
 
 /* The warning of an unsaved change takes the top of the window, and all else starts below it. */
 @media screen {
-  :root:has(.unsaved) {
+  .unsaved, .unsaved ~ .shell {
     --unsaved-height: 2.5rem;
-    scroll-padding-top: calc(var(--unsaved-height) + 4rem);
 
     @media (width < 48rem) { --unsaved-height: 3.5rem }
     @media (width < 22rem) { --unsaved-height: 4.75rem }
+  }
 
-    .shell > header { top: var(--unsaved-height) }
+  .unsaved { height: var(--unsaved-height) }
+
+  .unsaved ~ .shell {
+    > header { top: var(--unsaved-height) }
     dialog { top: var(--unsaved-height); max-height: calc(100dvh - var(--unsaved-height) - 2rem) }
+    main :is(a, button, input, select, [id]) { scroll-margin-top: calc(var(--unsaved-height) + 4rem) }
   }
 }
-
-.unsaved { height: var(--unsaved-height) }
 
 .unsaved-warning {
   inset: 0 0 auto;

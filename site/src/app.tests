@@ -89,6 +89,19 @@ test "so has a form that stays open from one change to the next, however it's sc
   expect_warning_in_view(tab, window)
 }
 
+test "the keyboard's focus is scrolled clear of the warning" {
+  set_time_limit(120s)
+  tab = open_tab("/homes/1/visits/2027-02-28")
+  tab.resize(375, 760)
+  tab.set_storage_full(true)
+  grade(tab, "Bathroom · Extractor fan", "Good")
+  bar = tab.bounding_box(css(".shell > header"))
+  for _ in 0..60 {
+    tab.press("shift+tab")
+    expect tab.bounding_box(css(":focus")).y >= bar.y + bar.height
+  }
+}
+
 // Opening a page is slow, so this draws one long session in place of many short ones.
 test "the page warns, and a reload asks, just while a reload would lose a grade" {
   set_time_limit(120s)
