@@ -180,6 +180,20 @@ test "a log or backup that has a stain twice, spaced in two ways, opens and char
   expect tab.texts(css(".uncharged :is(h3, .badge)")) == ["5cm ink stain", "Logged twice"]
 }
 
+test "if one visit found both entries, the one that was logged first is charged, whatever their ids" {
+  tab = open_hall()
+  visit_hall(tab, ["2022-01-01", "2024-01-01"])
+  log_stain(tab, hall, "5 cm ink stain", quote: "200")
+  log_stain(tab, hall, "Wine", quote: "300")
+  var book = json.decode<Logbook>(backup_from(tab))
+  edit defects = book.homes[1].fittings[0].items[0].defects
+  (defects[1].id, defects[1].description) = (defects[0].id + each(1, -1), "5cm ink stain")
+  restore(tab, json.encode(book))
+  tab.click("Restore")
+  expect total_for(tab, "Ann") == "£200.00"
+  expect tab.texts(css(".uncharged :is(h3, .badge)")) == ["5cm ink stain", "Logged twice"]
+}
+
 test "a backup keeps deposits and settlements" {
   first = open_settled_hall()
   settled = settlement_of(first, "Ann")

@@ -63,11 +63,12 @@ fn model_is_put_right(item: Item, defect: Defect, tenancy: Tenancy) -> Bool {
 // an inspection has followed a repair and found neither.
 fn model_repeats(item: Item, defect: Defect, first: Defect) -> Bool {
   if first.id == defect.id or not has_same_note(first, defect) { return false }
+  is_logged_sooner = item.defects.filter(it => it == first or it == defect)[0] == first
   var has_begun = false
   for when in 0..=8 {
     if not is_checked(item, when) { continue }
     has_first = first.seen.has(on(when))
-    if defect.seen.has(on(when)) { return has_begun or has_first and first.id < defect.id }
+    if defect.seen.has(on(when)) { return has_begun or has_first and is_logged_sooner }
     if has_first { has_begun = true } else if is_mended(first, on(when)) { return false }
   }
 
