@@ -249,9 +249,10 @@ app.tests a session in which storage fills.
   isn't ticked at a later visit.
 - **A repair isn't an inspection.** A defect can't be logged again until an inspection after its
   repair has found it gone. One on the day of the repair counts, unless it saw the defect.
-- **If the log has a defect twice,** only the entry that was seen first can be charged. The comparison
-  lists the other as logged twice, or as already there for a tenant who came later. Such a pair comes
-  from a backup or an older log, or from skipping or deleting the only inspection between the two.
+- **If the log has a defect twice,** only the entry that was seen first can be charged, or the one
+  that was logged first if one visit found both. The comparison lists the other as logged twice, or
+  as already there for a tenant who came later. Such a pair comes from a backup or an older log, or
+  from skipping or deleting the only inspection between the two.
 - **Comparisons are drafts until they're settled.** Changing the log or a rule redrafts past ones
   too, and the next tenant's limit comes from the redraft.
 - **Learned wear never sets a charge.** A category's life is its days of ordinary use for each four

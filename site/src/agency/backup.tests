@@ -232,13 +232,14 @@ test "a defect that has been paid for isn't suggested under a second entry that 
   edit defects = book.homes[1].fittings[0].items[0].defects
   defects[0].seen = [day("2026-01-01")]
   (defects[1].id, defects[1].description) = (1, "ink.")
+  defects.swap(0, 1)
   restore(tab, json.encode(book))
   tab.click("Restore")
   expect total_for(tab, "Bo") == "£0.00"
   expect tab.texts(css(".uncharged :is(h3, .badge)"))
-    == ["Ink", "Logged twice", "ink.", "Already settled"]
+    == ["ink.", "Already settled", "Ink", "Logged twice"]
   open_fitting(tab, hall)
-  expect tab.texts(css(".settled"))[1]
+  expect tab.texts(css(".settled"))[0]
     == "Ann settled it for £150.00 on Jan 10, 2024, under another entry."
 }
 

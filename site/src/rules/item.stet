@@ -93,13 +93,19 @@ pub fn Item.has_double(self) -> Bool {
   @defects.any(a => @defects.any(b => a.id != b.id and @is_double(a, b)))
 }
 
-// If a defect is in the log twice, the entry that was seen first stands for it.
+// If a defect is in the log twice, the entry that was seen first stands for it. If one visit found
+// both, that's the one that was logged first.
 pub fn Item.is_second_entry(self, defect: Defect) -> Bool {
   @defects.any(first => @repeats(defect, first))
 }
 
 fn Item.repeats(self, defect: Defect, first: Defect) -> Bool {
-  (first.first_seen(), first.id) < (defect.first_seen(), defect.id) and @is_double(first, defect)
+  (first.first_seen(), @place_of(first)) < (defect.first_seen(), @place_of(defect))
+    and @is_double(first, defect)
+}
+
+fn Item.place_of(self, defect: Defect) -> Size {
+  @defects.find_where(it => it.id == defect.id) else @defects.size
 }
 
 // How a defect's story ended. One that has `vanished` was missing at an inspection, with no repair.
