@@ -1,5 +1,8 @@
 # Reviews
 
+The four bugs below have since been fixed. Moving a visit and ticking a defect at an earlier one now
+ask first, too. The owner has let the rest stand.
+
 ## 2027-01-09, of ba93521
 
 Two bugs were found, and neither is in VAT.
