@@ -1,6 +1,9 @@
+import messages
 import ../rules/clerk { Spot, Start, Step, When, home_after, on }
 import ../rules/home { Home }
 import ../rules/item { Check }
+
+with Intl = messages.English {}
 
 // This leaves out the order in which grades and ticks were made.
 fn findings(fitting: Fitting) -> List<(List<Check>, List<List<Day>>)> {
