@@ -283,3 +283,16 @@ test "unticking a stain asks nothing" {
   tab.click("Wine")
   expect tab.count(css("dialog")) == 0 and total_for(tab, "Ann") == "£0.00"
 }
+
+test "a visit that found a stain gone asks nothing on moving to the day of its repair, and a later one does" {
+  tab = open_hall()
+  visit_hall(tab, ["2022-01-01", "2023-01-01"])
+  log_stain(tab, hall, "Ink", quote: "200")
+  log_repair(tab, "Ink", "2024-01-15", "180")
+  had_found_it_gone = each(true, false)
+  visit_hall(tab, [if had_found_it_gone { "2024-01-01" } else { "2024-03-01" }])
+  if had_found_it_gone { tab.click("Ink") }
+  move_to(tab, "2024-01-15")
+  expect question(tab).is_empty() == had_found_it_gone
+  expect tab.address().ends_with("/visits/2024-01-15") == had_found_it_gone
+}

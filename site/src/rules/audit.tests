@@ -164,7 +164,10 @@ fn newly_gone(was: Home, now: Home, step: Step) -> List<Tickbox> {
     else => it
   })
 
-  tickboxes(now).filter(it => it.is_later and not it.is_ticked and not known.has(it))
+  tickboxes(now).filter(it => {
+    was_gone = known.has(it) or known.has(Tickbox { ..it, is_on_repair_day: false })
+    it.is_later and not it.is_ticked and not was_gone
+  })
 }
 
 fn after(was: Home, step: Step, was_there: Bool) -> Home? {
