@@ -1,7 +1,7 @@
-import test_tabs { BrowserTab, css, open_tab, role }
+import test_tabs { BrowserTab, css, open_tab, role, wait }
 import ../steps {
-  complaints, fill, grade, hall, log_repair, log_stain, move_to, open_fitting, open_hall,
-  open_visit, start_visit, total_for, visit_hall,
+  complaints, confirm, fill, grade, hall, log_repair, log_stain, move_to, open_cleaned_hall,
+  open_fitting, open_hall, open_visit, start_visit, total_for, visit_hall,
 }
 
 with test_tabs
@@ -295,4 +295,34 @@ test "a visit that found a stain gone asks nothing on moving to the day of its r
   move_to(tab, "2024-01-15")
   expect question(tab).is_empty() == had_found_it_gone
   expect tab.address().ends_with("/visits/2024-01-15") == had_found_it_gone
+}
+
+test "a question goes, and saves nothing, if the clerk goes back or another tab deletes its defect" {
+  tab = tick_wine_early()
+  if each(true, false) {
+    tab.back()
+    expect question(tab) == [] and total_for(tab, "Bo") == "£200.00"
+  } else {
+    other = open_tab(tab.address())
+    other.click("Edit Wine")
+    other.click("Delete defect")
+    confirm(other)
+    wait(1s)
+    expect question(tab) == [] and stories(tab) == []
+  }
+}
+
+// That visit is all that tells the cleaned ink from the later one, so Yes would make them one.
+test "if Yes is refused, the question stays, and No can still be given" {
+  tab = open_cleaned_hall()
+  visit_hall(tab, ["2023-06-01", "2024-01-01"])
+  log_stain(tab, hall, "Ink", quote: "150")
+  open_visit(tab, "2023-06-01")
+  move_to(tab, "2023-02-01")
+  tab.click("Yes")
+  expect tab.has_text(css("#notices"), "That would leave one defect in the log twice.")
+  expect question(tab)[0] == "Was “Ink” still there?"
+  tab.click("No")
+  expect tab.count(css("dialog")) == 0 and tab.address().ends_with("/visits/2023-02-01")
+  expect total_for(tab, "Ann") == "£230.00"
 }

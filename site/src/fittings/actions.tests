@@ -1,5 +1,8 @@
 import test_tabs { BrowserTab, css, open_tab, role }
-import ../steps { complaints, confirm, fill, grade, open_comparison, open_fitting, start_visit }
+import ../steps {
+  complaints, confirm, fill, grade, hall, log_stain, open_comparison, open_fitting, open_hall,
+  start_visit, total_for, visit_hall,
+}
 
 with test_tabs
 
@@ -104,4 +107,19 @@ test "a replacement, a removal or a correction can't be dated tomorrow" {
   }
 
   expect complaints(tab) == ["That day hasn't come yet."]
+}
+
+test "an item that's taken out is valued on that day, and can't be replaced before it" {
+  tab = open_hall()
+  visit_hall(tab, ["2022-01-01", "2023-01-01"])
+  log_stain(tab, hall, "Ink", quote: "900")
+  open_fitting(tab, hall)
+  choose(tab, "Take out without replacing")
+  fill(tab, [("Taken out on", "2023-07-01")], "Take it out")
+  tab.click("Log a replacement")
+  fill(tab, [("Replaced on", "2023-06-01")], "Save replacement")
+  expect complaints(tab) == ["The one before it wasn't taken out until Jul 1, 2023."]
+  tab.click("Cancel")
+  expect total_for(tab, "Ann") == "£562.97"
+  expect tab.texts(css(".charge .value"))[0].ends_with("Worth £562.97 on Jul 1, 2023.")
 }

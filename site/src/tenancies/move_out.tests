@@ -1,7 +1,8 @@
-import test_tabs { BrowserTab, css, open_tab }
+import test_tabs { BrowserTab, css, open_tab, role }
 import ../steps {
-  add_carpet, add_tenancy, fill, grade, hall, log_stain, open_comparison, open_hall, open_new_home,
-  rows, start_visit, total_for, visit_hall,
+  add_carpet, add_tenancy, agreed_for, complaints, fill, grade, hall, log_repair, log_stain,
+  open_comparison, open_fitting, open_hall, open_new_home, open_visit, rows, set_vat, start_visit,
+  total_for, visit_hall,
 }
 
 with test_tabs
@@ -149,4 +150,69 @@ test "wear takes nothing off unless it had put the item beyond repair by move-ou
   if is_found_later { visit_hall(tab, ["2024-02-01"]) }
   log_thinning(tab, is_found_later)
   expect total_for(tab, "Ann") == "£500.00" and not tab.has_text(css(".charge"), "worn out")
+}
+
+test "an item's value goes to its defects in the order that they were logged" {
+  tab = open_hall()
+  visit_hall(tab, ["2022-01-01", "2023-01-01", "2024-01-01"])
+  log_stain(tab, hall, "Wine", quote: "400")
+  open_visit(tab, "2023-01-01")
+  log_stain(tab, hall, "Ink", quote: "300")
+  tab.click("Yes")
+  open_comparison(tab, "Ann")
+  expect tab.texts(css(".charge h3, .amount")) == ["Wine", "£400.00", "Ink", "£100.00"]
+}
+
+fn change_dates(tab: BrowserTab, tenant: Str, field: Str, date: Str) {
+  open_comparison(tab, tenant)
+  tab.click("Edit tenancy")
+  fill(tab, [(field, date)], "Save tenancy")
+}
+
+test "a third tenant's limit follows the first's draft, the second's settlement and a repair" {
+  set_time_limit(120s)
+  tab = open_hall()
+  change_dates(tab, "Bo", "Move-out day", "2025-01-01")
+  add_tenancy(tab, "Cy", "2025-02-01", "2026-01-01")
+  visit_hall(tab, ["2022-01-01", "2024-01-01"])
+  log_stain(tab, hall, "Ink", quote: "100")
+  visit_hall(tab, ["2024-02-01", "2025-01-01"])
+  log_stain(tab, hall, "Wine", quote: "100")
+  visit_hall(tab, ["2025-02-01", "2026-01-01"])
+  log_stain(tab, hall, "Oil", quote: "200")
+  set_vat(tab, "20")
+  expect total_for(tab, "Cy") == "£9.82"
+
+  open_comparison(tab, "Bo")
+  tab.click("Settle")
+  fill(tab, [(agreed_for("Wine"), "50")], "Save settlement")
+  expect total_for(tab, "Cy") == "£79.82"
+
+  log_repair(tab, "Ink", "2026-01-01", "90")
+  expect total_for(tab, "Cy") == "£199.82" and total_for(tab, "Ann") == "£90.00"
+}
+
+test "a stain that's found on a changeover day is charged to the tenant who is leaving" {
+  tab = open_hall()
+  change_dates(tab, "Bo", "Move-in day", "2024-01-01")
+  visit_hall(tab, ["2022-01-01", "2024-01-01"])
+  expect tab.texts(css("h1")) == ["Changeover, Ann to Bo"]
+  log_stain(tab, hall, "Ink", quote: "200")
+  visit_hall(tab, ["2026-01-01"])
+  log_stain(tab, hall, "Wine", quote: "200")
+  expect total_for(tab, "Ann") == "£200.00" and total_for(tab, "Bo") == "£49.82"
+  expect tab.texts(css(".uncharged :is(h3, .badge)")) == ["Ink", "Already there"]
+}
+
+test "a comparison says if its tenancy is still running, or hasn't started" {
+  tab = open_hall()
+  change_dates(tab, "Bo", "Move-out day", "2027-07-01")
+  add_tenancy(tab, "Cy", "2027-08-01")
+  visit_hall(tab, ["2024-02-01", "2026-01-01"])
+  log_stain(tab, hall, "Wine", quote: "200")
+  expect total_for(tab, "Bo") == "£62.97" and not tab.is_visible("Settle")
+  expect tab.texts(css(".alert"))
+    == ["This tenancy is still running. Items are valued as of its move-out day."]
+  open_comparison(tab, "Cy")
+  expect tab.texts(css(".alert")) == ["This tenancy hasn't started yet."]
 }

@@ -1,7 +1,7 @@
 import test_tabs { BrowserTab, css, open_tab, role }
 import ../steps {
-  fill, hall, log_stain, open_comparison, open_fitting, open_settled_hall, open_visit, reopen_for,
-  settle_as_suggested, settlement_of, total_for,
+  fill, hall, log_stain, open_comparison, open_fitting, open_hall, open_settled_hall, open_visit,
+  reopen_for, rows, settle_as_suggested, settlement_of, total_for, visit_hall,
 }
 
 with test_tabs
@@ -73,4 +73,19 @@ test "the settlement is printed, and the notice isn't" {
   expect not tab.is_visible(css(".revisions"))
   expect tab.is_visible(css(".settlement"))
     and tab.is_visible(css(".sheet:last-of-type .title .badge"))
+}
+
+test "the notice gives today's suggestion in today's currency, and the settlement keeps its own" {
+  tab = open_hall()
+  visit_hall(tab, ["2022-01-01", "2024-01-01"])
+  log_stain(tab, hall, "Ink")
+  settle_as_suggested(tab, "Ann")
+  edit_ink(tab, "Quote for the repair (GBP)", "200")
+  tab.click(role(:link, "Agency"))
+  tab.type("Currency", "Euros")
+  expect notice_for(tab, "Ann")
+    == ["“Ink” on Hall · Carpet: in need of a quote then, and €200.00 now."]
+  tab.click(role(:link, "Tenancies"))
+  expect rows(tab, "Tenancies")
+    == ["Bo Feb 1, 2024 Jan 1, 2026 0 €0.00", "Ann Jan 1, 2022 Jan 1, 2024 0 Settled £0.00"]
 }

@@ -1,7 +1,7 @@
 import test_tabs { BrowserTab, css, open_tab, role }
 import ../steps {
   agreed_for, complaints, confirm, fill, grade, hall, log_stain, open_cleaned_hall, open_comparison,
-  open_hall, start_visit, total_for, visit_hall,
+  open_hall, open_visit, start_visit, total_for, visit_hall,
 }
 
 with test_tabs
@@ -143,4 +143,25 @@ test "a stain that has been settled can't be logged for the next tenant with a s
   expect complaints(tab) == [logged_already]
   tab.click("Cancel")
   expect total_for(tab, "Bo") == "£0.00"
+}
+
+test "skipping the only inspection between two stains makes them one, and grading it parts them" {
+  tab = open_cleaned_hall()
+  visit_hall(tab, ["2023-06-01", "2024-01-01"])
+  log_stain(tab, hall, "Ink", quote: "150")
+  expect total_for(tab, "Ann") == "£230.00"
+
+  open_visit(tab, "2023-06-01")
+  grade(tab, hall, "Not inspected")
+  expect tab.count(css("dialog")) == 0 and total_for(tab, "Ann") == "£80.00"
+  expect tab.texts(css(".uncharged :is(h3, .badge)")) == ["Ink", "Logged twice"]
+
+  open_visit(tab, "2024-01-01")
+  log_stain(tab, hall, "ink.")
+  expect complaints(tab) == [logged_already]
+  tab.click("Cancel")
+
+  open_visit(tab, "2023-06-01")
+  grade(tab, hall, "Good")
+  expect total_for(tab, "Ann") == "£230.00"
 }

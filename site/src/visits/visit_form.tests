@@ -1,7 +1,7 @@
-import test_tabs { open_tab }
+import test_tabs { BrowserTab, css, open_tab }
 import ../steps {
-  complaints, fill, grade, hall, log_stain, move_to, open_cleaned_hall, open_hall, open_visit,
-  total_for, visit_hall,
+  complaints, fill, grade, hall, log_stain, move_to, open_cleaned_hall, open_comparison, open_hall,
+  open_visit, total_for, visit_hall,
 }
 
 with test_tabs
@@ -66,4 +66,29 @@ test "if it's a second entry that would come first, the refusal says that it can
     .ends_with("at this visit. It's in the log twice, so that entry could be deleted instead.")
   tab.click("Cancel")
   expect total_for(tab, "Ann") == "£80.00"
+}
+
+fn anns_uncharged(tab: BrowserTab) -> List<Text> {
+  open_comparison(tab, "Ann")
+  tab.texts(css(".uncharged :is(h3, .badge)"))
+}
+
+test "giving a note to a visit that found a stain gone asks nothing, and stays on that visit" {
+  tab = open_hall()
+  visit_hall(tab, ["2022-01-01", "2023-01-01"])
+  log_stain(tab, hall, "Ink", quote: "200")
+  visit_hall(tab, ["2024-01-01"])
+  tab.click("Ink")
+  expect anns_uncharged(tab) == ["Ink", "Put right"]
+
+  open_visit(tab, "2024-01-01")
+  tab.click("Edit visit")
+  fill(tab, [("Note", "Keys returned.")], "Save visit")
+  expect tab.count(css("dialog")) == 0 and tab.address().ends_with("/visits/2024-01-01")
+  expect tab.is_visible("Keys returned.") and anns_uncharged(tab) == ["Ink", "Put right"]
+
+  open_visit(tab, "2024-01-01")
+  tab.click("Undo")
+  expect tab.is_visible("Undone: edited a visit") and not tab.is_visible("Keys returned.")
+  expect anns_uncharged(tab) == ["Ink", "Put right"]
 }
