@@ -8,7 +8,7 @@ import ./tenancy { Tenancy }
 import ./units { Day, Money, Price }
 import ./vat { VatRate, vat_on }
 
-part lemmas/charges
+part specs/charges, theorems/charges, lemmas/charges
 
 // Why a defect is or isn't this tenancy's to pay for. `gone` means that it was no longer there at
 // the tenancy's last inspection, and the landlord logged no repair, so the tenant put it right.
@@ -159,78 +159,6 @@ fn charge_lines(
   lines
 }
 
-// What the defect at this position is charged: its price, or what those before it have left.
-spec fn share(
-  item: Item,
-  tenancy: Tenancy,
-  available: Money,
-  at: Int,
-  vat_rate: VatRate,
-  payments: [Payment],
-) -> Money {
-  defect = item.defects.get(at) else return 0
-  taken = item.defects[..at].sum(each => owed(item, each, tenancy, vat_rate, payments))
-  min(owed(item, defect, tenancy, vat_rate, payments), max(0, available - taken))
-}
-
-// What's left of an item's value on `day` for a tenancy to be charged against.
-spec fn value_left(item: Item, rule: Rule, tenancy: Tenancy, day: Day, paid: Money) -> Money {
-  if has_worn_out(item, day) or was_ruined_before(item, tenancy, day) { return 0 }
-  max(0, value_on(item, rule, day) - paid)
-}
-
-// What these tenancies were charged for damage that still hadn't been repaired on `day`. For one
-// that's settled, that's what was agreed.
-spec fn paid_for(
-  item: Item,
-  rule: Rule,
-  tenancies: [Tenancy],
-  day: Day,
-  today: Day,
-  vat_rate: VatRate,
-  payments: [Payment],
-) -> Money {
-  last = tenancies.last() else return 0
-  (earlier, move_out) = (tenancies[..tenancies.size - 1], valuation_day(item, last, today))
-  if last.settlement is not none {
-    return paid_for(item, rule, earlier, day, today, vat_rate, payments)
-      + unrepaired_agreed(item, last, day)
-  }
-
-  available = value_left(
-    item,
-    rule,
-    last,
-    move_out,
-    paid_for(item, rule, earlier, move_out, today, vat_rate, payments),
-  )
-  paid_for(item, rule, earlier, day, today, vat_rate, payments)
-    + unrepaired_shares(item, last, available, day, vat_rate, payments)
-}
-
-spec fn unrepaired_agreed(item: Item, tenancy: Tenancy, day: Day) -> Money {
-  item.defects.sum(defect => if defect.is_repaired_by(day) {
-    0
-  } else {
-    tenancy.agreed_for(defect.id)
-  })
-}
-
-spec fn unrepaired_shares(
-  item: Item,
-  tenancy: Tenancy,
-  available: Money,
-  day: Day,
-  vat_rate: VatRate,
-  payments: [Payment],
-) -> Money {
-  range_list(0, item.defects.size).sum(at => if item.defects[at].is_repaired_by(day) {
-    0
-  } else {
-    share(item, tenancy, available, at, vat_rate, payments)
-  })
-}
-
 fn owed(
   item: Item,
   defect: Defect,
@@ -265,36 +193,13 @@ pub fn valuation_day(item: Item, tenancy: Tenancy, today: Day) -> Day {
   if item.removed is some(removed) and removed < move_out { removed } else { move_out }
 }
 
-spec fn unrepaired(lines: [Line], day: Day) -> Money {
-  lines.sum(line => if line.defect.repair is some(repair) and repair.date <= day {
-    0
-  } else {
-    line.charge
-  })
-}
-
 // What an earlier tenancy agreed to for a defect, or else what its draft suggests.
 data Debit { defect: Defect, amount: Money } where amount >= 0
-
-spec fn outstanding(charged: [Debit], day: Day) -> Money {
-  charged.sum(debit => if debit.defect.repair is some(repair) and repair.date <= day {
-    0
-  } else {
-    debit.amount
-  })
-}
 
 fn unrepaired_total(charged: [Debit], day: Day) -> Money {
   claim result == outstanding(charged, day)
 
   charged.sum(debit => if debit.defect.is_repaired_by(day) { 0 } else { debit.amount })
-}
-
-// An inspection during the tenancy came before every sighting of the defect.
-spec fn was_found_without(item: Item, defect: Defect, tenancy: Tenancy) -> Bool {
-  any check in item.checks {
-    tenancy.covers(check.date) and every seen in defect.seen { check.date < seen }
-  }
 }
 
 fn was_ruined_before(item: Item, tenancy: Tenancy, day: Day) -> Bool {
@@ -430,136 +335,4 @@ pub fn assess(
   }
 
   assess_after(item, rule, tenancy, charged, today, vat_rate, payments)
-}
-
-// `mended` was repaired, and then an inspection found neither it nor the entry that came `next`.
-spec fn was_found_clear_between(item: Item, mended: Defect, next: Defect) -> Bool {
-  mended.repair is some(repair) and any check in item.checks {
-    repair.date <= check.date
-      and not mended.seen.has(check.date)
-      and every day in next.seen { check.date < day }
-  }
-}
-
-// One mark is charged once. However a log came to have two entries in the same words, they're only
-// both charged if someone saw that a repair had worked in between. The two assessments may be one
-// tenancy's, or those of any two.
-pub proof fn double_is_charged_once(
-  item: Item,
-  rules: (Rule, Rule),
-  earlier: ([Tenancy], [Tenancy]),
-  tenancies: (Tenancy, Tenancy),
-  days: (Day, Day),
-  vat_rates: (VatRate, VatRate),
-  payments: [Payment],
-) {
-  claim every a in assess(
-    item, rules.0, earlier.0, tenancies.0, days.0, vat_rates.0, payments,
-  ).lines {
-    every b in assess(item, rules.1, earlier.1, tenancies.1, days.1, vat_rates.1, payments).lines {
-      if a.defect.id != b.defect.id and a.defect.has_same_words(b.defect) {
-        a.charge == 0
-          or b.charge == 0
-          or was_found_clear_between(item, a.defect, b.defect)
-          or was_found_clear_between(item, b.defect, a.defect)
-      }
-    }
-  }
-
-  prove every a in item.defects {
-    every b in item.defects {
-      if a.id != b.id and a.has_same_words(b) {
-        item.is_second_entry(a)
-          or item.is_second_entry(b)
-          or was_found_clear_between(item, a, b)
-          or was_found_clear_between(item, b, a)
-      }
-    }
-  }
-}
-
-// `paid_for` is just what those tenancies' own assessments charge, or their settlements. So that's
-// what comes off the value.
-pub proof fn earlier_charges_come_off(
-  item: Item,
-  rule: Rule,
-  earlier: [Tenancy],
-  tenancy: Tenancy,
-  day: Day,
-  today: Day,
-  vat_rate: VatRate,
-  payments: [Payment],
-) {
-  claim paid_for(item, rule, [], day, today, vat_rate, payments) == 0
-  claim paid_for(item, rule, earlier + [tenancy], day, today, vat_rate, payments)
-    == paid_for(item, rule, earlier, day, today, vat_rate, payments)
-      + if tenancy.settlement is none {
-        unrepaired(assess(item, rule, earlier, tenancy, today, vat_rate, payments).lines, day)
-      } else {
-        unrepaired_agreed(item, tenancy, day)
-      }
-
-  assessment = assess(item, rule, earlier, tenancy, today, vat_rate, payments)
-  shares_add_up(
-    assessment.lines,
-    item,
-    tenancy,
-    assessment.value - assessment.written_off,
-    day,
-    vat_rate,
-    payments,
-  )
-}
-
-// For damage that has never been repaired, all of an item's tenants together pay no more than it
-// cost, so long as each settlement is within the limit that the log now gives it.
-pub proof fn never_paid_for_twice(
-  item: Item,
-  rule: Rule,
-  tenancies: [Tenancy],
-  day: Day,
-  today: Day,
-  vat_rate: VatRate,
-  payments: [Payment],
-) {
-  require has_had_its_repairs(item, day)
-    and are_settled_within_limits(item, rule, tenancies, day, today, vat_rate, payments)
-  claim paid_for(item, rule, tenancies, day, today, vat_rate, payments) <= item.cost
-
-  if tenancies.last() is some(last) {
-    (earlier, move_out) = (tenancies[..tenancies.size - 1], valuation_day(item, last, today))
-    paid = paid_for(item, rule, earlier, move_out, today, vat_rate, payments)
-    never_paid_for_twice(item, rule, earlier, day, today, vat_rate, payments)
-    repairs_only_lower_it(item, rule, earlier, day, move_out, today, vat_rate, payments)
-    shares_fit(
-      item,
-      last,
-      value_left(item, rule, last, move_out, paid),
-      day,
-      item.defects.size,
-      vat_rate,
-      payments,
-    )
-  }
-}
-
-spec fn are_settled_within_limits(
-  item: Item,
-  rule: Rule,
-  tenancies: [Tenancy],
-  day: Day,
-  today: Day,
-  vat_rate: VatRate,
-  payments: [Payment],
-) -> Bool {
-  last = tenancies.last() else return true
-  (earlier, move_out) = (tenancies[..tenancies.size - 1], valuation_day(item, last, today))
-  paid = paid_for(item, rule, earlier, move_out, today, vat_rate, payments)
-  are_settled_within_limits(item, rule, earlier, day, today, vat_rate, payments)
-    and (last.settlement is none
-      or unrepaired_agreed(item, last, day) <= value_left(item, rule, last, move_out, paid))
-}
-
-spec fn has_had_its_repairs(item: Item, day: Day) -> Bool {
-  every defect in item.defects { defect.repair is none or defect.is_repaired_by(day) }
 }
