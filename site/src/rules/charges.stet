@@ -10,6 +10,10 @@ import ./vat { VatRate, vat_on }
 
 part specs/charges, theorems/charges, lemmas/charges
 
+// All that an item's charges go by, whichever tenancy they're for. The `payments` are what has been
+// settled for its defects, by any tenancy, even a later one.
+pub data Basis { item: read Item, rule: Rule, today: Day, vat_rate: VatRate, payments: [Payment] }
+
 // Why a defect is or isn't this tenancy's to pay for. `gone` means that it was no longer there at
 // the tenancy's last inspection, and the landlord logged no repair, so the tenant put it right.
 pub type Verdict =
@@ -70,13 +74,15 @@ fn is_gone(item: Item, defect: Defect, tenancy: Tenancy) -> Bool {
   })
 }
 
-pub fn verdict_on(item: Item, defect: Defect, tenancy: Tenancy, payments: [Payment]) -> Verdict {
+pub fn verdict_on(basis: Basis, defect: Defect, tenancy: Tenancy) -> Verdict {
   claim (result == :damage)
-    == (is_attributed(item, defect, tenancy)
+    == (is_attributed(basis.item, defect, tenancy)
       and not defect.kind.is_wear
-      and not item.is_second_entry(defect)
-      and not is_gone(item, defect, tenancy)
-      and other_payer(payments, defect, tenancy) is none)
+      and not basis.item.is_second_entry(defect)
+      and not is_gone(basis.item, defect, tenancy)
+      and other_payer(basis.payments, defect, tenancy) is none)
+
+  Basis { item, payments, .. } = basis
 
   // This is asked of every defect, which is how the proofs know `has_comparable_words`.
   is_second_entry = item.is_second_entry(defect)
@@ -93,95 +99,77 @@ pub fn verdict_on(item: Item, defect: Defect, tenancy: Tenancy, payments: [Payme
 }
 
 // A repair's real cost takes the place of any quote. Only a quote is before VAT.
-fn cost_of(defect: Defect, item: Item, vat_rate: VatRate) -> Cost? {
+fn cost_of(basis: Basis, defect: Defect) -> Cost? {
   claim (result is none) == (defect.repair is none and defect.remedy == :unpriced)
   claim if defect.repair is some(repair) {
     result == repair.cost
   } else {
-    (if defect.remedy is :quoted(price) { result == price + vat_on(price, vat_rate) })
-      and if defect.remedy == :beyond_repair { result == item.cost }
+    (if defect.remedy is :quoted(price) { result == price + vat_on(price, basis.vat_rate) })
+      and if defect.remedy == :beyond_repair { result == basis.item.cost }
   }
 
   if defect.repair is some(repair) { return repair.cost }
   match defect.remedy {
     :unpriced => none
-    :quoted(price) => price + vat_on(price, vat_rate)
-    :beyond_repair => item.cost
+    :quoted(price) => price + vat_on(price, basis.vat_rate)
+    :beyond_repair => basis.item.cost
   }
 }
 
-// Charges each defect in turn, for as long as there's any value left to charge against.
-fn charge_lines(
-  item: Item,
-  tenancy: Tenancy,
-  available: Price,
-  vat_rate: VatRate,
-  payments: [Payment],
-) -> List<Line> {
-  claim result.size == item.defects.size and has_comparable_words(item)
-  claim result.sum(line => line.charge) <= available
-  claim every i, line in result {
-    line.defect == item.defects[i]
-      and line.verdict == verdict_on(item, item.defects[i], tenancy, payments)
-      and line.bracket == bracket_of(item, item.defects[i])
-      and line.asked == cost_of(item.defects[i], item, vat_rate)
-      and line.charge <= owed(item, item.defects[i], tenancy, vat_rate, payments)
-  }
-
-  claim every i, line in result {
-    line.charge == share(item, tenancy, available, i, vat_rate, payments)
-  }
-
-  // The tenancy is let off nothing else: it's charged for all its damage, up to that limit.
-  claim result.sum(line => line.charge)
-    == min(available, item.defects.sum(defect => owed(item, defect, tenancy, vat_rate, payments)))
-
-  var lines = List<Line>(), left = available
-  for at, defect in item.defects {
-    invariant every done in item.defects[..at] { item.is_second_entry(done) returns _ }
-    invariant lines.sum(line => line.charge) == available - left
-    invariant available - left == min(
-      available,
-      item.defects[..at].sum(each => owed(item, each, tenancy, vat_rate, payments)),
-    )
-
-    charge = min(owed(item, defect, tenancy, vat_rate, payments), left)
-    left -= charge
-    lines.push(Line {
-      defect,
-      bracket: bracket_of(item, defect),
-      verdict: verdict_on(item, defect, tenancy, payments),
-      asked: cost_of(defect, item, vat_rate),
-      charge,
-    })
-  }
-
-  lines
-}
-
-fn owed(
-  item: Item,
-  defect: Defect,
-  tenancy: Tenancy,
-  vat_rate: VatRate,
-  payments: [Payment],
-) -> Cost {
-  spec is_theirs = is_attributed(item, defect, tenancy) and not defect.kind.is_wear
+// What the defect would cost the tenancy if the item's value were no limit.
+fn owed(basis: Basis, defect: Defect, tenancy: Tenancy) -> Cost {
+  spec is_theirs = is_attributed(basis.item, defect, tenancy) and not defect.kind.is_wear
   claim if is_theirs
-      and not item.is_second_entry(defect)
-      and not is_gone(item, defect, tenancy)
-      and other_payer(payments, defect, tenancy) is none
-      and cost_of(defect, item, vat_rate) is some(cost) {
+      and not basis.item.is_second_entry(defect)
+      and not is_gone(basis.item, defect, tenancy)
+      and other_payer(basis.payments, defect, tenancy) is none
+      and cost_of(basis, defect) is some(cost) {
     result == cost
   } else {
     result == 0
   }
 
-  if verdict_on(item, defect, tenancy, payments) == :damage {
-    cost_of(defect, item, vat_rate) else 0
-  } else {
-    0
+  if verdict_on(basis, defect, tenancy) == :damage { cost_of(basis, defect) else 0 } else { 0 }
+}
+
+// Charges each defect in turn, for as long as there's any value left to charge against.
+fn charge_lines(basis: Basis, tenancy: Tenancy, available: Price) -> List<Line> {
+  spec item = basis.item
+  claim result.size == item.defects.size and has_comparable_words(item)
+  claim every i, line in result {
+    line.defect == item.defects[i]
+      and line.verdict == verdict_on(basis, item.defects[i], tenancy)
+      and line.bracket == bracket_of(item, item.defects[i])
+      and line.asked == cost_of(basis, item.defects[i])
+      and line.charge <= owed(basis, item.defects[i], tenancy)
   }
+
+  claim every i, line in result { line.charge == share(basis, tenancy, available, i) }
+
+  // The tenancy is let off nothing else: it's charged for all its damage, up to that limit.
+  claim result.sum(line => line.charge) <= available
+  claim result.sum(line => line.charge)
+    == min(available, item.defects.sum(defect => owed(basis, defect, tenancy)))
+
+  var lines = List<Line>(), left = available
+  for at, defect in basis.item.defects {
+    invariant every done in item.defects[..at] { item.is_second_entry(done) returns _ }
+    invariant lines.sum(line => line.charge) == available - left
+    invariant available - left
+      == min(available, item.defects[..at].sum(each => owed(basis, each, tenancy)))
+
+    charge = min(owed(basis, defect, tenancy), left)
+    left -= charge
+    lines.push(Line {
+      defect,
+      bracket: bracket_of(basis.item, defect),
+      verdict: verdict_on(basis, defect, tenancy),
+      asked: cost_of(basis, defect),
+      charge,
+    })
+  }
+
+  lines
 }
 
 // An item is valued on move-out day, or when it was taken out if that was sooner. While a tenancy
@@ -218,15 +206,8 @@ fn has_worn_out(item: Item, day: Day) -> Bool {
 }
 
 // `charged` is from this item's earlier tenancies.
-fn assess_after(
-  item: Item,
-  rule: Rule,
-  tenancy: Tenancy,
-  charged: [Debit],
-  today: Day,
-  vat_rate: VatRate,
-  payments: [Payment],
-) -> Assessment {
+fn assess_after(basis: Basis, tenancy: Tenancy, charged: [Debit]) -> Assessment {
+  Basis { item, rule, today, vat_rate, .. } = basis
   valued_on = valuation_day(item, tenancy, today)
   had_worn_out = has_worn_out(item, valued_on)
   value: Price = if had_worn_out { 0 } else { value_on(item, rule, valued_on) }
@@ -237,44 +218,32 @@ fn assess_after(
   }
 
   written_off = min(value, lost)
-  lines = charge_lines(item, tenancy, value - written_off, vat_rate, payments)
+  lines = charge_lines(basis, tenancy, value - written_off)
   Assessment { valued_on, had_worn_out, value, written_off, vat_rate, lines }
 }
 
-// The landlord can't be paid for the same value twice. So whatever the `earlier` tenancies were
-// charged for damage that's still there comes off what this one can be charged. The `payments`
-// for the item may be any tenancy's, even a later one's.
-pub fn assess(
-  item: Item,
-  rule: Rule,
-  earlier: [Tenancy],
-  tenancy: Tenancy,
-  today: Day,
-  vat_rate: VatRate,
-  payments: [Payment] = [],
-) -> Assessment {
-  claim result.valued_on == valuation_day(item, tenancy, today) and result.vat_rate == vat_rate
+// The same value can't be charged for twice. So whatever the `earlier` tenancies were charged for
+// damage that's still there comes off what this one can be charged.
+pub fn assess(basis: Basis, earlier: [Tenancy], tenancy: Tenancy) -> Assessment {
+  spec item = basis.item
+  spec day = valuation_day(item, tenancy, basis.today)
+  claim result.valued_on == day and result.vat_rate == basis.vat_rate
   claim result.had_worn_out == any wear in item.defects {
-    wear.kind.is_wear and wear.remedy == :beyond_repair and item.is_open_on(wear, result.valued_on)
+    wear.kind.is_wear and wear.remedy == :beyond_repair and item.is_open_on(wear, day)
   }
 
-  claim result.value == if result.had_worn_out { 0 } else { value_on(item, rule, result.valued_on) }
+  claim result.value == if result.had_worn_out { 0 } else { value_on(item, basis.rule, day) }
   claim result.lines.sum(line => line.charge) <= result.value - result.written_off
   claim result.lines.sum(line => line.charge) == min(
     result.value - result.written_off,
-    item.defects.sum(defect => owed(item, defect, tenancy, vat_rate, payments)),
+    item.defects.sum(defect => owed(basis, defect, tenancy)),
   )
-  claim result.value - result.written_off == value_left(
-    item,
-    rule,
-    tenancy,
-    result.valued_on,
-    paid_for(item, rule, earlier, result.valued_on, today, vat_rate, payments),
-  )
+  claim result.value - result.written_off
+    == value_left(basis, tenancy, day, paid_for(basis, earlier, day))
   claim every i, line in result.lines {
-    line.charge == share(item, tenancy, result.value - result.written_off, i, vat_rate, payments)
-      and line.verdict == verdict_on(item, line.defect, tenancy, payments)
-      and line.asked == cost_of(line.defect, item, vat_rate)
+    line.charge == share(basis, tenancy, result.value - result.written_off, i)
+      and line.verdict == verdict_on(basis, line.defect, tenancy)
+      and line.asked == cost_of(basis, line.defect)
   }
 
   claim result.lines.size == item.defects.size and has_comparable_words(item)
@@ -283,7 +252,7 @@ pub fn assess(
       and if line.charge > 0 {
         is_attributed(item, item.defects[i], tenancy)
           and not line.defect.kind.is_wear
-          and cost_of(line.defect, item, vat_rate) is some(cost)
+          and cost_of(basis, line.defect) is some(cost)
           and line.charge <= cost
       }
   }
@@ -306,8 +275,7 @@ pub fn assess(
 
   // Apart from what earlier tenants pay, only a ruin from before their time takes anything off that
   // value.
-  claim if result.written_off
-      > paid_for(item, rule, earlier, result.valued_on, today, vat_rate, payments) {
+  claim if result.written_off > paid_for(basis, earlier, result.valued_on) {
     any ruin in item.defects {
       ruin.remedy == :beyond_repair
         and item.is_open_on(ruin, result.valued_on)
@@ -318,21 +286,20 @@ pub fn assess(
   var charged = List<Debit>()
   for at, previous in earlier {
     // Each tenancy is valued on a day of its own, so this has to hold for any day.
-    invariant every day: Day {
-      outstanding(charged, day)
-        == paid_for(item, rule, earlier[..at], day, today, vat_rate, payments)
+    invariant every other: Day {
+      outstanding(charged, other) == paid_for(basis, earlier[..at], other)
     }
 
     debits = if previous.settlement is none {
-      lines = assess_after(item, rule, previous, charged, today, vat_rate, payments).lines
+      lines = assess_after(basis, previous, charged).lines
       lines.map(line => Debit { defect: line.defect, amount: line.charge })
     } else {
-      item.defects.map(defect => Debit { defect, amount: previous.agreed_for(defect.id) })
+      basis.item.defects.map(defect => Debit { defect, amount: previous.agreed_for(defect.id) })
     }
 
-    proof one_more_is_paid_for(item, rule, earlier, at, charged, debits, today, vat_rate, payments)
+    proof one_more_is_paid_for(basis, earlier, at, charged, debits)
     charged.extend(debits.filter(debit => debit.amount > 0))
   }
 
-  assess_after(item, rule, tenancy, charged, today, vat_rate, payments)
+  assess_after(basis, tenancy, charged)
 }

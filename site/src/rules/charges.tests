@@ -3,18 +3,27 @@ import ./examples { day, inspected, let_to, mark }
 
 // The item cost 1,000 in 2020 and lasts eight years, so it's worth 500 when Ann leaves.
 const rule = Rule { life: 8 }
-const no_vat: VatRate = 0
 const ann = let_to("Ann", "2022-01-01", "2024-01-01", id: 1)
 const bo = let_to("Bo", "2024-01-01", "2025-01-01", id: 2)
 const today = day("2026-01-01")
 const visits: List<Str> = ["2022-01-01", "2023-01-01", "2024-01-01", "2025-01-01"]
 
+// No tenancy here is settled, so nothing has been paid for.
+fn assessed(
+  item: Item,
+  tenancy: Tenancy,
+  after: [Tenancy] = [],
+  vat_rate: VatRate = 0,
+) -> Assessment {
+  assess(Basis { item, rule, today, vat_rate, payments: [] }, after, tenancy)
+}
+
 fn outcome(assessment: Assessment) -> List<(Verdict, Money)> {
   assessment.lines.map(line => (line.verdict, line.charge))
 }
 
-fn for_ann(defects: List<Defect>, vat_rate: VatRate = no_vat) -> List<(Verdict, Money)> {
-  outcome(assess(inspected(visits, defects), rule, [], ann, today, vat_rate))
+fn for_ann(defects: List<Defect>, vat_rate: VatRate = 0) -> List<(Verdict, Money)> {
+  outcome(assessed(inspected(visits, defects), ann, vat_rate: vat_rate))
 }
 
 test "damage is charged at its quote, and wear isn't charged at all" {
@@ -39,16 +48,15 @@ test "two entries in the same words are charged once, unless a repair was found 
   // A visit on the day of the repair counts, unless it saw the stain.
   checks = visits + ["2023-02-01"]
   seen_that_day = Defect { ..mended, seen: mended.seen + [day("2023-02-01")] }
-  expect assess(inspected(checks, [mended, again]), rule, [], ann, today, no_vat).total() == 145
-  expect assess(inspected(checks, [seen_that_day, again]), rule, [], ann, today, no_vat).total()
-    == 65
+  expect assessed(inspected(checks, [mended, again]), ann).total() == 145
+  expect assessed(inspected(checks, [seen_that_day, again]), ann).total() == 65
 }
 
 test "a second entry is listed as one even if its window runs past move-out" {
   mended = Defect { ..mark(["2023-01-01"]), repair: Repair { date: day("2023-02-01"), cost: 65 } }
   again = Defect { ..mark(["2025-01-01"]), id: 2 }
   item = inspected(["2022-01-01", "2023-01-01", "2025-01-01"], [mended, again])
-  expect outcome(assess(item, rule, [], ann, today, no_vat)) == [(:damage, 65), (:logged_twice, 0)]
+  expect outcome(assessed(item, ann)) == [(:damage, 65), (:logged_twice, 0)]
 }
 
 test "an item that's beyond repair costs what it was still worth, and not a new one" {
@@ -67,16 +75,16 @@ test "damage that has gone by move-out is only charged if the landlord paid for 
 
 test "damage isn't taken to have gone just because the item was skipped at move-out" {
   item = inspected(["2022-01-01", "2023-01-01"], [mark(["2023-01-01"], :quoted(80))])
-  expect outcome(assess(item, rule, [], ann, today, no_vat)) == [(:damage, 80)]
+  expect outcome(assessed(item, ann)) == [(:damage, 80)]
 }
 
 test "the next tenant isn't charged for the same defect, or for value that has been paid for" {
   old_burn = mark(["2024-01-01", "2025-01-01"], :quoted(300))
   item = inspected(visits, [old_burn, mark(["2025-01-01"], :beyond_repair, id: 2)])
-  expect outcome(assess(item, rule, [], ann, today, no_vat)) == [(:damage, 300), (:came_later, 0)]
+  expect outcome(assessed(item, ann)) == [(:damage, 300), (:came_later, 0)]
 
   // 1,095 of 2,922 days are left, which is 374.74, and Ann's 300 comes off that.
-  assessment = assess(item, rule, [ann], bo, today, no_vat)
+  assessment = assessed(item, bo, after: [ann])
   expect (assessment.value, assessment.written_off) == (374.74, 300)
   expect outcome(assessment) == [(:already_there, 0), (:damage, 74.74)]
 }
@@ -85,7 +93,7 @@ test "a repair gives the item back the value that was charged for" {
   repair = Repair { date: day("2024-01-05"), cost: 300 }
   mended = Defect { ..mark(["2024-01-01"]), repair }
   item = inspected(visits, [mended, mark(["2025-01-01"], :beyond_repair, id: 2)])
-  expect assess(item, rule, [ann], bo, today, no_vat).total() == 374.74
+  expect assessed(item, bo, after: [ann]).total() == 374.74
 }
 
 test "an item is valued when it's taken out, or today if the tenancy is still running" {
@@ -103,7 +111,7 @@ test "a mark that had gone by move-out isn't charged because it came back for th
 test "damage that one visit overlooked is still charged if the move-out found it" {
   checks: List<Str> = ["2022-01-01", "2022-06-01", "2023-01-01", "2024-01-01"]
   item = inspected(checks, [mark(["2022-06-01", "2024-01-01"], :quoted(80))])
-  expect assess(item, rule, [], ann, today, no_vat).total() == 80
+  expect assessed(item, ann).total() == 80
 }
 
 test "an item that was beyond repair at move-in has no value left to charge for" {
@@ -116,13 +124,13 @@ test "nor has one that the tenancy's first inspection found beyond repair, a day
   checks: List<Str> = ["2022-01-02", "2024-01-01"]
   item =
     inspected(checks, [mark(checks, :beyond_repair), mark(["2024-01-01"], :beyond_repair, id: 2)])
-  expect outcome(assess(item, rule, [], ann, today, no_vat)) == [(:cannot_place, 0), (:damage, 0)]
+  expect outcome(assessed(item, ann)) == [(:cannot_place, 0), (:damage, 0)]
 }
 
 test "an item that has worn out has no value, even for damage that the landlord had repaired" {
   cleaned = Defect { ..mark(["2023-01-01"]), repair: Repair { date: day("2023-02-01"), cost: 65 } }
   worn = mark(["2024-01-01"], :beyond_repair, each(Kind.all.filter(kind => kind.is_wear)), id: 2)
-  assessment = assess(inspected(visits, [cleaned, worn]), rule, [], ann, today, no_vat)
+  assessment = assessed(inspected(visits, [cleaned, worn]), ann)
   expect (assessment.had_worn_out, assessment.value, assessment.written_off) == (true, 0, 0)
   expect outcome(assessment) == [(:damage, 0), (:fair_wear, 0)]
 }
@@ -152,6 +160,6 @@ test "VAT counts towards the item's remaining value, and never takes a charge ab
 test "an earlier tenant's VAT comes off the next one's limit" {
   old_burn = mark(["2024-01-01", "2025-01-01"], :quoted(300))
   item = inspected(visits, [old_burn, mark(["2025-01-01"], :quoted(50), id: 2)])
-  assessment = assess(item, rule, [ann], bo, today, 20)
+  assessment = assessed(item, bo, after: [ann], vat_rate: 20)
   expect (assessment.written_off, assessment.total()) == (360, 14.74)
 }

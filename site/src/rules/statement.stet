@@ -1,6 +1,6 @@
 // The move-out comparison for one tenancy.
 import ./bracket { is_attributed, one_tenancy_at_most }
-import ./charges { Assessment, Line, assess, valuation_day, verdict_on }
+import ./charges { Assessment, Basis, Line, assess, valuation_day, verdict_on }
 import ./defect { Defect }
 import ./fitting { Fitting }
 import ./home { Home }
@@ -96,20 +96,18 @@ pub fn draft(home: Home, position: Size, policy: Policy, today: Day) -> Statemen
 
   // Each item is assessed by its own category's rule, after all the tenancies that came before.
   claim every entry in result.entries {
-    (rule, earlier) = (policy.rule(entry.placed.category), home.tenancies.all[..position])
-    payments = payments_for(entry.placed.item, home.tenancies.all)
-    entry.assessment
-      == assess(entry.placed.item, rule, earlier, result.tenancy, today, policy.vat_rate, payments)
+    (item, rule) = (entry.placed.item, policy.rule(entry.placed.category))
+    payments = payments_for(item, home.tenancies.all)
+    basis = Basis { item, rule, today, vat_rate: policy.vat_rate, payments }
+    entry.assessment == assess(basis, home.tenancies.all[..position], result.tenancy)
   }
 
   (earlier, tenancy) = (home.tenancies.all[..position], home.tenancies.all[position])
   entries = items_let(home, tenancy).map(placed => {
     rule = policy.rule(placed.category)
     payments = payments_for(placed.item, home.tenancies.all)
-    Entry {
-      placed,
-      assessment: assess(placed.item, rule, earlier, tenancy, today, policy.vat_rate, payments),
-    }
+    basis = Basis { item: placed.item, rule, today, vat_rate: policy.vat_rate, payments }
+    Entry { placed, assessment: assess(basis, earlier, tenancy) }
   })
 
   days = home.visits.map(visit => visit.date).filter(day => tenancy.covers(day))

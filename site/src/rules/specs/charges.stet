@@ -3,52 +3,30 @@
 part of charges
 
 // What the defect at this position is charged: its price, or what those before it have left.
-spec fn share(
-  item: Item,
-  tenancy: Tenancy,
-  available: Money,
-  at: Int,
-  vat_rate: VatRate,
-  payments: [Payment],
-) -> Money {
-  defect = item.defects.get(at) else return 0
-  taken = item.defects[..at].sum(each => owed(item, each, tenancy, vat_rate, payments))
-  min(owed(item, defect, tenancy, vat_rate, payments), max(0, available - taken))
+spec fn share(basis: Basis, tenancy: Tenancy, available: Money, at: Int) -> Money {
+  defect = basis.item.defects.get(at) else return 0
+  taken = basis.item.defects[..at].sum(each => owed(basis, each, tenancy))
+  min(owed(basis, defect, tenancy), max(0, available - taken))
 }
 
 // What's left of an item's value on `day` for a tenancy to be charged against.
-spec fn value_left(item: Item, rule: Rule, tenancy: Tenancy, day: Day, paid: Money) -> Money {
-  if has_worn_out(item, day) or was_ruined_before(item, tenancy, day) { return 0 }
-  max(0, value_on(item, rule, day) - paid)
+spec fn value_left(basis: Basis, tenancy: Tenancy, day: Day, paid: Money) -> Money {
+  if has_worn_out(basis.item, day) or was_ruined_before(basis.item, tenancy, day) { return 0 }
+  max(0, value_on(basis.item, basis.rule, day) - paid)
 }
 
 // What these tenancies were charged for damage that still hadn't been repaired on `day`. For one
 // that's settled, that's what was agreed.
-spec fn paid_for(
-  item: Item,
-  rule: Rule,
-  tenancies: [Tenancy],
-  day: Day,
-  today: Day,
-  vat_rate: VatRate,
-  payments: [Payment],
-) -> Money {
+spec fn paid_for(basis: Basis, tenancies: [Tenancy], day: Day) -> Money {
   last = tenancies.last() else return 0
-  (earlier, move_out) = (tenancies[..tenancies.size - 1], valuation_day(item, last, today))
+  (earlier, move_out) =
+    (tenancies[..tenancies.size - 1], valuation_day(basis.item, last, basis.today))
   if last.settlement is not none {
-    return paid_for(item, rule, earlier, day, today, vat_rate, payments)
-      + unrepaired_agreed(item, last, day)
+    return paid_for(basis, earlier, day) + unrepaired_agreed(basis.item, last, day)
   }
 
-  available = value_left(
-    item,
-    rule,
-    last,
-    move_out,
-    paid_for(item, rule, earlier, move_out, today, vat_rate, payments),
-  )
-  paid_for(item, rule, earlier, day, today, vat_rate, payments)
-    + unrepaired_shares(item, last, available, day, vat_rate, payments)
+  available = value_left(basis, last, move_out, paid_for(basis, earlier, move_out))
+  paid_for(basis, earlier, day) + unrepaired_shares(basis, last, available, day)
 }
 
 spec fn unrepaired_agreed(item: Item, tenancy: Tenancy, day: Day) -> Money {
@@ -59,18 +37,11 @@ spec fn unrepaired_agreed(item: Item, tenancy: Tenancy, day: Day) -> Money {
   })
 }
 
-spec fn unrepaired_shares(
-  item: Item,
-  tenancy: Tenancy,
-  available: Money,
-  day: Day,
-  vat_rate: VatRate,
-  payments: [Payment],
-) -> Money {
-  range_list(0, item.defects.size).sum(at => if item.defects[at].is_repaired_by(day) {
+spec fn unrepaired_shares(basis: Basis, tenancy: Tenancy, available: Money, day: Day) -> Money {
+  range_list(0, basis.item.defects.size).sum(at => if basis.item.defects[at].is_repaired_by(day) {
     0
   } else {
-    share(item, tenancy, available, at, vat_rate, payments)
+    share(basis, tenancy, available, at)
   })
 }
 
@@ -106,21 +77,14 @@ spec fn was_found_clear_between(item: Item, mended: Defect, next: Defect) -> Boo
   }
 }
 
-spec fn are_settled_within_limits(
-  item: Item,
-  rule: Rule,
-  tenancies: [Tenancy],
-  day: Day,
-  today: Day,
-  vat_rate: VatRate,
-  payments: [Payment],
-) -> Bool {
+spec fn are_settled_within_limits(basis: Basis, tenancies: [Tenancy], day: Day) -> Bool {
   last = tenancies.last() else return true
-  (earlier, move_out) = (tenancies[..tenancies.size - 1], valuation_day(item, last, today))
-  paid = paid_for(item, rule, earlier, move_out, today, vat_rate, payments)
-  are_settled_within_limits(item, rule, earlier, day, today, vat_rate, payments)
+  (earlier, move_out) =
+    (tenancies[..tenancies.size - 1], valuation_day(basis.item, last, basis.today))
+  paid = paid_for(basis, earlier, move_out)
+  are_settled_within_limits(basis, earlier, day)
     and (last.settlement is none
-      or unrepaired_agreed(item, last, day) <= value_left(item, rule, last, move_out, paid))
+      or unrepaired_agreed(basis.item, last, day) <= value_left(basis, last, move_out, paid))
 }
 
 spec fn has_had_its_repairs(item: Item, day: Day) -> Bool {

@@ -5,18 +5,16 @@ part of charges
 // both charged if someone saw that a repair had worked in between. The two assessments may be one
 // tenancy's, or those of any two.
 pub proof fn double_is_charged_once(
-  item: Item,
-  rules: (Rule, Rule),
+  bases: (Basis, Basis),
   earlier: ([Tenancy], [Tenancy]),
   tenancies: (Tenancy, Tenancy),
-  days: (Day, Day),
-  vat_rates: (VatRate, VatRate),
-  payments: [Payment],
 ) {
-  claim every a in assess(
-    item, rules.0, earlier.0, tenancies.0, days.0, vat_rates.0, payments,
-  ).lines {
-    every b in assess(item, rules.1, earlier.1, tenancies.1, days.1, vat_rates.1, payments).lines {
+  spec item = bases.0.item
+
+  require bases.1.item == item
+
+  claim every a in assess(bases.0, earlier.0, tenancies.0).lines {
+    every b in assess(bases.1, earlier.1, tenancies.1).lines {
       if a.defect.id != b.defect.id and a.defect.has_same_words(b.defect) {
         a.charge == 0
           or b.charge == 0
@@ -41,64 +39,36 @@ pub proof fn double_is_charged_once(
 // `paid_for` is just what those tenancies' own assessments charge, or their settlements. So that's
 // what comes off the value.
 pub proof fn earlier_charges_come_off(
-  item: Item,
-  rule: Rule,
+  basis: Basis,
   earlier: [Tenancy],
   tenancy: Tenancy,
   day: Day,
-  today: Day,
-  vat_rate: VatRate,
-  payments: [Payment],
 ) {
-  claim paid_for(item, rule, [], day, today, vat_rate, payments) == 0
-  claim paid_for(item, rule, earlier + [tenancy], day, today, vat_rate, payments)
-    == paid_for(item, rule, earlier, day, today, vat_rate, payments)
+  claim paid_for(basis, [], day) == 0
+  claim paid_for(basis, earlier + [tenancy], day)
+    == paid_for(basis, earlier, day)
       + if tenancy.settlement is none {
-        unrepaired(assess(item, rule, earlier, tenancy, today, vat_rate, payments).lines, day)
+        unrepaired(assess(basis, earlier, tenancy).lines, day)
       } else {
-        unrepaired_agreed(item, tenancy, day)
+        unrepaired_agreed(basis.item, tenancy, day)
       }
 
-  assessment = assess(item, rule, earlier, tenancy, today, vat_rate, payments)
-  shares_add_up(
-    assessment.lines,
-    item,
-    tenancy,
-    assessment.value - assessment.written_off,
-    day,
-    vat_rate,
-    payments,
-  )
+  assessment = assess(basis, earlier, tenancy)
+  shares_add_up(assessment.lines, basis, tenancy, assessment.value - assessment.written_off, day)
 }
 
 // For damage that has never been repaired, all of an item's tenants together pay no more than it
 // cost, so long as each settlement is within the limit that the log now gives it.
-pub proof fn never_paid_for_twice(
-  item: Item,
-  rule: Rule,
-  tenancies: [Tenancy],
-  day: Day,
-  today: Day,
-  vat_rate: VatRate,
-  payments: [Payment],
-) {
-  require has_had_its_repairs(item, day)
-    and are_settled_within_limits(item, rule, tenancies, day, today, vat_rate, payments)
-  claim paid_for(item, rule, tenancies, day, today, vat_rate, payments) <= item.cost
+pub proof fn never_paid_for_twice(basis: Basis, tenancies: [Tenancy], day: Day) {
+  require has_had_its_repairs(basis.item, day) and are_settled_within_limits(basis, tenancies, day)
+  claim paid_for(basis, tenancies, day) <= basis.item.cost
 
   if tenancies.last() is some(last) {
-    (earlier, move_out) = (tenancies[..tenancies.size - 1], valuation_day(item, last, today))
-    paid = paid_for(item, rule, earlier, move_out, today, vat_rate, payments)
-    never_paid_for_twice(item, rule, earlier, day, today, vat_rate, payments)
-    repairs_only_lower_it(item, rule, earlier, day, move_out, today, vat_rate, payments)
-    shares_fit(
-      item,
-      last,
-      value_left(item, rule, last, move_out, paid),
-      day,
-      item.defects.size,
-      vat_rate,
-      payments,
-    )
+    (earlier, move_out) =
+      (tenancies[..tenancies.size - 1], valuation_day(basis.item, last, basis.today))
+    paid = paid_for(basis, earlier, move_out)
+    never_paid_for_twice(basis, earlier, day)
+    repairs_only_lower_it(basis, earlier, day, move_out)
+    shares_fit(basis, last, value_left(basis, last, move_out, paid), day, basis.item.defects.size)
   }
 }

@@ -77,9 +77,11 @@ pub proof fn paid_is_never_suggested(
       if has_paid_for(payer, entry.placed.item, line.defect) { line.verdict != :damage }
     }
   } by {
-    payments = payments_for(entry.placed.item, home.tenancies.all)
-    prove entry.placed.item.defects.has(line.defect)
-    prove line.verdict == verdict_on(entry.placed.item, line.defect, statement.tenancy, payments)
+    (item, rule) = (entry.placed.item, policy.rule(entry.placed.category))
+    payments = payments_for(item, home.tenancies.all)
+    basis = Basis { item, rule, today, vat_rate: policy.vat_rate, payments }
+    prove item.defects.has(line.defect)
+    prove line.verdict == verdict_on(basis, line.defect, statement.tenancy)
     prove if has_paid_for(payer, entry.placed.item, line.defect) {
       payments.has(Payment {
         defect_id: line.defect.id,
