@@ -184,10 +184,11 @@ pub fn valuation_day(item: Item, tenancy: Tenancy, today: Day) -> Day {
 // What an earlier tenancy agreed to for a defect, or else what its draft suggests.
 data Debit { defect: Defect, amount: Money } where amount >= 0
 
-fn unrepaired_total(charged: [Debit], day: Day) -> Money {
-  claim result == outstanding(charged, day)
+// How much of the item's value these have taken on `day`. A repair gives its defect's part back.
+fn value_taken_by(debits: [Debit], day: Day) -> Money {
+  claim result == unrepaired_in_debits(debits, day)
 
-  charged.sum(debit => if debit.defect.is_repaired_by(day) { 0 } else { debit.amount })
+  debits.sum(debit => if debit.defect.is_repaired_by(day) { 0 } else { debit.amount })
 }
 
 fn was_ruined_before(item: Item, tenancy: Tenancy, day: Day) -> Bool {
@@ -214,7 +215,7 @@ fn assess_after(basis: Basis, tenancy: Tenancy, charged: [Debit]) -> Assessment 
   lost = if was_ruined_before(item, tenancy, valued_on) {
     value
   } else {
-    unrepaired_total(charged, valued_on)
+    value_taken_by(charged, valued_on)
   }
 
   written_off = min(value, lost)
@@ -239,7 +240,7 @@ pub fn assess(basis: Basis, earlier: [Tenancy], tenancy: Tenancy) -> Assessment 
     item.defects.sum(defect => owed(basis, defect, tenancy)),
   )
   claim result.value - result.written_off
-    == value_left(basis, tenancy, day, paid_for(basis, earlier, day))
+    == value_left(basis, tenancy, day, unrepaired_in_tenancies(basis, earlier, day))
   claim every i, line in result.lines {
     line.charge == share(basis, tenancy, result.value - result.written_off, i)
       and line.verdict == verdict_on(basis, line.defect, tenancy)
@@ -275,7 +276,7 @@ pub fn assess(basis: Basis, earlier: [Tenancy], tenancy: Tenancy) -> Assessment 
 
   // Apart from what earlier tenants pay, only a ruin from before their time takes anything off that
   // value.
-  claim if result.written_off > paid_for(basis, earlier, result.valued_on) {
+  claim if result.written_off > unrepaired_in_tenancies(basis, earlier, result.valued_on) {
     any ruin in item.defects {
       ruin.remedy == :beyond_repair
         and item.is_open_on(ruin, result.valued_on)
@@ -287,7 +288,7 @@ pub fn assess(basis: Basis, earlier: [Tenancy], tenancy: Tenancy) -> Assessment 
   for at, previous in earlier {
     // Each tenancy is valued on a day of its own, so this has to hold for any day.
     invariant every other: Day {
-      outstanding(charged, other) == paid_for(basis, earlier[..at], other)
+      unrepaired_in_debits(charged, other) == unrepaired_in_tenancies(basis, earlier[..at], other)
     }
 
     debits = if previous.settlement is none {
@@ -297,7 +298,7 @@ pub fn assess(basis: Basis, earlier: [Tenancy], tenancy: Tenancy) -> Assessment 
       basis.item.defects.map(defect => Debit { defect, amount: previous.agreed_for(defect.id) })
     }
 
-    proof one_more_is_paid_for(basis, earlier, at, charged, debits)
+    proof one_more_tenancy_adds_up(basis, earlier, at, charged, debits)
     charged.extend(debits.filter(debit => debit.amount > 0))
   }
 

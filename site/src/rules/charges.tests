@@ -78,7 +78,7 @@ test "damage isn't taken to have gone just because the item was skipped at move-
   expect outcome(assessed(item, ann)) == [(:damage, 80)]
 }
 
-test "the next tenant isn't charged for the same defect, or for value that has been paid for" {
+test "the next tenant isn't charged for the same defect, or for value that an earlier one was" {
   old_burn = mark(["2024-01-01", "2025-01-01"], :quoted(300))
   item = inspected(visits, [old_burn, mark(["2025-01-01"], :beyond_repair, id: 2)])
   expect outcome(assessed(item, ann)) == [(:damage, 300), (:came_later, 0)]

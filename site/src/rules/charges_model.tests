@@ -149,7 +149,7 @@ fn model_was_let(item: Item, tenancy: Tenancy) -> Bool {
 
 const never_ends: Day = examples.day("2199-12-31")
 
-// Adds one item to each tenancy's sheet in turn, and remembers what has been paid for each defect.
+// Adds one item to each tenancy's sheet in turn, and remembers what each defect has been charged.
 fn model_item(
   edit sheets: List<Sheet>,
   tenancies: [Tenancy],
@@ -159,10 +159,10 @@ fn model_item(
   vat_rate: VatRate,
   today: Day,
 ) {
-  var paid: List<Money> = item.defects.map(_ => 0)
+  var charged: List<Money> = item.defects.map(_ => 0)
   for position, tenancy in tenancies {
     if position > 0 {
-      for i, defect in item.defects { paid[i] += model_agreed(tenancies[position - 1], defect) }
+      for i, defect in item.defects { charged[i] += model_agreed(tenancies[position - 1], defect) }
     }
 
     if not model_was_let(item, tenancy) { continue }
@@ -178,7 +178,7 @@ fn model_item(
     for i, defect in item.defects {
       was_ruined = defect.remedy == :beyond_repair and not model_is_theirs(item, defect, tenancy)
       if was_ruined and model_is_there(item, defect, valued_on) { left = 0 }
-      if not is_mended(defect, valued_on) { left = max(0, left - paid[i]) }
+      if not is_mended(defect, valued_on) { left = max(0, left - charged[i]) }
     }
 
     sheet.rows.push(Row { fitting_id, fitted: item.fitted, valued_on, value, left })
@@ -186,7 +186,7 @@ fn model_item(
       (verdict, asked) =
         (model_verdict(item, defect, tenancy, tenancies), model_asked(item, defect, vat_rate))
       charge: Money = if verdict == :damage { min(asked else 0, left) } else { 0 }
-      if tenancy.settlement is none { paid[i] += charge }
+      if tenancy.settlement is none { charged[i] += charge }
       left -= charge
       sheet.total += charge
 

@@ -13,7 +13,7 @@ proof fn shares_add_up(lines: [Line], basis: Basis, tenancy: Tenancy, available:
     line.defect == basis.item.defects[i] and line.charge == share(basis, tenancy, available, i)
   }
 
-  claim unrepaired(lines, day) == unrepaired_shares(basis, tenancy, available, day)
+  claim unrepaired_in_lines(lines, day) == unrepaired_in_draft(basis, tenancy, available, day)
 }
 
 proof fn drafted_debits_add_up(
@@ -28,7 +28,7 @@ proof fn drafted_debits_add_up(
     debit.defect == basis.item.defects[i] and debit.amount == share(basis, tenancy, available, i)
   }
 
-  claim outstanding(debits, day) == unrepaired_shares(basis, tenancy, available, day)
+  claim unrepaired_in_debits(debits, day) == unrepaired_in_draft(basis, tenancy, available, day)
 }
 
 proof fn agreed_debits_add_up(debits: [Debit], item: Item, tenancy: Tenancy, day: Day) {
@@ -37,7 +37,7 @@ proof fn agreed_debits_add_up(debits: [Debit], item: Item, tenancy: Tenancy, day
     debit.defect == item.defects[i] and debit.amount == tenancy.agreed_for(debit.defect.id)
   }
 
-  claim outstanding(debits, day) == unrepaired_agreed(item, tenancy, day)
+  claim unrepaired_in_debits(debits, day) == unrepaired_in_settlement(item, tenancy, day)
 }
 
 proof fn shares_fit(basis: Basis, tenancy: Tenancy, available: Money, day: Day, count: Int) {
@@ -53,7 +53,8 @@ proof fn shares_fit(basis: Basis, tenancy: Tenancy, available: Money, day: Day, 
 
 proof fn repairs_only_lower_it(basis: Basis, tenancies: [Tenancy], day: Day, other: Day) {
   require has_had_its_repairs(basis.item, day)
-  claim paid_for(basis, tenancies, day) <= paid_for(basis, tenancies, other)
+  claim unrepaired_in_tenancies(basis, tenancies, day)
+    <= unrepaired_in_tenancies(basis, tenancies, other)
 
   if not tenancies.is_empty() {
     repairs_only_lower_it(basis, tenancies[..tenancies.size - 1], day, other)
@@ -61,7 +62,7 @@ proof fn repairs_only_lower_it(basis: Basis, tenancies: [Tenancy], day: Day, oth
 }
 
 // This is one turn of the loop in `assess`, where `debits` are those of the tenancy at `at`.
-proof fn one_more_is_paid_for(
+proof fn one_more_tenancy_adds_up(
   basis: Basis,
   tenancies: [Tenancy],
   at: Int,
@@ -74,7 +75,7 @@ proof fn one_more_is_paid_for(
 
   spec tenancy = tenancies[at]
   spec move_out = valuation_day(basis.item, tenancy, basis.today)
-  spec available = value_left(basis, tenancy, move_out, outstanding(charged, move_out))
+  spec available = value_left(basis, tenancy, move_out, unrepaired_in_debits(charged, move_out))
 
   require every i, debit in debits {
     debit.defect == basis.item.defects[i]
@@ -87,23 +88,23 @@ proof fn one_more_is_paid_for(
   }
 
   require every day: Day {
-    outstanding(charged, day) == paid_for(basis, tenancies[..at], day)
+    unrepaired_in_debits(charged, day) == unrepaired_in_tenancies(basis, tenancies[..at], day)
   }
 
   claim every day: Day {
-    outstanding(charged + debits.filter(debit => debit.amount > 0), day)
-      == paid_for(basis, tenancies[..at + 1], day)
+    unrepaired_in_debits(charged + debits.filter(debit => debit.amount > 0), day)
+      == unrepaired_in_tenancies(basis, tenancies[..at + 1], day)
   }
 
   if tenancy.settlement is none {
     prove every day: Day {
-      outstanding(debits, day) == unrepaired_shares(basis, tenancy, available, day)
+      unrepaired_in_debits(debits, day) == unrepaired_in_draft(basis, tenancy, available, day)
     } by {
       drafted_debits_add_up(debits, basis, tenancy, available, day)
     }
   } else {
     prove every day: Day {
-      outstanding(debits, day) == unrepaired_agreed(basis.item, tenancy, day)
+      unrepaired_in_debits(debits, day) == unrepaired_in_settlement(basis.item, tenancy, day)
     } by {
       agreed_debits_add_up(debits, basis.item, tenancy, day)
     }

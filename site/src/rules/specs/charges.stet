@@ -10,55 +10,9 @@ spec fn share(basis: Basis, tenancy: Tenancy, available: Money, at: Int) -> Mone
 }
 
 // What's left of an item's value on `day` for a tenancy to be charged against.
-spec fn value_left(basis: Basis, tenancy: Tenancy, day: Day, paid: Money) -> Money {
+spec fn value_left(basis: Basis, tenancy: Tenancy, day: Day, charged: Money) -> Money {
   if has_worn_out(basis.item, day) or was_ruined_before(basis.item, tenancy, day) { return 0 }
-  max(0, value_on(basis.item, basis.rule, day) - paid)
-}
-
-// What these tenancies were charged for damage that still hadn't been repaired on `day`. For one
-// that's settled, that's what was agreed.
-spec fn paid_for(basis: Basis, tenancies: [Tenancy], day: Day) -> Money {
-  last = tenancies.last() else return 0
-  (earlier, move_out) =
-    (tenancies[..tenancies.size - 1], valuation_day(basis.item, last, basis.today))
-  if last.settlement is not none {
-    return paid_for(basis, earlier, day) + unrepaired_agreed(basis.item, last, day)
-  }
-
-  available = value_left(basis, last, move_out, paid_for(basis, earlier, move_out))
-  paid_for(basis, earlier, day) + unrepaired_shares(basis, last, available, day)
-}
-
-spec fn unrepaired_agreed(item: Item, tenancy: Tenancy, day: Day) -> Money {
-  item.defects.sum(defect => if defect.is_repaired_by(day) {
-    0
-  } else {
-    tenancy.agreed_for(defect.id)
-  })
-}
-
-spec fn unrepaired_shares(basis: Basis, tenancy: Tenancy, available: Money, day: Day) -> Money {
-  range_list(0, basis.item.defects.size).sum(at => if basis.item.defects[at].is_repaired_by(day) {
-    0
-  } else {
-    share(basis, tenancy, available, at)
-  })
-}
-
-spec fn unrepaired(lines: [Line], day: Day) -> Money {
-  lines.sum(line => if line.defect.repair is some(repair) and repair.date <= day {
-    0
-  } else {
-    line.charge
-  })
-}
-
-spec fn outstanding(charged: [Debit], day: Day) -> Money {
-  charged.sum(debit => if debit.defect.repair is some(repair) and repair.date <= day {
-    0
-  } else {
-    debit.amount
-  })
+  max(0, value_on(basis.item, basis.rule, day) - charged)
 }
 
 // An inspection during the tenancy came before every sighting of the defect.
@@ -79,14 +33,66 @@ spec fn was_found_clear_between(item: Item, mended: Defect, next: Defect) -> Boo
 
 spec fn are_settled_within_limits(basis: Basis, tenancies: [Tenancy], day: Day) -> Bool {
   last = tenancies.last() else return true
-  (earlier, move_out) =
-    (tenancies[..tenancies.size - 1], valuation_day(basis.item, last, basis.today))
-  paid = paid_for(basis, earlier, move_out)
+  earlier = tenancies[..tenancies.size - 1]
+  move_out = valuation_day(basis.item, last, basis.today)
+  charged = unrepaired_in_tenancies(basis, earlier, move_out)
   are_settled_within_limits(basis, earlier, day)
     and (last.settlement is none
-      or unrepaired_agreed(basis.item, last, day) <= value_left(basis, last, move_out, paid))
+      or unrepaired_in_settlement(basis.item, last, day)
+        <= value_left(basis, last, move_out, charged))
 }
 
 spec fn has_had_its_repairs(item: Item, day: Day) -> Bool {
   every defect in item.defects { defect.repair is none or defect.is_repaired_by(day) }
+}
+
+// Each `unrepaired_in_` function adds up the charges for damage that still hadn't been repaired on
+// `day`. They differ only in where they find those charges.
+
+// A settled tenancy counts at what it agreed, and any other at its draft.
+spec fn unrepaired_in_tenancies(basis: Basis, tenancies: [Tenancy], day: Day) -> Money {
+  last = tenancies.last() else return 0
+  earlier = tenancies[..tenancies.size - 1]
+  if last.settlement is not none {
+    return unrepaired_in_tenancies(basis, earlier, day)
+      + unrepaired_in_settlement(basis.item, last, day)
+  }
+
+  move_out = valuation_day(basis.item, last, basis.today)
+  available = value_left(basis, last, move_out, unrepaired_in_tenancies(basis, earlier, move_out))
+  unrepaired_in_tenancies(basis, earlier, day) + unrepaired_in_draft(basis, last, available, day)
+}
+
+spec fn unrepaired_in_settlement(item: Item, tenancy: Tenancy, day: Day) -> Money {
+  item.defects.sum(defect => if defect.is_repaired_by(day) {
+    0
+  } else {
+    tenancy.agreed_for(defect.id)
+  })
+}
+
+// This goes by what the draft should charge, given the value that's `available` to it.
+spec fn unrepaired_in_draft(basis: Basis, tenancy: Tenancy, available: Money, day: Day) -> Money {
+  range_list(0, basis.item.defects.size).sum(at => if basis.item.defects[at].is_repaired_by(day) {
+    0
+  } else {
+    share(basis, tenancy, available, at)
+  })
+}
+
+// This goes by what an assessment does charge.
+spec fn unrepaired_in_lines(lines: [Line], day: Day) -> Money {
+  lines.sum(line => if line.defect.repair is some(repair) and repair.date <= day {
+    0
+  } else {
+    line.charge
+  })
+}
+
+spec fn unrepaired_in_debits(debits: [Debit], day: Day) -> Money {
+  debits.sum(debit => if debit.defect.repair is some(repair) and repair.date <= day {
+    0
+  } else {
+    debit.amount
+  })
 }

@@ -36,39 +36,45 @@ pub proof fn double_is_charged_once(
   }
 }
 
-// `paid_for` is just what those tenancies' own assessments charge, or their settlements. So that's
-// what comes off the value.
+// What comes off the value for earlier tenancies is just what their own assessments charge, or
+// their settlements.
 pub proof fn earlier_charges_come_off(
   basis: Basis,
   earlier: [Tenancy],
   tenancy: Tenancy,
   day: Day,
 ) {
-  claim paid_for(basis, [], day) == 0
-  claim paid_for(basis, earlier + [tenancy], day)
-    == paid_for(basis, earlier, day)
+  claim unrepaired_in_tenancies(basis, [], day) == 0
+  claim unrepaired_in_tenancies(basis, earlier + [tenancy], day)
+    == unrepaired_in_tenancies(basis, earlier, day)
       + if tenancy.settlement is none {
-        unrepaired(assess(basis, earlier, tenancy).lines, day)
+        unrepaired_in_lines(assess(basis, earlier, tenancy).lines, day)
       } else {
-        unrepaired_agreed(basis.item, tenancy, day)
+        unrepaired_in_settlement(basis.item, tenancy, day)
       }
 
   assessment = assess(basis, earlier, tenancy)
   shares_add_up(assessment.lines, basis, tenancy, assessment.value - assessment.written_off, day)
 }
 
-// For damage that has never been repaired, all of an item's tenants together pay no more than it
-// cost, so long as each settlement is within the limit that the log now gives it.
-pub proof fn never_paid_for_twice(basis: Basis, tenancies: [Tenancy], day: Day) {
+// For damage that has never been repaired, all of an item's tenants together are charged no more
+// than it cost, so long as each settlement is within the limit that the log now gives it.
+pub proof fn charges_never_exceed_cost(basis: Basis, tenancies: [Tenancy], day: Day) {
   require has_had_its_repairs(basis.item, day) and are_settled_within_limits(basis, tenancies, day)
-  claim paid_for(basis, tenancies, day) <= basis.item.cost
+  claim unrepaired_in_tenancies(basis, tenancies, day) <= basis.item.cost
 
   if tenancies.last() is some(last) {
-    (earlier, move_out) =
-      (tenancies[..tenancies.size - 1], valuation_day(basis.item, last, basis.today))
-    paid = paid_for(basis, earlier, move_out)
-    never_paid_for_twice(basis, earlier, day)
+    earlier = tenancies[..tenancies.size - 1]
+    move_out = valuation_day(basis.item, last, basis.today)
+    charged = unrepaired_in_tenancies(basis, earlier, move_out)
+    charges_never_exceed_cost(basis, earlier, day)
     repairs_only_lower_it(basis, earlier, day, move_out)
-    shares_fit(basis, last, value_left(basis, last, move_out, paid), day, basis.item.defects.size)
+    shares_fit(
+      basis,
+      last,
+      value_left(basis, last, move_out, charged),
+      day,
+      basis.item.defects.size,
+    )
   }
 }
