@@ -61,23 +61,23 @@ proof fn repairs_only_lower_it(basis: Basis, tenancies: [Tenancy], day: Day, oth
   }
 }
 
-// This is one turn of the loop in `assess`, where `debits` are those of the tenancy at `at`.
+// This is one turn of the loop in `debits_of`, where `added` are those of the tenancy at `at`.
 proof fn one_more_tenancy_adds_up(
   basis: Basis,
   tenancies: [Tenancy],
   at: Int,
-  charged: [Debit],
   debits: [Debit],
+  added: [Debit],
 ) {
   require 0 <= at < tenancies.size
-    and debits.size == basis.item.defects.size
+    and added.size == basis.item.defects.size
     and (tenancies[at].settlement is not none or has_comparable_words(basis.item))
 
   spec tenancy = tenancies[at]
   spec move_out = valuation_day(basis.item, tenancy, basis.today)
-  spec available = value_left(basis, tenancy, move_out, unrepaired_in_debits(charged, move_out))
+  spec available = value_left(basis, tenancy, move_out, unrepaired_in_debits(debits, move_out))
 
-  require every i, debit in debits {
+  require every i, debit in added {
     debit.defect == basis.item.defects[i]
       and debit.amount
         == if tenancy.settlement is none {
@@ -88,25 +88,25 @@ proof fn one_more_tenancy_adds_up(
   }
 
   require every day: Day {
-    unrepaired_in_debits(charged, day) == unrepaired_in_tenancies(basis, tenancies[..at], day)
+    unrepaired_in_debits(debits, day) == unrepaired_in_tenancies(basis, tenancies[..at], day)
   }
 
   claim every day: Day {
-    unrepaired_in_debits(charged + debits.filter(debit => debit.amount > 0), day)
+    unrepaired_in_debits(debits + added.filter(debit => debit.amount > 0), day)
       == unrepaired_in_tenancies(basis, tenancies[..at + 1], day)
   }
 
   if tenancy.settlement is none {
     prove every day: Day {
-      unrepaired_in_debits(debits, day) == unrepaired_in_draft(basis, tenancy, available, day)
+      unrepaired_in_debits(added, day) == unrepaired_in_draft(basis, tenancy, available, day)
     } by {
-      drafted_debits_add_up(debits, basis, tenancy, available, day)
+      drafted_debits_add_up(added, basis, tenancy, available, day)
     }
   } else {
     prove every day: Day {
-      unrepaired_in_debits(debits, day) == unrepaired_in_settlement(basis.item, tenancy, day)
+      unrepaired_in_debits(added, day) == unrepaired_in_settlement(basis.item, tenancy, day)
     } by {
-      agreed_debits_add_up(debits, basis.item, tenancy, day)
+      agreed_debits_add_up(added, basis.item, tenancy, day)
     }
   }
 }

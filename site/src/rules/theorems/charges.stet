@@ -1,6 +1,41 @@
 // What's proved of an item's charges, beyond the claims on the functions that work them out.
 part of charges
 
+// Nobody pays for a ruined item, unless an inspection of their own had found it without the ruin.
+pub proof fn inherited_ruin_is_free(basis: Basis, earlier: [Tenancy], tenancy: Tenancy) {
+  spec assessment = assess(basis, earlier, tenancy)
+  claim every ruin in basis.item.defects {
+    if ruin.remedy == :beyond_repair and basis.item.is_open_on(ruin, assessment.valued_on) {
+      assessment.lines.sum(line => line.charge) == 0 or was_found_without(basis.item, ruin, tenancy)
+    }
+  }
+}
+
+// Nobody pays for an item that fair wear had put beyond repair, whenever that began.
+pub proof fn worn_out_item_is_free(basis: Basis, earlier: [Tenancy], tenancy: Tenancy) {
+  spec assessment = assess(basis, earlier, tenancy)
+  claim every wear in basis.item.defects {
+    if wear.kind.is_wear
+        and wear.remedy == :beyond_repair
+        and basis.item.is_open_on(wear, assessment.valued_on) {
+      every line in assessment.lines { line.charge == 0 }
+    }
+  }
+}
+
+// Apart from what earlier tenants are charged, only a ruin from before this one's time takes
+// anything off the item's value.
+pub proof fn nothing_else_is_written_off(basis: Basis, earlier: [Tenancy], tenancy: Tenancy) {
+  spec assessment = assess(basis, earlier, tenancy)
+  claim if assessment.written_off > unrepaired_in_tenancies(basis, earlier, assessment.valued_on) {
+    any ruin in basis.item.defects {
+      ruin.remedy == :beyond_repair
+        and basis.item.is_open_on(ruin, assessment.valued_on)
+        and not was_found_without(basis.item, ruin, tenancy)
+    }
+  }
+}
+
 // One mark is charged once. However a log came to have two entries in the same words, they're only
 // both charged if someone saw that a repair had worked in between. The two assessments may be one
 // tenancy's, or those of any two.
