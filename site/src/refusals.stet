@@ -15,7 +15,7 @@ pub fn of_home(error: HomeError) -> Text {
     :defect_logged_already =>
       "That defect is already in the log. Tick it, or describe how this one differs."
     :defect_outlasted_repair => "That defect is already in the log, and no inspection between its repair and this visit found it gone. Mark the repair as failed, on the fitting's page, or describe how this one differs."
-    :defects_alike => "That would leave one defect in the log twice. Delete one of the two, or describe how they differ."
+    :makes_double => "That would leave one defect in the log twice. Delete one of the two, or describe how they differ."
     :changes_first_sightings(moved_from, defects) =>
       "That would change which visit first saw a defect. "
         + defects.map(defect => where_to_untick(defect, moved_from)).join(" ")
@@ -30,7 +30,7 @@ fn where_to_untick(defect: Overtaken, moved_from: Day) -> Text {
   }
 
   // An entry's only sighting can't be unticked.
-  otherwise = if defect.is_second_entry {
+  otherwise = if defect.is_later_double {
     " It's in the log twice, so that entry could be deleted instead."
   } else {
     ""

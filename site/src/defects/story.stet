@@ -3,6 +3,7 @@ import icons { Icon }
 import locale
 import ../rules/bracket { Origin, bracket_of, origin_of }
 import ../rules/defect { Defect, Repair }
+import ../rules/doubles { is_self_or_double }
 import ../rules/home { Home }
 import ../rules/item { Item }
 import ../rules/units { Day, Id }
@@ -132,7 +133,8 @@ fn reason(origin: Origin, defect: Defect) -> Text {
 
 // A defect that was waived may be on a later settlement too.
 fn settlements(home: Home, item: Item, defect: Defect) -> List<Text> {
-  entries = item.defects.filter(entry => item.is_same_defect(entry, defect)).map(entry => entry.id)
+  entries =
+    item.defects.filter(entry => is_self_or_double(item, entry, defect)).map(entry => entry.id)
   var sentences = List<Text>()
   for tenancy in home.tenancies.all {
     settlement = tenancy.settlement else continue

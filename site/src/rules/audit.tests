@@ -2,6 +2,7 @@ import ./clerk {
   Spot, Start, Step, When, all_defects, has_same_note, home_after, on, opening_home, take_step,
 }
 import ./defect { Defect }
+import ./doubles { has_double }
 import ./examples { carpet, day, home_with, inspected, let_to }
 import ./fitting { Contradiction }
 import ./home { HomeError, Visit }
@@ -13,7 +14,7 @@ fn is_sound(home: Home) -> Bool { is_consistent(Logbook { homes: [copy home] }) 
 
 // Two entries are of one stain if they have the same words, unless one was repaired and then found
 // gone before the other was found.
-fn has_one_stain_twice(items: [Item]) -> Bool {
+fn model_has_double(items: [Item]) -> Bool {
   items.any(item => {
     item.defects.any(a => item.defects.any(b => {
       a.id != b.id
@@ -62,7 +63,7 @@ fn should_accept(home: Home, step: Step) -> Bool? {
       // On the day of its repair, this visit may be all that tells it from a later stain.
       item.set_seen(id, on(when), true)
       on(when) <= (defect.repair?.date else on(8))
-        and (has_one_stain_twice(items) or not has_one_stain_twice([item]))
+        and (model_has_double(items) or not model_has_double([item]))
     }
     :delete_defect(spot, id) => not has_settled_defect(home, spot, it => it.id == id)
     :delete_visit(when) =>
@@ -80,7 +81,7 @@ test "whatever a clerk does, the log is consistent, and a walk round is never re
   var home = opening_home(start)
   for step in steps {
     expected = should_accept(home, step)
-    had_twice = home.fittings.map(fitting => has_one_stain_twice(fitting.items))
+    had_double = home.fittings.map(fitting => model_has_double(fitting.items))
     var is_accepted = true
     take_step(edit home, step) catch _ { is_accepted = false }
     expect expected is none or expected == is_accepted
@@ -88,9 +89,7 @@ test "whatever a clerk does, the log is consistent, and a walk round is never re
 
     // Only losing an inspection can make one stain of two.
     if step is :skip(..) | :delete_visit(_) { continue }
-    for i, fitting in home.fittings {
-      expect had_twice[i] or not has_one_stain_twice(fitting.items)
-    }
+    for i, fitting in home.fittings { expect had_double[i] or not model_has_double(fitting.items) }
   }
 }
 
@@ -194,8 +193,8 @@ fn expect_asked(was: Home, step: Step, plain_edit: fn(edit Home) fails HomeError
 
   // Yes is refused if it ticks the only inspection that told one stain from a later one.
   is_doubled = Spot.all.any(spot => {
-    has_one_stain_twice(ticked.fittings[Int(spot)].items)
-      and not has_one_stain_twice(unasked.fittings[Int(spot)].items)
+    model_has_double(ticked.fittings[Int(spot)].items)
+      and not model_has_double(unasked.fittings[Int(spot)].items)
   })
 
   expect after(was, step, true).map(tickboxes) == if is_doubled { none } else { tickboxes(ticked) }
@@ -287,7 +286,7 @@ test "a log is consistent if two tenancies paid for entries that have since beco
   ]
   home = home_after(steps, :stained_again)
   expect home.tenancies.all[0].agreed_for(2) == 50 and home.tenancies.all[1].agreed_for(4) == 50
-  expect is_sound(home) and home.fittings[1].has_double()
+  expect is_sound(home) and has_double(home.fittings[1].items)
 }
 
 expect not is_consistent(Logbook { homes: [opening_home(), opening_home()] })

@@ -2,6 +2,7 @@
 // steps follows it.
 import ./bracket { Bracket, bracket_of, is_attributed }
 import ./defect { Defect }
+import ./doubles { has_same_words, is_later_double }
 import ./item { Item }
 import ./payment { Payment, other_payer }
 import ./policy { Rule, value_on }
@@ -21,7 +22,7 @@ pub type Verdict =
   | damage
   | already_settled(by: Text)
   | gone
-  | logged_twice
+  | later_double
   | fair_wear
   | already_there
   | cannot_place
@@ -194,7 +195,7 @@ fn charge_lines(basis: Basis, tenancy: Tenancy, available: Price) -> List<Line> 
 
   var lines = List<Line>(), left = available
   for at, defect in basis.item.defects {
-    invariant every done in item.defects[..at] { item.is_second_entry(done) returns _ }
+    invariant every done in item.defects[..at] { is_later_double(item, done) returns _ }
     invariant lines.sum(line => line.charge) == available - left
     invariant available - left
       == min(available, item.defects[..at].sum(each => owed(basis, each, tenancy)))
@@ -217,7 +218,7 @@ fn charge_lines(basis: Basis, tenancy: Tenancy, available: Price) -> List<Line> 
 fn owed(basis: Basis, defect: Defect, tenancy: Tenancy) -> Cost {
   spec is_theirs = is_attributed(basis.item, defect, tenancy) and not defect.kind.is_wear
   claim if is_theirs
-      and not basis.item.is_second_entry(defect)
+      and not is_later_double(basis.item, defect)
       and not is_gone(basis.item, defect, tenancy)
       and other_payer(basis.payments, defect, tenancy) is none
       and cost_of(basis, defect) is some(cost) {
@@ -233,18 +234,18 @@ pub fn verdict_on(basis: Basis, defect: Defect, tenancy: Tenancy) -> Verdict {
   claim (result == :damage)
     == (is_attributed(basis.item, defect, tenancy)
       and not defect.kind.is_wear
-      and not basis.item.is_second_entry(defect)
+      and not is_later_double(basis.item, defect)
       and not is_gone(basis.item, defect, tenancy)
       and other_payer(basis.payments, defect, tenancy) is none)
 
   Basis { item, payments, .. } = basis
 
   // This is asked of every defect, which is how the proofs know `has_comparable_words`.
-  is_second_entry = item.is_second_entry(defect)
+  is_later = is_later_double(item, defect)
   match bracket_of(item, defect).standing(tenancy) {
     :before => :already_there
     :after => :came_later
-    _ if is_second_entry => :logged_twice
+    _ if is_later => :later_double
     _ if defect.kind.is_wear => :fair_wear
     :partly_within => :cannot_place
     :within if is_gone(item, defect, tenancy) => :gone

@@ -41,9 +41,9 @@ test "two entries in the same words are charged once, unless a repair was found 
     (mark(["2023-01-01", "2024-01-01"], :quoted(80)), mark(["2024-01-01"], :quoted(80)))
   again = Defect { ..late, id: 2 }
   mended = Defect { ..mark(["2023-01-01"]), repair: Repair { date: day("2023-02-01"), cost: 65 } }
-  expect for_ann([again, early]) == [(:logged_twice, 0), (:damage, 80)]
-  expect for_ann([late, again]) == [(:damage, 80), (:logged_twice, 0)]
-  expect for_ann([mended, again]) == [(:damage, 65), (:logged_twice, 0)]
+  expect for_ann([again, early]) == [(:later_double, 0), (:damage, 80)]
+  expect for_ann([late, again]) == [(:damage, 80), (:later_double, 0)]
+  expect for_ann([mended, again]) == [(:damage, 65), (:later_double, 0)]
 
   // A visit on the day of the repair counts, unless it saw the stain.
   checks = visits + ["2023-02-01"]
@@ -56,7 +56,7 @@ test "a second entry is listed as one even if its window runs past move-out" {
   mended = Defect { ..mark(["2023-01-01"]), repair: Repair { date: day("2023-02-01"), cost: 65 } }
   again = Defect { ..mark(["2025-01-01"]), id: 2 }
   item = inspected(["2022-01-01", "2023-01-01", "2025-01-01"], [mended, again])
-  expect outcome(assessed(item, ann)) == [(:damage, 65), (:logged_twice, 0)]
+  expect outcome(assessed(item, ann)) == [(:damage, 65), (:later_double, 0)]
 }
 
 test "an item that's beyond repair costs what it was still worth, and not a new one" {

@@ -61,7 +61,7 @@ fn model_is_put_right(item: Item, defect: Defect, tenancy: Tenancy) -> Bool {
 
 // Walks on from the first entry's first sighting. The other is the same defect if it's found before
 // an inspection has followed a repair and found neither.
-fn model_repeats(item: Item, defect: Defect, first: Defect) -> Bool {
+fn model_is_later_double_of(item: Item, defect: Defect, first: Defect) -> Bool {
   if first.id == defect.id or not has_same_note(first, defect) { return false }
   is_logged_sooner = item.defects.filter(it => it == first or it == defect)[0] == first
   var has_begun = false
@@ -81,8 +81,9 @@ fn model_agreed(tenancy: Tenancy, defect: Defect) -> Money {
 
 fn model_has_paid(tenancy: Tenancy, item: Item, defect: Defect) -> Bool {
   item.defects.any(entry => {
-    is_twin = model_repeats(item, defect, entry) or model_repeats(item, entry, defect)
-    model_agreed(tenancy, entry) > 0 and (entry == defect or is_twin)
+    is_double =
+      model_is_later_double_of(item, defect, entry) or model_is_later_double_of(item, entry, defect)
+    model_agreed(tenancy, entry) > 0 and (entry == defect or is_double)
   })
 }
 
@@ -93,7 +94,10 @@ fn model_verdict(item: Item, defect: Defect, tenancy: Tenancy, everyone: [Tenanc
     if has_left and defect.seen.all(day => check.date < day) { return :came_later }
   }
 
-  if item.defects.any(first => model_repeats(item, defect, first)) { return :logged_twice }
+  if item.defects.any(first => model_is_later_double_of(item, defect, first)) {
+    return :later_double
+  }
+
   if fair_wear.has(defect.kind) { return :fair_wear }
   if not model_is_theirs(item, defect, tenancy) { return :cannot_place }
   if model_is_put_right(item, defect, tenancy) { return :gone }
@@ -256,7 +260,7 @@ fn already_settled(start: Start) -> List<List<Id>> {
 // These starts do what they're for.
 expect already_settled(:passed_on) == [[], [0], []]
 expect already_settled(:passed_back) == [[1], [], []]
-expect already_settled(:paid_twin) == [[], [4], []]
+expect already_settled(:double_paid_for) == [[], [4], []]
 
 test "whatever a clerk does, each line of each comparison is the model's" (
   start: Start,

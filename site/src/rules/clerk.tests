@@ -209,11 +209,11 @@ const opening_steps: List<Step> = [
 pub type Start =
   | plain
   | stained_again
-  | logged_twice
+  | doubled
   | settled
   | passed_on
   | passed_back
-  | paid_twin
+  | double_paid_for
 
 // The oven's first stain is cleaned, found gone, and then found again.
 const restaining_steps: List<Step> = [
@@ -228,7 +228,7 @@ const passing_on_steps: List<Step> = [:tick(:carpet, 2, 0, false), :tick(:carpet
 
 // The first tenant pays for the oven's stain. Its second entry is left as the one that came first,
 // in the second tenancy.
-const twin_steps: List<Step> = [
+const paying_steps: List<Step> = [
   :settle(0, :half),
   :unrepair(:oven, 2),
   :inspect(:oven, 5, :worn),
@@ -240,11 +240,11 @@ fn Start.steps(self) -> List<Step> {
   match self {
     :plain => opening_steps
     :stained_again => opening_steps + restaining_steps
-    :logged_twice => opening_steps + restaining_steps + [:skip(:oven, 3)]
+    :doubled => opening_steps + restaining_steps + [:skip(:oven, 3)]
     :settled => opening_steps + [:settle(0, :half), :settle(1, :in_full)]
     :passed_on => opening_steps + [:settle(0, :half)] + passing_on_steps
     :passed_back => opening_steps + [:settle(1, :half), :tick(:carpet, 3, 1, true)]
-    :paid_twin => Start.logged_twice.steps() + twin_steps + [:inspect(:oven, 3, :fair)]
+    :double_paid_for => Start.doubled.steps() + paying_steps + [:inspect(:oven, 3, :fair)]
   }
 }
 

@@ -1,5 +1,4 @@
 // A defect is one mark or fault, which is followed from visit to visit.
-import unicode
 import ./units { Day, Id, Name, Price }
 
 // Fair wear is recorded and followed as damage is, but nobody is charged for it.
@@ -111,36 +110,6 @@ pub spec fn Defect.is_ticked_from(self, was: Defect, day: Day, is_seen: Bool) ->
 // A repair may follow a visit on the same day.
 pub fn Defect.could_be_seen_on(self, day: Day) -> Bool {
   @repair is none or @repair is some(repair) and day <= repair.date
-}
-
-// Case, spaces and punctuation don't count, even within a word. But digits that they part stay
-// parted, so "1.5" isn't "15".
-pub fn Defect.has_same_words(self, other: Defect) -> Bool {
-  key_of(@description) == key_of(other.description)
-}
-
-fn key_of(description: Str) -> Text {
-  folded = unicode.name_key(description)
-  pieces = unicode.split_where(folded, is_gap).filter(piece => not piece.is_empty())
-  spaced = List.filled_by(pieces.size, i => {
-    space = if i > 0 and would_join_digits(pieces[i - 1], pieces[i]) { " " } else { "" }
-    "{space}{pieces[i]}"
-  })
-
-  spaced.join("")
-}
-
-fn would_join_digits(before: Str, after: Str) -> Bool {
-  unicode.split_suffix_where(before, unicode.is_digit).1 != ""
-    and unicode.split_prefix_where(after, unicode.is_digit).0 != ""
-}
-
-// Unicode doesn't count the last three as punctuation, but they're typed for an apostrophe.
-fn is_gap(c: Char) -> Bool {
-  c.is_space()
-    or unicode.is_default_ignorable(c)
-    or unicode.category(c).label.starts_with("P")
-    or c is '`' | '´' | 'ʼ'
 }
 
 pub fn Defect.quote(self) -> Price? {

@@ -58,8 +58,6 @@ pub fn Fitting.has_defect(self, defect_id: Id) -> Bool {
   @items.any(item => item.defects.any(defect => defect.id == defect_id))
 }
 
-pub fn Fitting.has_double(self) -> Bool { @items.any(item => item.has_double()) }
-
 // A replacement may be logged late, so what was noted after its day moves to the new item.
 pub fn Fitting.replace(edit self, day: Day, cost: Price) {
   claim @is_replaced_from(old self, day, cost)

@@ -1,5 +1,6 @@
 // One property: its inventory, its visits and its tenancies.
 import ./defect { Defect, Kind, Remedy, Repair }
+import ./doubles { has_double, is_double, is_later_double }
 import ./fitting { Fitting }
 import ./item { Grade, Item, stays_first }
 import ./settlement { SettlementError }
@@ -26,11 +27,11 @@ pub type HomeError =
   | name_taken
   | defect_logged_already
   | defect_outlasted_repair
-  | defects_alike
+  | makes_double
   | changes_first_sightings(moved_from: Day, defects: List<Overtaken>)
 
 // If a visit were moved, a defect's ticks on these `days` would come before its first sighting.
-pub data Overtaken { fitting: Text, description: Text, days: List<Day>, is_second_entry: Bool }
+pub data Overtaken { fitting: Text, description: Text, days: List<Day>, is_later_double: Bool }
 
 pub data Room { key name: Text, fittings: List<Fitting> }
 
@@ -132,9 +133,9 @@ pub fn Home.change_fitting<E>(
   claim if fails { identical(self, old self) }
 
   var fitting = copy (@fitting(id) else fail HomeError.gone)
-  is_double_allowed = may_double or fitting.has_double()
+  is_double_allowed = may_double or has_double(fitting.items)
   change(edit fitting)
-  if not is_double_allowed and fitting.has_double() { fail HomeError.defects_alike }
+  if not is_double_allowed and has_double(fitting.items) { fail HomeError.makes_double }
   @save_fitting(fitting)
 }
 
@@ -162,7 +163,7 @@ spec fn Home.has_changed_only(
   is_change: fn(Fitting, Fitting) -> Bool,
 ) -> Bool {
   @has_changed_fitting(id, was, (now, before) => {
-    (before.has_double() or not now.has_double()) and is_change(now, before)
+    (has_double(before.items) or not has_double(now.items)) and is_change(now, before)
   })
 }
 
@@ -257,7 +258,7 @@ pub fn Home.add_defect(edit self, id: Id, defect: Defect) {
 
   day = defect.first_seen()
   @change_item(id, day, item => {
-    known = item.defects.filter(other => item.is_double(other, defect))
+    known = item.defects.filter(other => is_double(item, other, defect))
     if known.any(other => not other.is_repaired_by(day)) { fail HomeError.defect_logged_already }
     if not known.is_empty() { fail HomeError.defect_outlasted_repair }
     item.defects.push(defect)
@@ -373,7 +374,7 @@ fn Home.overtaken_by_moving(self, from: Day, to: Day) -> List<Overtaken> {
       fitting: fitting.title(),
       description: defect.description,
       days: days.sorted(),
-      is_second_entry: item.is_second_entry(defect),
+      is_later_double: is_later_double(item, defect),
     }
   })))
 }
@@ -402,7 +403,8 @@ pub fn Home.correct_visit(edit self, day: Day, visit: Visit) {
 
   claim if succeeds {
     every i, fitting in @fittings {
-      fitting.could_have_happened() and (old @fittings[i].has_double() or not fitting.has_double())
+      fitting.could_have_happened()
+        and (has_double(old @fittings[i].items) or not has_double(fitting.items))
     }
   }
 
@@ -413,9 +415,9 @@ pub fn Home.correct_visit(edit self, day: Day, visit: Visit) {
   overtaken = @overtaken_by_moving(day, visit.date)
   if not overtaken.is_empty() { fail HomeError.changes_first_sightings(day, overtaken) }
   for edit fitting in changed.fittings {
-    had_double = fitting.has_double()
+    had_double = has_double(fitting.items)
     fitting.move_inspections(day, visit.date)
-    if not had_double and fitting.has_double() { fail HomeError.defects_alike }
+    if not had_double and has_double(fitting.items) { fail HomeError.makes_double }
     fitting.check_history()
   }
 

@@ -67,7 +67,7 @@ fn model_overtaken(home: Home, from: Day, to: Day) -> List<Overtaken> {
     for item in fitting.items {
       for defect in item.defects {
         firsts = item.defects
-          .filter(it => it.first_seen() <= defect.first_seen() and item.is_double(it, defect))
+          .filter(it => it.first_seen() <= defect.first_seen() and is_double(item, it, defect))
           .map(it => it.first_seen())
         place = order.find_last_where(day => firsts.has(day)) else panic("it's its own double")
         days = order[..place].filter(day => defect.seen.has(day))
@@ -76,7 +76,7 @@ fn model_overtaken(home: Home, from: Day, to: Day) -> List<Overtaken> {
           fitting: fitting.title(),
           description: defect.description,
           days,
-          is_second_entry: item.is_second_entry(defect),
+          is_later_double: is_later_double(item, defect),
         })
       }
     }
@@ -126,18 +126,18 @@ fn stained_twice(description: Str) -> Home {
 test "a defect can't come to be logged twice by correcting its words" {
   var home = stained_twice("Mrak 1")
   home.set_repair(1, 1, none)
-  expect home.describe_defect(1, 2, "mark 1", :stain, :unpriced) fails HomeError.defects_alike
+  expect home.describe_defect(1, 2, "mark 1", :stain, :unpriced) fails HomeError.makes_double
   expect home.describe_defect(1, 2, "Mark 1, by the door", :stain, :unpriced) succeeds
 }
 
 test "nor by taking away the repair that came between the two, or moving it or a visit" {
   var home = stained_twice("Mark 1")
   too_late = Repair { date: day("2023-01-01"), cost: 30 }
-  expect home.set_repair(1, 1, none) fails HomeError.defects_alike
-  expect home.set_repair(1, 1, too_late) fails HomeError.defects_alike
+  expect home.set_repair(1, 1, none) fails HomeError.makes_double
+  expect home.set_repair(1, 1, too_late) fails HomeError.makes_double
   expect home.correct_visit(day("2023-01-01"), Visit {
     date: day("2022-03-01"),
-  }) fails HomeError.defects_alike
+  }) fails HomeError.makes_double
 
   expect home == stained_twice("Mark 1")
   expect home.set_repair(1, 1, Repair { ..too_late, date: day("2022-12-31") }) succeeds
@@ -145,18 +145,18 @@ test "nor by taking away the repair that came between the two, or moving it or a
 
 test "nor by failing that repair, or by ticking or moving the inspection that followed it" {
   var home = stained_twice("Mark 1")
-  expect home.fail_repair(1, 1) fails HomeError.defects_alike
-  expect home.tick(1, day("2022-12-31"), 2, true) fails HomeError.defects_alike
+  expect home.fail_repair(1, 1) fails HomeError.makes_double
+  expect home.tick(1, day("2022-12-31"), 2, true) fails HomeError.makes_double
   expect home.correct_visit(day("2022-12-31"), Visit {
     date: day("2023-02-01"),
-  }) fails HomeError.defects_alike
+  }) fails HomeError.makes_double
 }
 
 test "nor by taking back a replacement" {
   var home = stained_twice("Mark 1")
   home.replace(1, day("2022-06-01"), 700)
   home.set_repair(1, 1, none)
-  expect home.unreplace(1) fails HomeError.defects_alike
+  expect home.unreplace(1) fails HomeError.makes_double
 }
 
 test "the inspection after the repair can be taken out, and the two entries are one defect" {
@@ -168,7 +168,7 @@ test "the inspection after the repair can be taken out, and the two entries are 
   }
 
   item = home.fittings[0].latest()
-  expect item.defects.map(defect => item.is_second_entry(defect)) == [false, true]
+  expect item.defects.map(defect => is_later_double(item, defect)) == [false, true]
 }
 
 test "a saved log that has a defect twice already can still be added to, and mended" {
@@ -229,7 +229,7 @@ test "a description is refused just if it has a known defect's words, however th
       again.description,
       :stain,
       :unpriced,
-    ) fails HomeError.defects_alike
+    ) fails HomeError.makes_double
   } else {
     expect home.add_defect(1, again) succeeds
     expect corrected.describe_defect(1, 2, again.description, :stain, :unpriced) succeeds

@@ -1,5 +1,6 @@
 // An item is one physical thing, such as a particular carpet, and all that was noted about it.
 import ./defect { Defect, Repair }
+import ./doubles { is_later_double_of }
 import ./units { Day, Id, Price }
 
 // `points` is how many grades an item can still lose before it's worn out.
@@ -74,40 +75,6 @@ pub fn Item.is_open_on(self, defect: Defect, day: Day) -> Bool {
   latest is some(check) and defect.seen.has(check.date) and not defect.is_repaired_by(day)
 }
 
-// Two entries with the same words are one defect, unless a repair and then an inspection that found
-// neither came between them.
-pub fn Item.is_double(self, a: Defect, b: Defect) -> Bool {
-  not @was_clear_between(a, b) and not @was_clear_between(b, a) and a.has_same_words(b)
-}
-
-pub fn Item.is_same_defect(self, a: Defect, b: Defect) -> Bool { a.id == b.id or @is_double(a, b) }
-
-// An inspection on the day of the repair came after it, unless it saw the defect.
-fn Item.was_clear_between(self, mended: Defect, next: Defect) -> Bool {
-  repair = mended.repair else return false
-  found_again = next.first_seen()
-  @checks.any(check => repair.date <= check.date < found_again and not mended.seen.has(check.date))
-}
-
-pub fn Item.has_double(self) -> Bool {
-  @defects.any(a => @defects.any(b => a.id != b.id and @is_double(a, b)))
-}
-
-// If a defect is in the log twice, the entry that was seen first stands for it. If one visit found
-// both, that's the one that was logged first.
-pub fn Item.is_second_entry(self, defect: Defect) -> Bool {
-  @defects.any(first => @repeats(defect, first))
-}
-
-fn Item.repeats(self, defect: Defect, first: Defect) -> Bool {
-  (first.first_seen(), @place_of(first)) < (defect.first_seen(), @place_of(defect))
-    and @is_double(first, defect)
-}
-
-fn Item.place_of(self, defect: Defect) -> Size {
-  @defects.find_where(it => it.id == defect.id) else @defects.size
-}
-
 // How a defect's story ended. One that has `vanished` was missing at an inspection, with no repair.
 pub type Fate = open | repaired(Repair) | vanished(Day) | removed(Day)
 
@@ -179,13 +146,13 @@ pub spec fn Item.is_skipped_from(self, was: Item, day: Day) -> Bool {
 }
 
 // The sightings of a defect that would come before its first, if the visit on `from` were moved to
-// `to`. A defect that's in the log twice was first seen when its first entry was.
+// `to`. A double was first seen when its first entry was.
 pub fn Item.overtaking_sightings(self, defect: Defect, from: Day, to: Day) -> List<Day> {
   claim if result.is_empty() { stays_first(defect, from, to) }
 
   defect.seen.filter(day => {
     overtakes(day, defect, from, to)
-      or @defects.any(first => overtakes(day, first, from, to) and @repeats(defect, first))
+      or @defects.any(first => overtakes(day, first, from, to) and is_later_double_of(self, defect, first))
   })
 }
 

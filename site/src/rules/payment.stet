@@ -1,13 +1,13 @@
 // Which of an item's defects have been paid for, and by whom.
 import ./defect { Defect }
+import ./doubles { is_double, is_self_or_double }
 import ./item { Item }
 import ./tenancy { Tenancy }
 import ./units { Id }
 
 pub data Payment { defect_id: Id, tenancy_id: Id, tenant: Text }
 
-// Paying for one entry of a defect that's in the log twice pays for both. Waiving it pays for
-// neither.
+// Paying for one entry of a double pays for both. Waiving it pays for neither.
 pub fn payments_for(item: Item, tenancies: [Tenancy]) -> List<Payment> {
   claim every tenancy in tenancies {
     every defect in item.defects {
@@ -51,12 +51,12 @@ fn paid_for_by(tenancy: Tenancy, item: Item) -> List<Defect> {
   }
 
   paid = item.defects.filter(entry => tenancy.agreed_for(entry.id) > 0)
-  item.defects.filter(defect => paid.any(entry => item.is_same_defect(entry, defect)))
+  item.defects.filter(defect => paid.any(entry => is_self_or_double(item, entry, defect)))
 }
 
 pub spec fn has_paid_for(tenancy: Tenancy, item: Item, defect: Defect) -> Bool {
   any entry in item.defects {
-    tenancy.agreed_for(entry.id) > 0 and (entry.id == defect.id or item.is_double(entry, defect))
+    tenancy.agreed_for(entry.id) > 0 and (entry.id == defect.id or is_double(item, entry, defect))
   }
 }
 

@@ -14,7 +14,7 @@ pub table verdict_label(verdict: Verdict) -> Str {
   :damage             => "Damage"
   :already_settled(_) => "Already settled"
   :gone               => "Put right"
-  :logged_twice       => "Logged twice"
+  :later_double       => "Logged twice"
   :fair_wear          => "Fair wear"
   :already_there      => "Already there"
   :cannot_place       => "Can't be placed"
@@ -34,7 +34,7 @@ pub fn evidence(finding: Finding, tenancy: Tenancy, home: Home) -> Text {
     :gone if not defect.failed_repairs.is_empty() =>
       "A later inspection found that it had gone. A repair that failed isn't charged for."
     :gone => "A later inspection found that it had gone, at no cost to the landlord."
-    :logged_twice => "Another entry for this item has the same words, and no inspection between the two found that a repair had worked."
+    :later_double => "Another entry for this item has the same words, and no inspection between the two found that a repair had worked."
     :fair_wear => "{defect.kind.label} is part of living in a home."
     :already_there if missed_on(finding, tenancy) is some(day) => "First seen on {date(bracket.first_seen)}, before this tenancy, though it wasn't found on {date(day)}."
     :already_there => "First seen on {date(bracket.first_seen)}, so it came with the home."

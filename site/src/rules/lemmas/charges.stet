@@ -4,7 +4,7 @@ part of charges
 // Comparing descriptions could run out of memory, so inside a sum a proof has to be told that it
 // doesn't. An assessment that has returned shows that.
 spec fn has_comparable_words(item: Item) -> Bool {
-  every defect in item.defects { item.is_second_entry(defect) returns _ }
+  every defect in item.defects { is_later_double(item, defect) returns _ }
 }
 
 proof fn shares_add_up(lines: [Line], basis: Basis, tenancy: Tenancy, available: Money, day: Day) {

@@ -50,7 +50,7 @@ pub proof fn double_is_charged_once(
 
   claim every a in assess(bases.0, earlier.0, tenancies.0).lines {
     every b in assess(bases.1, earlier.1, tenancies.1).lines {
-      if a.defect.id != b.defect.id and a.defect.has_same_words(b.defect) {
+      if a.defect.id != b.defect.id and has_same_words(a.defect, b.defect) {
         a.charge == 0
           or b.charge == 0
           or was_found_clear_between(item, a.defect, b.defect)
@@ -61,9 +61,9 @@ pub proof fn double_is_charged_once(
 
   prove every a in item.defects {
     every b in item.defects {
-      if a.id != b.id and a.has_same_words(b) {
-        item.is_second_entry(a)
-          or item.is_second_entry(b)
+      if a.id != b.id and has_same_words(a, b) {
+        is_later_double(item, a)
+          or is_later_double(item, b)
           or was_found_clear_between(item, a, b)
           or was_found_clear_between(item, b, a)
       }

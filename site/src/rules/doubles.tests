@@ -2,7 +2,7 @@ import ./examples { mark }
 
 fn are_one_defect(a: Str, b: Str) -> Bool {
   described = [a, b].map(words => Defect { ..mark(["2021-01-01"]), description: "({words})" })
-  described[0].has_same_words(described[1])
+  has_same_words(described[0], described[1])
 }
 
 const letters: List<Str> = ["a", "s", "é", "σ", "染", "½", "£", "→"]
