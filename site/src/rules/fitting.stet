@@ -208,14 +208,14 @@ pub fn Fitting.forget_inspections(edit self, day: Day) {
 }
 
 pub fn Fitting.change_defect(edit self, defect_id: Id, changed: fn(Defect) -> Defect) {
-  claim @has_changed_only(defect_id, old self, changed)
+  claim @has_changed_one_defect(defect_id, old self, changed)
 
   for edit item in @items {
     item.defects = item.defects.map(it => if it.id == defect_id { changed(it) } else { it })
   }
 }
 
-pub spec fn Fitting.has_changed_only(
+pub spec fn Fitting.has_changed_one_defect(
   self,
   defect_id: Id,
   before: Fitting,
@@ -231,12 +231,12 @@ pub spec fn Fitting.has_changed_only(
 }
 
 pub fn Fitting.remove_defect(edit self, defect_id: Id) {
-  claim @has_lost_only(defect_id, old self)
+  claim @has_lost_one_defect(defect_id, old self)
 
   for edit item in @items { item.defects.retain(defect => defect.id != defect_id) }
 }
 
-pub spec fn Fitting.has_lost_only(self, defect_id: Id, before: Fitting) -> Bool {
+pub spec fn Fitting.has_lost_one_defect(self, defect_id: Id, before: Fitting) -> Bool {
   @has_changed_each_item(before, (now, was) => {
     now == Item { ..was, defects: now.defects }
       and now.defects == was.defects.filter(defect => defect.id != defect_id)

@@ -122,21 +122,21 @@ spec fn Home.has_saved(self, fitting: Fitting, was: Home) -> Bool {
     and every i, other in was.fittings { i == position or @fittings[i] == other }
 }
 
-// A change that would make the fitting's history contradict itself is refused whole. So is one that
-// would have a defect logged twice, unless it `may_double` or the fitting has one twice already.
-pub fn Home.change_fitting<E>(
-  edit self,
-  id: Id,
-  change: fn(edit Fitting) fails E,
-  may_double: Bool = false,
-) {
+// A change that would make the fitting's history contradict itself, or would make a double, is
+// refused whole.
+pub fn Home.change_fitting<E>(edit self, id: Id, change: fn(edit Fitting) fails E) {
   claim if fails { identical(self, old self) }
 
   var fitting = copy (@fitting(id) else fail HomeError.gone)
-  is_double_allowed = may_double or has_double(fitting.items)
-  change(edit fitting)
-  if not is_double_allowed and has_double(fitting.items) { fail HomeError.makes_double }
+  change_without_doubling(edit fitting, it => change(edit it))
   @save_fitting(fitting)
+}
+
+// A fitting that has a double already isn't checked, so that it can still be added to and mended.
+fn change_without_doubling<E>(edit fitting: Fitting, change: fn(edit Fitting) fails E) {
+  had_double = has_double(fitting.items)
+  change(edit fitting)
+  if not had_double and has_double(fitting.items) { fail HomeError.makes_double }
 }
 
 // Only the fitting with this id has changed, and its history could still have happened.
@@ -155,8 +155,8 @@ spec fn Home.has_changed_fitting(
     and is_change(now, Fitting { ..was.fittings[position], room: now.room })
 }
 
-// Nor has it come to have a defect twice.
-spec fn Home.has_changed_only(
+// As well as that, the fitting has no double unless it had one before.
+spec fn Home.has_changed_without_doubling(
   self,
   id: Id,
   was: Home,
@@ -169,7 +169,7 @@ spec fn Home.has_changed_only(
 
 pub fn Home.replace(edit self, id: Id, day: Day, cost: Price) {
   claim if succeeds {
-    @has_changed_only(id, old self, (now, was) => now.is_replaced_from(was, day, cost))
+    @has_changed_without_doubling(id, old self, (now, was) => now.is_replaced_from(was, day, cost))
   }
 
   @change_fitting(id, fitting => fitting.replace(day, cost))
@@ -177,7 +177,7 @@ pub fn Home.replace(edit self, id: Id, day: Day, cost: Price) {
 
 pub fn Home.unreplace(edit self, id: Id) {
   claim if succeeds {
-    @has_changed_only(id, old self, (now, was) => now.is_unreplaced_from(was))
+    @has_changed_without_doubling(id, old self, (now, was) => now.is_unreplaced_from(was))
   }
 
   @change_fitting(id, fitting => fitting.unreplace())
@@ -192,7 +192,11 @@ spec fn Home.has_changed_one_item(
   is_change: fn(Item, Item) -> Bool,
 ) -> Bool {
   was.has_visit_on(day)
-    and @has_changed_only(id, was, (now, before) => now.has_changed_item_on(day, before, is_change))
+    and @has_changed_without_doubling(
+      id,
+      was,
+      (now, before) => now.has_changed_item_on(day, before, is_change),
+    )
 }
 
 pub fn Home.grade(edit self, id: Id, day: Day, grade: Grade) {
@@ -203,9 +207,9 @@ pub fn Home.grade(edit self, id: Id, day: Day, grade: Grade) {
   @change_item(id, day, item => item.inspect(day, grade))
 }
 
-// If this was the only inspection between a repair and a second entry in the same words, the two
-// become one defect. Refusing that would keep an inspection that never happened, and a second
-// charge.
+// This doesn't go through `change_fitting`, since it may make a double. If it's the only inspection
+// between a repair and another entry in the same words, refusing would keep an inspection that
+// never happened, and a second charge.
 pub fn Home.skip(edit self, id: Id, day: Day) {
   claim if succeeds {
     (old self).has_visit_on(day) and @has_changed_fitting(id, old self, (fitting, before) => {
@@ -213,7 +217,9 @@ pub fn Home.skip(edit self, id: Id, day: Day) {
     })
   }
 
-  @change_item(id, day, item => item.forget_inspection(day), may_double: true)
+  var fitting = copy (@fitting(id) else fail HomeError.gone)
+  fitting.items[@position_at_visit(id, day)].forget_inspection(day)
+  @save_fitting(fitting)
 }
 
 pub fn Home.tick(edit self, id: Id, day: Day, defect_id: Id, is_seen: Bool) {
@@ -229,19 +235,15 @@ pub fn Home.tick(edit self, id: Id, day: Day, defect_id: Id, is_seen: Bool) {
   @change_item(id, day, item => item.set_seen(defect_id, day, is_seen))
 }
 
-// Changes the item that a visit saw, or would have seen, in a fitting's place.
-fn Home.change_item<E>(
-  edit self,
-  id: Id,
-  day: Day,
-  change: fn(edit Item) fails E,
-  may_double: Bool = false,
-) {
+fn Home.change_item<E>(edit self, id: Id, day: Day, change: fn(edit Item) fails E) {
+  position = @position_at_visit(id, day)
+  @change_fitting(id, fitting => change(edit fitting.items[position]))
+}
+
+// Finds the item that a visit saw, or would have seen, in a fitting's place.
+fn Home.position_at_visit(self, id: Id, day: Day) -> Size {
   if @visit_on(day) is none { fail HomeError.gone }
-  @change_fitting(id, fitting => {
-    position = fitting.position_on(day) else fail HomeError.gone
-    change(edit fitting.items[position])
-  }, may_double: may_double)
+  @fitting(id)?.position_on(day) else fail HomeError.gone
 }
 
 // Logging a known defect afresh would give it a second window, and perhaps a second charge.
@@ -326,12 +328,20 @@ spec fn Home.has_changed_one_defect(
   was: Home,
   changed: fn(Defect) -> Defect,
 ) -> Bool {
-  @has_changed_only(id, was, (now, before) => now.has_changed_only(defect_id, before, changed))
+  @has_changed_without_doubling(
+    id,
+    was,
+    (now, before) => now.has_changed_one_defect(defect_id, before, changed),
+  )
 }
 
 pub fn Home.remove_defect(edit self, id: Id, defect_id: Id) {
   claim if succeeds {
-    @has_changed_only(id, old self, (now, was) => now.has_lost_only(defect_id, was))
+    @has_changed_without_doubling(
+      id,
+      old self,
+      (now, was) => now.has_lost_one_defect(defect_id, was),
+    )
   }
 
   @change_fitting(id, fitting => fitting.remove_defect(defect_id))
@@ -415,15 +425,14 @@ pub fn Home.correct_visit(edit self, day: Day, visit: Visit) {
   overtaken = @overtaken_by_moving(day, visit.date)
   if not overtaken.is_empty() { fail HomeError.changes_first_sightings(day, overtaken) }
   for edit fitting in changed.fittings {
-    had_double = has_double(fitting.items)
-    fitting.move_inspections(day, visit.date)
-    if not had_double and has_double(fitting.items) { fail HomeError.makes_double }
+    change_without_doubling(edit fitting, it => it.move_inspections(day, visit.date))
     fitting.check_history()
   }
 
   self = changed
 }
 
+// Like `skip`, this may make a double.
 pub fn Home.remove_visit(edit self, day: Day) {
   claim @visits == old @visits.filter(visit => visit.date != day)
   claim @has_changed_each_item(old self, (now, was) => now.is_skipped_from(was, day))
