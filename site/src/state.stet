@@ -87,8 +87,8 @@ pub fn change_home(
   change(name, book => book.change_home(id, home => make_change(edit home)))
 }
 
-pub fn change_fitting(home_id: Id, id: Id, name: Str, make_change: fn(edit Fitting)) {
-  change_home(home_id, name, home => home.change_fitting(id, fitting => make_change(edit fitting)))
+pub fn change_fitting(home_id: Id, fitting_id: Id, name: Str, make_change: fn(edit Fitting)) {
+  change_home(home_id, name, home => home.change_fitting(fitting_id, fitting => make_change(edit fitting)))
 }
 
 pub fn undo_last_change() {

@@ -44,11 +44,11 @@ pub fn amend(edit home: Home, amendment: Amendment, answers: [Answer]) -> Questi
 
   var changed = copy home
   match amendment {
-    :add_defect(id, defect) => changed.add_defect(id, defect)
-    :set_repair(id, defect_id, repair) => changed.set_repair(id, defect_id, repair)
-    :fail_repair(id, defect_id) => changed.fail_repair(id, defect_id)
-    :unreplace(id) => changed.unreplace(id)
-    :tick(id, day, defect_id) => changed.tick(id, day, defect_id, true)
+    :add_defect(fitting_id, defect) => changed.add_defect(fitting_id, defect)
+    :set_repair(fitting_id, defect_id, repair) => changed.set_repair(fitting_id, defect_id, repair)
+    :fail_repair(fitting_id, defect_id) => changed.fail_repair(fitting_id, defect_id)
+    :unreplace(fitting_id) => changed.unreplace(fitting_id)
+    :tick(fitting_id, day, defect_id) => changed.tick(fitting_id, day, defect_id, true)
     :correct_visit(day, visit) => changed.correct_visit(day, visit)
   }
 

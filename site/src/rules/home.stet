@@ -42,16 +42,20 @@ pub fn Home.rooms(self) -> List<Room> {
   rooms.map((name, fittings) => Room { name, fittings })
 }
 
-pub fn Home.fitting(self, id: Id) -> read Fitting? { @fittings.first_where(it => it.id == id) }
+pub fn Home.fitting(self, fitting_id: Id) -> read Fitting? {
+  @fittings.first_where(it => it.id == fitting_id)
+}
 
 pub fn Home.visit_on(self, day: Day) -> read Visit? { @visits.first_where(it => it.date == day) }
 
 spec fn Home.has_visit_on(self, day: Day) -> Bool { @visits.any(visit => visit.date == day) }
 
-spec fn Home.has_defect(self, id: Id) -> Bool { @fittings.any(fitting => fitting.has_defect(id)) }
+spec fn Home.has_defect(self, defect_id: Id) -> Bool {
+  @fittings.any(fitting => fitting.has_defect(defect_id))
+}
 
 pub fn Home.defect_ids(self) -> List<Id> {
-  claim every id: Id { result.has(id) == @has_defect(id) }
+  claim every defect_id: Id { result.has(defect_id) == @has_defect(defect_id) }
 
   @fittings.flat_map(fitting => fitting.items.flat_map(item => item.defects.map(it => it.id)))
 }
@@ -79,7 +83,7 @@ fn Home.check_settled_defects_kept(self, changed: Home) {
   claim succeeds == changed.has_kept_settled_defects(self)
 
   kept = Set.of(changed.defect_ids())
-  lost = @defect_ids().filter(id => not kept.has(id))
+  lost = @defect_ids().filter(defect_id => not kept.has(defect_id))
   holders =
     @tenancies.all.filter(it => it.settled_charges().any(charge => lost.has(charge.defect_id)))
   if not holders.is_empty() {
@@ -124,10 +128,10 @@ spec fn Home.has_saved(self, fitting: Fitting, was: Home) -> Bool {
 
 // A change that would make the fitting's history contradict itself, or would make a double, is
 // refused whole.
-pub fn Home.change_fitting<E>(edit self, id: Id, change: fn(edit Fitting) fails E) {
+pub fn Home.change_fitting<E>(edit self, fitting_id: Id, change: fn(edit Fitting) fails E) {
   claim if fails { identical(self, old self) }
 
-  var fitting = copy (@fitting(id) else fail HomeError.gone)
+  var fitting = copy (@fitting(fitting_id) else fail HomeError.gone)
   change_without_doubling(edit fitting, it => change(edit it))
   @save_fitting(fitting)
 }
@@ -142,11 +146,11 @@ fn change_without_doubling<E>(edit fitting: Fitting, change: fn(edit Fitting) fa
 // Only the fitting with this id has changed, and its history could still have happened.
 spec fn Home.has_changed_fitting(
   self,
-  id: Id,
+  fitting_id: Id,
   was: Home,
   is_change: fn(Fitting, Fitting) -> Bool,
 ) -> Bool {
-  position = was.fittings.find_where(it => it.id == id) else return false
+  position = was.fittings.find_where(it => it.id == fitting_id) else return false
   now = @fittings.get(position) else return false
   identical(self, Home { ..was, fittings: @fittings })
     and @fittings.size == was.fittings.size
@@ -158,99 +162,98 @@ spec fn Home.has_changed_fitting(
 // As well as that, the fitting has no double unless it had one before.
 spec fn Home.has_changed_without_doubling(
   self,
-  id: Id,
+  fitting_id: Id,
   was: Home,
   is_change: fn(Fitting, Fitting) -> Bool,
 ) -> Bool {
-  @has_changed_fitting(id, was, (now, before) => {
+  @has_changed_fitting(fitting_id, was, (now, before) => {
     (has_double(before.items) or not has_double(now.items)) and is_change(now, before)
   })
 }
 
-pub fn Home.replace(edit self, id: Id, day: Day, cost: Price) {
+pub fn Home.replace(edit self, fitting_id: Id, day: Day, cost: Price) {
   claim if succeeds {
-    @has_changed_without_doubling(id, old self, (now, was) => now.is_replaced_from(was, day, cost))
+    @has_changed_without_doubling(fitting_id, old self, (now, was) => {
+      now.is_replaced_from(was, day, cost)
+    })
   }
 
-  @change_fitting(id, fitting => fitting.replace(day, cost))
+  @change_fitting(fitting_id, fitting => fitting.replace(day, cost))
 }
 
-pub fn Home.unreplace(edit self, id: Id) {
+pub fn Home.unreplace(edit self, fitting_id: Id) {
   claim if succeeds {
-    @has_changed_without_doubling(id, old self, (now, was) => now.is_unreplaced_from(was))
+    @has_changed_without_doubling(fitting_id, old self, (now, was) => now.is_unreplaced_from(was))
   }
 
-  @change_fitting(id, fitting => fitting.unreplace())
+  @change_fitting(fitting_id, fitting => fitting.unreplace())
 }
 
 // There was a visit that day, and only the item that it saw in this fitting's place has changed.
 spec fn Home.has_changed_one_item(
   self,
-  id: Id,
+  fitting_id: Id,
   day: Day,
   was: Home,
   is_change: fn(Item, Item) -> Bool,
 ) -> Bool {
-  was.has_visit_on(day)
-    and @has_changed_without_doubling(
-      id,
-      was,
-      (now, before) => now.has_changed_item_on(day, before, is_change),
-    )
+  was.has_visit_on(day) and @has_changed_without_doubling(fitting_id, was, (now, before) => {
+    now.has_changed_item_on(day, before, is_change)
+  })
 }
 
-pub fn Home.grade(edit self, id: Id, day: Day, grade: Grade) {
+pub fn Home.grade(edit self, fitting_id: Id, day: Day, grade: Grade) {
   claim if succeeds {
-    @has_changed_one_item(id, day, old self, (now, was) => now.is_graded_from(was, day, grade))
+    @has_changed_one_item(fitting_id, day, old self, (now, was) => {
+      now.is_graded_from(was, day, grade)
+    })
   }
 
-  @change_item(id, day, item => item.inspect(day, grade))
+  @change_item(fitting_id, day, item => item.inspect(day, grade))
 }
 
 // This doesn't go through `change_fitting`, since it may make a double. If it's the only inspection
 // between a repair and another entry in the same words, refusing would keep an inspection that
 // never happened, and a second charge.
-pub fn Home.skip(edit self, id: Id, day: Day) {
+pub fn Home.skip(edit self, fitting_id: Id, day: Day) {
   claim if succeeds {
-    (old self).has_visit_on(day) and @has_changed_fitting(id, old self, (fitting, before) => {
-      fitting.has_changed_item_on(day, before, (now, was) => now.is_skipped_from(was, day))
-    })
+    (old self).has_visit_on(day)
+      and @has_changed_fitting(fitting_id, old self, (fitting, before) => {
+        fitting.has_changed_item_on(day, before, (now, was) => now.is_skipped_from(was, day))
+      })
   }
 
-  var fitting = copy (@fitting(id) else fail HomeError.gone)
-  fitting.items[@position_at_visit(id, day)].forget_inspection(day)
+  var fitting = copy (@fitting(fitting_id) else fail HomeError.gone)
+  fitting.items[@position_at_visit(fitting_id, day)].forget_inspection(day)
   @save_fitting(fitting)
 }
 
-pub fn Home.tick(edit self, id: Id, day: Day, defect_id: Id, is_seen: Bool) {
+pub fn Home.tick(edit self, fitting_id: Id, day: Day, defect_id: Id, is_seen: Bool) {
   claim if succeeds {
-    @has_changed_one_item(
-      id,
-      day,
-      old self,
-      (now, was) => now.is_ticked_from(was, defect_id, day, is_seen),
-    )
+    @has_changed_one_item(fitting_id, day, old self, (now, was) => {
+      now.is_ticked_from(was, defect_id, day, is_seen)
+    })
   }
 
-  @change_item(id, day, item => item.set_seen(defect_id, day, is_seen))
+  @change_item(fitting_id, day, item => item.set_seen(defect_id, day, is_seen))
 }
 
-fn Home.change_item<E>(edit self, id: Id, day: Day, change: fn(edit Item) fails E) {
-  position = @position_at_visit(id, day)
-  @change_fitting(id, fitting => change(edit fitting.items[position]))
+fn Home.change_item<E>(edit self, fitting_id: Id, day: Day, change: fn(edit Item) fails E) {
+  position = @position_at_visit(fitting_id, day)
+  @change_fitting(fitting_id, fitting => change(edit fitting.items[position]))
 }
 
 // Finds the item that a visit saw, or would have seen, in a fitting's place.
-fn Home.position_at_visit(self, id: Id, day: Day) -> Size {
+fn Home.position_at_visit(self, fitting_id: Id, day: Day) -> Size {
   if @visit_on(day) is none { fail HomeError.gone }
-  @fitting(id)?.position_on(day) else fail HomeError.gone
+  @fitting(fitting_id)?.position_on(day) else fail HomeError.gone
 }
 
 // Logging a known defect afresh would give it a second window, and perhaps a second charge.
-pub fn Home.add_defect(edit self, id: Id, defect: Defect) {
+pub fn Home.add_defect(edit self, fitting_id: Id, defect: Defect) {
   claim if succeeds {
     @has_changed_one_item(
-      id,
+      fitting_id,
       defect.first_seen(),
       old self,
       (now, was) => now == Item { ..was, defects: now.defects }
@@ -259,7 +262,7 @@ pub fn Home.add_defect(edit self, id: Id, defect: Defect) {
   }
 
   day = defect.first_seen()
-  @change_item(id, day, item => {
+  @change_item(fitting_id, day, item => {
     known = item.defects.filter(other => is_double(item, other, defect))
     if known.any(other => not other.is_repaired_by(day)) { fail HomeError.defect_logged_already }
     if not known.is_empty() { fail HomeError.defect_outlasted_repair }
@@ -270,14 +273,14 @@ pub fn Home.add_defect(edit self, id: Id, defect: Defect) {
 // Neither this nor a repair changes when a defect was seen.
 pub fn Home.describe_defect(
   edit self,
-  id: Id,
+  fitting_id: Id,
   defect_id: Id,
   description: Name,
   kind: Kind,
   remedy: Remedy,
 ) {
   claim if succeeds {
-    @has_changed_one_defect(id, defect_id, old self, was => Defect {
+    @has_changed_one_defect(fitting_id, defect_id, old self, was => Defect {
       ..was,
       description,
       kind,
@@ -285,37 +288,41 @@ pub fn Home.describe_defect(
     })
   }
 
-  @change_defect(id, defect_id, it => Defect { ..it, description, kind, remedy })
+  @change_defect(fitting_id, defect_id, it => Defect { ..it, description, kind, remedy })
 }
 
-pub fn Home.set_repair(edit self, id: Id, defect_id: Id, repair: Repair?) {
+pub fn Home.set_repair(edit self, fitting_id: Id, defect_id: Id, repair: Repair?) {
   claim if succeeds {
-    @has_changed_one_defect(id, defect_id, old self, was => Defect { ..was, repair })
+    @has_changed_one_defect(fitting_id, defect_id, old self, was => Defect { ..was, repair })
   }
 
-  @change_defect(id, defect_id, it => Defect { ..it, repair })
+  @change_defect(fitting_id, defect_id, it => Defect { ..it, repair })
 }
 
-pub fn Home.fail_repair(edit self, id: Id, defect_id: Id) {
+pub fn Home.fail_repair(edit self, fitting_id: Id, defect_id: Id) {
   claim if succeeds {
-    @has_changed_one_defect(id, defect_id, old self, was => was.with_repair_failed())
+    @has_changed_one_defect(fitting_id, defect_id, old self, was => was.with_repair_failed())
   }
 
-  @change_defect(id, defect_id, it => it.with_repair_failed())
+  @change_defect(fitting_id, defect_id, it => it.with_repair_failed())
 }
 
-pub fn Home.restore_repair(edit self, id: Id, defect_id: Id, repair: Repair) {
+pub fn Home.restore_repair(edit self, fitting_id: Id, defect_id: Id, repair: Repair) {
   claim if succeeds {
-    @has_changed_one_defect(id, defect_id, old self, was => was.with_repair_restored(repair))
+    @has_changed_one_defect(fitting_id, defect_id, old self, was => {
+      was.with_repair_restored(repair)
+    })
   }
 
-  @change_defect(id, defect_id, it => it.with_repair_restored(repair))
+  @change_defect(fitting_id, defect_id, it => it.with_repair_restored(repair))
 }
 
-fn Home.change_defect(edit self, id: Id, defect_id: Id, changed: fn(Defect) -> Defect) {
-  claim if succeeds { @has_changed_one_defect(id, defect_id, old self, changed) }
+fn Home.change_defect(edit self, fitting_id: Id, defect_id: Id, changed: fn(Defect) -> Defect) {
+  claim if succeeds {
+    @has_changed_one_defect(fitting_id, defect_id, old self, changed)
+  }
 
-  @change_fitting(id, fitting => {
+  @change_fitting(fitting_id, fitting => {
     if not fitting.has_defect(defect_id) { fail HomeError.gone }
     fitting.change_defect(defect_id, changed)
   })
@@ -323,28 +330,24 @@ fn Home.change_defect(edit self, id: Id, defect_id: Id, changed: fn(Defect) -> D
 
 spec fn Home.has_changed_one_defect(
   self,
-  id: Id,
+  fitting_id: Id,
   defect_id: Id,
   was: Home,
   changed: fn(Defect) -> Defect,
 ) -> Bool {
-  @has_changed_without_doubling(
-    id,
-    was,
-    (now, before) => now.has_changed_one_defect(defect_id, before, changed),
-  )
+  @has_changed_without_doubling(fitting_id, was, (now, before) => {
+    now.has_changed_one_defect(defect_id, before, changed)
+  })
 }
 
-pub fn Home.remove_defect(edit self, id: Id, defect_id: Id) {
+pub fn Home.remove_defect(edit self, fitting_id: Id, defect_id: Id) {
   claim if succeeds {
-    @has_changed_without_doubling(
-      id,
-      old self,
-      (now, was) => now.has_lost_one_defect(defect_id, was),
-    )
+    @has_changed_without_doubling(fitting_id, old self, (now, was) => {
+      now.has_lost_one_defect(defect_id, was)
+    })
   }
 
-  @change_fitting(id, fitting => fitting.remove_defect(defect_id))
+  @change_fitting(fitting_id, fitting => fitting.remove_defect(defect_id))
 }
 
 // A new visit has inspected nothing yet.
