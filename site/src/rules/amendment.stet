@@ -14,11 +14,6 @@ pub type Amendment =
   | tick(fitting_id: Id, day: Day, defect_id: Id)
   | correct_visit(day: Day, visit: Visit)
 
-// The day that a visit was on before this edit, if it's now on `day`.
-fn Amendment.former_day(self, day: Day) -> Day {
-  if self is :correct_visit(from, visit) and visit.date == day { from } else { day }
-}
-
 // Was this defect still there on these days?
 pub data Question {
   fitting_id: Id,
@@ -52,17 +47,18 @@ pub fn amend(edit home: Home, amendment: Amendment, answers: [Answer]) -> Questi
     :correct_visit(day, visit) => changed.correct_visit(day, visit)
   }
 
-  raised = changed.fittings.flat_map(fitting => questions(home, fitting, amendment))
+  raised = questions(home, changed, amendment)
   for question in raised {
     if not answers.any(answer => answer.question == question) { return question }
   }
 
-  confirmed = raised.filter(it => answers.has(Answer { question: it, was_there: true }))
-  prove every fitting in changed.fittings { is_all_asked(home, fitting, amendment, raised) }
+  // Each question that was raised has an answer, so the answers cover all that had to be asked. The
+  // proof needs that said here, before the ticks below change the home.
   prove every fitting in changed.fittings {
     is_all_asked(home, fitting, amendment, answers.map(answer => answer.question))
   }
 
+  confirmed = raised.filter(it => answers.has(Answer { question: it, was_there: true }))
   for question in confirmed {
     for day in question.days {
       changed.tick(question.fitting_id, day, question.defect_id, true)
@@ -74,7 +70,13 @@ pub fn amend(edit home: Home, amendment: Amendment, answers: [Answer]) -> Questi
 }
 
 // There's one for each defect that some visit finds gone, and didn't before the edit.
-fn questions(was: Home, fitting: Fitting, amendment: Amendment) -> List<Question> {
+fn questions(was: Home, now: Home, amendment: Amendment) -> List<Question> {
+  claim every fitting in now.fittings { is_all_asked(was, fitting, amendment, result) }
+
+  now.fittings.flat_map(fitting => questions_about(was, fitting, amendment))
+}
+
+fn questions_about(was: Home, fitting: Fitting, amendment: Amendment) -> List<Question> {
   claim is_all_asked(was, fitting, amendment, result)
 
   fitting.items.flat_map(item => item.defects.filter_map(defect => {
@@ -105,7 +107,7 @@ fn newly_gone_days(
     .map(check => check.date)
     .filter(day => {
       finds_gone(item, defect, day)
-        and not had_found_gone(was, fitting_id, defect.id, amendment.former_day(day), day)
+        and not had_found_gone(was, fitting_id, defect.id, amendment, day)
     })
     .sorted()
 }
@@ -124,13 +126,17 @@ fn finds_gone(item: Item, defect: Defect, day: Day) -> Bool {
     and item.was_inspected(day)
 }
 
-// A visit on the day of a repair may have followed it, so that says nothing of any other day.
-fn had_found_gone(was: Home, fitting_id: Id, defect_id: Id, former_day: Day, day: Day) -> Bool {
+// The visit that's now on `day` had already found the defect gone, before the edit.
+fn had_found_gone(was: Home, fitting_id: Id, defect_id: Id, amendment: Amendment, day: Day) -> Bool {
   fitting = was.fitting(fitting_id) else return false
+  former_day = if amendment is :correct_visit(from, visit) and visit.date == day { from } else { day }
   fitting.items.any(item => item.defects.any(defect => {
-    defect.id == defect_id
-      and finds_gone(item, defect, former_day)
-      and (former_day == day or not defect.is_repaired_by(former_day))
+    if defect.id != defect_id or not finds_gone(item, defect, former_day) { return false }
+
+    // A visit on the day of a repair may have come after it, so its empty box lets no tenant off.
+    // On an earlier day the same box would, so a move from the repair's day has to ask.
+    has_left_repair_day = former_day != day and defect.is_repaired_by(former_day)
+    not has_left_repair_day
   }))
 }
 
