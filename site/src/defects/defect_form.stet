@@ -9,7 +9,7 @@ import ../rules/fitting { Fitting }
 import ../rules/units { Day, Id, Name, Price }
 import ../state
 import ../words { before_vat }
-import ./questions { Pending, QuestionDialog, attempt }
+import ./questions { QuestionDialog, amender }
 
 data Details { description: Name, kind: Kind, quote: Price?, is_beyond_repair: Bool }
 
@@ -29,7 +29,7 @@ fn Details.remedy(self) -> Remedy {
 
 pub view NewDefectDialog(home_id: Id, fitting: Fitting, day: Day, on.close) {
   var draft = Draft<Details>.blank()
-  var pending: Pending? = none
+  live amendments = amender(on.saved: on.close())
 
   fn add(details: Details) {
     defect = Defect {
@@ -40,8 +40,7 @@ pub view NewDefectDialog(home_id: Id, fitting: Fitting, day: Day, on.close) {
       remedy: details.remedy(),
     }
 
-    @pending = attempt(home_id, "logged a defect", :add_defect(fitting.id, defect))
-    if @pending is none { on.close() }
+    @amendments.save(home_id, "logged a defect", :add_defect(fitting.id, defect))
   }
 
   <FormDialog title="New defect on {fitting.title()}" on.close={on.close()}>
@@ -50,7 +49,7 @@ pub view NewDefectDialog(home_id: Id, fitting: Fitting, day: Day, on.close) {
       <FormButtons label="Log defect" on.cancel={on.close()}/>
     </form>
   </FormDialog>
-  <QuestionDialog pending={edit @pending} on.saved={on.close()}/>
+  <QuestionDialog amendments={@amendments}/>
 }
 
 pub view EditDefectDialog(home_id: Id, fitting_id: Id, defect: Defect, on.close) {

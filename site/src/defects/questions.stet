@@ -7,7 +7,7 @@ import ../state
 import ../words
 
 // An edit that's waiting for an answer. None of it has been saved.
-pub type Pending {
+type Pending {
   home_id: Id,
   name: Text,
   amendment: Amendment,
@@ -15,28 +15,38 @@ pub type Pending {
   question: Question,
 }
 
-// Saves the edit, or else returns it with its next question. Each attempt starts from the newest
-// log, so an answer that another tab has outdated is asked for again.
-pub fn attempt(
-  home_id: Id,
-  name: Str,
-  amendment: Amendment,
-  answers: List<Answer> = [],
-) -> Pending? {
-  var next: Question? = none
-  state.change_home(home_id, name, home => next = amend(edit home, amendment, answers))
-  Pending { home_id, name, amendment, answers, question: try next }
+// Saves an edit once its questions have been answered, which is at once if it raises none, and then
+// calls `on.saved`. A view has its own, and passes it to a QuestionDialog, so that a question goes
+// when the screen or the defect that raised it does.
+pub helper amender(on.saved: Amendment) {
+  var pending: Pending? = none
+  pub live question: Question? = @pending?.question
+
+  pub fn save(home_id: Id, name: Str, amendment: Amendment) {
+    attempt(home_id, name, amendment, [])
+  }
+
+  pub fn answer(was_there: Bool) {
+    waiting = @pending else return
+    answers = waiting.answers + [Answer { question: waiting.question, was_there }]
+    attempt(waiting.home_id, waiting.name, waiting.amendment, answers)
+  }
+
+  pub fn cancel() { @pending = none }
+
+  // Each attempt starts from the newest log, so an answer that another tab has outdated is asked
+  // for again.
+  fn attempt(home_id: Id, name: Str, amendment: Amendment, answers: List<Answer>) {
+    var next: Question? = none
+    state.change_home(home_id, name, home => next = amend(edit home, amendment, answers))
+    @pending = next.map(it => Pending { home_id, name, amendment, answers, question: it })
+    if @pending is none { on.saved(amendment) }
+  }
 }
 
 // This isn't `dialog.confirm`, which can't tell No from Cancel.
-pub view QuestionDialog(edit pending: Pending?, on.saved) {
-  fn answer(was_there: Bool) {
-    Pending { home_id, name, amendment, answers, question } = @pending else return
-    @pending = attempt(home_id, name, amendment, answers + [Answer { question, was_there }])
-    if @pending is none { on.saved() }
-  }
-
-  asked = @pending?.question else return
+pub view QuestionDialog(amendments: amender) {
+  asked = amendments.question else return
   title = "Was “{asked.description}” still there?"
   visits = if asked.days.size == 1 { "that visit" } else { "those visits" }
 
@@ -44,7 +54,7 @@ pub view QuestionDialog(edit pending: Pending?, on.saved) {
     class="question"
     key={asked.defect_id}
     aria-label={title}
-    on.close={@pending = none}
+    on.close={amendments.cancel()}
   >
     <h2>{title}</h2>
     <p>
@@ -52,9 +62,9 @@ pub view QuestionDialog(edit pending: Pending?, on.saved) {
       "Yes ticks it at {visits}, and No records that it had gone."
     </p>
     <footer>
-      <button class="ghost" on.click={@pending = none}>"Cancel"</button>
-      <button on.click={answer(false)}>"No"</button>
-      <button on.click={answer(true)}>"Yes"</button>
+      <button class="ghost" on.click={amendments.cancel()}>"Cancel"</button>
+      <button on.click={amendments.answer(false)}>"No"</button>
+      <button on.click={amendments.answer(true)}>"Yes"</button>
     </footer>
   </dialog.AlertDialog>
 }

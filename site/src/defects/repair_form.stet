@@ -6,7 +6,7 @@ import ../forms { FormButtons, FormDialog, PriceField, refuse_future }
 import ../rules/defect { Defect, Repair }
 import ../rules/units { Id }
 import ../state
-import ./questions { Pending, QuestionDialog, attempt }
+import ./questions { QuestionDialog, amender }
 
 pub view RepairDialog(home_id: Id, fitting_id: Id, defect: Defect, on.close) {
   var draft = Draft.of(defect.repair).preset((edit new) => if defect.repair is none {
@@ -14,11 +14,10 @@ pub view RepairDialog(home_id: Id, fitting_id: Id, defect: Defect, on.close) {
     if defect.quote() is some(price) { new.cost.set(price) }
   })
 
-  var pending: Pending? = none
+  live amendments = amender(on.saved: on.close())
 
   fn set_repair(name: Str, repair: Repair?) {
-    @pending = attempt(home_id, name, :set_repair(fitting_id, defect.id, repair))
-    if @pending is none { on.close() }
+    @amendments.save(home_id, name, :set_repair(fitting_id, defect.id, repair))
   }
 
   fn save(change: Edit<Repair?>) {
@@ -46,5 +45,5 @@ pub view RepairDialog(home_id: Id, fitting_id: Id, defect: Defect, on.close) {
       </FormButtons>
     </form>
   </FormDialog>
-  <QuestionDialog pending={edit @pending} on.saved={on.close()}/>
+  <QuestionDialog amendments={@amendments}/>
 }

@@ -10,19 +10,19 @@ import ../rules/units { Day, Id }
 import ../state
 import ../words { date, money, money_in }
 import ./defect_form { EditDefectDialog }
-import ./questions { Pending, QuestionDialog, attempt }
+import ./questions { QuestionDialog, amender }
 import ./repair_form { RepairDialog }
 
 type Form = details | repair
 
 pub view DefectStory(home: Home, fitting_id: Id, item: Item, defect: Defect) {
   var open_form: Form? = none
-  var pending: Pending? = none
+  live amendments = amender()
   live bracket = bracket_of(item, defect)
   live origin = origin_of(item, defect, home.tenancies)
 
   fn fail_repair() {
-    @pending = attempt(home.id, "marked a repair as failed", :fail_repair(fitting_id, defect.id))
+    @amendments.save(home.id, "marked a repair as failed", :fail_repair(fitting_id, defect.id))
   }
 
   <li class="story {words.tone_of(defect, @origin, home)}" id="defect-{defect.id}">
@@ -84,7 +84,7 @@ pub view DefectStory(home: Home, fitting_id: Id, item: Item, defect: Defect) {
         on.close={@open_form = none}
       />
     }
-    <QuestionDialog pending={edit @pending}/>
+    <QuestionDialog amendments={@amendments}/>
   </li>
 }
 

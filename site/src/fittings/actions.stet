@@ -2,7 +2,7 @@
 import icons { Icon }
 import router
 import widgets/menus
-import ../defects/questions { Pending, QuestionDialog, attempt }
+import ../defects/questions { QuestionDialog, amender }
 import ../forms { confirm_deletion }
 import ../rules/fitting { Fitting }
 import ../rules/home { Home }
@@ -14,7 +14,7 @@ type Form = details | replacement | removal
 
 pub view FittingActions(home: Home, fitting: Fitting) {
   var open_form: Form? = none
-  var pending: Pending? = none
+  live amendments = amender()
 
   fn put_back() {
     state.change_fitting(
@@ -26,7 +26,7 @@ pub view FittingActions(home: Home, fitting: Fitting) {
   }
 
   fn unreplace() {
-    @pending = attempt(home.id, "removed a replacement", :unreplace(fitting.id))
+    @amendments.save(home.id, "removed a replacement", :unreplace(fitting.id))
   }
 
   action delete() {
@@ -61,7 +61,7 @@ pub view FittingActions(home: Home, fitting: Fitting) {
   <button class="primary" on.click={@open_form = :replacement}>
     <Icon name={icons.refresh_cw}/>"Log a replacement"
   </button>
-  <QuestionDialog pending={edit @pending}/>
+  <QuestionDialog amendments={@amendments}/>
   match @open_form {
     some(:details) => <EditFittingDialog
       home={home}

@@ -1,7 +1,7 @@
 // The defects under a fitting that has been graded at a visit.
 import icons { Icon }
 import ../defects/defect_form { EditDefectDialog, NewDefectDialog }
-import ../defects/questions { Pending, QuestionDialog, attempt }
+import ../defects/questions { QuestionDialog, amender }
 import ../rules/defect { Defect }
 import ../rules/fitting { Fitting }
 import ../rules/item { Item }
@@ -27,11 +27,11 @@ pub view Sightings(home_id: Id, fitting: Fitting, item: Item, day: Day) {
 
 view Sighting(home_id: Id, fitting_id: Id, defect: Defect, day: Day) {
   var is_editing = false
-  var pending: Pending? = none
+  live amendments = amender()
 
   fn set_seen(is_seen: Bool) {
     if is_seen {
-      @pending = attempt(home_id, "ticked a defect", :tick(fitting_id, day, defect.id))
+      @amendments.save(home_id, "ticked a defect", :tick(fitting_id, day, defect.id))
     } else {
       state.change_home(home_id, "unticked a defect", home => {
         home.tick(fitting_id, day, defect.id, false)
@@ -68,7 +68,7 @@ view Sighting(home_id: Id, fitting_id: Id, defect: Defect, day: Day) {
       on.close={@is_editing = false}
     />
   }
-  <QuestionDialog pending={edit @pending}/>
+  <QuestionDialog amendments={@amendments}/>
 }
 
 fn status(defect: Defect, day: Day) -> Text {

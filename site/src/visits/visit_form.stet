@@ -5,8 +5,9 @@ import form_state
 import icons { Icon }
 import router
 import unicode
-import ../defects/questions { Pending, QuestionDialog, attempt }
+import ../defects/questions { QuestionDialog, amender }
 import ../forms { FormButtons, FormDialog, refuse_future }
+import ../rules/amendment { Amendment }
 import ../rules/home { Home, Visit }
 import ../state
 
@@ -26,13 +27,11 @@ pub view VisitDialog(home: Home, existing: Visit?, on.close) {
     new.set(Visit { date: state.today, clerk: home.visits.last()?.clerk else "" })
   })
 
-  var pending: Pending? = none
+  live amendments = amender(on.saved: follow_visit(value))
 
-  // This is the visit's screen, on the day that was last submitted.
-  var address: Href = "/"
-
-  fn follow_visit() {
-    router.replace(@address)
+  // A visit's address has its date, which may have changed.
+  fn follow_visit(saved: Amendment) {
+    if saved is :correct_visit(_, visit) { router.replace(address_of(home, visit)) }
     on.close()
   }
 
@@ -40,13 +39,11 @@ pub view VisitDialog(home: Home, existing: Visit?, on.close) {
     Visit { date, clerk, note } = form_state.typed(change) else return
     refuse_future(date, "date")
     visit = Visit { date, clerk: unicode.trim(clerk), note: unicode.trim(note) }
-    @address = "/homes/{home.id}/visits/{date}"
     if existing is some(original) {
-      @pending = attempt(home.id, "edited a visit", :correct_visit(original.date, visit))
-      if @pending is none { follow_visit() }
+      @amendments.save(home.id, "edited a visit", :correct_visit(original.date, visit))
     } else {
       state.change_home(home.id, "started a visit", it => it.add_visit(visit))
-      router.push(@address)
+      router.push(address_of(home, visit))
       on.close()
     }
   }
@@ -68,5 +65,7 @@ pub view VisitDialog(home: Home, existing: Visit?, on.close) {
       />
     </form>
   </FormDialog>
-  <QuestionDialog pending={edit @pending} on.saved={follow_visit()}/>
+  <QuestionDialog amendments={@amendments}/>
 }
+
+fn address_of(home: Home, visit: Visit) -> Href { "/homes/{home.id}/visits/{visit.date}" }
