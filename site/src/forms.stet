@@ -1,8 +1,7 @@
 // The parts that every form shares.
 import calls
-import editing { Draft }
 import widgets/dialog
-import ./rules/units { Day, Price }
+import ./rules/units { Day }
 import ./state
 
 // A click outside does nothing, so that a slip doesn't lose a form that's half filled.
@@ -32,10 +31,9 @@ pub fn refuse_future(day: Day, field: Str) {
   }
 }
 
-pub fn in_currency(label: Str) -> Text { "{label} ({state.book.currency.code})" }
-
-pub view PriceField(label: Str, edit price: Draft<Price>) {
+// This takes an input's `value`, since some amounts may be blank and they have different limits.
+pub view PriceField(label: Str, ...input) {
   <label>
-    {in_currency(label)} <input inputmode="decimal" autocomplete="off" value={edit @price}/>
+    "{label} ({state.book.currency.code})" <input inputmode="decimal" autocomplete="off" .../>
   </label>
 }

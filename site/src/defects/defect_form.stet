@@ -3,7 +3,7 @@ import calls { Edit }
 import editing { Draft }
 import form_state
 import unicode
-import ../forms { FormButtons, FormDialog, confirm_deletion, in_currency }
+import ../forms { FormButtons, FormDialog, PriceField, confirm_deletion }
 import ../rules/defect { Defect, Kind, Remedy }
 import ../rules/fitting { Fitting }
 import ../rules/units { Day, Id, Name, Price }
@@ -109,10 +109,7 @@ view DefectFields(edit details: Draft<Details>) {
     "The item is beyond repair"
   </label>
   if @details.is_beyond_repair.value() != true {
-    <label>
-      {in_currency("Quote for the repair{before_vat()}")}
-      <input inputmode="decimal" autocomplete="off" value={edit @details.quote}/>
-    </label>
+    <PriceField label="Quote for the repair{before_vat()}" value={edit @details.quote}/>
     <small class="muted">"You can leave this blank and price it later."</small>
   }
 }

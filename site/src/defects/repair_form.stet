@@ -29,7 +29,7 @@ pub view RepairDialog(home_id: Id, fitting_id: Id, defect: Defect, on.close) {
   <FormDialog title="Repair of “{defect.description}”" on.close={on.close()}>
     <form edits={edit @draft} key={defect.id} on.submit={save(form)}>
       <label>"Repaired on" <input type="date" value={edit @draft.date}/></label>
-      <PriceField label="Cost to the landlord" price={edit @draft.cost}/>
+      <PriceField label="Cost to the landlord" value={edit @draft.cost}/>
       <small class="muted">
         "This takes the place of any quote. If the tenant paid for it, enter 0."
         if state.book.policy.vat_rate > 0 and defect.repair is none and defect.quote() is not none {

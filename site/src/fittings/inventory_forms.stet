@@ -55,7 +55,7 @@ pub view AddFittingDialog(home: Home, on.close) {
     >
       <NamingFields home={home} naming={edit @draft.naming}/>
       <label>"Fitted on" <input type="date" value={edit @draft.fitted}/></label>
-      <PriceField label="Cost when new" price={edit @draft.cost}/>
+      <PriceField label="Cost when new" value={edit @draft.cost}/>
       <small class="muted">"If you don't know its age or cost, give your best estimate."</small>
       <footer>
         <button type="button" on.click={on.close()}>

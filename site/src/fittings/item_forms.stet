@@ -27,7 +27,7 @@ pub view ReplaceDialog(home_id: Id, fitting: Fitting, on.close) {
   <FormDialog title="Replace {fitting.title()}" on.close={on.close()}>
     <form edits={edit @draft} key={fitting.id} on.submit={save(form)}>
       <label>"Replaced on" <input type="date" value={edit @draft.fitted}/></label>
-      <PriceField label="Cost when new" price={edit @draft.cost}/>
+      <PriceField label="Cost when new" value={edit @draft.cost}/>
       <small class="muted">"The new one isn't assumed sound until a visit has inspected it."</small>
       <FormButtons label="Save replacement" on.cancel={on.close()}/>
     </form>
@@ -76,7 +76,7 @@ pub view CorrectItemDialog(home_id: Id, fitting_id: Id, position: Size, item: It
   <FormDialog title="Correct this item" on.close={on.close()}>
     <form edits={edit @draft} key={position} on.submit={save(form)}>
       <label>"Fitted on" <input type="date" value={edit @draft.fitted}/></label>
-      <PriceField label="Cost when new" price={edit @draft.cost}/>
+      <PriceField label="Cost when new" value={edit @draft.cost}/>
       <FormButtons label="Save item" on.cancel={on.close()}/>
     </form>
   </FormDialog>

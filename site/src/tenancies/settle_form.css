@@ -22,4 +22,4 @@
 [role="status"] { display: contents }
 
 /* Whatever takes the focus is scrolled clear of the balance's pinned line. */
-input, button { scroll-margin-bottom: 6rem }
+input, button, .entry :global(input) { scroll-margin-bottom: 6rem }

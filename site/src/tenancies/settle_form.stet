@@ -4,7 +4,7 @@ import editing { Draft }
 import form_state
 import icons { Icon }
 import unicode
-import ../forms { FormButtons, FormDialog, in_currency }
+import ../forms { FormButtons, FormDialog, PriceField }
 import ../rules/home { Home }
 import ../rules/settlement { Deduction, Outlay }
 import ../rules/settling { Agreement, Offer, settle }
@@ -112,15 +112,7 @@ view AgreementFields(finding: Finding, edit agreement: Draft<Agreement>) {
       </label>
     </div>
     <div>
-      <label>
-        {in_currency("Agreed")}
-        <input
-          aria-label="Agreed for {@title}"
-          inputmode="decimal"
-          autocomplete="off"
-          value={edit @agreement.amount}
-        />
-      </label>
+      <PriceField label="Agreed" aria-label="Agreed for {@title}" value={edit @agreement.amount}/>
     </div>
   </div>
 }
@@ -150,15 +142,11 @@ view DeductionFields(number: Int, edit deduction: Draft<DeductionRow>, on.remove
       </label>
     </div>
     <div>
-      <label>
-        {in_currency("Amount")}
-        <input
-          aria-label="Amount of deduction {number}"
-          inputmode="decimal"
-          autocomplete="off"
-          value={edit @deduction.amount}
-        />
-      </label>
+      <PriceField
+        label="Amount"
+        aria-label="Amount of deduction {number}"
+        value={edit @deduction.amount}
+      />
     </div>
   </div>
 }

@@ -4,7 +4,7 @@ import editing { Draft }
 import form_state
 import router
 import unicode
-import ../forms { FormButtons, FormDialog, confirm_deletion, in_currency }
+import ../forms { FormButtons, FormDialog, PriceField, confirm_deletion }
 import ../rules/tenancy { Tenancy }
 import ../rules/units { Day, Id, Name, Price }
 import ../state
@@ -52,10 +52,7 @@ pub view TenancyDialog(home_id: Id, existing: read Tenancy?, on.close) {
       <label>"Move-in day" <input type="date" value={edit @draft.start}/></label>
       <label>"Move-out day" <input type="date" value={edit @draft.end}/></label>
       <small class="muted">"Leave this blank until it's known."</small>
-      <label>
-        {in_currency("Deposit")}
-        <input inputmode="decimal" autocomplete="off" value={edit @draft.deposit}/>
-      </label>
+      <PriceField label="Deposit" value={edit @draft.deposit}/>
       <small class="muted">"Leave this blank if there's none."</small>
       <FormButtons label="Save tenancy" on.cancel={on.close()}>
         if existing is some(tenancy) {
