@@ -67,17 +67,19 @@ pub fn origin_label(origin: Origin, defect: Defect) -> Text {
   }
 }
 
-// Names the visits that would have narrowed a window, had they looked at the item. The sentence
-// starts with a space, and is empty if there were none.
-pub fn skipped_visits(home: Home, item: Item, bracket: Bracket) -> Text {
+// Names the visits that would have narrowed a window, had they looked at the item.
+pub fn skipped_visits(home: Home, item: Item, bracket: Bracket) -> Text? {
   skipped = home.visits.map(visit => visit.date).filter(day => {
     is_after_start = bracket.last_clear is none or bracket.last_clear is some(clear) and clear < day
     is_after_start and day < bracket.first_seen and item.is_in_place_on(day)
   })
 
-  if skipped.is_empty() { return "" }
-  " The item wasn't inspected on {locale.list(skipped.map(day => date(day)), :disjunction)}."
+  if skipped.is_empty() { return none }
+  "The item wasn't inspected on {locale.list(skipped.map(day => date(day)), :disjunction)}."
 }
+
+// Joins sentences, leaving out any that's none.
+pub fn paragraph(sentences: [Text?]) -> Text { sentences.filter_map(it => it).join(" ") }
 
 pub fn length_of(days: Int) -> Text {
   months = F64(days) / 30.4375
@@ -95,8 +97,11 @@ pub fn tone_of(defect: Defect, origin: Origin, home: Home) -> HtmlName {
   if defect.kind.is_wear { return "wear" }
   :tenancy(tenancy) = origin else return "unplaced"
   position = home.tenancies.all.find(tenancy) else panic("it's one of the home's tenancies")
-  "tenant-{position % 4}"
+  tone_of_tenancy(position)
 }
+
+// style.css has four colors, which a home's tenancies take in turn.
+pub fn tone_of_tenancy(position: Int) -> HtmlName { "tenant-{position % 4}" }
 
 // A forecast is only good to about a month, so it doesn't name a day.
 pub fn outlook(expected: Outlook) -> Text {

@@ -37,7 +37,11 @@ pub view DefectStory(home: Home, fitting_id: Id, item: Item, defect: Defect) {
       <End home_id={home.id} label="First seen" day={@bracket.first_seen}/>
     </div>
     <p>
-      "{reason(@origin, defect)}{words.skipped_visits(home, item, @bracket)} {ending(item, defect)}"
+      {words.paragraph([
+        reason(@origin, defect),
+        words.skipped_visits(home, item, @bracket),
+        ending(item, defect),
+      ])}
     </p>
     for i, sentence in settlements(home, item, defect) key i { <p class="settled">{sentence}</p> }
     for i, repair in defect.failed_repairs.sorted_by(it => it.date) key i {

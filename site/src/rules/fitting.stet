@@ -24,7 +24,9 @@ pub type Contradiction =
   | seen_without_inspection(Day)
   | seen_after_repair(Day)
 
-pub fn Fitting.title(self) -> Text { "{@room} · {@name}" }
+pub fn Fitting.title(self) -> Text { title_of(@room, @name) }
+
+pub fn title_of(room: Str, name: Str) -> Text { "{room} · {name}" }
 
 pub fn Fitting.latest(self) -> read Item { @items[@items.size - 1] }
 

@@ -2,7 +2,7 @@
 import ./bracket { is_attributed, one_tenancy_at_most }
 import ./charges { Assessment, Basis, Line, assess, valuation_day, verdict_on }
 import ./defect { Defect }
-import ./fitting { Fitting }
+import ./fitting { Fitting, title_of }
 import ./home { Home }
 import ./item { Item }
 import ./payment { Payment, has_paid_for, payments_for }
@@ -16,7 +16,7 @@ part specs/statement, theorems/statement, lemmas/statement
 // One item, and where it was.
 pub data Placed { fitting_id: Id, room: Text, name: Text, category: Category, item: Item }
 
-pub fn Placed.title(self) -> Text { "{@room} · {@name}" }
+pub fn Placed.title(self) -> Text { title_of(@room, @name) }
 
 pub data Entry { placed: Placed, assessment: Assessment }
 

@@ -39,8 +39,10 @@ pub fn evidence(finding: Finding, tenancy: Tenancy, home: Home) -> Text {
     :already_there if missed_on(finding, tenancy) is some(day) => "First seen on {date(bracket.first_seen)}, before this tenancy, though it wasn't found on {date(day)}."
     :already_there => "First seen on {date(bracket.first_seen)}, so it came with the home."
     :came_later => "{words.window(bracket)}, after this tenancy."
-    :cannot_place => "{words.window(bracket)}{overhang(bracket, tenancy)}"
-      + words.skipped_visits(home, finding.entry.placed.item, bracket)
+    :cannot_place => words.paragraph([
+      "{words.window(bracket)}{overhang(bracket, tenancy)}",
+      words.skipped_visits(home, finding.entry.placed.item, bracket),
+    ])
   }
 }
 

@@ -7,7 +7,7 @@ import ../full_table { FullTable }
 import ../frame { Frame, NotFound }
 import ../rules/home { Home }
 import ../rules/statement { Statement, draft }
-import ../rules/units { Id, Money }
+import ../rules/units { Currency, Id, Money }
 import ../state
 import ../words
 import ./tenancy_form { TenancyDialog }
@@ -18,20 +18,29 @@ pub data TenancyRow {
   start: time.Date,
   end: time.Date?,
   unplaced: Int,
+  is_settled: Bool,
   total: Money,
+  currency: Currency,
 }
 
 pub TenancyRow is fields.Fields
 
 fn row_for(statement: Statement) -> TenancyRow {
   tenancy = statement.tenancy
+  (total, currency) = match tenancy.settlement {
+    some(settlement) => (settlement.total(), settlement.currency)
+    none => (statement.total(), state.book.currency)
+  }
+
   TenancyRow {
     id: tenancy.id,
     tenant: tenancy.tenant,
     start: tenancy.start,
     end: tenancy.end,
     unplaced: statement.findings().count(finding => finding.line.verdict == :cannot_place),
-    total: tenancy.settlement?.total() else statement.total(),
+    is_settled: tenancy.settlement is not none,
+    total,
+    currency,
   }
 }
 
@@ -82,12 +91,10 @@ view Tenancies(home: Home) {
         "start" => "{words.date(row.start)}"
         "end" => if row.end is some(end) { {words.date(end)} } else { "Not set" }
         "unplaced" => "{row.unplaced}"
-        "total"
-          if home.tenancies.all.first_where(it => it.id == row.id)?.settlement
-            is some(settlement) => <span>
-              <span class="badge success">"Settled"</span>" {words.agreed_total(settlement)}"
-            </span>
-        "total" => "{words.money(row.total)}"
+        "total" if row.is_settled => <span>
+          <span class="badge success">"Settled"</span>" {words.money_in(row.total, row.currency)}"
+        </span>
+        "total" => "{words.money_in(row.total, row.currency)}"
         else => <button
           class="ghost icon small"
           aria-label="Edit {row.tenant}"

@@ -55,7 +55,7 @@ view Backdrop(home: Home, axis: Axis) {
     <div class="lane">
       for position, tenancy in home.tenancies.all {
         <Stretch
-          class="band tenant-{position % 4}"
+          class="band {words.tone_of_tenancy(position)}"
           extent={axis.extent(tenancy.start, tenancy.end)}
         >
           <a href="/homes/{home.id}/tenancies/{tenancy.id}">{tenancy.tenant}</a>
