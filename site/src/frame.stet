@@ -4,9 +4,9 @@ import router
 import widgets/dialog
 import widgets/toasts
 import widgets/tooltips
-import ./agency/backup { UnreadableWarning, UnsavedWarning }
 import ./homes/menu { HomeMenu }
 import ./state
+import ./storage_warnings { UnreadableWarning, UnsavedWarning }
 
 pub view Frame(children: view()) {
   <UnsavedWarning/>

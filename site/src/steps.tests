@@ -1,6 +1,6 @@
 // What the page tests do again and again. Their clock says March 1, 2027, so the example's last
 // tenant left on February 28.
-import test_tabs { BrowserTab, css, open_tab, role }
+import test_tabs { BrowserTab, css, open_tab, role, wait }
 
 pub fn fill(tab: BrowserTab, fields: [(Str, Str)], button: Str) {
   for (label, text) in fields { tab.type(label, text) }
@@ -189,10 +189,6 @@ pub fn set_vat(tab: BrowserTab, rate: Str) {
   tab.press("enter")
 }
 
-pub fn unsaved_warning() -> Text {
-  css("[role=alert]", showing: "couldn't save your last change")
-}
-
 // Pointing fails the test if something else is in the way.
 pub fn expect_in_view(tab: BrowserTab, target: Str, window: (Int, Int)) {
   box = tab.bounding_box(target)
@@ -202,7 +198,26 @@ pub fn expect_in_view(tab: BrowserTab, target: Str, window: (Int, Int)) {
   expect tab.bounding_box(target) == box
 }
 
-pub fn expect_warning_in_view(tab: BrowserTab, window: (Int, Int)) {
-  expect_in_view(tab, unsaved_warning(), window)
-  expect_in_view(tab, "Download the logbook", window)
+// These are all of the example's screens.
+pub const screens: List<Str> = [
+  "/homes/1",
+  "/homes/1/fittings/5",
+  "/homes/1/visits",
+  "/homes/1/visits/2027-02-28",
+  "/homes/1/tenancies",
+  "/homes/1/tenancies/4",
+  "/homes/1/forecast",
+  "/agency",
+]
+
+pub fn backup_from(tab: BrowserTab) -> Text {
+  tab.click(role(:link, "Agency"))
+  tab.click("Download a backup")
+  tab.downloads()[0].text()
+}
+
+pub fn restore(tab: BrowserTab, text: Str) {
+  tab.add_file("backup.json", "application/json", text.bytes)
+  tab.type(css("input[type=file]"), "backup.json")
+  wait(1s)
 }

@@ -34,7 +34,9 @@ pub view Backup() {
     </p>
     if @problem is some(message) { <p class="alert danger" role="alert">{message}</p> }
     <div class="row">
-      <button on.click={download()}><Icon name={icons.download}/>"Download a backup"</button>
+      <button on.click={download_logbook()}>
+        <Icon name={icons.download}/>"Download a backup"
+      </button>
       <uploads.FileButton
         accept=".json"
         multiple={false}
@@ -49,7 +51,7 @@ pub view Backup() {
   }
 }
 
-fn download() {
+pub fn download_logbook() {
   Files.download(File([json.encode(state.book)], "condition-history-{state.today}.json"))
 }
 
@@ -69,41 +71,4 @@ view RestoreDialog(backup: Logbook, on.close) {
       <FormButtons label="Restore" on.cancel={on.close()}/>
     </form>
   </FormDialog>
-}
-
-pub view UnreadableWarning() {
-  if state.is_unreadable {
-    <p class="alert danger" role="alert">
-      <span>
-        "The logbook that's saved here couldn't be read, so this is the example instead. "
-        <button
-          class="link"
-          on.click={Files.download(File([state.saved_text()], "unreadable-logbook.json"))}
-        >
-          "Download what was saved"
-        </button>
-        " before you change anything."
-      </span>
-    </p>
-  }
-}
-
-// A strip along the top of the window, above any dialog. style.css makes room for it.
-pub view UnsavedWarning() {
-  if not state.has_save_failed { return }
-
-  <div class="unsaved">
-    <p
-      class="unsaved-warning alert danger screen-only"
-      role="alert"
-      popover="manual"
-      on.mount={Window.show_above_modals(element)}
-    >
-      <span>
-        "This browser couldn't save your last change. "
-        <button class="link" on.click={download()}>"Download the logbook"</button>
-        " so that it isn't lost."
-      </span>
-    </p>
-  </div>
 }
