@@ -1,6 +1,6 @@
 // What the page tests do again and again. Their clock says March 1, 2027, so the example's last
 // tenant left on February 28.
-import test_tabs { BrowserTab, css, open_tab, role, wait }
+import test_tabs { BoundingBox, BrowserTab, css, open_tab, role, wait }
 
 pub fn fill(tab: BrowserTab, fields: [(Str, Str)], button: Str) {
   for (label, text) in fields { tab.type(label, text) }
@@ -82,6 +82,20 @@ pub fn open_fitting(tab: BrowserTab, title: Str) {
   tab.click(css("[data-fitting='{title}'] a"))
 }
 
+// This and the next start on a fitting's screen.
+pub fn choose_from_more(tab: BrowserTab, choice: Str) {
+  tab.click("More")
+  tab.click(role(:menuitem, choice))
+}
+
+// What isn't given is left as the form suggests it.
+pub fn log_replacement(tab: BrowserTab, date: Str? = none, cost: Str? = none) {
+  tab.click("Log a replacement")
+  if date is some(text) { tab.type("Replaced on", text) }
+  if cost is some(text) { tab.type("Cost when new (GBP)", text) }
+  tab.click("Save replacement")
+}
+
 pub const hall = "Hall · Carpet"
 
 // The carpet cost 1,000 in 2020, so it's worth 500 when Ann leaves.
@@ -113,9 +127,12 @@ pub fn move_to(tab: BrowserTab, date: Str) {
   fill(tab, [("Day of the visit", date)], "Save visit")
 }
 
+// This is of the comparison that's open.
+pub fn total(tab: BrowserTab) -> Text { tab.texts(css(".total strong")).join(" ") }
+
 pub fn total_for(tab: BrowserTab, tenant: Str) -> Text {
   open_comparison(tab, tenant)
-  tab.texts(css(".total strong")).join(" ")
+  total(tab)
 }
 
 pub fn log_repair(tab: BrowserTab, description: Str, date: Str, cost: Str) {
@@ -183,17 +200,31 @@ pub fn settlement_of(tab: BrowserTab, tenant: Str) -> List<Text> {
   tab.texts(css(".settlement :is(dl > div, li)"))
 }
 
+pub fn set_carpet_life(tab: BrowserTab, years: Str) {
+  tab.click(role(:link, "Agency"))
+  tab.type("Life of Carpets", years)
+  tab.press("enter")
+}
+
 pub fn set_vat(tab: BrowserTab, rate: Str) {
   tab.click(role(:link, "Agency"))
   tab.type("VAT on quotes", rate)
   tab.press("enter")
 }
 
+pub fn whole_window(size: (Int, Int)) -> BoundingBox {
+  BoundingBox { x: 0.0, y: 0.0, width: F64(size.0), height: F64(size.1) }
+}
+
+pub fn is_within(inner: BoundingBox, outer: BoundingBox) -> Bool {
+  outer.x <= inner.x and inner.x + inner.width <= outer.x + outer.width
+    and outer.y <= inner.y and inner.y + inner.height <= outer.y + outer.height
+}
+
 // Pointing fails the test if something else is in the way.
 pub fn expect_in_view(tab: BrowserTab, target: Str, window: (Int, Int)) {
   box = tab.bounding_box(target)
-  expect 0.0 <= box.x and box.x + box.width <= F64(window.0)
-  expect 0.0 <= box.y and box.y + box.height <= F64(window.1)
+  expect is_within(box, whole_window(window))
   for share in [0.1, 0.9] { tab.point_at(target, box.width / 2.0, box.height * share) }
   expect tab.bounding_box(target) == box
 }

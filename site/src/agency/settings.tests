@@ -1,13 +1,7 @@
 import test_tabs { BrowserTab, css, in_row, open_tab, role }
-import ../steps { open_comparison, open_new_home }
+import ../steps { open_comparison, open_new_home, set_carpet_life }
 
 with test_tabs
-
-fn set_carpet_life(tab: BrowserTab, years: Str) {
-  tab.click(role(:link, "Agency"))
-  tab.type("Life of Carpets", years)
-  tab.press("enter")
-}
 
 fn martas_charges(tab: BrowserTab) -> List<Text> {
   open_comparison(tab, "Marta Kowal")

@@ -1,7 +1,8 @@
 import test_tabs { BrowserTab, css, open_tab, role, wait }
 import ../steps {
-  complaints, confirm, fill, grade, hall, log_repair, log_stain, move_to, open_cleaned_hall,
-  open_fitting, open_hall, open_visit, start_visit, total_for, visit_hall,
+  choose_from_more, complaints, confirm, fill, grade, hall, log_repair, log_replacement, log_stain,
+  move_to, open_cleaned_hall, open_fitting, open_hall, open_visit, start_visit, total_for,
+  visit_hall,
 }
 
 with test_tabs
@@ -53,8 +54,7 @@ test "cancelling the question logs nothing, and goes back to the form" {
 
 fn remove_replacement(tab: BrowserTab) {
   open_fitting(tab, hall)
-  tab.click("More")
-  tab.click(role(:menuitem, "Remove the last replacement"))
+  choose_from_more(tab, "Remove the last replacement")
 }
 
 // The carpet has these stains in 2023, and then a replacement that Ann's move-out visit inspects.
@@ -63,8 +63,7 @@ fn replace_stained(stains: [Str]) -> BrowserTab {
   visit_hall(tab, ["2022-01-01", "2023-01-01"])
   for stain in stains { log_stain(tab, hall, stain, quote: "200") }
   open_fitting(tab, hall)
-  tab.click("Log a replacement")
-  fill(tab, [("Replaced on", "2023-06-01")], "Save replacement")
+  log_replacement(tab, date: "2023-06-01")
   visit_hall(tab, ["2024-01-01"])
   tab
 }

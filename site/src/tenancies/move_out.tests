@@ -2,7 +2,7 @@ import test_tabs { BrowserTab, css, open_tab, role }
 import ../steps {
   add_carpet, add_tenancy, agreed_for, complaints, fill, grade, hall, log_repair, log_stain,
   open_comparison, open_fitting, open_hall, open_new_home, open_visit, rows, set_vat, start_visit,
-  total_for, visit_hall,
+  total, total_for, visit_hall,
 }
 
 with test_tabs
@@ -12,8 +12,6 @@ fn open_martas() -> BrowserTab {
   open_comparison(tab, "Marta Kowal")
   tab
 }
-
-fn total(tab: BrowserTab) -> Text { tab.texts(css(".total strong")).join(" ") }
 
 test "each charge has its evidence, its price and the item's value" {
   tab = open_martas()
@@ -87,10 +85,9 @@ test "from an empty home to two move-outs, one stain is charged once" {
     if day == "2024-01-01" { log_stain(tab, "Hall · Carpet", "Ink", quote: "750") }
   }
 
-  open_comparison(tab, "Ann")
-  expect total(tab) == "£500.00"
-  open_comparison(tab, "Bo")
-  expect total(tab) == "£0.00" and tab.texts(css(".uncharged .badge")) == ["Already there"]
+  expect total_for(tab, "Ann") == "£500.00"
+  expect total_for(tab, "Bo") == "£0.00"
+    and tab.texts(css(".uncharged .badge")) == ["Already there"]
   expect tab.has_text(css(".alert"), "valued as of today")
 }
 

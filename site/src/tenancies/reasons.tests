@@ -68,7 +68,6 @@ fn untruths(reason: Str, finding: Finding, tenancy: Tenancy) -> List<Text> {
     ),
     ("came with the home", not clear.any(day => tenancy.start <= day < met_on)),
     ("before this tenancy", defect.first_seen() < tenancy.start),
-    ("No inspection ever", clear.is_empty()),
     ("no earlier inspection", days.min() == defect.first_seen()),
     (
       "wholly within",

@@ -1,7 +1,7 @@
 import test_tabs { BrowserTab, css, open_tab, role }
 import ../steps {
   fill, hall, log_stain, open_comparison, open_fitting, open_hall, open_settled_hall, open_visit,
-  reopen_for, rows, settle_as_suggested, settlement_of, total_for, visit_hall,
+  reopen_for, rows, set_carpet_life, settle_as_suggested, settlement_of, total_for, visit_hall,
 }
 
 with test_tabs
@@ -17,17 +17,11 @@ fn edit_ink(tab: BrowserTab, field: Str, text: Str) {
   fill(tab, [(field, text)], "Save defect")
 }
 
-fn shorten_carpets_life(tab: BrowserTab, years: Str) {
-  tab.click(role(:link, "Agency"))
-  tab.type("Life of Carpets", years)
-  tab.press("enter")
-}
-
 test "a settlement outlasts a new rule and a new name, and the notice warns of what was overpaid" {
   tab = open_settled_hall()
   settled = settlement_of(tab, "Ann")
   expect tab.count(css(".revisions")) == 0
-  shorten_carpets_life(tab, "4")
+  set_carpet_life(tab, "4")
   edit_ink(tab, "What and where", "Biro")
   expect settlement_of(tab, "Ann") == settled and total_for(tab, "Bo") == "£0.00"
   expect notice_for(tab, "Ann") == [
@@ -66,7 +60,7 @@ test "the warning is only for an amount above today's suggestion, or one that no
 test "the settlement is printed, and the notice isn't" {
   tab = open_tab("/")
   settle_as_suggested(tab, "Marta Kowal")
-  shorten_carpets_life(tab, "4")
+  set_carpet_life(tab, "4")
   open_comparison(tab, "Marta Kowal")
   expect tab.is_visible(css(".revisions"))
   tab.set_printing(true)

@@ -1,8 +1,8 @@
-import test_tabs { BoundingBox, BrowserTab, css, open_tab, wait }
+import test_tabs { BrowserTab, css, open_tab, wait }
 import ../steps {
-  add_deduction, add_tenancy, agreed_for, balance, complaints, confirm, fill, hall, log_stain,
-  open_comparison, open_settled_hall, open_stained_hall, open_visit, reopen_for, set_vat,
-  settle_as_suggested, settlement_of, total_for,
+  add_deduction, add_tenancy, agreed_for, balance, complaints, confirm, fill, hall, is_within,
+  log_stain, open_comparison, open_settled_hall, open_stained_hall, open_visit, reopen_for, set_vat,
+  settle_as_suggested, settlement_of, total_for, whole_window,
 }
 
 with test_tabs
@@ -255,19 +255,15 @@ test "a form that's open settles at the rate that another tab has just set" {
   expect first.texts(css(".agreed .figure")) == ["Suggested £240.00", "Agreed £150.00"]
 }
 
-fn is_within(inner: BoundingBox, outer: BoundingBox) -> Bool {
-  outer.y <= inner.y and inner.y + inner.height <= outer.y + outer.height
-}
-
 test "the balance's last line stays in view, and never covers what has the focus" {
   set_time_limit(120s)
-  (width, height) = each((1280, 720), (375, 760))
+  window = each((1280, 720), (375, 760))
   tab = open_tab("/homes/1/tenancies/4")
-  tab.resize(width, height)
+  tab.resize(window.0, window.1)
   tab.click("Settle")
   tab.type("Agreed for Red wine stain by the sofa on Living room · Carpet", "50")
   (last_line, frame) = (css(".balance > :last-child"), tab.bounding_box(css("dialog[open]")))
-  expect is_within(frame, BoundingBox { x: 0.0, y: 0.0, width: F64(width), height: F64(height) })
+  expect is_within(frame, whole_window(window))
   expect tab.texts(last_line) == ["Still owed by the tenant £291.31"]
   expect is_within(tab.bounding_box(last_line), frame)
 

@@ -1,15 +1,14 @@
 import test_tabs { BrowserTab, css, open_tab, role }
 import ../steps {
-  balance, choose_from_homes, complaints, confirm, fill, grade, hall, log_repair, open_fitting,
-  open_settled_hall, open_visit, rows, settle_as_suggested, settlement_of, total_for,
+  balance, choose_from_homes, choose_from_more, complaints, confirm, fill, grade, hall, log_repair,
+  open_fitting, open_settled_hall, open_visit, rows, settle_as_suggested, settlement_of, total_for,
 }
 
 with test_tabs
 
 fn delete_carpet(tab: BrowserTab) {
   open_fitting(tab, hall)
-  tab.click("More")
-  tab.click(role(:menuitem, "Delete this fitting"))
+  choose_from_more(tab, "Delete this fitting")
   confirm(tab)
 }
 
@@ -86,8 +85,7 @@ test "a settlement keeps the names and the currency that it was made with" {
   choose_from_homes(tab, "Rename this home")
   fill(tab, [("Name or address", "The Mill")], "Save home")
   open_fitting(tab, hall)
-  tab.click("More")
-  tab.click(role(:menuitem, "Edit its name, room or category"))
+  choose_from_more(tab, "Edit its name, room or category")
   fill(tab, [("Fitting", "Runner"), ("Category", "Furniture")], "Save fitting")
   tab.click(role(:link, "Agency"))
   tab.type("Currency", "Euros")

@@ -1,6 +1,7 @@
 import test_tabs { css, open_tab, role }
 import ../steps {
   add_carpet, add_deduction, add_tenancy, fill, open_comparison, open_new_home, open_settled_hall,
+  total,
 }
 
 with test_tabs
@@ -13,7 +14,7 @@ test "the headlines give the figures that their screens do, and lead to them" {
     "Replacements in the next 12 months £640.00 Leaving out 1 never inspected",
   ]
   tab.click(css(".headline:first-child"))
-  expect tab.texts(css(".total strong")) == ["£326.31"]
+  expect total(tab) == "£326.31"
 }
 
 test "a tenancy that hasn't begun doesn't take the headline" {

@@ -1,7 +1,7 @@
 import test_tabs { BrowserTab, css, open_tab, role }
 import ../steps {
-  complaints, confirm, fill, grade, hall, log_stain, open_fitting, open_hall, open_new_home,
-  open_visit, rows, start_visit, total_for, visit_hall,
+  complaints, confirm, fill, grade, hall, log_replacement, log_stain, open_fitting, open_hall,
+  open_new_home, open_visit, rows, start_visit, total_for, visit_hall,
 }
 
 with test_tabs
@@ -98,8 +98,7 @@ fn open_replacement_day() -> BrowserTab {
   tab = open_hall()
   visit_hall(tab, ["2022-01-01", "2024-01-01", "2024-02-01"])
   open_fitting(tab, hall)
-  tab.click("Log a replacement")
-  fill(tab, [("Replaced on", "2024-02-01")], "Save replacement")
+  log_replacement(tab, date: "2024-02-01")
   visit_hall(tab, ["2026-01-01"])
   log_stain(tab, hall, "Wine", quote: "200")
   open_visit(tab, "2024-02-01")
@@ -118,8 +117,7 @@ test "deleting a visit names every fitting that was replaced after its inspectio
   tab = open_tab("/")
   for title in ["Living room · Sofa", "Kitchen · Oven", "Bedroom · Roller blind"] {
     open_fitting(tab, title)
-    tab.click("Log a replacement")
-    fill(tab, [("Replaced on", "2027-02-28")], "Save replacement")
+    log_replacement(tab, date: "2027-02-28")
   }
 
   // That visit skipped the blind.
