@@ -63,3 +63,9 @@ pub fn settle_at(edit home: Home, id: Id, amounts: [Money]) {
     List.filled_by(amounts.size, i => Agreement { defect_id: charged[i].id, amount: amounts[i] })
   settle(edit home, id, Offer { day: today, agreements }, Policy {}, :gbp, today, _ => [])
 }
+
+// Mark 1 is found at the second of two visits.
+pub fn stained_hall() -> Home {
+  visits: List<Str> = ["2021-01-01", "2021-06-01"]
+  home_with(visits, [carpet(inspected(visits, [mark(["2021-06-01"])]))])
+}
