@@ -127,9 +127,20 @@ fn finds_gone(item: Item, defect: Defect, day: Day) -> Bool {
 }
 
 // The visit that's now on `day` had already found the defect gone, before the edit.
-fn had_found_gone(was: Home, fitting_id: Id, defect_id: Id, amendment: Amendment, day: Day) -> Bool {
+fn had_found_gone(
+  was: Home,
+  fitting_id: Id,
+  defect_id: Id,
+  amendment: Amendment,
+  day: Day,
+) -> Bool {
   fitting = was.fitting(fitting_id) else return false
-  former_day = if amendment is :correct_visit(from, visit) and visit.date == day { from } else { day }
+  former_day = if amendment is :correct_visit(from, visit) and visit.date == day {
+    from
+  } else {
+    day
+  }
+
   fitting.items.any(item => item.defects.any(defect => {
     if defect.id != defect_id or not finds_gone(item, defect, former_day) { return false }
 

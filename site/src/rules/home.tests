@@ -1,6 +1,9 @@
-import ./clerk { Start, Step, When, home_after, on }
+import ./audit { is_consistent }
+import ./clerk { Spot, Start, Step, When, home_after, on, opening_home, take_step }
+import ./doubles_model { model_has_double }
 import ./examples { carpet, day, home_with, inspected, mark, stained_hall }
 import ./fitting { Contradiction }
+import ./logbook { Logbook }
 
 test "a room is one room however it's typed, and has one fitting of each name" {
   var home = stained_hall()
@@ -83,4 +86,66 @@ test "deleting a visit deletes what it found" {
   var home = stained_hall()
   home.remove_visit(day("2021-06-01"))
   expect home == home_with(["2021-01-01"], [carpet(inspected(["2021-01-01"]))])
+}
+
+fn is_there(home: Home, spot: Spot, when: When) -> Bool {
+  home.fittings[Int(spot)].items.any(item => item.fitted <= on(when) <= (item.removed else on(8)))
+}
+
+fn has_visit(home: Home, when: When) -> Bool { home.visits.any(visit => visit.date == on(when)) }
+
+fn is_on_a_settlement(home: Home, defect: Defect) -> Bool {
+  home.tenancies.all.any(it => it.settled_charges().any(charge => charge.defect_id == defect.id))
+}
+
+fn has_settled_defect(home: Home, spot: Spot, is_meant: fn(Defect) -> Bool) -> Bool {
+  defects = home.fittings[Int(spot)].items.flat_map(item => item.defects)
+  defects.any(defect => is_meant(defect) and is_on_a_settlement(home, defect))
+}
+
+// The proofs say what an edit does if it's accepted, and a page that refused them all would pass.
+// This says whether the edits of a walk round have to be accepted, or is none for another step.
+fn should_accept(home: Home, step: Step) -> Bool? {
+  match step {
+    :inspect(spot, when, _) => is_there(home, spot, when)
+    :skip(spot, when) if has_settled_defect(home, spot, it => it.seen == [on(when)]) => false
+    :skip(spot, when) | :tick(spot, when, _, false) =>
+      has_visit(home, when) and is_there(home, spot, when)
+    :tick(spot, when, id, true) => {
+      items = home.fittings[Int(spot)].items
+      var item = copy (try items.first_where(it => it.was_inspected(on(when))))
+      defect = copy (try item.defects.first_where(it => it.id == id))
+      if on(when) < defect.first_seen() { return none }
+
+      // On the day of its repair, this visit may be all that tells it from a later stain.
+      item.set_seen(id, on(when), true)
+      on(when) <= (defect.repair?.date else on(8))
+        and (model_has_double(items) or not model_has_double([item]))
+    }
+    :delete_defect(spot, id) => not has_settled_defect(home, spot, it => it.id == id)
+    :delete_visit(when) =>
+      not Spot.all.any(spot => has_settled_defect(home, spot, it => it.seen == [on(when)]))
+    :delete_tenancy(id) =>
+      not home.tenancies.all.any(it => it.id == id and it.settlement is not none)
+    else => none
+  }
+}
+
+test "whatever a clerk does, the log is consistent, and a walk round is never refused" (
+  start: Start,
+  steps: List<Step>,
+) {
+  var home = opening_home(start)
+  for step in steps {
+    expected = should_accept(home, step)
+    had_double = home.fittings.map(fitting => model_has_double(fitting.items))
+    var is_accepted = true
+    take_step(edit home, step) catch _ { is_accepted = false }
+    expect expected is none or expected == is_accepted
+    expect is_consistent(Logbook { homes: [copy home] })
+
+    // Only losing an inspection can make a double.
+    if step is :skip(..) | :delete_visit(_) { continue }
+    for i, fitting in home.fittings { expect had_double[i] or not model_has_double(fitting.items) }
+  }
 }

@@ -1,3 +1,4 @@
+import ./clerk { Start, Step, all_defects, opening_home, take_step }
 import ./examples { ann, ann_and_bo, bo, day, let_to, mark, settle_at, today }
 import ./tenancy { Tenancy }
 
@@ -103,4 +104,22 @@ test "no edit takes a settled defect out of the log, even one that was waived" {
   expect home.change(it => it.fittings.clear()) fails :loses_defect(["Bo", "Ann"])
   expect home == was
   expect home.change(it => it.remove_visit(day("2024-01-01"))) succeeds
+}
+
+test "whatever a clerk does, a settlement only goes by reopening, and its defects stay in the log" (
+  start: Start,
+  steps: List<Step>,
+) {
+  var home = opening_home(start)
+  for step in steps {
+    settled = home.tenancies.all.filter(it => it.settlement is not none)
+    take_step(edit home, step) catch _ { continue }
+    for tenancy in settled {
+      if step == :reopen(settled[settled.size - 1].id) and tenancy == settled.last() { continue }
+      expect home.tenancies.all.has(tenancy)
+      for charge in tenancy.settled_charges() {
+        expect all_defects(home).any(defect => defect.id == charge.defect_id)
+      }
+    }
+  }
 }
