@@ -88,7 +88,11 @@ pub fn change_home(
 }
 
 pub fn change_fitting(home_id: Id, fitting_id: Id, name: Str, make_change: fn(edit Fitting)) {
-  change_home(home_id, name, home => home.change_fitting(fitting_id, fitting => make_change(edit fitting)))
+  change_home(
+    home_id,
+    name,
+    home => home.change_fitting(fitting_id, fitting => make_change(edit fitting)),
+  )
 }
 
 pub fn undo_last_change() {

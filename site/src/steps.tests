@@ -217,8 +217,10 @@ pub fn whole_window(size: (Int, Int)) -> BoundingBox {
 }
 
 pub fn is_within(inner: BoundingBox, outer: BoundingBox) -> Bool {
-  outer.x <= inner.x and inner.x + inner.width <= outer.x + outer.width
-    and outer.y <= inner.y and inner.y + inner.height <= outer.y + outer.height
+  outer.x <= inner.x
+    and inner.x + inner.width <= outer.x + outer.width
+    and outer.y <= inner.y
+    and inner.y + inner.height <= outer.y + outer.height
 }
 
 // Pointing fails the test if something else is in the way.

@@ -88,7 +88,7 @@ test "VAT doesn't take a charge above the value that's left, and the reason says
   ]
 }
 
-test "a rate that isn't allowed is refused, and the old one stays" {
+test "a rate of VAT that isn't allowed is refused, and the old one stays" {
   tab = open_stained_hall()
   set_vat(tab, "100")
   expect total_for(tab, "Ann") == "£400.00"
@@ -102,7 +102,7 @@ test "a rate that isn't allowed is refused, and the old one stays" {
   expect total_for(tab, "Ann") == "£400.00"
 }
 
-test "a rate can be typed with a point or a comma" {
+test "a rate of VAT can be typed with a point or a comma" {
   tab = open_tab("/")
   set_vat(tab, each("17,25", " 17.25 "))
   expect tab.value("VAT on quotes") == "17.25"

@@ -43,7 +43,7 @@ test "a forgotten stain is only put right if the clerk says that it had gone" {
   expect total_for(tab, "Ann") == "£0.00" and tab.texts(css(".uncharged .badge")) == ["Put right"]
 }
 
-test "cancelling the question logs nothing, and goes back to the form" {
+test "cancelling the question about a forgotten stain logs nothing, and goes back to the form" {
   tab = log_forgotten_ink()
   if each(true, false) { tab.press("escape") } else { cancel_question(tab) }
 
@@ -98,7 +98,7 @@ test "removing a repair asks about the inspections since" {
   expect tab.is_checked("Ink")
 }
 
-test "so does moving a repair to after an inspection" {
+test "moving a repair to after an inspection asks whether the defect was still there" {
   tab = open_tab("/")
   open_fitting(tab, "Kitchen · Fridge")
   tab.click("Repair Cracked salad drawer")
@@ -108,7 +108,7 @@ test "so does moving a repair to after an inspection" {
   expect total_for(tab, "Marta Kowal") == "£326.31"
 }
 
-test "each defect has its own answer, and nothing is saved until the last" {
+test "removing a replacement asks about each defect in turn, and saves nothing until the last" {
   tab = replace_stained(["Ink", "Wine"])
   remove_replacement(tab)
   tab.click("Yes")
@@ -168,7 +168,7 @@ test "moving a visit to after a stain was found asks about it, and one Undo take
   expect not tab.is_checked("Ink")
 }
 
-test "once the clerk has said that it had gone, moving that visit again asks nothing" {
+test "once the clerk has said that a moved visit found a stain gone, moving it again asks nothing" {
   tab = move_past_ink()
   tab.click("No")
   expect total_for(tab, "Ann") == "£0.00" and tab.texts(css(".uncharged .badge")) == ["Put right"]
@@ -177,7 +177,7 @@ test "once the clerk has said that it had gone, moving that visit again asks not
   expect tab.count(css("dialog")) == 0 and tab.address().ends_with("/visits/2023-12-31")
 }
 
-test "cancelling the question leaves the visit where it was" {
+test "cancelling the question about a move leaves the visit where it was" {
   tab = move_past_ink()
   cancel_question(tab)
   tab.click("Cancel")
@@ -262,14 +262,14 @@ test "ticking a stain before its first sighting asks once, and one Undo takes it
   expect total_for(tab, "Ann") == "£0.00" and total_for(tab, "Bo") == "£200.00"
 }
 
-test "if it had gone at the visits between, neither tenant pays" {
+test "if a stain that's ticked early had gone at the visits between, neither tenant pays" {
   tab = tick_wine_early()
   tab.click("No")
   expect tab.is_checked("Wine")
   expect total_for(tab, "Ann") == "£0.00" and total_for(tab, "Bo") == "£0.00"
 }
 
-test "cancelling the question leaves the box unticked" {
+test "cancelling the question about a tick leaves the box unticked" {
   tab = tick_wine_early()
   cancel_question(tab)
   expect not tab.is_checked("Wine") and total_for(tab, "Bo") == "£200.00"

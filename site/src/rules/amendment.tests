@@ -27,7 +27,7 @@ fn new_tickboxes(was: Home, now: Home) -> List<Tickbox> {
   tickboxes(now).filter(it => it.is_later and not known.has((it.defect_id, it.day)))
 }
 
-test "whatever a clerk does, no other visit comes to have found a defect gone unless they say so" (
+test "whatever a clerk does, no edit has a later visit newly find a defect gone unless they say so" (
   start: Start,
   steps: List<(Step, Bool)>,
 ) {

@@ -21,7 +21,7 @@ type Tampering =
   | fittings_with_one_id
   | tenancies_with_one_id
 
-test "a log isn't consistent after any of these edits by hand" {
+test "a log isn't consistent if its visits, grades or ids have been tampered with" {
   var home = opening_home()
   expect is_sound(home)
   match each(Tampering.all) {
@@ -41,7 +41,7 @@ test "a log isn't consistent after any of these edits by hand" {
 
 type Forgery = paid_twice | listed_twice | defect_missing | before_move_out | no_move_out
 
-test "a log isn't consistent after any of these edits to a settlement" {
+test "a log isn't consistent if it has a settlement that the page couldn't have made" {
   var home = opening_home(:settled)
   expect is_sound(home)
   var tenancies = copy home.tenancies.all
@@ -64,7 +64,7 @@ test "a log isn't consistent after any of these edits to a settlement" {
   expect not is_sound(home)
 }
 
-test "a log is consistent if two tenancies paid for entries that have since become one defect" {
+test "a log is consistent if two tenancies paid for entries that have since become a double" {
   steps: List<Step> = [
     :delete_defect(:oven, 3), :settle(0, :half), :settle(1, :half), :skip(:oven, 3),
   ]

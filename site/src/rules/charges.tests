@@ -1,10 +1,11 @@
 import ./defect { Kind, Repair }
 import ./examples { day, inspected, let_to, mark }
 
-// The item cost 1,000 in 2020 and lasts eight years, so it's worth 500 when Ann leaves.
+// The item cost 1,000 in 2020 and lasts eight years, so it's worth 500 when Ann leaves. Cy moves
+// in on that same day.
 const rule = Rule { life: 8 }
-const ann = let_to("Ann", "2022-01-01", "2024-01-01", id: 1)
-const bo = let_to("Bo", "2024-01-01", "2025-01-01", id: 2)
+const ann_tenancy = let_to("Ann", "2022-01-01", "2024-01-01", id: 1)
+const cy_tenancy = let_to("Cy", "2024-01-01", "2025-01-01", id: 2)
 const today = day("2026-01-01")
 const visits: List<Str> = ["2022-01-01", "2023-01-01", "2024-01-01", "2025-01-01"]
 
@@ -23,7 +24,7 @@ fn outcome(assessment: Assessment) -> List<(Verdict, Money)> {
 }
 
 fn for_ann(defects: List<Defect>, vat_rate: VatRate = 0) -> List<(Verdict, Money)> {
-  outcome(assessed(inspected(visits, defects), ann, vat_rate: vat_rate))
+  outcome(assessed(inspected(visits, defects), ann_tenancy, vat_rate: vat_rate))
 }
 
 test "damage is charged at its quote, and wear isn't charged at all" {
@@ -48,15 +49,15 @@ test "two entries in the same words are charged once, unless a repair was found 
   // A visit on the day of the repair counts, unless it saw the stain.
   checks = visits + ["2023-02-01"]
   seen_that_day = Defect { ..mended, seen: mended.seen + [day("2023-02-01")] }
-  expect assessed(inspected(checks, [mended, again]), ann).total() == 145
-  expect assessed(inspected(checks, [seen_that_day, again]), ann).total() == 65
+  expect assessed(inspected(checks, [mended, again]), ann_tenancy).total() == 145
+  expect assessed(inspected(checks, [seen_that_day, again]), ann_tenancy).total() == 65
 }
 
-test "a second entry is listed as one even if its window runs past move-out" {
+test "a later double is listed as one even if its window runs past move-out" {
   mended = Defect { ..mark(["2023-01-01"]), repair: Repair { date: day("2023-02-01"), cost: 65 } }
   again = Defect { ..mark(["2025-01-01"]), id: 2 }
   item = inspected(["2022-01-01", "2023-01-01", "2025-01-01"], [mended, again])
-  expect outcome(assessed(item, ann)) == [(:damage, 65), (:later_double, 0)]
+  expect outcome(assessed(item, ann_tenancy)) == [(:damage, 65), (:later_double, 0)]
 }
 
 test "an item that's beyond repair costs what it was still worth, and not a new one" {
@@ -75,16 +76,16 @@ test "damage that has gone by move-out is only charged if the landlord paid for 
 
 test "damage isn't taken to have gone just because the item was skipped at move-out" {
   item = inspected(["2022-01-01", "2023-01-01"], [mark(["2023-01-01"], :quoted(80))])
-  expect outcome(assessed(item, ann)) == [(:damage, 80)]
+  expect outcome(assessed(item, ann_tenancy)) == [(:damage, 80)]
 }
 
 test "the next tenant isn't charged for the same defect, or for value that an earlier one was" {
   old_burn = mark(["2024-01-01", "2025-01-01"], :quoted(300))
   item = inspected(visits, [old_burn, mark(["2025-01-01"], :beyond_repair, id: 2)])
-  expect outcome(assessed(item, ann)) == [(:damage, 300), (:came_later, 0)]
+  expect outcome(assessed(item, ann_tenancy)) == [(:damage, 300), (:came_later, 0)]
 
   // 1,095 of 2,922 days are left, which is 374.74, and Ann's 300 comes off that.
-  assessment = assessed(item, bo, after: [ann])
+  assessment = assessed(item, cy_tenancy, after: [ann_tenancy])
   expect (assessment.value, assessment.written_off) == (374.74, 300)
   expect outcome(assessment) == [(:already_there, 0), (:damage, 74.74)]
 }
@@ -93,15 +94,15 @@ test "a repair gives the item back the value that was charged for" {
   repair = Repair { date: day("2024-01-05"), cost: 300 }
   mended = Defect { ..mark(["2024-01-01"]), repair }
   item = inspected(visits, [mended, mark(["2025-01-01"], :beyond_repair, id: 2)])
-  expect assessed(item, bo, after: [ann]).total() == 374.74
+  expect assessed(item, cy_tenancy, after: [ann_tenancy]).total() == 374.74
 }
 
 test "an item is valued when it's taken out, or today if the tenancy is still running" {
   item = inspected([])
   removed = Item { ..item, removed: day("2023-03-01") }
-  expect valuation_day(removed, ann, today) == day("2023-03-01")
-  expect valuation_day(item, ann, today) == day("2024-01-01")
-  expect valuation_day(item, let_to("Cy", "2025-02-01"), today) == today
+  expect valuation_day(removed, ann_tenancy, today) == day("2023-03-01")
+  expect valuation_day(item, ann_tenancy, today) == day("2024-01-01")
+  expect valuation_day(item, let_to("Di", "2025-02-01"), today) == today
 }
 
 test "a mark that had gone by move-out isn't charged because it came back for the next tenant" {
@@ -111,7 +112,7 @@ test "a mark that had gone by move-out isn't charged because it came back for th
 test "damage that one visit overlooked is still charged if the move-out found it" {
   checks: List<Str> = ["2022-01-01", "2022-06-01", "2023-01-01", "2024-01-01"]
   item = inspected(checks, [mark(["2022-06-01", "2024-01-01"], :quoted(80))])
-  expect assessed(item, ann).total() == 80
+  expect assessed(item, ann_tenancy).total() == 80
 }
 
 test "an item that was beyond repair at move-in has no value left to charge for" {
@@ -120,22 +121,22 @@ test "an item that was beyond repair at move-in has no value left to charge for"
     == [(:already_there, 0), (:damage, 0)]
 }
 
-test "nor has one that the tenancy's first inspection found beyond repair, a day after move-in" {
+test "an item has no value left if it's first inspected a day after move-in, and is beyond repair" {
   checks: List<Str> = ["2022-01-02", "2024-01-01"]
   item =
     inspected(checks, [mark(checks, :beyond_repair), mark(["2024-01-01"], :beyond_repair, id: 2)])
-  expect outcome(assessed(item, ann)) == [(:cannot_place, 0), (:damage, 0)]
+  expect outcome(assessed(item, ann_tenancy)) == [(:cannot_place, 0), (:damage, 0)]
 }
 
 test "an item that has worn out has no value, even for damage that the landlord had repaired" {
   cleaned = Defect { ..mark(["2023-01-01"]), repair: Repair { date: day("2023-02-01"), cost: 65 } }
   worn = mark(["2024-01-01"], :beyond_repair, each(Kind.all.filter(kind => kind.is_wear)), id: 2)
-  assessment = assessed(inspected(visits, [cleaned, worn]), ann)
+  assessment = assessed(inspected(visits, [cleaned, worn]), ann_tenancy)
   expect (assessment.had_worn_out, assessment.value, assessment.written_off) == (true, 0, 0)
   expect outcome(assessment) == [(:damage, 0), (:fair_wear, 0)]
 }
 
-test "it keeps its value if that wear had been repaired, or found gone, by the day it's valued" {
+test "an item that wore out keeps its value if the wear was repaired or gone by the day it's valued" {
   worn = mark(["2023-01-01"], :beyond_repair, :thinning, id: 2)
   rewoven = Defect { ..worn, repair: Repair { date: day("2023-02-01"), cost: 200 } }
   expect for_ann([mark(["2024-01-01"], :quoted(900)), each(worn, rewoven)])[0] == (:damage, 500)
@@ -160,6 +161,6 @@ test "VAT counts towards the item's remaining value, and never takes a charge ab
 test "an earlier tenant's VAT comes off the next one's limit" {
   old_burn = mark(["2024-01-01", "2025-01-01"], :quoted(300))
   item = inspected(visits, [old_burn, mark(["2025-01-01"], :quoted(50), id: 2)])
-  assessment = assessed(item, bo, after: [ann], vat_rate: 20)
+  assessment = assessed(item, cy_tenancy, after: [ann_tenancy], vat_rate: 20)
   expect (assessment.written_off, assessment.total()) == (360, 14.74)
 }

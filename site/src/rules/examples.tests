@@ -39,9 +39,9 @@ pub fn graded(grades: [(Str, Grade)], defects: List<Defect> = [], cost: Price = 
   Item { ..inspected([], defects, cost), checks }
 }
 
-// These are the ids of the two tenancies in `ann_and_bo`.
-pub const ann: Id = 1
-pub const bo: Id = 2
+// These are the two tenancies in `ann_and_bo`.
+pub const ann_id: Id = 1
+pub const bo_id: Id = 2
 pub const today: Day = day("2026-06-01")
 
 // The carpet is worth 500 when Ann leaves, and 249.82 when Bo does. Mark 1 is hers and Mark 2 is
@@ -50,8 +50,12 @@ pub fn ann_and_bo(other_defects: List<Defect> = []) -> Home {
   visits: List<Str> = ["2022-01-01", "2024-01-01", "2024-02-01", "2026-01-01"]
   defects = [mark(visits[1..], :quoted(200), id: 1), mark(visits[3..], :quoted(200), id: 2)]
   var home = home_with(visits, [carpet(inspected(visits, defects + other_defects))])
-  home.tenancies.add(Tenancy { ..let_to("Ann", "2022-01-01", "2024-01-01", id: ann), deposit: 900 })
-  home.tenancies.add(let_to("Bo", "2024-02-01", "2026-01-01", id: bo))
+  home.tenancies.add(Tenancy {
+    ..let_to("Ann", "2022-01-01", "2024-01-01", id: ann_id),
+    deposit: 900,
+  })
+
+  home.tenancies.add(let_to("Bo", "2024-02-01", "2026-01-01", id: bo_id))
   home
 }
 

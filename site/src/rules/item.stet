@@ -152,7 +152,9 @@ pub fn Item.overtaking_sightings(self, defect: Defect, from: Day, to: Day) -> Li
 
   defect.seen.filter(day => {
     overtakes(day, defect, from, to)
-      or @defects.any(first => overtakes(day, first, from, to) and is_later_double_of(self, defect, first))
+      or @defects.any(
+        first => overtakes(day, first, from, to) and is_later_double_of(self, defect, first)
+      )
   })
 }
 

@@ -1,6 +1,6 @@
 import ./defect { Defect, Repair }
 import ./examples {
-  ann, ann_and_bo, bo, carpet, day, home_with, inspected, let_to, mark, settle_at,
+  ann_id, ann_and_bo, bo_id, carpet, day, home_with, inspected, let_to, mark, settle_at,
 }
 import ./charges { Verdict }
 
@@ -58,7 +58,7 @@ fn outcomes(home: Home, position: Size) -> List<(Verdict, Money)> {
 test "what was agreed comes off the next tenant's limit, until the defect is repaired" {
   var home = ann_and_bo()
   expect outcomes(home, 1) == [(:already_there, 0), (:damage, 49.82)]
-  settle_at(edit home, ann, [150])
+  settle_at(edit home, ann_id, [150])
   expect outcomes(home, 1) == [(:already_there, 0), (:damage, 99.82)]
   home.set_repair(1, 1, Repair { date: day("2026-01-02"), cost: 180 })
   expect outcomes(home, 1)[1] == (:damage, 99.82)
@@ -69,13 +69,13 @@ test "what was agreed comes off the next tenant's limit, until the defect is rep
 test "an item that was beyond repair at move-in has no value, even if that was waived" {
   var home = ann_and_bo()
   home.describe_defect(1, 1, "Mark 1", :burn, :beyond_repair)
-  settle_at(edit home, ann, [each(0, 10)])
+  settle_at(edit home, ann_id, [each(0, 10)])
   expect outcomes(home, 1) == [(:already_there, 0), (:damage, 0)]
 }
 
 test "what a later tenant paid for isn't suggested to an earlier one, or taken off their limit" {
   var home = ann_and_bo()
-  settle_at(edit home, bo, [49.82])
+  settle_at(edit home, bo_id, [49.82])
   home.tick(1, day("2024-01-01"), 2, true)
   home.describe_defect(1, 1, "Mark 1", :stain, :quoted(900))
   expect outcomes(home, 0) == [(:damage, 500), (:already_settled("Bo"), 0)]
@@ -83,7 +83,7 @@ test "what a later tenant paid for isn't suggested to an earlier one, or taken o
 
 test "a stain that's paid for, repaired and found gone doesn't excuse a new one in the same words" {
   var home = ann_and_bo()
-  settle_at(edit home, ann, [150])
+  settle_at(edit home, ann_id, [150])
   for visit in ["2024-02-01", "2026-01-01"] { home.tick(1, day(visit), 1, false) }
   home.set_repair(1, 1, Repair { date: day("2024-01-15"), cost: 150 })
   home.describe_defect(1, 2, "Mark 1", :stain, :quoted(200))

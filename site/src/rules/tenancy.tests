@@ -11,7 +11,7 @@ test "tenancies are kept oldest first, and may touch but not overlap" {
   expect tenancies.save(let_to("Di", "2019-01-01", "2019-01-01", id: 4)) fails :ends_too_soon
 }
 
-test "a change that's refused keeps the tenancy as it was" {
+test "a refused change to a tenancy keeps it as it was" {
   var tenancies = Tenancies()
   tenancies.save(let_to("Ann", "2021-01-01", "2022-01-01", id: 1))
   tenancies.save(let_to("Bo", "2022-02-01", id: 2))

@@ -42,7 +42,7 @@ test "a defect that's logged late is in the notice, and counts for nothing until
   expect notice_for(tab, "Ann") == []
 }
 
-test "the warning is only for an amount above today's suggestion, or one that now needs a quote" {
+test "the notice only warns of an agreed amount above today's suggestion, or that now needs a quote" {
   tab = open_settled_hall()
   warning = " It was agreed at £150.00, which is above today's suggestion."
   cases: List<(Text, Text)> = [

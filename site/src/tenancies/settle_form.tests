@@ -36,7 +36,7 @@ test "a settlement takes the place of the draft, and one Undo takes it back" {
   }
 }
 
-test "the form starts at the suggestions, and shows the balance as it's filled in" {
+test "the settle form starts at the suggestions, and shows the balance as it's filled in" {
   tab = open_stained_hall()
   tab.click("Settle")
   expect tab.value("Day of settlement") == "2027-03-01" and tab.value(agreed_for("Ink")) == "200.00"
@@ -53,7 +53,7 @@ test "the form starts at the suggestions, and shows the balance as it's filled i
   expect tab.texts(css(".note, .deduction")) == ["Note: Only faint", "Keys Other deduction £12.50"]
 }
 
-test "a refusal says what's wrong, and keeps what was typed" {
+test "a refused settlement says what's wrong, and keeps what was typed" {
   tab = open_stained_hall()
   tab.click("Settle")
   add_deduction(tab, "Cleaning", "90")
@@ -173,7 +173,7 @@ fn open_two_tabs() -> (BrowserTab, BrowserTab) {
   (first, open_tab(first.address()))
 }
 
-test "a form that's open can't settle over another tab's settlement, or ahead of a later one" {
+test "an open settle form can't settle over another tab's settlement, or ahead of a later one" {
   (first, second) = open_two_tabs()
   tenant = each("Ann", "Bo")
   settle_as_suggested(second, tenant)
@@ -185,7 +185,7 @@ test "a form that's open can't settle over another tab's settlement, or ahead of
   expect settlement_of(second, tenant) == settled
 }
 
-test "a form that's open is held to a suggestion that another tab has lowered" {
+test "an open settle form is held to a suggestion that another tab has lowered" {
   (first, second) = open_two_tabs()
   second.click("Edit Ink")
   fill(second, [("Quote for the repair (GBP)", "120")], "Save defect")
@@ -197,7 +197,7 @@ test "a form that's open is held to a suggestion that another tab has lowered" {
   expect first.value(agreed_for("Ink")) == "150"
 }
 
-test "a form that's open drops a charge that another tab has deleted, and takes in a new one" {
+test "an open settle form drops a charge that another tab has deleted, and takes in a new one" {
   (first, second) = open_two_tabs()
   open_visit(second, "2024-01-01")
   log_stain(second, hall, "Oil", quote: "40")
@@ -244,7 +244,7 @@ test "a settlement from before there was a rate gets no VAT, for its tenant or t
   expect total_for(tab, "Bo") == "£99.82"
 }
 
-test "a form that's open settles at the rate that another tab has just set" {
+test "an open settle form uses the rate of VAT that another tab has just set" {
   (first, second) = open_two_tabs()
   set_vat(second, "20")
   wait(1s)

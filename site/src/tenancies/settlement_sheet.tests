@@ -57,7 +57,7 @@ test "neither a settled defect nor its fitting can be deleted" {
   expect tab.texts(css(".story h3")) == ["Ink", "Wine"]
 }
 
-test "nor can the only inspection that saw one, but its home can" {
+test "the only inspection that saw a settled defect can't be deleted, but its home can" {
   tab = open_settled_hall()
   settle_as_suggested(tab, "Bo")
   open_visit(tab, "2026-01-01")
@@ -115,7 +115,7 @@ test "a defect that has been paid for isn't suggested to the tenant that its win
   expect tab.texts(css(".revisions li"))[0].contains("£200.00 then, and £0.00 now. It was agreed")
 }
 
-test "one that was waived takes nothing off the next limit, and can be charged to its real tenant" {
+test "a waived defect takes nothing off the next limit, and can be charged to its real tenant" {
   tab = open_settled_hall(ink: "0")
   expect total_for(tab, "Bo") == "£200.00"
   move_ink_into_bos_tenancy(tab)

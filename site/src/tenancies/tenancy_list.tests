@@ -47,7 +47,7 @@ test "a deleted tenancy's defects stay, and are attributed to nobody" {
   expect tab.texts(css("[data-defect^=Iron] .outcome")) == ["While empty"]
 }
 
-test "a form that's open takes in another tab's change, and doesn't save over it unasked" {
+test "an open tenancy form takes in another tab's change, and doesn't save over it unasked" {
   (first, second) = (open_tab("/homes/1/tenancies"), open_tab("/homes/1/tenancies"))
   first.click("Edit Marta Kowal")
   first.type("Tenant's name", "Marta Kowalska")

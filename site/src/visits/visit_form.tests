@@ -54,7 +54,7 @@ test "a refused move names every fitting and defect, and every visit to untick i
   ]
 }
 
-test "if it's a second entry that would come first, the refusal says that it can be deleted" {
+test "if a move would put a later double first, the refusal says that it can be deleted" {
   tab = open_cleaned_hall()
   visit_hall(tab, ["2023-06-01", "2024-01-01"])
   log_stain(tab, hall, "Ink", quote: "150")

@@ -127,7 +127,7 @@ test "deleting a visit names every fitting that was replaced after its inspectio
     .contains(". Living room · Sofa and Kitchen · Oven were replaced that day. Each")
 }
 
-test "once that skip is confirmed, a fresh grade is the new item's, and skipping it asks nothing" {
+test "after a skip on a replacement's day, a fresh grade is the new item's, and is skipped unasked" {
   tab = open_replacement_day()
   grade(tab, hall, "Not inspected")
   confirm(tab)
@@ -162,7 +162,7 @@ test "deleting a visit reports nothing of an item that had left the home" {
   expect warning(tab) == "{grades_go} No other visit saw 2 defects that this one found."
 }
 
-test "skipping an item still says so if the visit really did find a defect gone" {
+test "the warning before a skip says so if the visit found a defect gone" {
   tab = open_hall()
   visit_hall(tab, ["2022-01-01", "2023-01-01"])
   log_stain(tab, hall, "Ink", quote: "200")
