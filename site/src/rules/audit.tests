@@ -1,4 +1,7 @@
-import ./clerk { Step, home_after, on, opening_home }
+import ./clerk {
+  Step, changeover, first_tenancy, home_after, on, opening_home, oven_ruin, oven_stain,
+  oven_stain_again, second_tenancy,
+}
 import ./doubles { has_double }
 import ./examples { carpet, home_with, inspected, let_to }
 import ./item { Check }
@@ -66,10 +69,14 @@ test "a log isn't consistent if it has a settlement that the page couldn't have 
 
 test "a log is consistent if two tenancies paid for entries that have since become a double" {
   steps: List<Step> = [
-    :delete_defect(:oven, 3), :settle(0, :half), :settle(1, :half), :skip(:oven, 3),
+    :delete_defect(:oven, oven_ruin),
+    :settle(first_tenancy, :half),
+    :settle(second_tenancy, :half),
+    :skip(:oven, changeover),
   ]
   home = home_after(steps, :stained_again)
-  expect home.tenancies.all[0].agreed_for(2) == 50 and home.tenancies.all[1].agreed_for(4) == 50
+  expect home.tenancies.all[0].agreed_for(oven_stain) == 50
+  expect home.tenancies.all[1].agreed_for(oven_stain_again) == 50
   expect is_sound(home) and has_double(home.fittings[1].items)
 }
 

@@ -2,7 +2,8 @@
 // README.md. It walks the calendar, and calls none of the rules.
 import ./charges { Verdict }
 import ./clerk {
-  Hundreds, Life, Start, Step, Terms, When, has_same_note, home_after, on, take_step,
+  Hundreds, Life, Start, Step, Terms, When, first_carpet_stain, has_same_note, home_after, last_day,
+  on, oven_ruin, oven_stain, oven_stain_again, second_carpet_stain, take_step,
 }
 import ./defect { Defect, Kind }
 import ./examples
@@ -249,7 +250,11 @@ fn charges(sheet: Sheet) -> List<(Id, Money)> {
 
 // The second tenant's 500 is held to 657.76 of value, less the first's 400. The oven that they
 // ruined had 1,922 of its 2,922 days left.
-expect sheets(home_after([])).map(charges) == [[(0, 400), (2, 0)], [(1, 257.76), (3, 219.25)], []]
+expect sheets(home_after([])).map(charges) == [
+  [(first_carpet_stain, 400), (oven_stain, 0)],
+  [(second_carpet_stain, 257.76), (oven_ruin, 219.25)],
+  [],
+]
 
 fn already_settled(start: Start) -> List<List<Id>> {
   sheets(home_after([], start)).map(sheet => {
@@ -258,9 +263,9 @@ fn already_settled(start: Start) -> List<List<Id>> {
 }
 
 // These starts do what they're for.
-expect already_settled(:passed_on) == [[], [0], []]
-expect already_settled(:passed_back) == [[1], [], []]
-expect already_settled(:double_paid_for) == [[], [4], []]
+expect already_settled(:passed_on) == [[], [first_carpet_stain], []]
+expect already_settled(:passed_back) == [[second_carpet_stain], [], []]
+expect already_settled(:double_paid_for) == [[], [oven_stain_again], []]
 
 test "whatever a clerk does, each line of each comparison is the model's" (
   start: Start,
@@ -284,8 +289,8 @@ test "however many repairs of a stain fail, the comparisons are as if there had 
   // The carpet's first stain is seen at every visit, so it can only be repaired after the last.
   var home = home_after([])
   for hundreds in repairs {
-    take_step(edit home, :repair(:carpet, 0, 8, hundreds))
-    take_step(edit home, :fail_repair(:carpet, 0))
+    take_step(edit home, :repair(:carpet, first_carpet_stain, last_day, hundreds))
+    take_step(edit home, :fail_repair(:carpet, first_carpet_stain))
   }
 
   expect home.fittings[0].items[0].defects[0].failed_repairs.size == repairs.size

@@ -15,6 +15,8 @@ import ./vat { VatRate }
 // With few days to choose from, visits, repairs and changeovers often fall on the same one.
 pub type When = Int where 0 <= it <= 8
 pub type Hundreds = Int where 0 <= it <= 9
+
+// This picks a defect or a tenancy by its id, or a description by its number.
 pub type Which = Int where 0 <= it <= 5
 
 // These are the two fittings' ids.
@@ -23,7 +25,7 @@ pub table Spot | id: Int {
   oven         | 2
 }
 
-pub type Pricing = unpriced | quoted(Hundreds) | beyond_repair
+pub type Pricing = unpriced | quoted(hundreds: Hundreds) | beyond_repair
 
 pub table Spelling | text: Str {
   spaced           | "Mark "
@@ -51,9 +53,9 @@ pub type Step =
   | inspect(Spot, When, Grade)
   | skip(Spot, When)
   | find(Spot, When, Note)
-  | tick(Spot, When, Which, Bool)
+  | tick(Spot, When, Which, is_seen: Bool)
   | describe(Spot, Which, Note)
-  | repair(Spot, Which, When, Hundreds)
+  | repair(Spot, Which, When, hundreds: Hundreds)
   | unrepair(Spot, Which)
   | fail_repair(Spot, Which)
   | restore_repair(Spot, Which)
@@ -112,13 +114,13 @@ fn amend_and_answer(edit home: Home, amendment: Amendment, was_there: Bool) {
 // This is done on the last day, under the usual rules.
 fn settle_by(edit home: Home, id: Which, bargain: Bargain) {
   position = home.tenancies.position_of(id) else return
-  charged = draft(home, position, Policy {}, on(8)).charged()
+  charged = draft(home, position, Policy {}, on(last_day)).charged()
   agreements = List.filled_by(charged.size, i => Agreement {
     defect_id: charged[i].id,
     amount: bargain.amount(i, charged[i].line.charge),
   })
 
-  settle(edit home, id, Offer { day: on(8), agreements }, Policy {}, :gbp, on(8), _ => [])
+  settle(edit home, id, Offer { day: on(last_day), agreements }, Policy {}, :gbp, on(last_day), _ => [])
 }
 
 // `was_there` is the clerk's answer to any question that the step raises.
@@ -144,22 +146,22 @@ fn make_edit(edit home: Home, step: Step, was_there: Bool) {
 
       amend_and_answer(edit home, :add_defect(spot.id, defect), was_there)
     }
-    :tick(spot, when, id, true) =>
-      amend_and_answer(edit home, :tick(spot.id, on(when), id), was_there)
-    :tick(spot, when, id, false) => home.tick(spot.id, on(when), id, false)
-    :describe(spot, id, note) =>
-      home.describe_defect(spot.id, id, note.description(), note.kind, note.remedy())
-    :repair(spot, id, when, hundreds) => {
+    :tick(spot, when, defect_id, true) =>
+      amend_and_answer(edit home, :tick(spot.id, on(when), defect_id), was_there)
+    :tick(spot, when, defect_id, false) => home.tick(spot.id, on(when), defect_id, false)
+    :describe(spot, defect_id, note) =>
+      home.describe_defect(spot.id, defect_id, note.description(), note.kind, note.remedy())
+    :repair(spot, defect_id, when, hundreds) => {
       repair = Repair { date: on(when), cost: price(hundreds) }
-      amend_and_answer(edit home, :set_repair(spot.id, id, repair), was_there)
+      amend_and_answer(edit home, :set_repair(spot.id, defect_id, repair), was_there)
     }
-    :unrepair(spot, id) => amend_and_answer(edit home, :set_repair(spot.id, id, none), was_there)
-    :fail_repair(spot, id) => amend_and_answer(edit home, :fail_repair(spot.id, id), was_there)
-    :restore_repair(spot, id) => {
-      defect = all_defects(home).first_where(it => it.id == id) else return
-      home.restore_repair(spot.id, id, defect.failed_repairs.first() else return)
+    :unrepair(spot, defect_id) => amend_and_answer(edit home, :set_repair(spot.id, defect_id, none), was_there)
+    :fail_repair(spot, defect_id) => amend_and_answer(edit home, :fail_repair(spot.id, defect_id), was_there)
+    :restore_repair(spot, defect_id) => {
+      defect = all_defects(home).first_where(it => it.id == defect_id) else return
+      home.restore_repair(spot.id, defect_id, defect.failed_repairs.first() else return)
     }
-    :delete_defect(spot, id) => home.remove_defect(spot.id, id)
+    :delete_defect(spot, defect_id) => home.remove_defect(spot.id, defect_id)
     :replace(spot, when, hundreds) => home.replace(spot.id, on(when), price(hundreds))
     :unreplace(spot) => amend_and_answer(edit home, :unreplace(spot.id), was_there)
     :take_out(spot, when) =>
@@ -180,71 +182,99 @@ fn make_edit(edit home: Home, step: Step, was_there: Bool) {
   }
 }
 
+// The opening log has three tenancies, and the last is still running.
+pub const first_tenancy: Which = 0
+pub const second_tenancy: Which = 1
+const third_tenancy: Which = 2
+
+// These are all nine of its days.
+const first_move_in: When = 0
+const early_in_first: When = 1
+const late_in_first: When = 2
+pub const changeover: When = 3
+const during_second: When = 4
+const second_move_out: When = 5
+const third_move_in: When = 6
+const during_third: When = 7
+pub const last_day: When = 8
+
+// Its defects get these ids, in the order that they're found. Only some starts have the last.
+pub const first_carpet_stain: Which = 0
+pub const second_carpet_stain: Which = 1
+pub const oven_stain: Which = 2
+pub const oven_ruin: Which = 3
+pub const oven_stain_again: Which = 4
+
 // Starting from a full log means that most runs have something to charge for. The carpet gets a
 // quoted stain in each of two tenancies. The oven gets one with no price, and is ruined later. It
 // isn't inspected after that, so it can be taken out or replaced.
 const opening_steps: List<Step> = [
-  :let_home(0, 0, 3),
-  :let_home(1, 3, 5),
-  :let_home(2, 6, none),
-  :inspect(:carpet, 0, :good),
-  :inspect(:carpet, 2, :good),
-  :find(:carpet, 2, Note { words: 0, pricing: :quoted(4) }),
-  :inspect(:carpet, 3, :good),
-  :inspect(:carpet, 5, :fair),
-  :find(:carpet, 5, Note { words: 1, pricing: :quoted(5) }),
-  :inspect(:carpet, 6, :fair),
-  :inspect(:carpet, 7, :fair),
-  :inspect(:carpet, 8, :worn),
-  :inspect(:oven, 0, :as_new),
-  :inspect(:oven, 1, :good),
-  :find(:oven, 1, Note { words: 0, pricing: :unpriced }),
-  :inspect(:oven, 3, :fair),
-  :inspect(:oven, 4, :worn),
-  :find(:oven, 4, Note { words: 1, pricing: :beyond_repair }),
+  :let_home(first_tenancy, first_move_in, changeover),
+  :let_home(second_tenancy, changeover, second_move_out),
+  :let_home(third_tenancy, third_move_in, none),
+  :inspect(:carpet, first_move_in, :good),
+  :inspect(:carpet, late_in_first, :good),
+  :find(:carpet, late_in_first, Note { words: 0, pricing: :quoted(hundreds: 4) }),
+  :inspect(:carpet, changeover, :good),
+  :inspect(:carpet, second_move_out, :fair),
+  :find(:carpet, second_move_out, Note { words: 1, pricing: :quoted(hundreds: 5) }),
+  :inspect(:carpet, third_move_in, :fair),
+  :inspect(:carpet, during_third, :fair),
+  :inspect(:carpet, last_day, :worn),
+  :inspect(:oven, first_move_in, :as_new),
+  :inspect(:oven, early_in_first, :good),
+  :find(:oven, early_in_first, Note { words: 0, pricing: :unpriced }),
+  :inspect(:oven, changeover, :fair),
+  :inspect(:oven, during_second, :worn),
+  :find(:oven, during_second, Note { words: 1, pricing: :beyond_repair }),
 ]
 
-// Random steps would seldom bring a stain back after its repair, or pass a settled one to another
-// tenant, so a log can start out that way.
+// Random steps would seldom reach these logs, so a run can start from one.
 pub type Start =
+  // This is just the opening log.
   | plain
+  // The oven's stain is cleaned, found gone and found again, so one edit could make a double.
   | stained_again
+  // The inspection between those two stains has been skipped, so the log has a double already.
   | doubled
+  // The first two tenancies are settled, so edits meet the refusals that protect a settlement.
   | settled
+  // The first tenant has paid for a stain whose window now lies in the second tenancy.
   | passed_on
+  // The second tenant has paid for a stain whose window now lies in the first tenancy.
   | passed_back
+  // The first tenant has paid for the oven's stain. Its other entry now comes first, and lies in the
+  // second tenancy, so only that payment keeps it from being charged again.
   | double_paid_for
-
-// The oven's first stain is cleaned, found gone, and then found again.
-const restaining_steps: List<Step> = [
-  :tick(:oven, 3, 2, false),
-  :tick(:oven, 4, 2, false),
-  :repair(:oven, 2, 2, 1),
-  :find(:oven, 4, Note { words: 0, spelling: :run_together, pricing: :quoted(1) }),
-]
-
-// The carpet's first stain now falls in the second tenancy.
-const passing_on_steps: List<Step> = [:tick(:carpet, 2, 0, false), :tick(:carpet, 3, 0, false)]
-
-// The first tenant pays for the oven's stain. Its second entry is left as the one that came first,
-// in the second tenancy.
-const paying_steps: List<Step> = [
-  :settle(0, :half),
-  :unrepair(:oven, 2),
-  :inspect(:oven, 5, :worn),
-  :tick(:oven, 5, 2, true),
-  :tick(:oven, 1, 2, false),
-]
 
 fn Start.steps(self) -> List<Step> {
   match self {
     :plain => opening_steps
-    :stained_again => opening_steps + restaining_steps
-    :doubled => opening_steps + restaining_steps + [:skip(:oven, 3)]
-    :settled => opening_steps + [:settle(0, :half), :settle(1, :in_full)]
-    :passed_on => opening_steps + [:settle(0, :half)] + passing_on_steps
-    :passed_back => opening_steps + [:settle(1, :half), :tick(:carpet, 3, 1, true)]
-    :double_paid_for => Start.doubled.steps() + paying_steps + [:inspect(:oven, 3, :fair)]
+    :stained_again => opening_steps + [
+      :tick(:oven, changeover, oven_stain, is_seen: false),
+      :tick(:oven, during_second, oven_stain, is_seen: false),
+      :repair(:oven, oven_stain, late_in_first, hundreds: 1),
+      :find(:oven, during_second, Note { words: 0, spelling: :run_together, pricing: :quoted(hundreds: 1) }),
+    ]
+    :doubled => Start.stained_again.steps() + [:skip(:oven, changeover)]
+    :settled => opening_steps + [:settle(first_tenancy, :half), :settle(second_tenancy, :in_full)]
+    :passed_on => opening_steps + [
+      :settle(first_tenancy, :half),
+      :tick(:carpet, late_in_first, first_carpet_stain, is_seen: false),
+      :tick(:carpet, changeover, first_carpet_stain, is_seen: false),
+    ]
+    :passed_back => opening_steps + [
+      :settle(second_tenancy, :half),
+      :tick(:carpet, changeover, second_carpet_stain, is_seen: true),
+    ]
+    :double_paid_for => Start.doubled.steps() + [
+      :settle(first_tenancy, :half),
+      :unrepair(:oven, oven_stain),
+      :inspect(:oven, second_move_out, :worn),
+      :tick(:oven, second_move_out, oven_stain, is_seen: true),
+      :tick(:oven, early_in_first, oven_stain, is_seen: false),
+      :inspect(:oven, changeover, :fair),
+    ]
   }
 }
 

@@ -1,4 +1,7 @@
-import ./clerk { Bargain, Start, Step, Terms, Which, all_defects, home_after, on, take_step }
+import ./clerk {
+  Bargain, Start, Step, Terms, Which, all_defects, first_tenancy, home_after, on, second_tenancy,
+  take_step,
+}
 import ./home { Home }
 import ./policy { Policy }
 import ./statement { draft }
@@ -23,8 +26,8 @@ test "whatever a clerk does after settling, the revisions are just the suggestio
   steps: List<Step>,
   terms: Terms,
 ) {
-  id: Which = each(0, 1)
-  var home = home_after([:reopen(1), :reopen(id)], start)
+  id: Which = each(first_tenancy, second_tenancy)
+  var home = home_after([:reopen(second_tenancy), :reopen(id)], start)
   then = suggestions(home, id, Policy {})
   take_step(edit home, :settle(id, bargain))
   expect revisions(draft(home, id, Policy {}, on(8))) == []
