@@ -141,6 +141,12 @@ pub fn log_repair(tab: BrowserTab, description: Str, date: Str, cost: Str) {
   fill(tab, [("Repaired on", date), ("Cost to the landlord (GBP)", cost)], "Save repair")
 }
 
+pub fn edit_ink(tab: BrowserTab, field: Str, text: Str) {
+  open_fitting(tab, hall)
+  tab.click("Edit Ink")
+  fill(tab, [(field, text)], "Save defect")
+}
+
 // Ink is found in 2023, and cleaned a month later for 80.
 pub fn open_cleaned_hall() -> BrowserTab {
   tab = open_hall()

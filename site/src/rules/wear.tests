@@ -1,5 +1,6 @@
 import ./defect { Defect, Repair }
 import ./examples { carpet, day, graded, home_with, mark }
+import ./fitting { Fitting }
 
 // Carpets last eight years by the agency's rule, which is 2,922 days.
 fn carpet_life(items: List<Item>) -> Int {
@@ -44,6 +45,12 @@ test "a repair that failed lifted no grade, so it leaves nothing out" {
 test "a kinder clerk, or years spent worn out, can't make a life endless" {
   expect carpet_life([graded([("2020-01-01", :worn), ("2020-01-02", :as_new)])]) == 2923
   expect carpet_life([graded([("2020-01-01", :worn_out), ("2030-01-01", :worn_out)])]) == 2922
+}
+
+test "ten walls that lose no grade in a year take paint from five years to fifteen" {
+  wall = carpet(graded([("2026-01-01", :good), ("2026-12-31", :good)]))
+  home = home_with([], List.filled(10, Fitting { ..wall, category: :decoration }))
+  expect learn([home], Policy {}).pace(:decoration).life_in_days() == 1826 + 10 * 364
 }
 
 fn change_in_a_year(to: Grade) -> Change {

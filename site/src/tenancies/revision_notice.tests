@@ -1,7 +1,8 @@
 import test_tabs { BrowserTab, css, open_tab, role }
 import ../steps {
-  fill, hall, log_stain, open_comparison, open_fitting, open_hall, open_settled_hall, open_visit,
-  reopen_for, rows, set_carpet_life, settle_as_suggested, settlement_of, total_for, visit_hall,
+  edit_ink, fill, hall, log_stain, open_comparison, open_fitting, open_hall, open_settled_hall,
+  open_visit, reopen_for, rows, set_carpet_life, settle_as_suggested, settlement_of, total_for,
+  visit_hall,
 }
 
 with test_tabs
@@ -9,12 +10,6 @@ with test_tabs
 fn notice_for(tab: BrowserTab, tenant: Str) -> List<Text> {
   open_comparison(tab, tenant)
   tab.texts(css(".revisions li"))
-}
-
-fn edit_ink(tab: BrowserTab, field: Str, text: Str) {
-  open_fitting(tab, hall)
-  tab.click("Edit Ink")
-  fill(tab, [(field, text)], "Save defect")
 }
 
 test "a settlement outlasts a new rule and a new name, and the notice warns of what was overpaid" {
