@@ -32,6 +32,11 @@ pub proof fn only_quotes_have_vat(home: Home, position: Size, policy: Policy, to
         charge <= quote
       }
   }
+
+  // The rate reaches each finding through its entry's Basis.
+  prove every entry in draft(home, position, policy, today).entries {
+    entry.assessment.vat_rate == policy.vat_rate
+  }
 }
 
 // No defect is charged to two tenancies, even if the agency's rules change between the two drafts.
