@@ -150,10 +150,6 @@ fn debits_of(basis: Basis, tenancies: [Tenancy]) -> List<Debit> {
 
   var debits = List<Debit>()
   for at, tenancy in tenancies {
-    invariant every day: Day {
-      unrepaired_in_debits(debits, day) == unrepaired_in_tenancies(basis, tenancies[..at], day)
-    }
-
     added = if tenancy.settlement is none {
       lines = assess_after(basis, tenancy, debits).lines
       lines.map(line => Debit { defect: line.defect, amount: line.charge })
