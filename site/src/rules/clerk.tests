@@ -120,7 +120,15 @@ fn settle_by(edit home: Home, id: Which, bargain: Bargain) {
     amount: bargain.amount(i, charged[i].line.charge),
   })
 
-  settle(edit home, id, Offer { day: on(last_day), agreements }, Policy {}, :gbp, on(last_day), _ => [])
+  settle(
+    edit home,
+    id,
+    Offer { day: on(last_day), agreements },
+    Policy {},
+    :gbp,
+    on(last_day),
+    _ => [],
+  )
 }
 
 // `was_there` is the clerk's answer to any question that the step raises.
@@ -155,8 +163,10 @@ fn make_edit(edit home: Home, step: Step, was_there: Bool) {
       repair = Repair { date: on(when), cost: price(hundreds) }
       amend_and_answer(edit home, :set_repair(spot.id, defect_id, repair), was_there)
     }
-    :unrepair(spot, defect_id) => amend_and_answer(edit home, :set_repair(spot.id, defect_id, none), was_there)
-    :fail_repair(spot, defect_id) => amend_and_answer(edit home, :fail_repair(spot.id, defect_id), was_there)
+    :unrepair(spot, defect_id) =>
+      amend_and_answer(edit home, :set_repair(spot.id, defect_id, none), was_there)
+    :fail_repair(spot, defect_id) =>
+      amend_and_answer(edit home, :fail_repair(spot.id, defect_id), was_there)
     :restore_repair(spot, defect_id) => {
       defect = all_defects(home).first_where(it => it.id == defect_id) else return
       home.restore_repair(spot.id, defect_id, defect.failed_repairs.first() else return)
@@ -243,8 +253,8 @@ pub type Start =
   | passed_on
   // The second tenant has paid for a stain whose window now lies in the first tenancy.
   | passed_back
-  // The first tenant has paid for the oven's stain. Its other entry now comes first, and lies in the
-  // second tenancy, so only that payment keeps it from being charged again.
+  // The first tenant has paid for the oven's stain. Its other entry now comes first, and lies in
+  // the second tenancy, so only that payment keeps it from being charged again.
   | double_paid_for
 
 fn Start.steps(self) -> List<Step> {
@@ -254,7 +264,11 @@ fn Start.steps(self) -> List<Step> {
       :tick(:oven, changeover, oven_stain, is_seen: false),
       :tick(:oven, during_second, oven_stain, is_seen: false),
       :repair(:oven, oven_stain, late_in_first, hundreds: 1),
-      :find(:oven, during_second, Note { words: 0, spelling: :run_together, pricing: :quoted(hundreds: 1) }),
+      :find(:oven, during_second, Note {
+        words: 0,
+        spelling: :run_together,
+        pricing: :quoted(hundreds: 1),
+      }),
     ]
     :doubled => Start.stained_again.steps() + [:skip(:oven, changeover)]
     :settled => opening_steps + [:settle(first_tenancy, :half), :settle(second_tenancy, :in_full)]

@@ -35,7 +35,9 @@ pub proof fn only_quotes_have_vat(home: Home, position: Size, policy: Policy, to
 
   // The rate reaches each finding through its entry's Basis.
   prove every entry in draft(home, position, policy, today).entries {
-    entry.assessment.vat_rate == policy.vat_rate
+    entry.assessment.vat_rate == policy.vat_rate and every line in entry.assessment.lines {
+      is_priced(line, entry.placed.item, policy.vat_rate)
+    }
   }
 }
 
