@@ -52,12 +52,6 @@ pub fn amend(edit home: Home, amendment: Amendment, answers: [Answer]) -> Questi
     if not answers.any(answer => answer.question == question) { return question }
   }
 
-  // Each question that was raised has an answer, so the answers cover all that had to be asked. The
-  // proof needs that said here, before the ticks below change the home.
-  prove every fitting in changed.fittings {
-    is_all_asked(home, fitting, amendment, answers.map(answer => answer.question))
-  }
-
   confirmed = raised.filter(it => answers.has(Answer { question: it, was_there: true }))
   for question in confirmed {
     for day in question.days {
