@@ -1,7 +1,7 @@
 import test_tabs { BrowserTab, css, open_tab, role }
 import ../steps {
-  fill, hall, log_repair, log_stain, open_comparison, open_fitting, open_hall, open_stained_hall,
-  rows, set_vat, total_for, visit_hall,
+  hall, log_repair, log_stain, open_comparison, open_fitting, open_hall, open_stained_hall, rows,
+  set_vat, total_for, visit_hall,
 }
 
 with test_tabs

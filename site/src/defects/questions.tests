@@ -1,4 +1,4 @@
-import test_tabs { BrowserTab, css, open_tab, role, wait }
+import test_tabs { BrowserTab, css, open_tab, wait }
 import ../steps {
   choose_from_more, complaints, confirm, fill, grade, hall, log_repair, log_replacement, log_stain,
   move_to, open_cleaned_hall, open_fitting, open_hall, open_visit, start_visit, total_for,

@@ -1,8 +1,7 @@
-import test_tabs { BrowserTab, css, open_tab, role }
+import test_tabs { BrowserTab, css, open_tab }
 import ../steps {
-  add_carpet, add_tenancy, agreed_for, complaints, fill, grade, hall, log_repair, log_stain,
-  open_comparison, open_fitting, open_hall, open_new_home, open_visit, rows, set_vat, start_visit,
-  total, total_for, visit_hall,
+  add_carpet, add_tenancy, agreed_for, fill, grade, hall, log_repair, log_stain, open_comparison,
+  open_hall, open_new_home, open_visit, rows, set_vat, start_visit, total, total_for, visit_hall,
 }
 
 with test_tabs

@@ -1,8 +1,7 @@
 import test_tabs { BrowserTab, css, open_tab, role }
 import ../steps {
-  edit_ink, fill, hall, log_stain, open_comparison, open_fitting, open_hall, open_settled_hall,
-  open_visit, reopen_for, rows, set_carpet_life, settle_as_suggested, settlement_of, total_for,
-  visit_hall,
+  edit_ink, hall, log_stain, open_comparison, open_hall, open_settled_hall, open_visit, reopen_for,
+  rows, set_carpet_life, settle_as_suggested, settlement_of, total_for, visit_hall,
 }
 
 with test_tabs
