@@ -52,6 +52,12 @@ pub fn amend(edit home: Home, amendment: Amendment, answers: [Answer]) -> Questi
     if not answers.any(answer => answer.question == question) { return question }
   }
 
+  // Each question that was raised has an answer, so the answers cover all that had to be asked.
+  // Without this step, the prover needs a long search to see that.
+  prove every fitting in changed.fittings {
+    is_all_asked(home, fitting, amendment, answers.map(answer => answer.question))
+  }
+
   confirmed = raised.filter(it => answers.has(Answer { question: it, was_there: true }))
   for question in confirmed {
     for day in question.days {
